@@ -1,0 +1,24 @@
+// The caller's coordinates. Hexagons have a point at the top, and lie in rows.
+
+// The directions go clockwise, so the two that flank a step are the ones before and after it.
+pub table Direction | q: Int | r: Int {
+  east              | 1      | 0
+  south_east        | 0      | 1
+  south_west        | -1     | 1
+  west              | -1     | 0
+  north_west        | 0      | -1
+  north_east        | 1      | -1
+}
+
+// A place on the table, in axial coordinates: q grows to the east, and r to the south-east.
+pub data Hex { q: Int, r: Int }
+
+Hex is Shown {
+  fn text(self) -> Text { "({@q}, {@r})" }
+}
+
+pub fn Hex.new(q: Int, r: Int) -> Hex { Hex { q, r } }
+
+pub fn Hex.neighbor(self, direction: Direction) -> Hex {
+  Hex { q: @q + direction.q, r: @r + direction.r }
+}

@@ -1,0 +1,70 @@
+// The part of the endless table that's held in memory, and how its cells are numbered.
+import ./hex { Direction, Hex }
+
+// A moving tile strays one cell from the cluster and looks one cell further. So while this many
+// cells along each edge are empty, no search has to test for the edge.
+const margin = 2
+
+// A new window leaves at least this much room to drift, beyond the margin on each side.
+const least_slack = 4
+const least_side = 32
+
+// A hex's number in a window, counted along the rows.
+pub type Cell = Size
+
+// The width is a power of two, so that a cell splits into its row and column without a division.
+type WidthBits = Int where 5 <= it <= 28
+type Height = Int where least_side <= it <= 1 << 28
+
+pub type Window {
+  pub readonly corner: Hex = Hex { q: 0, r: 0 },
+  width_bits: WidthBits = 5,
+  height: Height = least_side,
+}
+
+// Returns a window that's centered on the hexes from low to high, with room to spare.
+pub fn Window.around(low: Hex, high: Hex) -> Window {
+  columns = high.q - low.q + 1
+  rows = high.r - low.r + 1
+  width_bits = u64(side_for(columns) - 1).bit_width()
+  height = side_for(rows)
+  corner = Hex(low.q - ((1 << width_bits) - columns) / 2, low.r - (height - rows) / 2)
+  Window { corner, width_bits, height }
+}
+
+// The slack grows with the cluster, so that one that keeps growing is seldom copied.
+fn side_for(span: Int) -> Int {
+  max(least_side, span + 2 * (margin + least_slack + span / 16))
+}
+
+pub fn Window.width(self) -> Size { 1 << @width_bits }
+
+pub fn Window.area(self) -> Size { @height << @width_bits }
+
+// Returns none for a hex outside the window, however far away it is.
+pub fn Window.cell_of(self, hex: Hex) -> Cell? {
+  column = try hex.q.checked_sub(@corner.q)
+  row = try hex.r.checked_sub(@corner.r)
+  if 0 <= column < @width() and 0 <= row < @height { (row << @width_bits) + column } else { none }
+}
+
+pub fn Window.hex_of(self, cell: Cell) -> Hex {
+  Hex(@corner.q + @column_of(cell), @corner.r + @row_of(cell))
+}
+
+// Returns what to add to a cell to get its neighbor.
+pub fn Window.offset(self, direction: Direction) -> Int { direction.r * @width() + direction.q }
+
+pub fn Window.is_in_margin(self, cell: Cell) -> Bool {
+  not (margin <= @column_of(cell) < @width() - margin
+    and margin <= @row_of(cell) < @height - margin)
+}
+
+fn Window.column_of(self, cell: Cell) -> Size { cell & (@width() - 1) }
+
+fn Window.row_of(self, cell: Cell) -> Size { cell >> @width_bits }
+
+// Wherever the window is, the caller gets back the coordinates that it gave.
+pub proof fn coordinates_are_kept(window: Window, hex: Hex) {
+  claim if window.cell_of(hex) is some(cell) { cell < window.area() and window.hex_of(cell) == hex }
+}

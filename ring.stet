@@ -1,0 +1,64 @@
+// The six neighbors of a cell as a bit mask, and the rules that need no more than that.
+
+// A direction's position in Direction.all. Hot loops use these, since they add and index.
+pub type Side = Int where 0 <= it < 6
+
+// A set of sides, with bit n for side n. Usually they're the ones that have a tile.
+pub type Ring = u32 where it < 64
+
+pub fn has(ring: Ring, side: Side) -> Bool { (ring >> side) & 1 == 1 }
+
+// Returns the side that's this many sixths of a turn clockwise from the given one.
+pub fn turned(side: Side, sixths: Side) -> Side {
+  claim result == (side + sixths) % 6
+
+  if side + sixths < 6 { side + sixths } else { side + sixths - 6 }
+}
+
+// Returns the sides to which a tile on the table can slide.
+pub fn slides(occupied: Ring) -> Ring {
+  // It slides into an empty cell, along one tile.
+  claim every side in 0..6 {
+    has(result, side) == (not holds(occupied, side) and flank_count(occupied, side) == 1)
+  } by bits
+
+  // It never squeezes between two, and never lets go of the cluster.
+  claim result & gates(occupied) == 0
+  claim if occupied == 0 { result == 0 }
+
+  ~occupied & (after(occupied) ^ before(occupied))
+}
+
+// Returns the sides that have a tile on both flanks.
+pub fn gates(occupied: Ring) -> Ring {
+  claim every side in 0..6 { has(result, side) == (flank_count(occupied, side) == 2) } by bits
+
+  after(occupied) & before(occupied)
+}
+
+// An arc is a run of neighbors with a gap at each end. Returns the first side of each, clockwise.
+pub fn arc_starts(occupied: Ring) -> Ring {
+  claim every side in 0..6 {
+    has(result, side) == (holds(occupied, side) and not holds(occupied, side + 5))
+  } by bits
+
+  occupied & ~after(occupied)
+}
+
+pub inline fn each_side(ring: Ring, visit: fn(Side)) {
+  var remaining = ring
+  while remaining != 0 {
+    visit(remaining.trailing_zeros())
+    remaining &= remaining - 1
+  }
+}
+
+// These two return the sides that come just after, and just before, one in the ring.
+fn after(ring: Ring) -> Ring { ((ring << 1) | (ring >> 5)) & 63 }
+fn before(ring: Ring) -> Ring { ((ring >> 1) | (ring << 5)) & 63 }
+
+spec fn holds(ring: Ring, side: Int) -> Bool { (ring >> (side % 6)) & 1 == 1 }
+
+spec fn flank_count(ring: Ring, side: Int) -> Int {
+  Int(holds(ring, side + 1)) + Int(holds(ring, side + 5))
+}

@@ -1,0 +1,57 @@
+// A set of a window's cells, with one bit for each.
+import ./ring { Ring }
+import ./window { Cell, Window }
+
+// These bytes follow the last cell, so that a whole word can be read at any cell.
+const padding = 8
+
+// The bits are kept in bytes and not words, so that neighbors in a row never take two reads.
+pub type Bitboard { pub readonly window: Window, bytes: List<u8> }
+
+pub fn Bitboard.new(window: Window) -> Bitboard {
+  Bitboard { window, bytes: List.filled(window.area() / 8 + padding, u8(0)) }
+}
+
+pub fn Bitboard.has(self, cell: Cell) -> Bool { (@bytes[cell >> 3] >> (cell & 7)) & 1 == 1 }
+
+pub fn Bitboard.add(edit self, cell: Cell) { @bytes[cell >> 3] |= u8(1) << (cell & 7) }
+
+pub fn Bitboard.remove(edit self, cell: Cell) { @bytes[cell >> 3] &= ~(u8(1) << (cell & 7)) }
+
+// Returns which of a cell's neighbors are in the set. The cell mustn't be on the window's edge.
+pub inline fn Bitboard.ring(self, cell: Cell) -> Ring {
+  width = @window.width()
+  above = @bits_from(cell - width)      // north-west and north-east
+  beside = @bits_from(cell - 1)         // west, the cell itself and east
+  below = @bits_from(cell + width - 1)  // south-west and south-east
+  ((beside >> 2) & 1) | (below & 2) | ((below & 1) << 2) | ((beside & 1) << 3) | ((above & 3) << 4)
+}
+
+// Visits the cells in order.
+pub inline fn Bitboard.each(self, visit: fn(Cell)) {
+  for start in 0..@window.area() by 64 { each_bit(@bytes.load_le64(start >> 3), start, visit) }
+}
+
+// Visits the cells that aren't in the set but touch it, in order. The margin has to be empty.
+pub inline fn Bitboard.each_on_rim(self, visit: fn(Cell)) {
+  width = @window.width()
+  for start in width..@window.area() - width by 32 {
+    above = @bits_from(start - width) | @bits_from(start - width + 1)
+    beside = @bits_from(start - 1) | @bits_from(start + 1)
+    below = @bits_from(start + width - 1) | @bits_from(start + width)
+    each_bit((above | beside | below) & ~@bits_from(start), start, visit)
+  }
+}
+
+// Returns the bits of 32 cells, with the given one's lowest.
+inline fn Bitboard.bits_from(self, cell: Cell) -> u32 {
+  u32.wrap(@bytes.load_le64(cell >> 3) >> (cell & 7))
+}
+
+inline fn each_bit(bits: u64, start: Cell, visit: fn(Cell)) {
+  var remaining = bits
+  while remaining != 0 {
+    visit(start + remaining.trailing_zeros())
+    remaining &= remaining - 1
+  }
+}

@@ -28,12 +28,12 @@ pub inline fn Bitboard.ring(self, cell: Cell) -> Ring {
 }
 
 // Visits the cells in order.
-pub inline fn Bitboard.each(self, visit: fn(Cell)) {
+pub inline fn Bitboard.each<E>(self, visit: fn(Cell) fails E) fails E {
   for start in 0..@window.area() by 64 { each_bit(@bytes.load_le64(start >> 3), start, visit) }
 }
 
 // Visits the cells that aren't in the set but touch it, in order. The margin has to be empty.
-pub inline fn Bitboard.each_on_rim(self, visit: fn(Cell)) {
+pub inline fn Bitboard.each_on_rim<E>(self, visit: fn(Cell) fails E) fails E {
   width = @window.width()
   for start in width..@window.area() - width by 32 {
     above = @bits_from(start - width) | @bits_from(start - width + 1)
@@ -48,7 +48,7 @@ inline fn Bitboard.bits_from(self, cell: Cell) -> u32 {
   u32.wrap(@bytes.load_le64(cell >> 3) >> (cell & 7))
 }
 
-inline fn each_bit(bits: u64, start: Cell, visit: fn(Cell)) {
+inline fn each_bit<E>(bits: u64, start: Cell, visit: fn(Cell) fails E) fails E {
   var remaining = bits
   while remaining != 0 {
     visit(start + remaining.trailing_zeros())

@@ -55,9 +55,12 @@ pub fn Window.hex_of(self, cell: Cell) -> Hex {
 // Returns what to add to a cell to get its neighbor.
 pub fn Window.offset(self, direction: Direction) -> Int { direction.r * @width() + direction.q }
 
-pub fn Window.is_in_margin(self, cell: Cell) -> Bool {
-  not (margin <= @column_of(cell) < @width() - margin
-    and margin <= @row_of(cell) < @height - margin)
+pub fn Window.is_in_margin(self, cell: Cell) -> Bool { not @is_inset(cell, margin) }
+
+pub fn Window.is_on_edge(self, cell: Cell) -> Bool { not @is_inset(cell, 1) }
+
+fn Window.is_inset(self, cell: Cell, inset: Size) -> Bool {
+  inset <= @column_of(cell) < @width() - inset and inset <= @row_of(cell) < @height - inset
 }
 
 fn Window.column_of(self, cell: Cell) -> Size { cell & (@width() - 1) }

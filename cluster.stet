@@ -1,0 +1,127 @@
+// The tiles on the table, and the changes that keep them in one piece.
+import ./bitboard { Bitboard }
+import ./hex { Hex }
+import ./window { Cell, Window }
+
+// A cluster that starts this near the origin would take centuries to drift out of Int's range.
+const farthest_start = 1 << 62
+
+// Tiles with the same piece and owner are interchangeable.
+pub data Tile { piece: u16, owner: u16 }
+
+// Why a call was refused. The cluster is then as it was.
+pub table Refusal | message: Str {
+  too_far         | "the first tile has to be within 2^62 of the origin"
+  detached        | "the tile wouldn't touch the cluster"
+}
+
+Refusal is Shown {
+  fn text(self) -> Text { @message }
+}
+
+// A cell's top tile, which means nothing if the height is 0.
+data Stack { top: Tile = Tile { piece: 0, owner: 0 }, height: u32 = 0 }
+
+// The tile that lies on the table is at level 0.
+data Spot { hex: Hex, level: u32 }
+
+// Between calls, the occupied cells are connected, and none of them is in the window's margin.
+pub type Cluster {
+  occupied: Bitboard,
+  stacks: List<Stack>,  // one for each cell
+  covered: Map<Spot, Tile> = Map(),
+  pub readonly tile_count: Size = 0,
+}
+
+pub fn Cluster.new() -> Cluster {
+  window = Window.around(Hex(0, 0), Hex(0, 0))
+  Cluster { occupied: Bitboard.new(window), stacks: List.filled(window.area(), Stack {}) }
+}
+
+// Returns how many tiles are stacked on a hex.
+pub fn Cluster.height(self, hex: Hex) -> Size {
+  if @occupied_cell(hex) is some(cell) { @stacks[cell].height } else { 0 }
+}
+
+pub fn Cluster.top(self, hex: Hex) -> Tile? { @stacks[try @occupied_cell(hex)].top }
+
+// Returns the tiles on a hex, from the bottom up.
+pub fn Cluster.tiles_at(self, hex: Hex) -> List<Tile> {
+  stack = @stacks[@occupied_cell(hex) else return []]
+  List.filled_by(stack.height, level => {
+    if level == stack.height - 1 { return stack.top }
+    @covered.get(Spot { hex, level: u32(level) }) else panic("a stack has a gap")
+  })
+}
+
+// Visits each occupied hex with its top tile, in order of r and then q.
+pub fn Cluster.each_top<E>(self, visit: fn(Hex, Tile) fails E) fails E {
+  @occupied.each(cell => visit(@occupied.window.hex_of(cell), @stacks[cell].top))
+}
+
+// Visits each empty hex that touches the cluster, even in a hole, in order of r and then q.
+pub fn Cluster.each_on_rim<E>(self, visit: fn(Hex) fails E) fails E {
+  @occupied.each_on_rim(cell => visit(@occupied.window.hex_of(cell)))
+}
+
+// Adds a tile beside the cluster, or on top of one of its stacks. The first can go anywhere.
+pub fn Cluster.place(edit self, hex: Hex, tile: Tile) fails Refusal {
+  if @tile_count == 0 {
+    if not is_near_origin(hex) { fail :too_far }
+    @move_window(Window.around(hex, hex))
+  }
+
+  cell = @occupied.window.cell_of(hex) else fail :detached
+  if @tile_count > 0 and not @touches(cell) { fail :detached }
+  @put(cell, tile)
+  if @occupied.window.is_in_margin(cell) { @recenter() }
+}
+
+fn is_near_origin(hex: Hex) -> Bool {
+  -farthest_start <= hex.q <= farthest_start and -farthest_start <= hex.r <= farthest_start
+}
+
+fn Cluster.occupied_cell(self, hex: Hex) -> Cell? {
+  cell = try @occupied.window.cell_of(hex)
+  if @occupied.has(cell) { cell } else { none }
+}
+
+fn Cluster.touches(self, cell: Cell) -> Bool {
+  @occupied.has(cell) or (not @occupied.window.is_on_edge(cell) and @occupied.ring(cell) != 0)
+}
+
+fn Cluster.put(edit self, cell: Cell, tile: Tile) {
+  below = @stacks[cell]
+  if below.height == 0 {
+    @occupied.add(cell)
+  } else {
+    @covered[Spot { hex: @occupied.window.hex_of(cell), level: below.height - 1 }] = below.top
+  }
+
+  @stacks[cell] = Stack { top: tile, height: below.height + 1 }
+  @tile_count += 1
+}
+
+// Centers the window on the cluster, which mustn't be empty, and sizes it to fit.
+fn Cluster.recenter(edit self) {
+  var low = Hex(Int.max_value(), Int.max_value()), high = Hex(Int.min_value(), Int.min_value())
+  @each_top((hex, _) => {
+    low = Hex(min(low.q, hex.q), min(low.r, hex.r))
+    high = Hex(max(high.q, hex.q), max(high.r, hex.r))
+  })
+
+  @move_window(Window.around(low, high))
+}
+
+// Whatever else the cluster keeps is in the caller's coordinates, and so needs no change.
+fn Cluster.move_window(edit self, window: Window) {
+  var occupied = Bitboard.new(window), stacks = List.filled(window.area(), Stack {})
+  @occupied.each(cell => {
+    moved = window.cell_of(@occupied.window.hex_of(cell)) else panic("the window is too small")
+    occupied.add(moved)
+    stacks[moved] = @stacks[cell]
+  })
+
+  @occupied = occupied
+  @stacks = stacks
+}

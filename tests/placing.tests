@@ -1,0 +1,56 @@
+import boardless { Cluster, Direction, Hex, Tile }
+import random
+import ./positions { Position, random_position, random_tile }
+
+const tile = Tile { piece: 0, owner: 0 }
+
+test "a tile can be placed exactly where it touches the cluster" (seed: u32) {
+  var rng = random.new(seed), position = random_position(edit rng, rng.between(1, 20))
+  start = position.model.hexes()[0]
+  for _ in 0..40 {
+    hex = Hex(start.q + rng.between(-4, 4), start.r + rng.between(-4, 4))
+    if position.model.can_place(hex) {
+      position.place(hex, random_tile(edit rng))
+    } else {
+      expect position.cluster.place(hex, tile) fails :detached
+    }
+  }
+
+  position.expect_same_tiles()
+}
+
+test "a line outgrows the window in any direction, and keeps its coordinates" {
+  direction = each(Direction.all)
+  var position = Position {}, hex = Hex(5, -5)
+  for index in 0..150 {
+    position.place(hex, Tile { piece: 1, owner: u16(index) })
+    if index % 7 == 0 { position.place(hex, tile) }
+    hex = hex.neighbor(direction)
+  }
+
+  position.expect_same_tiles()
+}
+
+test "no hex away from a lone tile can be used, inside the window or out" {
+  var cluster = Cluster.new()
+  cluster.place(Hex(0, 0), tile)
+  coordinates = List.filled_by(41, i => i - 20) + [Int.min_value(), Int.max_value()]
+  for q in coordinates {
+    for r in coordinates {
+      if -1 <= q <= 1 and -1 <= r <= 1 and -1 <= q + r <= 1 { continue }
+      expect cluster.top(Hex(q, r)) is none
+      expect cluster.place(Hex(q, r), tile) fails :detached
+    }
+  }
+}
+
+test "the first tile can go anywhere within 2^62 of the origin" {
+  sign = each(-1, 1)
+  limit = sign * (1 << 62)
+  var position = Position {}
+  position.expect_same_tiles()
+  expect position.cluster.place(Hex(limit + sign, 0), tile) fails :too_far
+  expect position.cluster.place(Hex(0, limit + sign), tile) fails :too_far
+  for index in 0..40 { position.place(Hex(limit + sign * index, limit), tile) }
+  position.expect_same_tiles()
+}

@@ -1,5 +1,6 @@
 // The tiles on the table, and the changes that keep them in one piece.
 import ./bitboard { Bitboard }
+import ./cuts
 import ./hex { Hex }
 import ./window { Cell, Window }
 
@@ -13,6 +14,8 @@ pub data Tile { piece: u16, owner: u16 }
 pub table Refusal | message: Str {
   too_far         | "the first tile has to be within 2^62 of the origin"
   detached        | "the tile wouldn't touch the cluster"
+  no_tile         | "there's no tile there"
+  pinned          | "lifting the tile would split the cluster"
 }
 
 Refusal is Shown {
@@ -30,6 +33,7 @@ pub type Cluster {
   occupied: Bitboard,
   stacks: List<Stack>,  // one for each cell
   covered: Map<Spot, Tile> = Map(),
+  hole_count: Size = 0,  // the empty regions that the cluster encloses
   pub readonly tile_count: Size = 0,
 }
 
@@ -52,6 +56,11 @@ pub fn Cluster.tiles_at(self, hex: Hex) -> List<Tile> {
     if level == stack.height - 1 { return stack.top }
     @covered.get(Spot { hex, level: u32(level) }) else panic("a stack has a gap")
   })
+}
+
+// Says whether lifting the top tile of a hex would split the cluster. It's false for an empty hex.
+pub fn Cluster.is_pinned(self, hex: Hex) -> Bool {
+  @occupied_cell(hex) is some(cell) and @is_pinned_at(cell)
 }
 
 // Visits each occupied hex with its top tile, in order of r and then q.
@@ -77,6 +86,13 @@ pub fn Cluster.place(edit self, hex: Hex, tile: Tile) fails Refusal {
   if @occupied.window.is_in_margin(cell) { @recenter() }
 }
 
+// Takes the top tile of a hex off the table, as for a capture or to undo a placement.
+pub fn Cluster.remove(edit self, hex: Hex) -> ignorable Tile fails Refusal {
+  cell = @occupied_cell(hex) else fail :no_tile
+  if @is_pinned_at(cell) { fail :pinned }
+  @lift(cell)
+}
+
 fn is_near_origin(hex: Hex) -> Bool {
   -farthest_start <= hex.q <= farthest_start and -farthest_start <= hex.r <= farthest_start
 }
@@ -90,9 +106,14 @@ fn Cluster.touches(self, cell: Cell) -> Bool {
   @occupied.has(cell) or (not @occupied.window.is_on_edge(cell) and @occupied.ring(cell) != 0)
 }
 
+inline fn Cluster.is_pinned_at(self, cell: Cell) -> Bool {
+  @stacks[cell].height == 1 and cuts.is_cut(@occupied, cell, @hole_count > 0)
+}
+
 fn Cluster.put(edit self, cell: Cell, tile: Tile) {
   below = @stacks[cell]
   if below.height == 0 {
+    @hole_count += cuts.holes_added(@occupied.ring(cell))
     @occupied.add(cell)
   } else {
     @covered[Spot { hex: @occupied.window.hex_of(cell), level: below.height - 1 }] = below.top
@@ -100,6 +121,23 @@ fn Cluster.put(edit self, cell: Cell, tile: Tile) {
 
   @stacks[cell] = Stack { top: tile, height: below.height + 1 }
   @tile_count += 1
+}
+
+// Only a stack's top tile is ever lifted, which is why a covered one can't move.
+fn Cluster.lift(edit self, cell: Cell) -> Tile {
+  Stack { top, height } = @stacks[cell]
+  if height == 1 {
+    @hole_count -= cuts.holes_added(@occupied.ring(cell))
+    @occupied.remove(cell)
+    @stacks[cell] = Stack {}
+  } else {
+    spot = Spot { hex: @occupied.window.hex_of(cell), level: height - 2 }
+    uncovered = @covered.swap_remove(spot) else panic("a stack has a gap")
+    @stacks[cell] = Stack { top: uncovered, height: height - 1 }
+  }
+
+  @tile_count -= 1
+  top
 }
 
 // Centers the window on the cluster, which mustn't be empty, and sizes it to fit.

@@ -45,6 +45,13 @@ pub fn arc_starts(occupied: Ring) -> Ring {
   occupied & ~after(occupied)
 }
 
+// Returns the first side in the ring, going clockwise from the given one, which counts too.
+pub fn first_from(ring: Ring, start: Side) -> Side {
+  require ring != 0
+
+  turned(start, ((ring | (ring << 6)) >> start).trailing_zeros())
+}
+
 pub inline fn each_side(ring: Ring, visit: fn(Side)) {
   var remaining = ring
   while remaining != 0 {

@@ -1,5 +1,5 @@
 // The part of the endless table that's held in memory, and how its cells are numbered.
-import ./hex { Direction, Hex }
+import ./hex { Hex }
 
 // A moving tile strays one cell from the cluster and looks one cell further. So while this many
 // cells along each edge are empty, no search has to test for the edge.
@@ -52,8 +52,11 @@ pub fn Window.hex_of(self, cell: Cell) -> Hex {
   Hex(@corner.q + @column_of(cell), @corner.r + @row_of(cell))
 }
 
-// Returns what to add to a cell to get its neighbor.
-pub fn Window.offset(self, direction: Direction) -> Int { direction.r * @width() + direction.q }
+// Returns what to add to a cell to get each of its neighbors, in the order of Direction.all.
+pub fn Window.offsets(self) -> [Int; 6] {
+  width = @width()
+  [1, width, width - 1, -1, -width, 1 - width]
+}
 
 pub fn Window.is_in_margin(self, cell: Cell) -> Bool { not @is_inset(cell, margin) }
 

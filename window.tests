@@ -1,3 +1,5 @@
+import ./hex { Direction }
+
 test "a new window holds its hexes clear of the margin" (q: i32, r: i32, columns: u16, rows: u16) {
   low = Hex(q, r)
   high = Hex(low.q + columns, low.r + rows)
@@ -6,8 +8,8 @@ test "a new window holds its hexes clear of the margin" (q: i32, r: i32, columns
     cell = window.cell_of(hex) else panic("{hex} is outside the window")
     expect window.hex_of(cell) == hex
     expect not window.is_in_margin(cell)
-    for direction in Direction.all {
-      expect window.hex_of(cell + window.offset(direction)) == hex.neighbor(direction)
+    for side, direction in Direction.all {
+      expect window.hex_of(cell + window.offsets()[side]) == hex.neighbor(direction)
     }
   }
 }

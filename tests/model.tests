@@ -25,3 +25,31 @@ pub fn Model.put(edit self, hex: Hex, tile: Tile) { @stacks.get_or_insert(hex, [
 pub fn Model.can_place(self, hex: Hex) -> Bool {
   @stacks.is_empty() or @stacks.has(hex) or neighbors(hex).any(near => @stacks.has(near))
 }
+
+pub fn Model.lift(edit self, hex: Hex) -> Tile {
+  var tiles = @stacks.swap_remove(hex) else panic("{hex} is empty")
+  top = tiles.pop() else panic("{hex} has an empty stack")
+  if not tiles.is_empty() { @stacks[hex] = tiles }
+  top
+}
+
+pub fn Model.without_top(self, hex: Hex) -> Model {
+  var rest = copy self
+  _ = rest.lift(hex)
+  rest
+}
+
+pub fn Model.is_connected(self) -> Bool {
+  var pending = copy @stacks.keys().first_items(1), reached = Set.of(pending)
+  while pending.pop() is some(hex) {
+    for near in neighbors(hex) {
+      if @stacks.has(near) and reached.add(near) { pending.push(near) }
+    }
+  }
+
+  reached.size == @stacks.size
+}
+
+pub fn Model.is_pinned(self, hex: Hex) -> Bool {
+  @stacks.has(hex) and not @without_top(hex).is_connected()
+}

@@ -27,6 +27,15 @@ pub inline fn Bitboard.ring(self, cell: Cell) -> Ring {
   ((beside >> 2) & 1) | (below & 2) | ((below & 1) << 2) | ((beside & 1) << 3) | ((above & 3) << 4)
 }
 
+pub fn Bitboard.first(self) -> Cell? {
+  for start in 0..@window.area() by 64 {
+    bits = @bytes.load_le64(start >> 3)
+    if bits != 0 { return start + bits.trailing_zeros() }
+  }
+
+  none
+}
+
 // Visits the cells in order.
 pub inline fn Bitboard.each<E>(self, visit: fn(Cell) fails E) fails E {
   for start in 0..@window.area() by 64 { each_bit(@bytes.load_le64(start >> 3), start, visit) }

@@ -5,10 +5,11 @@ pub module
 
 import ./cluster
 import ./hex
+import ./tile
 
 pub type Hex = hex.Hex
 pub type Direction = hex.Direction
 
 pub type Cluster = cluster.Cluster
-pub type Tile = cluster.Tile
+pub type Tile = tile.Tile
 pub type Refusal = cluster.Refusal

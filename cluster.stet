@@ -2,13 +2,12 @@
 import ./bitboard { Bitboard }
 import ./cuts
 import ./hex { Hex }
+import ./key { PositionKey }
+import ./tile { Tile }
 import ./window { Cell, Window }
 
 // A cluster that starts this near the origin would take centuries to drift out of Int's range.
 const farthest_start = 1 << 62
-
-// Tiles with the same piece and owner are interchangeable.
-pub data Tile { piece: u16, owner: u16 }
 
 // Why a call was refused. The cluster is then as it was.
 pub table Refusal | message: Str {
@@ -34,6 +33,7 @@ pub type Cluster {
   stacks: List<Stack>,  // one for each cell
   covered: Map<Spot, Tile> = Map(),
   hole_count: Size = 0,  // the empty regions that the cluster encloses
+  position_key: PositionKey = PositionKey(Hex(0, 0)),
   pub readonly tile_count: Size = 0,
 }
 
@@ -41,6 +41,11 @@ pub fn Cluster.new() -> Cluster {
   window = Window.around(Hex(0, 0), Hex(0, 0))
   Cluster { occupied: Bitboard.new(window), stacks: List.filled(window.area(), Stack {}) }
 }
+
+// Returns a hash of the tiles and how they're arranged, which is the same wherever the cluster
+// lies. Two different positions share a key about once in 2^64 pairs. It doesn't include whose turn
+// it is.
+pub fn Cluster.key(self) -> u64 { @position_key.value }
 
 // Returns how many tiles are stacked on a hex.
 pub fn Cluster.height(self, hex: Hex) -> Size {
@@ -78,19 +83,23 @@ pub fn Cluster.place(edit self, hex: Hex, tile: Tile) fails Refusal {
   if @tile_count == 0 {
     if not is_near_origin(hex) { fail :too_far }
     @move_window(Window.around(hex, hex))
+    @position_key = PositionKey(hex)
   }
 
   cell = @occupied.window.cell_of(hex) else fail :detached
   if @tile_count > 0 and not @touches(cell) { fail :detached }
   @put(cell, tile)
   if @occupied.window.is_in_margin(cell) { @recenter() }
+  @follow_anchor()
 }
 
 // Takes the top tile of a hex off the table, as for a capture or to undo a placement.
 pub fn Cluster.remove(edit self, hex: Hex) -> ignorable Tile fails Refusal {
   cell = @occupied_cell(hex) else fail :no_tile
   if @is_pinned_at(cell) { fail :pinned }
-  @lift(cell)
+  tile = @lift(cell)
+  @follow_anchor()
+  tile
 }
 
 fn is_near_origin(hex: Hex) -> Bool {
@@ -111,33 +120,53 @@ inline fn Cluster.is_pinned_at(self, cell: Cell) -> Bool {
 }
 
 fn Cluster.put(edit self, cell: Cell, tile: Tile) {
+  hex = @occupied.window.hex_of(cell)
   below = @stacks[cell]
   if below.height == 0 {
     @hole_count += cuts.holes_added(@occupied.ring(cell))
     @occupied.add(cell)
   } else {
-    @covered[Spot { hex: @occupied.window.hex_of(cell), level: below.height - 1 }] = below.top
+    @covered[Spot { hex, level: below.height - 1 }] = below.top
   }
 
   @stacks[cell] = Stack { top: tile, height: below.height + 1 }
+  @position_key.toggle(hex, below.height, tile)
   @tile_count += 1
 }
 
 // Only a stack's top tile is ever lifted, which is why a covered one can't move.
 fn Cluster.lift(edit self, cell: Cell) -> Tile {
+  hex = @occupied.window.hex_of(cell)
   Stack { top, height } = @stacks[cell]
   if height == 1 {
     @hole_count -= cuts.holes_added(@occupied.ring(cell))
     @occupied.remove(cell)
     @stacks[cell] = Stack {}
   } else {
-    spot = Spot { hex: @occupied.window.hex_of(cell), level: height - 2 }
+    spot = Spot { hex, level: height - 2 }
     uncovered = @covered.swap_remove(spot) else panic("a stack has a gap")
     @stacks[cell] = Stack { top: uncovered, height: height - 1 }
   }
 
+  @position_key.toggle(hex, height - 1, top)
   @tile_count -= 1
   top
+}
+
+// Works the key out afresh if the cluster's first hex has changed, which few moves do.
+fn Cluster.follow_anchor(edit self) {
+  window = @occupied.window
+  anchor = window.hex_of(@occupied.first() else return)
+  if anchor == @position_key.anchor { return }
+
+  var fresh = PositionKey(anchor)
+  @occupied.each(cell => {
+    stack = @stacks[cell]
+    fresh.toggle(window.hex_of(cell), stack.height - 1, stack.top)
+  })
+
+  for spot, tile in @covered { fresh.toggle(spot.hex, spot.level, tile) }
+  @position_key = fresh
 }
 
 // Centers the window on the cluster, which mustn't be empty, and sizes it to fit.

@@ -28,6 +28,22 @@ pub fn random_position(edit rng: Rng, tile_count: Size) -> Position {
   position
 }
 
+// Builds a model's tiles in a new cluster, shifted by an offset, and starting from a random hex.
+pub fn rebuilt(original: Model, offset: Hex, edit rng: Rng) -> Cluster {
+  var cluster = Cluster.new(), pending = rng.sample(original.hexes(), 1), seen = Set.of(pending)
+  while pending.pop() is some(hex) {
+    for tile in original.tiles_at(hex) {
+      cluster.place(Hex(hex.q + offset.q, hex.r + offset.r), tile)
+    }
+
+    for near in model.neighbors(hex) {
+      if original.stacks.has(near) and seen.add(near) { pending.push(near) }
+    }
+  }
+
+  cluster
+}
+
 pub fn Position.expect_same_tiles(self) {
   var hexes = List<Hex>(), rim = List<Hex>()
   @cluster.each_top((hex, tile) => {

@@ -12,6 +12,13 @@ pub fn Bitboard.new(window: Window) -> Bitboard {
   Bitboard { window, bytes: List.filled(window.area() / 8 + padding, u8(0)) }
 }
 
+// Becomes a copy of the other, without allocating if there's room.
+pub fn Bitboard.copy_from(edit self, other: Bitboard) {
+  @window = other.window
+  @bytes.clear()
+  @bytes.extend(other.bytes)
+}
+
 pub fn Bitboard.has(self, cell: Cell) -> Bool { (@bytes[cell >> 3] >> (cell & 7)) & 1 == 1 }
 
 pub fn Bitboard.add(edit self, cell: Cell) { @bytes[cell >> 3] |= u8(1) << (cell & 7) }

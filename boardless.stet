@@ -4,11 +4,19 @@
 pub module
 
 import ./cluster
+import ./gait
 import ./hex
+import ./moves
 import ./tile
 
 pub type Hex = hex.Hex
 pub type Direction = hex.Direction
+
+pub type Piece = gait.Piece
+pub type Gait = gait.Gait
+
+pub type Move = moves.Move
+pub type Moves = moves.Moves
 
 pub type Cluster = cluster.Cluster
 pub type Tile = tile.Tile

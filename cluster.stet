@@ -1,9 +1,11 @@
 // The tiles on the table, and the changes that keep them in one piece.
 import ./bitboard { Bitboard }
 import ./cuts
+import ./gait { Gait, Piece }
 import ./hex { Hex }
 import ./key { PositionKey }
-import ./tile { Tile }
+import ./moves { Moves }
+import ./tile { Stack, Tile }
 import ./window { Cell, Window }
 
 // A cluster that starts this near the origin would take centuries to drift out of Int's range.
@@ -11,6 +13,7 @@ const farthest_start = 1 << 62
 
 // Why a call was refused. The cluster is then as it was.
 pub table Refusal | message: Str {
+  unknown_piece   | "the tile's piece isn't one of the cluster's"
   too_far         | "the first tile has to be within 2^62 of the origin"
   detached        | "the tile wouldn't touch the cluster"
   no_tile         | "there's no tile there"
@@ -21,14 +24,12 @@ Refusal is Shown {
   fn text(self) -> Text { @message }
 }
 
-// A cell's top tile, which means nothing if the height is 0.
-data Stack { top: Tile = Tile { piece: 0, owner: 0 }, height: u32 = 0 }
-
 // The tile that lies on the table is at level 0.
 data Spot { hex: Hex, level: u32 }
 
 // Between calls, the occupied cells are connected, and none of them is in the window's margin.
 pub type Cluster {
+  pieces: Frozen<List<Piece>>,
   occupied: Bitboard,
   stacks: List<Stack>,  // one for each cell
   covered: Map<Spot, Tile> = Map(),
@@ -37,9 +38,14 @@ pub type Cluster {
   pub readonly tile_count: Size = 0,
 }
 
-pub fn Cluster.new() -> Cluster {
+// Returns an empty table, for a game with these kinds of piece.
+pub fn Cluster.new(take pieces: List<Piece>) -> Cluster {
   window = Window.around(Hex(0, 0), Hex(0, 0))
-  Cluster { occupied: Bitboard.new(window), stacks: List.filled(window.area(), Stack {}) }
+  Cluster {
+    pieces: Frozen.of(pieces),
+    occupied: Bitboard.new(window),
+    stacks: List.filled(window.area(), Stack {}),
+  }
 }
 
 // Returns a hash of the tiles and how they're arranged, which is the same wherever the cluster
@@ -78,8 +84,36 @@ pub fn Cluster.each_on_rim<E>(self, visit: fn(Hex) fails E) fails E {
   @occupied.each_on_rim(cell => visit(@occupied.window.hex_of(cell)))
 }
 
+// Replaces the list with all of an owner's moves, in order of the r and then the q that they're
+// from. A tile has one move for each hex that it can reach.
+pub fn Cluster.generate(self, owner: u16, edit moves: Moves) {
+  moves.reset(@occupied)
+  @occupied.each(cell => {
+    tile = @stacks[cell].top
+    if tile.owner == owner and not @is_pinned_at(cell) {
+      moves.add(cell, @pieces[tile.piece], @stacks)
+    }
+  })
+}
+
+// Replaces the list with the moves of one hex's top tile. An empty hex has none.
+pub fn Cluster.generate_from(self, hex: Hex, edit moves: Moves) {
+  tile = @top(hex) else return moves.reset(@occupied)
+  @generate_as(hex, @pieces[tile.piece], edit moves)
+}
+
+// Like generate_from, but with these gaits in place of the tile's own, as for a piece that mimics
+// its neighbors.
+pub fn Cluster.generate_as(self, hex: Hex, gaits: [Gait], edit moves: Moves) {
+  moves.reset(@occupied)
+  if @occupied_cell(hex) is some(cell) and not @is_pinned_at(cell) {
+    moves.add(cell, gaits, @stacks)
+  }
+}
+
 // Adds a tile beside the cluster, or on top of one of its stacks. The first can go anywhere.
 pub fn Cluster.place(edit self, hex: Hex, tile: Tile) fails Refusal {
+  if tile.piece >= @pieces.size { fail :unknown_piece }
   if @tile_count == 0 {
     if not is_near_origin(hex) { fail :too_far }
     @move_window(Window.around(hex, hex))

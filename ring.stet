@@ -15,6 +15,8 @@ pub fn turned(side: Side, sixths: Side) -> Side {
   if side + sixths < 6 { side + sixths } else { side + sixths - 6 }
 }
 
+pub fn all_but_opposite(side: Side) -> Ring { 63 ^ (u32(1) << turned(side, 3)) }
+
 // Returns the sides to which a tile on the table can slide.
 pub fn slides(occupied: Ring) -> Ring {
   // It slides into an empty cell, along one tile.

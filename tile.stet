@@ -1,2 +1,6 @@
-// Tiles with the same piece and owner are interchangeable.
+// The piece is a position in the list that was given to Cluster.new. Tiles with the same piece and
+// owner are interchangeable.
 pub data Tile { piece: u16, owner: u16 }
+
+// A cell's top tile, which means nothing if the height is 0.
+pub data Stack { top: Tile = Tile { piece: 0, owner: 0 }, height: u32 = 0 }

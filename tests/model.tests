@@ -1,6 +1,6 @@
 // The rules in their plainest form, with no window and no bits. This takes only types from the
 // package, and calls none of its code.
-import boardless { Hex, Tile }
+import boardless { Gait, Hex, Tile }
 
 pub data Model { stacks: Map<Hex, List<Tile>> = Map() }
 
@@ -52,4 +52,54 @@ pub fn Model.is_connected(self) -> Bool {
 
 pub fn Model.is_pinned(self, hex: Hex) -> Bool {
   @stacks.has(hex) and not @without_top(hex).is_connected()
+}
+
+pub fn Model.height(self, hex: Hex) -> Int { @tiles_at(hex).size }
+
+// Returns the two hexes that touch both ends of a step.
+pub fn flanks(from: Hex, to: Hex) -> List<Hex> {
+  neighbors(from).filter(hex => neighbors(to).has(hex))
+}
+
+// In the functions from here on, `rest` is the position without the tile that's moving.
+fn can_slide(rest: Model, from: Hex, to: Hex) -> Bool {
+  neighbors(from).has(to)
+    and rest.height(from) == 0
+    and rest.height(to) == 0
+    and flanks(from, to).count(hex => rest.height(hex) > 0) == 1
+}
+
+// Returns the fewest slides that it takes to get to each hex.
+fn slide_counts(rest: Model, from: Hex) -> Map<Hex, Int> {
+  var counts = Map.of_pairs([(from, 0)]), pending = Deque<(Hex, Int)>()
+  pending.push_back((from, 0))
+  while pending.pop_front() is some((hex, count)) {
+    for near in neighbors(hex) {
+      if counts.has(near) or not can_slide(rest, hex, near) { continue }
+      counts[near] = count + 1
+      pending.push_back((near, count + 1))
+    }
+  }
+
+  counts
+}
+
+pub fn destinations(rest: Model, from: Hex, gait: Gait) -> List<Hex> {
+  match gait {
+    :creep(limit) => slide_counts(rest, from)
+      .filter_map((hex, count) => if 1 <= count <= limit { hex } else { none })
+    :roam => slide_counts(rest, from).keys().filter(hex => hex != from)
+  }
+}
+
+pub fn steps_of(path: [Hex]) -> List<(Hex, Hex)> {
+  List.filled_by(path.size - 1, index => (path[index], path[index + 1]))
+}
+
+// Says whether a gait may take this path to one of its destinations.
+pub fn allows_path(rest: Model, gait: Gait, path: [Hex]) -> Bool {
+  match gait {
+    :creep(_) | :roam => steps_of(path).all(((from, to)) => can_slide(rest, from, to))
+      and slide_counts(rest, path[0]).get(path[path.size - 1]) == path.size - 1
+  }
 }

@@ -1,6 +1,6 @@
 import boardless { Cluster, Direction, Hex, Tile }
 import random
-import ./positions { Position, random_position, random_tile }
+import ./positions { Position, pieces, random_position, random_tile }
 
 const tile = Tile { piece: 0, owner: 0 }
 
@@ -32,7 +32,7 @@ test "a line outgrows the window in any direction, and keeps its coordinates" {
 }
 
 test "no hex away from a lone tile can be used, inside the window or out" {
-  var cluster = Cluster.new()
+  var cluster = Cluster.new(pieces)
   cluster.place(Hex(0, 0), tile)
   coordinates = List.filled_by(41, i => i - 20) + [Int.min_value(), Int.max_value()]
   for q in coordinates {
@@ -53,4 +53,10 @@ test "the first tile can go anywhere within 2^62 of the origin" {
   expect position.cluster.place(Hex(0, limit + sign), tile) fails :too_far
   for index in 0..40 { position.place(Hex(limit + sign * index, limit), tile) }
   position.expect_same_tiles()
+}
+
+test "a tile of an unknown piece is refused" {
+  var cluster = Cluster.new([[:roam]])
+  expect cluster.place(Hex(0, 0), Tile { piece: 1, owner: 0 }) fails :unknown_piece
+  expect cluster.tile_count == 0
 }

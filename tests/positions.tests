@@ -1,9 +1,12 @@
 // Builds positions for the tests, in a Cluster and a Model at once.
-import boardless { Cluster, Hex, Tile }
+import boardless { Cluster, Gait, Hex, Moves, Piece, Tile }
 import random { Rng }
 import ./model { Model }
 
-pub data Position { cluster: Cluster = Cluster.new(), model: Model = Model {} }
+// The tests' tiles use these. The last one can't move.
+pub const pieces: List<Piece> = [[:creep(1)], [:roam], [:creep(3)], [:creep(2), :roam], []]
+
+pub data Position { cluster: Cluster = Cluster.new(pieces), model: Model = Model {} }
 
 pub fn Position.place(edit self, hex: Hex, tile: Tile) {
   @cluster.place(hex, tile)
@@ -11,7 +14,7 @@ pub fn Position.place(edit self, hex: Hex, tile: Tile) {
 }
 
 pub fn random_tile(edit rng: Rng) -> Tile {
-  Tile { piece: u16(rng.below(5)), owner: u16(rng.below(2)) }
+  Tile { piece: u16(rng.below(pieces.size)), owner: u16(rng.below(2)) }
 }
 
 // Grows a cluster by a random walk, which leaves arms, holes and stacks.
@@ -30,7 +33,9 @@ pub fn random_position(edit rng: Rng, tile_count: Size) -> Position {
 
 // Builds a model's tiles in a new cluster, shifted by an offset, and starting from a random hex.
 pub fn rebuilt(original: Model, offset: Hex, edit rng: Rng) -> Cluster {
-  var cluster = Cluster.new(), pending = rng.sample(original.hexes(), 1), seen = Set.of(pending)
+  var cluster = Cluster.new(pieces)
+  var pending = rng.sample(original.hexes(), 1)
+  var seen = Set.of(pending)
   while pending.pop() is some(hex) {
     for tile in original.tiles_at(hex) {
       cluster.place(Hex(hex.q + offset.q, hex.r + offset.r), tile)
@@ -61,4 +66,47 @@ pub fn Position.expect_same_tiles(self) {
     expect @cluster.height(hex) == tiles.size
     expect @cluster.top(hex) == tiles.last()
   }
+}
+
+// Compares one hex's moves with the model's. A path has to suit the first gait that gets there.
+pub fn Position.expect_moves(self, from: Hex, gaits: [Gait], moves: Moves) {
+  if @model.height(from) == 0 or @model.is_pinned(from) {
+    expect moves.size() == 0
+    return
+  }
+
+  rest = @model.without_top(from)
+  var gait_to = Map<Hex, Gait>()
+  for gait in gaits {
+    for hex in model.destinations(rest, from, gait) { _ = gait_to.get_or_insert(hex, gait) }
+  }
+
+  expect model.in_order(moves.list().map(move => move.to)) == model.in_order(gait_to.keys())
+  for index, move in moves.list() {
+    path = moves.path(index)
+    expect move.from == from and path.first() == from and path.last() == move.to
+    expect gait_to.get(move.to) is some(gait) and model.allows_path(rest, gait, path)
+  }
+}
+
+// Reads a drawing, in which a digit is a stack's height and a period is an empty hex. Each row is
+// half a hex to the right of the one above, and the first symbol is at (0, 0).
+pub fn drawn(drawing: Str) -> Cluster {
+  var wanted = Model {}
+  for r, line in drawing.lines() {
+    for q, symbol in line.words().list() {
+      height = if symbol == "." { 0 } else { symbol.to_int() else panic("{symbol} isn't a height") }
+      for _ in 0..height { wanted.put(Hex(q, r), Tile { piece: 0, owner: 0 }) }
+    }
+  }
+
+  var rng = random.new(0)
+  rebuilt(wanted, Hex(0, 0), edit rng)
+}
+
+// Returns where a tile can go with one gait, in order.
+pub fn reach(cluster: Cluster, from: Hex, gait: Gait) -> List<Hex> {
+  var moves = Moves.new()
+  cluster.generate_as(from, [gait], edit moves)
+  model.in_order(moves.list().map(move => move.to))
 }

@@ -1,0 +1,12 @@
+// How the caller says what its pieces can do.
+
+// One way of moving.
+pub type Gait =
+  // Slides around the rim, from one hex up to this many. A slide goes along a tile, and never
+  // between two. Only a tile that's on the table can slide.
+  | creep(Size)
+  // Creeps any distance.
+  | roam
+
+// A piece can use any one of its gaits in a move.
+pub type Piece = List<Gait>

@@ -1,0 +1,45 @@
+// Positions that were worked out by hand.
+import boardless { Hex }
+import ./positions { drawn, reach }
+
+test "a lone tile has nothing to slide along" { expect reach(drawn("1"), Hex(0, 0), :roam) == [] }
+
+test "a creeper goes as far as its limit" {
+  line = drawn("1 1 1")
+  expect reach(line, Hex(0, 0), :creep(0)) == []
+  expect reach(line, Hex(0, 0), :creep(1)) == [Hex(1, -1), Hex(0, 1)]
+  expect reach(line, Hex(0, 0), :creep(2)) == [Hex(1, -1), Hex(2, -1), Hex(0, 1), Hex(1, 1)]
+  expect reach(line, Hex(0, 0), :roam).size == 7
+  expect reach(line, Hex(1, 0), :roam) == []
+}
+
+test "a gap that's one hex wide can't be entered or left" {
+  outside = drawn("""
+    . 1 1 .
+     1 . . 1
+      1 1 1 .
+    """)
+  expect reach(outside, Hex(3, 1), :roam).has(Hex(3, 0))
+  expect not reach(outside, Hex(3, 1), :roam).has(Hex(1, 1))
+
+  inside = drawn("""
+    . 1 1
+     1 1 .
+      1 1 .
+    """)
+  expect not inside.is_pinned(Hex(1, 1))
+  expect reach(inside, Hex(1, 1), :roam) == []
+}
+
+test "a slide can't let go of one tile to reach another" {
+  bay = drawn("""
+    . 1 1 1
+     1 . . 1
+      1 . 1 .
+    """)
+
+  // (1, 2) touches the cluster at (2, 2), but nothing flanks the step to it.
+  expect reach(bay, Hex(0, 2), :creep(1)) == [Hex(1, 1), Hex(-1, 2)]
+}
+
+test "a tile on a stack can't slide" { expect reach(drawn("2 1"), Hex(0, 0), :roam) == [] }

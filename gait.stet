@@ -7,6 +7,8 @@ pub type Gait =
   | creep(Size)
   // Creeps any distance.
   | roam
+  // Jumps from the table over a straight line of occupied hexes, to the first empty one.
+  | hop
 
 // A piece can use any one of its gaits in a move.
 pub type Piece = List<Gait>

@@ -10,6 +10,7 @@ pub fn follow(gait: Gait, rest: Bitboard, edit paths: Paths) {
   match gait {
     :creep(limit) => if is_on_table { creep(limit, rest, edit paths) }
     :roam => if is_on_table { creep(Int.max_value(), rest, edit paths) }
+    :hop => if is_on_table { hop(rest, edit paths) }
   }
 }
 
@@ -31,4 +32,19 @@ fn creep(limit: Int, rest: Bitboard, edit paths: Paths) {
     next = end
     distance += 1
   }
+}
+
+fn hop(rest: Bitboard, edit paths: Paths) {
+  offsets = rest.window.offsets()
+  root = paths.begin_search()
+  ring.each_side(rest.ring(paths.start), side => {
+    var node = root, cell = paths.start
+    loop {
+      cell += offsets[side]
+      node = paths.extend(node, side, cell)
+      if not rest.has(cell) { break }
+    }
+
+    paths.arrive(node)
+  })
 }

@@ -43,3 +43,13 @@ test "a slide can't let go of one tile to reach another" {
 }
 
 test "a tile on a stack can't slide" { expect reach(drawn("2 1"), Hex(0, 0), :roam) == [] }
+
+test "a hopper lands on the first empty hex, however high the line is" {
+  lines = drawn("""
+    1 3 1 . 1
+     1 . 1 1
+    """)
+  expect reach(lines, Hex(0, 0), :hop) == [Hex(3, 0), Hex(0, 2)]
+  expect reach(lines, Hex(1, 0), :hop) == []
+  expect reach(drawn("1"), Hex(0, 0), :hop) == []
+}

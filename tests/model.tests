@@ -84,11 +84,23 @@ fn slide_counts(rest: Model, from: Hex) -> Map<Hex, Int> {
   counts
 }
 
+fn hops(rest: Model, from: Hex) -> List<List<Hex>> {
+  if rest.height(from) > 0 { return [] }
+  lines = List.filled_by(6, side => {
+    var line: List<Hex> = [from, neighbors(from)[side]]
+    while rest.height(line[line.size - 1]) > 0 { line.push(neighbors(line[line.size - 1])[side]) }
+    line
+  })
+
+  lines.filter(line => line.size > 2)
+}
+
 pub fn destinations(rest: Model, from: Hex, gait: Gait) -> List<Hex> {
   match gait {
     :creep(limit) => slide_counts(rest, from)
       .filter_map((hex, count) => if 1 <= count <= limit { hex } else { none })
     :roam => slide_counts(rest, from).keys().filter(hex => hex != from)
+    :hop => hops(rest, from).map(path => path[path.size - 1])
   }
 }
 
@@ -101,5 +113,6 @@ pub fn allows_path(rest: Model, gait: Gait, path: [Hex]) -> Bool {
   match gait {
     :creep(_) | :roam => steps_of(path).all(((from, to)) => can_slide(rest, from, to))
       and slide_counts(rest, path[0]).get(path[path.size - 1]) == path.size - 1
+    :hop => hops(rest, path[0]).any(line => line == path)
   }
 }

@@ -4,7 +4,15 @@ import random { Rng }
 import ./model { Model }
 
 // The tests' tiles use these. The last one can't move.
-pub const pieces: List<Piece> = [[:creep(1)], [:roam], [:creep(3)], [:creep(2), :roam], []]
+pub const pieces: List<Piece> = [
+  [:creep(1)],
+  [:roam],
+  [:creep(3)],
+  [:creep(2), :roam],
+  [:hop],
+  [:hop, :roam],
+  [],
+]
 
 pub data Position { cluster: Cluster = Cluster.new(pieces), model: Model = Model {} }
 

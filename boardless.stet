@@ -14,6 +14,7 @@ pub type Direction = hex.Direction
 
 pub type Piece = gait.Piece
 pub type Gait = gait.Gait
+pub type Step = gait.Step
 
 pub type Move = moves.Move
 pub type Moves = moves.Moves

@@ -9,6 +9,21 @@ pub type Gait =
   | roam
   // Jumps from the table over a straight line of occupied hexes, to the first empty one.
   | hop
+  // Takes one step of any kind.
+  | climb
+  // Takes exactly these steps, and never comes to a hex twice. Every such path is tried, so a long
+  // route over the top of the cluster takes time and memory that grow fivefold with each step.
+  | route(List<Step>)
+
+// A move to a neighboring hex. No step passes between two stacks that both reach the height at
+// which the tile travels.
+pub type Step =
+  // From the table to the table, along a tile.
+  | slide
+  // From anywhere to the top of a stack.
+  | onto
+  // From the top of a stack to the table.
+  | down
 
 // A piece can use any one of its gaits in a move.
 pub type Piece = List<Gait>

@@ -56,6 +56,6 @@ internal fn Moves.reset(edit self, occupied: Bitboard) {
 internal fn Moves.add(edit self, start: Cell, gaits: [Gait], stacks: [Stack]) {
   if stacks[start].height == 1 { @occupied.remove(start) }
   @paths.begin_tile(start)
-  for gait in gaits { search.follow(gait, @occupied, edit @paths) }
+  for gait in gaits { search.follow(gait, @occupied, stacks, edit @paths) }
   @occupied.add(start)
 }

@@ -61,6 +61,12 @@ pub inline fn Paths.arrive(edit self, node: Size) {
   @marks[cell] = @search
 }
 
+pub inline fn Paths.passes_through(self, end: Size, cell: Cell) -> Bool {
+  var is_found = false
+  @walk_back(end, passed => is_found |= passed == cell)
+  is_found
+}
+
 // Visits the cells of the path that ends at this node, from last to first.
 pub inline fn Paths.walk_back(self, end: Size, visit: fn(Cell)) {
   var node = end

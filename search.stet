@@ -1,16 +1,20 @@
 // Finds where one tile can go. In this file, `rest` is the occupied cells once the tile has been
 // lifted, so that it neither blocks its own path nor counts as something to slide along.
 import ./bitboard { Bitboard }
-import ./gait { Gait }
+import ./gait { Gait, Step }
 import ./paths { Paths }
-import ./ring
+import ./ring { Ring }
+import ./tile { Stack }
+import ./window { Cell }
 
-pub fn follow(gait: Gait, rest: Bitboard, edit paths: Paths) {
+pub fn follow(gait: Gait, rest: Bitboard, stacks: [Stack], edit paths: Paths) {
   is_on_table = not rest.has(paths.start)
   match gait {
     :creep(limit) => if is_on_table { creep(limit, rest, edit paths) }
     :roam => if is_on_table { creep(Int.max_value(), rest, edit paths) }
     :hop => if is_on_table { hop(rest, edit paths) }
+    :climb => climb(rest, stacks, edit paths)
+    :route(steps) => route(steps, rest, stacks, edit paths)
   }
 }
 
@@ -47,4 +51,75 @@ fn hop(rest: Bitboard, edit paths: Paths) {
 
     paths.arrive(node)
   })
+}
+
+fn climb(rest: Bitboard, stacks: [Stack], edit paths: Paths) {
+  offsets = rest.window.offsets()
+  root = paths.begin_search()
+  start = paths.start
+  occupied = rest.ring(start)
+  sides = if rest.has(start) { 63 } else { occupied | ring.slides(occupied) }
+  ring.each_side(without_blocked(sides, start, start, rest, stacks), side => {
+    paths.arrive(paths.extend(root, side, start + offsets[side]))
+  })
+}
+
+// Unlike creep, this keeps every path to a cell, since each rules out different later steps.
+fn route(steps: [Step], rest: Bitboard, stacks: [Stack], edit paths: Paths) {
+  if steps.is_empty() { return }
+
+  offsets = rest.window.offsets()
+  var next = paths.begin_search()
+  for step in steps {
+    end = paths.nodes.size
+    for index in next..end {
+      node = paths.nodes[index]
+      ring.each_side(step_sides(step, node.cell, paths.start, rest, stacks) & node.exits, side => {
+        cell = node.cell + offsets[side]
+        if not paths.passes_through(index, cell) { _ = paths.extend(index, side, cell) }
+      })
+    }
+
+    next = end
+  }
+
+  for index in next..paths.nodes.size { paths.arrive(index) }
+}
+
+// Returns the sides to which a tile that set out from `start` can take this step from a cell.
+inline fn step_sides(step: Step, cell: Cell, start: Cell, rest: Bitboard, stacks: [Stack]) -> Ring {
+  occupied = rest.ring(cell)
+  is_on_table = not rest.has(cell)
+  match step {
+    :slide => if is_on_table { ring.slides(occupied) } else { 0 }
+    :onto => without_blocked(occupied, cell, start, rest, stacks)
+    :down => if is_on_table { 0 } else { without_blocked(occupied ^ 63, cell, start, rest, stacks) }
+  }
+}
+
+// Leaves out the steps that would squeeze between two stacks. Only a side with a tile on both
+// flanks can be one, so most steps need no heights.
+inline fn without_blocked(
+  sides: Ring,
+  cell: Cell,
+  start: Cell,
+  rest: Bitboard,
+  stacks: [Stack],
+) -> Ring {
+  offsets = rest.window.offsets()
+  var open = sides
+  ring.each_side(sides & ring.gates(rest.ring(cell)), side => {
+    from = height_without(start, stacks, cell)
+    to = height_without(start, stacks, cell + offsets[side])
+    left = height_without(start, stacks, cell + offsets[ring.turned(side, 5)])
+    right = height_without(start, stacks, cell + offsets[ring.turned(side, 1)])
+    if min(left, right) > max(from, to) { open ^= u32(1) << side }
+  })
+
+  open
+}
+
+// Returns a cell's height once the top tile of `start` has been lifted.
+inline fn height_without(start: Cell, stacks: [Stack], cell: Cell) -> Int {
+  Int(stacks[cell].height) - Int(cell == start)
 }

@@ -1,5 +1,5 @@
 // Positions that were worked out by hand.
-import boardless { Hex }
+import boardless { Hex, Step }
 import ./positions { drawn, reach }
 
 test "a lone tile has nothing to slide along" { expect reach(drawn("1"), Hex(0, 0), :roam) == [] }
@@ -52,4 +52,35 @@ test "a hopper lands on the first empty hex, however high the line is" {
   expect reach(lines, Hex(0, 0), :hop) == [Hex(3, 0), Hex(0, 2)]
   expect reach(lines, Hex(1, 0), :hop) == []
   expect reach(drawn("1"), Hex(0, 0), :hop) == []
+}
+
+test "a climber on the table slides or climbs, and on a stack goes any way" {
+  expect reach(drawn("1 4"), Hex(0, 0), :climb) == [Hex(1, -1), Hex(1, 0), Hex(0, 1)]
+  expect reach(drawn("2"), Hex(0, 0), :climb).size == 6
+}
+
+test "a climber is stopped only by two stacks that are taller than both ends of its step" {
+  from = each(0..3)
+  to = each(0..3)
+  left = each(1..4)
+  right = each(1..4)
+
+  // The climber is on top at (0, 1), and the rest join up around the east.
+  gate = drawn(". {left} 1\n{from + 1} {to} 1\n{right} 1 .")
+  is_blocked = left > from and left > to and right > from and right > to
+  expect reach(gate, Hex(0, 1), :climb).has(Hex(1, 1)) == not is_blocked
+}
+
+test "a route takes all of its steps, and never doubles back" {
+  line = drawn("1 1 1")
+  expect reach(line, Hex(0, 0), :route([:slide, :slide, :slide])) == [Hex(3, -1), Hex(2, 1)]
+  expect reach(line, Hex(0, 0), :route([:onto, :onto, :down])).size == 5
+  expect reach(line, Hex(0, 0), :route([:onto, :onto, :onto])) == []
+  expect reach(line, Hex(0, 0), :route([])) == []
+}
+
+test "a route can't end where it began" {
+  pair = drawn("1 1")
+  expect reach(pair, Hex(0, 0), :route(List.filled(5, Step.slide))) == [Hex(1, -1), Hex(0, 1)]
+  expect reach(pair, Hex(0, 0), :route(List.filled(6, Step.slide))) == []
 }

@@ -1,4 +1,4 @@
-import boardless { Hex, Move, Moves }
+import boardless { Gait, Hex, Move, Moves, Step }
 import random
 import ./model
 import ./positions { pieces, random_position }
@@ -9,6 +9,18 @@ test "each tile has the model's moves, by paths that it allows" (seed: u32) {
   for hex in position.model.hexes() + position.model.rim() {
     position.cluster.generate_from(hex, edit moves)
     gaits = position.model.tiles_at(hex).last().map(tile => pieces[tile.piece]) else []
+    position.expect_moves(hex, gaits, moves)
+  }
+}
+
+type ShortRoute = List<Step> where it.size <= 5
+
+test "any route agrees with the model" (seed: u32, steps: ShortRoute, limit: u8) {
+  var rng = random.new(seed), position = random_position(edit rng, rng.between(1, 20))
+  var moves = Moves.new()
+  gaits: List<Gait> = [:route(steps), :creep(limit)]
+  for hex in position.model.hexes() {
+    position.cluster.generate_as(hex, gaits, edit moves)
     position.expect_moves(hex, gaits, moves)
   }
 }

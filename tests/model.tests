@@ -1,6 +1,6 @@
 // The rules in their plainest form, with no window and no bits. This takes only types from the
 // package, and calls none of its code.
-import boardless { Gait, Hex, Tile }
+import boardless { Gait, Hex, Step, Tile }
 
 pub data Model { stacks: Map<Hex, List<Tile>> = Map() }
 
@@ -95,12 +95,39 @@ fn hops(rest: Model, from: Hex) -> List<List<Hex>> {
   lines.filter(line => line.size > 2)
 }
 
+fn can_step(rest: Model, from: Hex, to: Hex, step: Step) -> Bool {
+  // The tile travels just above the taller of the two stacks.
+  travel_height = max(rest.height(from), rest.height(to)) + 1
+  if flanks(from, to).all(hex => rest.height(hex) >= travel_height) { return false }
+  match step {
+    :slide => can_slide(rest, from, to)
+    :onto => rest.height(to) > 0
+    :down => rest.height(from) > 0 and rest.height(to) == 0
+  }
+}
+
+// Returns every way to carry on from a path by these steps.
+fn routes(rest: Model, path: List<Hex>, steps: [Step]) -> List<List<Hex>> {
+  step = steps.first() else return [path]
+  from = path[path.size - 1]
+  neighbors(from)
+    .filter(to => not path.has(to) and can_step(rest, from, to, step))
+    .flat_map(to => routes(rest, path + [to], steps[1..]))
+}
+
+fn climbs(rest: Model, from: Hex) -> List<List<Hex>> {
+  Step.all.flat_map(step => routes(rest, [from], [step]))
+}
+
 pub fn destinations(rest: Model, from: Hex, gait: Gait) -> List<Hex> {
   match gait {
     :creep(limit) => slide_counts(rest, from)
       .filter_map((hex, count) => if 1 <= count <= limit { hex } else { none })
     :roam => slide_counts(rest, from).keys().filter(hex => hex != from)
     :hop => hops(rest, from).map(path => path[path.size - 1])
+    :climb => climbs(rest, from).map(path => path[1])
+    :route(steps) =>
+      routes(rest, [from], steps).map(path => path[steps.size]).filter(hex => hex != from)
   }
 }
 
@@ -114,5 +141,7 @@ pub fn allows_path(rest: Model, gait: Gait, path: [Hex]) -> Bool {
     :creep(_) | :roam => steps_of(path).all(((from, to)) => can_slide(rest, from, to))
       and slide_counts(rest, path[0]).get(path[path.size - 1]) == path.size - 1
     :hop => hops(rest, path[0]).any(line => line == path)
+    :climb => climbs(rest, path[0]).any(way => way == path)
+    :route(steps) => routes(rest, [path[0]], steps).any(way => way == path)
   }
 }

@@ -11,6 +11,10 @@ pub const pieces: List<Piece> = [
   [:creep(2), :roam],
   [:hop],
   [:hop, :roam],
+  [:climb],
+  [:route([:slide, :slide, :slide])],
+  [:route([:onto, :onto, :down])],
+  [:creep(1), :hop, :route([:onto, :down, :slide]), :climb, :roam],
   [],
 ]
 

@@ -18,6 +18,7 @@ pub type Step = gait.Step
 
 pub type Move = moves.Move
 pub type Moves = moves.Moves
+pub type Played = cluster.Played
 
 pub type Cluster = cluster.Cluster
 pub type Tile = tile.Tile

@@ -4,7 +4,7 @@ import ./cuts
 import ./gait { Gait, Piece }
 import ./hex { Hex }
 import ./key { PositionKey }
-import ./moves { Moves }
+import ./moves { Move, Moves }
 import ./tile { Stack, Tile }
 import ./window { Cell, Window }
 
@@ -18,11 +18,16 @@ pub table Refusal | message: Str {
   detached        | "the tile wouldn't touch the cluster"
   no_tile         | "there's no tile there"
   pinned          | "lifting the tile would split the cluster"
+  out_of_reach    | "the tile has no move to there"
+  stale           | "the move is for another position"
 }
 
 Refusal is Shown {
   fn text(self) -> Text { @message }
 }
+
+// A move that has been made, which `undo` can take back.
+pub type Played { from: Hex, to: Hex, stamp_after: u64 }
 
 // The tile that lies on the table is at level 0.
 data Spot { hex: Hex, level: u32 }
@@ -87,7 +92,7 @@ pub fn Cluster.each_on_rim<E>(self, visit: fn(Hex) fails E) fails E {
 // Replaces the list with all of an owner's moves, in order of the r and then the q that they're
 // from. A tile has one move for each hex that it can reach.
 pub fn Cluster.generate(self, owner: u16, edit moves: Moves) {
-  moves.reset(@occupied)
+  moves.reset(@occupied, @position_key.stamp())
   @occupied.each(cell => {
     tile = @stacks[cell].top
     if tile.owner == owner and not @is_pinned_at(cell) {
@@ -98,17 +103,38 @@ pub fn Cluster.generate(self, owner: u16, edit moves: Moves) {
 
 // Replaces the list with the moves of one hex's top tile. An empty hex has none.
 pub fn Cluster.generate_from(self, hex: Hex, edit moves: Moves) {
-  tile = @top(hex) else return moves.reset(@occupied)
+  tile = @top(hex) else return moves.reset(@occupied, @position_key.stamp())
   @generate_as(hex, @pieces[tile.piece], edit moves)
 }
 
 // Like generate_from, but with these gaits in place of the tile's own, as for a piece that mimics
 // its neighbors.
 pub fn Cluster.generate_as(self, hex: Hex, gaits: [Gait], edit moves: Moves) {
-  moves.reset(@occupied)
+  moves.reset(@occupied, @position_key.stamp())
   if @occupied_cell(hex) is some(cell) and not @is_pinned_at(cell) {
     moves.add(cell, gaits, @stacks)
   }
+}
+
+// Checks a move that came from outside, as from a player. It doesn't ask who owns the tile.
+pub fn Cluster.find_move(self, from: Hex, to: Hex) -> Move fails Refusal {
+  if @height(from) == 0 { fail :no_tile }
+  if @is_pinned(from) { fail :pinned }
+
+  var moves = Moves.new()
+  @generate_from(from, edit moves)
+  moves.list().first_where(move => move.to == to) else fail :out_of_reach
+}
+
+// Makes a move that was generated for this position, by this cluster or any other.
+pub fn Cluster.play(edit self, move: Move) -> ignorable Played fails Refusal {
+  @shift(move.from, move.to, move.stamp)
+  Played { from: move.from, to: move.to, stamp_after: @position_key.stamp() }
+}
+
+// Takes a move back. Whatever has changed since has to be undone first.
+pub fn Cluster.undo(edit self, played: Played) fails Refusal {
+  @shift(played.to, played.from, played.stamp_after)
 }
 
 // Adds a tile beside the cluster, or on top of one of its stacks. The first can go anywhere.
@@ -123,8 +149,7 @@ pub fn Cluster.place(edit self, hex: Hex, tile: Tile) fails Refusal {
   cell = @occupied.window.cell_of(hex) else fail :detached
   if @tile_count > 0 and not @touches(cell) { fail :detached }
   @put(cell, tile)
-  if @occupied.window.is_in_margin(cell) { @recenter() }
-  @follow_anchor()
+  @settle(cell)
 }
 
 // Takes the top tile of a hex off the table, as for a capture or to undo a placement.
@@ -151,6 +176,15 @@ fn Cluster.touches(self, cell: Cell) -> Bool {
 
 inline fn Cluster.is_pinned_at(self, cell: Cell) -> Bool {
   @stacks[cell].height == 1 and cuts.is_cut(@occupied, cell, @hole_count > 0)
+}
+
+fn Cluster.shift(edit self, from: Hex, to: Hex, stamp: u64) fails Refusal {
+  if stamp != @position_key.stamp() { fail :stale }
+
+  start = @occupied_cell(from) else panic("two positions share a stamp")
+  end = @occupied.window.cell_of(to) else panic("two positions share a stamp")
+  @put(end, @lift(start))
+  @settle(end)
 }
 
 fn Cluster.put(edit self, cell: Cell, tile: Tile) {
@@ -185,6 +219,12 @@ fn Cluster.lift(edit self, cell: Cell) -> Tile {
   @position_key.toggle(hex, height - 1, top)
   @tile_count -= 1
   top
+}
+
+// Lets the window and the key catch up, after a tile has landed on this cell.
+fn Cluster.settle(edit self, cell: Cell) {
+  if @occupied.window.is_in_margin(cell) { @recenter() }
+  @follow_anchor()
 }
 
 // Works the key out afresh if the cluster's first hex has changed, which few moves do.

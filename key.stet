@@ -16,6 +16,11 @@ pub fn PositionKey.toggle(edit self, hex: Hex, level: u32, tile: Tile) {
   @value ^= term(@anchor, hex, level, tile)
 }
 
+// Returns a hash that, unlike the key, also tells where the cluster is.
+pub fn PositionKey.stamp(self) -> u64 {
+  @value ^ mix(mix(u64.wrap(@anchor.q)) ^ u64.wrap(@anchor.r))
+}
+
 fn term(anchor: Hex, hex: Hex, level: u32, tile: Tile) -> u64 {
   // No window is 2^31 cells across, so each half of the word has room for its distance.
   place = u64.wrap(hex.q - anchor.q) +% (u64.wrap(hex.r - anchor.r) <<% 32)

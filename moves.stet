@@ -7,8 +7,9 @@ import ./search
 import ./tile { Stack }
 import ./window { Cell, Window }
 
-// A legal move of the top tile of one hex to the top of another.
-pub type Move { pub readonly from: Hex, pub readonly to: Hex }
+// A legal move of the top tile of one hex to the top of another. Only a cluster can make one.
+// The stamp ties it to the position in which it's legal, so playing it needs no second search.
+pub type Move { pub readonly from: Hex, pub readonly to: Hex, internal readonly stamp: u64 }
 
 Move is Equal
 
@@ -18,7 +19,7 @@ Move is Shown {
 
 // Make one of these and reuse it, since it stops allocating once it's large enough. It has its own
 // copy of the window, so it reads the same whatever happens to the cluster afterwards.
-pub type Moves { occupied: Bitboard, paths: Paths }
+pub type Moves { occupied: Bitboard, paths: Paths, stamp: u64 = 0 }
 
 pub fn Moves.new() -> Moves {
   Moves { occupied: Bitboard.new(Window.around(Hex(0, 0), Hex(0, 0))), paths: Paths.new() }
@@ -31,7 +32,8 @@ pub fn Moves.at(self, index: Size) -> Move {
 
   arrival = @paths.arrivals[index]
   window = @occupied.window
-  Move { from: window.hex_of(arrival.start), to: window.hex_of(@paths.nodes[arrival.node].cell) }
+  end = @paths.nodes[arrival.node].cell
+  Move { from: window.hex_of(arrival.start), to: window.hex_of(end), stamp: @stamp }
 }
 
 // Returns each hex that a move passes through or over, including where it starts and ends.
@@ -47,7 +49,8 @@ pub fn Moves.path(self, index: Size) -> List<Hex> {
 pub fn Moves.list(self) -> List<Move> { List.filled_by(@size(), index => @at(index)) }
 
 // Empties the list, ready for a position with these cells.
-internal fn Moves.reset(edit self, occupied: Bitboard) {
+internal fn Moves.reset(edit self, occupied: Bitboard, stamp: u64) {
+  @stamp = stamp
   @occupied.copy_from(occupied)
   @paths.reset(occupied.window.area())
 }

@@ -1,5 +1,5 @@
 // Builds positions for the tests, in a Cluster and a Model at once.
-import boardless { Cluster, Gait, Hex, Moves, Piece, Tile }
+import boardless { Cluster, Gait, Hex, Move, Moves, Piece, Played, Tile }
 import random { Rng }
 import ./model { Model }
 
@@ -23,6 +23,11 @@ pub data Position { cluster: Cluster = Cluster.new(pieces), model: Model = Model
 pub fn Position.place(edit self, hex: Hex, tile: Tile) {
   @cluster.place(hex, tile)
   @model.put(hex, tile)
+}
+
+pub fn Position.play(edit self, move: Move) -> ignorable Played {
+  @model.put(move.to, @model.lift(move.from))
+  @cluster.play(move)
 }
 
 pub fn random_tile(edit rng: Rng) -> Tile {

@@ -1,0 +1,116 @@
+import boardless { Direction, Hex, Move, Moves, Played, Tile }
+import random
+import ./model { Model }
+import ./positions { Position, drawn, pieces, random_position, rebuilt }
+
+test "a game agrees with the model, and can be taken back move by move" (seed: u32) {
+  var rng = random.new(seed), position = random_position(edit rng, rng.between(2, 20))
+  var moves = Moves.new(), history = List<(Played, Model, u64)>()
+  for _ in 0..25 {
+    from = rng.choice(position.model.hexes()) else panic("the table is empty")
+    tile = position.cluster.top(from) else panic("{from} is empty")
+    position.cluster.generate_from(from, edit moves)
+    position.expect_moves(from, pieces[tile.piece], moves)
+
+    move = rng.choice(moves.list()) else continue
+    before = copy position.model
+    key = position.cluster.key()
+    history.push((position.play(move), before, key))
+    expect position.model.is_connected()
+    expect position.cluster.key() == rebuilt(position.model, Hex(70, -9), edit rng).key()
+  }
+
+  position.expect_same_tiles()
+  while history.pop() is some((played, before, key)) {
+    position.cluster.undo(played)
+    position.model = before
+    expect position.cluster.key() == key
+  }
+
+  position.expect_same_tiles()
+}
+
+// The hindmost tile always makes the move that gains the most ground.
+test "a cluster that walks across many windows has the model's moves all the way" {
+  heading = each(Direction.all)
+  var position = Position {}, moves = Moves.new(), rng = random.new(0), history = List<Played>()
+  for q in 0..5 { position.place(Hex(q, 0), Tile { piece: 1, owner: 0 }) }
+
+  start = copy position.model
+  for _ in 0..100 {
+    for hex in position.model.hexes() {
+      position.cluster.generate_from(hex, edit moves)
+      position.expect_moves(hex, [:roam], moves)
+    }
+
+    position.cluster.generate(0, edit moves)
+    move = moves.list().max_by(move => progress(move.to, heading) - progress(move.from, heading))
+    history.push(position.play(move else panic("the cluster is stuck")))
+    position.expect_same_tiles()
+    expect position.cluster.key() == rebuilt(position.model, Hex(0, 0), edit rng).key()
+  }
+
+  expect position.model.hexes().all(hex => progress(hex, heading) > 2 * 64)
+  for played in reverse history { position.cluster.undo(played) }
+  position.model = start
+  position.expect_same_tiles()
+}
+
+// Returns twice the distance from the origin, measured along a direction.
+fn progress(hex: Hex, heading: Direction) -> Int {
+  2 * hex.q * heading.q + 2 * hex.r * heading.r + hex.q * heading.r + hex.r * heading.q
+}
+
+test "find_move accepts exactly the generated moves, and says why it refuses" (seed: u32) {
+  var rng = random.new(seed), position = random_position(edit rng, rng.between(1, 8))
+  var moves = Moves.new()
+  hexes = position.model.hexes() + position.model.rim() + [Hex(Int.max_value(), Int.min_value())]
+  for from in hexes {
+    position.cluster.generate_from(from, edit moves)
+    for to in hexes {
+      if moves.list().first_where(move => move.to == to) is some(move) {
+        expect position.cluster.find_move(from, to) == move
+      } else if position.model.height(from) == 0 {
+        expect position.cluster.find_move(from, to) fails :no_tile
+      } else if position.model.is_pinned(from) {
+        expect position.cluster.find_move(from, to) fails :pinned
+      } else {
+        expect position.cluster.find_move(from, to) fails :out_of_reach
+      }
+    }
+  }
+}
+
+test "a tile that has been covered can't make the move that it had" {
+  var cluster = drawn("1 1")
+  move = cluster.find_move(Hex(0, 0), Hex(0, 1))
+  cluster.place(Hex(0, 0), Tile { piece: 0, owner: 1 })
+  key = cluster.key()
+  expect cluster.play(move) fails :stale
+  expect cluster.key() == key
+
+  var moves = Moves.new()
+  cluster.generate(0, edit moves)
+  expect moves.size() == 2 and moves.list().all(other => other.from == Hex(1, 0))
+
+  cluster.remove(Hex(0, 0))
+  expect cluster.play(move) succeeds
+}
+
+test "a move is refused once the same shape has drifted" {
+  move = drawn("1 1 1").find_move(Hex(2, 0), Hex(2, -1))
+  var drifted = drawn(". 1 1 1")
+  expect drifted.key() == drawn("1 1 1").key()
+  expect drifted.play(move) fails :stale
+}
+
+test "moves are undone only once, and last first" {
+  var cluster = drawn("1 1")
+  first = cluster.play(cluster.find_move(Hex(0, 0), Hex(0, 1)))
+  second = cluster.play(cluster.find_move(Hex(0, 1), Hex(1, 1)))
+  expect cluster.undo(first) fails :stale
+  cluster.undo(second)
+  expect cluster.undo(second) fails :stale
+  cluster.undo(first)
+  expect cluster.height(Hex(0, 0)) == 1
+}

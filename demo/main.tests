@@ -1,0 +1,24 @@
+import system { FakeEnv, FakeLog, FakeStdout }
+
+fn run_with(arguments: List<Text>) -> (u8, Text) {
+  var stdout = FakeStdout.new()
+  code = with Console = edit stdout, Log = FakeLog.new(), Env = FakeEnv { arguments } { main() }
+  (code, stdout.out.utf8_lossy())
+}
+
+test "the demo plays until a queen is surrounded" {
+  (code, output) = run_with([])
+  expect code == 0
+  expect output.starts_with("1. White ") and output.contains(" > ") and output.ends_with(" wins.\n")
+}
+
+test "a seed has to be a number" { expect run_with(["ant"]) == (2, "") }
+
+test "a drawing shows owners, stacks and the rim" {
+  var cluster = Game.new().cluster
+  cluster.place(Hex(0, 0), Tile { piece: 0, owner: 0 })
+  cluster.place(Hex(1, 0), Tile { piece: 4, owner: 0 })
+  cluster.place(Hex(1, 0), Tile { piece: 2, owner: 1 })
+  expect drawing(cluster).lines()[1..4]
+    == ["      .   .   .", "    .   Q   b2  .", "      .   .   ."]
+}

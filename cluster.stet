@@ -128,32 +128,35 @@ pub fn Cluster.find_move(self, from: Hex, to: Hex) -> Move fails Refusal {
 
 // Makes a move that was generated for this position, by this cluster or any other.
 pub fn Cluster.play(edit self, move: Move) -> ignorable Played fails Refusal {
+  claim if fails { identical(self, old self) }
+
   @shift(move.from, move.to, move.stamp)
   Played { from: move.from, to: move.to, stamp_after: @position_key.stamp() }
 }
 
 // Takes a move back. Whatever has changed since has to be undone first.
 pub fn Cluster.undo(edit self, played: Played) fails Refusal {
+  claim if fails { identical(self, old self) }
+
   @shift(played.to, played.from, played.stamp_after)
 }
 
 // Adds a tile beside the cluster, or on top of one of its stacks. The first can go anywhere.
 pub fn Cluster.place(edit self, hex: Hex, tile: Tile) fails Refusal {
-  if tile.piece >= @pieces.size { fail :unknown_piece }
-  if @tile_count == 0 {
-    if not is_near_origin(hex) { fail :too_far }
-    @move_window(Window.around(hex, hex))
-    @position_key = PositionKey(hex)
-  }
+  claim if fails { identical(self, old self) }
 
-  cell = @occupied.window.cell_of(hex) else fail :detached
-  if @tile_count > 0 and not @touches(cell) { fail :detached }
+  if tile.piece >= @pieces.size { fail :unknown_piece }
+  if @tile_count == 0 and not is_near_origin(hex) { fail :too_far }
+
+  cell = if @tile_count == 0 { @start_at(hex) } else { @touching_cell(hex) else fail :detached }
   @put(cell, tile)
   @settle(cell)
 }
 
 // Takes the top tile of a hex off the table, as for a capture or to undo a placement.
 pub fn Cluster.remove(edit self, hex: Hex) -> ignorable Tile fails Refusal {
+  claim if fails { identical(self, old self) }
+
   cell = @occupied_cell(hex) else fail :no_tile
   if @is_pinned_at(cell) { fail :pinned }
   tile = @lift(cell)
@@ -170,8 +173,18 @@ fn Cluster.occupied_cell(self, hex: Hex) -> Cell? {
   if @occupied.has(cell) { cell } else { none }
 }
 
-fn Cluster.touches(self, cell: Cell) -> Bool {
-  @occupied.has(cell) or (not @occupied.window.is_on_edge(cell) and @occupied.ring(cell) != 0)
+// Returns a hex's cell if it's occupied or on the rim.
+fn Cluster.touching_cell(self, hex: Hex) -> Cell? {
+  cell = try @occupied.window.cell_of(hex)
+  if @occupied.window.is_on_edge(cell) { return none }
+  if @occupied.has(cell) or @occupied.ring(cell) != 0 { cell } else { none }
+}
+
+// Gets an empty cluster ready for a first tile, and returns its cell.
+fn Cluster.start_at(edit self, hex: Hex) -> Cell {
+  @move_window(Window.around(hex, hex))
+  @position_key = PositionKey(hex)
+  @occupied.window.cell_of(hex) else panic("the window is too small")
 }
 
 inline fn Cluster.is_pinned_at(self, cell: Cell) -> Bool {

@@ -74,3 +74,10 @@ fn Window.row_of(self, cell: Cell) -> Size { cell >> @width_bits }
 pub proof fn coordinates_are_kept(window: Window, hex: Hex) {
   claim if window.cell_of(hex) is some(cell) { cell < window.area() and window.hex_of(cell) == hex }
 }
+
+// Each cell stands for a hex of its own, so two tiles can't be mistaken for each other.
+pub proof fn cells_are_kept(window: Window, cell: Cell) {
+  require cell < window.area()
+
+  claim window.cell_of(window.hex_of(cell)) == cell
+}

@@ -102,6 +102,8 @@ pub fn Game.count_lines(edit self, depth: Int, edit moves: Moves) -> Int {
   var total = 0
   for action in actions {
     @act(action)
+
+    // allow(may-not-terminate): the depth falls by one in each call, and stops at 1.
     total += @count_lines(depth - 1, edit moves)
     @take_back()
   }

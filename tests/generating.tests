@@ -1,7 +1,7 @@
-import boardless { Gait, Hex, Move, Moves, Step }
+import boardless { Gait, Hex, Move, Moves, Step, Tile }
 import random
 import ./model
-import ./positions { pieces, random_position }
+import ./positions { Position, pieces, random_position }
 
 test "each tile has the model's moves, by paths that it allows" (seed: u32) {
   var rng = random.new(seed), position = random_position(edit rng, rng.between(1, 24))
@@ -61,5 +61,24 @@ test "all along every path, the cluster is whole and nothing is squeezed" (seed:
     }
 
     expect move.from != move.to
+  }
+}
+
+test "a loop that's wider than the first window has the model's moves" {
+  var position = Position {}, moves = Moves.new(), hex = Hex(0, 0)
+  for side in 0..6 {
+    for _ in 0..20 {
+      position.place(hex, Tile { piece: 0, owner: 0 })
+      hex = model.neighbors(hex)[side]
+    }
+  }
+
+  // An arm reaches into the hole, so that tiles are pinned although the cluster has a loop.
+  for r in 1..6 { position.place(Hex(10, r), Tile { piece: 0, owner: 0 }) }
+
+  gaits: List<Gait> = [:hop, :climb, :roam]
+  for from in [Hex(0, 0), Hex(5, 0), Hex(10, 0), Hex(10, 3), Hex(10, 5), Hex(0, 40)] {
+    position.cluster.generate_as(from, gaits, edit moves)
+    position.expect_moves(from, gaits, moves)
   }
 }

@@ -15,3 +15,16 @@ SPEC.md is a short brief. Where it's silent, the package follows Hive, the best-
 5. Recentering never changes my coordinates, my legal moves or the position's key.
 6. The same arrangement has the same key, wherever it lies and however it was reached.
 7. A call that's refused changes nothing.
+
+## Other rules
+- A pinned tile can't move at all, even to a hex where it would join the parts up again.
+- A moving tile doesn't count as a neighbor of its own path, so a lone tile has no moves.
+- No move ends where it began. `:creep(0)` and an empty route give no moves.
+- A tile that's on a stack can't creep, roam or hop. A hop clears stacks of any height.
+- A path has both of its ends, and a hop's has each hex that it passes over.
+- A creeping or roaming move has a shortest path. If several gaits reach a hex, the path is from the first in the piece's list.
+- Moves come in order of the r and then the q that they start from. Their order and paths depend only on the position and the pieces.
+- The rim includes empty hexes inside a hole, and a tile can be placed there.
+- A key covers each tile's piece, owner and level, even if it's covered. Tiles with the same piece and owner are interchangeable, and an empty table's key is 0.
+- A move is for one position in one place. It's refused once the cluster has drifted, though the key is the same.
+- The first tile's q and r have to be within 2^62 of 0, so that drift can't overflow them.

@@ -1,0 +1,28 @@
+// The example from README.md.
+import boardless { Cluster, Hex, Moves, Tile }
+
+test "the README's example does what it says" {
+  var cluster = Cluster.new([[:roam], [:hop], [:climb]])
+  cluster.place(Hex(0, 0), Tile { piece: 0, owner: 0 })
+  cluster.place(Hex(1, 0), Tile { piece: 1, owner: 1 })
+  cluster.place(Hex(2, 0), Tile { piece: 2, owner: 1 })
+  expect cluster.is_pinned(Hex(1, 0))
+
+  var moves = Moves.new()
+  cluster.generate(0, edit moves)
+  expect moves.size() == 7
+  expect "{moves.at(2)} by {moves.path(2)}" == "(0, 0) -> (1, 1) by [(0, 0), (0, 1), (1, 1)]"
+
+  key = cluster.key()
+  played = cluster.play(moves.at(2))
+  expect cluster.key() != key
+  cluster.undo(played)
+  expect cluster.key() == key
+
+  _ = cluster.find_move(Hex(1, 0), Hex(3, 0)) catch refusal {
+    expect "{refusal}" == "lifting the tile would split the cluster"
+    return
+  }
+
+  panic("a pinned tile moved")
+}

@@ -10,7 +10,7 @@ pub table Bug | letter: Str | supply: Int {
   ant         | "A"         | 3
 }
 
-fn piece_for(bug: Bug) -> Piece {
+pub fn piece_for(bug: Bug) -> Piece {
   match bug {
     :queen => [:creep(1)]
     :spider => [:route([:slide, :slide, :slide])]

@@ -145,3 +145,59 @@ pub fn allows_path(rest: Model, gait: Gait, path: [Hex]) -> Bool {
     :route(steps) => routes(rest, [path[0]], steps).any(way => way == path)
   }
 }
+
+// Returns a shortest path to each hex within this many slides, in the order that a breadth-first
+// search finds them.
+fn creeps(rest: Model, from: Hex, limit: Int) -> List<List<Hex>> {
+  var paths: List<List<Hex>> = [[from]], reached = Set.of([from]), next = 0
+  while next < paths.size and paths[next].size <= limit {
+    path = copy paths[next]
+    for near in neighbors(path[path.size - 1]) {
+      if can_slide(rest, path[path.size - 1], near) and reached.add(near) {
+        paths.push(path + [near])
+      }
+    }
+
+    next += 1
+  }
+
+  copy paths[1..]
+}
+
+// Returns the path of each of a tile's moves, in the order that the package has always listed them.
+pub fn Model.paths_from(self, from: Hex, gaits: [Gait]) -> List<List<Hex>> {
+  if @height(from) == 0 or @is_pinned(from) { return [] }
+
+  rest = @without_top(from)
+  paths = gaits.flat_map(gait => match gait {
+    :creep(limit) => creeps(rest, from, limit)
+    :roam => creeps(rest, from, Int.max_value())
+    :hop => hops(rest, from)
+    :climb => climbs(rest, from).sorted_by(path => neighbors(from).find(path[1]) else 0)
+    :route(steps) => routes(rest, [from], steps)
+  })
+
+  var reached = Set.of([from])
+  paths.filter(path => reached.add(path[path.size - 1]))
+}
+
+// Returns the key that the package has always given a position. Callers may have saved these.
+pub fn Model.key(self) -> u64 {
+  hexes = @hexes()
+  var key: u64 = 0
+  for hex in hexes {
+    place = u64.wrap(hex.q - hexes[0].q + ((hex.r - hexes[0].r) << 32))
+    for level, tile in @tiles_at(hex) {
+      key ^= split_mix(split_mix(place) ^ u64((level << 32) + (Int(tile.owner) << 16) + tile.piece))
+    }
+  }
+
+  key
+}
+
+fn split_mix(input: u64) -> u64 {
+  first = input +% 0x9e37_79b9_7f4a_7c15
+  second = (first ^ (first >> 30)) *% 0xbf58_476d_1ce4_e5b9
+  third = (second ^ (second >> 27)) *% 0x94d0_49bb_1331_11eb
+  third ^ (third >> 31)
+}

@@ -76,6 +76,7 @@ pub fn Position.expect_same_tiles(self) {
   @cluster.each_on_rim(hex => rim.push(hex))
   expect hexes == @model.hexes()
   expect rim == @model.rim()
+  expect @cluster.key() == @model.key()
   expect @cluster.tile_count == @model.stacks.values().sum(tiles => tiles.size)
   for hex in hexes + rim {
     tiles = @model.tiles_at(hex)
@@ -85,8 +86,13 @@ pub fn Position.expect_same_tiles(self) {
   }
 }
 
+pub fn paths_of(moves: Moves) -> List<List<Hex>> {
+  List.filled_by(moves.size(), index => moves.path(index))
+}
+
 // Compares one hex's moves with the model's. A path has to suit the first gait that gets there.
 pub fn Position.expect_moves(self, from: Hex, gaits: [Gait], moves: Moves) {
+  expect paths_of(moves) == @model.paths_from(from, gaits)
   if @model.height(from) == 0 or @model.is_pinned(from) {
     expect moves.size() == 0
     return

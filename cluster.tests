@@ -1,5 +1,6 @@
 import random
 import ./tests/positions { pieces, random_position }
+import ./window { Window }
 
 fn moves_with_paths(moves: Moves) -> List<(Move, List<Hex>)> {
   List.filled_by(moves.size(), index => (moves.at(index), moves.path(index)))
@@ -23,14 +24,14 @@ test "moving the window changes no hex, move, path or key" (seed: u32) {
     window_at(Hex(high.q - 29, high.r - 29)),
     Window.around(Hex(low.q - 70, low.r), high),
   ] {
-    position.cluster.move_window(window)
+    position.cluster.board.move_window(window)
     position.cluster.generate(0, edit moves)
     position.expect_same_tiles()
     expect moves_with_paths(moves) == expected
     expect position.cluster.key() == key
 
     // A list that was filled earlier still reads the same, and its moves can still be played.
-    position.cluster.recenter()
+    position.cluster.board.recenter()
     expect moves_with_paths(moves) == expected
     if rng.choice(moves.list()) is some(move) { position.cluster.undo(position.cluster.play(move)) }
   }
@@ -46,13 +47,13 @@ fn window_at(corner: Hex) -> Window {
 
 test "the count of holes follows each change" {
   var cluster = positions.drawn(". 1 1 1\n1 . 1 . 1\n1 1 1 1 .")
-  expect cluster.hole_count == 1
+  expect cluster.board.hole_count == 1
   cluster.place(Hex(4, 0), Tile { piece: 0, owner: 0 })
-  expect cluster.hole_count == 2
+  expect cluster.board.hole_count == 2
   cluster.place(Hex(1, 1), Tile { piece: 0, owner: 0 })
-  expect cluster.hole_count == 1
+  expect cluster.board.hole_count == 1
   cluster.remove(Hex(2, 1))
-  expect cluster.hole_count == 1
+  expect cluster.board.hole_count == 1
   cluster.remove(Hex(2, 0))
-  expect cluster.hole_count == 0
+  expect cluster.board.hole_count == 0
 }

@@ -1,0 +1,157 @@
+// Holds a connected set of tiles of any number, kind and spread.
+import ./bitboard { Bitboard }
+import ./cuts
+import ./gait { Gait, Piece }
+import ./hex { Hex }
+import ./key { PositionKey }
+import ./large_moves { LargeMoves }
+import ./tile { Stack, Tile }
+import ./window { Cell, Window }
+
+// The tile that lies on the table is at level 0.
+data Spot { hex: Hex, level: u32 }
+
+// Between calls, none of the occupied cells is in the window's margin.
+pub type LargeBoard {
+  occupied: Bitboard,
+  stacks: List<Stack>,  // one for each cell
+  covered: Map<Spot, Tile> = Map(),
+  pub readonly hole_count: Size = 0,  // the empty regions that the cluster encloses
+}
+
+// Returns an empty board, with room for a tile on this hex.
+pub fn LargeBoard.around(hex: Hex) -> LargeBoard {
+  window = Window.around(hex, hex)
+  LargeBoard { occupied: Bitboard.new(window), stacks: List.filled(window.area(), Stack {}) }
+}
+
+pub fn LargeBoard.height(self, hex: Hex) -> Size {
+  if @occupied_cell(hex) is some(cell) { @stacks[cell].height } else { 0 }
+}
+
+pub fn LargeBoard.top(self, hex: Hex) -> Tile? { @stacks[try @occupied_cell(hex)].top }
+
+pub fn LargeBoard.tiles_at(self, hex: Hex) -> List<Tile> {
+  stack = @stacks[@occupied_cell(hex) else return []]
+  List.filled_by(stack.height, level => {
+    if level == stack.height - 1 { return stack.top }
+    @covered.get(Spot { hex, level: u32(level) }) else panic("a stack has a gap")
+  })
+}
+
+pub fn LargeBoard.is_pinned(self, hex: Hex) -> Bool {
+  @occupied_cell(hex) is some(cell) and @is_pinned_at(cell)
+}
+
+// Says whether a hex is occupied or on the rim.
+pub fn LargeBoard.touches(self, hex: Hex) -> Bool {
+  cell = @occupied.window.cell_of(hex) else return false
+  not @occupied.window.is_on_edge(cell) and (@occupied.has(cell) or @occupied.ring(cell) != 0)
+}
+
+pub fn LargeBoard.each_top<E>(self, visit: fn(Hex, Tile) fails E) fails E {
+  @occupied.each(cell => visit(@occupied.window.hex_of(cell), @stacks[cell].top))
+}
+
+pub fn LargeBoard.each_on_rim<E>(self, visit: fn(Hex) fails E) fails E {
+  @occupied.each_on_rim(cell => visit(@occupied.window.hex_of(cell)))
+}
+
+pub fn LargeBoard.generate(self, owner: u16, pieces: [Piece], edit moves: LargeMoves) {
+  moves.reset(@occupied)
+  @occupied.each(cell => {
+    tile = @stacks[cell].top
+    if tile.owner == owner and not @is_pinned_at(cell) {
+      moves.add(cell, pieces[tile.piece], @stacks)
+    }
+  })
+}
+
+pub fn LargeBoard.generate_as(self, hex: Hex, gaits: [Gait], edit moves: LargeMoves) {
+  moves.reset(@occupied)
+  if @occupied_cell(hex) is some(cell) and not @is_pinned_at(cell) {
+    moves.add(cell, gaits, @stacks)
+  }
+}
+
+// Adds a tile to a hex that touches the cluster, and lets the window catch up.
+pub fn LargeBoard.put(edit self, hex: Hex, tile: Tile, edit key: PositionKey) {
+  cell = @occupied.window.cell_of(hex) else panic("the hex doesn't touch the cluster")
+  below = @stacks[cell]
+  if below.height == 0 {
+    @hole_count += cuts.holes_added(@occupied.ring(cell))
+    @occupied.add(cell)
+  } else {
+    @covered[Spot { hex, level: below.height - 1 }] = below.top
+  }
+
+  @stacks[cell] = Stack { top: tile, height: below.height + 1 }
+  key.toggle(hex, below.height, tile)
+  if @occupied.window.is_in_margin(cell) { @recenter() }
+}
+
+// Only a stack's top tile is ever lifted, which is why a covered one can't move.
+pub fn LargeBoard.lift(edit self, hex: Hex, edit key: PositionKey) -> Tile {
+  cell = @occupied_cell(hex) else panic("the hex is empty")
+  Stack { top, height } = @stacks[cell]
+  if height == 1 {
+    @hole_count -= cuts.holes_added(@occupied.ring(cell))
+    @occupied.remove(cell)
+    @stacks[cell] = Stack {}
+  } else {
+    spot = Spot { hex, level: height - 2 }
+    uncovered = @covered.swap_remove(spot) else panic("a stack has a gap")
+    @stacks[cell] = Stack { top: uncovered, height: height - 1 }
+  }
+
+  key.toggle(hex, height - 1, top)
+  top
+}
+
+// Works the key out afresh if the cluster's first hex has changed, which few moves do.
+pub fn LargeBoard.follow_anchor(self, edit key: PositionKey) {
+  window = @occupied.window
+  anchor = window.hex_of(@occupied.first() else return)
+  if anchor == key.anchor { return }
+
+  key = PositionKey(anchor)
+  @occupied.each(cell => {
+    stack = @stacks[cell]
+    key.toggle(window.hex_of(cell), stack.height - 1, stack.top)
+  })
+
+  for spot, tile in @covered { key.toggle(spot.hex, spot.level, tile) }
+}
+
+fn LargeBoard.occupied_cell(self, hex: Hex) -> Cell? {
+  cell = try @occupied.window.cell_of(hex)
+  if @occupied.has(cell) { cell } else { none }
+}
+
+inline fn LargeBoard.is_pinned_at(self, cell: Cell) -> Bool {
+  @stacks[cell].height == 1 and cuts.is_cut(@occupied, cell, @hole_count > 0)
+}
+
+// Centers the window on the cluster, which mustn't be empty, and sizes it to fit.
+internal fn LargeBoard.recenter(edit self) {
+  var low = Hex(Int.max_value(), Int.max_value()), high = Hex(Int.min_value(), Int.min_value())
+  @each_top((hex, _) => {
+    low = Hex(min(low.q, hex.q), min(low.r, hex.r))
+    high = Hex(max(high.q, hex.q), max(high.r, hex.r))
+  })
+
+  @move_window(Window.around(low, high))
+}
+
+// Whatever else the board keeps is in the caller's coordinates, and so needs no change.
+internal fn LargeBoard.move_window(edit self, window: Window) {
+  var occupied = Bitboard.new(window), stacks = List.filled(window.area(), Stack {})
+  @occupied.each(cell => {
+    moved = window.cell_of(@occupied.window.hex_of(cell)) else panic("the window is too small")
+    occupied.add(moved)
+    stacks[moved] = @stacks[cell]
+  })
+
+  @occupied = occupied
+  @stacks = stacks
+}

@@ -1,4 +1,5 @@
 // A set of a window's cells, with one bit for each.
+import ./grid { Grid }
 import ./ring { Ring }
 import ./window { Cell, Window }
 
@@ -7,6 +8,12 @@ const padding = 8
 
 // The bits are kept in bytes and not words, so that neighbors in a row never take two reads.
 pub type Bitboard { pub readonly window: Window, bytes: List<u8> }
+
+pub Bitboard is Grid {
+  fn has(self, cell: Cell) -> Bool { @has(cell) }
+  inline fn ring(self, cell: Cell) -> Ring { @ring(cell) }
+  fn offsets(self) -> [Int; 6] { @window.offsets() }
+}
 
 pub fn Bitboard.new(window: Window) -> Bitboard {
   Bitboard { window, bytes: List.filled(window.area() / 8 + padding, u8(0)) }

@@ -1,8 +1,8 @@
 // The tiles on the table, and the changes that keep them in one piece.
+import ./board { Board }
 import ./gait { Gait, Piece }
 import ./hex { Hex }
 import ./key { PositionKey }
-import ./large_board { LargeBoard }
 import ./moves { Move, Moves }
 import ./tile { Tile }
 
@@ -30,14 +30,14 @@ pub type Played { from: Hex, to: Hex, stamp_after: u64 }
 // Between calls, the tiles are connected.
 pub type Cluster {
   pieces: Frozen<List<Piece>>,
-  board: LargeBoard,
+  board: Board,
   position_key: PositionKey = PositionKey(Hex(0, 0)),
   pub readonly tile_count: Size = 0,
 }
 
 // Returns an empty table, for a game with these kinds of piece.
 pub fn Cluster.new(take pieces: List<Piece>) -> Cluster {
-  Cluster { pieces: Frozen.of(pieces), board: LargeBoard.around(Hex(0, 0)) }
+  Cluster { pieces: Frozen.of(pieces), board: Board.around(Hex(0, 0)) }
 }
 
 // Returns a hash of the tiles and how they're arranged, which is the same wherever the cluster
@@ -65,8 +65,11 @@ pub fn Cluster.each_on_rim<E>(self, visit: fn(Hex) fails E) fails E { @board.eac
 // Replaces the list with all of an owner's moves, in order of the r and then the q that they're
 // from. A tile has one move for each hex that it can reach.
 pub fn Cluster.generate(self, owner: u16, edit moves: Moves) {
-  moves.stamp = @position_key.stamp()
-  @board.generate(owner, @pieces, edit moves.large)
+  moves.clear(@position_key.stamp())
+  match @board {
+    :small(board) => board.generate(owner, @pieces, edit moves.small)
+    :large(board) => board.generate(owner, @pieces, edit moves.large)
+  }
 }
 
 // Replaces the list with the moves of one hex's top tile. An empty hex has none.
@@ -78,8 +81,11 @@ pub fn Cluster.generate_from(self, hex: Hex, edit moves: Moves) {
 // Like generate_from, but with these gaits in place of the tile's own, as for a piece that mimics
 // its neighbors.
 pub fn Cluster.generate_as(self, hex: Hex, gaits: [Gait], edit moves: Moves) {
-  moves.stamp = @position_key.stamp()
-  @board.generate_as(hex, gaits, edit moves.large)
+  moves.clear(@position_key.stamp())
+  match @board {
+    :small(board) => board.generate_as(hex, gaits, edit moves.small)
+    :large(board) => board.generate_as(hex, gaits, edit moves.large)
+  }
 }
 
 // Checks a move that came from outside, as from a player. It doesn't ask who owns the tile.
@@ -114,7 +120,7 @@ pub fn Cluster.place(edit self, hex: Hex, tile: Tile) fails Refusal {
   if tile.piece >= @pieces.size { fail :unknown_piece }
   if @tile_count == 0 {
     if not is_near_origin(hex) { fail :too_far }
-    @board = LargeBoard.around(hex)
+    @board = Board.around(hex)
     @position_key = PositionKey(hex)
   } else if not @board.touches(hex) {
     fail :detached

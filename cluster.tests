@@ -1,9 +1,36 @@
 import random
 import ./tests/positions { pieces, random_position }
+import ./large_board { LargeBoard }
+import ./small_window { SmallWindow }
 import ./window { Window }
 
 fn moves_with_paths(moves: Moves) -> List<(Move, List<Hex>)> {
   List.filled_by(moves.size(), index => (moves.at(index), moves.path(index)))
+}
+
+// Moves the tiles to a large board, and then changes that.
+fn Cluster.enlarge(edit self, change: fn(edit LargeBoard)) {
+  (low, high) = @bounds()
+  var board = @board.as_large(low, high)
+  change(edit board)
+  @board = :large(Box.of(board))
+}
+
+fn Cluster.bounds(self) -> (Hex, Hex) {
+  var qs = List<Int>(), rs = List<Int>()
+  @each_top((hex, _) => {
+    qs.push(hex.q)
+    rs.push(hex.r)
+  })
+
+  (Hex(qs.min() else 0, rs.min() else 0), Hex(qs.max() else 0, rs.max() else 0))
+}
+
+fn Cluster.hole_count(self) -> Int {
+  match @board {
+    :small(board) => board.hole_count
+    :large(board) => board.hole_count
+  }
 }
 
 // The window is put where the cluster is right against each margin in turn, and is made wider too.
@@ -14,9 +41,7 @@ test "moving the window changes no hex, move, path or key" (seed: u32) {
   expected = moves_with_paths(moves)
   key = position.cluster.key()
 
-  hexes = position.model.hexes()
-  low = Hex(hexes.map(hex => hex.q).min() else 0, hexes[0].r)
-  high = Hex(hexes.map(hex => hex.q).max() else 0, hexes[hexes.size - 1].r)
+  (low, high) = position.cluster.bounds()
   for window in [
     window_at(Hex(low.q - 2, low.r - 2)),
     window_at(Hex(high.q - 29, low.r - 2)),
@@ -24,14 +49,14 @@ test "moving the window changes no hex, move, path or key" (seed: u32) {
     window_at(Hex(high.q - 29, high.r - 29)),
     Window.around(Hex(low.q - 70, low.r), high),
   ] {
-    position.cluster.board.move_window(window)
+    position.cluster.enlarge((edit board) => board.move_window(window))
     position.cluster.generate(0, edit moves)
     position.expect_same_tiles()
     expect moves_with_paths(moves) == expected
     expect position.cluster.key() == key
 
     // A list that was filled earlier still reads the same, and its moves can still be played.
-    position.cluster.board.recenter()
+    position.cluster.enlarge((edit board) => board.recenter())
     expect moves_with_paths(moves) == expected
     if rng.choice(moves.list()) is some(move) { position.cluster.undo(position.cluster.play(move)) }
   }
@@ -47,13 +72,72 @@ fn window_at(corner: Hex) -> Window {
 
 test "the count of holes follows each change" {
   var cluster = positions.drawn(". 1 1 1\n1 . 1 . 1\n1 1 1 1 .")
-  expect cluster.board.hole_count == 1
+  if each(false, true) {
+    cluster.enlarge((edit _) => {})
+  }
+
+  expect cluster.hole_count() == 1
   cluster.place(Hex(4, 0), Tile { piece: 0, owner: 0 })
-  expect cluster.board.hole_count == 2
+  expect cluster.hole_count() == 2
   cluster.place(Hex(1, 1), Tile { piece: 0, owner: 0 })
-  expect cluster.board.hole_count == 1
+  expect cluster.hole_count() == 1
   cluster.remove(Hex(2, 1))
-  expect cluster.board.hole_count == 1
+  expect cluster.hole_count() == 1
   cluster.remove(Hex(2, 0))
-  expect cluster.board.hole_count == 0
+  expect cluster.hole_count() == 0
+}
+
+test "a cluster in any corner of a small window has a large board's answers" (seed: u32) {
+  var rng = random.new(seed), position = random_position(edit rng, rng.between(1, 18))
+  var large = copy position.cluster, moves = Moves.new()
+  large.enlarge((edit _) => {})
+  large.generate(0, edit moves)
+  expected = moves_with_paths(moves)
+
+  (low, high) = large.bounds()
+  for q in [low.q, high.q - 13] {
+    for r in [low.r, high.r - 13] {
+      window = SmallWindow.around(Hex(q, r), Hex(q + 13, r + 13)) else panic("14 hexes fit")
+      position.cluster.board = :small(large.board.as_small(window) else continue)
+      position.cluster.generate(0, edit moves)
+      expect moves_with_paths(moves) == expected
+      position.expect_same_tiles()
+
+      // Some of these moves land on the window's edge.
+      for move in rng.sample(moves.list(), 4) {
+        var after = copy position
+        after.play(move)
+        after.expect_same_tiles()
+      }
+    }
+  }
+}
+
+test "a cluster leaves its small board when it has to, and comes back when it can" {
+  plain = Tile { piece: 31, owner: 6 }
+  (hexes, extra) = each(
+    (List.filled_by(15, i => Hex(i, 0)), plain),
+    (List.filled_by(15, i => Hex(0, -i)), plain),
+    (List.filled(18, Hex(0, 0)), plain),
+    (List.filled(2, Hex(0, 0)), Tile { piece: 32, owner: 0 }),
+    (List.filled(2, Hex(0, 0)), Tile { piece: 0, owner: 7 }),
+  )
+
+  var position = positions.Position { cluster: Cluster.new(List.filled(33, Piece())) }
+  last = hexes[hexes.size - 1]
+  for hex in hexes[..hexes.size - 1] { position.place(hex, plain) }
+  expect position.cluster.board is :small(_)
+  position.expect_same_tiles()
+
+  position.place(last, extra)
+  expect position.cluster.board is :large(_)
+  position.expect_same_tiles()
+
+  expect position.cluster.remove(last) == position.model.lift(last)
+  for _ in 0..40 {
+    position.cluster.place(hexes[0], position.cluster.remove(hexes[0]))
+  }
+
+  expect position.cluster.board is :small(_)
+  position.expect_same_tiles()
 }

@@ -16,12 +16,14 @@ pub type LargeBoard {
   occupied: Bitboard,
   stacks: List<Stack>,  // one for each cell
   covered: Map<Spot, Tile> = Map(),
-  pub readonly hole_count: Size = 0,  // the empty regions that the cluster encloses
+  pub readonly hole_count: Int = cuts.holes_of_nothing,  // the empty regions that it encloses
+  tile_count: Size = 0,
+  puts_since_review: Size = 0,
 }
 
-// Returns an empty board, with room for a tile on this hex.
-pub fn LargeBoard.around(hex: Hex) -> LargeBoard {
-  window = Window.around(hex, hex)
+// Returns an empty board, with room for the hexes from low to high.
+pub fn LargeBoard.around(low: Hex, high: Hex) -> LargeBoard {
+  window = Window.around(low, high)
   LargeBoard { occupied: Bitboard.new(window), stacks: List.filled(window.area(), Stack {}) }
 }
 
@@ -74,6 +76,14 @@ pub fn LargeBoard.generate_as(self, hex: Hex, gaits: [Gait], edit moves: LargeMo
   }
 }
 
+// Says whether it's time to see if the tiles would fit on a small board. That visits them all, so
+// it's done seldom enough to add little to each move, even for a cluster on the borderline.
+pub fn LargeBoard.is_due_for_review(edit self) -> Bool {
+  if @puts_since_review < 2 * @tile_count { return false }
+  @puts_since_review = 0
+  true
+}
+
 // Adds a tile to a hex that touches the cluster, and lets the window catch up.
 pub fn LargeBoard.put(edit self, hex: Hex, tile: Tile, edit key: PositionKey) {
   cell = @occupied.window.cell_of(hex) else panic("the hex doesn't touch the cluster")
@@ -86,6 +96,8 @@ pub fn LargeBoard.put(edit self, hex: Hex, tile: Tile, edit key: PositionKey) {
   }
 
   @stacks[cell] = Stack { top: tile, height: below.height + 1 }
+  @tile_count += 1
+  @puts_since_review += 1
   key.toggle(hex, below.height, tile)
   if @occupied.window.is_in_margin(cell) { @recenter() }
 }
@@ -104,6 +116,7 @@ pub fn LargeBoard.lift(edit self, hex: Hex, edit key: PositionKey) -> Tile {
     @stacks[cell] = Stack { top: uncovered, height: height - 1 }
   }
 
+  @tile_count -= 1
   key.toggle(hex, height - 1, top)
   top
 }

@@ -29,6 +29,8 @@ pub fn LargeMoves.path(self, index: Size) -> List<Hex> {
   hexes
 }
 
+pub fn LargeMoves.clear(edit self) { @paths.reset(0) }
+
 // Empties the list, ready for a position with these cells.
 pub fn LargeMoves.reset(edit self, occupied: Bitboard) {
   @occupied.copy_from(occupied)
@@ -39,6 +41,9 @@ pub fn LargeMoves.reset(edit self, occupied: Bitboard) {
 pub fn LargeMoves.add(edit self, start: Cell, gaits: [Gait], stacks: [Stack]) {
   if stacks[start].height == 1 { @occupied.remove(start) }
   @paths.begin_tile(start)
-  for gait in gaits { search.follow(gait, @occupied, stacks, edit @paths) }
+  for gait in gaits {
+    search.follow(gait, @occupied, cell => stacks[cell].height, edit @paths)
+  }
+
   @occupied.add(start)
 }

@@ -1,27 +1,27 @@
 // Finds where one tile can go. In this file, `rest` is the occupied cells once the tile has been
 // lifted, so that it neither blocks its own path nor counts as something to slide along.
-import ./bitboard { Bitboard }
+// `height` gives a cell's height with the tile still there.
 import ./gait { Gait, Step }
+import ./grid { Grid }
 import ./paths { Paths }
 import ./ring { Ring }
-import ./tile { Stack }
 import ./window { Cell }
 
-pub fn follow(gait: Gait, rest: Bitboard, stacks: [Stack], edit paths: Paths) {
+pub fn follow(gait: Gait, rest: any Grid, height: fn(Cell) -> Int, edit paths: Paths) {
   is_on_table = not rest.has(paths.start)
   match gait {
     :creep(limit) => if is_on_table { creep(limit, rest, edit paths) }
     :roam => if is_on_table { creep(Int.max_value(), rest, edit paths) }
     :hop => if is_on_table { hop(rest, edit paths) }
-    :climb => climb(rest, stacks, edit paths)
-    :route(steps) => route(steps, rest, stacks, edit paths)
+    :climb => climb(rest, height, edit paths)
+    :route(steps) => route(steps, rest, height, edit paths)
   }
 }
 
 // The search is breadth first, with the tree's newest nodes as its queue, so each path is a
 // shortest one.
-fn creep(limit: Int, rest: Bitboard, edit paths: Paths) {
-  offsets = rest.window.offsets()
+fn creep(limit: Int, rest: any Grid, edit paths: Paths) {
+  offsets = rest.offsets()
   var next = paths.begin_search(), distance = 0
   while distance < limit and next < paths.nodes.size {
     end = paths.nodes.size
@@ -38,8 +38,8 @@ fn creep(limit: Int, rest: Bitboard, edit paths: Paths) {
   }
 }
 
-fn hop(rest: Bitboard, edit paths: Paths) {
-  offsets = rest.window.offsets()
+fn hop(rest: any Grid, edit paths: Paths) {
+  offsets = rest.offsets()
   root = paths.begin_search()
   ring.each_side(rest.ring(paths.start), side => {
     var node = root, cell = paths.start
@@ -53,28 +53,28 @@ fn hop(rest: Bitboard, edit paths: Paths) {
   })
 }
 
-fn climb(rest: Bitboard, stacks: [Stack], edit paths: Paths) {
-  offsets = rest.window.offsets()
+fn climb(rest: any Grid, height: fn(Cell) -> Int, edit paths: Paths) {
+  offsets = rest.offsets()
   root = paths.begin_search()
   start = paths.start
   occupied = rest.ring(start)
   sides = if rest.has(start) { 63 } else { occupied | ring.slides(occupied) }
-  ring.each_side(without_blocked(sides, start, start, rest, stacks), side => {
+  ring.each_side(without_blocked(sides, start, start, rest, height), side => {
     paths.arrive(paths.extend(root, side, start + offsets[side]))
   })
 }
 
 // Unlike creep, this keeps every path to a cell, since each rules out different later steps.
-fn route(steps: [Step], rest: Bitboard, stacks: [Stack], edit paths: Paths) {
+fn route(steps: [Step], rest: any Grid, height: fn(Cell) -> Int, edit paths: Paths) {
   if steps.is_empty() { return }
 
-  offsets = rest.window.offsets()
+  offsets = rest.offsets()
   var next = paths.begin_search()
   for step in steps {
     end = paths.nodes.size
     for index in next..end {
       node = paths.nodes[index]
-      ring.each_side(step_sides(step, node.cell, paths.start, rest, stacks) & node.exits, side => {
+      ring.each_side(step_sides(step, node.cell, paths.start, rest, height) & node.exits, side => {
         cell = node.cell + offsets[side]
         if not paths.passes_through(index, cell) { _ = paths.extend(index, side, cell) }
       })
@@ -87,13 +87,19 @@ fn route(steps: [Step], rest: Bitboard, stacks: [Stack], edit paths: Paths) {
 }
 
 // Returns the sides to which a tile that set out from `start` can take this step from a cell.
-inline fn step_sides(step: Step, cell: Cell, start: Cell, rest: Bitboard, stacks: [Stack]) -> Ring {
+inline fn step_sides(
+  step: Step,
+  cell: Cell,
+  start: Cell,
+  rest: any Grid,
+  height: fn(Cell) -> Int,
+) -> Ring {
   occupied = rest.ring(cell)
   is_on_table = not rest.has(cell)
   match step {
     :slide => if is_on_table { ring.slides(occupied) } else { 0 }
-    :onto => without_blocked(occupied, cell, start, rest, stacks)
-    :down => if is_on_table { 0 } else { without_blocked(occupied ^ 63, cell, start, rest, stacks) }
+    :onto => without_blocked(occupied, cell, start, rest, height)
+    :down => if is_on_table { 0 } else { without_blocked(occupied ^ 63, cell, start, rest, height) }
   }
 }
 
@@ -103,16 +109,16 @@ inline fn without_blocked(
   sides: Ring,
   cell: Cell,
   start: Cell,
-  rest: Bitboard,
-  stacks: [Stack],
+  rest: any Grid,
+  height: fn(Cell) -> Int,
 ) -> Ring {
-  offsets = rest.window.offsets()
+  offsets = rest.offsets()
   var open = sides
   ring.each_side(sides & ring.gates(rest.ring(cell)), side => {
-    from = height_without(start, stacks, cell)
-    to = height_without(start, stacks, cell + offsets[side])
-    left = height_without(start, stacks, cell + offsets[ring.turned(side, 5)])
-    right = height_without(start, stacks, cell + offsets[ring.turned(side, 1)])
+    from = height_without(start, height, cell)
+    to = height_without(start, height, cell + offsets[side])
+    left = height_without(start, height, cell + offsets[ring.turned(side, 5)])
+    right = height_without(start, height, cell + offsets[ring.turned(side, 1)])
     if min(left, right) > max(from, to) { open ^= u32(1) << side }
   })
 
@@ -120,6 +126,6 @@ inline fn without_blocked(
 }
 
 // Returns a cell's height once the top tile of `start` has been lifted.
-inline fn height_without(start: Cell, stacks: [Stack], cell: Cell) -> Int {
-  Int(stacks[cell].height) - Int(cell == start)
+inline fn height_without(start: Cell, height: fn(Cell) -> Int, cell: Cell) -> Int {
+  height(cell) - Int(cell == start)
 }

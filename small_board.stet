@@ -1,0 +1,191 @@
+// Holds a cluster of the size that most games have, in about 600 bytes and with no allocation.
+import masks
+import ./cuts
+import ./gait { Gait, Piece }
+import ./grid { Grid }
+import ./hex { Hex }
+import ./key { PositionKey }
+import ./small_bitboard { SmallBitboard }
+import ./small_grid { SmallGrid }
+import ./small_moves { SmallMoves }
+import ./small_window { InnerCell, SmallCell, SmallWindow, area }
+import ./tile { Tile }
+
+// A tile is packed into a byte, with its owner above its piece. The last owner means no tile.
+const piece_count = 32
+const owner_count = 7
+const no_tile: u8 = 255
+
+const most_covered = 16
+
+pub type SmallBoard {
+  window: SmallWindow,
+  occupied: SmallBitboard = SmallBitboard {},
+  grid: SmallGrid = SmallGrid.new(),
+  tops: [u8; area] = [no_tile; area],
+
+  // The tiles that are under others, with each stack's from the bottom up. A slot that isn't in use
+  // has cell 0, which is never occupied.
+  covered_cells: [u8; most_covered] = [0; most_covered],
+  covered_tiles: [u8; most_covered] = [0; most_covered],
+  covered_count: Int where 0 <= it <= most_covered = 0,
+
+  // The empty regions that the cluster encloses.
+  pub readonly hole_count: Int = cuts.holes_of_nothing,
+}
+
+pub fn SmallBoard.new(window: SmallWindow) -> SmallBoard { SmallBoard { window } }
+
+inline fn pack(tile: Tile) -> u8? {
+  if tile.piece >= piece_count or tile.owner >= owner_count { return none }
+  u8(tile.owner * piece_count + tile.piece)
+}
+
+inline fn unpack(packed: u8) -> Tile {
+  Tile { piece: packed % piece_count, owner: packed / piece_count }
+}
+
+pub inline fn SmallBoard.height(self, hex: Hex) -> Size {
+  @height_at(@window.cell_of(hex) else return 0)
+}
+
+pub inline fn SmallBoard.top(self, hex: Hex) -> Tile? {
+  packed = @tops[try @window.cell_of(hex)]
+  if packed == no_tile { none } else { unpack(packed) }
+}
+
+pub fn SmallBoard.tiles_at(self, hex: Hex) -> List<Tile> {
+  top = @top(hex) else return []
+  var tiles = List<Tile>()
+  for slot in 0..@covered_count {
+    if @window.hex_of(@covered_cells[slot]) == hex { tiles.push(unpack(@covered_tiles[slot])) }
+  }
+
+  tiles.push(top)
+  tiles
+}
+
+pub inline fn SmallBoard.is_pinned(self, hex: Hex) -> Bool {
+  @window.cell_of(hex) is some(cell) and @grid.has(cell) and @is_pinned_at(cell)
+}
+
+// Says whether a hex is occupied or on the rim.
+pub inline fn SmallBoard.touches(self, hex: Hex) -> Bool {
+  @window.cell_of(hex) is some(cell) and @grid.touches(cell)
+}
+
+pub inline fn SmallBoard.each_top<E>(self, visit: fn(Hex, Tile) fails E) fails E {
+  @occupied.each(cell => visit(@window.hex_of(cell), unpack(@tops[cell])))
+}
+
+pub inline fn SmallBoard.each_on_rim<E>(self, visit: fn(Hex) fails E) fails E {
+  @occupied.rim().each(cell => visit(@window.hex_of(cell)))
+}
+
+pub fn SmallBoard.generate(self, owner: u16, pieces: [Piece], edit moves: SmallMoves) {
+  moves.reset(@window, @grid)
+  @occupied.each(cell => {
+    tile = unpack(@tops[cell])
+    if tile.owner == owner and not @is_pinned_at(cell) {
+      moves.add(cell, pieces[tile.piece], other => @height_at(other))
+    }
+  })
+}
+
+pub fn SmallBoard.generate_as(self, hex: Hex, gaits: [Gait], edit moves: SmallMoves) {
+  moves.reset(@window, @grid)
+  if @window.inner_cell_of(hex) is some(cell) and @grid.has(cell) and not @is_pinned_at(cell) {
+    moves.add(cell, gaits, other => @height_at(other))
+  }
+}
+
+// Adds a tile. Returns false, and changes nothing, if the board has no room for it there.
+pub inline fn SmallBoard.put(edit self, hex: Hex, tile: Tile, edit key: PositionKey) -> Bool {
+  cell = @window.inner_cell_of(hex) else return false
+  packed = pack(tile) else return false
+  level = @height_at(cell)
+  if level == 0 {
+    @hole_count += cuts.holes_added(@grid.ring(cell))
+    @toggle(cell)
+  } else {
+    if @covered_count == most_covered { return false }
+    @covered_cells[@covered_count] = u8(cell)
+    @covered_tiles[@covered_count] = @tops[cell]
+    @covered_count += 1
+    if level == 1 { @grid.toggle_stacked(cell) }
+  }
+
+  @tops[cell] = packed
+  key.toggle(hex, u32(level), tile)
+  true
+}
+
+// Only a stack's top tile is ever lifted, which is why a covered one can't move.
+pub inline fn SmallBoard.lift(edit self, hex: Hex, edit key: PositionKey) -> Tile {
+  cell = @window.inner_cell_of(hex) else panic("the hex is empty")
+  tile = unpack(@tops[cell])
+  level = @height_at(cell) - 1
+  if level == 0 {
+    @hole_count -= cuts.holes_added(@grid.ring(cell))
+    @toggle(cell)
+    @tops[cell] = no_tile
+  } else {
+    @uncover(cell)
+    if level == 1 { @grid.toggle_stacked(cell) }
+  }
+
+  key.toggle(hex, u32(level), tile)
+  tile
+}
+
+// Works the key out afresh if the cluster's first hex has changed, which few moves do.
+pub inline fn SmallBoard.follow_anchor(self, edit key: PositionKey) {
+  anchor = @window.hex_of(@occupied.first() else return)
+  if anchor != key.anchor { key = @key_from(anchor) }
+}
+
+fn SmallBoard.key_from(self, anchor: Hex) -> PositionKey {
+  var key = PositionKey(anchor)
+  @occupied.each(cell => {
+    key.toggle(@window.hex_of(cell), u32(@height_at(cell) - 1), unpack(@tops[cell]))
+  })
+
+  for slot in 0..@covered_count {
+    cell = @covered_cells[slot]
+    level = (u32(@slots_under(cell)) & ((u32(1) << slot) - 1)).count_ones()
+    key.toggle(@window.hex_of(cell), u32(level), unpack(@covered_tiles[slot]))
+  }
+
+  key
+}
+
+inline fn SmallBoard.toggle(edit self, cell: InnerCell) {
+  @occupied.toggle(cell)
+  @grid.toggle(cell)
+}
+
+// Makes the highest covered tile of a stack its top.
+fn SmallBoard.uncover(edit self, cell: SmallCell) {
+  slot = u64(@slots_under(cell)).bit_width() - 1
+  @tops[cell] = @covered_tiles[slot]
+  @covered_count -= 1
+  for later in slot..@covered_count {
+    @covered_cells[later] = @covered_cells[later + 1]
+    @covered_tiles[later] = @covered_tiles[later + 1]
+  }
+
+  @covered_cells[@covered_count] = 0
+}
+
+// Returns a bit for each slot that has one of this cell's covered tiles.
+inline fn SmallBoard.slots_under(self, cell: SmallCell) -> u16 {
+  masks.bitmask_x16(slot => @covered_cells[slot] == u8(cell))
+}
+
+inline fn SmallBoard.height_at(self, cell: SmallCell) -> Size {
+  if @grid.is_stacked(cell) { @slots_under(cell).count_ones() + 1 } else { Int(@grid.has(cell)) }
+}
+
+inline fn SmallBoard.is_pinned_at(self, cell: SmallCell) -> Bool {
+  not @grid.is_stacked(cell) and cuts.is_cut(@grid, cell, @hole_count > 0)
+}

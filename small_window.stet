@@ -1,0 +1,61 @@
+// A window of 16 by 16 hexes, whose cells are numbered by one byte: the row and then the column.
+import ./hex { Hex }
+
+pub const width = 16
+pub const area = width * width
+pub const offsets = [1, width, width - 1, -1, -width, 1 - width]
+
+// The cells along each edge stay empty, so the whole rim is in the window.
+pub const widest_span = width - 2
+
+pub type InnerCell = Int where width + 1 <= it < area - width - 1
+pub type SmallCell = Int where 0 <= it < area
+
+// Each of the window's hexes has to be within an Int.
+type Coordinate = Int where it <= Int.max_value() - width
+
+pub type SmallWindow { q: Coordinate = 0, r: Coordinate = 0 }
+
+// Returns a window that's centered on the hexes from low to high, if they fit.
+pub fn SmallWindow.around(low: Hex, high: Hex) -> SmallWindow? {
+  columns = high.q - low.q + 1
+  rows = high.r - low.r + 1
+  if columns > widest_span or rows > widest_span { return none }
+  SmallWindow { q: low.q - (width - columns) / 2, r: low.r - (width - rows) / 2 }
+}
+
+pub fn SmallWindow.new() -> SmallWindow { SmallWindow {} }
+
+// Returns none for a hex outside the window, however far away it is. A negative distance wraps to a
+// large one, so one comparison tests all four edges.
+pub inline fn SmallWindow.cell_of(self, hex: Hex) -> SmallCell? {
+  column = u64.wrap(hex.q -% @q)
+  row = u64.wrap(hex.r -% @r)
+  if column | row < width { Int(row * width + column) } else { none }
+}
+
+// Like cell_of, but returns none for the edges too.
+pub inline fn SmallWindow.inner_cell_of(self, hex: Hex) -> InnerCell? {
+  column = u64.wrap(hex.q -% (@q + 1))
+  row = u64.wrap(hex.r -% (@r + 1))
+  if column < widest_span and row < widest_span {
+    Int((row + 1) * width + column + 1)
+  } else {
+    none
+  }
+}
+
+pub inline fn SmallWindow.hex_of(self, cell: SmallCell) -> Hex {
+  Hex(@q + (cell & (width - 1)), @r + (cell >> 4))
+}
+
+// Wherever the window is, the caller gets back the coordinates that it gave.
+pub proof fn coordinates_are_kept(window: SmallWindow, hex: Hex) {
+  claim if window.cell_of(hex) is some(cell) { window.hex_of(cell) == hex }
+  claim if window.inner_cell_of(hex) is some(cell) { window.hex_of(cell) == hex }
+}
+
+// Each cell stands for a hex of its own, so two tiles can't be mistaken for each other.
+pub proof fn cells_are_kept(window: SmallWindow, cell: SmallCell) {
+  claim window.cell_of(window.hex_of(cell)) == cell
+}

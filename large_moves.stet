@@ -29,12 +29,13 @@ pub fn LargeMoves.path(self, index: Size) -> List<Hex> {
   hexes
 }
 
-pub fn LargeMoves.clear(edit self) { @paths.reset(0) }
+pub fn LargeMoves.clear(edit self) { @paths.clear() }
 
 // Empties the list, ready for a position with these cells.
 pub fn LargeMoves.reset(edit self, occupied: Bitboard) {
   @occupied.copy_from(occupied)
-  @paths.reset(occupied.window.area())
+  @paths.clear()
+  @paths.make_room(occupied.window.area())
 }
 
 // Adds the moves of a cell's top tile, which mustn't be pinned.

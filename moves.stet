@@ -24,12 +24,12 @@ pub type Moves {
 
 pub fn Moves.new() -> Moves { Moves { small: SmallMoves.new(), large: LargeMoves.new() } }
 
-pub fn Moves.size(self) -> Size { @small.size() + @large.size() }
+pub fn Moves.size(self) -> Size { @small.size + @large.size() }
 
 pub fn Moves.at(self, index: Size) -> Move {
   require index < @size()
 
-  (from, to) = if index < @small.size() { @small.ends(index) } else { @large.ends(index) }
+  (from, to) = if index < @small.size { @small.ends(index) } else { @large.ends(index) }
   Move { from, to, stamp: @stamp }
 }
 
@@ -37,7 +37,7 @@ pub fn Moves.at(self, index: Size) -> Move {
 pub fn Moves.path(self, index: Size) -> List<Hex> {
   require index < @size()
 
-  if index < @small.size() { @small.path(index) } else { @large.path(index) }
+  if index < @small.size { @small.path(index) } else { @large.path(index) }
 }
 
 pub fn Moves.list(self) -> List<Move> { List.filled_by(@size(), index => @at(index)) }

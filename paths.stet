@@ -25,11 +25,12 @@ pub type Paths {
 
 pub fn Paths.new() -> Paths { Paths {} }
 
-pub fn Paths.reset(edit self, cell_count: Size) {
+pub fn Paths.clear(edit self) {
   @nodes.clear()
   @arrivals.clear()
-  @marks.grow_to(cell_count, 0)
 }
+
+pub fn Paths.make_room(edit self, cell_count: Size) { @marks.grow_to(cell_count, 0) }
 
 pub fn Paths.begin_tile(edit self, start: Cell) {
   @start = start

@@ -24,6 +24,13 @@ pub inline fn SmallGrid.is_stacked(self, cell: SmallCell) -> Bool { @bytes[cell]
 // Says whether a cell is occupied or on the rim.
 pub inline fn SmallGrid.touches(self, cell: SmallCell) -> Bool { @bytes[cell] != 0 }
 
+// Says whether some step from a cell has a stack of two or more on both flanks.
+pub inline fn SmallGrid.has_tall_gate(self, cell: InnerCell) -> Bool {
+  var tall: u32 = 0
+  for side in 0..6 { tall |= u32(@is_stacked(cell + offsets[side])) << side }
+  ring.gates(tall) != 0
+}
+
 // Adds a cell to the set, or takes it out again.
 pub inline fn SmallGrid.toggle(edit self, cell: InnerCell) {
   @bytes[cell] ^= occupied_flag

@@ -1,7 +1,12 @@
 // The moves that were found on a small board.
+import hint
+import ./entry { Entry }
 import ./gait { Gait }
+import ./grid { Grid }
 import ./hex { Hex }
 import ./paths { Paths }
+import ./quick
+import ./ring
 import ./search
 import ./small_grid { SmallGrid }
 import ./small_window { InnerCell, SmallWindow, area }
@@ -10,40 +15,140 @@ import ./window { Cell }
 pub type SmallMoves {
   window: SmallWindow = SmallWindow.new(),
   grid: SmallGrid = SmallGrid.new(),
+  pub readonly size: Size = 0,
+  entries: List<u8> = [],  // These are bytes so that each coordinate can be read by itself.
   paths: Paths = Paths.new(),
-}
+} where size * entry.size <= entries.size
 
 pub fn SmallMoves.new() -> SmallMoves { SmallMoves {} }
 
-pub fn SmallMoves.size(self) -> Size { @paths.arrivals.size }
-
 // Returns where a move starts and ends.
-pub fn SmallMoves.ends(self, index: Size) -> (Hex, Hex) {
-  arrival = @paths.arrivals[index]
-  (@window.hex_of(arrival.start), @window.hex_of(@paths.nodes[arrival.node].cell))
+pub inline fn SmallMoves.ends(self, index: Size) -> (Hex, Hex) {
+  require index < @size
+
+  at = index * entry.size
+  (
+    @window.hex_at(@entries[at + entry.start_column_byte], @entries[at + entry.start_row_byte]),
+    @window.hex_at(@entries[at + entry.end_column_byte], @entries[at + entry.end_row_byte]),
+  )
 }
 
 pub fn SmallMoves.path(self, index: Size) -> List<Hex> {
   var hexes = List<Hex>()
-  @paths.walk_back(@paths.arrivals[index].node, cell => hexes.push(@window.hex_of(cell)))
-  hexes.reverse()
+  move = @entry_at(index)
+  (from, to) = @ends(index)
+  match entry.trail_of(move) {
+    :straight => {
+      hexes.push(from)
+      var hex = from
+      while hex != to {
+        hex = Hex(hex.q + (to.q - from.q).sign(), hex.r + (to.r - from.r).sign())
+        hexes.push(hex)
+      }
+    }
+    :follows => {
+      var at = index
+      loop {
+        hexes.push(@window.hex_of(entry.end_of(@entry_at(at))))
+        if entry.trail_of(@entry_at(at)) != :follows { break }
+        at -= entry.detail_of(@entry_at(at))
+      }
+
+      hexes.push(from)
+      hexes.reverse()
+    }
+    :coasts => {
+      var rest = copy @grid
+      rest.toggle(entry.start_of(move))
+      hexes.push(from)
+      quick.retrace_coast(move, rest, cell => hexes.push(@window.hex_of(cell)))
+    }
+    :searched => {
+      node = @paths.arrivals[entry.detail_of(move)].node
+      @paths.walk_back(node, cell => hexes.push(@window.hex_of(cell)))
+      hexes.reverse()
+    }
+  }
+
   hexes
 }
 
-pub fn SmallMoves.clear(edit self) { @paths.reset(0) }
+inline fn SmallMoves.entry_at(self, index: Size) -> Entry { @entries.load_le64(index * entry.size) }
+
+pub inline fn SmallMoves.clear(edit self) { @size = 0 }
 
 // Empties the list, ready for a position with these cells.
-pub fn SmallMoves.reset(edit self, window: SmallWindow, grid: SmallGrid) {
+pub inline fn SmallMoves.reset(edit self, window: SmallWindow, grid: SmallGrid) {
   @window = window
   @grid = grid
-  @paths.reset(area)
+  @size = 0
+  @paths.clear()
 }
 
 // Adds the moves of a cell's top tile, which mustn't be pinned.
-pub fn SmallMoves.add(edit self, start: InnerCell, gaits: [Gait], height: fn(Cell) -> Int) {
+pub inline fn SmallMoves.add(edit self, start: InnerCell, gaits: [Gait], height: fn(Cell) -> Int) {
+  at = @size * entry.size
+  @entries.grow_to(at + quick.room, 0)
+  if gaits is [gait]
+      and add_quickly(gait, start, edit @grid, edit @entries[at..at + quick.room]) is some(count) {
+    @size += count
+  } else {
+    @add_by_search(start, gaits, height)
+  }
+}
+
+inline fn add_quickly(gait: Gait, start: InnerCell, edit grid: SmallGrid, edit out: [u8]) -> Size? {
+  require out.size == quick.room
+
+  occupied = grid.ring(start)
+  if grid.is_stacked(start) {
+    if gait is not :climb or grid.has_tall_gate(start) { return none }
+    return quick.step_to(63, start, edit out)
+  }
+
+  slides = ring.slides(occupied)
+  match gait {
+    :creep(1) => quick.step_to(slides, start, edit out)
+    :creep(0) => 0
+    :creep(limit) => slide(start, edit grid, rest => quick.creep(limit, rest, start, edit out))
+    :roam => slide(start, edit grid, rest => quick.creep(area, rest, start, edit out))
+    :hop => quick.hop(grid, start, edit out)
+    :climb => if grid.has_tall_gate(start) {
+      none
+    } else {
+      quick.step_to(occupied | slides, start, edit out)
+    }
+    :route(steps) => {
+      if not 1 <= steps.size < area or steps.any(step => step != :slide) { return none }
+      slide(start, edit grid, rest => quick.coast(u8(steps.size), rest, start, edit out))
+    }
+  }
+}
+
+// Lifts a tile for as long as it takes to follow its slides.
+inline fn slide(start: InnerCell, edit grid: SmallGrid, follow: fn(SmallGrid) -> Size?) -> Size? {
+  if ring.slides(grid.ring(start)) == 0 { return 0 }
+  grid.toggle(start)
+  count = follow(grid)
+  grid.toggle(start)
+  count
+}
+
+fn SmallMoves.add_by_search(edit self, start: InnerCell, gaits: [Gait], height: fn(Cell) -> Int) {
+  hint.no_inline()
+
   is_on_table = not @grid.is_stacked(start)
+  first = @paths.arrivals.size
   if is_on_table { @grid.toggle(start) }
+  @paths.make_room(area)
   @paths.begin_tile(start)
   for gait in gaits { search.follow(gait, @grid, height, edit @paths) }
   if is_on_table { @grid.toggle(start) }
+
+  for number in first..@paths.arrivals.size {
+    end = @paths.nodes[@paths.arrivals[number].node].cell
+    move = entry.ending_at(entry.standing_at(start), end) + entry.trail(:searched, u16(number))
+    @entries.store_le64(@size * entry.size, move)
+    @size += 1
+  }
 }

@@ -12,7 +12,7 @@ pub type InnerCell = Int where width + 1 <= it < area - width - 1
 pub type SmallCell = Int where 0 <= it < area
 
 // Each of the window's hexes has to be within an Int.
-type Coordinate = Int where it <= Int.max_value() - width
+type Coordinate = Int where it <= Int.max_value() - 255
 
 pub type SmallWindow { q: Coordinate = 0, r: Coordinate = 0 }
 
@@ -48,6 +48,8 @@ pub inline fn SmallWindow.inner_cell_of(self, hex: Hex) -> InnerCell? {
 pub inline fn SmallWindow.hex_of(self, cell: SmallCell) -> Hex {
   Hex(@q + (cell & (width - 1)), @r + (cell >> 4))
 }
+
+pub inline fn SmallWindow.hex_at(self, column: u8, row: u8) -> Hex { Hex(@q + column, @r + row) }
 
 // Wherever the window is, the caller gets back the coordinates that it gave.
 pub proof fn coordinates_are_kept(window: SmallWindow, hex: Hex) {

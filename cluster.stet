@@ -4,6 +4,7 @@ import ./gait { Gait, Piece }
 import ./hex { Hex }
 import ./key { PositionKey }
 import ./moves { Move, Moves }
+import ./pieces as piece_table { Pieces }
 import ./tile { Tile }
 
 // A cluster that starts this near the origin would take centuries to drift out of Int's range.
@@ -29,7 +30,7 @@ pub type Played { from: Hex, to: Hex, stamp_after: u64 }
 
 // Between calls, the tiles are connected.
 pub type Cluster {
-  pieces: Frozen<List<Piece>>,
+  pieces: Frozen<Pieces>,
   board: Board,
   position_key: PositionKey = PositionKey(Hex(0, 0)),
   pub readonly tile_count: Size = 0,
@@ -37,7 +38,7 @@ pub type Cluster {
 
 // Returns an empty table, for a game with these kinds of piece.
 pub fn Cluster.new(take pieces: List<Piece>) -> Cluster {
-  Cluster { pieces: Frozen.of(pieces), board: Board.around(Hex(0, 0)) }
+  Cluster { pieces: Frozen.of(Pieces.of(pieces)), board: Board.around(Hex(0, 0)) }
 }
 
 // Returns a hash of the tiles and how they're arranged, which is the same wherever the cluster
@@ -48,7 +49,7 @@ pub fn Cluster.key(self) -> u64 { @position_key.value }
 // Returns how many tiles are stacked on a hex.
 pub fn Cluster.height(self, hex: Hex) -> Size { @board.height(hex) }
 
-pub fn Cluster.top(self, hex: Hex) -> Tile? { @board.top(hex) }
+pub inline fn Cluster.top(self, hex: Hex) -> Tile? { @board.top(hex) }
 
 // Returns the tiles on a hex, from the bottom up.
 pub fn Cluster.tiles_at(self, hex: Hex) -> List<Tile> { @board.tiles_at(hex) }
@@ -60,7 +61,9 @@ pub fn Cluster.is_pinned(self, hex: Hex) -> Bool { @board.is_pinned(hex) }
 pub fn Cluster.each_top<E>(self, visit: fn(Hex, Tile) fails E) fails E { @board.each_top(visit) }
 
 // Visits each empty hex that touches the cluster, even in a hole, in order of r and then q.
-pub fn Cluster.each_on_rim<E>(self, visit: fn(Hex) fails E) fails E { @board.each_on_rim(visit) }
+pub inline fn Cluster.each_on_rim<E>(self, visit: fn(Hex) fails E) fails E {
+  @board.each_on_rim(visit)
+}
 
 // Replaces the list with all of an owner's moves, in order of the r and then the q that they're
 // from. A tile has one move for each hex that it can reach.
@@ -68,14 +71,14 @@ pub fn Cluster.generate(self, owner: u16, edit moves: Moves) {
   moves.clear(@position_key.stamp())
   match @board {
     :small(board) => board.generate(owner, @pieces, edit moves.small)
-    :large(board) => board.generate(owner, @pieces, edit moves.large)
+    :large(board) => board.generate(owner, @pieces.gaits, edit moves.large)
   }
 }
 
 // Replaces the list with the moves of one hex's top tile. An empty hex has none.
 pub fn Cluster.generate_from(self, hex: Hex, edit moves: Moves) {
   tile = @top(hex) else return @generate_as(hex, [], edit moves)
-  @generate_as(hex, @pieces[tile.piece], edit moves)
+  @generate_as(hex, @pieces.gaits[tile.piece], edit moves)
 }
 
 // Like generate_from, but with these gaits in place of the tile's own, as for a piece that mimics
@@ -117,7 +120,7 @@ pub fn Cluster.undo(edit self, played: Played) fails Refusal {
 pub fn Cluster.place(edit self, hex: Hex, tile: Tile) fails Refusal {
   claim if fails { identical(self, old self) }
 
-  if tile.piece >= @pieces.size { fail :unknown_piece }
+  if tile.piece >= @pieces.gaits.size { fail :unknown_piece }
   if @tile_count == 0 {
     if not is_near_origin(hex) { fail :too_far }
     @board = Board.around(hex)

@@ -17,8 +17,8 @@ Hex is Shown {
   fn text(self) -> Text { "({@q}, {@r})" }
 }
 
-pub fn Hex.new(q: Int, r: Int) -> Hex { Hex { q, r } }
+pub inline fn Hex.new(q: Int, r: Int) -> Hex { Hex { q, r } }
 
-pub fn Hex.neighbor(self, direction: Direction) -> Hex {
+pub inline fn Hex.neighbor(self, direction: Direction) -> Hex {
   Hex { q: @q + direction.q, r: @r + direction.r }
 }

@@ -1,18 +1,21 @@
 // Holds a cluster of the size that most games have, in about 600 bytes and with no allocation.
+import hint
 import masks
 import ./cuts
-import ./gait { Gait, Piece }
+import ./gait { Gait }
 import ./grid { Grid }
 import ./hex { Hex }
 import ./key { PositionKey }
+import ./pieces { Pieces }
+import ./ring
 import ./small_bitboard { SmallBitboard }
 import ./small_grid { SmallGrid }
 import ./small_moves { SmallMoves }
-import ./small_window { InnerCell, SmallCell, SmallWindow, area }
+import ./small_window { InnerCell, SmallCell, SmallWindow, area, offsets }
 import ./tile { Tile }
 
 // A tile is packed into a byte, with its owner above its piece. The last owner means no tile.
-const piece_count = 32
+const piece_count = pieces.styled_count
 const owner_count = 7
 const no_tile: u8 = 255
 
@@ -82,12 +85,14 @@ pub inline fn SmallBoard.each_on_rim<E>(self, visit: fn(Hex) fails E) fails E {
   @occupied.rim().each(cell => visit(@window.hex_of(cell)))
 }
 
-pub fn SmallBoard.generate(self, owner: u16, pieces: [Piece], edit moves: SmallMoves) {
+pub simd fn SmallBoard.generate(self, owner: u16, kinds: Pieces, edit moves: SmallMoves) {
   moves.reset(@window, @grid)
-  @occupied.each(cell => {
-    tile = unpack(@tops[cell])
-    if tile.owner == owner and not @is_pinned_at(cell) {
-      moves.add(cell, pieces[tile.piece], other => @height_at(other))
+  if owner >= owner_count { return }
+
+  @free_tiles_of(u8(owner)).each_of_few(cell => {
+    piece = unpack(@tops[cell]).piece
+    if not moves.add_quickly(cell, kinds.styles[piece]) {
+      @search(cell, kinds.gaits[piece], edit moves)
     }
   })
 }
@@ -95,8 +100,39 @@ pub fn SmallBoard.generate(self, owner: u16, pieces: [Piece], edit moves: SmallM
 pub fn SmallBoard.generate_as(self, hex: Hex, gaits: [Gait], edit moves: SmallMoves) {
   moves.reset(@window, @grid)
   if @window.inner_cell_of(hex) is some(cell) and @grid.has(cell) and not @is_pinned_at(cell) {
-    moves.add(cell, gaits, other => @height_at(other))
+    if not moves.add_quickly(cell, pieces.style_of(gaits)) { @search(cell, gaits, edit moves) }
   }
+}
+
+fn SmallBoard.search(self, cell: InnerCell, gaits: [Gait], edit moves: SmallMoves) {
+  hint.no_inline()
+  moves.add_by_search(cell, gaits, other => @height_at(other))
+}
+
+// Returns the cells whose top tile is this owner's and isn't pinned.
+inline fn SmallBoard.free_tiles_of(self, owner: u8) -> SmallBitboard {
+  lowest = owner * piece_count
+  own = SmallBitboard.of(cell => @tops[cell] & ~(piece_count - 1) == lowest)
+  var pinned = SmallBitboard.of(cell => @grid.joins_arcs(cell))
+  if @hole_count > 0 { pinned = @without_loops(pinned.only(own)) }
+  own.without(pinned)
+}
+
+// Leaves out the cells whose arcs also meet by way of a loop. Those are beside a hole, and are the
+// ones whose gaps each lead to a different region.
+simd fn SmallBoard.without_loops(self, joints: SmallBitboard) -> SmallBitboard {
+  holes = @occupied.holes()
+  var cuts_left = copy joints
+  joints.only(holes.rim()).each_of_few(cell => {
+    var in_holes: u32 = 0
+    for side in 0..6 { in_holes |= u32(holes.has(cell + offsets[side])) << side }
+    gaps = ring.arc_starts(@grid.ring(cell) ^ 63)
+    is_cut = (gaps & ~in_holes).count_ones() > 1
+      or ((gaps & in_holes).count_ones() > 1 and @is_pinned_at(cell))
+    if not is_cut { cuts_left.toggle(cell) }
+  })
+
+  cuts_left
 }
 
 // Adds a tile. Returns false, and changes nothing, if the board has no room for it there.

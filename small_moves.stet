@@ -1,10 +1,10 @@
 // The moves that were found on a small board.
-import hint
 import ./entry { Entry }
 import ./gait { Gait }
 import ./grid { Grid }
 import ./hex { Hex }
 import ./paths { Paths }
+import ./pieces { Style }
 import ./quick
 import ./ring
 import ./search
@@ -85,58 +85,55 @@ pub inline fn SmallMoves.reset(edit self, window: SmallWindow, grid: SmallGrid) 
   @paths.clear()
 }
 
-// Adds the moves of a cell's top tile, which mustn't be pinned.
-pub inline fn SmallMoves.add(edit self, start: InnerCell, gaits: [Gait], height: fn(Cell) -> Int) {
+// Adds the moves of a cell's top tile, which mustn't be pinned. Returns false, and adds none, if
+// that needs a general search.
+pub inline fn SmallMoves.add_quickly(edit self, start: InnerCell, style: Style) -> Bool {
   at = @size * entry.size
   @entries.grow_to(at + quick.room, 0)
-  if gaits is [gait]
-      and add_quickly(gait, start, edit @grid, edit @entries[at..at + quick.room]) is some(count) {
-    @size += count
-  } else {
-    @add_by_search(start, gaits, height)
-  }
+  @size += follow(style, start, edit @grid, edit @entries[at..at + quick.room]) else return false
+  true
 }
 
-inline fn add_quickly(gait: Gait, start: InnerCell, edit grid: SmallGrid, edit out: [u8]) -> Size? {
+inline fn follow(style: Style, start: InnerCell, edit grid: SmallGrid, edit out: [u8]) -> Size? {
   require out.size == quick.room
 
-  occupied = grid.ring(start)
   if grid.is_stacked(start) {
-    if gait is not :climb or grid.has_tall_gate(start) { return none }
+    if style is not :climb or grid.has_tall_gate(start) { return none }
     return quick.step_to(63, start, edit out)
   }
 
-  slides = ring.slides(occupied)
-  match gait {
-    :creep(1) => quick.step_to(slides, start, edit out)
-    :creep(0) => 0
-    :creep(limit) => slide(start, edit grid, rest => quick.creep(limit, rest, start, edit out))
+  occupied = grid.ring(start)
+  match style {
     :roam => slide(start, edit grid, rest => quick.creep(area, rest, start, edit out))
     :hop => quick.hop(grid, start, edit out)
-    :climb => if grid.has_tall_gate(start) {
-      none
-    } else {
-      quick.step_to(occupied | slides, start, edit out)
+    :climb => {
+      if grid.has_tall_gate(start) { return none }
+      quick.step_to(occupied | ring.slides(occupied), start, edit out)
     }
-    :route(steps) => {
-      if not 1 <= steps.size < area or steps.any(step => step != :slide) { return none }
-      slide(start, edit grid, rest => quick.coast(u8(steps.size), rest, start, edit out))
-    }
+    :coast(length) => slide(start, edit grid, rest => quick.coast(length, rest, start, edit out))
+    :step => quick.step_to(ring.slides(occupied), start, edit out)
+    :creep(limit) => slide(start, edit grid, rest => quick.creep(limit, rest, start, edit out))
+    :still => 0
+    :other => none
   }
 }
 
 // Lifts a tile for as long as it takes to follow its slides.
-inline fn slide(start: InnerCell, edit grid: SmallGrid, follow: fn(SmallGrid) -> Size?) -> Size? {
+inline fn slide(start: InnerCell, edit grid: SmallGrid, walk: fn(SmallGrid) -> Size?) -> Size? {
   if ring.slides(grid.ring(start)) == 0 { return 0 }
   grid.toggle(start)
-  count = follow(grid)
+  count = walk(grid)
   grid.toggle(start)
   count
 }
 
-fn SmallMoves.add_by_search(edit self, start: InnerCell, gaits: [Gait], height: fn(Cell) -> Int) {
-  hint.no_inline()
-
+// Like add_quickly, for any gaits. `height` gives the height of each cell.
+pub fn SmallMoves.add_by_search(
+  edit self,
+  start: InnerCell,
+  gaits: [Gait],
+  height: fn(Cell) -> Int,
+) {
   is_on_table = not @grid.is_stacked(start)
   first = @paths.arrivals.size
   if is_on_table { @grid.toggle(start) }
@@ -148,6 +145,7 @@ fn SmallMoves.add_by_search(edit self, start: InnerCell, gaits: [Gait], height: 
   for number in first..@paths.arrivals.size {
     end = @paths.nodes[@paths.arrivals[number].node].cell
     move = entry.ending_at(entry.standing_at(start), end) + entry.trail(:searched, u16(number))
+    @entries.grow_to((@size + 1) * entry.size, 0)
     @entries.store_le64(@size * entry.size, move)
     @size += 1
   }

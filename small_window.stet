@@ -12,7 +12,7 @@ pub type InnerCell = Int where width + 1 <= it < area - width - 1
 pub type SmallCell = Int where 0 <= it < area
 
 // Each of the window's hexes has to be within an Int.
-type Coordinate = Int where it <= Int.max_value() - 255
+type Coordinate = Int where Int.min_value() + 1024 <= it <= Int.max_value() - 1024
 
 pub type SmallWindow { q: Coordinate = 0, r: Coordinate = 0 }
 

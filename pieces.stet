@@ -1,0 +1,45 @@
+// A game's pieces, with each sorted into a style that a small board may have a quick way to move.
+import ./gait { Gait, Piece }
+
+// A small board holds only this many kinds of piece.
+pub const styled_count = 32
+
+pub type StepCount = u8 where it >= 1
+
+pub type Style =
+  | roam
+  | hop
+  | climb
+  // Exactly this many slides.
+  | coast(StepCount)
+  // One slide.
+  | step
+  // Up to this many slides.
+  | creep(StepCount)
+  | still
+  | other
+
+pub type Pieces { pub readonly gaits: List<Piece>, pub readonly styles: [Style; styled_count] }
+
+pub fn Pieces.of(take gaits: List<Piece>) -> Pieces {
+  var styles = [Style.other; styled_count]
+  for index, piece in gaits.first_items(styled_count) { styles[index] = style_of(piece) }
+  Pieces { gaits, styles }
+}
+
+pub fn style_of(gaits: [Gait]) -> Style {
+  if gaits.is_empty() { return :still }
+  [gait] = gaits else return :other
+  match gait {
+    :roam => :roam
+    :hop => :hop
+    :climb => :climb
+    :creep(1) => :step
+    :creep(limit) => :creep(step_count(limit) else return :other)
+    :route(steps) if steps.all(step => step == :slide) =>
+      :coast(step_count(steps.size) else return :other)
+    :route(_) => :other
+  }
+}
+
+fn step_count(count: Size) -> StepCount? { StepCount.of(try u8.of(count)) }

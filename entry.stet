@@ -4,7 +4,7 @@
 // row where it starts, its Trail, and two bytes of detail for that.
 import ./hex
 import ./ring { Side }
-import ./small_window { SmallCell, offsets, width }
+import ./small_window { SmallCell, area, offsets, width }
 
 pub type Entry = u64
 
@@ -26,10 +26,21 @@ pub type Trail =
   // A general search has it. The detail is the number of its arrival there.
   | searched
 
-// Returns a move that has yet to leave this cell.
-pub inline fn standing_at(cell: SmallCell) -> Entry {
-  u64(cell) | (u64(cell % width) * 0x100_0100) | (u64(cell / width) * 0x1_0001_0000)
+// A move is the bits of where it leaves, of where it arrives, and of its trail.
+pub inline fn leaving(cell: SmallCell) -> u64 { u64(arriving[cell] >> 8) << 24 }
+
+pub const arriving = arrivals()
+
+fn arrivals() -> [u32; area] {
+  var table = [u32(0); area]
+  for cell in 0..area {
+    table[cell] = u32(cell + cell % width * 0x100 + cell / width * 0x1_0000)
+  }
+
+  table
 }
+
+pub inline fn standing_at(cell: SmallCell) -> Entry { leaving(cell) | arriving[cell] }
 
 // Returns what to add to a move, with wrapping, to extend it to one side.
 pub fn step(side: Side) -> u64 {
@@ -39,15 +50,8 @@ pub fn step(side: Side) -> u64 {
 
 pub const steps: [u64; 6] = [step(0), step(1), step(2), step(3), step(4), step(5)]
 
-// Returns what to add to a straight move to give it another trail.
 pub inline fn trail(kind: Trail, detail: u16) -> u64 {
   (u64(Int(kind)) << 40) | (u64(detail) << 48)
-}
-
-pub inline fn without_trail(move: Entry) -> Entry { move & 0xff_ffff_ffff }
-
-pub inline fn ending_at(move: Entry, cell: SmallCell) -> Entry {
-  (move & ~0xff_ffff) | (standing_at(cell) & 0xff_ffff)
 }
 
 pub inline fn end_of(move: Entry) -> SmallCell { Int(move & 255) }

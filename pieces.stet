@@ -6,8 +6,10 @@ pub const styled_count = 32
 
 pub type StepCount = u8 where it >= 1
 
+// A small window has 256 cells, so no shortest path in it is longer than this.
+const farthest = 255
+
 pub type Style =
-  | roam
   | hop
   | climb
   // Exactly this many slides.
@@ -31,11 +33,12 @@ pub fn style_of(gaits: [Gait]) -> Style {
   if gaits.is_empty() { return :still }
   [gait] = gaits else return :other
   match gait {
-    :roam => :roam
+    :roam => :creep(farthest)
     :hop => :hop
     :climb => :climb
     :creep(1) => :step
-    :creep(limit) => :creep(step_count(limit) else return :other)
+    :creep(0) => :still
+    :creep(limit) => :creep(u8(min(limit, farthest)))
     :route(steps) if steps.all(step => step == :slide) =>
       :coast(step_count(steps.size) else return :other)
     :route(_) => :other

@@ -10,11 +10,13 @@ import ./ring
 import ./search
 import ./small_grid { SmallGrid }
 import ./small_window { InnerCell, SmallWindow, area }
+import ./tracks { Tracks }
 import ./window { Cell }
 
 pub type SmallMoves {
   window: SmallWindow = SmallWindow.new(),
   grid: SmallGrid = SmallGrid.new(),
+  tracks: Tracks = Tracks.new(),
   pub readonly size: Size = 0,
   entries: List<u8> = [],  // These are bytes so that each coordinate can be read by itself.
   paths: Paths = Paths.new(),
@@ -58,10 +60,12 @@ pub fn SmallMoves.path(self, index: Size) -> List<Hex> {
       hexes.reverse()
     }
     :coasts => {
-      var rest = copy @grid
-      rest.toggle(entry.start_of(move))
-      hexes.push(from)
-      quick.retrace_coast(move, rest, cell => hexes.push(@window.hex_of(cell)))
+      start = entry.start_of(move)
+      slides = ring.slides(@grid.ring(start))
+      var tracks = copy @tracks
+      tracks.without(@grid, start, rest => {
+        quick.retrace_coast(move, slides, rest, cell => hexes.push(@window.hex_of(cell)))
+      })
     }
     :searched => {
       node = @paths.arrivals[entry.detail_of(move)].node
@@ -81,6 +85,7 @@ pub inline fn SmallMoves.clear(edit self) { @size = 0 }
 pub inline fn SmallMoves.reset(edit self, window: SmallWindow, grid: SmallGrid) {
   @window = window
   @grid = grid
+  @tracks.lay(grid)
   @size = 0
   @paths.clear()
 }
@@ -90,11 +95,18 @@ pub inline fn SmallMoves.reset(edit self, window: SmallWindow, grid: SmallGrid) 
 pub inline fn SmallMoves.add_quickly(edit self, start: InnerCell, style: Style) -> Bool {
   at = @size * entry.size
   @entries.grow_to(at + quick.room, 0)
-  @size += follow(style, start, edit @grid, edit @entries[at..at + quick.room]) else return false
+  @size += follow(style, start, @grid, edit @tracks, edit @entries[at..at + quick.room])
+    else return false
   true
 }
 
-inline fn follow(style: Style, start: InnerCell, edit grid: SmallGrid, edit out: [u8]) -> Size? {
+inline fn follow(
+  style: Style,
+  start: InnerCell,
+  grid: SmallGrid,
+  edit tracks: Tracks,
+  edit out: [u8],
+) -> Size? {
   require out.size == quick.room
 
   if grid.is_stacked(start) {
@@ -103,28 +115,28 @@ inline fn follow(style: Style, start: InnerCell, edit grid: SmallGrid, edit out:
   }
 
   occupied = grid.ring(start)
+  slides = ring.slides(occupied)
   match style {
-    :roam => slide(start, edit grid, rest => quick.creep(area, rest, start, edit out))
     :hop => quick.hop(grid, start, edit out)
-    :climb => {
-      if grid.has_tall_gate(start) { return none }
-      quick.step_to(occupied | ring.slides(occupied), start, edit out)
+    :step => quick.step_to(slides, start, edit out)
+    :climb => if grid.has_tall_gate(start) {
+      none
+    } else {
+      quick.step_to(occupied | slides, start, edit out)
     }
-    :coast(length) => slide(start, edit grid, rest => quick.coast(length, rest, start, edit out))
-    :step => quick.step_to(ring.slides(occupied), start, edit out)
-    :creep(limit) => slide(start, edit grid, rest => quick.creep(limit, rest, start, edit out))
+    :creep(limit) => {
+      if slides == 0 { return 0 }
+      if tracks.is_junction(start) { return none }
+      tracks.without(grid, start, rest => quick.creep(limit, start, slides, rest, edit out))
+    }
+    :coast(length) => {
+      if slides == 0 { return 0 }
+      if tracks.is_junction(start) { return none }
+      tracks.without(grid, start, rest => quick.coast(length, start, slides, rest, edit out))
+    }
     :still => 0
     :other => none
   }
-}
-
-// Lifts a tile for as long as it takes to follow its slides.
-inline fn slide(start: InnerCell, edit grid: SmallGrid, walk: fn(SmallGrid) -> Size?) -> Size? {
-  if ring.slides(grid.ring(start)) == 0 { return 0 }
-  grid.toggle(start)
-  count = walk(grid)
-  grid.toggle(start)
-  count
 }
 
 // Like add_quickly, for any gaits. `height` gives the height of each cell.
@@ -144,7 +156,7 @@ pub fn SmallMoves.add_by_search(
 
   for number in first..@paths.arrivals.size {
     end = @paths.nodes[@paths.arrivals[number].node].cell
-    move = entry.ending_at(entry.standing_at(start), end) + entry.trail(:searched, u16(number))
+    move = entry.leaving(start) | entry.arriving[end] | entry.trail(:searched, u16(number))
     @entries.grow_to((@size + 1) * entry.size, 0)
     @entries.store_le64(@size * entry.size, move)
     @size += 1

@@ -5,7 +5,7 @@ import ./key { PositionKey }
 import ./large_board { LargeBoard }
 import ./small_board { SmallBoard }
 import ./small_window { SmallWindow }
-import ./tile { Tile }
+import ./tile { Level, Tile }
 
 pub type Board = small(SmallBoard) | large(Box<LargeBoard>)
 
@@ -64,18 +64,18 @@ pub inline fn Board.each_on_rim<E>(self, visit: fn(Hex) fails E) fails E {
   }
 }
 
-// Takes the top tile off an occupied hex, and out of the key.
-pub inline fn Board.lift(edit self, hex: Hex, edit key: PositionKey) -> Tile {
+// Takes the top tile off an occupied hex, and returns it with the level that it was at.
+pub inline fn Board.lift(edit self, hex: Hex) -> (Tile, Level) {
   match edit self {
-    :small(board) => board.lift(hex, edit key)
-    :large(board) => board.lift(hex, edit key)
+    :small(board) => board.lift(hex)
+    :large(board) => board.lift(hex)
   }
 }
 
-// Adds a tile to a hex that touches the cluster, and to the key.
-pub inline fn Board.put(edit self, hex: Hex, tile: Tile, edit key: PositionKey) {
-  if edit self is :small(board) and board.put(hex, tile, edit key) { return }
-  @put_slowly(hex, tile, edit key)
+// Adds a tile to a hex that touches the cluster, and returns its level.
+pub inline fn Board.put(edit self, hex: Hex, tile: Tile) -> ignorable Level {
+  if edit self is :small(board) and board.put(hex, tile) is some(level) { return level }
+  @put_slowly(hex, tile)
 }
 
 // Lets the key catch up with the cluster's first hex.
@@ -87,20 +87,21 @@ pub inline fn Board.follow_anchor(self, edit key: PositionKey) {
 }
 
 // Recenters the window, or changes the kind of board, if that's needed or worthwhile.
-fn Board.put_slowly(edit self, hex: Hex, tile: Tile, edit key: PositionKey) {
-  if edit self is :large(board) and not board.is_due_for_review() {
-    return board.put(hex, tile, edit key)
-  }
+fn Board.put_slowly(edit self, hex: Hex, tile: Tile) -> Level {
+  if edit self is :large(board) and not board.is_due_for_review() { return board.put(hex, tile) }
 
   (low, high) = @bounds_with(hex)
   var small = if SmallWindow.around(low, high) is some(window) { @as_small(window) } else { none }
-  if edit small is some(board) and board.put(hex, tile, edit key) {
+  if edit small is some(board) and board.put(hex, tile) is some(level) {
     self = :small(board)
-    return
+    return level
   }
 
-  if self is :small(_) { self = :large(Box.of(@as_large(low, high))) }
-  if edit self is :large(board) { board.put(hex, tile, edit key) }
+  if edit self is :large(board) { return board.put(hex, tile) }
+  var large = @as_large(low, high)
+  level = large.put(hex, tile)
+  self = :large(Box.of(large))
+  level
 }
 
 // Returns the least and the greatest coordinates of the tiles and one more hex.
@@ -116,15 +117,15 @@ fn Board.bounds_with(self, extra: Hex) -> (Hex, Hex) {
 
 // Returns the tiles on a small board with this window, if they fit.
 pub fn Board.as_small(self, window: SmallWindow) -> SmallBoard? {
-  var board = SmallBoard.new(window), key = PositionKey(window.hex_of(0)), fits = true
-  @each_tile((hex, tile) => fits = fits and board.put(hex, tile, edit key))
+  var board = SmallBoard.new(window), fits = true
+  @each_tile((hex, tile) => fits = fits and board.put(hex, tile) is not none)
   if fits { board } else { none }
 }
 
 // Returns the tiles on a large board, whose window has room for the hexes from low to high.
 pub fn Board.as_large(self, low: Hex, high: Hex) -> LargeBoard {
-  var board = LargeBoard.around(low, high), key = PositionKey(low)
-  @each_tile((hex, tile) => board.put(hex, tile, edit key))
+  var board = LargeBoard.around(low, high)
+  @each_tile((hex, tile) => board.put(hex, tile))
   board
 }
 

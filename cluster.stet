@@ -26,7 +26,7 @@ Refusal is Shown {
 }
 
 // A move that has been made, which `undo` can take back.
-pub type Played { from: Hex, to: Hex, stamp_after: u64 }
+pub type Played { from: Hex, to: Hex, key_before: PositionKey, stamp_after: u64 }
 
 // Between calls, the tiles are connected.
 pub type Cluster {
@@ -105,15 +105,22 @@ pub fn Cluster.find_move(self, from: Hex, to: Hex) -> Move fails Refusal {
 pub fn Cluster.play(edit self, move: Move) -> ignorable Played fails Refusal {
   claim if fails { identical(self, old self) }
 
-  @shift(move.from, move.to, move.stamp)
-  Played { from: move.from, to: move.to, stamp_after: @position_key.stamp() }
+  if move.stamp != @position_key.stamp() { fail :stale }
+
+  key_before = @position_key
+  @put(move.to, @lift(move.from))
+  Played { from: move.from, to: move.to, key_before, stamp_after: @position_key.stamp() }
 }
 
 // Takes a move back. Whatever has changed since has to be undone first.
 pub fn Cluster.undo(edit self, played: Played) fails Refusal {
   claim if fails { identical(self, old self) }
 
-  @shift(played.to, played.from, played.stamp_after)
+  if played.stamp_after != @position_key.stamp() { fail :stale }
+
+  (tile, _) = @board.lift(played.to)
+  @board.put(played.from, tile)
+  @position_key = played.key_before
 }
 
 // Adds a tile beside the cluster, or on top of one of its stacks. The first can go anywhere.
@@ -129,8 +136,7 @@ pub fn Cluster.place(edit self, hex: Hex, tile: Tile) fails Refusal {
     fail :detached
   }
 
-  @board.put(hex, tile, edit @position_key)
-  @board.follow_anchor(edit @position_key)
+  @put(hex, tile)
   @tile_count += 1
 }
 
@@ -141,7 +147,7 @@ pub fn Cluster.remove(edit self, hex: Hex) -> ignorable Tile fails Refusal {
   if @top(hex) is none { fail :no_tile }
   if @is_pinned(hex) { fail :pinned }
 
-  tile = @board.lift(hex, edit @position_key)
+  tile = @lift(hex)
   @board.follow_anchor(edit @position_key)
   @tile_count -= 1
   tile
@@ -151,10 +157,14 @@ fn is_near_origin(hex: Hex) -> Bool {
   -farthest_start <= hex.q <= farthest_start and -farthest_start <= hex.r <= farthest_start
 }
 
-fn Cluster.shift(edit self, from: Hex, to: Hex, stamp: u64) fails Refusal {
-  if stamp != @position_key.stamp() { fail :stale }
+// The key's anchor is left as it was.
+inline fn Cluster.lift(edit self, hex: Hex) -> Tile {
+  (tile, level) = @board.lift(hex)
+  @position_key.toggle(hex, level, tile)
+  tile
+}
 
-  tile = @board.lift(from, edit @position_key)
-  @board.put(to, tile, edit @position_key)
+inline fn Cluster.put(edit self, hex: Hex, tile: Tile) {
+  @position_key.toggle(hex, @board.put(hex, tile), tile)
   @board.follow_anchor(edit @position_key)
 }

@@ -4,32 +4,65 @@
 // terms. A term depends on where the tile is relative to the anchor, which is the cluster's first
 // hex and so drifts with it. The window plays no part.
 import ./hex { Hex }
-import ./tile { Tile }
+import ./small_window { SmallCell, area, width }
+import ./tile { Level, Tile }
 
-pub type PositionKey { pub readonly anchor: Hex, pub readonly value: u64 }
+pub type PositionKey { pub readonly anchor: Hex, pub readonly value: u64, anchor_hash: u64 }
 
 // Returns the key of no tiles.
-pub fn PositionKey.new(anchor: Hex) -> PositionKey { PositionKey { anchor, value: 0 } }
+pub inline fn PositionKey.new(anchor: Hex) -> PositionKey {
+  PositionKey { anchor, value: 0, anchor_hash: mix(mix(u64.wrap(anchor.q)) ^ u64.wrap(anchor.r)) }
+}
 
 // Adds a tile to the key, or takes it out again.
-pub fn PositionKey.toggle(edit self, hex: Hex, level: u32, tile: Tile) {
+pub inline fn PositionKey.toggle(edit self, hex: Hex, level: Level, tile: Tile) {
   @value ^= term(@anchor, hex, level, tile)
 }
 
-// Returns a hash that, unlike the key, also tells where the cluster is.
-pub fn PositionKey.stamp(self) -> u64 {
-  @value ^ mix(mix(u64.wrap(@anchor.q)) ^ u64.wrap(@anchor.r))
+// Like toggle, for a tile in a cell of a small window, in which the anchor comes no later.
+pub inline fn PositionKey.toggle_cell(
+  edit self,
+  anchor: SmallCell,
+  cell: SmallCell,
+  level: Level,
+  tile: Tile,
+) {
+  @value ^= mix(near_places[spread(cell) - spread(anchor)] ^ contents(level, tile))
 }
 
-fn term(anchor: Hex, hex: Hex, level: u32, tile: Tile) -> u64 {
-  // No window is 2^31 cells across, so each half of the word has room for its distance.
-  place = u64.wrap(hex.q - anchor.q) +% (u64.wrap(hex.r - anchor.r) <<% 32)
-  contents = (u64(level) << 32) | (u64(tile.owner) << 16) | u64(tile.piece)
-  mix(mix(place) ^ contents)
+// Returns a hash that, unlike the key, also tells where the cluster is.
+pub inline fn PositionKey.stamp(self) -> u64 { @value ^ @anchor_hash }
+
+inline fn term(anchor: Hex, hex: Hex, level: Level, tile: Tile) -> u64 {
+  mix(place(hex.q - anchor.q, hex.r - anchor.r) ^ contents(level, tile))
+}
+
+// No window is 2^31 cells across, so each half of the word has room for its distance.
+inline fn place(columns: Int, rows: Int) -> u64 {
+  mix(u64.wrap(columns) +% (u64.wrap(rows) <<% 32))
+}
+
+inline fn contents(level: Level, tile: Tile) -> u64 {
+  (u64(level) << 32) | (u64(tile.owner) << 16) | u64(tile.piece)
+}
+
+// Numbers a cell as if its window were twice as wide, so that a difference tells east from west.
+inline fn spread(cell: SmallCell) -> Int { cell + (cell & ~(width - 1)) }
+
+const near_places = place_table()
+
+fn place_table() -> [u64; 2 * area] {
+  var table = [u64(0); 2 * area]
+  for index in 0..2 * area {
+    rows = (index + width) / (2 * width)
+    table[index] = place(index - 2 * width * rows, rows)
+  }
+
+  table
 }
 
 // This is SplitMix64's step. Each bit of the input affects every bit of the result.
-fn mix(input: u64) -> u64 {
+inline fn mix(input: u64) -> u64 {
   var bits = input +% 0x9e37_79b9_7f4a_7c15
   bits = (bits ^ (bits >> 30)) *% 0xbf58_476d_1ce4_e5b9
   bits = (bits ^ (bits >> 27)) *% 0x94d0_49bb_1331_11eb
@@ -42,7 +75,7 @@ pub proof fn drift_is_ignored(
   hex: Hex,
   new_anchor: Hex,
   new_hex: Hex,
-  level: u32,
+  level: Level,
   tile: Tile,
 ) {
   require new_hex.q - hex.q == new_anchor.q - anchor.q

@@ -5,11 +5,10 @@ import ./gait { Gait, Piece }
 import ./hex { Hex }
 import ./key { PositionKey }
 import ./large_moves { LargeMoves }
-import ./tile { Stack, Tile }
+import ./tile { Level, Stack, Tile }
 import ./window { Cell, Window }
 
-// The tile that lies on the table is at level 0.
-data Spot { hex: Hex, level: u32 }
+data Spot { hex: Hex, level: Level }
 
 // Between calls, none of the occupied cells is in the window's margin.
 pub type LargeBoard {
@@ -84,8 +83,8 @@ pub fn LargeBoard.is_due_for_review(edit self) -> Bool {
   true
 }
 
-// Adds a tile to a hex that touches the cluster, and lets the window catch up.
-pub fn LargeBoard.put(edit self, hex: Hex, tile: Tile, edit key: PositionKey) {
+// Adds a tile to a hex that touches the cluster, lets the window catch up, and returns its level.
+pub fn LargeBoard.put(edit self, hex: Hex, tile: Tile) -> ignorable Level {
   cell = @occupied.window.cell_of(hex) else panic("the hex doesn't touch the cluster")
   below = @stacks[cell]
   if below.height == 0 {
@@ -98,12 +97,12 @@ pub fn LargeBoard.put(edit self, hex: Hex, tile: Tile, edit key: PositionKey) {
   @stacks[cell] = Stack { top: tile, height: below.height + 1 }
   @tile_count += 1
   @puts_since_review += 1
-  key.toggle(hex, below.height, tile)
   if @occupied.window.is_in_margin(cell) { @recenter() }
+  below.height
 }
 
 // Only a stack's top tile is ever lifted, which is why a covered one can't move.
-pub fn LargeBoard.lift(edit self, hex: Hex, edit key: PositionKey) -> Tile {
+pub fn LargeBoard.lift(edit self, hex: Hex) -> (Tile, Level) {
   cell = @occupied_cell(hex) else panic("the hex is empty")
   Stack { top, height } = @stacks[cell]
   if height == 1 {
@@ -117,8 +116,7 @@ pub fn LargeBoard.lift(edit self, hex: Hex, edit key: PositionKey) -> Tile {
   }
 
   @tile_count -= 1
-  key.toggle(hex, height - 1, top)
-  top
+  (top, height - 1)
 }
 
 // Works the key out afresh if the cluster's first hex has changed, which few moves do.

@@ -12,7 +12,7 @@ import ./small_bitboard { SmallBitboard }
 import ./small_grid { SmallGrid }
 import ./small_moves { SmallMoves }
 import ./small_window { InnerCell, SmallCell, SmallWindow, area, offsets }
-import ./tile { Tile }
+import ./tile { Level, Tile }
 
 // A tile is packed into a byte, with its owner above its piece. The last owner means no tile.
 const piece_count = pieces.styled_count
@@ -135,16 +135,17 @@ simd fn SmallBoard.without_loops(self, joints: SmallBitboard) -> SmallBitboard {
   cuts_left
 }
 
-// Adds a tile. Returns false, and changes nothing, if the board has no room for it there.
-pub inline fn SmallBoard.put(edit self, hex: Hex, tile: Tile, edit key: PositionKey) -> Bool {
-  cell = @window.inner_cell_of(hex) else return false
-  packed = pack(tile) else return false
+// Adds a tile and returns its level. Returns none, and changes nothing, if the board has no room
+// for it there.
+pub inline fn SmallBoard.put(edit self, hex: Hex, tile: Tile) -> Level? {
+  cell = try @window.inner_cell_of(hex)
+  packed = try pack(tile)
   level = @height_at(cell)
   if level == 0 {
     @hole_count += cuts.holes_added(@grid.ring(cell))
     @toggle(cell)
   } else {
-    if @covered_count == most_covered { return false }
+    if @covered_count == most_covered { return none }
     @covered_cells[@covered_count] = u8(cell)
     @covered_tiles[@covered_count] = @tops[cell]
     @covered_count += 1
@@ -152,12 +153,11 @@ pub inline fn SmallBoard.put(edit self, hex: Hex, tile: Tile, edit key: Position
   }
 
   @tops[cell] = packed
-  key.toggle(hex, u32(level), tile)
-  true
+  u32(level)
 }
 
 // Only a stack's top tile is ever lifted, which is why a covered one can't move.
-pub inline fn SmallBoard.lift(edit self, hex: Hex, edit key: PositionKey) -> Tile {
+pub inline fn SmallBoard.lift(edit self, hex: Hex) -> (Tile, Level) {
   cell = @window.inner_cell_of(hex) else panic("the hex is empty")
   tile = unpack(@tops[cell])
   level = @height_at(cell) - 1
@@ -170,26 +170,25 @@ pub inline fn SmallBoard.lift(edit self, hex: Hex, edit key: PositionKey) -> Til
     if level == 1 { @grid.toggle_stacked(cell) }
   }
 
-  key.toggle(hex, u32(level), tile)
-  tile
+  (tile, u32(level))
 }
 
 // Works the key out afresh if the cluster's first hex has changed, which few moves do.
 pub inline fn SmallBoard.follow_anchor(self, edit key: PositionKey) {
-  anchor = @window.hex_of(@occupied.first() else return)
-  if anchor != key.anchor { key = @key_from(anchor) }
+  anchor = @occupied.first() else return
+  if @window.hex_of(anchor) != key.anchor { key = @key_from(anchor) }
 }
 
-fn SmallBoard.key_from(self, anchor: Hex) -> PositionKey {
-  var key = PositionKey(anchor)
-  @occupied.each(cell => {
-    key.toggle(@window.hex_of(cell), u32(@height_at(cell) - 1), unpack(@tops[cell]))
-  })
-
+simd fn SmallBoard.key_from(self, anchor: SmallCell) -> PositionKey {
+  // Every top tile is first taken to lie on the table, and then the stacks are put right.
+  var key = PositionKey(@window.hex_of(anchor))
+  @occupied.each(cell => key.toggle_cell(anchor, cell, 0, unpack(@tops[cell])))
   for slot in 0..@covered_count {
     cell = @covered_cells[slot]
-    level = (u32(@slots_under(cell)) & ((u32(1) << slot) - 1)).count_ones()
-    key.toggle(@window.hex_of(cell), u32(level), unpack(@covered_tiles[slot]))
+    level = u32((u32(@slots_under(cell)) & ((u32(1) << slot) - 1)).count_ones())
+    key.toggle_cell(anchor, cell, level, unpack(@tops[cell]))
+    key.toggle_cell(anchor, cell, level, unpack(@covered_tiles[slot]))
+    key.toggle_cell(anchor, cell, level + 1, unpack(@tops[cell]))
   }
 
   key

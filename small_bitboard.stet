@@ -51,8 +51,34 @@ pub inline fn SmallBitboard.without(self, other: SmallBitboard) -> SmallBitboard
 // Returns the cells that aren't in the set but touch it. The window's edges have to be empty.
 pub inline fn SmallBitboard.rim(self) -> SmallBitboard { @neighbors().without(self) }
 
-// Returns the empty cells that the set encloses. The window's edges have to be empty.
-pub inline fn SmallBitboard.holes(self) -> SmallBitboard {
+// Returns the cells whose neighbors in the set form two or more arcs.
+pub inline fn SmallBitboard.joints(self) -> SmallBitboard {
+  var set = SmallBitboard {}
+  for index in 0..4 {
+    sides = @sides(index)
+    var once: u64 = 0
+    for side in 0..6 {
+      starts = sides[side] & ~sides[(side + 5) % 6]
+      set.words[index] |= once & starts
+      once |= starts
+    }
+  }
+
+  set
+}
+
+// Returns the empty cells that the set encloses, which form this many regions.
+pub inline fn SmallBitboard.holes(self, count: Int) -> SmallBitboard {
+  // Most holes are a single cell, and those need no flood fill.
+  var singles = SmallBitboard {}
+  for index in 0..4 {
+    sides = @sides(index)
+    singles.words[index] = ~@words[index]
+    for side in 0..6 { singles.words[index] &= sides[side] }
+  }
+
+  if singles.size() == count { return singles }
+
   var unreached = inner_cells.without(self)
   loop {
     outside = all_cells.without(self).without(unreached)
@@ -62,20 +88,29 @@ pub inline fn SmallBitboard.holes(self) -> SmallBitboard {
   }
 }
 
-// Returns the cells that touch one in the set. Each side edge is taken to touch the other.
+// Returns the cells that touch one in the set.
 inline fn SmallBitboard.neighbors(self) -> SmallBitboard {
   var set = SmallBitboard {}
   for index in 0..4 {
-    word = @words[index]
-    before: u64 = if index > 0 { @words[index - 1] } else { 0 }
-    after: u64 = if index < 3 { @words[index + 1] } else { 0 }
-    above = (word <<% width) | (before >> (64 - width))
-    below = (word >> width) | (after <<% (64 - width))
-    set.words[index] = above | below | ((word | above) >> 1) | ((word | below) <<% 1)
+    sides = @sides(index)
+    for side in 0..6 { set.words[index] |= sides[side] }
   }
 
   set
 }
+
+// For each side, returns which of a word's cells have their neighbor on that side in the set. For a
+// cell on the window's edge, a neighbor that's outside may be taken from another edge.
+inline fn SmallBitboard.sides(self, index: Size) -> [u64; 6] {
+  word = @words[index]
+  before: u64 = if index > 0 { @words[index - 1] } else { 0 }
+  after: u64 = if index < 3 { @words[index + 1] } else { 0 }
+  above = (word <<% width) | (before >> (64 - width))
+  below = (word >> width) | (after <<% (64 - width))
+  [word >> 1, below, below <<% 1, word <<% 1, above, above >> 1]
+}
+
+inline fn SmallBitboard.size(self) -> Size { @words.sum(word => word.count_ones()) }
 
 // Visits the cells in order. Each is found a pass early, so that it's ready at once when the
 // processor has guessed one of the visitor's branches wrongly.
@@ -91,15 +126,30 @@ pub inline fn SmallBitboard.each<E>(self, visit: fn(SmallCell) fails E) fails E 
   }
 }
 
-// Like each, but with a single loop, which is faster for a few scattered cells.
-pub inline fn SmallBitboard.each_of_few(self, visit: fn(SmallCell)) {
+// Like each, but with a single loop, which is faster for a few scattered cells. `look_up` is called
+// for each cell a pass early, and once more for a cell that isn't visited.
+pub inline fn SmallBitboard.each_of_few<T: Plain>(
+  self,
+  look_up: fn(SmallCell) -> T,
+  visit: fn(SmallCell, T),
+) {
   var words = copy @words, pending: u32 = 0
   for index in 0..4 { pending |= u32(words[index] != 0) << index }
-  while pending != 0 {
-    index = pending.trailing_zeros() & 3
-    word = words[index]
-    words[index] = word & (word -% 1)
-    pending ^= u32(words[index] == 0) << index
-    visit(64 * index + (word.trailing_zeros() & 63))
+
+  var next = take_first(edit words, edit pending), next_value = look_up(next)
+  for _ in 0..@size() {
+    (cell, value) = (next, next_value)
+    next = take_first(edit words, edit pending)
+    next_value = look_up(next)
+    visit(cell, value)
   }
+}
+
+// `pending` has a bit for each word that isn't empty. If all are, this returns cell 0.
+inline fn take_first(edit words: [u64; 4], edit pending: u32) -> SmallCell {
+  index = pending.trailing_zeros() % 4
+  word = words[index]
+  words[index] = word & (word -% 1)
+  pending &= ~(u32(words[index] == 0) << index)
+  64 * index + word.trailing_zeros() % 64
 }

@@ -24,6 +24,7 @@ const most_covered = 16
 pub type SmallBoard {
   window: SmallWindow,
   occupied: SmallBitboard = SmallBitboard {},
+  stacked: SmallBitboard = SmallBitboard {},  // the cells with more than one tile
   grid: SmallGrid = SmallGrid.new(),
   tops: [u8; area] = [no_tile; area],
 
@@ -89,12 +90,14 @@ pub simd fn SmallBoard.generate(self, owner: u16, kinds: Pieces, edit moves: Sma
   moves.reset(@window, @grid)
   if owner >= owner_count { return }
 
-  @free_tiles_of(u8(owner)).each_of_few(cell => {
-    piece = unpack(@tops[cell]).piece
-    if not moves.add_quickly(cell, kinds.styles[piece]) {
-      @search(cell, kinds.gaits[piece], edit moves)
-    }
-  })
+  @free_tiles_of(u8(owner)).each_of_few(
+    cell => kinds.styles[unpack(@tops[cell]).piece],
+    (cell, style) => {
+      if not moves.add_quickly(cell, style) {
+        @search(cell, kinds.gaits[unpack(@tops[cell]).piece], edit moves)
+      }
+    },
+  )
 }
 
 pub fn SmallBoard.generate_as(self, hex: Hex, gaits: [Gait], edit moves: SmallMoves) {
@@ -113,7 +116,7 @@ fn SmallBoard.search(self, cell: InnerCell, gaits: [Gait], edit moves: SmallMove
 inline fn SmallBoard.free_tiles_of(self, owner: u8) -> SmallBitboard {
   lowest = owner * piece_count
   own = SmallBitboard.of(cell => @tops[cell] & ~(piece_count - 1) == lowest)
-  var pinned = SmallBitboard.of(cell => @grid.joins_arcs(cell))
+  var pinned = @occupied.joints().without(@stacked)
   if @hole_count > 0 { pinned = @without_loops(pinned.only(own)) }
   own.without(pinned)
 }
@@ -121,16 +124,19 @@ inline fn SmallBoard.free_tiles_of(self, owner: u8) -> SmallBitboard {
 // Leaves out the cells whose arcs also meet by way of a loop. Those are beside a hole, and are the
 // ones whose gaps each lead to a different region.
 simd fn SmallBoard.without_loops(self, joints: SmallBitboard) -> SmallBitboard {
-  holes = @occupied.holes()
+  holes = @occupied.holes(@hole_count)
   var cuts_left = copy joints
-  joints.only(holes.rim()).each_of_few(cell => {
-    var in_holes: u32 = 0
-    for side in 0..6 { in_holes |= u32(holes.has(cell + offsets[side])) << side }
-    gaps = ring.arc_starts(@grid.ring(cell) ^ 63)
-    is_cut = (gaps & ~in_holes).count_ones() > 1
-      or ((gaps & in_holes).count_ones() > 1 and @is_pinned_at(cell))
-    if not is_cut { cuts_left.toggle(cell) }
-  })
+  joints.only(holes.rim()).each_of_few(
+    cell => @grid.ring(cell),
+    (cell, occupied) => {
+      var in_holes: u32 = 0
+      for side in 0..6 { in_holes |= u32(holes.has(cell + offsets[side])) << side }
+      gaps = ring.arc_starts(occupied ^ 63)
+      is_cut = (gaps & ~in_holes).count_ones() > 1
+        or ((gaps & in_holes).count_ones() > 1 and @is_pinned_at(cell))
+      if not is_cut { cuts_left.toggle(cell) }
+    },
+  )
 
   cuts_left
 }
@@ -149,7 +155,7 @@ pub inline fn SmallBoard.put(edit self, hex: Hex, tile: Tile) -> Level? {
     @covered_cells[@covered_count] = u8(cell)
     @covered_tiles[@covered_count] = @tops[cell]
     @covered_count += 1
-    if level == 1 { @grid.toggle_stacked(cell) }
+    if level == 1 { @toggle_stacked(cell) }
   }
 
   @tops[cell] = packed
@@ -167,7 +173,7 @@ pub inline fn SmallBoard.lift(edit self, hex: Hex) -> (Tile, Level) {
     @tops[cell] = no_tile
   } else {
     @uncover(cell)
-    if level == 1 { @grid.toggle_stacked(cell) }
+    if level == 1 { @toggle_stacked(cell) }
   }
 
   (tile, u32(level))
@@ -197,6 +203,11 @@ simd fn SmallBoard.key_from(self, anchor: SmallCell) -> PositionKey {
 inline fn SmallBoard.toggle(edit self, cell: InnerCell) {
   @occupied.toggle(cell)
   @grid.toggle(cell)
+}
+
+inline fn SmallBoard.toggle_stacked(edit self, cell: SmallCell) {
+  @stacked.toggle(cell)
+  @grid.toggle_stacked(cell)
 }
 
 // Makes the highest covered tile of a stack its top.

@@ -24,14 +24,6 @@ pub inline fn SmallGrid.is_stacked(self, cell: SmallCell) -> Bool { @bytes[cell]
 // Says whether a cell is occupied or on the rim.
 pub inline fn SmallGrid.touches(self, cell: SmallCell) -> Bool { @bytes[cell] != 0 }
 
-// Says whether a cell has at most one tile, and neighbors that form two or more arcs.
-pub inline fn SmallGrid.joins_arcs(self, cell: SmallCell) -> Bool {
-  byte = @bytes[cell]
-  after = (byte +% byte) | u8(byte & 32 != 0)
-  starts = byte & ~after & 63
-  (starts & (starts -% 1) != 0) & (byte < stacked_flag)
-}
-
 // Says whether some step from a cell has a stack of two or more on both flanks.
 pub inline fn SmallGrid.has_tall_gate(self, cell: InnerCell) -> Bool {
   var tall: u32 = 0

@@ -26,23 +26,19 @@ pub fn SmallWindow.around(low: Hex, high: Hex) -> SmallWindow? {
 
 pub fn SmallWindow.new() -> SmallWindow { SmallWindow {} }
 
-// Returns none for a hex outside the window, however far away it is. A negative distance wraps to a
-// large one, so one comparison tests all four edges.
+// Returns none for a hex outside the window, however far away it is. A distance that's too large
+// for an Int wraps, but never into the window, since that doesn't reach the ends of the numbers.
 pub inline fn SmallWindow.cell_of(self, hex: Hex) -> SmallCell? {
-  column = u64.wrap(hex.q -% @q)
-  row = u64.wrap(hex.r -% @r)
-  if column | row < width { Int(row * width + column) } else { none }
+  column = hex.q -% @q
+  row = hex.r -% @r
+  if 0 <= column < width and 0 <= row < width { row * width + column } else { none }
 }
 
 // Like cell_of, but returns none for the edges too.
 pub inline fn SmallWindow.inner_cell_of(self, hex: Hex) -> InnerCell? {
-  column = u64.wrap(hex.q -% (@q + 1))
-  row = u64.wrap(hex.r -% (@r + 1))
-  if column < widest_span and row < widest_span {
-    Int((row + 1) * width + column + 1)
-  } else {
-    none
-  }
+  column = hex.q -% @q
+  row = hex.r -% @r
+  if 1 <= column <= widest_span and 1 <= row <= widest_span { row * width + column } else { none }
 }
 
 pub inline fn SmallWindow.hex_of(self, cell: SmallCell) -> Hex {

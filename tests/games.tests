@@ -1,7 +1,8 @@
 // Random games, which leave the long arms, bays and holes that a random walk seldom does.
-import boardless { Gait, Hex, Moves, Piece, Tile }
-import random
+import boardless { Cluster, Gait, Hex, Moves, Piece, Step, Tile }
+import random { Rng }
 import ../demo/hive { Bug, Game }
+import ./model
 import ./positions { Position, paths_of, pieces, random_tile }
 
 fn expect_same_moves(position: Position, kinds: [Piece], owner: u16, edit moves: Moves) {
@@ -46,5 +47,55 @@ test "a sprawling game has the model's tiles, key, moves and paths at every turn
     position.expect_same_tiles()
     expect_same_moves(position, pieces, u16(turn % 2), edit moves)
     if rng.choice(moves.list()) is some(move) { position.play(move) }
+  }
+}
+
+// Grows thin arms within 14 by 14 hexes. Where they come close, they leave junctions and holes.
+fn lace(edit rng: Rng, tile_count: Size) -> Position {
+  var position = Position {}
+  position.place(Hex(7, 7), Tile { piece: 1, owner: 0 })
+  for _ in 1..tile_count {
+    choices = rng.sample(position.model.rim().filter(hex => 0 <= hex.q < 14 and 0 <= hex.r < 14), 3)
+    hex = choices.min_by(hex => model.neighbors(hex).count(near => position.model.height(near) > 0))
+    position.place(hex else break, Tile { piece: 1, owner: u16(rng.below(2)) })
+  }
+
+  position
+}
+
+test "slides through junctions and around holes have the model's paths" (seed: u32) {
+  var rng = random.new(seed), position = lace(edit rng, rng.between(8, 60)), moves = Moves.new()
+  free = position.model.hexes().filter(hex => not position.model.is_pinned(hex))
+  for hex in rng.sample(free, 4) {
+    for gait in [
+      Gait.roam,
+      :creep(rng.between(2, 30)),
+      :creep(rng.between(250, 260)),
+      :route(List.filled(rng.between(1, 9), Step.slide)),
+    ] {
+      position.cluster.generate_as(hex, [gait], edit moves)
+      expect paths_of(moves) == position.model.paths_from(hex, [gait])
+    }
+  }
+}
+
+test "only free tiles move, whatever holes there are" (seed: u32) {
+  var rng = random.new(seed), position = lace(edit rng, rng.between(8, 80))
+
+  // A climber always has somewhere to go, unless it's pinned.
+  var climbers = Cluster.new([[], [:climb]])
+  var moves = Moves.new()
+  var hexes = position.model.stacks.keys()
+  for hex in hexes { climbers.place(hex, Tile { piece: 1, owner: 0 }) }
+  climbers.generate(0, edit moves)
+  expect Set.of(moves.list().map(move => move.from))
+    == Set.of(hexes.filter(hex => not position.model.is_pinned(hex)))
+}
+
+test "a list that's reused has only the last position's moves, on either kind of board" {
+  var rng = random.new(1), moves = Moves.new(), small = lace(edit rng, 12), large = copy small
+  large.place(Hex(7, 7), Tile { piece: 6, owner: 1000 })
+  for position in [small, large, small] {
+    for owner in [u16(0), 1000, 7, 1] { expect_same_moves(position, pieces, owner, edit moves) }
   }
 }

@@ -16,9 +16,10 @@ pub type Style =
   | coast(StepCount)
   // One slide.
   | step
-  // Up to this many slides.
+  // Up to this many slides. Roaming is creeping as far as there is.
   | creep(StepCount)
   | still
+  // Anything else, which needs a general search.
   | other
 
 pub type Pieces { pub readonly gaits: List<Piece>, pub readonly styles: [Style; styled_count] }

@@ -1,6 +1,5 @@
 // Finds the moves of the commonest gaits on a small board, in the order that search.stet would.
 // Each function writes entries to `out` and returns how many.
-import hint
 import ./entry { Entry, steps }
 import ./grid { Grid }
 import ./pieces { StepCount }
@@ -146,8 +145,6 @@ inline fn walk(
 // Carries on from a junction, one step at a time, and walks whenever just two tracks are left.
 fn branch_out(from: Front, start: InnerCell, tracks: Tracks, edit out: [u8]) -> Count {
   require out.size == room
-
-  hint.no_inline()
 
   var is_new = [u8(1); area], front = from
   is_new[start] = 0

@@ -1,5 +1,4 @@
-// Holds a cluster of the size that most games have, in about 600 bytes and with no allocation.
-import hint
+// Holds a cluster of the size that most games have, in about 650 bytes and with no allocation.
 import masks
 import ./cuts
 import ./gait { Gait }
@@ -108,7 +107,6 @@ pub fn SmallBoard.generate_as(self, hex: Hex, gaits: [Gait], edit moves: SmallMo
 }
 
 fn SmallBoard.search(self, cell: InnerCell, gaits: [Gait], edit moves: SmallMoves) {
-  hint.no_inline()
   moves.add_by_search(cell, gaits, other => @height_at(other))
 }
 

@@ -11,7 +11,7 @@ pub const widest_span = width - 2
 pub type InnerCell = Int where width + 1 <= it < area - width - 1
 pub type SmallCell = Int where 0 <= it < area
 
-// Each of the window's hexes has to be within an Int.
+// This leaves room for each of the window's hexes and their neighbors, so no sum needs a guard.
 type Coordinate = Int where Int.min_value() + 1024 <= it <= Int.max_value() - 1024
 
 pub type SmallWindow { q: Coordinate = 0, r: Coordinate = 0 }

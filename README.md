@@ -1,5 +1,5 @@
 # boardless
-Move generation for hexagonal tile games with no board, such as Hive, where the tiles form one cluster that drifts across the table. You say how your pieces move. The package keeps the cluster in one piece, lists each move with its path in about a microsecond, and gives every position a key that ignores drift. Turns, placement rules and winning are up to you.
+Move generation for hexagonal tile games with no board, such as Hive, where the tiles form one cluster that drifts across the table. You say how your pieces move. The package keeps the cluster in one piece, lists a side's moves with their paths in well under a microsecond, and gives every position a key that ignores drift. Turns, placement rules and winning are up to you.
 
 Add this folder to your Stet program with `stet add DIR games/boardless`, and then:
 
@@ -62,28 +62,34 @@ Only the top tile of a hex can move, and only if lifting it leaves the cluster w
 A call that's refused fails with a `Refusal`. Keys aren't cryptographic, and `play` and `undo` recognize a position by a hash too. So pass a move from someone that you don't trust through `find_move`, in the current position.
 
 ## Speed and size
-The cluster lies in a bitboard window of at least 32 by 32 hexes. When a tile nears its edge, the window is recentered and resized, so there's no limit on tiles or drift. These times are from one core of an AMD EPYC. To measure your own, run `stet build bench/main.stet -o tmp/bench && tmp/bench`.
+The cluster lies in a bitboard window, which is recentered when a tile nears its edge. There's no limit on tiles or drift, but there are two kinds of board, and the package moves between them by itself. They give the same answers.
+
+- **The small board** has a window of 16 by 16 hexes, and is several times faster. It's used while the cluster spans at most 14 values of q and of r, at most 16 tiles are covered, pieces are below 32 and owners are below 7. That's all but about one position in a thousand in random games of Hive. It's quickest for a piece with one gait, other than a route that leaves the table.
+- **The large board** holds anything else, in a window that grows to fit.
+
+These times are from one core of an AMD EPYC. To measure your own, run `stet build bench/main.stet -o tmp/bench && tmp/bench`. bench/engine.stet has the engine's load, and bench/unusual.stet has inputs that miss the quick paths.
 
 | Work | Time |
 |-|-|
-| All of a side's moves in Hive, with 22 tiles down and 58 moves on average | 1.2 µs |
-| Playing one of those and undoing it | 0.11 µs |
+| All of a side's moves in Hive, with 22 tiles down and 58 moves on average | 0.16 µs |
+| Playing one of those and undoing it | 0.04 µs |
+| An engine's search and playouts from 500 positions of Hive: 2.5 million positions and 142 million moves, in 0.7 MB | 1.1 s |
 | All 159,186 moves of a block of 10,000 roaming tiles | 4 ms |
 | All 2 million moves of a loop of 1,020 roaming tiles | 80 ms |
 
-A `Cluster` and a `Moves` each take 8 bytes for every hex of the window, which is 8 KB at the usual size. So memory follows the area that the cluster spans, and not its tiles: a diagonal line of 1,000 takes about 40 MB. A `:route` tries every path, and its cost can grow fivefold with each `:onto`.
+On the small board a `Cluster` takes about 700 bytes, and copying it allocates nothing. A `Moves` takes about 3 KB, and 8 bytes for each move. On the large board each also takes 8 bytes for every hex of the window, which is at least 8 KB. So there, memory follows the area that the cluster spans, and not its tiles: a diagonal line of 1,000 takes about 40 MB. A `:route` tries every path, and its cost can grow fivefold with each `:onto`.
 
 ## What's proved, and what's tested
 Proved, for calls that don't panic:
-- Given which of a hex's six neighbors are occupied, the slide mask has exactly the steps that go into an empty hex along one tile, and so none that squeezes between two. Reading those neighbors from the bitboard, and chaining steps into moves, are only tested.
-- Wherever the window is, a hex inside it converts to a cell and back unchanged, and so does each cell. Copying the tiles to a new window is only tested.
-- A tile adds the same to the key when it and the cluster's first hex have shifted together. Finding that hex and keeping the key up to date are only tested.
+- Given which of a hex's six neighbors are occupied, the slide mask has exactly the steps that go into an empty hex along one tile, and so none that squeezes between two. Knowing which neighbors are occupied, and chaining steps into moves, are only tested.
+- Wherever a window of either size is, a hex inside it converts to a cell and back unchanged, and so does each cell. Copying the tiles to a new window, and packing a small board's moves, are only tested.
+- A tile adds the same to the key when it and the cluster's first hex have shifted together. Finding that hex and keeping the key up to date, which a small board does partly from a table, are only tested.
 - A refused `place`, `remove`, `play` or `undo` changes nothing. When they refuse is only tested.
 
 Tested, on generated positions and games, against a plain model that has no window or bits (tests/model.tests):
 - The cluster is whole at every step of every move, and exactly the right tiles are pinned.
-- Covered tiles don't move, and each legal move is listed once, with a legal path.
-- Recentering changes no coordinate, move, path or key, and a key depends on neither drift nor history.
+- Covered tiles don't move, and each legal move is listed once, with a legal path. The order of the moves, their paths and the key's value are exactly the model's.
+- Recentering, or changing the kind of board, changes no coordinate, move, path or key, and a key depends on neither drift nor history.
 
 The demo's Hive also has the usual counts of opening lines ("perft"), tested to depth 5. The benchmark prints depth 7, which is 181,641,900.
 

@@ -141,3 +141,22 @@ test "a cluster leaves its small board when it has to, and comes back when it ca
   expect position.cluster.board is :small(_)
   position.expect_same_tiles()
 }
+
+// A stamp is all that `play` and `undo` know a position by.
+test "no two short rows near the origin share a stamp, whatever their tiles" {
+  var stamps = Set<u64>()
+  for place in 0..7 * 7 {
+    first = Hex(place % 7 - 3, place / 7 - 3)
+    for size in 1..=4 {
+      for choice in 0..4.pow(size) {
+        var cluster = Cluster.new(pieces)
+        for index in 0..size {
+          piece = u16((choice >> (2 * index)) & 3)
+          cluster.place(Hex(first.q + index, first.r), Tile { piece, owner: 0 })
+        }
+
+        expect stamps.add(cluster.position_key.stamp())
+      }
+    }
+  }
+}

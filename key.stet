@@ -7,11 +7,19 @@ import ./hex { Hex }
 import ./small_window { SmallCell, area, width }
 import ./tile { Level, Tile }
 
+const anchor_salt: u64 = 0x6a09_e667_f3bc_c908
+
 pub type PositionKey { pub readonly anchor: Hex, pub readonly value: u64, anchor_hash: u64 }
 
 // Returns the key of no tiles.
 pub inline fn PositionKey.new(anchor: Hex) -> PositionKey {
-  PositionKey { anchor, value: 0, anchor_hash: mix(mix(u64.wrap(anchor.q)) ^ u64.wrap(anchor.r)) }
+  PositionKey { anchor, value: 0, anchor_hash: hash_of(anchor) }
+}
+
+// Without the salt this has the form of a term, with q as its place and r as its contents, and so a
+// tile could cancel it in a stamp.
+inline fn hash_of(anchor: Hex) -> u64 {
+  mix(mix(u64.wrap(anchor.q) ^ anchor_salt) ^ u64.wrap(anchor.r))
 }
 
 // Adds a tile to the key, or takes it out again.

@@ -1,4 +1,4 @@
-import boardless { Direction, Hex, Move, Moves, Played, Tile }
+import boardless { Cluster, Direction, Hex, Move, Moves, Played, Tile }
 import random
 import ./model { Model }
 import ./positions { Position, drawn, pieces, random_position, rebuilt }
@@ -102,6 +102,19 @@ test "a move is refused once the same shape has drifted" {
   var drifted = drawn(". 1 1 1")
   expect drifted.key() == drawn("1 1 1").key()
   expect drifted.play(move) fails :stale
+}
+
+// These two once shared a stamp, since a tile's term in the key canceled the hash of the anchor.
+test "a move is refused by another position in another place" {
+  var first = Cluster.new(pieces), second = Cluster.new(pieces)
+  first.place(Hex(0, 0), Tile { piece: 0, owner: 0 })
+  second.place(Hex(0, 1), Tile { piece: 1, owner: 0 })
+  for q in 1..3 {
+    first.place(Hex(q, 0), Tile { piece: 1, owner: 1 })
+    second.place(Hex(q, 1), Tile { piece: 1, owner: 1 })
+  }
+
+  expect first.play(second.find_move(Hex(0, 1), Hex(0, 2))) fails :stale
 }
 
 test "moves are undone only once, and last first" {

@@ -1,22 +1,9 @@
 // Random games, which leave the long arms, bays and holes that a random walk seldom does.
-import boardless { Cluster, Gait, Hex, Moves, Piece, Step, Tile }
+import boardless { Cluster, Gait, Hex, Moves, Step, Tile }
 import random { Rng }
 import ../demo/hive { Bug, Game }
 import ./model
 import ./positions { Position, paths_of, pieces, random_tile }
-
-fn expect_same_moves(position: Position, kinds: [Piece], owner: u16, edit moves: Moves) {
-  expected = position.model.hexes().flat_map(hex => {
-    top = position.model.tiles_at(hex).last() else panic("{hex} is empty")
-    gaits: List<Gait> = if top.owner == owner { kinds[top.piece] } else { [] }
-    if gaits.is_empty() { [] } else { position.model.paths_from(hex, gaits) }
-  })
-
-  position.cluster.generate(owner, edit moves)
-  expect paths_of(moves) == expected
-  expect moves.list().map(move => (move.from, move.to))
-    == expected.map(path => (path[0], path[path.size - 1]))
-}
 
 test "a game of Hive has the model's tiles, key, moves and paths at every turn" (seed: u32) {
   kinds = Bug.all.map(hive.piece_for)
@@ -32,7 +19,7 @@ test "a game of Hive has the model's tiles, key, moves and paths at every turn" 
 
     game.act(action)
     position.expect_same_tiles()
-    expect_same_moves(position, kinds, game.player(), edit moves)
+    position.expect_same_moves(kinds, game.player(), edit moves)
   }
 }
 
@@ -45,7 +32,7 @@ test "a sprawling game has the model's tiles, key, moves and paths at every turn
 
   for turn in 0..12 {
     position.expect_same_tiles()
-    expect_same_moves(position, pieces, u16(turn % 2), edit moves)
+    position.expect_same_moves(pieces, u16(turn % 2), edit moves)
     if rng.choice(moves.list()) is some(move) { position.play(move) }
   }
 }
@@ -96,6 +83,6 @@ test "a list that's reused has only the last position's moves, on either kind of
   var rng = random.new(1), moves = Moves.new(), small = lace(edit rng, 12), large = copy small
   large.place(Hex(7, 7), Tile { piece: 6, owner: 1000 })
   for position in [small, large, small] {
-    for owner in [u16(0), 1000, 7, 1] { expect_same_moves(position, pieces, owner, edit moves) }
+    for owner in [u16(0), 1000, 7, 1] { position.expect_same_moves(pieces, owner, edit moves) }
   }
 }

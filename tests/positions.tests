@@ -90,6 +90,20 @@ pub fn paths_of(moves: Moves) -> List<List<Hex>> {
   List.filled_by(moves.size(), index => moves.path(index))
 }
 
+// Compares all of an owner's moves with the model's, and leaves them in the list.
+pub fn Position.expect_same_moves(self, kinds: [Piece], owner: u16, edit moves: Moves) {
+  expected = @model.hexes().flat_map(hex => {
+    top = @model.tiles_at(hex).last() else panic("{hex} is empty")
+    gaits: List<Gait> = if top.owner == owner { kinds[top.piece] } else { [] }
+    if gaits.is_empty() { [] } else { @model.paths_from(hex, gaits) }
+  })
+
+  @cluster.generate(owner, edit moves)
+  expect paths_of(moves) == expected
+  expect moves.list().map(move => (move.from, move.to))
+    == expected.map(path => (path[0], path[path.size - 1]))
+}
+
 // Compares one hex's moves with the model's. A path has to suit the first gait that gets there.
 pub fn Position.expect_moves(self, from: Hex, gaits: [Gait], moves: Moves) {
   expect paths_of(moves) == @model.paths_from(from, gaits)

@@ -4,7 +4,7 @@
 // terms. A term depends on where the tile is relative to the anchor, which is the cluster's first
 // hex and so drifts with it. The window plays no part.
 import ./hex { Hex }
-import ./small_window { SmallCell, area, width }
+import ./small_window { SmallCell, SmallWindow, area, width }
 import ./tile { Level, Tile }
 
 const anchor_salt: u64 = 0x6a09_e667_f3bc_c908
@@ -35,7 +35,15 @@ pub inline fn PositionKey.toggle_cell(
   level: Level,
   tile: Tile,
 ) {
-  @value ^= mix(near_places[spread(cell) - spread(anchor)] ^ contents(level, tile))
+  // The table gives the same term as `toggle` adds for the cell's hex, wherever the window is.
+  claim every window: SmallWindow {
+    @value == old @value ^ term(window.hex_of(anchor), window.hex_of(cell), level, tile)
+  }
+
+  claim @anchor == old @anchor
+
+  proof table_has_each_place(anchor, cell)
+  @value ^= mix(near.places[spread(cell) - spread(anchor)] ^ contents(level, tile))
 }
 
 // Returns a hash that, unlike the key, also tells where the cluster is.
@@ -57,16 +65,20 @@ inline fn contents(level: Level, tile: Tile) -> u64 {
 // Numbers a cell as if its window were twice as wide, so that a difference tells east from west.
 inline fn spread(cell: SmallCell) -> Int { cell + (cell & ~(width - 1)) }
 
-const near_places = place_table()
+type PlaceTable { places: [u64; 2 * area] }
+  claim every index in 0..2 * area { @places[index] == place_numbered(index) }
 
-fn place_table() -> [u64; 2 * area] {
+const near = place_table()
+
+fn place_table() -> PlaceTable {
   var table = [u64(0); 2 * area]
-  for index in 0..2 * area {
-    rows = (index + width) / (2 * width)
-    table[index] = place(index - 2 * width * rows, rows)
-  }
+  for index in 0..2 * area { table[index] = place_numbered(index) }
+  PlaceTable { places: table }
+}
 
-  table
+fn place_numbered(index: Size) -> u64 {
+  rows = (index + width) / (2 * width)
+  place(index - 2 * width * rows, rows)
 }
 
 // This is SplitMix64's step. Each bit of the input affects every bit of the result.
@@ -90,4 +102,20 @@ pub proof fn drift_is_ignored(
   require new_hex.r - hex.r == new_anchor.r - anchor.r
 
   claim term(new_anchor, new_hex, level, tile) == term(anchor, hex, level, tile)
+}
+
+proof fn table_has_each_place(anchor: SmallCell, cell: SmallCell) {
+  claim if spread(anchor) <= spread(cell) {
+    near.places[spread(cell) - spread(anchor)]
+      == place(cell % width - anchor % width, cell / width - anchor / width)
+  }
+
+  prove spread(cell) == cell % width + 2 * width * (cell / width) by bits
+  prove spread(anchor) == anchor % width + 2 * width * (anchor / width) by bits
+
+  index = spread(cell) - spread(anchor)
+  if index >= 0 {
+    prove (index + width) / (2 * width) == cell / width - anchor / width
+    prove near.places[index] == place_numbered(index)
+  }
 }

@@ -1,5 +1,5 @@
 // Holds a cluster of the size that most games have, in about 650 bytes and with no allocation.
-import masks
+import ./covered { Covered }
 import ./cuts
 import ./gait { Gait }
 import ./grid { Grid }
@@ -10,15 +10,9 @@ import ./ring
 import ./small_bitboard { SmallBitboard }
 import ./small_grid { SmallGrid }
 import ./small_moves { SmallMoves }
+import ./small_tile { no_tile, owner_count, pack, piece_count, unpack }
 import ./small_window { InnerCell, SmallCell, SmallWindow, area, offsets }
 import ./tile { Level, Tile }
-
-// A tile is packed into a byte, with its owner above its piece. The last owner means no tile.
-const piece_count = pieces.styled_count
-const owner_count = 7
-const no_tile: u8 = 255
-
-const most_covered = 16
 
 pub type SmallBoard {
   window: SmallWindow,
@@ -26,27 +20,13 @@ pub type SmallBoard {
   stacked: SmallBitboard = SmallBitboard {},  // the cells with more than one tile
   grid: SmallGrid = SmallGrid.new(),
   tops: [u8; area] = [no_tile; area],
-
-  // The tiles that are under others, with each stack's from the bottom up. A slot that isn't in use
-  // has cell 0, which is never occupied.
-  covered_cells: [u8; most_covered] = [0; most_covered],
-  covered_tiles: [u8; most_covered] = [0; most_covered],
-  covered_count: Int where 0 <= it <= most_covered = 0,
+  covered: Covered = Covered.new(),
 
   // The empty regions that the cluster encloses.
   pub readonly hole_count: Int = cuts.holes_of_nothing,
 }
 
 pub fn SmallBoard.new(window: SmallWindow) -> SmallBoard { SmallBoard { window } }
-
-inline fn pack(tile: Tile) -> u8? {
-  if tile.piece >= piece_count or tile.owner >= owner_count { return none }
-  u8(tile.owner * piece_count + tile.piece)
-}
-
-inline fn unpack(packed: u8) -> Tile {
-  Tile { piece: packed % piece_count, owner: packed / piece_count }
-}
 
 pub inline fn SmallBoard.height(self, hex: Hex) -> Size {
   @height_at(@window.cell_of(hex) else return 0)
@@ -59,11 +39,7 @@ pub inline fn SmallBoard.top(self, hex: Hex) -> Tile? {
 
 pub fn SmallBoard.tiles_at(self, hex: Hex) -> List<Tile> {
   top = @top(hex) else return []
-  var tiles = List<Tile>()
-  for slot in 0..@covered_count {
-    if @window.hex_of(@covered_cells[slot]) == hex { tiles.push(unpack(@covered_tiles[slot])) }
-  }
-
+  var tiles = @covered.list_under(@window.cell_of(hex) else return [])
   tiles.push(top)
   tiles
 }
@@ -149,10 +125,8 @@ pub inline fn SmallBoard.put(edit self, hex: Hex, tile: Tile) -> Level? {
     @hole_count += cuts.holes_added(@grid.ring(cell))
     @toggle(cell)
   } else {
-    if @covered_count == most_covered { return none }
-    @covered_cells[@covered_count] = u8(cell)
-    @covered_tiles[@covered_count] = @tops[cell]
-    @covered_count += 1
+    if @covered.is_full() { return none }
+    @covered.push(cell, @tops[cell])
     if level == 1 { @toggle_stacked(cell) }
   }
 
@@ -170,7 +144,7 @@ pub inline fn SmallBoard.lift(edit self, hex: Hex) -> (Tile, Level) {
     @toggle(cell)
     @tops[cell] = no_tile
   } else {
-    @uncover(cell)
+    @tops[cell] = @covered.pop(cell)
     if level == 1 { @toggle_stacked(cell) }
   }
 
@@ -187,11 +161,11 @@ simd fn SmallBoard.key_from(self, anchor: SmallCell) -> PositionKey {
   // Every top tile is first taken to lie on the table, and then the stacks are put right.
   var key = PositionKey(@window.hex_of(anchor))
   @occupied.each(cell => key.toggle_cell(anchor, cell, 0, unpack(@tops[cell])))
-  for slot in 0..@covered_count {
-    cell = @covered_cells[slot]
-    level = u32((u32(@slots_under(cell)) & ((u32(1) << slot) - 1)).count_ones())
+  for slot in 0..@covered.count {
+    cell = @covered.cells[slot]
+    level = @covered.level_of(slot)
     key.toggle_cell(anchor, cell, level, unpack(@tops[cell]))
-    key.toggle_cell(anchor, cell, level, unpack(@covered_tiles[slot]))
+    key.toggle_cell(anchor, cell, level, unpack(@covered.tiles[slot]))
     key.toggle_cell(anchor, cell, level + 1, unpack(@tops[cell]))
   }
 
@@ -208,26 +182,8 @@ inline fn SmallBoard.toggle_stacked(edit self, cell: SmallCell) {
   @grid.toggle_stacked(cell)
 }
 
-// Makes the highest covered tile of a stack its top.
-fn SmallBoard.uncover(edit self, cell: SmallCell) {
-  slot = u64(@slots_under(cell)).bit_width() - 1
-  @tops[cell] = @covered_tiles[slot]
-  @covered_count -= 1
-  for later in slot..@covered_count {
-    @covered_cells[later] = @covered_cells[later + 1]
-    @covered_tiles[later] = @covered_tiles[later + 1]
-  }
-
-  @covered_cells[@covered_count] = 0
-}
-
-// Returns a bit for each slot that has one of this cell's covered tiles.
-inline fn SmallBoard.slots_under(self, cell: SmallCell) -> u16 {
-  masks.bitmask_x16(slot => @covered_cells[slot] == u8(cell))
-}
-
 inline fn SmallBoard.height_at(self, cell: SmallCell) -> Size {
-  if @grid.is_stacked(cell) { @slots_under(cell).count_ones() + 1 } else { Int(@grid.has(cell)) }
+  if @grid.is_stacked(cell) { @covered.count_under(cell) + 1 } else { Int(@grid.has(cell)) }
 }
 
 inline fn SmallBoard.is_pinned_at(self, cell: SmallCell) -> Bool {

@@ -10,9 +10,14 @@ const padding = 8
 pub type Bitboard { pub readonly window: Window, bytes: List<u8> }
 
 pub Bitboard is Grid {
+  spec fn holds(self, cell: Int) -> Bool { is_set(@bytes, cell) }
   fn has(self, cell: Cell) -> Bool { @has(cell) }
   inline fn ring(self, cell: Cell) -> Ring { @ring(cell) }
   fn offsets(self) -> [Int; 6] { @window.offsets() }
+}
+
+spec fn is_set(bytes: [u8], cell: Int) -> Bool {
+  0 <= cell < 8 * bytes.size and has_bit(bytes[cell / 8], cell % 8)
 }
 
 pub fn Bitboard.new(window: Window) -> Bitboard {

@@ -2,7 +2,7 @@
 part proofs/covered
 
 import masks
-import ./small_tile { unpack }
+import ./small_tile { no_tile, unpack }
 import ./small_window { InnerCell, SmallCell }
 import ./tile { Tile }
 
@@ -18,6 +18,7 @@ pub type Covered {
 }
   // A slot that isn't in use has cell 0, which is never occupied.
   claim every slot in 0..capacity { (@cells[slot] == 0) == (slot >= @count) }
+  claim every slot in 0..capacity { @tiles[slot] != no_tile }
 
 // The tiles under a cell's top one, from the bottom up.
 pub spec fn Covered.under(self, cell: Int) -> [Tile] { among(@cells, @tiles, cell, @count) }
@@ -68,6 +69,7 @@ pub fn Covered.list_under(self, cell: SmallCell) -> List<Tile> {
 
 pub inline fn Covered.push(edit self, cell: InnerCell, packed: u8) {
   require not @is_full()
+  proved require packed != no_tile
   claim @under(cell) == (old self).under(cell) + [unpack(packed)]
   claim every other: SmallCell { other == cell or @under(other) == (old self).under(other) }
 
@@ -84,6 +86,7 @@ pub inline fn Covered.push(edit self, cell: InnerCell, packed: u8) {
 
 // Takes out the highest of a cell's tiles. There has to be one.
 pub fn Covered.pop(edit self, cell: InnerCell) -> u8 {
+  claim result != no_tile
   claim (old self).under(cell) == @under(cell) + [unpack(result)]
   claim every other: SmallCell { other == cell or @under(other) == (old self).under(other) }
 

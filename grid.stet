@@ -3,6 +3,9 @@ import ./ring { Ring }
 import ./window { Cell }
 
 pub trait Grid {
+  // Like `has`, for any number at all.
+  spec holds(self, cell: Int) -> Bool
+
   has(self, cell: Cell) -> Bool
 
   // Returns which of a cell's neighbors are in the set.

@@ -1,6 +1,6 @@
 // A set of a small window's cells, with one bit for each.
 import masks
-import ./small_window { SmallCell, width }
+import ./small_window { SmallCell, area, width }
 
 // Each word has four rows.
 pub data SmallBitboard { words: [u64; 4] = [0; 4] }
@@ -10,7 +10,16 @@ const all_cells = SmallBitboard { words: [u64.max_value(); 4] }
 const inner_cells =
   SmallBitboard.of(cell => 0 < cell % width < width - 1 and 0 < cell / width < width - 1)
 
+// Like `has`, for any number at all.
+pub spec fn SmallBitboard.holds(self, cell: Int) -> Bool {
+  0 <= cell < area and has_bit(@words[cell / 64], cell % 64)
+}
+
 pub inline fn SmallBitboard.toggle(edit self, cell: SmallCell) {
+  claim every other: SmallCell {
+    @holds(other) == ((old self).holds(other) != (other == cell))
+  }
+
   @words[cell >> 6] ^= u64(1) << (cell & 63)
 }
 
@@ -23,6 +32,8 @@ pub inline fn SmallBitboard.first(self) -> SmallCell? {
 }
 
 pub inline fn SmallBitboard.has(self, cell: SmallCell) -> Bool {
+  claim result == @holds(cell)
+
   (@words[cell >> 6] >> (cell & 63)) & 1 == 1
 }
 

@@ -25,19 +25,44 @@ pub type SmallBoard {
   // The empty regions that the cluster encloses.
   pub readonly hole_count: Int = cuts.holes_of_nothing,
 }
+  // The several records of which cells have tiles, and which have stacks, all agree.
+  claim every cell in 0..area { @grid.holds(cell) == (@tops[cell] != no_tile) }
+  claim every cell in 0..area { @occupied.holds(cell) == @grid.holds(cell) }
+  claim every cell in 0..area { @stacked.holds(cell) == @grid.is_stacked(cell) }
+  claim every cell in 0..area { @grid.is_stacked(cell) == (@covered.under(cell).size > 0) }
+  claim every cell in 0..area { @grid.holds(cell) or not @grid.is_stacked(cell) }
 
-pub fn SmallBoard.new(window: SmallWindow) -> SmallBoard { SmallBoard { window } }
+// The tiles on a hex, from the bottom up.
+pub spec fn SmallBoard.stack(self, hex: Hex) -> [Tile] {
+  if @window.cell_of(hex) is some(cell) { @stack_in(cell) } else { [] }
+}
+
+spec fn SmallBoard.stack_in(self, cell: SmallCell) -> [Tile] {
+  if @tops[cell] == no_tile { [] } else { @covered.under(cell) + [unpack(@tops[cell])] }
+}
+
+pub fn SmallBoard.new(window: SmallWindow) -> SmallBoard {
+  claim every hex: Hex { result.stack(hex) == [] }
+
+  SmallBoard { window }
+}
 
 pub inline fn SmallBoard.height(self, hex: Hex) -> Size {
+  claim result == @stack(hex).size
+
   @height_at(@window.cell_of(hex) else return 0)
 }
 
 pub inline fn SmallBoard.top(self, hex: Hex) -> Tile? {
+  claim result == @stack(hex).last()
+
   packed = @tops[try @window.cell_of(hex)]
   if packed == no_tile { none } else { unpack(packed) }
 }
 
 pub fn SmallBoard.tiles_at(self, hex: Hex) -> List<Tile> {
+  claim result == @stack(hex)
+
   top = @top(hex) else return []
   var tiles = @covered.list_under(@window.cell_of(hex) else return [])
   tiles.push(top)
@@ -118,16 +143,27 @@ simd fn SmallBoard.without_loops(self, joints: SmallBitboard) -> SmallBitboard {
 // Adds a tile and returns its level. Returns none, and changes nothing, if the board has no room
 // for it there.
 pub inline fn SmallBoard.put(edit self, hex: Hex, tile: Tile) -> Level? {
+  claim if result is none { identical(self, old self) }
+  claim if result is some(level) {
+    level == (old self).stack(hex).size and @stack(hex) == (old self).stack(hex) + [tile]
+  }
+
+  claim every other: Hex { other == hex or @stack(other) == (old self).stack(other) }
+
   cell = try @window.inner_cell_of(hex)
   packed = try pack(tile)
   level = @height_at(cell)
   if level == 0 {
     @hole_count += cuts.holes_added(@grid.ring(cell))
-    @toggle(cell)
+    @occupied.toggle(cell)
+    @grid.toggle(cell)
   } else {
     if @covered.is_full() { return none }
     @covered.push(cell, @tops[cell])
-    if level == 1 { @toggle_stacked(cell) }
+    if level == 1 {
+      @stacked.toggle(cell)
+      @grid.toggle_stacked(cell)
+    }
   }
 
   @tops[cell] = packed
@@ -136,16 +172,23 @@ pub inline fn SmallBoard.put(edit self, hex: Hex, tile: Tile) -> Level? {
 
 // Only a stack's top tile is ever lifted, which is why a covered one can't move.
 pub inline fn SmallBoard.lift(edit self, hex: Hex) -> (Tile, Level) {
+  claim (old self).stack(hex) == @stack(hex) + [result.0], result.1 == @stack(hex).size
+  claim every other: Hex { other == hex or @stack(other) == (old self).stack(other) }
+
   cell = @window.inner_cell_of(hex) else panic("the hex is empty")
   tile = unpack(@tops[cell])
   level = @height_at(cell) - 1
   if level == 0 {
     @hole_count -= cuts.holes_added(@grid.ring(cell))
-    @toggle(cell)
+    @occupied.toggle(cell)
+    @grid.toggle(cell)
     @tops[cell] = no_tile
   } else {
     @tops[cell] = @covered.pop(cell)
-    if level == 1 { @toggle_stacked(cell) }
+    if level == 1 {
+      @stacked.toggle(cell)
+      @grid.toggle_stacked(cell)
+    }
   }
 
   (tile, u32(level))
@@ -172,17 +215,9 @@ simd fn SmallBoard.key_from(self, anchor: SmallCell) -> PositionKey {
   key
 }
 
-inline fn SmallBoard.toggle(edit self, cell: InnerCell) {
-  @occupied.toggle(cell)
-  @grid.toggle(cell)
-}
-
-inline fn SmallBoard.toggle_stacked(edit self, cell: SmallCell) {
-  @stacked.toggle(cell)
-  @grid.toggle_stacked(cell)
-}
-
 inline fn SmallBoard.height_at(self, cell: SmallCell) -> Size {
+  claim result == @stack_in(cell).size
+
   if @grid.is_stacked(cell) { @covered.count_under(cell) + 1 } else { Int(@grid.has(cell)) }
 }
 

@@ -2,24 +2,46 @@
 // at all six neighbors takes one read.
 import ./grid { Grid }
 import ./ring { Ring }
-import ./small_window { InnerCell, SmallCell, area, offsets }
+import ./small_window { InnerCell, SmallCell, area, is_inner, offsets }
 import ./window { Cell }
 
-const occupied_flag: u8 = 64
-const stacked_flag: u8 = 128
+const occupied_bit = 6
+const stacked_bit = 7
+const occupied_flag: u8 = 1 << occupied_bit
+const stacked_flag: u8 = 1 << stacked_bit
 
 pub type SmallGrid { pub readonly bytes: [u8; area] = [0; area] }
+  claim every cell in 0..area { is_inner(cell) or not is_occupied(@bytes, cell) }
+  // Each cell's ring has exactly its occupied neighbors.
+  claim every cell in 0..area {
+    every side in 0..6 {
+      has_bit(@bytes[cell], side) == is_occupied(@bytes, cell + offsets[side])
+    }
+  }
 
-pub fn SmallGrid.new() -> SmallGrid { SmallGrid {} }
+spec fn is_occupied(bytes: [u8; area], cell: Int) -> Bool {
+  0 <= cell < area and has_bit(bytes[cell], occupied_bit)
+}
+
+pub fn SmallGrid.new() -> SmallGrid {
+  claim every cell: SmallCell { not result.holds(cell) and not result.is_stacked(cell) }
+
+  SmallGrid {}
+}
 
 pub SmallGrid is Grid {
+  spec fn holds(self, cell: Int) -> Bool { is_occupied(@bytes, cell) }
   fn has(self, cell: Cell) -> Bool { @bytes[cell] & occupied_flag != 0 }
   fn ring(self, cell: Cell) -> Ring { u32(@bytes[cell] & 63) }
   fn offsets(self) -> [Int; 6] { offsets }
 }
 
 // Says whether a cell has more than one tile.
-pub inline fn SmallGrid.is_stacked(self, cell: SmallCell) -> Bool { @bytes[cell] >= stacked_flag }
+pub inline fn SmallGrid.is_stacked(self, cell: SmallCell) -> Bool {
+  claim result == has_bit(@bytes[cell], stacked_bit)
+
+  @bytes[cell] >= stacked_flag
+}
 
 // Says whether a cell is occupied or on the rim.
 pub inline fn SmallGrid.touches(self, cell: SmallCell) -> Bool { @bytes[cell] != 0 }
@@ -33,10 +55,51 @@ pub inline fn SmallGrid.has_tall_gate(self, cell: InnerCell) -> Bool {
 
 // Adds a cell to the set, or takes it out again.
 pub inline fn SmallGrid.toggle(edit self, cell: InnerCell) {
-  @bytes[cell] ^= occupied_flag
+  proved require is_inner(cell)
+  claim every other: SmallCell {
+    @holds(other) == ((old self).holds(other) != (other == cell))
+      and @is_stacked(other) == (old self).is_stacked(other)
+  }
+
+  spec before = @bytes
+  flip(edit @bytes, cell, occupied_bit)
   for side in 0..6 {
-    @bytes[cell + offsets[side]] ^= u8(1) << ring.turned(side, 3)
+    invariant every other in 0..area {
+      every bit in 0..8 {
+        has_bit(@bytes[other], bit)
+          == (has_bit(before[other], bit) != is_toggled(cell, side, other, bit))
+      }
+    }
+
+    prove offsets[ring.turned(side, 3)] == -offsets[side] by { cases side }
+    flip(edit @bytes, cell + offsets[side], ring.turned(side, 3))
   }
 }
 
-pub inline fn SmallGrid.toggle_stacked(edit self, cell: SmallCell) { @bytes[cell] ^= stacked_flag }
+pub inline fn SmallGrid.toggle_stacked(edit self, cell: SmallCell) {
+  claim every other: SmallCell {
+    @holds(other) == (old self).holds(other)
+      and @is_stacked(other) == ((old self).is_stacked(other) != (other == cell))
+  }
+
+  flip(edit @bytes, cell, stacked_bit)
+}
+
+inline fn flip(edit bytes: [u8; area], cell: SmallCell, bit: Int) {
+  require 0 <= bit < 8
+  claim every other in 0..area { other == cell or bytes[other] == (old bytes)[other] }
+  claim every k in 0..8 {
+    has_bit(bytes[cell], k) == (has_bit((old bytes)[cell], k) != (k == bit))
+  }
+
+  bytes[cell] ^= u8(1) << bit
+}
+
+// Says whether toggling a cell has changed this bit of another's byte, after this many sides.
+spec fn is_toggled(cell: Int, sides: Int, other: Int, bit: Int) -> Bool {
+  if 0 <= bit < 6 {
+    other + offsets[bit] == cell and (bit + 3) % 6 < sides
+  } else {
+    bit == occupied_bit and other == cell
+  }
+}

@@ -146,6 +146,8 @@ pub fn SmallMoves.add_by_search(
   gaits: [Gait],
   height: fn(Cell) -> Int,
 ) {
+  require @grid.has(start)
+
   is_on_table = not @grid.is_stacked(start)
   first = @paths.arrivals.size
   if is_on_table { @grid.toggle(start) }

@@ -11,6 +11,11 @@ pub const widest_span = width - 2
 pub type InnerCell = Int where width + 1 <= it < area - width - 1
 pub type SmallCell = Int where 0 <= it < area
 
+// Says whether a cell is clear of the window's edges, and so may be occupied.
+pub spec fn is_inner(cell: Int) -> Bool {
+  width < cell < area - width and 1 <= cell % width <= widest_span
+}
+
 // This leaves room for each of the window's hexes and their neighbors, so no sum needs a guard.
 type Coordinate = Int where Int.min_value() + 1024 <= it <= Int.max_value() - 1024
 
@@ -36,6 +41,9 @@ pub inline fn SmallWindow.cell_of(self, hex: Hex) -> SmallCell? {
 
 // Like cell_of, but returns none for the edges too.
 pub inline fn SmallWindow.inner_cell_of(self, hex: Hex) -> InnerCell? {
+  claim if result is some(cell) { is_inner(cell) and @cell_of(hex) == cell }
+  claim if @cell_of(hex) is some(cell) and is_inner(cell) { result == cell }
+
   column = hex.q -% @q
   row = hex.r -% @r
   if 1 <= column <= widest_span and 1 <= row <= widest_span { row * width + column } else { none }

@@ -1,4 +1,5 @@
 // A set of a window's cells, with one bit for each.
+import masks
 import ./grid { Grid }
 import ./ring { Ring }
 import ./window { Cell, Window }
@@ -21,21 +22,38 @@ spec fn is_set(bytes: [u8], cell: Int) -> Bool {
 }
 
 pub fn Bitboard.new(window: Window) -> Bitboard {
+  claim result.window == window
+  claim every cell: Cell { not result.holds(cell) }
+
   Bitboard { window, bytes: List.filled(window.area() / 8 + padding, u8(0)) }
 }
 
 // Becomes a copy of the other, without allocating if there's room.
 pub fn Bitboard.copy_from(edit self, other: Bitboard) {
+  claim self == other
+
   @window = other.window
   @bytes.clear()
   @bytes.extend(other.bytes)
 }
 
-pub fn Bitboard.has(self, cell: Cell) -> Bool { (@bytes[cell >> 3] >> (cell & 7)) & 1 == 1 }
+pub fn Bitboard.has(self, cell: Cell) -> Bool {
+  claim result == @holds(cell)
 
-pub fn Bitboard.add(edit self, cell: Cell) { @bytes[cell >> 3] |= u8(1) << (cell & 7) }
+  (@bytes[cell >> 3] >> (cell & 7)) & 1 == 1
+}
 
-pub fn Bitboard.remove(edit self, cell: Cell) { @bytes[cell >> 3] &= ~(u8(1) << (cell & 7)) }
+pub fn Bitboard.add(edit self, cell: Cell) {
+  claim every other: Cell { @holds(other) == (other == cell or (old self).holds(other)) }
+
+  @bytes[cell >> 3] |= u8(1) << (cell & 7)
+}
+
+pub fn Bitboard.remove(edit self, cell: Cell) {
+  claim every other: Cell { @holds(other) == (other != cell and (old self).holds(other)) }
+
+  @bytes[cell >> 3] &= ~(u8(1) << (cell & 7))
+}
 
 // Returns which of a cell's neighbors are in the set. The cell mustn't be on the window's edge.
 pub inline fn Bitboard.ring(self, cell: Cell) -> Ring {
@@ -46,10 +64,18 @@ pub inline fn Bitboard.ring(self, cell: Cell) -> Ring {
   ((beside >> 2) & 1) | (below & 2) | ((below & 1) << 2) | ((beside & 1) << 3) | ((above & 3) << 4)
 }
 
-pub fn Bitboard.first(self) -> Cell? {
-  for start in 0..@window.area() by 64 {
-    bits = @bytes.load_le64(start >> 3)
-    if bits != 0 { return start + bits.trailing_zeros() }
+// Returns the first cell of the set that isn't before this one.
+pub fn Bitboard.first_from(self, start: Cell) -> Cell? {
+  claim if result is some(first) { first >= start and @holds(first) }
+  claim every cell in start..(result else @window.area()) { not @holds(cell) }
+
+  var at = start
+  while at < @window.area() {
+    invariant at >= start and every cell in start..at { not @holds(cell) }
+
+    bits = u64(@bits_from(at))
+    if bits != 0 { return at + masks.first_set_bit(bits) }
+    at += 32
   }
 
   none
@@ -73,6 +99,8 @@ pub inline fn Bitboard.each_on_rim<E>(self, visit: fn(Cell) fails E) fails E {
 
 // Returns the bits of 32 cells, with the given one's lowest.
 inline fn Bitboard.bits_from(self, cell: Cell) -> u32 {
+  claim every bit in 0..32 { has_bit(result, bit) == @holds(cell + bit) }
+
   u32.wrap(@bytes.load_le64(cell >> 3) >> (cell & 7))
 }
 

@@ -19,7 +19,7 @@ test "a bitboard agrees with a Set of hexes" (seed: u32, columns: u8) {
   var members = List<Hex>(), rim = List<Hex>()
   board.each(cell => members.push(window.hex_of(cell)))
   expect members == hexes.keys().sorted_by(hex => (hex.r, hex.q))
-  expect board.first().map(cell => window.hex_of(cell)) == members.first()
+  expect board.first_from(0).map(cell => window.hex_of(cell)) == members.first()
 
   board.each_on_rim(cell => {
     hex = window.hex_of(cell)

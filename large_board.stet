@@ -19,20 +19,64 @@ pub type LargeBoard {
   tile_count: Size = 0,
   puts_since_review: Size = 0,
 }
+  claim @stacks.size == @occupied.window.area()
+  claim every cell: Cell {
+    @occupied.holds(cell) == (cell < @stacks.size and @stacks[cell].height > 0)
+  }
+  claim every cell in 0..@stacks.size {
+    not (@occupied.holds(cell) and @occupied.window.is_on_edge(cell))
+  }
+
+// The tiles on a hex, from the bottom up.
+pub spec fn LargeBoard.stack(self, hex: Hex) -> [Tile] {
+  stack = stack_at(@occupied.window, @stacks, hex)
+  if stack.height == 0 { [] } else { lowest(@covered, hex, stack.height - 1) + [stack.top] }
+}
+
+spec fn stack_at(window: Window, stacks: [Stack], hex: Hex) -> Stack {
+  if window.cell_of(hex) is some(cell) and stacks.get(cell) is some(stack) and stack.height > 0 {
+    stack
+  } else {
+    Stack {}
+  }
+}
+
+// A hex's lowest tiles. The code panics if one is missing, so what stands in for it doesn't matter.
+spec fn lowest(covered: Map<Spot, Tile>, hex: Hex, count: u32) -> [Tile] {
+  opaque
+
+  claim result.size == count
+  claim every level in 0..Int(count) {
+    result[level] == (covered.get(Spot { hex, level: u32(level) }) else Stack {}.top)
+  }
+
+  if count == 0 { return [] }
+  lowest(covered, hex, count - 1) + [covered.get(Spot { hex, level: count - 1 }) else Stack {}.top]
+}
 
 // Returns an empty board, with room for the hexes from low to high.
 pub fn LargeBoard.around(low: Hex, high: Hex) -> LargeBoard {
+  claim every hex: Hex { result.stack(hex) == [] }
+
   window = Window.around(low, high)
   LargeBoard { occupied: Bitboard.new(window), stacks: List.filled(window.area(), Stack {}) }
 }
 
 pub fn LargeBoard.height(self, hex: Hex) -> Size {
+  claim result == @stack(hex).size
+
   if @occupied_cell(hex) is some(cell) { @stacks[cell].height } else { 0 }
 }
 
-pub fn LargeBoard.top(self, hex: Hex) -> Tile? { @stacks[try @occupied_cell(hex)].top }
+pub fn LargeBoard.top(self, hex: Hex) -> Tile? {
+  claim result == @stack(hex).last()
+
+  @stacks[try @occupied_cell(hex)].top
+}
 
 pub fn LargeBoard.tiles_at(self, hex: Hex) -> List<Tile> {
+  claim result == @stack(hex)
+
   stack = @stacks[@occupied_cell(hex) else return []]
   List.filled_by(stack.height, level => {
     if level == stack.height - 1 { return stack.top }
@@ -46,8 +90,8 @@ pub fn LargeBoard.is_pinned(self, hex: Hex) -> Bool {
 
 // Says whether a hex is occupied or on the rim.
 pub fn LargeBoard.touches(self, hex: Hex) -> Bool {
-  cell = @occupied.window.cell_of(hex) else return false
-  not @occupied.window.is_on_edge(cell) and (@occupied.has(cell) or @occupied.ring(cell) != 0)
+  cell = @occupied.window.inner_cell_of(hex) else return false
+  @occupied.has(cell) or @occupied.ring(cell) != 0
 }
 
 pub fn LargeBoard.each_top<E>(self, visit: fn(Hex, Tile) fails E) fails E {
@@ -78,6 +122,8 @@ pub fn LargeBoard.generate_as(self, hex: Hex, gaits: [Gait], edit moves: LargeMo
 // Says whether it's time to see if the tiles would fit on a small board. That visits them all, so
 // it's done seldom enough to add little to each move, even for a cluster on the borderline.
 pub fn LargeBoard.is_due_for_review(edit self) -> Bool {
+  claim every hex: Hex { @stack(hex) == (old self).stack(hex) }
+
   if @puts_since_review < 2 * @tile_count { return false }
   @puts_since_review = 0
   true
@@ -85,7 +131,10 @@ pub fn LargeBoard.is_due_for_review(edit self) -> Bool {
 
 // Adds a tile to a hex that touches the cluster, lets the window catch up, and returns its level.
 pub fn LargeBoard.put(edit self, hex: Hex, tile: Tile) -> ignorable Level {
-  cell = @occupied.window.cell_of(hex) else panic("the hex doesn't touch the cluster")
+  claim result == (old self).stack(hex).size, @stack(hex) == (old self).stack(hex) + [tile]
+  claim every other: Hex { other == hex or @stack(other) == (old self).stack(other) }
+
+  cell = @occupied.window.inner_cell_of(hex) else panic("the hex doesn't touch the cluster")
   below = @stacks[cell]
   if below.height == 0 {
     @hole_count += cuts.holes_added(@occupied.ring(cell))
@@ -103,6 +152,9 @@ pub fn LargeBoard.put(edit self, hex: Hex, tile: Tile) -> ignorable Level {
 
 // Only a stack's top tile is ever lifted, which is why a covered one can't move.
 pub fn LargeBoard.lift(edit self, hex: Hex) -> (Tile, Level) {
+  claim (old self).stack(hex) == @stack(hex) + [result.0], result.1 == @stack(hex).size
+  claim every other: Hex { other == hex or @stack(other) == (old self).stack(other) }
+
   cell = @occupied_cell(hex) else panic("the hex is empty")
   Stack { top, height } = @stacks[cell]
   if height == 1 {
@@ -122,7 +174,7 @@ pub fn LargeBoard.lift(edit self, hex: Hex) -> (Tile, Level) {
 // Works the key out afresh if the cluster's first hex has changed, which few moves do.
 pub fn LargeBoard.follow_anchor(self, edit key: PositionKey) {
   window = @occupied.window
-  anchor = window.hex_of(@occupied.first() else return)
+  anchor = window.hex_of(@occupied.first_from(0) else return)
   if anchor == key.anchor { return }
 
   key = PositionKey(anchor)
@@ -145,6 +197,8 @@ inline fn LargeBoard.is_pinned_at(self, cell: Cell) -> Bool {
 
 // Centers the window on the cluster, which mustn't be empty, and sizes it to fit.
 internal fn LargeBoard.recenter(edit self) {
+  claim every hex: Hex { @stack(hex) == (old self).stack(hex) }
+
   var low = Hex(Int.max_value(), Int.max_value()), high = Hex(Int.min_value(), Int.min_value())
   @each_top((hex, _) => {
     low = Hex(min(low.q, hex.q), min(low.r, hex.r))
@@ -156,12 +210,32 @@ internal fn LargeBoard.recenter(edit self) {
 
 // Whatever else the board keeps is in the caller's coordinates, and so needs no change.
 internal fn LargeBoard.move_window(edit self, window: Window) {
+  claim every hex: Hex { @stack(hex) == (old self).stack(hex) }
+
   var occupied = Bitboard.new(window), stacks = List.filled(window.area(), Stack {})
-  @occupied.each(cell => {
-    moved = window.cell_of(@occupied.window.hex_of(cell)) else panic("the window is too small")
+  var next: Cell = 0
+  while @occupied.first_from(next) is some(cell) {
+    invariant stacks.size == window.area() and occupied.window == window
+    invariant every at: Cell {
+      occupied.holds(at) == (at < stacks.size and stacks[at].height > 0)
+    }
+
+    invariant every at in 0..stacks.size { not (occupied.holds(at) and window.is_on_edge(at)) }
+    invariant every hex: Hex {
+      stack_at(window, stacks, hex)
+        == if @occupied.window.cell_of(hex) is some(at) and at < next {
+          stack_at(@occupied.window, @stacks, hex)
+        } else {
+          Stack {}
+        }
+    }
+
+    moved =
+      window.inner_cell_of(@occupied.window.hex_of(cell)) else panic("the window is too small")
     occupied.add(moved)
     stacks[moved] = @stacks[cell]
-  })
+    next = cell + 1
+  }
 
   @occupied = occupied
   @stacks = stacks

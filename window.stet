@@ -43,12 +43,22 @@ pub fn Window.area(self) -> Size { @height << @width_bits }
 
 // Returns none for a hex outside the window, however far away it is.
 pub fn Window.cell_of(self, hex: Hex) -> Cell? {
+  claim if result is some(cell) { cell < @area() and @hex_of(cell) == hex }
+
   column = try hex.q.checked_sub(@corner.q)
   row = try hex.r.checked_sub(@corner.r)
   if 0 <= column < @width() and 0 <= row < @height { (row << @width_bits) + column } else { none }
 }
 
+// Like cell_of, but returns none for the edges too.
+pub fn Window.inner_cell_of(self, hex: Hex) -> Cell? {
+  cell = try @cell_of(hex)
+  if @is_on_edge(cell) { none } else { cell }
+}
+
 pub fn Window.hex_of(self, cell: Cell) -> Hex {
+  claim if cell < @area() { @cell_of(result) == cell }
+
   Hex(@corner.q + @column_of(cell), @corner.r + @row_of(cell))
 }
 
@@ -69,15 +79,3 @@ fn Window.is_inset(self, cell: Cell, inset: Size) -> Bool {
 fn Window.column_of(self, cell: Cell) -> Size { cell & (@width() - 1) }
 
 fn Window.row_of(self, cell: Cell) -> Size { cell >> @width_bits }
-
-// Wherever the window is, the caller gets back the coordinates that it gave.
-pub proof fn coordinates_are_kept(window: Window, hex: Hex) {
-  claim if window.cell_of(hex) is some(cell) { cell < window.area() and window.hex_of(cell) == hex }
-}
-
-// Each cell stands for a hex of its own, so two tiles can't be mistaken for each other.
-pub proof fn cells_are_kept(window: Window, cell: Cell) {
-  require cell < window.area()
-
-  claim window.cell_of(window.hex_of(cell)) == cell
-}

@@ -9,12 +9,24 @@ import ./tile { Level, Tile }
 
 pub type Board = small(SmallBoard) | large(Box<LargeBoard>)
 
+// The tiles on a hex, from the bottom up.
+pub spec fn Board.stack(self, hex: Hex) -> [Tile] {
+  match self {
+    :small(board) => board.stack(hex)
+    :large(board) => board.stack(hex)
+  }
+}
+
 // Returns an empty board, with room for a tile on this hex.
 pub fn Board.around(hex: Hex) -> Board {
+  claim every other: Hex { result.stack(other) == [] }
+
   :small(SmallBoard.new(SmallWindow.around(hex, hex) else panic("the window is too small")))
 }
 
 pub inline fn Board.height(self, hex: Hex) -> Size {
+  claim result == @stack(hex).size
+
   match self {
     :small(board) => board.height(hex)
     :large(board) => board.height(hex)
@@ -22,6 +34,8 @@ pub inline fn Board.height(self, hex: Hex) -> Size {
 }
 
 pub inline fn Board.top(self, hex: Hex) -> Tile? {
+  claim result == @stack(hex).last()
+
   match self {
     :small(board) => board.top(hex)
     :large(board) => board.top(hex)
@@ -29,6 +43,8 @@ pub inline fn Board.top(self, hex: Hex) -> Tile? {
 }
 
 pub fn Board.tiles_at(self, hex: Hex) -> List<Tile> {
+  claim result == @stack(hex)
+
   match self {
     :small(board) => board.tiles_at(hex)
     :large(board) => board.tiles_at(hex)
@@ -66,6 +82,9 @@ pub inline fn Board.each_on_rim<E>(self, visit: fn(Hex) fails E) fails E {
 
 // Takes the top tile off an occupied hex, and returns it with the level that it was at.
 pub inline fn Board.lift(edit self, hex: Hex) -> (Tile, Level) {
+  claim (old self).stack(hex) == @stack(hex) + [result.0], result.1 == @stack(hex).size
+  claim every other: Hex { other == hex or @stack(other) == (old self).stack(other) }
+
   match edit self {
     :small(board) => board.lift(hex)
     :large(board) => board.lift(hex)
@@ -74,6 +93,9 @@ pub inline fn Board.lift(edit self, hex: Hex) -> (Tile, Level) {
 
 // Adds a tile to a hex that touches the cluster, and returns its level.
 pub inline fn Board.put(edit self, hex: Hex, tile: Tile) -> ignorable Level {
+  claim result == (old self).stack(hex).size, @stack(hex) == (old self).stack(hex) + [tile]
+  claim every other: Hex { other == hex or @stack(other) == (old self).stack(other) }
+
   if edit self is :small(board) and board.put(hex, tile) is some(level) { return level }
   @put_slowly(hex, tile)
 }
@@ -88,20 +110,35 @@ pub inline fn Board.follow_anchor(self, edit key: PositionKey) {
 
 // Recenters the window, or changes the kind of board, if that's needed or worthwhile.
 fn Board.put_slowly(edit self, hex: Hex, tile: Tile) -> Level {
+  claim result == (old self).stack(hex).size, @stack(hex) == (old self).stack(hex) + [tile]
+  claim every other: Hex { other == hex or @stack(other) == (old self).stack(other) }
+
   if edit self is :large(board) and not board.is_due_for_review() { return board.put(hex, tile) }
 
   (low, high) = @bounds_with(hex)
   var small = if SmallWindow.around(low, high) is some(window) { @as_small(window) } else { none }
-  if edit small is some(board) and board.put(hex, tile) is some(level) {
-    self = :small(board)
+  if edit small is some(board) and board.try_put(hex, tile) is some(level) {
+    self = board
     return level
   }
 
-  if edit self is :large(board) { return board.put(hex, tile) }
-  var large = @as_large(low, high)
-  level = large.put(hex, tile)
-  self = :large(Box.of(large))
-  level
+  if self is :small(_) { self = @as_large(low, high) }
+  @try_put(hex, tile) else panic("a large board is full")
+}
+
+// Returns none, and changes nothing, if this is a small board with no room for the tile there.
+inline fn Board.try_put(edit self, hex: Hex, tile: Tile) -> Level? {
+  claim if result is none { identical(self, old self) }
+  claim if result is some(level) {
+    level == (old self).stack(hex).size and @stack(hex) == (old self).stack(hex) + [tile]
+  }
+
+  claim every other: Hex { other == hex or @stack(other) == (old self).stack(other) }
+
+  match edit self {
+    :small(board) => board.put(hex, tile)
+    :large(board) => board.put(hex, tile)
+  }
 }
 
 // Returns the least and the greatest coordinates of the tiles and one more hex.
@@ -116,23 +153,75 @@ fn Board.bounds_with(self, extra: Hex) -> (Hex, Hex) {
 }
 
 // Returns the tiles on a small board with this window, if they fit.
-pub fn Board.as_small(self, window: SmallWindow) -> SmallBoard? {
-  var board = SmallBoard.new(window), fits = true
-  @each_tile((hex, tile) => fits = fits and board.put(hex, tile) is not none)
-  if fits { board } else { none }
+pub fn Board.as_small(self, window: SmallWindow) -> Board? {
+  claim if result is some(board) {
+    every hex: Hex { board.stack(hex) == @stack(hex) }
+  }
+
+  var board = Board.small(SmallBoard.new(window))
+  if @copy_to(edit board) { board } else { none }
 }
 
 // Returns the tiles on a large board, whose window has room for the hexes from low to high.
-pub fn Board.as_large(self, low: Hex, high: Hex) -> LargeBoard {
-  var board = LargeBoard.around(low, high)
-  @each_tile((hex, tile) => board.put(hex, tile))
-  board
+pub fn Board.as_large(self, low: Hex, high: Hex) -> Board {
+  claim every hex: Hex { result.stack(hex) == @stack(hex) }
+
+  var board = Board.large(Box.of(LargeBoard.around(low, high)))
+  if @copy_to(edit board) { board } else { panic("a large board is full") }
 }
 
-// Visits every tile, with each stack's from the bottom up.
-fn Board.each_tile(self, visit: fn(Hex, Tile)) {
-  @each_top((hex, top) => {
-    if @height(hex) == 1 { return visit(hex, top) }
-    for tile in @tiles_at(hex) { visit(hex, tile) }
-  })
+// Puts every tile on an empty board, and says whether they all fit.
+fn Board.copy_to(self, edit target: Board) -> Bool {
+  proved require every hex: Hex { target.stack(hex) == [] }
+  claim if result {
+    every hex: Hex { target.stack(hex) == @stack(hex) }
+  }
+
+  var previous: Hex? = none
+  while @hex_after(previous) is some(next) {
+    invariant every hex: Hex {
+      target.stack(hex) == if hex.comes_after(previous) { [] } else { @stack(hex) }
+    }
+
+    if not @copy_stack_to(next, edit target) { return false }
+    previous = next
+  }
+
+  true
+}
+
+inline fn Board.copy_stack_to(self, hex: Hex, edit target: Board) -> Bool {
+  claim if result { target.stack(hex) == (old target).stack(hex) + @stack(hex) }
+  claim every other: Hex {
+    other == hex or target.stack(other) == (old target).stack(other)
+  }
+
+  // A single tile needs no list.
+  if @height(hex) == 1 and @top(hex) is some(tile) { return target.try_put(hex, tile) is not none }
+
+  tiles = @tiles_at(hex)
+  for level, tile in tiles {
+    invariant target.stack(hex) == (old target).stack(hex) + tiles[..level]
+    invariant every other: Hex {
+      other == hex or target.stack(other) == (old target).stack(other)
+    }
+
+    if target.try_put(hex, tile) is none { return false }
+  }
+
+  true
+}
+
+inline fn Board.hex_after(self, previous: Hex?) -> Hex? {
+  claim if result is some(next) { next.comes_after(previous) and @stack(next).size > 0 }
+  claim every hex: Hex {
+    if hex.comes_after(previous) and @stack(hex).size > 0 {
+      result is some(next) and (hex == next or hex.comes_after(next))
+    }
+  }
+
+  match self {
+    :small(board) => board.hex_after(previous)
+    :large(board) => board.hex_after(previous)
+  }
 }

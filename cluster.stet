@@ -34,10 +34,28 @@ pub type Cluster {
   board: Board,
   position_key: PositionKey = PositionKey(Hex(0, 0)),
   pub readonly tile_count: Size = 0,
+  tile_hexes: ProofOnly<List<Hex>> = proof_only([]),  // one for each tile
+}
+  claim @tile_hexes.size == @tile_count
+  claim every hex: Hex { @tile_hexes.count_of(hex) == @board.stack(hex).size }
+
+// The tiles on a hex, from the bottom up. The claims below are in these terms, so they hold
+// wherever the window is, and whichever kind of board has the tiles.
+pub spec fn Cluster.stack(self, hex: Hex) -> [Tile] { @board.stack(hex) }
+
+// Says whether the only change is that one hex's top tile is now on top of another's stack.
+spec fn is_top_moved(before: Cluster, after: Cluster, from: Hex, to: Hex) -> Bool {
+  before.stack(from).last() is some(top) and every hex: Hex {
+    spec stack = before.stack(hex)
+    spec left = if hex == from { stack[..stack.size - 1] } else { stack }
+    after.stack(hex) == if hex == to { left + [top] } else { left }
+  }
 }
 
 // Returns an empty table, for a game with these kinds of piece.
 pub fn Cluster.new(take pieces: List<Piece>) -> Cluster {
+  claim every hex: Hex { result.stack(hex) == [] }
+
   Cluster { pieces: Frozen.of(Pieces.of(pieces)), board: Board.around(Hex(0, 0)) }
 }
 
@@ -47,12 +65,24 @@ pub fn Cluster.new(take pieces: List<Piece>) -> Cluster {
 pub fn Cluster.key(self) -> u64 { @position_key.value }
 
 // Returns how many tiles are stacked on a hex.
-pub fn Cluster.height(self, hex: Hex) -> Size { @board.height(hex) }
+pub fn Cluster.height(self, hex: Hex) -> Size {
+  claim result == @stack(hex).size
 
-pub inline fn Cluster.top(self, hex: Hex) -> Tile? { @board.top(hex) }
+  @board.height(hex)
+}
+
+pub inline fn Cluster.top(self, hex: Hex) -> Tile? {
+  claim result == @stack(hex).last()
+
+  @board.top(hex)
+}
 
 // Returns the tiles on a hex, from the bottom up.
-pub fn Cluster.tiles_at(self, hex: Hex) -> List<Tile> { @board.tiles_at(hex) }
+pub fn Cluster.tiles_at(self, hex: Hex) -> List<Tile> {
+  claim result == @stack(hex)
+
+  @board.tiles_at(hex)
+}
 
 // Says whether lifting the top tile of a hex would split the cluster. It's false for an empty hex.
 pub fn Cluster.is_pinned(self, hex: Hex) -> Bool { @board.is_pinned(hex) }
@@ -103,17 +133,23 @@ pub fn Cluster.find_move(self, from: Hex, to: Hex) -> Move fails Refusal {
 
 // Makes a move that was generated for this position, by this cluster or any other.
 pub fn Cluster.play(edit self, move: Move) -> ignorable Played fails Refusal {
+  // A covered tile never moves.
+  claim if succeeds { is_top_moved(old self, self, move.from, move.to) }
+  claim if succeeds { result.from == move.from and result.to == move.to }
   claim if fails { identical(self, old self) }
 
   if move.stamp != @position_key.stamp() { fail :stale }
 
   key_before = @position_key
-  @put(move.to, @lift(move.from))
+  tile = lift(edit @board, edit @position_key, move.from)
+  put(edit @board, edit @position_key, move.to, tile)
+  @tile_hexes = proof_only(without_one(@tile_hexes, move.from) + [move.to])
   Played { from: move.from, to: move.to, key_before, stamp_after: @position_key.stamp() }
 }
 
 // Takes a move back. Whatever has changed since has to be undone first.
 pub fn Cluster.undo(edit self, played: Played) fails Refusal {
+  claim if succeeds { is_top_moved(old self, self, played.to, played.from) }
   claim if fails { identical(self, old self) }
 
   if played.stamp_after != @position_key.stamp() { fail :stale }
@@ -121,10 +157,13 @@ pub fn Cluster.undo(edit self, played: Played) fails Refusal {
   (tile, _) = @board.lift(played.to)
   @board.put(played.from, tile)
   @position_key = played.key_before
+  @tile_hexes = proof_only(without_one(@tile_hexes, played.to) + [played.from])
 }
 
 // Adds a tile beside the cluster, or on top of one of its stacks. The first can go anywhere.
 pub fn Cluster.place(edit self, hex: Hex, tile: Tile) fails Refusal {
+  claim if succeeds { @stack(hex) == (old self).stack(hex) + [tile] }
+  claim every other: Hex { other == hex or @stack(other) == (old self).stack(other) }
   claim if fails { identical(self, old self) }
 
   if tile.piece >= @pieces.gaits.size { fail :unknown_piece }
@@ -136,20 +175,24 @@ pub fn Cluster.place(edit self, hex: Hex, tile: Tile) fails Refusal {
     fail :detached
   }
 
-  @put(hex, tile)
+  put(edit @board, edit @position_key, hex, tile)
   @tile_count += 1
+  @tile_hexes = proof_only(@tile_hexes + [hex])
 }
 
 // Takes the top tile of a hex off the table, as for a capture or to undo a placement.
 pub fn Cluster.remove(edit self, hex: Hex) -> ignorable Tile fails Refusal {
+  claim if succeeds { (old self).stack(hex) == @stack(hex) + [result] }
+  claim every other: Hex { other == hex or @stack(other) == (old self).stack(other) }
   claim if fails { identical(self, old self) }
 
   if @top(hex) is none { fail :no_tile }
   if @is_pinned(hex) { fail :pinned }
 
-  tile = @lift(hex)
+  tile = lift(edit @board, edit @position_key, hex)
   @board.follow_anchor(edit @position_key)
   @tile_count -= 1
+  @tile_hexes = proof_only(without_one(@tile_hexes, hex))
   tile
 }
 
@@ -158,13 +201,25 @@ fn is_near_origin(hex: Hex) -> Bool {
 }
 
 // The key's anchor is left as it was.
-inline fn Cluster.lift(edit self, hex: Hex) -> Tile {
-  (tile, level) = @board.lift(hex)
-  @position_key.toggle(hex, level, tile)
+inline fn lift(edit board: Board, edit key: PositionKey, hex: Hex) -> Tile {
+  (tile, level) = board.lift(hex)
+  key.toggle(hex, level, tile)
   tile
 }
 
-inline fn Cluster.put(edit self, hex: Hex, tile: Tile) {
-  @position_key.toggle(hex, @board.put(hex, tile), tile)
-  @board.follow_anchor(edit @position_key)
+inline fn put(edit board: Board, edit key: PositionKey, hex: Hex, tile: Tile) {
+  key.toggle(hex, board.put(hex, tile), tile)
+  board.follow_anchor(edit key)
+}
+
+spec fn without_one(hexes: [Hex], hex: Hex) -> [Hex] {
+  opaque
+
+  claim if hexes.count_of(hex) > 0 {
+    result.size == hexes.size - 1 and every other: Hex {
+      result.count_of(other) == hexes.count_of(other) - Int(other == hex)
+    }
+  }
+
+  if hexes.find(hex) is some(index) { hexes.without(index) } else { hexes }
 }

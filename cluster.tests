@@ -11,9 +11,8 @@ fn moves_with_paths(moves: Moves) -> List<(Move, List<Hex>)> {
 // Moves the tiles to a large board, and then changes that.
 fn Cluster.enlarge(edit self, change: fn(edit LargeBoard)) {
   (low, high) = @bounds()
-  var board = @board.as_large(low, high)
-  change(edit board)
-  @board = :large(Box.of(board))
+  @board = @board.as_large(low, high)
+  if edit @board is :large(board) { change(edit board) } else { panic("the board is small") }
 }
 
 fn Cluster.bounds(self) -> (Hex, Hex) {
@@ -98,7 +97,7 @@ test "a cluster in any corner of a small window has a large board's answers" (se
   for q in [low.q, high.q - 13] {
     for r in [low.r, high.r - 13] {
       window = SmallWindow.around(Hex(q, r), Hex(q + 13, r + 13)) else panic("14 hexes fit")
-      position.cluster.board = :small(large.board.as_small(window) else continue)
+      position.cluster.board = large.board.as_small(window) else continue
       position.cluster.generate(0, edit moves)
       expect moves_with_paths(moves) == expected
       position.expect_same_tiles()

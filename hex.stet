@@ -22,3 +22,8 @@ pub inline fn Hex.new(q: Int, r: Int) -> Hex { Hex { q, r } }
 pub inline fn Hex.neighbor(self, direction: Direction) -> Hex {
   Hex { q: @q + direction.q, r: @r + direction.r }
 }
+
+// Hexes are visited in order of r and then q. Every hex comes after none.
+pub spec fn Hex.comes_after(self, other: Hex?) -> Bool {
+  if other is some(hex) { hex.r < @r or (hex.r == @r and hex.q < @q) } else { true }
+}

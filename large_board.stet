@@ -94,6 +94,21 @@ pub fn LargeBoard.touches(self, hex: Hex) -> Bool {
   @occupied.has(cell) or @occupied.ring(cell) != 0
 }
 
+// Returns the next occupied hex after one that is occupied, or after none, the first.
+pub fn LargeBoard.hex_after(self, previous: Hex?) -> Hex? {
+  claim if result is some(next) { next.comes_after(previous) and @stack(next).size > 0 }
+  claim every hex: Hex {
+    if hex.comes_after(previous) and @stack(hex).size > 0 {
+      result is some(next) and (hex == next or hex.comes_after(next))
+    }
+  }
+
+  window = @occupied.window
+  hex = previous else return window.hex_of(try @occupied.first_from(0))
+  cell = window.cell_of(hex) else panic("the hex is empty")
+  window.hex_of(try @occupied.first_from(cell + 1))
+}
+
 pub fn LargeBoard.each_top<E>(self, visit: fn(Hex, Tile) fails E) fails E {
   @occupied.each(cell => visit(@occupied.window.hex_of(cell), @stacks[cell].top))
 }

@@ -24,7 +24,29 @@ pub inline fn SmallBitboard.toggle(edit self, cell: SmallCell) {
 }
 
 pub inline fn SmallBitboard.first(self) -> SmallCell? {
+  claim if result is some(first) { @holds(first) }
+  claim every cell in 0..(result else area) { not @holds(cell) }
+
   for index in 0..4 {
+    if @words[index] != 0 { return 64 * index + @words[index].trailing_zeros() }
+  }
+
+  none
+}
+
+pub fn SmallBitboard.first_after(self, previous: SmallCell) -> SmallCell? {
+  claim if result is some(first) { first > previous and @holds(first) }
+  claim every cell in previous + 1..(result else area) { not @holds(cell) }
+
+  later = @words[previous >> 6] & (~u64(1) <<% (previous & 63))
+  prove every bit in 0..64 {
+    has_bit(later, bit) == (bit > previous % 64 and has_bit(@words[previous / 64], bit))
+  }
+
+  if later != 0 { return previous / 64 * 64 + later.trailing_zeros() }
+  for index in previous / 64 + 1..4 {
+    invariant every cell in previous + 1..64 * index { not @holds(cell) }
+
     if @words[index] != 0 { return 64 * index + @words[index].trailing_zeros() }
   }
 

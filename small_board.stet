@@ -78,6 +78,19 @@ pub inline fn SmallBoard.touches(self, hex: Hex) -> Bool {
   @window.cell_of(hex) is some(cell) and @grid.touches(cell)
 }
 
+// Returns the next occupied hex after one that is occupied, or after none, the first.
+pub fn SmallBoard.hex_after(self, previous: Hex?) -> Hex? {
+  claim if result is some(next) { next.comes_after(previous) and @stack(next).size > 0 }
+  claim every hex: Hex {
+    if hex.comes_after(previous) and @stack(hex).size > 0 {
+      result is some(next) and (hex == next or hex.comes_after(next))
+    }
+  }
+
+  hex = previous else return @window.hex_of(try @occupied.first())
+  @window.hex_of(try @occupied.first_after(@window.cell_of(hex) else panic("the hex is empty")))
+}
+
 pub inline fn SmallBoard.each_top<E>(self, visit: fn(Hex, Tile) fails E) fails E {
   @occupied.each(cell => visit(@window.hex_of(cell), unpack(@tops[cell])))
 }

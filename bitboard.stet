@@ -57,6 +57,10 @@ pub fn Bitboard.remove(edit self, cell: Cell) {
 
 // Returns which of a cell's neighbors are in the set. The cell mustn't be on the window's edge.
 pub inline fn Bitboard.ring(self, cell: Cell) -> Ring {
+  claim every side in 0..6 {
+    has_bit(result, side) == @holds(cell + @window.offsets()[side])
+  }
+
   width = @window.width()
   above = @bits_from(cell - width)      // north-west and north-east
   beside = @bits_from(cell - 1)         // west, the cell itself and east

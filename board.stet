@@ -1,10 +1,13 @@
 // Chooses where the tiles are kept. A small board is used whenever they fit in one, since it's
 // several times faster. Both kinds give the same answers.
 import ./hex { Hex }
+import ./joining
 import ./key { PositionKey }
 import ./large_board { LargeBoard }
+import ./rules { can_lift, is_attached }
 import ./small_board { SmallBoard }
 import ./small_window { SmallWindow }
+import ./terrain { Terrain }
 import ./tile { Level, Tile }
 
 pub type Board = small(SmallBoard) | large(Box<LargeBoard>)
@@ -14,6 +17,15 @@ pub spec fn Board.stack(self, hex: Hex) -> [Tile] {
   match self {
     :small(board) => board.stack(hex)
     :large(board) => board.stack(hex)
+  }
+}
+
+pub spec fn Board.terrain(self) -> Terrain {
+  claim every hex: Hex { result.height_at(hex) == @stack(hex).size }
+
+  match self {
+    :small(board) => board.terrain()
+    :large(board) => board.terrain()
   }
 }
 
@@ -52,6 +64,12 @@ pub fn Board.tiles_at(self, hex: Hex) -> List<Tile> {
 }
 
 pub inline fn Board.is_pinned(self, hex: Hex) -> Bool {
+  claim result or @stack(hex).size == 0 or can_lift(@terrain(), hex)
+
+  proof if joining.is_free(@terrain(), @terrain().cell_of(hex)) {
+    joining.free_tile_can_be_lifted(@terrain(), hex)
+  }
+
   match self {
     :small(board) => board.is_pinned(hex)
     :large(board) => board.is_pinned(hex)
@@ -60,6 +78,8 @@ pub inline fn Board.is_pinned(self, hex: Hex) -> Bool {
 
 // Says whether a hex is occupied or on the rim.
 pub inline fn Board.touches(self, hex: Hex) -> Bool {
+  claim if result { is_attached(@terrain(), none, hex) }
+
   match self {
     :small(board) => board.touches(hex)
     :large(board) => board.touches(hex)

@@ -2,9 +2,12 @@
 import ./board { Board }
 import ./gait { Gait, Piece }
 import ./hex { Hex }
+import ./joining
 import ./key { PositionKey }
 import ./moves { Move, Moves }
 import ./pieces as piece_table { Pieces }
+import ./rules { can_lift, is_attached }
+import ./terrain { Terrain }
 import ./tile { Tile }
 
 // A cluster that starts this near the origin would take centuries to drift out of Int's range.
@@ -43,6 +46,15 @@ pub type Cluster {
 // wherever the window is, and whichever kind of board has the tiles.
 pub spec fn Cluster.stack(self, hex: Hex) -> [Tile] { @board.stack(hex) }
 
+// How high each stack is, which is all that the words in rules.stet look at.
+spec fn Cluster.terrain(self) -> Terrain {
+  claim every hex: Hex { result.height_at(hex) == @stack(hex).size }
+
+  @board.terrain()
+}
+
+pub spec fn Cluster.is_whole(self) -> Bool { rules.is_whole(@terrain(), none) }
+
 // Says whether the only change is that one hex's top tile is now on top of another's stack.
 spec fn is_top_moved(before: Cluster, after: Cluster, from: Hex, to: Hex) -> Bool {
   before.stack(from).last() is some(top) and every hex: Hex {
@@ -54,6 +66,7 @@ spec fn is_top_moved(before: Cluster, after: Cluster, from: Hex, to: Hex) -> Boo
 
 // Returns an empty table, for a game with these kinds of piece.
 pub fn Cluster.new(take pieces: List<Piece>) -> Cluster {
+  claim result.is_whole()
   claim every hex: Hex { result.stack(hex) == [] }
 
   Cluster { pieces: Frozen.of(Pieces.of(pieces)), board: Board.around(Hex(0, 0)) }
@@ -85,7 +98,11 @@ pub fn Cluster.tiles_at(self, hex: Hex) -> List<Tile> {
 }
 
 // Says whether lifting the top tile of a hex would split the cluster. It's false for an empty hex.
-pub fn Cluster.is_pinned(self, hex: Hex) -> Bool { @board.is_pinned(hex) }
+pub fn Cluster.is_pinned(self, hex: Hex) -> Bool {
+  claim result or @stack(hex).size == 0 or can_lift(@terrain(), hex)
+
+  @board.is_pinned(hex)
+}
 
 // Visits each occupied hex with its top tile, in order of r and then q.
 pub fn Cluster.each_top<E>(self, visit: fn(Hex, Tile) fails E) fails E { @board.each_top(visit) }
@@ -162,6 +179,7 @@ pub fn Cluster.undo(edit self, played: Played) fails Refusal {
 
 // Adds a tile beside the cluster, or on top of one of its stacks. The first can go anywhere.
 pub fn Cluster.place(edit self, hex: Hex, tile: Tile) fails Refusal {
+  claim if (old self).is_whole() { @is_whole() }
   claim if succeeds { @stack(hex) == (old self).stack(hex) + [tile] }
   claim every other: Hex { other == hex or @stack(other) == (old self).stack(other) }
   claim if fails { identical(self, old self) }
@@ -178,10 +196,16 @@ pub fn Cluster.place(edit self, hex: Hex, tile: Tile) fails Refusal {
   put(edit @board, edit @position_key, hex, tile)
   @tile_count += 1
   @tile_hexes = proof_only(@tile_hexes + [hex])
+  proof if (old self).is_whole() and (old self).tile_count > 0 {
+    joining.landing_keeps_whole((old self).terrain(), none, hex, @terrain())
+  }
+
+  proof if (old self).tile_count == 0 { joining.one_hex_is_whole(@terrain(), hex) }
 }
 
 // Takes the top tile of a hex off the table, as for a capture or to undo a placement.
 pub fn Cluster.remove(edit self, hex: Hex) -> ignorable Tile fails Refusal {
+  claim if (old self).is_whole() { @is_whole() }
   claim if succeeds { (old self).stack(hex) == @stack(hex) + [result] }
   claim every other: Hex { other == hex or @stack(other) == (old self).stack(other) }
   claim if fails { identical(self, old self) }
@@ -193,6 +217,10 @@ pub fn Cluster.remove(edit self, hex: Hex) -> ignorable Tile fails Refusal {
   @board.follow_anchor(edit @position_key)
   @tile_count -= 1
   @tile_hexes = proof_only(without_one(@tile_hexes, hex))
+  proof if (old self).is_whole() {
+    joining.landing_keeps_whole((old self).terrain(), hex, none, @terrain())
+  }
+
   tile
 }
 

@@ -3,8 +3,12 @@
 // A cell's neighbors form up to three arcs, with gaps between them. Each arc holds together by
 // itself, so the question is whether the arcs also meet somewhere else. If two do, they enclose a
 // gap, and so the set has a hole. Most clusters have none, and then the neighbors alone decide.
-import ./grid { Grid }
+part proofs/cuts
+
+import ./grid { Grid, shows }
+import ./joining { Part, has_all_or_none_around, is_bypassed, is_closed }
 import ./ring { Ring, Side }
+import ./terrain { Terrain, no_cell }
 import ./window { Cell }
 
 // A count of holes starts from this. It's really the holes less the parts, plus one (Euler's
@@ -15,31 +19,66 @@ pub const holes_of_nothing = 1
 // closes a loop, and a cell with no gap at all fills a hole.
 pub fn holes_added(neighbors: Ring) -> Int { ring.arc_starts(neighbors).count_ones() - 1 }
 
-pub inline fn is_cut(occupied: any Grid, cell: Cell, has_holes: Bool) -> Bool {
-  starts = ring.arc_starts(occupied.ring(cell))
+pub inline fn is_cut(
+  occupied: any Grid,
+  cell: Cell,
+  has_holes: Bool,
+  land: ProofOnly<Terrain>,
+) -> Bool {
+  proved require shows(occupied, land, no_cell), land.has(cell)
+  claim result or is_bypassed(land, cell)
+
+  neighbors = ring_in(occupied, cell, land)
+  starts = ring.arc_starts(neighbors)
   arc_count = starts.count_ones()
+  proof arcs_that_meet_bypass(land, cell, neighbors)
   if arc_count <= 1 { return false }
   if not has_holes { return true }
 
   // Of two arcs, either both hang alone or neither does.
-  if arc_count == 2 { return hangs_alone(occupied, cell, starts.trailing_zeros()) }
+  if arc_count == 2 {
+    return hangs_alone(occupied, cell, starts.trailing_zeros(), land)
+  }
 
-  var is_split = false
-  ring.each_side(starts, side => is_split = is_split or hangs_alone(occupied, cell, side))
-  is_split
+  // Three arcs are single tiles, on every other side.
+  first = starts.trailing_zeros()
+  hangs_alone(occupied, cell, first, land)
+    or hangs_alone(occupied, cell, first + 2, land)
+    or hangs_alone(occupied, cell, first + 4, land)
+}
+
+inline fn ring_in(occupied: any Grid, cell: Cell, land: ProofOnly<Terrain>) -> Ring {
+  proved require shows(occupied, land, no_cell)
+  claim is_ring_of(land, cell, result)
+
+  occupied.ring(cell)
 }
 
 // Says whether the arc that starts at this side is joined to the others only by the cell. It walks
 // along the edge of the set, with empty cells on its left, until it's back at the cell. If it
 // comes back through the arc that it left by, it has gone all the way around what hangs there.
-fn hangs_alone(occupied: any Grid, cell: Cell, start: Side) -> Bool {
+fn hangs_alone(occupied: any Grid, cell: Cell, start: Side, land: ProofOnly<Terrain>) -> Bool {
+  proved require shows(occupied, land, no_cell), land.has(cell)
+  proved require land.has(land.beside(cell, start)),
+    not land.has(land.beside(cell, (start + 5) % 6))
+  claim result or meets_another_arc(land, cell, start)
+
   offsets = occupied.offsets()
   var heading = start, at: Cell = cell + offsets[start]
+  proof first_step(land, cell, start)
   while at != cell {
-    heading = ring.first_from(occupied.ring(at), ring.turned(heading, 4))
+    invariant is_walking(land, cell, start, at, heading)
+
+    next = ring.first_from(ring_in(occupied, at, land), ring.turned(heading, 4))
+    proof next_step(land, cell, start, at, heading, next)
+    heading = next
     at += offsets[heading]
   }
 
   // The walk enters by the last side of an arc, so the side after that one starts a gap.
-  ring.turned(heading, 4) == ring.first_from(occupied.ring(cell) ^ 63, start)
+  neighbors = ring_in(occupied, cell, land)
+  gap = ring.first_from(neighbors ^ 63, start)
+  prove every side in 0..6 { has_bit(neighbors ^ 63, side) != has_bit(neighbors, side) } by bits
+  proof last_step(land, cell, start, heading, gap)
+  ring.turned(heading, 4) == gap
 }

@@ -1,5 +1,6 @@
 // What the searches need to know about a set of occupied cells, on a board of either size.
 import ./ring { Ring }
+import ./terrain { Terrain }
 import ./window { Cell }
 
 pub trait Grid {
@@ -13,4 +14,10 @@ pub trait Grid {
 
   // Returns what to add to a cell to get each of its neighbors, in the order of Direction.all.
   offsets(self) -> [Int; 6]
+}
+
+// Says whether a grid has the cells that are occupied once the top tile of `lifted` is in the air.
+pub spec fn shows(grid: any Grid, land: Terrain, lifted: Int) -> Bool {
+  (every side in 0..6 { grid.offsets()[side] == terrain.offset(land.width, side) })
+    and every cell: Cell { grid.holds(cell) == (land.height_without(lifted, cell) > 0) }
 }

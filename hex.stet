@@ -27,3 +27,9 @@ pub inline fn Hex.neighbor(self, direction: Direction) -> Hex {
 pub spec fn Hex.comes_after(self, other: Hex?) -> Bool {
   if other is some(hex) { hex.r < @r or (hex.r == @r and hex.q < @q) } else { true }
 }
+
+// Says whether two hexes share an edge.
+pub spec fn Hex.touches(self, other: Hex) -> Bool {
+  (q, r) = (other.q - @q, other.r - @r)
+  self != other and -1 <= q <= 1 and -1 <= r <= 1 and -1 <= q + r <= 1
+}

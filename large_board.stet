@@ -1,12 +1,18 @@
 // Holds a connected set of tiles of any number, kind and spread.
+part proofs/large_board
+
 import ./bitboard { Bitboard }
 import ./cuts
 import ./gait { Gait, Piece }
+import ./grid { Grid, shows }
 import ./hex { Hex }
+import ./joining { is_free }
 import ./key { PositionKey }
 import ./large_moves { LargeMoves }
+import ./rules { is_attached }
+import ./terrain { Terrain, no_cell, is_laid_out, is_toward, offset }
 import ./tile { Level, Stack, Tile }
-import ./window { Cell, Window }
+import ./window as windows { Cell, Window }
 
 data Spot { hex: Hex, level: Level }
 
@@ -85,11 +91,16 @@ pub fn LargeBoard.tiles_at(self, hex: Hex) -> List<Tile> {
 }
 
 pub fn LargeBoard.is_pinned(self, hex: Hex) -> Bool {
+  claim result or @stack(hex).size == 0 or is_free(@terrain(), @terrain().cell_of(hex))
+
   @occupied_cell(hex) is some(cell) and @is_pinned_at(cell)
 }
 
 // Says whether a hex is occupied or on the rim.
 pub fn LargeBoard.touches(self, hex: Hex) -> Bool {
+  claim if result { is_attached(@terrain(), none, hex) }
+
+  proof joining.held_is_attached(@terrain(), hex)
   cell = @occupied.window.inner_cell_of(hex) else return false
   @occupied.has(cell) or @occupied.ring(cell) != 0
 }
@@ -119,12 +130,14 @@ pub fn LargeBoard.each_on_rim<E>(self, visit: fn(Hex) fails E) fails E {
 
 pub fn LargeBoard.generate(self, owner: u16, pieces: [Piece], edit moves: LargeMoves) {
   moves.reset(@occupied)
-  @occupied.each(cell => {
+  var next: Cell = 0
+  while @occupied.first_from(next) is some(cell) {
+    next = cell + 1
     tile = @stacks[cell].top
     if tile.owner == owner and not @is_pinned_at(cell) {
       moves.add(cell, pieces[tile.piece], @stacks)
     }
-  })
+  }
 }
 
 pub fn LargeBoard.generate_as(self, hex: Hex, gaits: [Gait], edit moves: LargeMoves) {
@@ -207,7 +220,11 @@ fn LargeBoard.occupied_cell(self, hex: Hex) -> Cell? {
 }
 
 inline fn LargeBoard.is_pinned_at(self, cell: Cell) -> Bool {
-  @stacks[cell].height == 1 and cuts.is_cut(@occupied, cell, @hole_count > 0)
+  proved require @occupied.holds(cell)
+  claim result or is_free(@terrain(), cell)
+
+  @stacks[cell].height == 1
+    and cuts.is_cut(@occupied, cell, @hole_count > 0, proof_only(@terrain()))
 }
 
 // Centers the window on the cluster, which mustn't be empty, and sizes it to fit.

@@ -50,6 +50,10 @@ pub fn arc_starts(occupied: Ring) -> Ring {
 // Returns the first side in the ring, going clockwise from the given one, which counts too.
 pub fn first_from(ring: Ring, start: Side) -> Side {
   require ring != 0
+  claim has(ring, result)
+  claim every side in 0..6 {
+    if (side + 6 - start) % 6 < (result + 6 - start) % 6 { not has(ring, side) }
+  }
 
   turned(start, ((ring | (ring << 6)) >> start).trailing_zeros())
 }
@@ -70,4 +74,11 @@ spec fn holds(ring: Ring, side: Int) -> Bool { (ring >> (side % 6)) & 1 == 1 }
 
 spec fn flank_count(ring: Ring, side: Int) -> Int {
   Int(holds(ring, side + 1)) + Int(holds(ring, side + 5))
+}
+
+pub spec fn of(a: Bool, b: Bool, c: Bool, d: Bool, e: Bool, f: Bool) -> Ring {
+  claim has_bit(result, 0) == a, has_bit(result, 1) == b, has_bit(result, 2) == c
+  claim has_bit(result, 3) == d, has_bit(result, 4) == e, has_bit(result, 5) == f
+
+  u32(Int(a) + 2 * Int(b) + 4 * Int(c) + 8 * Int(d) + 16 * Int(e) + 32 * Int(f))
 }

@@ -1,17 +1,22 @@
 // Holds a cluster of the size that most games have, in about 650 bytes and with no allocation.
+part proofs/small_board
+
 import ./covered { Covered }
 import ./cuts
 import ./gait { Gait }
-import ./grid { Grid }
+import ./grid { Grid, shows }
 import ./hex { Hex }
+import ./joining { is_free }
 import ./key { PositionKey }
 import ./pieces { Pieces }
 import ./ring
+import ./rules { is_attached }
 import ./small_bitboard { SmallBitboard }
 import ./small_grid { SmallGrid }
 import ./small_moves { SmallMoves }
 import ./small_tile { no_tile, owner_count, pack, piece_count, unpack }
-import ./small_window { InnerCell, SmallCell, SmallWindow, area, offsets }
+import ./small_window { InnerCell, SmallCell, SmallWindow, area, offsets, width }
+import ./terrain { Terrain, no_cell, is_laid_out, is_toward, offset }
 import ./tile { Level, Tile }
 
 pub type SmallBoard {
@@ -70,11 +75,16 @@ pub fn SmallBoard.tiles_at(self, hex: Hex) -> List<Tile> {
 }
 
 pub inline fn SmallBoard.is_pinned(self, hex: Hex) -> Bool {
+  claim result or @stack(hex).size == 0 or is_free(@terrain(), @terrain().cell_of(hex))
+
   @window.cell_of(hex) is some(cell) and @grid.has(cell) and @is_pinned_at(cell)
 }
 
 // Says whether a hex is occupied or on the rim.
 pub inline fn SmallBoard.touches(self, hex: Hex) -> Bool {
+  claim result == is_attached(@terrain(), none, hex)
+
+  proof joining.held_is_attached(@terrain(), hex)
   @window.cell_of(hex) is some(cell) and @grid.touches(cell)
 }
 
@@ -145,7 +155,7 @@ simd fn SmallBoard.without_loops(self, joints: SmallBitboard) -> SmallBitboard {
       for side in 0..6 { in_holes |= u32(holes.has(cell + offsets[side])) << side }
       gaps = ring.arc_starts(occupied ^ 63)
       is_cut = (gaps & ~in_holes).count_ones() > 1
-        or ((gaps & in_holes).count_ones() > 1 and @is_pinned_at(cell))
+        or ((gaps & in_holes).count_ones() > 1 and @grid.has(cell) and @is_pinned_at(cell))
       if not is_cut { cuts_left.toggle(cell) }
     },
   )
@@ -235,5 +245,8 @@ inline fn SmallBoard.height_at(self, cell: SmallCell) -> Size {
 }
 
 inline fn SmallBoard.is_pinned_at(self, cell: SmallCell) -> Bool {
-  not @grid.is_stacked(cell) and cuts.is_cut(@grid, cell, @hole_count > 0)
+  proved require @grid.holds(cell)
+  claim result or is_free(@terrain(), cell)
+
+  not @grid.is_stacked(cell) and cuts.is_cut(@grid, cell, @hole_count > 0, proof_only(@terrain()))
 }

@@ -31,8 +31,21 @@ pub fn SmallGrid.new() -> SmallGrid {
 
 pub SmallGrid is Grid {
   spec fn holds(self, cell: Int) -> Bool { is_occupied(@bytes, cell) }
-  fn has(self, cell: Cell) -> Bool { @bytes[cell] & occupied_flag != 0 }
-  fn ring(self, cell: Cell) -> Ring { u32(@bytes[cell] & 63) }
+
+  fn has(self, cell: Cell) -> Bool {
+    claim result == is_occupied(@bytes, cell)
+
+    @bytes[cell] & occupied_flag != 0
+  }
+
+  fn ring(self, cell: Cell) -> Ring {
+    claim every side in 0..6 {
+      has_bit(result, side) == is_occupied(@bytes, cell + offsets[side])
+    }
+
+    u32(@bytes[cell] & 63)
+  }
+
   fn offsets(self) -> [Int; 6] { offsets }
 }
 
@@ -44,7 +57,13 @@ pub inline fn SmallGrid.is_stacked(self, cell: SmallCell) -> Bool {
 }
 
 // Says whether a cell is occupied or on the rim.
-pub inline fn SmallGrid.touches(self, cell: SmallCell) -> Bool { @bytes[cell] != 0 }
+pub inline fn SmallGrid.touches(self, cell: SmallCell) -> Bool {
+  claim result
+    == (@holds(cell) or @is_stacked(cell) or any side in 0..6 { @holds(cell + offsets[side]) })
+
+  prove (@bytes[cell] != 0) == any bit in 0..8 { has_bit(@bytes[cell], bit) } by bits
+  @bytes[cell] != 0
+}
 
 // Says whether some step from a cell has a stack of two or more on both flanks.
 pub inline fn SmallGrid.has_tall_gate(self, cell: InnerCell) -> Bool {

@@ -1,5 +1,6 @@
 // The part of the endless table that's held in memory, and how its cells are numbered.
 import ./hex { Hex }
+import ./terrain { is_toward, offset }
 
 // A moving tile strays one cell from the cluster and looks one cell further. So while this many
 // cells along each edge are empty, no search has to test for the edge.
@@ -20,7 +21,7 @@ pub type Window {
   pub readonly corner: Hex = Hex { q: 0, r: 0 },
   width_bits: WidthBits = 5,
   height: Height = least_side,
-}
+} where corner.q <= Int.max_value() - (1 << 28) and corner.r <= Int.max_value() - (1 << 28)
 
 // Returns a window that's centered on the hexes from low to high, with room to spare.
 pub fn Window.around(low: Hex, high: Hex) -> Window {
@@ -78,4 +79,52 @@ fn Window.is_inset(self, cell: Cell, inset: Size) -> Bool {
 
 fn Window.column_of(self, cell: Cell) -> Size { cell & (@width() - 1) }
 
-fn Window.row_of(self, cell: Cell) -> Size { cell >> @width_bits }
+fn Window.row_of(self, cell: Cell) -> Size {
+  claim if cell < @area() { result < @height }
+
+  cell >> @width_bits
+}
+
+// Adding an offset to a cell that's clear of the edges gives the cell of a neighboring hex.
+pub proof fn neighbors_are_kept(window: Window, cell: Cell, side: Int) {
+  require not window.is_on_edge(cell), 0 <= side < 6
+
+  spec near = cell + offset(window.width(), side)
+  claim 0 <= near < window.area() and is_toward(window.hex_of(cell), side, window.hex_of(near))
+
+  (column, row) = (window.column_of(cell), window.row_of(cell))
+  prove cell == row * window.width() + column by { cases window.width_bits }
+  cell_splits(window, column, row)
+  if side == 0 { cell_splits(window, column + 1, row) }
+  if side == 1 { cell_splits(window, column, row + 1) }
+  if side == 2 { cell_splits(window, column - 1, row + 1) }
+  if side == 3 { cell_splits(window, column - 1, row) }
+  if side == 4 { cell_splits(window, column, row - 1) }
+  if side == 5 { cell_splits(window, column + 1, row - 1) }
+}
+
+proof fn cell_splits(window: Window, column: Int, row: Int) {
+  require 0 <= column < window.width(), 0 <= row < window.height
+
+  spec cell = row * window.width() + column
+  claim 0 <= cell < window.area()
+  claim window.column_of(cell) == column and window.row_of(cell) == row by {
+    cases window.width_bits
+  }
+}
+
+// The hex of each cell.
+pub spec fn Window.hexes(self) -> [Hex] {
+  opaque
+
+  claim result.size == @area()
+  claim every cell in 0..@area() { result[cell] == @hex_of(cell) }
+
+  range_list(0, @area()).map(cell => @hex_or_corner(cell))
+}
+
+spec fn Window.hex_or_corner(self, cell: Int) -> Hex {
+  if not 0 <= cell < @area() { return @corner }
+  (column, row) = (@column_of(cell), @row_of(cell))
+  if row < @height { Hex { q: @corner.q + column, r: @corner.r + row } } else { @corner }
+}

@@ -1,0 +1,45 @@
+part of large_board
+
+pub spec fn LargeBoard.terrain(self) -> Terrain {
+  opaque
+
+  claim result.width == @occupied.window.width(),
+    result.hexes == @occupied.window.hexes(),
+    result.heights == @heights()
+  claim shows(@occupied, result, no_cell)
+  claim every hex: Hex {
+    result.cell_of(hex) == (@occupied.window.cell_of(hex) else no_cell)
+  }
+
+  claim every hex: Hex { result.height_at(hex) == @stack(hex).size }
+
+  cells_are_laid_out(self)
+  Terrain.of(@occupied.window.width(), @occupied.window.hexes(), @heights())
+}
+
+spec fn LargeBoard.heights(self) -> [Int] {
+  opaque
+
+  claim result.size == @stacks.size
+  claim every cell in 0..@stacks.size { result[cell] == Int(@stacks[cell].height) }
+
+  range_list(0, @stacks.size).map(cell => Int(@stacks[cell].height))
+}
+
+proof fn cells_are_laid_out(board: LargeBoard) {
+  spec window = board.occupied.window
+  claim is_laid_out(window.width(), window.hexes(), board.heights())
+
+  (hexes, heights) = (window.hexes(), board.heights())
+  prove every cell in 0..hexes.size { window.cell_of(hexes[cell]) == cell }
+  prove every cell in 0..hexes.size {
+    every side in 0..6 {
+      spec near = cell + offset(window.width(), side)
+      if heights[cell] > 0 {
+        0 <= near < hexes.size and is_toward(hexes[cell], side, hexes[near])
+      }
+    }
+  } by {
+    windows.neighbors_are_kept(window, cell, side)
+  }
+}

@@ -1,0 +1,51 @@
+part of small_board
+
+pub spec fn SmallBoard.terrain(self) -> Terrain {
+  opaque
+
+  claim result.width == width, result.hexes == @hexes(), result.heights == @heights()
+  claim shows(@grid, result, no_cell)
+  claim every hex: Hex { result.cell_of(hex) == (@window.cell_of(hex) else no_cell) }
+  claim every hex: Hex { result.height_at(hex) == @stack(hex).size }
+
+  cells_are_laid_out(self)
+  Terrain.of(width, @hexes(), @heights())
+}
+
+spec fn SmallBoard.hexes(self) -> [Hex] {
+  opaque
+
+  claim result.size == area
+  claim every cell in 0..area { result[cell] == @window.hex_of(cell) }
+
+  range_list(0, area).map(cell => @window.hex_of(cell))
+}
+
+spec fn SmallBoard.heights(self) -> [Int] {
+  opaque
+
+  claim result.size == area
+  claim every cell in 0..area { result[cell] == @stack_in(cell).size }
+
+  range_list(0, area).map(cell => @stack_in(cell).size)
+}
+
+proof fn cells_are_laid_out(board: SmallBoard) {
+  claim is_laid_out(width, board.hexes(), board.heights())
+
+  (hexes, heights) = (board.hexes(), board.heights())
+  prove every cell in 0..area { board.window.cell_of(hexes[cell]) == cell } by {
+    small_window.cells_are_kept(board.window, cell)
+  }
+
+  prove every cell in 0..area {
+    every side in 0..6 {
+      spec near = cell + offset(width, side)
+      if heights[cell] > 0 {
+        0 <= near < area and is_toward(hexes[cell], side, hexes[near])
+      }
+    }
+  } by {
+    small_window.neighbors_are_kept(board.window, cell, side)
+  }
+}

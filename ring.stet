@@ -82,3 +82,8 @@ pub spec fn of(a: Bool, b: Bool, c: Bool, d: Bool, e: Bool, f: Bool) -> Ring {
 
   u32(Int(a) + 2 * Int(b) + 4 * Int(c) + 8 * Int(d) + 16 * Int(e) + 32 * Int(f))
 }
+
+pub proof fn same_sides(one: Ring, other: Ring) {
+  require every side in 0..6 { has_bit(one, side) == has_bit(other, side) }
+  claim one == other by bits
+}

@@ -8,9 +8,11 @@ pub trait Grid {
   spec holds(self, cell: Int) -> Bool
 
   has(self, cell: Cell) -> Bool
+    claim result == @holds(cell)
 
   // Returns which of a cell's neighbors are in the set.
   ring(self, cell: Cell) -> Ring
+    claim every side in 0..6 { has_bit(result, side) == @holds(cell + @offsets()[side]) }
 
   // Returns what to add to a cell to get each of its neighbors, in the order of Direction.all.
   offsets(self) -> [Int; 6]

@@ -4,12 +4,13 @@ part proofs/small_board
 import ./covered { Covered }
 import ./cuts
 import ./gait { Gait }
+import ./enclosure { has_gaps_apart, is_enclosed }
 import ./grid { Grid, shows }
 import ./hex { Hex }
-import ./joining { is_free }
+import ./joining { Part, is_free }
 import ./key { PositionKey }
 import ./pieces { Pieces }
-import ./ring
+import ./ring { Ring }
 import ./rules { is_attached }
 import ./small_bitboard { SmallBitboard }
 import ./small_grid { SmallGrid }
@@ -136,31 +137,79 @@ fn SmallBoard.search(self, cell: InnerCell, gaits: [Gait], edit moves: SmallMove
 
 // Returns the cells whose top tile is this owner's and isn't pinned.
 inline fn SmallBoard.free_tiles_of(self, owner: u8) -> SmallBitboard {
+  proved require owner < owner_count
+  claim every cell in 0..area {
+    if result.holds(cell) {
+      is_free(@terrain(), cell) and unpack(@tops[cell]).owner == owner
+    }
+  }
+
   lowest = owner * piece_count
   own = SmallBitboard.of(cell => @tops[cell] & ~(piece_count - 1) == lowest)
   var pinned = @occupied.joints().without(@stacked)
   if @hole_count > 0 { pinned = @without_loops(pinned.only(own)) }
+  prove every cell in 0..area {
+    if own.holds(cell) { @grid.holds(cell) and unpack(@tops[cell]).owner == owner }
+  } by {
+    owner_is_above_piece(@tops[cell], owner)
+  }
+
+  prove every cell in 0..area {
+    if @grid.holds(cell) and not @occupied.joints().holds(cell) { is_free(@terrain(), cell) }
+  } by {
+    cuts.arcs_that_meet_bypass(@terrain(), cell, @occupied.ring_of(cell))
+  }
+
   own.without(pinned)
 }
 
 // Leaves out the cells whose arcs also meet by way of a loop. Those are beside a hole, and are the
 // ones whose gaps each lead to a different region.
 simd fn SmallBoard.without_loops(self, joints: SmallBitboard) -> SmallBitboard {
+  claim every cell in 0..area {
+    if joints.holds(cell) and not result.holds(cell) { is_free(@terrain(), cell) }
+  }
+
   holes = @occupied.holes(@hole_count)
   var cuts_left = copy joints
   joints.only(holes.rim()).each_of_few(
     cell => @grid.ring(cell),
-    (cell, occupied) => {
-      var in_holes: u32 = 0
-      for side in 0..6 { in_holes |= u32(holes.has(cell + offsets[side])) << side }
-      gaps = ring.arc_starts(occupied ^ 63)
-      is_cut = (gaps & ~in_holes).count_ones() > 1
-        or ((gaps & in_holes).count_ones() > 1 and @grid.has(cell) and @is_pinned_at(cell))
-      if not is_cut { cuts_left.toggle(cell) }
+    (cell, _) => {
+      invariant every other in 0..area {
+        if joints.holds(other) and not cuts_left.holds(other) { is_free(@terrain(), other) }
+      }
+
+      if @is_on_loop(cell, holes) { cuts_left.toggle(cell) }
     },
   )
 
   cuts_left
+}
+
+inline fn SmallBoard.is_on_loop(self, cell: SmallCell, holes: SmallBitboard) -> Bool {
+  require @grid.has(cell)
+  claim if result and @occupied.encloses(holes) { is_free(@terrain(), cell) }
+
+  var in_holes: Ring = 0
+  for side in 0..6 {
+    invariant every other in 0..6 {
+      has_bit(in_holes, other) == (other < side and holes.holds(cell + offsets[other]))
+    }
+
+    in_holes |= u32(holes.has(cell + offsets[side])) << side
+  }
+
+  neighbors = @grid.ring(cell)
+  gaps = ring.arc_starts(neighbors ^ 63)
+  if (gaps & ~in_holes).count_ones() > 1 { return false }
+  if (gaps & in_holes).count_ones() > 1 { return not @is_pinned_at(cell) }
+
+  proof if @occupied.encloses(holes) {
+    holes_are_enclosed(self, holes)
+    enclosure.loop_bypasses(@terrain(), cell, neighbors, cells_of(holes), in_holes)
+  }
+
+  true
 }
 
 // Adds a tile and returns its level. Returns none, and changes nothing, if the board has no room

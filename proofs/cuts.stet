@@ -201,7 +201,7 @@ spec fn do_arcs_meet(land: Terrain, cell: Int, starts: Ring) -> Bool {
     and meets_another_arc(land, cell, first + 4)
 }
 
-proof fn arcs_that_meet_bypass(land: Terrain, cell: Int, neighbors: Ring) {
+pub proof fn arcs_that_meet_bypass(land: Terrain, cell: Int, neighbors: Ring) {
   require is_ring_of(land, cell, neighbors)
 
   spec starts = ring.arc_starts(neighbors)

@@ -49,3 +49,23 @@ proof fn cells_are_laid_out(board: SmallBoard) {
     small_window.neighbors_are_kept(board.window, cell, side)
   }
 }
+
+proof fn owner_is_above_piece(packed: u8, owner: u8) {
+  require owner < owner_count
+  claim (packed & ~(piece_count - 1) == owner * piece_count)
+    == (packed / piece_count == owner) by bits
+}
+
+spec fn cells_of(set: SmallBitboard) -> Part {
+  opaque
+
+  claim result.members.size == area
+  claim every cell in 0..area { result.members[cell] == set.holds(cell) }
+
+  Part { members: range_list(0, area).map(cell => set.holds(cell)) }
+}
+
+proof fn holes_are_enclosed(board: SmallBoard, holes: SmallBitboard) {
+  require board.occupied.encloses(holes)
+  claim is_enclosed(board.terrain(), cells_of(holes))
+}

@@ -263,7 +263,7 @@ inline fn SmallBitboard.sides(self, index: Size) -> [u64; 6] {
   [word >> 1, below, below <<% 1, word <<% 1, above, above >> 1]
 }
 
-inline fn SmallBitboard.size(self) -> Size { @words.sum(word => word.count_ones()) }
+pub inline fn SmallBitboard.size(self) -> Size { @words.sum(word => word.count_ones()) }
 
 // Visits the cells in order. Each is found a pass early, so that it's ready at once when the
 // processor has guessed one of the visitor's branches wrongly.
@@ -277,32 +277,4 @@ pub inline fn SmallBitboard.each<E>(self, visit: fn(SmallCell) fails E) fails E 
       visit(cell)
     }
   }
-}
-
-// Like each, but with a single loop, which is faster for a few scattered cells. `look_up` is called
-// for each cell a pass early, and once more for a cell that isn't visited.
-pub inline fn SmallBitboard.each_of_few<T: Plain>(
-  self,
-  look_up: fn(SmallCell) -> T,
-  visit: fn(SmallCell, T),
-) {
-  var words = copy @words, pending: u32 = 0
-  for index in 0..4 { pending |= u32(words[index] != 0) << index }
-
-  var next = take_first(edit words, edit pending), next_value = look_up(next)
-  for _ in 0..@size() {
-    (cell, value) = (next, next_value)
-    next = take_first(edit words, edit pending)
-    next_value = look_up(next)
-    visit(cell, value)
-  }
-}
-
-// `pending` has a bit for each word that isn't empty. If all are, this returns cell 0.
-inline fn take_first(edit words: [u64; 4], edit pending: u32) -> SmallCell {
-  index = pending.trailing_zeros() % 4
-  word = words[index]
-  words[index] = word & (word -% 1)
-  pending &= ~(u32(words[index] == 0) << index)
-  64 * index + word.trailing_zeros() % 64
 }

@@ -9,9 +9,10 @@ import ./grid { Grid, shows }
 import ./hex { Hex }
 import ./joining { Part, is_free }
 import ./key { PositionKey }
-import ./pieces { Pieces }
+import ./pieces { Pieces, Style }
 import ./ring { Ring }
 import ./rules { is_attached }
+import ./scan { Scan }
 import ./small_bitboard { SmallBitboard }
 import ./small_grid { SmallGrid }
 import ./small_moves { SmallMoves }
@@ -114,14 +115,18 @@ pub simd fn SmallBoard.generate(self, owner: u16, kinds: Pieces, edit moves: Sma
   moves.reset(@window, @grid)
   if owner >= owner_count { return }
 
-  @free_tiles_of(u8(owner)).each_of_few(
-    cell => kinds.styles[unpack(@tops[cell]).piece],
-    (cell, style) => {
-      if not moves.add_quickly(cell, style) {
-        @search(cell, kinds.gaits[unpack(@tops[cell]).piece], edit moves)
-      }
-    },
-  )
+  // Each tile's style is looked up a pass early, like its cell.
+  var free = Scan.of(@free_tiles_of(u8(owner))), next_style = @style_at(free.next, kinds)
+  while free.advance() is some(cell) {
+    style = replace(edit next_style, @style_at(free.next, kinds))
+    if not moves.add_quickly(cell, style) {
+      @search(cell, kinds.gaits[unpack(@tops[cell]).piece], edit moves)
+    }
+  }
+}
+
+inline fn SmallBoard.style_at(self, cell: SmallCell, kinds: Pieces) -> Style {
+  kinds.styles[unpack(@tops[cell]).piece]
 }
 
 pub fn SmallBoard.generate_as(self, hex: Hex, gaits: [Gait], edit moves: SmallMoves) {
@@ -166,29 +171,27 @@ inline fn SmallBoard.free_tiles_of(self, owner: u8) -> SmallBitboard {
 // Leaves out the cells whose arcs also meet by way of a loop. Those are beside a hole, and are the
 // ones whose gaps each lead to a different region.
 simd fn SmallBoard.without_loops(self, joints: SmallBitboard) -> SmallBitboard {
+  proved require every cell in 0..area { @grid.holds(cell) or not joints.holds(cell) }
   claim every cell in 0..area {
     if joints.holds(cell) and not result.holds(cell) { is_free(@terrain(), cell) }
   }
 
   holes = @occupied.holes(@hole_count)
-  var cuts_left = copy joints
-  joints.only(holes.rim()).each_of_few(
-    cell => @grid.ring(cell),
-    (cell, _) => {
-      invariant every other in 0..area {
-        if joints.holds(other) and not cuts_left.holds(other) { is_free(@terrain(), other) }
-      }
+  var cuts_left = copy joints, beside_holes = Scan.of(joints.only(holes.rim()))
+  while beside_holes.advance() is some(cell) {
+    invariant every other in 0..area {
+      if joints.holds(other) and not cuts_left.holds(other) { is_free(@terrain(), other) }
+    }
 
-      if @is_on_loop(cell, holes) { cuts_left.toggle(cell) }
-    },
-  )
+    if @is_on_loop(cell, holes) { cuts_left.toggle(cell) }
+  }
 
   cuts_left
 }
 
 inline fn SmallBoard.is_on_loop(self, cell: SmallCell, holes: SmallBitboard) -> Bool {
-  require @grid.has(cell)
-  claim if result and @occupied.encloses(holes) { is_free(@terrain(), cell) }
+  proved require @grid.holds(cell), @occupied.encloses(holes)
+  claim if result { is_free(@terrain(), cell) }
 
   var in_holes: Ring = 0
   for side in 0..6 {
@@ -204,7 +207,7 @@ inline fn SmallBoard.is_on_loop(self, cell: SmallCell, holes: SmallBitboard) -> 
   if (gaps & ~in_holes).count_ones() > 1 { return false }
   if (gaps & in_holes).count_ones() > 1 { return not @is_pinned_at(cell) }
 
-  proof if @occupied.encloses(holes) {
+  proof {
     holes_are_enclosed(self, holes)
     enclosure.loop_bypasses(@terrain(), cell, neighbors, cells_of(holes), in_holes)
   }

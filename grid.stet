@@ -23,3 +23,11 @@ pub spec fn shows(grid: any Grid, land: Terrain, lifted: Int) -> Bool {
   (every side in 0..6 { grid.offsets()[side] == terrain.offset(land.width, side) })
     and every cell: Cell { grid.holds(cell) == (land.height_without(lifted, cell) > 0) }
 }
+
+// What the searches need to know about a board's stacks.
+pub trait Heights {
+  spec terrain(self) -> Terrain
+
+  height_of(self, cell: Cell) -> Size
+    claim result == @terrain().height(cell)
+}

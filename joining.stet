@@ -69,6 +69,16 @@ pub proof fn free_tile_can_be_lifted(land: Terrain, hex: Hex) {
   }
 }
 
+pub proof fn free_cell_can_be_lifted(land: Terrain, cell: Int) {
+  require is_free(land, cell)
+  claim land.has_cell(cell),
+    land.cell_of(land.hex_of(cell)) == cell,
+    can_lift(land, land.hex_of(cell))
+
+  sizes_agree(land)
+  free_tile_can_be_lifted(land, land.hex_of(cell))
+}
+
 // A part that's sealed without the tile can be sealed with it too, by putting it with its
 // neighbors.
 proof fn rest_is_whole(land: Terrain, hex: Hex, part: SpecSet<Hex>) {

@@ -4,7 +4,7 @@ part proofs/large_board
 import ./bitboard { Bitboard }
 import ./cuts
 import ./gait { Gait, Piece }
-import ./grid { Grid, shows }
+import ./grid { Grid, Heights, shows }
 import ./hex { Hex }
 import ./joining { is_free }
 import ./key { PositionKey }
@@ -58,6 +58,11 @@ spec fn lowest(covered: Map<Spot, Tile>, hex: Hex, count: u32) -> [Tile] {
 
   if count == 0 { return [] }
   lowest(covered, hex, count - 1) + [covered.get(Spot { hex, level: count - 1 }) else Stack {}.top]
+}
+
+pub LargeBoard is Heights {
+  spec fn terrain(self) -> Terrain { @terrain() }
+  inline fn height_of(self, cell: Cell) -> Size { @stacks[cell].height }
 }
 
 // Returns an empty board, with room for the hexes from low to high.
@@ -129,22 +134,32 @@ pub fn LargeBoard.each_on_rim<E>(self, visit: fn(Hex) fails E) fails E {
 }
 
 pub fn LargeBoard.generate(self, owner: u16, pieces: [Piece], edit moves: LargeMoves) {
-  moves.reset(@occupied)
+  claim moves.land() == @terrain()
+  claim every way in moves.ways() {
+    way.first() is some(from) and @stack(from).last()?.owner == owner
+  }
+
+  moves.reset(@occupied, proof_only(@terrain()))
   var next: Cell = 0
   while @occupied.first_from(next) is some(cell) {
-    next = cell + 1
-    tile = @stacks[cell].top
-    if tile.owner == owner and not @is_pinned_at(cell) {
-      moves.add(cell, pieces[tile.piece], @stacks)
+    invariant moves.is_open() and moves.land() == @terrain()
+    invariant every way in moves.ways() {
+      way.first() is some(from) and @stack(from).last()?.owner == owner
     }
+
+    next = cell + 1
+    prove @stack(@terrain().hex_of(cell)).last() == @stacks[cell].top
+    tile = @stacks[cell].top
+    if tile.owner == owner and not @is_pinned_at(cell) { moves.add(cell, pieces[tile.piece], self) }
   }
 }
 
 pub fn LargeBoard.generate_as(self, hex: Hex, gaits: [Gait], edit moves: LargeMoves) {
-  moves.reset(@occupied)
-  if @occupied_cell(hex) is some(cell) and not @is_pinned_at(cell) {
-    moves.add(cell, gaits, @stacks)
-  }
+  claim moves.land() == @terrain()
+  claim every way in moves.ways() { way.first() == hex }
+
+  moves.reset(@occupied, proof_only(@terrain()))
+  if @occupied_cell(hex) is some(cell) and not @is_pinned_at(cell) { moves.add(cell, gaits, self) }
 }
 
 // Says whether it's time to see if the tiles would fit on a small board. That visits them all, so

@@ -1,6 +1,9 @@
 // The paths that searches have found. Those of one gait form a tree, so a move costs one node
 // however long its path is.
+import ./hex { Hex }
 import ./ring { Ring }
+import ./rules { can_lift, is_safe_path, is_walk }
+import ./terrain { Terrain }
 import ./window { Cell }
 
 // A root is its own previous node. The exits are all sides but the one that the path came in by.
@@ -21,34 +24,78 @@ pub type Paths {
   // The tile that's moving, and the first of its searches.
   pub readonly start: Cell = 0,
   first_search: Int = 0,
+
+  // For proofs: the position, the hexes on the way to each node, and those of each move.
+  pub readonly land: ProofOnly<Terrain> = proof_only(Terrain.empty()),
+  pub readonly trails: ProofOnly<List<List<Hex>>> = proof_only([]),
+  pub readonly ways: ProofOnly<List<List<Hex>>> = proof_only([]),
+  pub readonly earlier_ways: ProofOnly<List<List<Hex>>> = proof_only([]),  // those of other tiles
 }
+  claim @trails.size == @nodes.size, @ways.size == @arrivals.size
+  claim every index, node in @nodes {
+    node.previous <= index
+      and @land.has_cell(node.cell)
+      and @trails[index]
+        == (if node.previous == index { [] } else { @trails[node.previous] })
+          + [@land.hex_of(node.cell)]
+  }
+  claim every index, arrival in @arrivals {
+    arrival.node < @nodes.size
+      and @ways[index] == @trails[arrival.node]
+      and @land.has_cell(arrival.start)
+      and @ways[index].first() == @land.hex_of(arrival.start)
+  }
+  claim @earlier_ways.is_prefix_of(@ways)
+  claim every index in @earlier_ways.size..@ways.size { @arrivals[index].start == @start }
+  // Every move has a safe path.
+  claim every way in @ways { is_safe_path(@land, way) }
 
 pub fn Paths.new() -> Paths { Paths {} }
 
-pub fn Paths.clear(edit self) {
+// Empties the list, ready for this position.
+pub fn Paths.clear(edit self, land: ProofOnly<Terrain>) {
+  claim @arrivals.size == 0, @land == land
+
   @nodes.clear()
   @arrivals.clear()
+  @land = land
+  @trails = proof_only([])
+  @ways = proof_only([])
+  @earlier_ways = proof_only([])
 }
 
 pub fn Paths.make_room(edit self, cell_count: Size) { @marks.grow_to(cell_count, 0) }
 
 pub fn Paths.begin_tile(edit self, start: Cell) {
+  claim @start == start, @earlier_ways == @ways
+
+  @earlier_ways = @ways
   @start = start
   @first_search = @search + 1
 }
 
 // Starts a tree for one of the tile's gaits, and returns its root.
 pub fn Paths.begin_search(edit self) -> Size {
+  proved require @land.has_cell(@start)
+  claim result == old @nodes.size, @nodes[result].cell == @start
+  claim @trails == old @trails + [[@land.hex_of(@start)]]
+
   root = @nodes.size
   @search += 1
   @marks[@start] = @search
   @nodes.push(Node { cell: @start, previous: u32(root), exits: 63 })
+  @trails = proof_only(@trails + [[@land.hex_of(@start)]])
   root
 }
 
 // Adds a step towards the given side to a path, and returns its new end.
 pub inline fn Paths.extend(edit self, previous: Size, side: ring.Side, cell: Cell) -> Size {
+  proved require previous < @nodes.size, @land.has_cell(cell)
+  claim result == old @nodes.size, @nodes[result].cell == cell, (old @nodes).is_prefix_of(@nodes)
+  claim @trails == old @trails + [(old @trails)[previous] + [@land.hex_of(cell)]]
+
   @nodes.push(Node { cell, previous: u32(previous), exits: ring.all_but_opposite(side) })
+  @trails = proof_only(@trails + [@trails[previous] + [@land.hex_of(cell)]])
   @nodes.size - 1
 }
 
@@ -57,23 +104,54 @@ pub inline fn Paths.has_reached(self, cell: Cell) -> Bool { @marks[cell] == @sea
 
 // Records a move that ends at this node, unless the tile already has a way to get there.
 pub inline fn Paths.arrive(edit self, node: Size) {
+  proved require node < @nodes.size, @land.has_cell(@start)
+  proved require is_safe_path(@land, @trails[node]), @trails[node].first() == @land.hex_of(@start)
+
   cell = @nodes[node].cell
-  if @marks[cell] < @first_search { @arrivals.push(Arrival { start: @start, node }) }
+  if @marks[cell] < @first_search {
+    @arrivals.push(Arrival { start: @start, node })
+    @ways = proof_only(@ways + [@trails[node]])
+  }
+
   @marks[cell] = @search
 }
 
 pub inline fn Paths.passes_through(self, end: Size, cell: Cell) -> Bool {
-  var is_found = false
-  @walk_back(end, passed => is_found |= passed == cell)
-  is_found
-}
-
-// Visits the cells of the path that ends at this node, from last to first.
-pub inline fn Paths.walk_back(self, end: Size, visit: fn(Cell)) {
-  var node = end
+  var node = end, is_found = false
   loop {
-    visit(@nodes[node].cell)
-    if @nodes[node].previous == node { return }
+    is_found |= @nodes[node].cell == cell
+    if @nodes[node].previous == node { return is_found }
     node = @nodes[node].previous
   }
+}
+
+// Returns the cells where a move starts and ends.
+pub inline fn Paths.ends(self, index: Size) -> (Cell, Cell) {
+  claim index < @ways.size, @land.has_cell(result.0), @land.has_cell(result.1)
+  claim @ways[index].first() == @land.hex_of(result.0),
+    @ways[index].last() == @land.hex_of(result.1)
+
+  arrival = @arrivals[index]
+  (arrival.start, @nodes[arrival.node].cell)
+}
+
+// Returns the hexes of a move's path.
+pub inline fn Paths.path(self, index: Size, hex_of: fn(Cell) -> Hex) -> List<Hex> {
+  proved require every cell: Cell {
+    if @land.has_cell(cell) { hex_of(cell) == @land.hex_of(cell) }
+  }
+
+  claim index < @ways.size, result == @ways[index]
+
+  var hexes = List<Hex>(), node = @arrivals[index].node
+  loop {
+    invariant node < @nodes.size and @trails[node] + hexes.reversed() == @ways[index]
+
+    hexes.push(hex_of(@nodes[node].cell))
+    if @nodes[node].previous == node { break }
+    node = @nodes[node].previous
+  }
+
+  hexes.reverse()
+  hexes
 }

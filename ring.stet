@@ -66,6 +66,27 @@ pub inline fn each_side(ring: Ring, visit: fn(Side)) {
   }
 }
 
+// Goes through the sides of a ring in order.
+pub type Sides { pub readonly all: ProofOnly<Ring>, pub readonly left: Ring }
+  claim every side in 0..6 { has_bit(@all, side) or not has_bit(@left, side) }
+
+pub inline fn sides_of(ring: Ring) -> Sides { Sides { all: proof_only(ring), left: ring } }
+
+pub Sides is Iterator {
+  inline fn next(edit self) -> Side? {
+    claim @all == old @all, (result is none) == (old @left == 0)
+    claim if result is some(side) { has_bit(old @left, side) }
+    claim every side in 0..6 {
+      has_bit(@left, side) == (has_bit(old @left, side) and result != side)
+    }
+
+    if @left == 0 { return none }
+    side = @left.trailing_zeros()
+    @left &= @left - 1
+    side
+  }
+}
+
 // These two return the sides that come just after, and just before, one in the ring.
 fn after(ring: Ring) -> Ring { ((ring << 1) | (ring >> 5)) & 63 }
 fn before(ring: Ring) -> Ring { ((ring >> 1) | (ring << 5)) & 63 }

@@ -52,6 +52,64 @@ pub spec fn is_attached(land: Terrain, lifted: Hex?, hex: Hex) -> Bool {
   }
 }
 
+// Says whether a step would pass between two stacks that are taller than those at both of its ends.
+// On the table, that's between any two tiles.
+pub spec fn is_squeezed(land: Terrain, lifted: Hex, from: Hex, to: Hex) -> Bool {
+  level = max(height_without(land, lifted, from), height_without(land, lifted, to))
+  any left: Hex {
+    any right: Hex {
+      left != right
+        and flanks(left, from, to)
+        and flanks(right, from, to)
+        and height_without(land, lifted, left) > level
+        and height_without(land, lifted, right) > level
+    }
+  }
+}
+
+pub spec fn flanks(hex: Hex, from: Hex, to: Hex) -> Bool { from.touches(hex) and to.touches(hex) }
+
+// Says whether one tile is under or beside the moving one for the whole of a step.
+pub spec fn keeps_contact(land: Terrain, lifted: Hex, from: Hex, to: Hex) -> Bool {
+  any other: Hex {
+    height_without(land, lifted, other) > 0
+      and (other == from or other == to or flanks(other, from, to))
+  }
+}
+
+pub spec fn is_safe_step(land: Terrain, lifted: Hex, from: Hex, to: Hex) -> Bool {
+  opaque
+
+  from.touches(to)
+    and keeps_contact(land, lifted, from, to)
+    and not is_squeezed(land, lifted, from, to)
+}
+
+// Says whether the top tile of a path's first hex can take each of its steps.
+pub spec fn is_walk(land: Terrain, path: [Hex]) -> Bool {
+  path.size >= 1 and every i in 1..path.size { is_safe_step(land, path[0], path[i - 1], path[i]) }
+}
+
+// Says whether a path goes from the table, straight over one or more stacks, to an empty hex.
+pub spec fn is_hop(land: Terrain, path: [Hex]) -> Bool {
+  path.size >= 3
+    and land.height_at(path[0]) == 1
+    and land.height_at(path[path.size - 1]) == 0
+    and (every i in 1..path.size - 1 { path[i] != path[0] and land.height_at(path[i]) > 0 })
+    and path[0].touches(path[1])
+    and every i in 2..path.size {
+      path[i].q - path[i - 1].q == path[1].q - path[0].q
+        and path[i].r - path[i - 1].r == path[1].r - path[0].r
+    }
+}
+
+// Says whether a move by this path keeps the promises.
+pub spec fn is_safe_path(land: Terrain, path: [Hex]) -> Bool {
+  opaque
+
+  path.size >= 2 and can_lift(land, path[0]) and (is_walk(land, path) or is_hop(land, path))
+}
+
 // Two tiles that don't touch aren't in one piece, so `is_whole` does rule something out.
 pub proof fn two_tiles_apart_are_not_whole(land: Terrain, one: Hex, other: Hex) {
   require one != other, not one.touches(other)

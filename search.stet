@@ -1,36 +1,72 @@
 // Finds where one tile can go. In this file, `rest` is the occupied cells once the tile has been
 // lifted, so that it neither blocks its own path nor counts as something to slide along.
-// `height` gives a cell's height with the tile still there.
+// `board` still has the tile.
 import ./gait { Gait, Step }
-import ./grid { Grid }
+import ./grid { Grid, Heights, shows }
 import ./paths { Paths }
-import ./ring { Ring }
+import ./ring { Ring, Side, sides_of }
+import ./rules { can_lift, is_safe_path, is_walk }
+import ./stepping { is_blocked, is_line, is_ring_without, may_step, may_step_to }
+import ./terrain { Terrain }
 import ./window { Cell }
 
-pub fn follow(gait: Gait, rest: any Grid, height: fn(Cell) -> Int, edit paths: Paths) {
+// Says whether the tile that the paths start from may be lifted, and has been.
+pub spec fn is_ready(rest: any Grid, paths: Paths) -> Bool {
+  shows(rest, paths.land, paths.start)
+    and paths.land.has(paths.start)
+    and paths.land.has_cell(paths.start)
+    and can_lift(paths.land, paths.land.hex_of(paths.start))
+}
+
+// Says whether each node of the current search is the end of a walk by the tile.
+spec fn has_walks(paths: Paths, root: Int) -> Bool {
+  0 <= root < paths.trails.size and every index in root..paths.trails.size {
+    spec trail = paths.trails[index]
+    is_walk(paths.land, trail)
+      and trail[0] == paths.land.hex_of(paths.start)
+      and (index == root or trail.size >= 2)
+  }
+}
+
+pub fn follow(gait: Gait, rest: any Grid, board: any Heights, edit paths: Paths) {
+  proved require is_ready(rest, paths)
+  proved require board.terrain() == paths.land
+
   is_on_table = not rest.has(paths.start)
   match gait {
     :creep(limit) => if is_on_table { creep(limit, rest, edit paths) }
     :roam => if is_on_table { creep(Int.max_value(), rest, edit paths) }
     :hop => if is_on_table { hop(rest, edit paths) }
-    :climb => climb(rest, height, edit paths)
-    :route(steps) => route(steps, rest, height, edit paths)
+    :climb => climb(rest, board, edit paths)
+    :route(steps) => route(steps, rest, board, edit paths)
   }
 }
 
 // The search is breadth first, with the tree's newest nodes as its queue, so each path is a
 // shortest one.
 fn creep(limit: Int, rest: any Grid, edit paths: Paths) {
+  proved require is_ready(rest, paths)
+
   offsets = rest.offsets()
-  var next = paths.begin_search(), distance = 0
+  root = paths.begin_search()
+  var next = root, distance = 0
   while distance < limit and next < paths.nodes.size {
+    invariant next >= root and has_walks(paths, root)
+
     end = paths.nodes.size
     for index in next..end {
+      invariant has_walks(paths, root) and end <= paths.nodes.size
+
       node = paths.nodes[index]
-      ring.each_side(ring.slides(rest.ring(node.cell)) & node.exits, side => {
+      slides = slides_from(node.cell, paths.start, rest, paths.land)
+      for side in sides_of(slides & node.exits) {
+        invariant has_walks(paths, root) and end <= paths.nodes.size and paths.nodes[index] == node
+
         cell = node.cell + offsets[side]
-        if not paths.has_reached(cell) { paths.arrive(paths.extend(index, side, cell)) }
-      })
+        if not paths.has_reached(cell) {
+          paths.arrive(walk_on(root, index, side, cell, edit paths))
+        }
+      }
     }
 
     next = end
@@ -39,45 +75,83 @@ fn creep(limit: Int, rest: any Grid, edit paths: Paths) {
 }
 
 fn hop(rest: any Grid, edit paths: Paths) {
+  proved require is_ready(rest, paths)
+  proved require paths.land.height(paths.start) == 1
+
   offsets = rest.offsets()
   root = paths.begin_search()
-  ring.each_side(rest.ring(paths.start), side => {
+  spec land = paths.land
+  spec origin = land.hex_of(paths.start)
+  for side in sides_of(ring_at(paths.start, paths.start, rest, paths.land)) {
+    invariant paths.trails.get(root) == [origin]
+
     var node = root, cell = paths.start
     loop {
+      invariant paths.trails.get(root) == [origin] and node < paths.nodes.size and land.has(cell)
+      invariant is_line(land, side, paths.trails[node]) and paths.trails[node][0] == origin
+      invariant paths.trails[node].last() == land.hex_of(cell)
+      invariant cell == paths.start or paths.trails[node].size >= 2
+
+      proof stepping.line_goes_on(land, side, paths.trails[node], cell)
       cell += offsets[side]
       node = paths.extend(node, side, cell)
       if not rest.has(cell) { break }
     }
 
+    prove paths.trails[node].size >= 3
+    proof stepping.line_is_hop(land, side, paths.trails[node])
     paths.arrive(node)
-  })
+  }
 }
 
-fn climb(rest: any Grid, height: fn(Cell) -> Int, edit paths: Paths) {
+fn climb(rest: any Grid, board: any Heights, edit paths: Paths) {
+  proved require is_ready(rest, paths)
+  proved require board.terrain() == paths.land
+
   offsets = rest.offsets()
   root = paths.begin_search()
   start = paths.start
-  occupied = rest.ring(start)
+  occupied = ring_at(start, start, rest, paths.land)
   sides = if rest.has(start) { 63 } else { occupied | ring.slides(occupied) }
-  ring.each_side(without_blocked(sides, start, start, rest, height), side => {
-    paths.arrive(paths.extend(root, side, start + offsets[side]))
-  })
+  open = without_blocked(sides, start, start, rest, board)
+  prove may_step_to(paths.land, start, start, open) by {
+    stepping.slides_are_steps(paths.land, start, start, occupied)
+  }
+
+  for side in sides_of(open) {
+    invariant has_walks(paths, root) and paths.nodes[root].cell == start
+
+    paths.arrive(walk_on(root, root, side, start + offsets[side], edit paths))
+  }
 }
 
 // Unlike creep, this keeps every path to a cell, since each rules out different later steps.
-fn route(steps: [Step], rest: any Grid, height: fn(Cell) -> Int, edit paths: Paths) {
+fn route(steps: [Step], rest: any Grid, board: any Heights, edit paths: Paths) {
+  proved require is_ready(rest, paths)
+  proved require board.terrain() == paths.land
+
   if steps.is_empty() { return }
 
   offsets = rest.offsets()
-  var next = paths.begin_search()
-  for step in steps {
+  root = paths.begin_search()
+  var next = root
+  for taken, step in steps {
+    invariant next >= root + min(taken, 1) and has_walks(paths, root)
+
     end = paths.nodes.size
     for index in next..end {
+      invariant has_walks(paths, root) and end <= paths.nodes.size
+
       node = paths.nodes[index]
-      ring.each_side(step_sides(step, node.cell, paths.start, rest, height) & node.exits, side => {
+      sides = step_sides(step, node.cell, paths.start, rest, board)
+      for side in sides_of(sides & node.exits) {
+        invariant has_walks(paths, root) and end <= paths.nodes.size and paths.nodes[index] == node
+
         cell = node.cell + offsets[side]
-        if not paths.passes_through(index, cell) { _ = paths.extend(index, side, cell) }
-      })
+        if not paths.passes_through(index, cell) {
+          _ = walk_on(root, index, side, cell, edit paths)
+        }
+      }
     }
 
     next = end
@@ -86,20 +160,56 @@ fn route(steps: [Step], rest: any Grid, height: fn(Cell) -> Int, edit paths: Pat
   for index in next..paths.nodes.size { paths.arrive(index) }
 }
 
+// Adds a step to one of the walks that began at this root, and returns its new end.
+inline fn walk_on(root: Size, previous: Size, side: Side, cell: Cell, edit paths: Paths) -> Size {
+  proved require has_walks(paths, root),
+    root <= previous < paths.nodes.size,
+    paths.land.has(paths.start)
+  proved require may_step(paths.land, paths.start, paths.nodes[previous].cell, side)
+  proved require cell == paths.land.beside(paths.nodes[previous].cell, side)
+  claim has_walks(paths, root),
+    root < result < paths.nodes.size,
+    (old paths).nodes.is_prefix_of(paths.nodes)
+
+  proof stepping.step_is_safe(paths.land, paths.start, paths.nodes[previous].cell, side)
+  paths.extend(previous, side, cell)
+}
+
+inline fn ring_at(cell: Cell, start: Cell, rest: any Grid, land: ProofOnly<Terrain>) -> Ring {
+  proved require shows(rest, land, start)
+  claim is_ring_without(land, start, cell, result)
+
+  rest.ring(cell)
+}
+
+inline fn slides_from(cell: Cell, start: Cell, rest: any Grid, land: ProofOnly<Terrain>) -> Ring {
+  proved require shows(rest, land, start)
+  claim may_step_to(land, start, cell, result)
+
+  occupied = ring_at(cell, start, rest, land)
+  proof stepping.slides_are_steps(land, start, cell, occupied)
+  ring.slides(occupied)
+}
+
 // Returns the sides to which a tile that set out from `start` can take this step from a cell.
 inline fn step_sides(
   step: Step,
   cell: Cell,
   start: Cell,
   rest: any Grid,
-  height: fn(Cell) -> Int,
+  board: any Heights,
 ) -> Ring {
-  occupied = rest.ring(cell)
+  spec land = board.terrain()
+  proved require shows(rest, land, start), land.has(start)
+
+  claim may_step_to(land, start, cell, result)
+
+  occupied = ring_at(cell, start, rest, proof_only(land))
   is_on_table = not rest.has(cell)
   match step {
-    :slide => if is_on_table { ring.slides(occupied) } else { 0 }
-    :onto => without_blocked(occupied, cell, start, rest, height)
-    :down => if is_on_table { 0 } else { without_blocked(occupied ^ 63, cell, start, rest, height) }
+    :slide => if is_on_table { slides_from(cell, start, rest, proof_only(land)) } else { 0 }
+    :onto => without_blocked(occupied, cell, start, rest, board)
+    :down => if is_on_table { 0 } else { without_blocked(occupied ^ 63, cell, start, rest, board) }
   }
 }
 
@@ -110,22 +220,41 @@ inline fn without_blocked(
   cell: Cell,
   start: Cell,
   rest: any Grid,
-  height: fn(Cell) -> Int,
+  board: any Heights,
 ) -> Ring {
+  spec land = board.terrain()
+  proved require shows(rest, land, start), land.has(start)
+
+  claim every side in 0..6 {
+    has_bit(result, side) == (has_bit(sides, side) and not is_blocked(land, start, cell, side))
+  }
+
   offsets = rest.offsets()
+  gates = ring.gates(ring_at(cell, start, rest, proof_only(land)))
+  prove every side in 0..6 {
+    has_bit(gates, side) == stepping.is_gate(land, start, cell, side)
+  }
+
   var open = sides
-  ring.each_side(sides & ring.gates(rest.ring(cell)), side => {
-    from = height_without(start, height, cell)
-    to = height_without(start, height, cell + offsets[side])
-    left = height_without(start, height, cell + offsets[ring.turned(side, 5)])
-    right = height_without(start, height, cell + offsets[ring.turned(side, 1)])
+  for side in sides_of(sides & gates) {
+    invariant every other in 0..6 {
+      has_bit(open, other)
+        == (has_bit(sides, other)
+          and (has_bit(_rest.left, other) or not is_blocked(land, start, cell, other)))
+    }
+
+    from = height_without(start, board, cell)
+    to = height_without(start, board, cell + offsets[side])
+    left = height_without(start, board, cell + offsets[ring.turned(side, 5)])
+    right = height_without(start, board, cell + offsets[ring.turned(side, 1)])
+    prove (min(left, right) > max(from, to)) == is_blocked(land, start, cell, side)
     if min(left, right) > max(from, to) { open ^= u32(1) << side }
-  })
+  }
 
   open
 }
 
 // Returns a cell's height once the top tile of `start` has been lifted.
-inline fn height_without(start: Cell, height: fn(Cell) -> Int, cell: Cell) -> Int {
-  height(cell) - Int(cell == start)
+inline fn height_without(start: Cell, board: any Heights, cell: Cell) -> Int {
+  board.height_of(cell) - Int(cell == start)
 }

@@ -5,7 +5,7 @@ import ./covered { Covered }
 import ./cuts
 import ./gait { Gait }
 import ./enclosure { has_gaps_apart, is_enclosed }
-import ./grid { Grid, shows }
+import ./grid { Grid, Heights }
 import ./hex { Hex }
 import ./joining { Part, is_free }
 import ./key { PositionKey }
@@ -20,6 +20,7 @@ import ./small_tile { no_tile, owner_count, pack, piece_count, unpack }
 import ./small_window { InnerCell, SmallCell, SmallWindow, area, offsets, width }
 import ./terrain { Terrain, no_cell, is_laid_out, is_toward, offset }
 import ./tile { Level, Tile }
+import ./window { Cell }
 
 pub type SmallBoard {
   window: SmallWindow,
@@ -46,6 +47,11 @@ pub spec fn SmallBoard.stack(self, hex: Hex) -> [Tile] {
 
 spec fn SmallBoard.stack_in(self, cell: SmallCell) -> [Tile] {
   if @tops[cell] == no_tile { [] } else { @covered.under(cell) + [unpack(@tops[cell])] }
+}
+
+pub SmallBoard is Heights {
+  spec fn terrain(self) -> Terrain { @terrain() }
+  inline fn height_of(self, cell: Cell) -> Size { @height_at(cell) }
 }
 
 pub fn SmallBoard.new(window: SmallWindow) -> SmallBoard {
@@ -112,15 +118,17 @@ pub inline fn SmallBoard.each_on_rim<E>(self, visit: fn(Hex) fails E) fails E {
 }
 
 pub simd fn SmallBoard.generate(self, owner: u16, kinds: Pieces, edit moves: SmallMoves) {
-  moves.reset(@window, @grid)
+  moves.reset(@window, @grid, proof_only(@terrain()))
   if owner >= owner_count { return }
 
   // Each tile's style is looked up a pass early, like its cell.
   var free = Scan.of(@free_tiles_of(u8(owner))), next_style = @style_at(free.next, kinds)
   while free.advance() is some(cell) {
+    invariant moves.is_open() and moves.land() == @terrain()
+
     style = replace(edit next_style, @style_at(free.next, kinds))
     if not moves.add_quickly(cell, style) {
-      @search(cell, kinds.gaits[unpack(@tops[cell]).piece], edit moves)
+      moves.add_by_search(cell, kinds.gaits[unpack(@tops[cell]).piece], self)
     }
   }
 }
@@ -130,14 +138,12 @@ inline fn SmallBoard.style_at(self, cell: SmallCell, kinds: Pieces) -> Style {
 }
 
 pub fn SmallBoard.generate_as(self, hex: Hex, gaits: [Gait], edit moves: SmallMoves) {
-  moves.reset(@window, @grid)
+  moves.reset(@window, @grid, proof_only(@terrain()))
   if @window.inner_cell_of(hex) is some(cell) and @grid.has(cell) and not @is_pinned_at(cell) {
-    if not moves.add_quickly(cell, pieces.style_of(gaits)) { @search(cell, gaits, edit moves) }
+    if not moves.add_quickly(cell, pieces.style_of(gaits)) {
+      moves.add_by_search(cell, gaits, self)
+    }
   }
-}
-
-fn SmallBoard.search(self, cell: InnerCell, gaits: [Gait], edit moves: SmallMoves) {
-  moves.add_by_search(cell, gaits, other => @height_at(other))
 }
 
 // Returns the cells whose top tile is this owner's and isn't pinned.

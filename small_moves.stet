@@ -1,17 +1,18 @@
 // The moves that were found on a small board.
 import ./entry { Entry }
 import ./gait { Gait }
-import ./grid { Grid }
+import ./grid { Grid, Heights, shows }
 import ./hex { Hex }
+import ./joining { is_free }
 import ./paths { Paths }
 import ./pieces { Style }
 import ./quick
 import ./ring
 import ./search
+import ./terrain { Terrain, no_cell }
 import ./small_grid { SmallGrid }
-import ./small_window { InnerCell, SmallWindow, area }
+import ./small_window { InnerCell, SmallWindow, area, width }
 import ./tracks { Tracks }
-import ./window { Cell }
 
 pub type SmallMoves {
   window: SmallWindow = SmallWindow.new(),
@@ -21,6 +22,21 @@ pub type SmallMoves {
   entries: List<u8> = [],  // These are bytes so that each coordinate can be read by itself.
   paths: Paths = Paths.new(),
 } where size * entry.size <= entries.size
+  claim @size == 0 or is_copy_of(@window, @grid, @paths.land)
+
+// The position that the moves are for.
+pub spec fn SmallMoves.land(self) -> Terrain { @paths.land }
+
+// Says whether moves can be added, for the position that the list was reset to.
+pub spec fn SmallMoves.is_open(self) -> Bool { is_copy_of(@window, @grid, @land()) }
+
+pub spec fn is_copy_of(window: SmallWindow, grid: SmallGrid, land: Terrain) -> Bool {
+  land.width == width
+    and land.hexes.size == area
+    and shows(grid, land, no_cell)
+    and (every cell in 0..area { land.hexes[cell] == window.hex_of(cell) })
+    and every cell in 0..area { grid.is_stacked(cell) == (land.height(cell) > 1) }
+}
 
 pub fn SmallMoves.new() -> SmallMoves { SmallMoves {} }
 
@@ -36,6 +52,8 @@ pub inline fn SmallMoves.ends(self, index: Size) -> (Hex, Hex) {
 }
 
 pub fn SmallMoves.path(self, index: Size) -> List<Hex> {
+  require index < @size
+
   var hexes = List<Hex>()
   move = @entry_at(index)
   (from, to) = @ends(index)
@@ -68,9 +86,7 @@ pub fn SmallMoves.path(self, index: Size) -> List<Hex> {
       })
     }
     :searched => {
-      node = @paths.arrivals[entry.detail_of(move)].node
-      @paths.walk_back(node, cell => hexes.push(@window.hex_of(cell)))
-      hexes.reverse()
+      return @paths.path(entry.detail_of(move), cell => @window.hex_of(cell))
     }
   }
 
@@ -82,17 +98,28 @@ inline fn SmallMoves.entry_at(self, index: Size) -> Entry { @entries.load_le64(i
 pub inline fn SmallMoves.clear(edit self) { @size = 0 }
 
 // Empties the list, ready for a position with these cells.
-pub inline fn SmallMoves.reset(edit self, window: SmallWindow, grid: SmallGrid) {
+pub inline fn SmallMoves.reset(
+  edit self,
+  window: SmallWindow,
+  grid: SmallGrid,
+  land: ProofOnly<Terrain>,
+) {
+  proved require is_copy_of(window, grid, land)
+  claim @is_open(), @land() == land, @size == 0
+
   @window = window
   @grid = grid
   @tracks.lay(grid)
   @size = 0
-  @paths.clear()
+  @paths.clear(land)
 }
 
 // Adds the moves of a cell's top tile, which mustn't be pinned. Returns false, and adds none, if
 // that needs a general search.
 pub inline fn SmallMoves.add_quickly(edit self, start: InnerCell, style: Style) -> Bool {
+  proved require @is_open()
+  claim @is_open(), @land() == (old self).land()
+
   at = @size * entry.size
   @entries.grow_to(at + quick.room, 0)
   @size += follow(style, start, @grid, edit @tracks, edit @entries[at..at + quick.room])
@@ -139,21 +166,18 @@ inline fn follow(
   }
 }
 
-// Like add_quickly, for any gaits. `height` gives the height of each cell.
-pub fn SmallMoves.add_by_search(
-  edit self,
-  start: InnerCell,
-  gaits: [Gait],
-  height: fn(Cell) -> Int,
-) {
-  require @grid.has(start)
+// Like add_quickly, for any gaits.
+pub fn SmallMoves.add_by_search(edit self, start: InnerCell, gaits: [Gait], board: any Heights) {
+  proved require @is_open(), is_free(@land(), start), board.terrain() == @land()
+  claim @is_open(), @land() == (old self).land()
 
+  proof joining.free_cell_can_be_lifted(@land(), start)
   is_on_table = not @grid.is_stacked(start)
   first = @paths.arrivals.size
   if is_on_table { @grid.toggle(start) }
   @paths.make_room(area)
   @paths.begin_tile(start)
-  for gait in gaits { search.follow(gait, @grid, height, edit @paths) }
+  for gait in gaits { search.follow(gait, @grid, board, edit @paths) }
   if is_on_table { @grid.toggle(start) }
 
   for number in first..@paths.arrivals.size {

@@ -89,6 +89,11 @@ pub spec fn Terrain.cell_of(self, hex: Hex) -> Int {
   @hexes.find(hex) else no_cell
 }
 
+pub spec fn Terrain.has_cell(self, cell: Int) -> Bool { 0 <= cell < @hexes.size }
+
+// This means nothing for a cell that's outside the window.
+pub spec fn Terrain.hex_of(self, cell: Int) -> Hex { @hexes.get(cell) else Hex { q: 0, r: 0 } }
+
 pub spec fn Terrain.height_at(self, hex: Hex) -> Int { @height(@cell_of(hex)) }
 
 pub proof fn sizes_agree(land: Terrain) {

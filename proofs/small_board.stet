@@ -4,7 +4,7 @@ pub spec fn SmallBoard.terrain(self) -> Terrain {
   opaque
 
   claim result.width == width, result.hexes == @hexes(), result.heights == @heights()
-  claim shows(@grid, result, no_cell)
+  claim small_moves.is_copy_of(@window, @grid, result)
   claim every hex: Hex { result.cell_of(hex) == (@window.cell_of(hex) else no_cell) }
   claim every hex: Hex { result.height_at(hex) == @stack(hex).size }
 

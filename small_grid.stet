@@ -49,6 +49,13 @@ pub SmallGrid is Grid {
   fn offsets(self) -> [Int; 6] { offsets }
 }
 
+// Like `ring`, for proofs.
+pub spec fn SmallGrid.ring_of(self, cell: SmallCell) -> Ring {
+  claim every side in 0..6 { has_bit(result, side) == @holds(cell + offsets[side]) }
+
+  u32(@bytes[cell] & 63)
+}
+
 // Says whether a cell has more than one tile.
 pub inline fn SmallGrid.is_stacked(self, cell: SmallCell) -> Bool {
   claim result == has_bit(@bytes[cell], stacked_bit)
@@ -67,8 +74,23 @@ pub inline fn SmallGrid.touches(self, cell: SmallCell) -> Bool {
 
 // Says whether some step from a cell has a stack of two or more on both flanks.
 pub inline fn SmallGrid.has_tall_gate(self, cell: InnerCell) -> Bool {
+  claim result == any side in 0..6 {
+    @is_stacked(cell + offsets[(side + 5) % 6]) and @is_stacked(cell + offsets[(side + 1) % 6])
+  }
+
   var tall: u32 = 0
-  for side in 0..6 { tall |= u32(@is_stacked(cell + offsets[side])) << side }
+  for side in 0..6 {
+    invariant tall < 64 and every other in 0..6 {
+      has_bit(tall, other) == (other < side and @is_stacked(cell + offsets[other]))
+    }
+
+    tall |= u32(@is_stacked(cell + offsets[side])) << side
+  }
+
+  prove (ring.gates(tall) != 0) == any side in 0..6 {
+    has_bit(tall, (side + 5) % 6) and has_bit(tall, (side + 1) % 6)
+  } by bits
+
   ring.gates(tall) != 0
 }
 

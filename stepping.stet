@@ -1,6 +1,7 @@
 // Why a step or a hop from cell to cell is safe, in the words of rules.stet. Nothing here is
 // compiled.
 import ./hex { Hex }
+import ./line
 import ./ring { Ring }
 import ./rules {
   can_lift, flanks, height_without, is_hop, is_safe_path, is_safe_step, is_squeezed, is_walk,
@@ -144,21 +145,6 @@ pub spec fn is_line(land: Terrain, side: Int, path: [Hex]) -> Bool {
     and every i in 1..path.size - 1 { land.height_at(path[i]) > 0 }
 }
 
-proof fn line_goes_forward(path: [Hex], side: Int, end: Int) {
-  require 0 <= side < 6, 0 <= end < path.size
-  require every i in 1..path.size { is_toward(path[i - 1], side, path[i]) }
-
-  spec (q, r) = (path[end].q - path[0].q, path[end].r - path[0].r)
-  claim end == match side {
-    0 | 5 => q
-    1 | 2 => r
-    3 => -q
-    else => -r
-  }
-
-  if end > 0 { line_goes_forward(path, side, end - 1) }
-}
-
 pub proof fn line_goes_on(land: Terrain, side: Int, path: [Hex], cell: Int) {
   require 0 <= side < 6, is_line(land, side, path), land.has(cell), path.last() == land.hex_of(cell)
 
@@ -174,6 +160,6 @@ pub proof fn line_is_hop(land: Terrain, side: Int, path: [Hex]) {
   require land.height_at(path[path.size - 1]) == 0 or path[path.size - 1] == path[0]
   claim is_hop(land, path)
 
-  prove every i in 1..path.size { path[i] != path[0] } by { line_goes_forward(path, side, i) }
+  prove every i in 1..path.size { path[i] != path[0] } by { line.goes_forward(path, side, i) }
   prove is_toward(path[0], side, path[1])
 }

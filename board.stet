@@ -64,6 +64,7 @@ pub fn Board.tiles_at(self, hex: Hex) -> List<Tile> {
 }
 
 pub inline fn Board.is_pinned(self, hex: Hex) -> Bool {
+  claim if result { @stack(hex).size == 1 }
   claim result or @stack(hex).size == 0 or can_lift(@terrain(), hex)
 
   proof if joining.is_free(@terrain(), @terrain().cell_of(hex)) {

@@ -6,7 +6,7 @@ import ./joining
 import ./key { PositionKey }
 import ./moves { Move, Moves }
 import ./pieces as piece_table { Pieces }
-import ./rules { can_lift, is_attached }
+import ./rules { can_lift, is_safe_move, is_safe_path }
 import ./terrain { Terrain }
 import ./tile { Tile }
 
@@ -55,6 +55,18 @@ spec fn Cluster.terrain(self) -> Terrain {
 
 pub spec fn Cluster.is_whole(self) -> Bool { rules.is_whole(@terrain(), none) }
 
+// Says whether each move in a list, and the path that a caller reads for it, are safe here.
+spec fn Cluster.allows(self, moves: Moves) -> Bool {
+  every index in 0..moves.size() {
+    if moves.at(index) returns move {
+      is_safe_move(@terrain(), move.from, move.to)
+        and if moves.path(index) returns path {
+          is_safe_path(@terrain(), path) and path.first() == move.from and path.last() == move.to
+        }
+    }
+  }
+}
+
 // Says whether the only change is that one hex's top tile is now on top of another's stack.
 spec fn is_top_moved(before: Cluster, after: Cluster, from: Hex, to: Hex) -> Bool {
   before.stack(from).last() is some(top) and every hex: Hex {
@@ -99,7 +111,11 @@ pub fn Cluster.tiles_at(self, hex: Hex) -> List<Tile> {
 
 // Says whether lifting the top tile of a hex would split the cluster. It's false for an empty hex.
 pub fn Cluster.is_pinned(self, hex: Hex) -> Bool {
-  claim result or @stack(hex).size == 0 or can_lift(@terrain(), hex)
+  claim if result {
+    @stack(hex).size == 1
+  } else {
+    @stack(hex).size == 0 or can_lift(@terrain(), hex)
+  }
 
   @board.is_pinned(hex)
 }
@@ -115,15 +131,21 @@ pub inline fn Cluster.each_on_rim<E>(self, visit: fn(Hex) fails E) fails E {
 // Replaces the list with all of an owner's moves, in order of the r and then the q that they're
 // from. A tile has one move for each hex that it can reach.
 pub fn Cluster.generate(self, owner: u16, edit moves: Moves) {
-  moves.clear(@position_key.stamp())
-  match @board {
-    :small(board) => board.generate(owner, @pieces, edit moves.small)
-    :large(board) => board.generate(owner, @pieces.gaits, edit moves.large)
+  claim @allows(moves)
+  claim every index in 0..moves.size() {
+    if moves.at(index) returns move { @stack(move.from).last()?.owner == owner }
   }
+
+  moves.fill(@board, @position_key.stamp(), owner, @pieces)
 }
 
 // Replaces the list with the moves of one hex's top tile. An empty hex has none.
 pub fn Cluster.generate_from(self, hex: Hex, edit moves: Moves) {
+  claim @allows(moves)
+  claim every index in 0..moves.size() {
+    if moves.at(index) returns move { move.from == hex }
+  }
+
   tile = @top(hex) else return @generate_as(hex, [], edit moves)
   @generate_as(hex, @pieces.gaits[tile.piece], edit moves)
 }
@@ -131,15 +153,20 @@ pub fn Cluster.generate_from(self, hex: Hex, edit moves: Moves) {
 // Like generate_from, but with these gaits in place of the tile's own, as for a piece that mimics
 // its neighbors.
 pub fn Cluster.generate_as(self, hex: Hex, gaits: [Gait], edit moves: Moves) {
-  moves.clear(@position_key.stamp())
-  match @board {
-    :small(board) => board.generate_as(hex, gaits, edit moves.small)
-    :large(board) => board.generate_as(hex, gaits, edit moves.large)
+  claim @allows(moves)
+  claim every index in 0..moves.size() {
+    if moves.at(index) returns move { move.from == hex }
   }
+
+  moves.fill_as(@board, @position_key.stamp(), hex, gaits)
 }
 
 // Checks a move that came from outside, as from a player. It doesn't ask who owns the tile.
 pub fn Cluster.find_move(self, from: Hex, to: Hex) -> Move fails Refusal {
+  claim if succeeds {
+    result.from == from and result.to == to and is_safe_move(@terrain(), from, to)
+  }
+
   if @height(from) == 0 { fail :no_tile }
   if @is_pinned(from) { fail :pinned }
 
@@ -150,6 +177,11 @@ pub fn Cluster.find_move(self, from: Hex, to: Hex) -> Move fails Refusal {
 
 // Makes a move that was generated for this position, by this cluster or any other.
 pub fn Cluster.play(edit self, move: Move) -> ignorable Played fails Refusal {
+  // Knowing a move for one of this position's, by its stamp, is only tested.
+  claim if (old self).is_whole() and is_safe_move((old self).terrain(), move.from, move.to) {
+    @is_whole()
+  }
+
   // A covered tile never moves.
   claim if succeeds { is_top_moved(old self, self, move.from, move.to) }
   claim if succeeds { result.from == move.from and result.to == move.to }
@@ -161,6 +193,10 @@ pub fn Cluster.play(edit self, move: Move) -> ignorable Played fails Refusal {
   tile = lift(edit @board, edit @position_key, move.from)
   put(edit @board, edit @position_key, move.to, tile)
   @tile_hexes = proof_only(without_one(@tile_hexes, move.from) + [move.to])
+  proof if (old self).is_whole() and is_safe_move((old self).terrain(), move.from, move.to) {
+    joining.landing_keeps_whole((old self).terrain(), move.from, move.to, @terrain())
+  }
+
   Played { from: move.from, to: move.to, key_before, stamp_after: @position_key.stamp() }
 }
 

@@ -96,6 +96,7 @@ pub fn LargeBoard.tiles_at(self, hex: Hex) -> List<Tile> {
 }
 
 pub fn LargeBoard.is_pinned(self, hex: Hex) -> Bool {
+  claim if result { @stack(hex).size == 1 }
   claim result or @stack(hex).size == 0 or is_free(@terrain(), @terrain().cell_of(hex))
 
   @occupied_cell(hex) is some(cell) and @is_pinned_at(cell)

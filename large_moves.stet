@@ -5,7 +5,8 @@ import ./grid { Grid, Heights, shows }
 import ./hex { Hex }
 import ./joining { is_free }
 import ./paths { Paths }
-import ./rules { is_safe_path }
+import ./rules { is_safe_move, is_safe_path }
+import ./stepping
 import ./search
 import ./terrain { Terrain, no_cell }
 import ./window { Cell, Window }
@@ -40,8 +41,10 @@ pub fn LargeMoves.size(self) -> Size { @paths.arrivals.size }
 // Returns where a move starts and ends.
 pub fn LargeMoves.ends(self, index: Size) -> (Hex, Hex) {
   claim index < @size(), @ways()[index].first() == result.0, @ways()[index].last() == result.1
+  claim is_safe_move(@land(), result.0, result.1)
 
   (from, to) = @paths.ends(index)
+  proof stepping.path_is_attached(@land(), @ways()[index])
   (@occupied.window.hex_of(from), @occupied.window.hex_of(to))
 }
 

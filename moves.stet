@@ -1,7 +1,12 @@
 // The list of moves that a cluster fills in.
+import ./board { Board }
+import ./gait { Gait }
 import ./hex { Hex }
 import ./large_moves { LargeMoves }
+import ./pieces { Pieces }
+import ./rules { is_safe_move, is_safe_path }
 import ./small_moves { SmallMoves }
+import ./terrain { Terrain }
 
 // A legal move of the top tile of one hex to the top of another. Only a cluster can make one.
 // The stamp ties it to the position in which it's legal, so playing it needs no second search.
@@ -15,11 +20,22 @@ Move is Shown {
 
 // Make one of these and reuse it, since it stops allocating once it's large enough. It has its own
 // copy of the window, so it reads the same whatever happens to the cluster afterwards.
-pub type Moves {
-  // At most one of these has any moves.
-  internal small: SmallMoves,
-  internal large: LargeMoves,
-  stamp: u64 = 0,
+pub type Moves { small: SmallMoves, large: LargeMoves, stamp: u64 = 0 }
+  claim @small.size == 0 or @large.size() == 0
+
+// The position that the list was filled for.
+internal spec fn Moves.land(self) -> Terrain {
+  if @small.size > 0 { @small.land() } else { @large.land() }
+}
+
+// Where a move starts.
+internal spec fn Moves.from(self, index: Int) -> Hex? {
+  if index < @small.size { @small.from(index) } else { @large.ways().get(index)?.first() }
+}
+
+// Where a move ends.
+internal spec fn Moves.to(self, index: Int) -> Hex? {
+  if index < @small.size { @small.to(index) } else { @large.ways().get(index)?.last() }
 }
 
 pub fn Moves.new() -> Moves { Moves { small: SmallMoves.new(), large: LargeMoves.new() } }
@@ -28,6 +44,9 @@ pub fn Moves.size(self) -> Size { @small.size + @large.size() }
 
 pub fn Moves.at(self, index: Size) -> Move {
   require index < @size()
+  claim result.from == @from(index),
+    result.to == @to(index),
+    is_safe_move(@land(), result.from, result.to)
 
   (from, to) = if index < @small.size { @small.ends(index) } else { @large.ends(index) }
   Move { from, to, stamp: @stamp }
@@ -36,14 +55,51 @@ pub fn Moves.at(self, index: Size) -> Move {
 // Returns each hex that a move passes through or over, including where it starts and ends.
 pub fn Moves.path(self, index: Size) -> List<Hex> {
   require index < @size()
+  claim is_safe_path(@land(), result), result.first() == @from(index), result.last() == @to(index)
 
   if index < @small.size { @small.path(index) } else { @large.path(index) }
 }
 
-pub fn Moves.list(self) -> List<Move> { List.filled_by(@size(), index => @at(index)) }
+pub fn Moves.list(self) -> List<Move> {
+  claim result.size == @size()
+  claim every index, move in result {
+    move.from == @from(index)
+      and move.to == @to(index)
+      and is_safe_move(@land(), move.from, move.to)
+  }
 
-// Empties the list, ready for the position that has this stamp.
-internal fn Moves.clear(edit self, stamp: u64) {
+  List.filled_by(@size(), index => @at(index))
+}
+
+// Replaces the list with an owner's moves in the position that has this stamp.
+internal inline fn Moves.fill(edit self, board: Board, stamp: u64, owner: u16, kinds: Pieces) {
+  claim @size() == 0 or @land() == board.terrain()
+  claim every index in 0..@size() {
+    @from(index) is some(from) and board.stack(from).last()?.owner == owner
+  }
+
+  @clear(stamp)
+  match board {
+    :small(tiles) => tiles.generate(owner, kinds, edit @small)
+    :large(tiles) => tiles.generate(owner, kinds.gaits, edit @large)
+  }
+}
+
+// Like fill, with the moves of one hex's top tile by these gaits.
+internal inline fn Moves.fill_as(edit self, board: Board, stamp: u64, hex: Hex, gaits: [Gait]) {
+  claim @size() == 0 or @land() == board.terrain()
+  claim every index in 0..@size() { @from(index) == hex }
+
+  @clear(stamp)
+  match board {
+    :small(tiles) => tiles.generate_as(hex, gaits, edit @small)
+    :large(tiles) => tiles.generate_as(hex, gaits, edit @large)
+  }
+}
+
+fn Moves.clear(edit self, stamp: u64) {
+  claim @small.size == 0, @large.size() == 0
+
   @stamp = stamp
   @small.clear()
   @large.clear()

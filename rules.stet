@@ -1,6 +1,8 @@
 // The promises of SPEC.md, in the caller's coordinates. The claims on a Cluster are in these words.
 // They look only at how high the stack on each hex is, and share nothing with the code.
 import ./hex { Hex }
+import ./joining
+import ./stepping
 import ./terrain { Terrain }
 
 // A hex's height while the top tile of `lifted`, if there is one, is in the air.
@@ -108,6 +110,45 @@ pub spec fn is_safe_path(land: Terrain, path: [Hex]) -> Bool {
   opaque
 
   path.size >= 2 and can_lift(land, path[0]) and (is_walk(land, path) or is_hop(land, path))
+}
+
+// Says whether a move's ends keep the cluster whole: its tile isn't pinned, and lands on or beside
+// another.
+pub spec fn is_safe_move(land: Terrain, from: Hex, to: Hex) -> Bool {
+  can_lift(land, from) and is_attached(land, from, to)
+}
+
+// The cluster is whole throughout a move by a safe path. That's so while its tile is in the air,
+// and with the tile put down on any of the path's hexes, which gives the position `during`.
+pub proof fn cluster_is_whole_throughout(land: Terrain, path: [Hex], index: Int, during: Terrain) {
+  require is_whole(land, none), is_safe_path(land, path), 0 <= index < path.size
+  require every hex: Hex {
+    during.height_at(hex) == height_without(land, path[0], hex) + Int(hex == path[index])
+  }
+
+  claim is_whole(land, path[0]), is_whole(during, none)
+
+  stepping.path_is_attached(land, path)
+  if index == 0 {
+    joining.landing_keeps_whole(land, none, none, during)
+  } else {
+    joining.landing_keeps_whole(land, path[0], path[index], during)
+  }
+}
+
+// No safe path goes from the table to the table between two tiles, even if it's a hop.
+pub proof fn no_slide_is_squeezed(land: Terrain, path: [Hex], index: Int, left: Hex, right: Hex) {
+  require is_safe_path(land, path), 1 <= index < path.size
+  require height_without(land, path[0], path[index - 1]) == 0,
+    height_without(land, path[0], path[index]) == 0
+  require left != right,
+    flanks(left, path[index - 1], path[index]),
+    flanks(right, path[index - 1], path[index])
+  claim height_without(land, path[0], left) == 0 or height_without(land, path[0], right) == 0
+
+  prove not is_hop(land, path)
+  prove is_safe_step(land, path[0], path[index - 1], path[index])
+  prove not is_squeezed(land, path[0], path[index - 1], path[index])
 }
 
 // Two tiles that don't touch aren't in one piece, so `is_whole` does rule something out.

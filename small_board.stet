@@ -83,6 +83,7 @@ pub fn SmallBoard.tiles_at(self, hex: Hex) -> List<Tile> {
 }
 
 pub inline fn SmallBoard.is_pinned(self, hex: Hex) -> Bool {
+  claim if result { @stack(hex).size == 1 }
   claim result or @stack(hex).size == 0 or is_free(@terrain(), @terrain().cell_of(hex))
 
   @window.cell_of(hex) is some(cell) and @grid.has(cell) and @is_pinned_at(cell)
@@ -118,6 +119,9 @@ pub inline fn SmallBoard.each_on_rim<E>(self, visit: fn(Hex) fails E) fails E {
 }
 
 pub simd fn SmallBoard.generate(self, owner: u16, kinds: Pieces, edit moves: SmallMoves) {
+  claim moves.land() == @terrain()
+  claim every index in 0..moves.size { @stack(moves.from(index)).last()?.owner == owner }
+
   moves.reset(@window, @grid, proof_only(@terrain()))
   if owner >= owner_count { return }
 
@@ -125,7 +129,9 @@ pub simd fn SmallBoard.generate(self, owner: u16, kinds: Pieces, edit moves: Sma
   var free = Scan.of(@free_tiles_of(u8(owner))), next_style = @style_at(free.next, kinds)
   while free.advance() is some(cell) {
     invariant moves.is_open() and moves.land() == @terrain()
+    invariant every index in 0..moves.size { @stack(moves.from(index)).last()?.owner == owner }
 
+    prove @stack(@terrain().hex_of(cell)).last()?.owner == owner
     style = replace(edit next_style, @style_at(free.next, kinds))
     if not moves.add_quickly(cell, style) {
       moves.add_by_search(cell, kinds.gaits[unpack(@tops[cell]).piece], self)
@@ -138,6 +144,9 @@ inline fn SmallBoard.style_at(self, cell: SmallCell, kinds: Pieces) -> Style {
 }
 
 pub fn SmallBoard.generate_as(self, hex: Hex, gaits: [Gait], edit moves: SmallMoves) {
+  claim moves.land() == @terrain()
+  claim every index in 0..moves.size { moves.from(index) == hex }
+
   moves.reset(@window, @grid, proof_only(@terrain()))
   if @window.inner_cell_of(hex) is some(cell) and @grid.has(cell) and not @is_pinned_at(cell) {
     if not moves.add_quickly(cell, pieces.style_of(gaits)) {

@@ -11,7 +11,7 @@ import ./paths { Paths }
 import ./pieces { Style }
 import ./quick { has_moves, is_sound }
 import ./ring
-import ./rules { is_safe_path, is_safe_step, is_walk }
+import ./rules { is_safe_move, is_safe_path, is_safe_step, is_walk }
 import ./search
 import ./stepping { may_step_to }
 import ./terrain { Terrain, no_cell }
@@ -52,8 +52,9 @@ pub fn SmallMoves.new() -> SmallMoves {
 // Returns where a move starts and ends.
 pub inline fn SmallMoves.ends(self, index: Size) -> (Hex, Hex) {
   require index < @size
-  claim result == (@from(index), @to(index))
+  claim result == (@from(index), @to(index)), is_safe_move(@land(), result.0, result.1)
 
+  proof listed_move_is_safe(self, index)
   entry.ends_at(@entries, index, @window)
 }
 

@@ -4,8 +4,8 @@ import ./hex { Hex }
 import ./line
 import ./ring { Ring }
 import ./rules {
-  can_lift, flanks, height_without, is_hop, is_safe_path, is_safe_step, is_squeezed, is_walk,
-  keeps_contact,
+  can_lift, flanks, height_without, is_attached, is_hop, is_safe_path, is_safe_step, is_squeezed,
+  is_walk, keeps_contact,
 }
 import ./terrain { Terrain, beside_is_toward, is_toward, side_toward, toward_is_beside }
 
@@ -162,4 +162,26 @@ pub proof fn line_is_hop(land: Terrain, side: Int, path: [Hex]) {
 
   prove every i in 1..path.size { path[i] != path[0] } by { line.goes_forward(path, side, i) }
   prove is_toward(path[0], side, path[1])
+}
+
+pub proof fn step_is_attached(land: Terrain, lifted: Hex, from: Hex, to: Hex) {
+  require is_safe_step(land, lifted, from, to)
+  claim is_attached(land, lifted, to)
+
+  prove from.touches(to) and keeps_contact(land, lifted, from, to)
+}
+
+pub proof fn path_is_attached(land: Terrain, path: [Hex]) {
+  require is_safe_path(land, path)
+  claim path.size >= 2, can_lift(land, path[0])
+  claim every index in 1..path.size { is_attached(land, path[0], path[index]) } by {
+    if is_walk(land, path) {
+      step_is_attached(land, path[0], path[index - 1], path[index])
+    } else if index < path.size - 1 {
+      prove height_without(land, path[0], path[index]) > 0
+    } else {
+      prove height_without(land, path[0], path[index - 1]) > 0
+        and path[index - 1].touches(path[index])
+    }
+  }
 }

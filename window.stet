@@ -10,6 +10,9 @@ const margin = 2
 const least_slack = 4
 const least_side = 32
 
+// This leaves room for the hex of any cell, so finding one needs no guard.
+const last_corner = Int.max_value() - (1 << 56)
+
 // A hex's number in a window, counted along the rows.
 pub type Cell = Size
 
@@ -21,7 +24,7 @@ pub type Window {
   pub readonly corner: Hex = Hex { q: 0, r: 0 },
   width_bits: WidthBits = 5,
   height: Height = least_side,
-} where corner.q <= Int.max_value() - (1 << 28) and corner.r <= Int.max_value() - (1 << 28)
+} where corner.q <= last_corner and corner.r <= last_corner
 
 // Returns a window that's centered on the hexes from low to high, with room to spare.
 pub fn Window.around(low: Hex, high: Hex) -> Window {
@@ -79,11 +82,7 @@ fn Window.is_inset(self, cell: Cell, inset: Size) -> Bool {
 
 fn Window.column_of(self, cell: Cell) -> Size { cell & (@width() - 1) }
 
-fn Window.row_of(self, cell: Cell) -> Size {
-  claim if cell < @area() { result < @height }
-
-  cell >> @width_bits
-}
+fn Window.row_of(self, cell: Cell) -> Size { cell >> @width_bits }
 
 // Adding an offset to a cell that's clear of the edges gives the cell of a neighboring hex.
 pub proof fn neighbors_are_kept(window: Window, cell: Cell, side: Int) {
@@ -120,11 +119,5 @@ pub spec fn Window.hexes(self) -> [Hex] {
   claim result.size == @area()
   claim every cell in 0..@area() { result[cell] == @hex_of(cell) }
 
-  range_list(0, @area()).map(cell => @hex_or_corner(cell))
-}
-
-spec fn Window.hex_or_corner(self, cell: Int) -> Hex {
-  if not 0 <= cell < @area() { return @corner }
-  (column, row) = (@column_of(cell), @row_of(cell))
-  if row < @height { Hex { q: @corner.q + column, r: @corner.r + row } } else { @corner }
+  range_list(0, @area()).map(cell => @hex_of(cell))
 }

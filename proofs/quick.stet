@@ -204,3 +204,32 @@ proof fn coast_is_safe(land: Terrain, move: Entry, step: Int) {
   last = coasted(land, start_of(move), detail_of(move) % 2 == 1, step)
   sliding.slide_is_safe(land, start_of(move), last.0, last.1)
 }
+
+pub proof fn sound_move_is_attached(land: Terrain, entries: [u8], index: Int) {
+  spec from = land.hex_of(start_of(at(entries, index)))
+
+  require land.width == width,
+    is_sound(land, entries, index),
+    land.has(start_of(at(entries, index))),
+    rules.can_lift(land, from)
+
+  claim rules.is_attached(land, from, land.hex_of(end_of(at(entries, index))))
+
+  move = at(entries, index)
+  (start, end) = (start_of(move), end_of(move))
+  (lifted, to) = (land.hex_of(start), land.hex_of(end))
+  if trail_of(move) == :straight {
+    path = line_between(lifted, to)
+    prove path[0] == lifted and path.last() == to
+    prove rules.is_safe_path(land, path)
+    stepping.path_is_attached(land, path)
+  } else if trail_of(move) == :follows {
+    previous = end_of(at(entries, index - detail_of(move)))
+    sliding.slide_is_safe(land, start, previous, end)
+    stepping.step_is_attached(land, lifted, land.hex_of(previous), to)
+  } else {
+    previous = coasted(land, start, detail_of(move) % 2 == 1, detail_of(move) / 2).0
+    coast_is_safe(land, move, detail_of(move) / 2)
+    stepping.step_is_attached(land, lifted, land.hex_of(previous), to)
+  }
+}

@@ -110,3 +110,17 @@ proof fn first_steps_are_safe(grid: SmallGrid, land: Terrain, start: InnerCell) 
     cases side
   }
 }
+
+proof fn listed_move_is_safe(moves: SmallMoves, index: Int) {
+  require 0 <= index < moves.size
+  claim is_safe_move(moves.land(), moves.from(index), moves.to(index))
+
+  move = at(moves.entries, index)
+  prove is_listed(moves.land(), moves.paths.ways, moves.entries, index)
+  joining.free_cell_can_be_lifted(moves.land(), start_of(move))
+  if trail_of(move) == :searched {
+    stepping.path_is_attached(moves.land(), moves.paths.ways[detail_of(move)])
+  } else {
+    quick.sound_move_is_attached(moves.land(), moves.entries, index)
+  }
+}

@@ -2,7 +2,7 @@
 // several times faster. Both kinds give the same answers.
 import ./hex { Hex }
 import ./joining
-import ./key { PositionKey }
+import ./key { Placed, PositionKey }
 import ./large_board { LargeBoard }
 import ./rules { can_lift, is_attached }
 import ./small_board { SmallBoard }
@@ -26,6 +26,20 @@ pub spec fn Board.terrain(self) -> Terrain {
   match self {
     :small(board) => board.terrain()
     :large(board) => board.terrain()
+  }
+}
+
+// Says whether a key is made of exactly the board's tiles.
+pub spec fn Board.is_in(self, key: PositionKey) -> Bool {
+  every placed: Placed {
+    key.tiles.has(placed) == (@stack(placed.hex).get(placed.level) == placed.tile)
+  }
+}
+
+// Says whether a hex is the first that's occupied, if any is.
+pub spec fn Board.starts_at(self, first: Hex) -> Bool {
+  every hex: Hex {
+    if @stack(hex).size > 0 { @stack(first).size > 0 and not first.comes_after(hex) }
   }
 }
 
@@ -123,6 +137,8 @@ pub inline fn Board.put(edit self, hex: Hex, tile: Tile) -> ignorable Level {
 
 // Lets the key catch up with the cluster's first hex.
 pub inline fn Board.follow_anchor(self, edit key: PositionKey) {
+  claim @starts_at(key.anchor), not @is_in(old key) or @is_in(key)
+
   match self {
     :small(board) => board.follow_anchor(edit key)
     :large(board) => board.follow_anchor(edit key)

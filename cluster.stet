@@ -55,6 +55,11 @@ spec fn Cluster.terrain(self) -> Terrain {
 
 pub spec fn Cluster.is_whole(self) -> Bool { rules.is_whole(@terrain(), none) }
 
+// Says whether the key is that of the tiles as they lie.
+pub spec fn Cluster.has_true_key(self) -> Bool {
+  @board.is_in(@position_key) and @board.starts_at(@position_key.anchor)
+}
+
 // Says whether each move in a list, and the path that a caller reads for it, are safe here.
 spec fn Cluster.allows(self, moves: Moves) -> Bool {
   every index in 0..moves.size() {
@@ -78,7 +83,7 @@ spec fn is_top_moved(before: Cluster, after: Cluster, from: Hex, to: Hex) -> Boo
 
 // Returns an empty table, for a game with these kinds of piece.
 pub fn Cluster.new(take pieces: List<Piece>) -> Cluster {
-  claim result.is_whole()
+  claim result.is_whole(), result.has_true_key()
   claim every hex: Hex { result.stack(hex) == [] }
 
   Cluster { pieces: Frozen.of(Pieces.of(pieces)), board: Board.around(Hex(0, 0)) }
@@ -177,6 +182,8 @@ pub fn Cluster.find_move(self, from: Hex, to: Hex) -> Move fails Refusal {
 
 // Makes a move that was generated for this position, by this cluster or any other.
 pub fn Cluster.play(edit self, move: Move) -> ignorable Played fails Refusal {
+  claim if (old self).has_true_key() { @has_true_key() }
+
   // Knowing a move for one of this position's, by its stamp, is only tested.
   claim if (old self).is_whole() and is_safe_move((old self).terrain(), move.from, move.to) {
     @is_whole()
@@ -215,6 +222,7 @@ pub fn Cluster.undo(edit self, played: Played) fails Refusal {
 
 // Adds a tile beside the cluster, or on top of one of its stacks. The first can go anywhere.
 pub fn Cluster.place(edit self, hex: Hex, tile: Tile) fails Refusal {
+  claim if (old self).has_true_key() { @has_true_key() }
   claim if (old self).is_whole() { @is_whole() }
   claim if succeeds { @stack(hex) == (old self).stack(hex) + [tile] }
   claim every other: Hex { other == hex or @stack(other) == (old self).stack(other) }
@@ -241,6 +249,7 @@ pub fn Cluster.place(edit self, hex: Hex, tile: Tile) fails Refusal {
 
 // Takes the top tile of a hex off the table, as for a capture or to undo a placement.
 pub fn Cluster.remove(edit self, hex: Hex) -> ignorable Tile fails Refusal {
+  claim if (old self).has_true_key() { @has_true_key() }
   claim if (old self).is_whole() { @is_whole() }
   claim if succeeds { (old self).stack(hex) == @stack(hex) + [result] }
   claim every other: Hex { other == hex or @stack(other) == (old self).stack(other) }
@@ -266,12 +275,26 @@ fn is_near_origin(hex: Hex) -> Bool {
 
 // The key's anchor is left as it was.
 inline fn lift(edit board: Board, edit key: PositionKey, hex: Hex) -> Tile {
+  claim (old board).stack(hex) == board.stack(hex) + [result]
+  claim every other: Hex {
+    other == hex or board.stack(other) == (old board).stack(other)
+  }
+
+  claim if (old board).is_in(old key) { board.is_in(key) }
+
   (tile, level) = board.lift(hex)
   key.toggle(hex, level, tile)
   tile
 }
 
 inline fn put(edit board: Board, edit key: PositionKey, hex: Hex, tile: Tile) {
+  claim board.stack(hex) == (old board).stack(hex) + [tile]
+  claim every other: Hex {
+    other == hex or board.stack(other) == (old board).stack(other)
+  }
+
+  claim board.starts_at(key.anchor), not (old board).is_in(old key) or board.is_in(key)
+
   key.toggle(hex, board.put(hex, tile), tile)
   board.follow_anchor(edit key)
 }

@@ -24,6 +24,12 @@ pub type Covered {
 pub spec fn Covered.under(self, cell: Int) -> [Tile] { among(@cells, @tiles, cell, @count) }
 
 // The same, in the slots before `end`.
+pub spec fn Covered.under_in(self, cell: Int, end: Int) -> [Tile] {
+  require end <= @count
+
+  among(@cells, @tiles, cell, end)
+}
+
 spec fn among(cells: [u8], tiles: [u8], cell: Int, end: Int) -> [Tile] {
   require end <= cells.size, end <= tiles.size
 
@@ -50,8 +56,15 @@ pub inline fn Covered.count_under(self, cell: SmallCell) -> Size {
   slots.count_ones()
 }
 
+// Returns how many tiles are under the one in a slot.
 pub inline fn Covered.level_of(self, slot: Slot) -> u32 {
-  u32((u32(@slots_under(@cells[slot])) & ((u32(1) << slot) - 1)).count_ones())
+  proved require slot < @count
+  claim result == @under_in(@cells[slot], slot).size, @under(@cells[slot]).size > 0
+
+  slots = @slots_under(@cells[slot])
+  proof count_follows_bits(@cells, @tiles, @cells[slot], slots, slot)
+  proof slot_is_among(@cells, @tiles, slot, @count)
+  u32((u32(slots) & ((u32(1) << slot) - 1)).count_ones())
 }
 
 pub fn Covered.list_under(self, cell: SmallCell) -> List<Tile> {

@@ -3,16 +3,30 @@
 // It's the exclusive or of a term for each tile, as in Zobrist hashing, so a move changes just two
 // terms. A term depends on where the tile is relative to the anchor, which is the cluster's first
 // hex and so drifts with it. The window plays no part.
+part proofs/key
+
 import ./hex { Hex }
 import ./small_window { SmallCell, SmallWindow, area, width }
 import ./tile { Level, Tile }
 
 const anchor_salt: u64 = 0x6a09_e667_f3bc_c908
 
-pub type PositionKey { pub readonly anchor: Hex, pub readonly value: u64, anchor_hash: u64 }
+// A tile, and where it is.
+pub data Placed { hex: Hex, level: Level, tile: Tile }
+
+pub type PositionKey {
+  pub readonly anchor: Hex,
+  pub readonly value: u64,
+  anchor_hash: u64,
+  pub readonly tiles: ProofOnly<SpecSet<Placed>> = proof_only(SpecSet<Placed>()),
+}
+  claim @value == total(@anchor, @tiles)
 
 // Returns the key of no tiles.
 pub inline fn PositionKey.new(anchor: Hex) -> PositionKey {
+  claim result.anchor == anchor, result.value == 0
+  claim every placed: Placed { not result.tiles.has(placed) }
+
   PositionKey { anchor, value: 0, anchor_hash: hash_of(anchor) }
 }
 
@@ -24,33 +38,45 @@ inline fn hash_of(anchor: Hex) -> u64 {
 
 // Adds a tile to the key, or takes it out again.
 pub inline fn PositionKey.toggle(edit self, hex: Hex, level: Level, tile: Tile) {
+  claim is_toggled(old self, self, Placed { hex, level, tile })
+
   @value ^= term(@anchor, hex, level, tile)
+  @tiles = proof_only(toggled(@anchor, @tiles, Placed { hex, level, tile }))
 }
 
 // Like toggle, for a tile in a cell of a small window, in which the anchor comes no later.
 pub inline fn PositionKey.toggle_cell(
   edit self,
+  window: ProofOnly<SmallWindow>,
   anchor: SmallCell,
   cell: SmallCell,
   level: Level,
   tile: Tile,
 ) {
-  // The table gives the same term as `toggle` adds for the cell's hex, wherever the window is.
-  claim every window: SmallWindow {
-    @value == old @value ^ term(window.hex_of(anchor), window.hex_of(cell), level, tile)
-  }
-
-  claim @anchor == old @anchor
+  spec placed = Placed { hex: window.hex_of(cell), level, tile }
+  proved require window.hex_of(anchor) == @anchor
+  claim is_toggled(old self, self, placed)
 
   proof table_has_each_place(anchor, cell)
-  @value ^= mix(near.places[spread(cell) - spread(anchor)] ^ contents(level, tile))
+  cell_term = mix(near.places[spread(cell) - spread(anchor)] ^ contents(level, tile))
+
+  // The table gives the same term as `toggle` adds, wherever the window is.
+  prove cell_term == term(@anchor, window.hex_of(cell), level, tile)
+  @value ^= cell_term
+  @tiles = proof_only(toggled(@anchor, @tiles, Placed { hex: window.hex_of(cell), level, tile }))
+}
+
+pub spec fn is_toggled(before: PositionKey, after: PositionKey, placed: Placed) -> Bool {
+  after.anchor == before.anchor and every other: Placed {
+    after.tiles.has(other) == (before.tiles.has(other) != (other == placed))
+  }
 }
 
 // Returns a hash that, unlike the key, also tells where the cluster is.
 pub inline fn PositionKey.stamp(self) -> u64 { @value ^ @anchor_hash }
 
 inline fn term(anchor: Hex, hex: Hex, level: Level, tile: Tile) -> u64 {
-  mix(place(hex.q - anchor.q, hex.r - anchor.r) ^ contents(level, tile))
+  mix(place(hex.q -% anchor.q, hex.r -% anchor.r) ^ contents(level, tile))
 }
 
 // No window is 2^31 cells across, so each half of the word has room for its distance.
@@ -87,35 +113,4 @@ inline fn mix(input: u64) -> u64 {
   bits = (bits ^ (bits >> 30)) *% 0xbf58_476d_1ce4_e5b9
   bits = (bits ^ (bits >> 27)) *% 0x94d0_49bb_1331_11eb
   bits ^ (bits >> 31)
-}
-
-// A tile adds the same to the key if it and the anchor have drifted together.
-pub proof fn drift_is_ignored(
-  anchor: Hex,
-  hex: Hex,
-  new_anchor: Hex,
-  new_hex: Hex,
-  level: Level,
-  tile: Tile,
-) {
-  require new_hex.q - hex.q == new_anchor.q - anchor.q
-  require new_hex.r - hex.r == new_anchor.r - anchor.r
-
-  claim term(new_anchor, new_hex, level, tile) == term(anchor, hex, level, tile)
-}
-
-proof fn table_has_each_place(anchor: SmallCell, cell: SmallCell) {
-  claim if spread(anchor) <= spread(cell) {
-    near.places[spread(cell) - spread(anchor)]
-      == place(cell % width - anchor % width, cell / width - anchor / width)
-  }
-
-  prove spread(cell) == cell % width + 2 * width * (cell / width) by bits
-  prove spread(anchor) == anchor % width + 2 * width * (anchor / width) by bits
-
-  index = spread(cell) - spread(anchor)
-  if index >= 0 {
-    prove (index + width) / (2 * width) == cell / width - anchor / width
-    prove near.places[index] == place_numbered(index)
-  }
 }

@@ -7,7 +7,7 @@ import ./gait { Gait, Piece }
 import ./grid { Grid, Heights, shows }
 import ./hex { Hex }
 import ./joining { is_free }
-import ./key { PositionKey }
+import ./key { Placed, PositionKey }
 import ./large_moves { LargeMoves }
 import ./rules { is_attached }
 import ./terrain { Terrain, no_cell, is_laid_out, is_toward, offset }
@@ -32,6 +32,9 @@ pub type LargeBoard {
   claim every cell in 0..@stacks.size {
     not (@occupied.holds(cell) and @occupied.window.is_on_edge(cell))
   }
+  claim every spot: Spot {
+    @covered.has(spot) == (spot.level + 1 < stack_at(@occupied.window, @stacks, spot.hex).height)
+  }
 
 // The tiles on a hex, from the bottom up.
 pub spec fn LargeBoard.stack(self, hex: Hex) -> [Tile] {
@@ -47,7 +50,7 @@ spec fn stack_at(window: Window, stacks: [Stack], hex: Hex) -> Stack {
   }
 }
 
-// A hex's lowest tiles. The code panics if one is missing, so what stands in for it doesn't matter.
+// A hex's lowest tiles. None is ever missing, so what would stand in for one doesn't matter.
 spec fn lowest(covered: Map<Spot, Tile>, hex: Hex, count: u32) -> [Tile] {
   opaque
 
@@ -217,17 +220,33 @@ pub fn LargeBoard.lift(edit self, hex: Hex) -> (Tile, Level) {
 
 // Works the key out afresh if the cluster's first hex has changed, which few moves do.
 pub fn LargeBoard.follow_anchor(self, edit key: PositionKey) {
-  window = @occupied.window
-  anchor = window.hex_of(@occupied.first_from(0) else return)
+  claim @starts_at(key.anchor), not @is_in(old key) or @is_in(key)
+
+  anchor = @hex_after(none) else return
   if anchor == key.anchor { return }
 
   key = PositionKey(anchor)
-  @occupied.each(cell => {
-    stack = @stacks[cell]
-    key.toggle(window.hex_of(cell), stack.height - 1, stack.top)
-  })
+  var next: Cell = 0
+  while @occupied.first_from(next) is some(cell) {
+    invariant key.anchor == anchor
+    invariant every placed: Placed { key.tiles.has(placed) == @is_top_before(placed, next) }
 
-  for spot, tile in @covered { key.toggle(spot.hex, spot.level, tile) }
+    stack = @stacks[cell]
+    key.toggle(@occupied.window.hex_of(cell), stack.height - 1, stack.top)
+    next = cell + 1
+  }
+
+  for spot, tile in @covered {
+    invariant key.anchor == anchor
+    invariant every placed: Placed {
+      spec place = Spot { hex: placed.hex, level: placed.level }
+      key.tiles.has(placed)
+        == (@is_top_before(placed, @stacks.size)
+          or (@covered.get(place) == placed.tile and not _rest.has(place)))
+    }
+
+    key.toggle(spot.hex, spot.level, tile)
+  }
 }
 
 fn LargeBoard.occupied_cell(self, hex: Hex) -> Cell? {

@@ -1,6 +1,7 @@
 // Holds a cluster of the size that most games have, in about 650 bytes and with no allocation.
 part proofs/small_board
 
+import masks
 import ./covered { Covered }
 import ./cuts
 import ./gait { Gait }
@@ -8,7 +9,7 @@ import ./enclosure { has_gaps_apart, is_enclosed }
 import ./grid { Grid, Heights }
 import ./hex { Hex }
 import ./joining { Part, is_free }
-import ./key { PositionKey }
+import ./key { Placed, PositionKey }
 import ./pieces { Pieces, Style }
 import ./ring { Ring }
 import ./rules { is_attached }
@@ -286,20 +287,46 @@ pub inline fn SmallBoard.lift(edit self, hex: Hex) -> (Tile, Level) {
 
 // Works the key out afresh if the cluster's first hex has changed, which few moves do.
 pub inline fn SmallBoard.follow_anchor(self, edit key: PositionKey) {
+  claim @starts_at(key.anchor), not @is_in(old key) or @is_in(key)
+
   anchor = @occupied.first() else return
   if @window.hex_of(anchor) != key.anchor { key = @key_from(anchor) }
 }
 
 simd fn SmallBoard.key_from(self, anchor: SmallCell) -> PositionKey {
+  claim result.anchor == @window.hex_of(anchor), @is_in(result)
+
   // Every top tile is first taken to lie on the table, and then the stacks are put right.
+  window: ProofOnly<SmallWindow> = proof_only(@window)
   var key = PositionKey(@window.hex_of(anchor))
-  @occupied.each(cell => key.toggle_cell(anchor, cell, 0, unpack(@tops[cell])))
+  for index in 0..4 {
+    invariant key.anchor == @window.hex_of(anchor) and @has_tops_in(key, 64 * index)
+
+    var remaining = @occupied.words[index]
+    spec var done = 0
+    while remaining != 0 {
+      invariant key.anchor == @window.hex_of(anchor)
+        and 0 <= done <= 64
+        and @has_tops_in(key, 64 * index + done)
+      invariant every bit in 0..64 {
+        has_bit(remaining, bit) == (bit >= done and @occupied.holds(64 * index + bit))
+      }
+
+      cell = 64 * index + masks.first_set_bit(remaining)
+      spec done = masks.first_set_bit(remaining) + 1
+      remaining = masks.clear_first_set_bit(remaining)
+      key.toggle_cell(window, anchor, cell, 0, unpack(@tops[cell]))
+    }
+  }
+
   for slot in 0..@covered.count {
+    invariant key.anchor == @window.hex_of(anchor) and @has_slots_in(key, slot)
+
     cell = @covered.cells[slot]
     level = @covered.level_of(slot)
-    key.toggle_cell(anchor, cell, level, unpack(@tops[cell]))
-    key.toggle_cell(anchor, cell, level, unpack(@covered.tiles[slot]))
-    key.toggle_cell(anchor, cell, level + 1, unpack(@tops[cell]))
+    key.toggle_cell(window, anchor, cell, level, unpack(@tops[cell]))
+    key.toggle_cell(window, anchor, cell, level, unpack(@covered.tiles[slot]))
+    key.toggle_cell(window, anchor, cell, level + 1, unpack(@tops[cell]))
   }
 
   key

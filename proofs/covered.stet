@@ -56,3 +56,10 @@ proof fn last_bit(bits: u16) {
     }
   } by bits
 }
+
+proof fn slot_is_among(cells: [u8], tiles: [u8], slot: Int, end: Int) {
+  require 0 <= slot < end, end <= cells.size, end <= tiles.size
+  claim among(cells, tiles, cells[slot], end).size > 0
+
+  if end > slot + 1 { slot_is_among(cells, tiles, slot, end - 1) }
+}

@@ -69,3 +69,41 @@ proof fn holes_are_enclosed(board: SmallBoard, holes: SmallBitboard) {
   require board.occupied.encloses(holes)
   claim is_enclosed(board.terrain(), cells_of(holes))
 }
+
+// Says whether a key is made of exactly the board's tiles.
+pub spec fn SmallBoard.is_in(self, key: PositionKey) -> Bool {
+  every placed: Placed {
+    key.tiles.has(placed) == (@stack(placed.hex).get(placed.level) == placed.tile)
+  }
+}
+
+// Says whether a hex is the first that's occupied, if any is.
+pub spec fn SmallBoard.starts_at(self, first: Hex) -> Bool {
+  every hex: Hex {
+    if @stack(hex).size > 0 { @stack(first).size > 0 and not first.comes_after(hex) }
+  }
+}
+
+// Says whether a key has a top tile on the table for each occupied cell before this one.
+spec fn SmallBoard.has_tops_in(self, key: PositionKey, end: Int) -> Bool {
+  every placed: Placed {
+    key.tiles.has(placed)
+      == (@window.cell_of(placed.hex) is some(cell)
+        and cell < end
+        and @occupied.holds(cell)
+        and placed.level == 0
+        and placed.tile == unpack(@tops[cell]))
+  }
+}
+
+// Says whether a key has the stacks that there would be with only the first few covered tiles.
+spec fn SmallBoard.has_slots_in(self, key: PositionKey, end: Int) -> Bool {
+  require end <= @covered.count
+
+  every placed: Placed {
+    key.tiles.has(placed)
+      == (@window.cell_of(placed.hex) is some(cell)
+        and @occupied.holds(cell)
+        and (@covered.under_in(cell, end) + [unpack(@tops[cell])]).get(placed.level) == placed.tile)
+  }
+}

@@ -1,9 +1,11 @@
 // The tiles on the table, and the changes that keep them in one piece.
+part proofs/cluster
+
 import ./board { Board }
 import ./gait { Gait, Piece }
 import ./hex { Hex }
 import ./joining
-import ./key { PositionKey }
+import ./key as keys { Placed, PositionKey, drifted, drifts_into }
 import ./moves { Move, Moves }
 import ./pieces as piece_table { Pieces }
 import ./rules { can_lift, is_safe_move, is_safe_path }
@@ -191,7 +193,13 @@ pub fn Cluster.play(edit self, move: Move) -> ignorable Played fails Refusal {
 
   // A covered tile never moves.
   claim if succeeds { is_top_moved(old self, self, move.from, move.to) }
-  claim if succeeds { result.from == move.from and result.to == move.to }
+  claim if succeeds {
+    result.from == move.from
+      and result.to == move.to
+      and identical(result.key_before, old @position_key)
+      and result.stamp_after == @position_key.stamp()
+  }
+
   claim if fails { identical(self, old self) }
 
   if move.stamp != @position_key.stamp() { fail :stale }
@@ -210,6 +218,8 @@ pub fn Cluster.play(edit self, move: Move) -> ignorable Played fails Refusal {
 // Takes a move back. Whatever has changed since has to be undone first.
 pub fn Cluster.undo(edit self, played: Played) fails Refusal {
   claim if succeeds { is_top_moved(old self, self, played.to, played.from) }
+  claim succeeds == (played.stamp_after == (old @position_key).stamp())
+  claim if succeeds { identical(@position_key, played.key_before) }
   claim if fails { identical(self, old self) }
 
   if played.stamp_after != @position_key.stamp() { fail :stale }

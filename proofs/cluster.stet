@@ -1,0 +1,55 @@
+// The promises that compare two positions, or take more than one call.
+part of cluster
+
+// Says whether each of a cluster's stacks is in the other too, shifted as far as `from` is from
+// `to`.
+pub spec fn Cluster.lies_in(self, other: Cluster, from: Hex, to: Hex) -> Bool {
+  every hex: Hex {
+    if @stack(hex).size > 0 {
+      drifted(from, to, hex) is some(moved) and other.stack(moved) == @stack(hex)
+    }
+  }
+}
+
+// The same arrangement has the same key, wherever it lies, whichever window and kind of board hold
+// it, and however it was reached.
+pub proof fn key_ignores_drift(one: Cluster, other: Cluster, from: Hex, to: Hex) {
+  require one.has_true_key(), other.has_true_key()
+  require one.lies_in(other, from, to), other.lies_in(one, to, from)
+  claim one.key() == other.key()
+
+  (first, second) = (one.position_key, other.position_key)
+  if any hex: Hex { one.stack(hex).size > 0 } {
+    prove one.stack(first.anchor).size > 0
+    prove drifted(from, to, first.anchor) is some(moved) and other.stack(moved).size > 0
+    prove other.stack(second.anchor).size > 0
+    prove drifted(to, from, second.anchor) is some(moved) and one.stack(moved).size > 0
+    prove drifted(from, to, first.anchor) == second.anchor
+  } else {
+    prove every hex: Hex { other.stack(hex).size == 0 }
+  }
+
+  prove drifts_into(first.anchor, second.anchor, first.tiles, second.tiles)
+  prove drifts_into(second.anchor, first.anchor, second.tiles, first.tiles)
+  keys.drifted_keys_are_equal(first, second)
+}
+
+// A move that has just been played can always be undone, which brings back every stack and the key.
+pub fn undo_takes_a_move_back(start: Cluster, move: Move) -> ProofOnly<Bool> {
+  claim succeeds and result
+
+  var cluster = copy start
+  played = cluster.play(move) catch _ { return proof_only(true) }
+  cluster.undo(played)
+  prove every hex: Hex { cluster.stack(hex) == start.stack(hex) }
+  proof if start.is_whole() {
+    joining.landing_keeps_whole(start.terrain(), none, none, cluster.terrain())
+  }
+
+  proof_only(
+    (every hex: Hex { cluster.stack(hex) == start.stack(hex) })
+      and cluster.key() == start.key()
+      and (cluster.is_whole() or not start.is_whole())
+      and (cluster.has_true_key() or not start.has_true_key())
+  )
+}

@@ -66,6 +66,21 @@ test "slides through junctions and around holes have the model's paths" (seed: u
   }
 }
 
+// A small board counts the steps that are left in several ways, as tracks meet and branch.
+test "a creeper stops at its limit, wherever on its way that falls" {
+  var rng = random.new(each(0..40)), moves = Moves.new()
+  for _ in 0..6 {
+    position = lace(edit rng, rng.between(12, 40))
+    for hex in position.model.hexes() {
+      paths = position.model.paths_from(hex, [:roam])
+      for limit in 1..(paths.last()?.size else 0) {
+        position.cluster.generate_as(hex, [:creep(limit)], edit moves)
+        expect paths_of(moves) == paths.filter(path => path.size <= limit + 1)
+      }
+    }
+  }
+}
+
 test "only free tiles move, whatever holes there are" (seed: u32) {
   var rng = random.new(seed), position = lace(edit rng, rng.between(8, 80))
 

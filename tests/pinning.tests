@@ -1,4 +1,4 @@
-import boardless { Hex, Tile }
+import boardless { Hex, Moves, Tile }
 import random
 import ./model
 import ./positions { Position, random_position, random_tile }
@@ -44,6 +44,27 @@ test "every cluster that fits in 4 by 3 hexes has the right tiles pinned" {
     for hex in hexes {
       expect position.cluster.is_pinned(hex) == position.model.is_pinned(hex)
     }
+  }
+}
+
+// Piece 6 climbs, and so has a move unless it's pinned. Each kind of board finds a side's pins in
+// its own way, and owner 100 needs the large one.
+test "every cluster around two holes has moves for exactly its free tiles" {
+  owner = each(u16(0), 100)
+  holes = each([Hex(0, 0), Hex(1, 0)], [Hex(0, 0), Hex(1, 1)], [Hex(0, 0), Hex(2, 0)])
+  walls = Set.of(holes.flat_map(model.neighbors)).keys().filter(hex => not holes.has(hex))
+  var moves = Moves.new()
+  for shape in 1..1 << walls.size {
+    var wanted = model.Model {}
+    for index, hex in walls {
+      if (shape >> index) & 1 == 1 { wanted.put(hex, Tile { piece: 6, owner }) }
+    }
+
+    if wanted.stacks.size < 2 or not wanted.is_connected() { continue }
+    var rng = random.new(0)
+    positions.rebuilt(wanted, Hex(0, 0), edit rng).generate(owner, edit moves)
+    expect Set.of(moves.list().map(move => move.from))
+      == Set.of(wanted.hexes().filter(hex => not wanted.is_pinned(hex)))
   }
 }
 

@@ -32,8 +32,9 @@ test "a line outgrows the window in any direction, and keeps its coordinates" {
 }
 
 test "no hex away from a lone tile can be used, inside the window or out" {
+  // The second owner needs a large board.
   var cluster = Cluster.new(pieces)
-  cluster.place(Hex(0, 0), tile)
+  cluster.place(Hex(0, 0), Tile { piece: 0, owner: each(u16(0), 100) })
   coordinates = List.filled_by(41, i => i - 20) + [Int.min_value(), Int.max_value()]
   for q in coordinates {
     for r in coordinates {
@@ -59,4 +60,19 @@ test "a tile of an unknown piece is refused" {
   var cluster = Cluster.new([[:roam]])
   expect cluster.place(Hex(0, 0), Tile { piece: 1, owner: 0 }) fails :unknown_piece
   expect cluster.tile_count == 0
+}
+
+// A large board keeps trying to hand its tiles back to a small one, which runs out partway.
+test "tall stacks keep every tile, though they'd fit in a small window" {
+  var position = Position {}
+  for index in 0..90 {
+    position.place(Hex(index % 3, 0), Tile { piece: u16(index % 11), owner: u16(index % 7) })
+  }
+
+  for _ in 0..400 {
+    position.cluster.place(Hex(0, 1), tile)
+    position.cluster.remove(Hex(0, 1))
+  }
+
+  position.expect_same_tiles()
 }

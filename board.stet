@@ -1,13 +1,13 @@
 // Chooses where the tiles are kept. A small board is used whenever they fit in one, since it's
 // several times faster. Both kinds give the same answers.
 import ./hex { Hex }
-import ./joining
+import ./proofs/joining
 import ./key { Placed, PositionKey }
 import ./large_board { LargeBoard }
 import ./rules { can_lift, is_attached }
 import ./small_board { SmallBoard }
 import ./small_window { SmallWindow }
-import ./terrain { Terrain }
+import ./proofs/terrain { Terrain }
 import ./tile { Level, Tile }
 
 pub type Board = small(SmallBoard) | large(Box<LargeBoard>)

@@ -4,12 +4,12 @@ part proofs/cluster
 import ./board { Board }
 import ./gait { Gait, Piece }
 import ./hex { Hex }
-import ./joining
+import ./proofs/joining
 import ./key as keys { Placed, PositionKey, drifted, drifts_into }
 import ./moves { Move, Moves }
 import ./pieces as piece_table { Pieces }
 import ./rules { can_lift, is_safe_move, is_safe_path }
-import ./terrain { Terrain }
+import ./proofs/terrain { Terrain }
 import ./tile { Tile }
 
 // A cluster that starts this near the origin would take centuries to drift out of Int's range.

@@ -6,9 +6,9 @@
 part proofs/cuts
 
 import ./grid { Grid, shows }
-import ./joining { Part, has_all_or_none_around, is_bypassed, is_closed }
+import ./proofs/joining { Part, has_all_or_none_around, is_bypassed, is_closed }
 import ./ring { Ring, Side }
-import ./terrain { Terrain, no_cell }
+import ./proofs/terrain { Terrain, no_cell }
 import ./window { Cell }
 
 // A count of holes starts from this. It's really the holes less the parts, plus one (Euler's

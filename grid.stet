@@ -1,6 +1,6 @@
 // What the searches need to know about a set of occupied cells, on a board of either size.
 import ./ring { Ring }
-import ./terrain { Terrain }
+import ./proofs/terrain { Terrain }
 import ./window { Cell }
 
 pub trait Grid {

@@ -6,11 +6,11 @@ import ./cuts
 import ./gait { Gait, Piece }
 import ./grid { Grid, Heights, shows }
 import ./hex { Hex }
-import ./joining { is_free }
+import ./proofs/joining { is_free }
 import ./key { Placed, PositionKey }
 import ./large_moves { LargeMoves }
 import ./rules { is_attached }
-import ./terrain { Terrain, no_cell, is_laid_out, is_toward, offset }
+import ./proofs/terrain { Terrain, no_cell, is_laid_out, is_toward, offset }
 import ./tile { Level, Stack, Tile }
 import ./window as windows { Cell, Window }
 

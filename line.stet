@@ -1,6 +1,6 @@
 // Straight paths, which a small board stores by their ends alone.
 import ./hex { Hex }
-import ./terrain { is_toward }
+import ./proofs/terrain { is_toward }
 
 // Returns the hexes on the straight line between two, with both of its ends.
 pub fn between(from: Hex, to: Hex) -> List<Hex> {

@@ -6,7 +6,7 @@ import ./large_moves { LargeMoves }
 import ./pieces { Pieces }
 import ./rules { is_safe_move, is_safe_path }
 import ./small_moves { SmallMoves }
-import ./terrain { Terrain }
+import ./proofs/terrain { Terrain }
 
 // A legal move of the top tile of one hex to the top of another. Only a cluster can make one.
 // The stamp ties it to the position in which it's legal, so playing it needs no second search.

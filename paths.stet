@@ -3,7 +3,7 @@
 import ./hex { Hex }
 import ./ring { Ring }
 import ./rules { can_lift, is_safe_path, is_walk }
-import ./terrain { Terrain }
+import ./proofs/terrain { Terrain }
 import ./window { Cell }
 
 // A root is its own previous node. The exits are all sides but the one that the path came in by.

@@ -11,8 +11,8 @@ import ./ring { Ring, Side, sides_of }
 import ./rules { is_hop, is_safe_step, is_walk }
 import ./small_grid { SmallGrid }
 import ./small_window { InnerCell, SmallCell, SmallWindow, area, is_inner, offsets, width }
-import ./stepping { is_line, may_step_to }
-import ./terrain { Terrain, no_cell }
+import ./proofs/stepping { is_line, may_step_to }
+import ./proofs/terrain { Terrain, no_cell }
 import ./tracks as sliding { Tracks, is_slide, onward, ring_of }
 
 // No tile has as many moves as there are cells.

@@ -1,9 +1,9 @@
 // The promises of SPEC.md, in the caller's coordinates. The claims on a Cluster are in these words.
 // They look only at how high the stack on each hex is, and share nothing with the code.
 import ./hex { Hex }
-import ./joining
-import ./stepping
-import ./terrain { Terrain }
+import ./proofs/joining
+import ./proofs/stepping
+import ./proofs/terrain { Terrain }
 
 // A hex's height while the top tile of `lifted`, if there is one, is in the air.
 pub spec fn height_without(land: Terrain, lifted: Hex?, hex: Hex) -> Int {

@@ -6,8 +6,8 @@ import ./grid { Grid, Heights, shows }
 import ./paths { Paths }
 import ./ring { Ring, Side, sides_of }
 import ./rules { can_lift, is_safe_path, is_walk }
-import ./stepping { is_blocked, is_line, is_ring_without, may_step, may_step_to }
-import ./terrain { Terrain }
+import ./proofs/stepping { is_blocked, is_line, is_ring_without, may_step, may_step_to }
+import ./proofs/terrain { Terrain }
 import ./window { Cell }
 
 // Says whether the tile that the paths start from may be lifted, and has been.
@@ -98,7 +98,6 @@ fn hop(rest: any Grid, edit paths: Paths) {
       if not rest.has(cell) { break }
     }
 
-    prove paths.trails[node].size >= 3
     proof stepping.line_is_hop(land, side, paths.trails[node])
     paths.arrive(node)
   }

@@ -5,10 +5,10 @@ import masks
 import ./covered { Covered }
 import ./cuts
 import ./gait { Gait }
-import ./enclosure { has_gaps_apart, is_enclosed }
+import ./proofs/enclosure { has_gaps_apart, is_enclosed }
 import ./grid { Grid, Heights }
 import ./hex { Hex }
-import ./joining { Part, is_free }
+import ./proofs/joining { Part, is_free }
 import ./key { Placed, PositionKey }
 import ./pieces { Pieces, Style }
 import ./ring { Ring }
@@ -19,7 +19,7 @@ import ./small_grid { SmallGrid }
 import ./small_moves { SmallMoves }
 import ./small_tile { no_tile, owner_count, pack, piece_count, unpack }
 import ./small_window { InnerCell, SmallCell, SmallWindow, area, offsets, width }
-import ./terrain { Terrain, no_cell, is_laid_out, is_toward, offset }
+import ./proofs/terrain { Terrain, no_cell, is_laid_out, is_toward, offset }
 import ./tile { Level, Tile }
 import ./window { Cell }
 

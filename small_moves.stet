@@ -5,7 +5,7 @@ import ./entry { at, detail_of, end_of, is_packed, start_of, trail_of }
 import ./gait { Gait }
 import ./grid { Grid, Heights, shows }
 import ./hex { Hex }
-import ./joining { is_free }
+import ./proofs/joining { is_free }
 import ./line
 import ./paths { Paths }
 import ./pieces { Style }
@@ -13,8 +13,8 @@ import ./quick { has_moves, is_sound }
 import ./ring
 import ./rules { is_safe_move, is_safe_path, is_safe_step, is_walk }
 import ./search
-import ./stepping { may_step_to }
-import ./terrain { Terrain, no_cell }
+import ./proofs/stepping { may_step_to }
+import ./proofs/terrain { Terrain, no_cell }
 import ./small_grid { SmallGrid }
 import ./small_window { InnerCell, SmallWindow, area, offsets, width }
 import ./tracks as sliding { Tracks, is_slide, ring_of }

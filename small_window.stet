@@ -1,6 +1,6 @@
 // A window of 16 by 16 hexes, whose cells are numbered by one byte: the row and then the column.
 import ./hex { Hex }
-import ./terrain { is_toward, offset }
+import ./proofs/terrain { is_toward, offset }
 
 pub const width = 16
 pub const area = width * width

@@ -10,8 +10,8 @@ import ./ring { Ring }
 import ./rules
 import ./small_grid { SmallGrid }
 import ./small_window { InnerCell, SmallCell, area, offsets, width }
-import ./stepping { may_step }
-import ./terrain { Terrain, no_cell }
+import ./proofs/stepping { may_step }
+import ./proofs/terrain { Terrain, no_cell }
 
 // A cell's bend is the sum of the offsets of its two slides, plus this, which makes it positive.
 const bias = 32

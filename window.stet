@@ -1,6 +1,6 @@
 // The part of the endless table that's held in memory, and how its cells are numbered.
 import ./hex { Hex }
-import ./terrain { is_toward, offset }
+import ./proofs/terrain { is_toward, offset }
 
 // A moving tile strays one cell from the cluster and looks one cell further. So while this many
 // cells along each edge are empty, no search has to test for the edge.

@@ -5,11 +5,11 @@
 // the cell that has been lifted, so as many borders arrive there as leave. To count them, give each
 // edge between two cells a crossing of 1, -1 or 0. These add up to 0 around every small loop of
 // cells that avoids the lifted one, and over all the loops too, so they do around that cell.
-import ./cuts {
+import ../cuts {
   all_or_none_around, closed_part_keeps_arcs, is_all_or_none, is_ring_of, keeps_arcs, sides_in,
 }
 import ./joining { Part, closed_step, has_all_or_none_around, is_bypassed, is_closed }
-import ./ring { Ring }
+import ../ring { Ring }
 import ./terrain { Terrain }
 
 // Says whether a part is some empty cells that have no way out.

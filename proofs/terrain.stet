@@ -1,6 +1,6 @@
 // What a proof knows of a board, of either kind: the hex that each cell stands for, and the height
 // of its stack. Nothing here is compiled.
-import ./hex { Hex }
+import ../hex { Hex }
 
 pub const no_cell = -1
 

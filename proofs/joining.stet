@@ -1,6 +1,6 @@
 // Why lifting a tile leaves the cluster whole, in terms of cells. Nothing here is compiled.
-import ./hex { Hex }
-import ./rules { can_lift, has_all_or_none, is_attached, is_sealed, is_whole, height_without }
+import ../hex { Hex }
+import ../rules { can_lift, has_all_or_none, is_attached, is_sealed, is_whole, height_without }
 import ./terrain { Terrain, no_cell, beside_is_toward, side_toward, sizes_agree, toward_is_beside }
 
 // Some of the cells.

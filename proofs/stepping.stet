@@ -1,9 +1,9 @@
 // Why a step or a hop from cell to cell is safe, in the words of rules.stet. Nothing here is
 // compiled.
-import ./hex { Hex }
-import ./line
-import ./ring { Ring }
-import ./rules {
+import ../hex { Hex }
+import ../line
+import ../ring { Ring }
+import ../rules {
   can_lift, flanks, height_without, is_attached, is_hop, is_safe_path, is_safe_step, is_squeezed,
   is_walk, keeps_contact,
 }

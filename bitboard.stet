@@ -75,8 +75,6 @@ pub fn Bitboard.first_from(self, start: Cell) -> Cell? {
 
   var at = start
   while at < @window.area() {
-    invariant at >= start and every cell in start..at { not @holds(cell) }
-
     bits = u64(@bits_from(at))
     if bits != 0 { return at + masks.first_set_bit(bits) }
     at += 32

@@ -1,13 +1,13 @@
 // Chooses where the tiles are kept. A small board is used whenever they fit in one, since it's
 // several times faster. Both kinds give the same answers.
 import ./hex { Hex }
-import ./proofs/joining
 import ./key { Placed, PositionKey }
 import ./large_board { LargeBoard }
+import ./proofs/joining
+import ./proofs/terrain { Terrain }
 import ./rules { can_lift, is_attached }
 import ./small_board { SmallBoard }
 import ./small_window { SmallWindow }
-import ./proofs/terrain { Terrain }
 import ./tile { Level, Tile }
 
 pub type Board = small(SmallBoard) | large(Box<LargeBoard>)
@@ -237,12 +237,7 @@ inline fn Board.copy_stack_to(self, hex: Hex, edit target: Board) -> Bool {
   if @height(hex) == 1 and @top(hex) is some(tile) { return target.try_put(hex, tile) is not none }
 
   tiles = @tiles_at(hex)
-  for level, tile in tiles {
-    invariant target.stack(hex) == (old target).stack(hex) + tiles[..level]
-    invariant every other: Hex {
-      other == hex or target.stack(other) == (old target).stack(other)
-    }
-
+  for tile in tiles {
     if target.try_put(hex, tile) is none { return false }
   }
 

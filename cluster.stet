@@ -4,12 +4,12 @@ part proofs/cluster
 import ./board { Board }
 import ./gait { Gait, Piece }
 import ./hex { Hex }
-import ./proofs/joining
-import ./key as keys { Placed, PositionKey, drifted, drifts_into }
+import ./key as keys { PositionKey, drifted }
 import ./moves { Move, Moves }
 import ./pieces as piece_table { Pieces }
-import ./rules { can_lift, is_safe_move, is_safe_path }
+import ./proofs/joining
 import ./proofs/terrain { Terrain }
+import ./rules { can_lift, is_safe_move, is_safe_path }
 import ./tile { Tile }
 
 // A cluster that starts this near the origin would take centuries to drift out of Int's range.
@@ -33,7 +33,8 @@ Refusal is Shown {
 // A move that has been made, which `undo` can take back.
 pub type Played { from: Hex, to: Hex, key_before: PositionKey, stamp_after: u64 }
 
-// Between calls, the tiles are connected.
+// Between calls, the tiles are connected and the key is theirs. Each method claims to keep that. It
+// can't be a claim of the type, since `play` and `undo` trust a hash.
 pub type Cluster {
   pieces: Frozen<Pieces>,
   board: Board,
@@ -186,7 +187,7 @@ pub fn Cluster.find_move(self, from: Hex, to: Hex) -> Move fails Refusal {
 pub fn Cluster.play(edit self, move: Move) -> ignorable Played fails Refusal {
   claim if (old self).has_true_key() { @has_true_key() }
 
-  // Knowing a move for one of this position's, by its stamp, is only tested.
+  // That a move's stamp only matches the position where it was found safe is tested, not proved.
   claim if (old self).is_whole() and is_safe_move((old self).terrain(), move.from, move.to) {
     @is_whole()
   }

@@ -51,7 +51,6 @@ pub inline fn Covered.count_under(self, cell: SmallCell) -> Size {
 
   slots = @slots_under(cell)
   proof count_follows_bits(@cells, @tiles, cell, slots, @count)
-  prove every slot in @count..capacity { cell == 0 or not has_bit(slots, slot) }
   proof if cell != 0 { no_later_bits(slots, @count) }
   slots.count_ones()
 }
@@ -72,8 +71,6 @@ pub fn Covered.list_under(self, cell: SmallCell) -> List<Tile> {
 
   var list = List<Tile>()
   for slot in 0..@count {
-    invariant list == among(@cells, @tiles, cell, slot)
-
     if @cells[slot] == cell { list.push(unpack(@tiles[slot])) }
   }
 
@@ -86,15 +83,9 @@ pub inline fn Covered.push(edit self, cell: InnerCell, packed: u8) {
   claim @under(cell) == (old self).under(cell) + [unpack(packed)]
   claim every other: SmallCell { other == cell or @under(other) == (old self).under(other) }
 
-  spec before = self
   @cells[@count] = u8(cell)
   @tiles[@count] = packed
   @count += 1
-  prove every other: SmallCell {
-    among(@cells, @tiles, other, before.count) == before.under(other)
-  } by {
-    same_slots(@cells, @tiles, before.cells, before.tiles, other, before.count)
-  }
 }
 
 // Takes out the highest of a cell's tiles. There has to be one.
@@ -109,14 +100,8 @@ pub fn Covered.pop(edit self, cell: InnerCell) -> u8 {
   packed = @tiles[slot]
   proof last_bit(slots)
   prove slot < @count and @cells[slot] == cell
-  prove every later in slot + 1..capacity { @cells[later] != cell }
   @count -= 1
   for later in slot..@count {
-    invariant every i in 0..capacity {
-      spec from = if slot <= i < later { i + 1 } else { i }
-      @cells[i] == before.cells[from] and @tiles[i] == before.tiles[from]
-    }
-
     @cells[later] = @cells[later + 1]
     @tiles[later] = @tiles[later + 1]
   }

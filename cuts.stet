@@ -7,8 +7,8 @@ part proofs/cuts
 
 import ./grid { Grid, shows }
 import ./proofs/joining { Part, has_all_or_none_around, is_bypassed, is_closed }
-import ./ring { Ring, Side }
 import ./proofs/terrain { Terrain, no_cell }
+import ./ring { Ring, Side }
 import ./window { Cell }
 
 // A count of holes starts from this. It's really the holes less the parts, plus one (Euler's
@@ -65,7 +65,6 @@ fn hangs_alone(occupied: any Grid, cell: Cell, start: Side, land: ProofOnly<Terr
 
   offsets = occupied.offsets()
   var heading = start, at: Cell = cell + offsets[start]
-  proof first_step(land, cell, start)
   while at != cell {
     invariant is_walking(land, cell, start, at, heading)
 

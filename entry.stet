@@ -65,7 +65,7 @@ inline fn joined(start: u32, end: u32, kind: u8, detail: u16) -> Entry {
 }
 
 proof fn table_has_cell(cell: SmallCell) {
-  claim arriving[cell] == cell + cell % width * 0x100 + cell / width * 0x1_0000 by { cases cell }
+  claim arriving[cell] == cell + cell % width * 0x100 + cell / width * 0x1_0000
 }
 
 const arriving = arrivals()
@@ -90,9 +90,7 @@ const steps: [u64; 6] = [step(0), step(1), step(2), step(3), step(4), step(5)]
 // Extends a straight move to one side. It mustn't end on the window's edge.
 pub inline fn stepped(move: Entry, side: Side) -> Entry {
   proved require is_inner(end_of(move)), is_entry(move, start_of(move), end_of(move), :straight, 0)
-  claim is_entry(result, start_of(move), end_of(move) + offsets[side], :straight, 0) by {
-    cases side
-  }
+  claim is_entry(result, start_of(move), end_of(move) + offsets[side], :straight, 0)
 
   move +% steps[side]
 }
@@ -149,10 +147,6 @@ pub inline fn ends_at(entries: [u8], index: Size, window: SmallWindow) -> (Hex, 
   }
 
   first = index * size
-  prove entries[first + end_column_byte] == (move >> 8) & 255
-    and entries[first + end_row_byte] == (move >> 16) & 255
-  prove entries[first + start_column_byte] == (move >> 24) & 255
-    and entries[first + start_row_byte] == (move >> 32) & 255
   (
     window.hex_at(entries[first + start_column_byte], entries[first + start_row_byte]),
     window.hex_at(entries[first + end_column_byte], entries[first + end_row_byte]),

@@ -1,6 +1,6 @@
 // What the searches need to know about a set of occupied cells, on a board of either size.
-import ./ring { Ring }
 import ./proofs/terrain { Terrain }
+import ./ring { Ring }
 import ./window { Cell }
 
 pub trait Grid {

@@ -6,11 +6,11 @@ import ./cuts
 import ./gait { Gait, Piece }
 import ./grid { Grid, Heights, shows }
 import ./hex { Hex }
-import ./proofs/joining { is_free }
 import ./key { Placed, PositionKey }
 import ./large_moves { LargeMoves }
-import ./rules { is_attached }
+import ./proofs/joining { is_free }
 import ./proofs/terrain { Terrain, no_cell, is_laid_out, is_toward, offset }
+import ./rules { is_attached }
 import ./tile { Level, Stack, Tile }
 import ./window as windows { Cell, Window }
 
@@ -146,13 +146,7 @@ pub fn LargeBoard.generate(self, owner: u16, pieces: [Piece], edit moves: LargeM
   moves.reset(@occupied, proof_only(@terrain()))
   var next: Cell = 0
   while @occupied.first_from(next) is some(cell) {
-    invariant moves.is_open() and moves.land() == @terrain()
-    invariant every way in moves.ways() {
-      way.first() is some(from) and @stack(from).last()?.owner == owner
-    }
-
     next = cell + 1
-    prove @stack(@terrain().hex_of(cell)).last() == @stacks[cell].top
     tile = @stacks[cell].top
     if tile.owner == owner and not @is_pinned_at(cell) { moves.add(cell, pieces[tile.piece], self) }
   }

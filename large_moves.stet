@@ -3,12 +3,12 @@ import ./bitboard { Bitboard }
 import ./gait { Gait }
 import ./grid { Grid, Heights, shows }
 import ./hex { Hex }
-import ./proofs/joining { is_free }
 import ./paths { Paths }
-import ./rules { is_safe_move, is_safe_path }
+import ./proofs/joining { is_free }
 import ./proofs/stepping
-import ./search
 import ./proofs/terrain { Terrain, no_cell }
+import ./rules { is_safe_move, is_safe_path }
+import ./search
 import ./window { Cell, Window }
 
 pub type LargeMoves { occupied: Bitboard, paths: Paths }

@@ -8,9 +8,7 @@ pub fn between(from: Hex, to: Hex) -> List<Hex> {
 
   var hexes: List<Hex> = [from], hex = from
   while hex != to {
-    invariant 1 <= hexes.size <= line_between(from, to).size
     invariant hex == on_line(from, to, hexes.size - 1)
-    invariant every index, passed in hexes { passed == on_line(from, to, index) }
 
     hex = Hex(hex.q + (to.q - hex.q).sign(), hex.r + (to.r - hex.r).sign())
     hexes.push(hex)
@@ -67,6 +65,5 @@ pub proof fn is_between_its_ends(path: [Hex], side: Int) {
   claim path == line
 
   goes_forward(path, side, path.size - 1)
-  prove path.size == line.size
-  prove every i in 0..path.size { path[i] == line[i] } by { goes_forward(path, side, i) }
+  prove every i in 0..path.size { path[i] == line[i] }
 }

@@ -4,9 +4,9 @@ import ./gait { Gait }
 import ./hex { Hex }
 import ./large_moves { LargeMoves }
 import ./pieces { Pieces }
+import ./proofs/terrain { Terrain }
 import ./rules { is_safe_move, is_safe_path }
 import ./small_moves { SmallMoves }
-import ./proofs/terrain { Terrain }
 
 // A legal move of the top tile of one hex to the top of another. Only a cluster can make one.
 // The stamp ties it to the position in which it's legal, so playing it needs no second search.

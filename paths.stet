@@ -1,9 +1,9 @@
 // The paths that searches have found. Those of one gait form a tree, so a move costs one node
 // however long its path is.
 import ./hex { Hex }
-import ./ring { Ring }
-import ./rules { can_lift, is_safe_path, is_walk }
 import ./proofs/terrain { Terrain }
+import ./ring { Ring }
+import ./rules { is_safe_path }
 import ./window { Cell }
 
 // A root is its own previous node. The exits are all sides but the one that the path came in by.

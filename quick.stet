@@ -7,12 +7,12 @@ import ./grid { Grid, shows }
 import ./hex { Hex }
 import ./line { line_between }
 import ./pieces { StepCount }
+import ./proofs/stepping { is_line, may_step_to }
+import ./proofs/terrain { Terrain, no_cell }
 import ./ring { Ring, Side, sides_of }
 import ./rules { is_hop, is_safe_step, is_walk }
 import ./small_grid { SmallGrid }
 import ./small_window { InnerCell, SmallCell, SmallWindow, area, is_inner, offsets, width }
-import ./proofs/stepping { is_line, may_step_to }
-import ./proofs/terrain { Terrain, no_cell }
 import ./tracks as sliding { Tracks, is_slide, onward, ring_of }
 
 // No tile has as many moves as there are cells.
@@ -38,8 +38,6 @@ pub inline fn step_to(
   origin = entry.of(start, start)
   var count = 0
   for side in 0..6 {
-    invariant count <= side and has_straight_moves(land, start, out, count)
-
     move = entry.stepped(origin, side)
     proof if has_bit(sides, side) { step_is_straight(land, start, side) }
     entry.store(edit out, count, move)
@@ -62,8 +60,6 @@ pub inline fn hop(
   origin = entry.of(start, start)
   var count = 0
   for side in sides_of(grid.ring(start)) {
-    invariant has_straight_moves(land, start, out, count)
-
     entry.store(edit out, count, hop_toward(side, origin, grid, land))
     count += 1
   }
@@ -165,7 +161,6 @@ pub inline fn creep(
   proof first_slides(tracks, start, slides)
   entry.store(edit out, 0, entry.of(start, pair.left))
   entry.store(edit out, 1, entry.of(start, pair.right))
-  prove has_crept(tracks.land, start, out, 2)
   front = walk(pair, 2, limit - 1, start, tracks, edit out)
   if front.pending == 0 { front.count } else { branch_out(front, start, tracks, edit out) }
 }
@@ -188,7 +183,6 @@ inline fn walk(
   end = min(found + 2 * steps_left, most_moves - 1)
   var pair = from, count: Count = found
   while count < end {
-    invariant has_crept(tracks.land, start, out, count)
     invariant pair.has_slid(tracks) and ends_with(out, count, pair)
 
     if tracks.either_is_junction(pair.left, pair.right) {
@@ -220,8 +214,6 @@ fn branch_out(from: Front, start: InnerCell, tracks: Tracks, edit out: [u8]) -> 
   var is_new = [true; area], front = from
   is_new[start] = false
   while front.pending > 0 and front.steps_left > 0 {
-    invariant has_crept(tracks.land, start, out, front.count)
-
     // A slide from the front can only lead back as far as the step before it.
     for back in 1..=4 {
       is_new[entry.end_at(out, max(front.count - back, 0))] = false

@@ -129,9 +129,7 @@ pub proof fn cluster_is_whole_throughout(land: Terrain, path: [Hex], index: Int,
   claim is_whole(land, path[0]), is_whole(during, none)
 
   stepping.path_is_attached(land, path)
-  if index == 0 {
-    joining.landing_keeps_whole(land, none, none, during)
-  } else {
+  if index > 0 {
     joining.landing_keeps_whole(land, path[0], path[index], during)
   }
 }
@@ -145,10 +143,6 @@ pub proof fn no_slide_is_squeezed(land: Terrain, path: [Hex], index: Int, left: 
     flanks(left, path[index - 1], path[index]),
     flanks(right, path[index - 1], path[index])
   claim height_without(land, path[0], left) == 0 or height_without(land, path[0], right) == 0
-
-  prove not is_hop(land, path)
-  prove is_safe_step(land, path[0], path[index - 1], path[index])
-  prove not is_squeezed(land, path[0], path[index - 1], path[index])
 }
 
 // Two tiles that don't touch aren't in one piece, so `is_whole` does rule something out.

@@ -4,10 +4,10 @@
 import ./gait { Gait, Step }
 import ./grid { Grid, Heights, shows }
 import ./paths { Paths }
-import ./ring { Ring, Side, sides_of }
-import ./rules { can_lift, is_safe_path, is_walk }
 import ./proofs/stepping { is_blocked, is_line, is_ring_without, may_step, may_step_to }
 import ./proofs/terrain { Terrain }
+import ./ring { Ring, Side, sides_of }
+import ./rules { can_lift, is_walk }
 import ./window { Cell }
 
 // Says whether the tile that the paths start from may be lifted, and has been.
@@ -186,7 +186,6 @@ inline fn slides_from(cell: Cell, start: Cell, rest: any Grid, land: ProofOnly<T
   claim may_step_to(land, start, cell, result)
 
   occupied = ring_at(cell, start, rest, land)
-  proof stepping.slides_are_steps(land, start, cell, occupied)
   ring.slides(occupied)
 }
 
@@ -230,9 +229,6 @@ inline fn without_blocked(
 
   offsets = rest.offsets()
   gates = ring.gates(ring_at(cell, start, rest, proof_only(land)))
-  prove every side in 0..6 {
-    has_bit(gates, side) == stepping.is_gate(land, start, cell, side)
-  }
 
   var open = sides
   for side in sides_of(sides & gates) {

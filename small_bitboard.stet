@@ -62,8 +62,6 @@ pub fn SmallBitboard.first_after(self, previous: SmallCell) -> SmallCell? {
 
   if later != 0 { return previous / 64 * 64 + later.trailing_zeros() }
   for index in previous / 64 + 1..4 {
-    invariant every cell in previous + 1..64 * index { not @holds(cell) }
-
     if @words[index] != 0 { return 64 * index + @words[index].trailing_zeros() }
   }
 
@@ -129,8 +127,6 @@ pub inline fn SmallBitboard.joints(self) -> SmallBitboard {
     set.words[index] = with_two_arcs(sides)
     prove every bit in 0..64 {
       if is_inner(64 * index + bit) { ring_at(sides, bit) == @ring_of(64 * index + bit) }
-    } by {
-      ring.same_sides(ring_at(sides, bit), @ring_of(64 * index + bit))
     }
   }
 
@@ -208,12 +204,6 @@ inline fn SmallBitboard.surrounded(self) -> SmallBitboard {
 
   var set = SmallBitboard {}
   for index in 0..4 {
-    invariant every cell in 0..64 * index {
-      if is_inner(cell) {
-        set.holds(cell) == every side in 0..6 { @holds(cell + offsets[side]) }
-      }
-    }
-
     sides = @sides(index)
     set.words[index] = sides[0] & sides[1] & sides[2] & sides[3] & sides[4] & sides[5]
   }
@@ -231,12 +221,6 @@ inline fn SmallBitboard.neighbors(self) -> SmallBitboard {
 
   var set = SmallBitboard {}
   for index in 0..4 {
-    invariant every cell in 0..64 * index {
-      if is_inner(cell) {
-        set.holds(cell) == any side in 0..6 { @holds(cell + offsets[side]) }
-      }
-    }
-
     sides = @sides(index)
     set.words[index] = sides[0] | sides[1] | sides[2] | sides[3] | sides[4] | sides[5]
   }

@@ -5,12 +5,13 @@ import masks
 import ./covered { Covered }
 import ./cuts
 import ./gait { Gait }
-import ./proofs/enclosure { has_gaps_apart, is_enclosed }
 import ./grid { Grid, Heights }
 import ./hex { Hex }
-import ./proofs/joining { Part, is_free }
 import ./key { Placed, PositionKey }
 import ./pieces { Pieces, Style }
+import ./proofs/enclosure { is_enclosed }
+import ./proofs/joining { Part, is_free }
+import ./proofs/terrain { Terrain, no_cell, is_laid_out }
 import ./ring { Ring }
 import ./rules { is_attached }
 import ./scan { Scan }
@@ -18,8 +19,7 @@ import ./small_bitboard { SmallBitboard }
 import ./small_grid { SmallGrid }
 import ./small_moves { SmallMoves }
 import ./small_tile { no_tile, owner_count, pack, piece_count, unpack }
-import ./small_window { InnerCell, SmallCell, SmallWindow, area, offsets, width }
-import ./proofs/terrain { Terrain, no_cell, is_laid_out, is_toward, offset }
+import ./small_window { SmallCell, SmallWindow, area, offsets, width }
 import ./tile { Level, Tile }
 import ./window { Cell }
 
@@ -129,9 +129,6 @@ pub simd fn SmallBoard.generate(self, owner: u16, kinds: Pieces, edit moves: Sma
   // Each tile's style is looked up a pass early, like its cell.
   var free = Scan.of(@free_tiles_of(u8(owner))), next_style = @style_at(free.next, kinds)
   while free.advance() is some(cell) {
-    invariant moves.is_open() and moves.land() == @terrain()
-    invariant every index in 0..moves.size { @stack(moves.from(index)).last()?.owner == owner }
-
     prove @stack(@terrain().hex_of(cell)).last()?.owner == owner
     style = replace(edit next_style, @style_at(free.next, kinds))
     if not moves.add_quickly(cell, style) {
@@ -169,11 +166,6 @@ inline fn SmallBoard.free_tiles_of(self, owner: u8) -> SmallBitboard {
   own = SmallBitboard.of(cell => @tops[cell] & ~(piece_count - 1) == lowest)
   var pinned = @occupied.joints().without(@stacked)
   if @hole_count > 0 { pinned = @without_loops(pinned.only(own)) }
-  prove every cell in 0..area {
-    if own.holds(cell) { @grid.holds(cell) and unpack(@tops[cell]).owner == owner }
-  } by {
-    owner_is_above_piece(@tops[cell], owner)
-  }
 
   prove every cell in 0..area {
     if @grid.holds(cell) and not @occupied.joints().holds(cell) { is_free(@terrain(), cell) }
@@ -195,6 +187,7 @@ simd fn SmallBoard.without_loops(self, joints: SmallBitboard) -> SmallBitboard {
   holes = @occupied.holes(@hole_count)
   var cuts_left = copy joints, beside_holes = Scan.of(joints.only(holes.rim()))
   while beside_holes.advance() is some(cell) {
+    // Each cell that has been left out is free.
     invariant every other in 0..area {
       if joints.holds(other) and not cuts_left.holds(other) { is_free(@terrain(), other) }
     }

@@ -68,7 +68,6 @@ pub inline fn SmallGrid.touches(self, cell: SmallCell) -> Bool {
   claim result
     == (@holds(cell) or @is_stacked(cell) or any side in 0..6 { @holds(cell + offsets[side]) })
 
-  prove (@bytes[cell] != 0) == any bit in 0..8 { has_bit(@bytes[cell], bit) } by bits
   @bytes[cell] != 0
 }
 
@@ -112,7 +111,7 @@ pub inline fn SmallGrid.toggle(edit self, cell: InnerCell) {
       }
     }
 
-    prove offsets[ring.turned(side, 3)] == -offsets[side] by { cases side }
+    prove offsets[ring.turned(side, 3)] == -offsets[side]
     flip(edit @bytes, cell + offsets[side], ring.turned(side, 3))
   }
 }

@@ -5,18 +5,18 @@ import ./entry { at, detail_of, end_of, is_packed, start_of, trail_of }
 import ./gait { Gait }
 import ./grid { Grid, Heights, shows }
 import ./hex { Hex }
-import ./proofs/joining { is_free }
 import ./line
 import ./paths { Paths }
 import ./pieces { Style }
+import ./proofs/joining { is_free }
+import ./proofs/stepping { may_step_to }
+import ./proofs/terrain { Terrain, no_cell }
 import ./quick { has_moves, is_sound }
 import ./ring
 import ./rules { is_safe_move, is_safe_path, is_safe_step, is_walk }
 import ./search
-import ./proofs/stepping { may_step_to }
-import ./proofs/terrain { Terrain, no_cell }
 import ./small_grid { SmallGrid }
-import ./small_window { InnerCell, SmallWindow, area, offsets, width }
+import ./small_window { InnerCell, SmallWindow, area, width }
 import ./tracks as sliding { Tracks, is_slide, ring_of }
 
 pub type SmallMoves {
@@ -234,6 +234,8 @@ pub fn SmallMoves.add_by_search(edit self, start: InnerCell, gaits: [Gait], boar
   for gait in gaits { search.follow(gait, @grid, board, edit @paths) }
   if is_on_table { @grid.toggle(start) }
 
+  // The tile is back where it was.
+  prove is_set_up(@window, @grid, @tracks, @paths.land)
   proof entries_are_kept(
     before.land(),
     before.paths.ways,

@@ -1,6 +1,5 @@
 // A window of 16 by 16 hexes, whose cells are numbered by one byte: the row and then the column.
 import ./hex { Hex }
-import ./proofs/terrain { is_toward, offset }
 
 pub const width = 16
 pub const area = width * width
@@ -65,14 +64,4 @@ pub proof fn coordinates_are_kept(window: SmallWindow, hex: Hex) {
 // Each cell stands for a hex of its own, so two tiles can't be mistaken for each other.
 pub proof fn cells_are_kept(window: SmallWindow, cell: SmallCell) {
   claim window.cell_of(window.hex_of(cell)) == cell
-}
-
-// Adding an offset to a cell that's clear of the edges gives the cell of a neighboring hex.
-pub proof fn neighbors_are_kept(window: SmallWindow, cell: SmallCell, side: Int) {
-  require is_inner(cell), 0 <= side < 6
-
-  spec near = cell + offset(width, side)
-  claim 0 <= near < area and is_toward(window.hex_of(cell), side, window.hex_of(near)) by {
-    cases side
-  }
 }

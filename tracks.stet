@@ -6,12 +6,12 @@
 part proofs/tracks
 
 import ./grid { Grid, shows }
+import ./proofs/stepping
+import ./proofs/terrain { Terrain, no_cell }
 import ./ring { Ring }
 import ./rules
 import ./small_grid { SmallGrid }
 import ./small_window { InnerCell, SmallCell, area, offsets, width }
-import ./proofs/stepping { may_step }
-import ./proofs/terrain { Terrain, no_cell }
 
 // A cell's bend is the sum of the offsets of its two slides, plus this, which makes it positive.
 const bias = 32
@@ -46,18 +46,13 @@ pub type Tracks {
 // The bends around a cell, as they were before its tile was lifted.
 pub type Saved { above: u16, beside: u32, below: u16 }
 
-pub fn Tracks.new() -> Tracks {
-  proof nothing_has_no_rings()
-  Tracks {}
-}
+pub fn Tracks.new() -> Tracks { Tracks {} }
 
 pub inline fn Tracks.lay(edit self, grid: SmallGrid, land: ProofOnly<Terrain>) {
   proved require shows(grid, land, no_cell)
   claim @land == land, @lifted == no_cell
 
   for cell in 0..area {
-    invariant every done in 0..cell { @bends[done] == bend_by_ring[ring_of(land, no_cell, done)] }
-
     proof grid_has_ring(grid, land, cell)
     @bends[cell] = bend_by_ring[grid.bytes[cell] & 63]
   }
@@ -76,8 +71,6 @@ pub inline fn Tracks.lift(edit self, grid: SmallGrid, cell: InnerCell) -> ignora
     beside: @bends.load_le32(cell + offsets[3]),
     below: @bends.load_le16(cell + offsets[2]),
   }
-
-  prove is_saved(saved, @land, cell)
 
   for side in 0..6 {
     invariant every other in 0..area {

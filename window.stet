@@ -92,8 +92,7 @@ pub proof fn neighbors_are_kept(window: Window, cell: Cell, side: Int) {
   claim 0 <= near < window.area() and is_toward(window.hex_of(cell), side, window.hex_of(near))
 
   (column, row) = (window.column_of(cell), window.row_of(cell))
-  prove cell == row * window.width() + column by { cases window.width_bits }
-  cell_splits(window, column, row)
+  prove cell == row * window.width() + column
   if side == 0 { cell_splits(window, column + 1, row) }
   if side == 1 { cell_splits(window, column, row + 1) }
   if side == 2 { cell_splits(window, column - 1, row + 1) }
@@ -107,9 +106,7 @@ proof fn cell_splits(window: Window, column: Int, row: Int) {
 
   spec cell = row * window.width() + column
   claim 0 <= cell < window.area()
-  claim window.column_of(cell) == column and window.row_of(cell) == row by {
-    cases window.width_bits
-  }
+  claim window.column_of(cell) == column and window.row_of(cell) == row
 }
 
 // The hex of each cell.

@@ -21,16 +21,12 @@ pub proof fn key_ignores_drift(one: Cluster, other: Cluster, from: Hex, to: Hex)
   (first, second) = (one.position_key, other.position_key)
   if any hex: Hex { one.stack(hex).size > 0 } {
     prove one.stack(first.anchor).size > 0
-    prove drifted(from, to, first.anchor) is some(moved) and other.stack(moved).size > 0
     prove other.stack(second.anchor).size > 0
-    prove drifted(to, from, second.anchor) is some(moved) and one.stack(moved).size > 0
     prove drifted(from, to, first.anchor) == second.anchor
   } else {
     prove every hex: Hex { other.stack(hex).size == 0 }
   }
 
-  prove drifts_into(first.anchor, second.anchor, first.tiles, second.tiles)
-  prove drifts_into(second.anchor, first.anchor, second.tiles, first.tiles)
   keys.drifted_keys_are_equal(first, second)
 }
 

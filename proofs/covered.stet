@@ -1,13 +1,5 @@
 part of covered
 
-proof fn same_slots(a: [u8], a_tiles: [u8], b: [u8], b_tiles: [u8], cell: Int, end: Int) {
-  require end <= a.size, end <= a_tiles.size, end <= b.size, end <= b_tiles.size
-  require every i in 0..end { a[i] == b[i] and a_tiles[i] == b_tiles[i] }
-  claim among(a, a_tiles, cell, end) == among(b, b_tiles, cell, end)
-
-  if end > 0 { same_slots(a, a_tiles, b, b_tiles, cell, end - 1) }
-}
-
 // Closing up the last slot of one cell takes that tile off its stack, and changes no other.
 proof fn closed_up(a: [u8], a_tiles: [u8], b: [u8], b_tiles: [u8], slot: Int, cell: Int, end: Int) {
   require 0 <= slot <= end, end < a.size, end < a_tiles.size, end <= b.size, end <= b_tiles.size
@@ -17,11 +9,7 @@ proof fn closed_up(a: [u8], a_tiles: [u8], b: [u8], b_tiles: [u8], slot: Int, ce
   claim among(a, a_tiles, cell, end + 1)
     == among(b, b_tiles, cell, end) + if a[slot] == cell { [unpack(a_tiles[slot])] } else { [] }
 
-  if end > slot {
-    closed_up(a, a_tiles, b, b_tiles, slot, cell, end - 1)
-  } else {
-    same_slots(a, a_tiles, b, b_tiles, cell, end)
-  }
+  if end > slot { closed_up(a, a_tiles, b, b_tiles, slot, cell, end - 1) }
 }
 
 spec fn ones_below(bits: u16, end: Int) -> Int {
@@ -38,8 +26,6 @@ proof fn count_follows_bits(cells: [u8], tiles: [u8], cell: Int, bits: u16, end:
   if end > 0 {
     count_follows_bits(cells, tiles, cell, bits, end - 1)
     prove ones_below(bits, end) == ones_below(bits, end - 1) + Int(has_bit(bits, end - 1)) by bits
-  } else {
-    prove ones_below(bits, 0) == 0 by bits
   }
 }
 

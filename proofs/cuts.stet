@@ -25,15 +25,6 @@ spec fn is_walking(land: Terrain, cell: Int, start: Side, at: Int, heading: Side
     and are_joined(land, cell, land.beside(cell, start), if at == cell { behind } else { at })
 }
 
-proof fn first_step(land: Terrain, cell: Int, start: Side) {
-  require land.has(cell), land.has(land.beside(cell, start))
-  require not land.has(land.beside(cell, (start + 5) % 6))
-  claim is_walking(land, cell, start, land.beside(cell, start), start)
-
-  terrain.sizes_agree(land)
-  terrain.step_has_same_flanks(land, cell, start)
-}
-
 proof fn next_step(land: Terrain, cell: Int, start: Side, at: Int, heading: Side, next: Side) {
   require is_walking(land, cell, start, at, heading), at != cell, land.has(land.beside(at, next))
   require every side in 0..6 {
@@ -43,17 +34,6 @@ proof fn next_step(land: Terrain, cell: Int, start: Side, at: Int, heading: Side
   }
 
   claim is_walking(land, cell, start, land.beside(at, next), next)
-
-  prove not land.has(land.beside(at, (next + 5) % 6)) by { cases heading, next }
-
-  terrain.step_has_same_flanks(land, at, next)
-  if land.beside(at, next) != cell {
-    prove every part: Part {
-      if is_closed(land, cell, part) { part.has(at) == part.has(land.beside(at, next)) }
-    } by {
-      joining.closed_step(land, cell, part, at, next)
-    }
-  }
 }
 
 // Says whether there's a gap on the way from one side round to another, clockwise, and one back.
@@ -85,19 +65,6 @@ proof fn last_step(land: Terrain, cell: Int, start: Side, heading: Side, gap: Si
   }
 
   claim (heading + 4) % 6 == gap or meets_another_arc(land, cell, start)
-
-  end = (heading + 3) % 6
-  if (heading + 4) % 6 != gap {
-    prove (end + 1) % 6 == (heading + 4) % 6 by { cases heading }
-    prove not land.has(land.beside(cell, (heading + 4) % 6)) and land.has(land.beside(cell, end))
-    prove (gap + 6 - start) % 6 <= ((heading + 4) % 6 + 6 - start) % 6
-    prove (gap + 6 - start) % 6 < (end + 6 - start) % 6 by { cases heading, start }
-    prove every neighbors: Ring {
-      if is_ring_of(land, cell, neighbors) { is_across_gaps(neighbors, start, end) }
-    }
-
-    prove are_joined(land, cell, land.beside(cell, start), land.beside(cell, end))
-  }
 }
 
 // The sides of a cell whose neighbors are in a part.
@@ -134,9 +101,6 @@ pub proof fn closed_part_keeps_arcs(land: Terrain, cell: Int, neighbors: Ring, p
     if has_bit(neighbors, side) and has_bit(neighbors, (side + 1) % 6) {
       part.has(land.beside(cell, side)) == part.has(land.beside(cell, (side + 1) % 6))
     }
-  } by {
-    terrain.step_has_same_flanks(land, cell, side)
-    joining.closed_step(land, cell, part, land.beside(cell, side), (side + 2) % 6)
   }
 }
 
@@ -216,10 +180,6 @@ pub proof fn arcs_that_meet_bypass(land: Terrain, cell: Int, neighbors: Ring) {
       closed_part_keeps_arcs(land, cell, neighbors, part)
       arcs_that_match_agree(neighbors, sides_in(land, cell, part))
       if first < 6 { meeting_arcs_match(land, cell, neighbors, first, part) }
-      if first < 2 {
-        meeting_arcs_match(land, cell, neighbors, first + 2, part)
-        meeting_arcs_match(land, cell, neighbors, first + 4, part)
-      }
 
       all_or_none_around(land, cell, neighbors, part)
     }

@@ -5,11 +5,9 @@
 // the cell that has been lifted, so as many borders arrive there as leave. To count them, give each
 // edge between two cells a crossing of 1, -1 or 0. These add up to 0 around every small loop of
 // cells that avoids the lifted one, and over all the loops too, so they do around that cell.
-import ../cuts {
-  all_or_none_around, closed_part_keeps_arcs, is_all_or_none, is_ring_of, keeps_arcs, sides_in,
-}
-import ./joining { Part, closed_step, has_all_or_none_around, is_bypassed, is_closed }
+import ../cuts { closed_part_keeps_arcs, is_all_or_none, is_ring_of, keeps_arcs, sides_in }
 import ../ring { Ring }
+import ./joining { Part, has_all_or_none_around, is_bypassed, is_closed }
 import ./terrain { Terrain }
 
 // Says whether a part is some empty cells that have no way out.
@@ -70,22 +68,6 @@ spec fn Border.near_gone(self, end: Int) -> Int {
     + (if @gone < end { @around(@gone) } else { 0 })
 }
 
-// Across an edge, a tile of the part or a cell of the hole only meets another, or the lifted cell.
-proof fn edge_is_plain(border: Border, cell: Int, side: Int) {
-  require border.is_valid(), 0 <= side < 6
-
-  spec near = border.land.beside(cell, side)
-  claim not (border.has_tile(cell) and border.hole.has(cell))
-  claim if border.hole.has(cell) { border.land.has(near) or border.hole.has(near) }
-  claim if border.has_tile(cell) and border.land.has(near) and near != border.gone {
-    border.has_tile(near)
-  }
-
-  if border.has_tile(cell) and border.land.has(near) and near != border.gone {
-    closed_step(border.land, border.gone, border.part, cell, side)
-  }
-}
-
 proof fn triangle_is_even(border: Border, a: Int, side: Int) {
   spec b = border.land.beside(a, side)
   spec c = border.land.beside(a, (side + 1) % 6)
@@ -95,18 +77,6 @@ proof fn triangle_is_even(border: Border, a: Int, side: Int) {
   claim border.crossing(a, b) + border.crossing(b, c) + border.crossing(c, a) == 0
 
   terrain.step_has_same_flanks(border.land, a, side)
-  terrain.step_has_same_flanks(border.land, a, (side + 1) % 6)
-  prove border.land.beside(c, (side + 4) % 6) == a
-      and border.land.beside(c, (side + 5) % 6) == b by {
-    cases side
-  }
-
-  edge_is_plain(border, a, side)
-  edge_is_plain(border, a, (side + 1) % 6)
-  edge_is_plain(border, b, (side + 2) % 6)
-  edge_is_plain(border, b, (side + 3) % 6)
-  edge_is_plain(border, c, (side + 4) % 6)
-  edge_is_plain(border, c, (side + 5) % 6)
 }
 
 proof fn run_shifts(border: Border, first: Int, count: Int) {
@@ -119,13 +89,6 @@ proof fn run_shifts(border: Border, first: Int, count: Int) {
   if count > 0 { run_shifts(border, first, count - 1) }
 }
 
-proof fn run_outside_is_even(border: Border, first: Int, count: Int) {
-  require first + count < 0 or first >= border.land.heights.size
-  claim border.along(first, count) == 0
-
-  if count > 0 { run_outside_is_even(border, first, count - 1) }
-}
-
 proof fn loops_add_up(border: Border, end: Int) {
   spec width = border.land.width
 
@@ -135,12 +98,12 @@ proof fn loops_add_up(border: Border, end: Int) {
   claim border.before(end) == border.near_gone(end)
 
   terrain.sizes_agree(border.land)
-  if end == -width - 1 {
-    run_outside_is_even(border, end, width)
-  } else {
+  if end > -width - 1 {
     cell = end - 1
     loops_add_up(border, cell)
     run_shifts(border, cell, width)
+
+    // Moving the line on by one cell adds just the loop that it passes.
     prove border.before(end) == border.before(cell) + border.around(cell)
     if cell != border.gone
         and cell + 1 != border.gone
@@ -148,10 +111,7 @@ proof fn loops_add_up(border: Border, end: Int) {
         and cell + width + 1 != border.gone {
       triangle_is_even(border, cell, 0)
       triangle_is_even(border, cell + 1, 1)
-      prove border.around(cell) == 0
     }
-
-    prove border.near_gone(end) == border.near_gone(cell) + border.around(cell)
   }
 }
 
@@ -176,7 +136,6 @@ proof fn crossings_cancel(land: Terrain, cell: Int, part: Part, hole: Part) {
   (width, size) = (land.width, land.heights.size)
   terrain.sizes_agree(land)
   loops_add_up(border, size)
-  run_outside_is_even(border, size, width)
   prove border.around(cell - width - 1)
       + border.around(cell - width)
       + border.around(cell - 1)
@@ -185,13 +144,6 @@ proof fn crossings_cancel(land: Terrain, cell: Int, part: Part, hole: Part) {
   triangle_is_even(border, cell - width - 1, 0)
   triangle_is_even(border, cell + 1, 1)
   prove not border.hole.has(cell)
-  prove border.crossing(cell + 1, cell + width)
-      + border.crossing(cell + width, cell + width - 1)
-      + border.crossing(cell + width - 1, cell - 1)
-      + border.crossing(cell - 1, cell - width)
-      + border.crossing(cell - width, cell - width + 1)
-      + border.crossing(cell - width + 1, cell + 1)
-    == 0
 }
 
 // The same, from the masks of the neighbors that are the part's tiles and that are in the hole.
@@ -242,13 +194,8 @@ proof fn hole_keeps_gaps(land: Terrain, cell: Int, neighbors: Ring, hole: Part, 
         or has_bit(in_hole, side) == has_bit(in_hole, next))
   } by {
     terrain.step_has_same_flanks(land, cell, side)
-    prove land.beside(land.beside(cell, (side + 1) % 6), (side + 5) % 6)
-        == land.beside(cell, side) by {
-      cases side
-    }
+    prove land.beside(land.beside(cell, (side + 1) % 6), (side + 5) % 6) == land.beside(cell, side)
   }
-
-  prove keeps_gaps(neighbors, in_hole) by bits
 }
 
 // A cell with one gap in a hole and one outside it is on a loop, and so isn't a cut.
@@ -270,6 +217,5 @@ pub proof fn loop_bypasses(land: Terrain, cell: Int, neighbors: Ring, hole: Part
     }
 
     arcs_beside_one_hole_agree(neighbors, inside, in_hole)
-    all_or_none_around(land, cell, neighbors, part)
   }
 }

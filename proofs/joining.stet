@@ -1,7 +1,7 @@
 // Why lifting a tile leaves the cluster whole, in terms of cells. Nothing here is compiled.
 import ../hex { Hex }
 import ../rules { can_lift, has_all_or_none, is_attached, is_sealed, is_whole, height_without }
-import ./terrain { Terrain, no_cell, beside_is_toward, side_toward, sizes_agree, toward_is_beside }
+import ./terrain { Terrain, no_cell, side_toward, toward_is_beside }
 
 // Some of the cells.
 pub spec data Part { members: List<Bool> }
@@ -47,15 +47,6 @@ pub spec fn is_free(land: Terrain, cell: Int) -> Bool {
   land.height(cell) > 1 or (land.has(cell) and is_bypassed(land, cell))
 }
 
-pub proof fn closed_step(land: Terrain, gone: Int, part: Part, cell: Int, side: Int) {
-  spec near = land.beside(cell, side)
-
-  require is_closed(land, gone, part), 0 <= side < 6
-  require land.has(cell), land.has(near), cell != gone, near != gone
-
-  claim part.has(cell) == part.has(near)
-}
-
 pub proof fn free_tile_can_be_lifted(land: Terrain, hex: Hex) {
   require is_free(land, land.cell_of(hex))
   claim can_lift(land, hex)
@@ -75,7 +66,6 @@ pub proof fn free_cell_can_be_lifted(land: Terrain, cell: Int) {
     land.cell_of(land.hex_of(cell)) == cell,
     can_lift(land, land.hex_of(cell))
 
-  sizes_agree(land)
   free_tile_can_be_lifted(land, land.hex_of(cell))
 }
 
@@ -85,10 +75,8 @@ proof fn rest_is_whole(land: Terrain, hex: Hex, part: SpecSet<Hex>) {
   require is_free(land, land.cell_of(hex)), is_whole(land, none), is_sealed(land, hex, part)
   claim has_all_or_none(land, hex, part)
 
-  if land.height_at(hex) > 1 {
-    prove is_sealed(land, none, part)
-    whole_part(land, none, part)
-  } else {
+  // Lifting a tile off a stack leaves the same hexes occupied.
+  if land.height_at(hex) == 1 {
     neighbors_go_together(land, hex, part)
     is_inside = any near: Hex {
       near.touches(hex) and land.height_at(near) > 0 and part.has(near)
@@ -96,14 +84,7 @@ proof fn rest_is_whole(land: Terrain, hex: Hex, part: SpecSet<Hex>) {
 
     larger = if is_inside { part.with_key(hex) } else { part.without(hex) }
     prove is_sealed(land, none, larger)
-    whole_part(land, none, larger)
-    prove every other: Hex { other == hex or larger.has(other) == part.has(other) }
   }
-}
-
-proof fn whole_part(land: Terrain, lifted: Hex?, part: SpecSet<Hex>) {
-  require is_whole(land, lifted), is_sealed(land, lifted, part)
-  claim has_all_or_none(land, lifted, part)
 }
 
 proof fn neighbors_go_together(land: Terrain, hex: Hex, part: SpecSet<Hex>) {
@@ -119,9 +100,7 @@ proof fn neighbors_go_together(land: Terrain, hex: Hex, part: SpecSet<Hex>) {
     }
   } by {
     toward_is_beside(land, hex, side_toward(hex, one), one)
-    toward_is_beside(land, hex, side_toward(hex, other), other)
     cells_are_closed(land, hex, part)
-    prove has_all_or_none_around(land, land.cell_of(hex), cells_in(land, part))
   }
 }
 
@@ -136,23 +115,6 @@ spec fn cells_in(land: Terrain, part: SpecSet<Hex>) -> Part {
 proof fn cells_are_closed(land: Terrain, hex: Hex, part: SpecSet<Hex>) {
   require is_sealed(land, hex, part)
   claim is_closed(land, land.cell_of(hex), cells_in(land, part))
-
-  gone = land.cell_of(hex)
-  cells = cells_in(land, part)
-  prove every cell in 0..land.heights.size {
-    every side in 0..6 {
-      spec near = land.beside(cell, side)
-      if land.has(cell) and land.has(near) and cell != gone and near != gone {
-        cells.has(cell) == cells.has(near)
-      }
-    }
-  } by {
-    beside_is_toward(land, cell, side)
-    (from, to) = (land.hexes[cell], land.hexes[land.beside(cell, side)])
-    prove from.touches(to)
-      and height_without(land, hex, from) > 0
-      and height_without(land, hex, to) > 0
-  }
 }
 
 // Tiles that are in one piece stay so when another is put on them or beside them, or nothing is.
@@ -165,13 +127,6 @@ pub proof fn landing_keeps_whole(land: Terrain, lifted: Hex?, to: Hex?, after: T
 
   require every hex: Hex { height_without(land, lifted, hex) >= 0 }
   claim is_whole(after, none)
-
-  prove every part: SpecSet<Hex> {
-    if is_sealed(after, none, part) { has_all_or_none(after, none, part) }
-  } by {
-    prove is_sealed(land, lifted, part)
-    whole_part(land, lifted, part)
-  }
 }
 
 // Says whether a cell is occupied or on the rim, once the top tile of `lifted` is in the air.
@@ -184,20 +139,8 @@ pub proof fn held_is_attached(land: Terrain, hex: Hex) {
   spec cell = land.cell_of(hex)
   claim is_attached(land, none, hex) == (cell >= 0 and is_held(land, no_cell, cell))
 
-  prove every other: Hex {
-    if land.height_at(other) > 0 and other.touches(hex) {
-      cell >= 0 and is_held(land, no_cell, cell)
-    }
-  } by {
-    toward_is_beside(land, hex, side_toward(hex, other), other)
-  }
-
   prove every side in 0..6 {
     if cell >= 0 and land.has(land.beside(cell, side)) { is_attached(land, none, hex) }
-  } by {
-    beside_is_toward(land, cell, side)
-    other = land.hexes[land.beside(cell, side)]
-    prove height_without(land, none, other) > 0 and other.touches(hex)
   }
 }
 

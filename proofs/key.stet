@@ -85,13 +85,6 @@ proof fn table_has_each_place(anchor: SmallCell, cell: SmallCell) {
   }
 
   prove spread(cell) == cell % width + 2 * width * (cell / width) by bits
-  prove spread(anchor) == anchor % width + 2 * width * (anchor / width) by bits
-
-  index = spread(cell) - spread(anchor)
-  if index >= 0 {
-    prove (index + width) / (2 * width) == cell / width - anchor / width
-    prove near.places[index] == place_numbered(index)
-  }
 }
 
 // Says whether each tile of one set is in the other, once the anchor has drifted.
@@ -134,7 +127,6 @@ proof fn drifted_tiles_same_total(
     drift_is_ignored(from, first.hex, to, hex, first.level, first.tile)
     drifted_tiles_same_total(from, to, tiles.without(first), others.without(twin))
   } else {
-    prove tiles.size() == 0
     prove others.keys().first() is none
   }
 }

@@ -31,32 +31,19 @@ spec fn is_straight_move(land: Terrain, start: Int, move: Entry) -> Bool {
   is_entry(move, start, end_of(move), :straight, 0) and is_straight(land, start, end_of(move))
 }
 
-spec fn has_straight_moves(land: Terrain, start: Int, entries: [u8], count: Int) -> Bool {
-  every index in 0..count { is_straight_move(land, start, at(entries, index)) }
-}
-
 proof fn safe_step_is_straight(land: Terrain, start: Int, end: Int) {
   spec (from, to) = (land.hex_of(start), land.hex_of(end))
 
   require is_safe_step(land, from, from, to)
 
   claim is_straight(land, start, end)
-
-  prove land.hex_of(start).touches(land.hex_of(end))
-  line.is_between_its_ends(
-    [land.hex_of(start), land.hex_of(end)],
-    terrain.side_toward(land.hex_of(start), land.hex_of(end)),
-  )
 }
 
 proof fn step_is_straight(land: Terrain, start: Int, side: Side) {
   require land.width == width, land.has(start), stepping.may_step(land, start, start, side)
   claim is_straight(land, start, start + offsets[side])
 
-  prove land.beside(start, side) == start + offsets[side] by { cases side }
-
   stepping.step_is_safe(land, start, start, side)
-  safe_step_is_straight(land, start, start + offsets[side])
 }
 
 // Says whether a move is one slide longer than another, which is itself a chain of slides.
@@ -95,8 +82,6 @@ pub proof fn crept_moves_are_sound(land: Terrain, start: Int, entries: [u8], cou
     if detail_of(move) == 0 {
       sliding.slide_is_safe(land, start, start, end_of(move))
       safe_step_is_straight(land, start, end_of(move))
-    } else {
-      prove is_crept(land, start, entries, index - detail_of(move))
     }
   }
 }
@@ -128,14 +113,10 @@ proof fn tables_have_slides(occupied: Ring) {
   spec slides = ring.slides(occupied)
   claim slides == 0 or any side in 0..6 {
     has_bit(slides, side) and first_offsets[slides] == offsets[side]
-  } by {
-    cases occupied
   }
 
   claim slides == 0 or any side in 0..6 {
     has_bit(slides, side) and second_offsets[slides] == offsets[side]
-  } by {
-    cases occupied
   }
 }
 
@@ -146,8 +127,6 @@ proof fn junction_has_slides(tracks: Tracks, previous: Int, cell: Int) {
       is_slide(tracks.land, tracks.lifted, cell, cell + offsets[side])
     }
   }
-
-  prove tracks.land.height_without(tracks.lifted, cell) == 0
 
   sliding.slides_of_ring(tracks.land, tracks.lifted, cell)
 }
@@ -221,15 +200,12 @@ pub proof fn sound_move_is_attached(land: Terrain, entries: [u8], index: Int) {
   if trail_of(move) == :straight {
     path = line_between(lifted, to)
     prove path[0] == lifted and path.last() == to
-    prove rules.is_safe_path(land, path)
     stepping.path_is_attached(land, path)
   } else if trail_of(move) == :follows {
     previous = end_of(at(entries, index - detail_of(move)))
     sliding.slide_is_safe(land, start, previous, end)
     stepping.step_is_attached(land, lifted, land.hex_of(previous), to)
   } else {
-    previous = coasted(land, start, detail_of(move) % 2 == 1, detail_of(move) / 2).0
     coast_is_safe(land, move, detail_of(move) / 2)
-    stepping.step_is_attached(land, lifted, land.hex_of(previous), to)
   }
 }

@@ -32,28 +32,6 @@ spec fn SmallBoard.heights(self) -> [Int] {
 
 proof fn cells_are_laid_out(board: SmallBoard) {
   claim is_laid_out(width, board.hexes(), board.heights())
-
-  (hexes, heights) = (board.hexes(), board.heights())
-  prove every cell in 0..area { board.window.cell_of(hexes[cell]) == cell } by {
-    small_window.cells_are_kept(board.window, cell)
-  }
-
-  prove every cell in 0..area {
-    every side in 0..6 {
-      spec near = cell + offset(width, side)
-      if heights[cell] > 0 {
-        0 <= near < area and is_toward(hexes[cell], side, hexes[near])
-      }
-    }
-  } by {
-    small_window.neighbors_are_kept(board.window, cell, side)
-  }
-}
-
-proof fn owner_is_above_piece(packed: u8, owner: u8) {
-  require owner < owner_count
-  claim (packed & ~(piece_count - 1) == owner * piece_count)
-    == (packed / piece_count == owner) by bits
 }
 
 spec fn cells_of(set: SmallBitboard) -> Part {

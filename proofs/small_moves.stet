@@ -69,19 +69,12 @@ proof fn entries_are_added(
   )
   claim every index in first..first + count {
     start_of(at(entries, index)) == start and is_listed(land, ways, entries, index)
-  } by {
-    added = entries[first * entry.size..first * entry.size + quick.room]
-    prove every other in 0..count { at(added, other) == at(entries, first + other) }
-    prove is_sound(land, added, index - first) and at(added, index - first) == at(entries, index)
-    prove is_sound(land, entries, index)
   }
 }
 
 proof fn own_ring_is_kept(grid: SmallGrid, land: Terrain, cell: InnerCell) {
   require shows(grid, land, no_cell)
   claim grid.ring_of(cell) == ring_of(land, cell, cell)
-
-  ring.same_sides(grid.ring_of(cell), ring_of(land, cell, cell))
 }
 
 // Only two stacks of two or more can block a step to or from the top of a tile.
@@ -99,16 +92,7 @@ proof fn first_steps_are_safe(grid: SmallGrid, land: Terrain, start: InnerCell) 
     )
   }
 
-  prove every side in 0..6 { land.beside(start, side) == start + offsets[side] }
   stepping.slides_are_steps(land, start, start, grid.ring_of(start))
-  prove every side in 0..6 {
-    if not grid.has_tall_gate(start)
-        and (grid.is_stacked(start) or has_bit(grid.ring_of(start), side)) {
-      stepping.may_step(land, start, start, side)
-    }
-  } by {
-    cases side
-  }
 }
 
 proof fn listed_move_is_safe(moves: SmallMoves, index: Int) {
@@ -116,7 +100,6 @@ proof fn listed_move_is_safe(moves: SmallMoves, index: Int) {
   claim is_safe_move(moves.land(), moves.from(index), moves.to(index))
 
   move = at(moves.entries, index)
-  prove is_listed(moves.land(), moves.paths.ways, moves.entries, index)
   joining.free_cell_can_be_lifted(moves.land(), start_of(move))
   if trail_of(move) == :searched {
     stepping.path_is_attached(moves.land(), moves.paths.ways[detail_of(move)])

@@ -4,10 +4,9 @@ import ../hex { Hex }
 import ../line
 import ../ring { Ring }
 import ../rules {
-  can_lift, flanks, height_without, is_attached, is_hop, is_safe_path, is_safe_step, is_squeezed,
-  is_walk, keeps_contact,
+  can_lift, height_without, is_attached, is_hop, is_safe_path, is_safe_step, is_walk,
 }
-import ./terrain { Terrain, beside_is_toward, is_toward, side_toward, toward_is_beside }
+import ./terrain { Terrain, is_toward }
 
 // The heights at both ends of a step, and on both flanks, while the tile from `start` is in the
 // air.
@@ -56,43 +55,12 @@ pub proof fn step_is_toward(land: Terrain, start: Int, cell: Int, side: Int) {
   claim land.has_cell(cell), land.has_cell(to), is_toward(land.hex_of(cell), side, land.hex_of(to))
 
   terrain.step_has_same_flanks(land, cell, side)
-  if land.has(cell) or land.has(to) {
-    beside_is_toward(land, cell, side)
-  } else if land.has(land.beside(cell, (side + 5) % 6)) {
-    beside_is_toward(land, cell, (side + 5) % 6)
-    beside_is_toward(land, to, (side + 4) % 6)
-    prove is_toward(land.hex_of(cell), side, land.hex_of(to)) by { cases side }
-  } else {
-    beside_is_toward(land, cell, (side + 1) % 6)
-    beside_is_toward(land, to, (side + 2) % 6)
-    prove is_toward(land.hex_of(cell), side, land.hex_of(to)) by { cases side }
-  }
-}
-
-// Says whether a step has a tile on both flanks.
-pub spec fn is_gate(land: Terrain, start: Int, cell: Int, side: Int) -> Bool {
-  (_, _, left, right) = heights_at(land, start, cell, side)
-  left > 0 and right > 0
 }
 
 proof fn heights_agree(land: Terrain, start: Int, cell: Int) {
   require land.has(start), land.has_cell(cell)
   claim height_without(land, land.hex_of(start), land.hex_of(cell))
     == land.height_without(start, cell)
-
-  terrain.sizes_agree(land)
-  prove land.cell_of(land.hex_of(cell)) == cell and land.cell_of(land.hex_of(start)) == start
-}
-
-proof fn flanks_are_to_each_side(from: Hex, side: Int, to: Hex) {
-  require 0 <= side < 6, is_toward(from, side, to)
-  claim from.touches(to)
-  claim every hex: Hex {
-    flanks(hex, from, to)
-      == (is_toward(from, (side + 5) % 6, hex) or is_toward(from, (side + 1) % 6, hex))
-  } by {
-    cases side
-  }
 }
 
 proof fn neighbor_has_its_height(land: Terrain, start: Int, cell: Int, side: Int) {
@@ -103,17 +71,12 @@ proof fn neighbor_has_its_height(land: Terrain, start: Int, cell: Int, side: Int
     if is_toward(land.hex_of(cell), side, hex) and land.height_at(hex) > 0 {
       hex == land.hex_of(near) and land.has(near)
     }
-  } by {
-    toward_is_beside(land, land.hex_of(cell), side, hex)
   }
 
   claim if land.has(near) {
     is_toward(land.hex_of(cell), side, land.hex_of(near))
       and height_without(land, land.hex_of(start), land.hex_of(near))
         == land.height_without(start, near)
-  } by {
-    beside_is_toward(land, cell, side)
-    heights_agree(land, start, near)
   }
 }
 
@@ -126,15 +89,10 @@ pub proof fn step_is_safe(land: Terrain, start: Int, cell: Int, side: Int) {
     is_toward(land.hex_of(cell), side, land.hex_of(near))
   claim is_safe_step(land, land.hex_of(start), land.hex_of(cell), land.hex_of(near))
 
-  (lifted, from, to) = (land.hex_of(start), land.hex_of(cell), land.hex_of(near))
   step_is_toward(land, start, cell, side)
   heights_agree(land, start, cell)
-  heights_agree(land, start, near)
-  flanks_are_to_each_side(from, side, to)
   neighbor_has_its_height(land, start, cell, (side + 5) % 6)
   neighbor_has_its_height(land, start, cell, (side + 1) % 6)
-  prove keeps_contact(land, lifted, from, to)
-  prove not is_squeezed(land, lifted, from, to)
 }
 
 // Says whether a path leaves the table and goes straight to one side, over nothing but tiles.
@@ -151,8 +109,6 @@ pub proof fn line_goes_on(land: Terrain, side: Int, path: [Hex], cell: Int) {
   spec near = land.beside(cell, side)
   claim land.has_cell(near), is_line(land, side, path + [land.hex_of(near)])
   claim land.height_at(land.hex_of(near)) == land.height(near)
-
-  beside_is_toward(land, cell, side)
 }
 
 pub proof fn line_is_hop(land: Terrain, side: Int, path: [Hex]) {
@@ -161,14 +117,11 @@ pub proof fn line_is_hop(land: Terrain, side: Int, path: [Hex]) {
   claim is_hop(land, path)
 
   prove every i in 1..path.size { path[i] != path[0] } by { line.goes_forward(path, side, i) }
-  prove is_toward(path[0], side, path[1])
 }
 
 pub proof fn step_is_attached(land: Terrain, lifted: Hex, from: Hex, to: Hex) {
   require is_safe_step(land, lifted, from, to)
   claim is_attached(land, lifted, to)
-
-  prove from.touches(to) and keeps_contact(land, lifted, from, to)
 }
 
 pub proof fn path_is_attached(land: Terrain, path: [Hex]) {
@@ -179,9 +132,6 @@ pub proof fn path_is_attached(land: Terrain, path: [Hex]) {
       step_is_attached(land, path[0], path[index - 1], path[index])
     } else if index < path.size - 1 {
       prove height_without(land, path[0], path[index]) > 0
-    } else {
-      prove height_without(land, path[0], path[index - 1]) > 0
-        and path[index - 1].touches(path[index])
     }
   }
 }

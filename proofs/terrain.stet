@@ -100,18 +100,6 @@ pub proof fn sizes_agree(land: Terrain) {
   claim land.width >= 3, land.hexes.size == land.heights.size
 }
 
-// Two cells that are side by side stand for neighboring hexes, if either is occupied.
-pub proof fn beside_is_toward(land: Terrain, cell: Int, side: Int) {
-  require 0 <= side < 6, land.has(cell) or land.has(land.beside(cell, side))
-  claim land.hexes.get(cell) is some(from)
-    and land.hexes.get(land.beside(cell, side)) is some(to)
-    and is_toward(from, side, to)
-
-  if not land.has(cell) {
-    prove land.beside(land.beside(cell, side), (side + 3) % 6) == cell by { cases side }
-  }
-}
-
 // Two neighboring hexes have cells that are side by side, if either is occupied.
 pub proof fn toward_is_beside(land: Terrain, from: Hex, side: Int, to: Hex) {
   require 0 <= side < 6,
@@ -119,17 +107,6 @@ pub proof fn toward_is_beside(land: Terrain, from: Hex, side: Int, to: Hex) {
     land.height_at(from) > 0 or land.height_at(to) > 0
   claim land.cell_of(to) == land.beside(land.cell_of(from), side)
   claim land.cell_of(from) >= 0, land.cell_of(to) >= 0
-
-  if land.height_at(from) > 0 {
-    beside_is_toward(land, land.cell_of(from), side)
-  } else {
-    back = (side + 3) % 6
-    prove is_toward(to, back, from) and offset(land.width, back) == -offset(land.width, side) by {
-      cases side
-    }
-
-    beside_is_toward(land, land.cell_of(to), back)
-  }
 }
 
 // The side of `from` that `to` is on.
@@ -154,7 +131,7 @@ pub proof fn step_has_same_flanks(land: Terrain, cell: Int, side: Int) {
   require 0 <= side < 6
 
   spec to = land.beside(cell, side)
-  claim land.beside(to, (side + 3) % 6) == cell by { cases side }
-  claim land.beside(to, (side + 4) % 6) == land.beside(cell, (side + 5) % 6) by { cases side }
-  claim land.beside(to, (side + 2) % 6) == land.beside(cell, (side + 1) % 6) by { cases side }
+  claim land.beside(to, (side + 3) % 6) == cell
+  claim land.beside(to, (side + 4) % 6) == land.beside(cell, (side + 5) % 6)
+  claim land.beside(to, (side + 2) % 6) == land.beside(cell, (side + 1) % 6)
 }

@@ -35,17 +35,9 @@ pub spec fn is_saved(saved: Saved, land: Terrain, cell: Int) -> Bool {
         + 0x100_0000 * bend_at(land, cell + 2)
 }
 
-proof fn nothing_has_no_rings() {
-  claim every cell in 0..area { ring_of(Terrain.empty(), no_cell, cell) == 0 } by {
-    ring.same_sides(ring_of(Terrain.empty(), no_cell, cell), 0)
-  }
-}
-
 pub proof fn grid_has_ring(grid: SmallGrid, land: Terrain, cell: SmallCell) {
   require shows(grid, land, no_cell)
   claim grid.ring_of(cell) == ring_of(land, no_cell, cell)
-
-  ring.same_sides(grid.ring_of(cell), ring_of(land, no_cell, cell))
 }
 
 proof fn ring_loses_lifted(grid: SmallGrid, land: Terrain, cell: InnerCell, side: ring.Side) {
@@ -57,13 +49,9 @@ proof fn ring_loses_lifted(grid: SmallGrid, land: Terrain, cell: InnerCell, side
 
   prove every other in 0..6 {
     has_bit(rest, other) == (has_bit(grid.bytes[near], other) and other != (side + 3) % 6)
-  } by {
-    cases side
   }
 
-  prove every other in 0..6 { (near + offsets[other] == cell) == (other == (side + 3) % 6) } by {
-    cases side
-  }
+  prove every other in 0..6 { (near + offsets[other] == cell) == (other == (side + 3) % 6) }
 
   ring.same_sides(rest, ring_of(land, cell, near))
 }
@@ -72,9 +60,6 @@ proof fn other_rings_are_kept(land: Terrain, cell: Int) {
   claim every other in 0..area {
     (any side in 0..6 { other == cell + offsets[side] })
       or ring_of(land, cell, other) == ring_of(land, no_cell, other)
-  } by {
-    prove every side in 0..6 { other + offsets[side] != cell }
-    ring.same_sides(ring_of(land, cell, other), ring_of(land, no_cell, other))
   }
 }
 
@@ -89,16 +74,10 @@ spec fn leads_on(slides: Ring, bend: Int, side: Int) -> Bool {
 
 proof fn table_is_right(occupied: Ring) {
   spec (slides, bend) = (ring.slides(occupied), bend_by_ring[occupied])
-  claim if bend >= junction_flag {
-    bend - junction_flag == slides and slides.count_ones() == 4
-  } by {
-    cases occupied
-  }
+  claim if bend >= junction_flag { bend - junction_flag == slides and slides.count_ones() == 4 }
 
   claim every side in 0..6 {
     if bend < junction_flag and has_bit(slides, side) { leads_on(slides, bend, side) }
-  } by {
-    cases occupied
   }
 }
 
@@ -124,14 +103,10 @@ proof fn track_goes_on(land: Terrain, lifted: Int, previous: Int, cell: Int) {
   if is_slide(land, lifted, previous, cell) and bend_by_ring[occupied] < junction_flag {
     side = side_between(previous, cell)
     back = (side + 3) % 6
-    prove cell == previous + offsets[side] and slides_toward(land, lifted, previous, side)
-    prove previous == cell + offsets[back] and slides_toward(land, lifted, cell, back) by {
-      cases side
-    }
+    prove previous == cell + offsets[back] and slides_toward(land, lifted, cell, back)
 
     prove has_bit(ring.slides(occupied), back)
     table_is_right(occupied)
-    prove leads_on(ring.slides(occupied), bend_by_ring[occupied], back)
     slides_of_ring(land, lifted, cell)
   }
 }
@@ -154,7 +129,5 @@ pub proof fn slide_is_safe(land: Terrain, lifted: Int, from: Int, to: Int) {
   claim land.height_without(lifted, to) == 0
 
   side = side_between(from, to)
-  prove to == from + offsets[side] and slides_toward(land, lifted, from, side)
-  prove to == land.beside(from, side) and may_step(land, lifted, from, side) by { cases side }
   stepping.step_is_safe(land, lifted, from, side)
 }

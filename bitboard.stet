@@ -75,9 +75,13 @@ pub fn Bitboard.first_from(self, start: Cell) -> Cell? {
 
   var at = start
   while at < @window.area() {
-    bits = u64(@bits_from(at))
+    bits = @bytes.load_le64(at >> 3) >> (at & 7)
+    prove every bit in 0..64 {
+      has_bit(bits, bit) == (bit < 64 - at % 8 and @holds(at + bit))
+    }
+
     if bits != 0 { return at + masks.first_set_bit(bits) }
-    at += 32
+    at += 64 - (at & 7)
   }
 
   none

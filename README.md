@@ -80,17 +80,32 @@ These times are from one core of an AMD EPYC. To measure your own, run `stet bui
 On the small board a `Cluster` takes about 700 bytes, and copying it allocates nothing. A `Moves` takes about 3 KB, and 8 bytes for each move. On the large board each also takes 8 bytes for every hex of the window, which is at least 8 KB. So there, memory follows the area that the cluster spans, and not its tiles: a diagonal line of 1,000 takes about 40 MB. A `:route` tries every path, and its cost can grow fivefold with each `:onto`.
 
 ## What's proved, and what's tested
-Proved, for calls that don't panic:
-- Given which of a hex's six neighbors are occupied, the slide mask has exactly the steps that go into an empty hex along one tile, and so none that squeezes between two. Knowing which neighbors are occupied, and chaining steps into moves, are only tested.
-- Wherever a window of either size is, a hex inside it converts to a cell and back unchanged, and so does each cell. Copying the tiles to a new window, and packing a small board's moves, are only tested.
-- A tile adds the same to the key when it and the cluster's first hex have shifted together. Finding that hex and keeping the key up to date, which a small board does partly from a table, are only tested.
-- A refused `place`, `remove`, `play` or `undo` changes nothing. When they refuse is only tested.
+The proofs say that nothing unsafe is offered or done. That every legal move *is* offered is only tested, so code that listed no moves would pass the proofs and fail the tests.
 
-Tested, on generated positions and games, against a plain model that has no window or bits (tests/model.tests):
-- The cluster is whole at every step of every move, and exactly the right tiles are pinned.
-- Covered tiles don't move, and each legal move is listed once, with a legal path. The order of the moves, their paths and the key's value are exactly the model's.
-- Recentering, or changing the kind of board, changes no coordinate, move, path or key, and a key depends on neither drift nor history.
+### Proved
+These hold on both kinds of board, for any pieces and any number of players, for calls that return. rules.stet says what the words mean, the claims are on the calls in cluster.stet, and the lemmas are in proofs/.
 
-The demo's Hive also has the usual counts of opening lines ("perft"), tested to depth 5. The benchmark prints depth 7, which is 181,641,900.
+- **The cluster stays in one piece.** `place` and `remove` keep it whole. Each move that `generate`, `generate_from` or `generate_as` lists leaves it whole while the tile is in the air, and at every hex of the path that you read. A move from those or from `find_move` leaves it whole when it's played in that position. A tile that `is_pinned` calls free can be lifted.
+- **No tile squeezes through.** The path that you read starts and ends where its move does. Either it's a straight hop from the table over occupied hexes, or each step goes to a neighboring hex, keeps in touch with another tile, and passes between no two stacks that are taller than both of its ends. So no step from the table to the table passes between two tiles.
+- **A covered tile never moves.** `play` and `undo` move the top tile of one hex to the top of another, `place` adds a top tile, `remove` takes one, and every other tile stays where it was. `generate` only lists hexes whose top tile is that owner's.
+- **Recentering changes no coordinates.** The line above holds when the window moves or the tiles change boards, and `top`, `height` and `tiles_at` read those same stacks.
+- **The key ignores drift, windows and history.** After `place`, `remove` and `play`, two clusters with the same arrangement have the same key, wherever they lie.
+- **A move that was just played can be undone,** which brings back every stack and the key.
+- **A refused `place`, `remove`, `play` or `undo` changes nothing.**
 
-Indexes and arithmetic that the compiler can't prove safe are checked at run time.
+### Where the proofs stop
+- `play` and `undo` recognize a position by a 64-bit hash, and nothing proves that another position can't share it. If one did, the cluster could split, or `undo` could leave a wrong key. Refusing such a move is only tested, and so is taking back a whole game.
+- They don't say that a path suits its piece's gaits, as that a `:creep(2)` takes at most two slides and doesn't hop.
+- They show that recentering keeps every move safe, but not that it keeps the same moves.
+- They don't say that a call returns. Indexes and arithmetic that the compiler can't prove safe are checked at run time, and so is that a large board's new window holds every tile.
+
+### Only tested
+On generated positions and games, mostly against a plain model that has no window or bits (tests/model.tests):
+- Each legal move is listed once, by a path that its piece can take. The order of the moves, their paths and the key's value are exactly the model's.
+- No tile is called pinned that could be lifted, and no call is refused that should be allowed. Each refusal gives the right reason.
+- Recentering, or changing the kind of board, changes no move or path.
+- `each_top` and `each_on_rim` visit the right hexes, in order.
+- Different small positions have different keys.
+- Games of three to seven players agree with the model, as does each owner and piece that a small board can hold, and some that it can't.
+
+The same tests check the proved rules too. The demo's Hive has the usual counts of opening lines ("perft"), tested to depth 5. The benchmark prints depth 7, which is 181,641,900.

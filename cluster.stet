@@ -33,8 +33,6 @@ Refusal is Shown {
 // A move that has been made, which `undo` can take back.
 pub type Played { from: Hex, to: Hex, key_before: PositionKey, stamp_after: u64 }
 
-// Between calls, the tiles are connected and the key is theirs. Each method claims to keep that. It
-// can't be a claim of the type, since `play` and `undo` trust a hash.
 pub type Cluster {
   pieces: Frozen<Pieces>,
   board: Board,
@@ -42,6 +40,8 @@ pub type Cluster {
   pub readonly tile_count: Size = 0,
   tile_hexes: ProofOnly<List<Hex>> = proof_only([]),  // one for each tile
 }
+  // Whatever calls have been made, the tiles are in one piece and the key is theirs.
+  claim @is_whole(), @has_true_key()
   claim @tile_hexes.size == @tile_count
   claim every hex: Hex { @tile_hexes.count_of(hex) == @board.stack(hex).size }
 
@@ -56,7 +56,7 @@ spec fn Cluster.terrain(self) -> Terrain {
   @board.terrain()
 }
 
-pub spec fn Cluster.is_whole(self) -> Bool { rules.is_whole(@terrain(), none) }
+pub spec fn Cluster.is_whole(self) -> Bool { rules.is_whole(@board.terrain(), none) }
 
 // Says whether the key is that of the tiles as they lie.
 pub spec fn Cluster.has_true_key(self) -> Bool {
@@ -86,7 +86,6 @@ spec fn is_top_moved(before: Cluster, after: Cluster, from: Hex, to: Hex) -> Boo
 
 // Returns an empty table, for a game with these kinds of piece.
 pub fn Cluster.new(take pieces: List<Piece>) -> Cluster {
-  claim result.is_whole(), result.has_true_key()
   claim every hex: Hex { result.stack(hex) == [] }
 
   Cluster { pieces: Frozen.of(Pieces.of(pieces)), board: Board.around(Hex(0, 0)) }
@@ -185,13 +184,6 @@ pub fn Cluster.find_move(self, from: Hex, to: Hex) -> Move fails Refusal {
 
 // Makes a move that was generated for this position, by this cluster or any other.
 pub fn Cluster.play(edit self, move: Move) -> ignorable Played fails Refusal {
-  claim if (old self).has_true_key() { @has_true_key() }
-
-  // That a move's stamp only matches the position where it was found safe is tested, not proved.
-  claim if (old self).is_whole() and is_safe_move((old self).terrain(), move.from, move.to) {
-    @is_whole()
-  }
-
   // A covered tile never moves.
   claim if succeeds { is_top_moved(old self, self, move.from, move.to) }
   claim if succeeds {
@@ -209,9 +201,7 @@ pub fn Cluster.play(edit self, move: Move) -> ignorable Played fails Refusal {
   tile = lift(edit @board, edit @position_key, move.from)
   put(edit @board, edit @position_key, move.to, tile)
   @tile_hexes = proof_only(without_one(@tile_hexes, move.from) + [move.to])
-  proof if (old self).is_whole() and is_safe_move((old self).terrain(), move.from, move.to) {
-    joining.landing_keeps_whole((old self).terrain(), move.from, move.to, @terrain())
-  }
+  proof joining.landing_keeps_whole((old self).terrain(), move.from, move.to, @board.terrain())
 
   Played { from: move.from, to: move.to, key_before, stamp_after: @position_key.stamp() }
 }
@@ -233,8 +223,6 @@ pub fn Cluster.undo(edit self, played: Played) fails Refusal {
 
 // Adds a tile beside the cluster, or on top of one of its stacks. The first can go anywhere.
 pub fn Cluster.place(edit self, hex: Hex, tile: Tile) fails Refusal {
-  claim if (old self).has_true_key() { @has_true_key() }
-  claim if (old self).is_whole() { @is_whole() }
   claim if succeeds { @stack(hex) == (old self).stack(hex) + [tile] }
   claim every other: Hex { other == hex or @stack(other) == (old self).stack(other) }
   claim if fails { identical(self, old self) }
@@ -251,17 +239,15 @@ pub fn Cluster.place(edit self, hex: Hex, tile: Tile) fails Refusal {
   put(edit @board, edit @position_key, hex, tile)
   @tile_count += 1
   @tile_hexes = proof_only(@tile_hexes + [hex])
-  proof if (old self).is_whole() and (old self).tile_count > 0 {
-    joining.landing_keeps_whole((old self).terrain(), none, hex, @terrain())
+  proof if (old self).tile_count > 0 {
+    joining.landing_keeps_whole((old self).terrain(), none, hex, @board.terrain())
   }
 
-  proof if (old self).tile_count == 0 { joining.one_hex_is_whole(@terrain(), hex) }
+  proof if (old self).tile_count == 0 { joining.one_hex_is_whole(@board.terrain(), hex) }
 }
 
 // Takes the top tile of a hex off the table, as for a capture or to undo a placement.
 pub fn Cluster.remove(edit self, hex: Hex) -> ignorable Tile fails Refusal {
-  claim if (old self).has_true_key() { @has_true_key() }
-  claim if (old self).is_whole() { @is_whole() }
   claim if succeeds { (old self).stack(hex) == @stack(hex) + [result] }
   claim every other: Hex { other == hex or @stack(other) == (old self).stack(other) }
   claim if fails { identical(self, old self) }
@@ -273,9 +259,7 @@ pub fn Cluster.remove(edit self, hex: Hex) -> ignorable Tile fails Refusal {
   @board.follow_anchor(edit @position_key)
   @tile_count -= 1
   @tile_hexes = proof_only(without_one(@tile_hexes, hex))
-  proof if (old self).is_whole() {
-    joining.landing_keeps_whole((old self).terrain(), hex, none, @terrain())
-  }
+  proof joining.landing_keeps_whole((old self).terrain(), hex, none, @board.terrain())
 
   tile
 }

@@ -14,7 +14,6 @@ pub spec fn Cluster.lies_in(self, other: Cluster, from: Hex, to: Hex) -> Bool {
 // The same arrangement has the same key, wherever it lies, whichever window and kind of board hold
 // it, and however it was reached.
 pub proof fn key_ignores_drift(one: Cluster, other: Cluster, from: Hex, to: Hex) {
-  require one.has_true_key(), other.has_true_key()
   require one.lies_in(other, from, to), other.lies_in(one, to, from)
   claim one.key() == other.key()
 
@@ -38,14 +37,7 @@ pub fn undo_takes_a_move_back(start: Cluster, move: Move) -> ProofOnly<Bool> {
   played = cluster.play(move) catch _ { return proof_only(true) }
   cluster.undo(played)
   prove every hex: Hex { cluster.stack(hex) == start.stack(hex) }
-  proof if start.is_whole() {
-    joining.landing_keeps_whole(start.terrain(), none, none, cluster.terrain())
-  }
-
   proof_only(
-    (every hex: Hex { cluster.stack(hex) == start.stack(hex) })
-      and cluster.key() == start.key()
-      and (cluster.is_whole() or not start.is_whole())
-      and (cluster.has_true_key() or not start.has_true_key())
+    (every hex: Hex { cluster.stack(hex) == start.stack(hex) }) and cluster.key() == start.key()
   )
 }

@@ -1,7 +1,7 @@
 // `play` and `undo` recognize a position by a hash. That's an exclusive or, so whoever chooses
 // enough of the tiles can give it any value, and pass one position off as another.
-import boardless { Hex, Tile }
-import random
+import boardless { Hex, Moves, Tile }
+import random { Rng }
 import ./model { Model }
 import ./positions { Position, drawn, rebuilt }
 
@@ -102,4 +102,50 @@ test "a pair of tiles refuses the move of another pair that's far away" {
   move = drawn("1 1").find_move(Hex(0, 0), Hex(0, 1))
   var twin = rebuilt(pair, far, edit rng)
   expect twin.play(move) fails :stale
+}
+
+// Adds a few tiles along the slab's lower left, or on top of those.
+fn random_extras(edit rng: Rng, owner: u16) -> Model {
+  var tiles = slab_with([], owner)
+  for _ in 0..8 {
+    hexes = (tiles.rim() + tiles.hexes()).filter(hex => 0 <= hex.q < 3 and 5 <= hex.r < 8)
+    tiles.put(rng.choice(hexes) else panic("there's no room"), Tile { piece: 1, owner })
+  }
+
+  tiles
+}
+
+// A move that's been made kept the cluster whole throughout, and the key true.
+fn Position.expect_safely_moved(edit self, from: Hex, to: Hex) {
+  tile = @model.lift(from)
+  expect @model.is_connected()
+  @model.put(to, tile)
+  expect @model.is_connected()
+  @expect_same_tiles()
+}
+
+test "whatever its hash, a position stays whole and keeps a true key" (seed: u32, is_large: Bool) {
+  var rng = random.new(seed), moves = Moves.new()
+  owner: u16 = if is_large { 100 } else { 0 }
+  var honest = position_of(random_extras(edit rng, owner))
+  other = random_extras(edit rng, owner)
+  honest.cluster.generate(owner, edit moves)
+  move = rng.choice(moves.list().filter(move => move.from.r >= 5 and move.to.r >= 5)) else return
+
+  var twin = forged(other, honest.cluster.key())
+  {
+    twin.cluster.play(move)
+    twin.expect_safely_moved(move.from, move.to)
+  } catch :stale {
+    twin.expect_same_tiles()
+  }
+
+  played = honest.play(move)
+  twin = forged(other, honest.cluster.key())
+  {
+    twin.cluster.undo(played)
+    twin.expect_safely_moved(move.to, move.from)
+  } catch :stale {
+    twin.expect_same_tiles()
+  }
 }

@@ -26,5 +26,5 @@ SPEC.md is a short brief. Where it's silent, the package follows Hive, the best-
 - Moves come in order of the r and then the q that they start from. Their order and paths depend only on the position and the pieces.
 - The rim includes empty hexes inside a hole, and a tile can be placed there.
 - A key covers each tile's piece, owner and level, even if it's covered. Tiles with the same piece and owner are interchangeable, and an empty table's key is 0.
-- A move is for one position in one place. Any other refuses it, even the same arrangement once it has drifted, though the key is the same.
+- A move is for one position in one place. Any other refuses it, even the same arrangement once it has drifted, though the key is the same. A position whose hash has been forged to match only refuses it if it has no tile to move there, or would be split.
 - The first tile's q and r have to be within 2^62 of 0, so that drift can't overflow them.

@@ -59,7 +59,7 @@ Only the top tile of a hex can move, and only if lifting it leaves the cluster w
 | `top(hex)`, `height(hex)`, `tiles_at(hex)`, `tile_count` | Read the tiles. |
 | `each_top(visit)`, `each_on_rim(visit)` | Visit the occupied hexes, or the empty ones that touch them. |
 
-A call that's refused fails with a `Refusal`. Keys aren't cryptographic, and `play` and `undo` recognize a position by a hash too. So pass a move from someone that you don't trust through `find_move`, in the current position.
+A call that's refused fails with a `Refusal`. Keys aren't cryptographic, and `play` and `undo` recognize a position by a hash too. Someone who chooses enough of the tiles, or where the first one goes, can forge those. That can't split the cluster, but it can get another position's move accepted. So pass a move from someone that you don't trust through `find_move`, in the current position.
 
 ## Speed and size
 The cluster lies in a bitboard window, which is recentered when a tile nears its edge. There's no limit on tiles or drift, but there are two kinds of board, and the package moves between them by itself. They give the same answers.
@@ -72,8 +72,8 @@ These times are from one core of an AMD EPYC. To measure your own, run `stet bui
 | Work | Time |
 |-|-|
 | All of a side's moves in Hive, with 22 tiles down and 58 moves on average | 0.16 µs |
-| Playing one of those and undoing it | 0.04 µs |
-| An engine's search and playouts from 500 positions of Hive: 2.5 million positions and 142 million moves, in 0.7 MB | 1.1 s |
+| Playing one of those and undoing it | 0.1 µs |
+| An engine's search and playouts from 500 positions of Hive: 2.5 million positions and 142 million moves, in 0.7 MB | 1.2 s |
 | All 159,186 moves of a block of 10,000 roaming tiles | 4 ms |
 | All 2 million moves of a loop of 1,020 roaming tiles | 80 ms |
 
@@ -85,16 +85,16 @@ The proofs say that nothing unsafe is offered or done. That every legal move *is
 ### Proved
 These hold on both kinds of board, for any pieces and any number of players, for calls that return. rules.stet says what the words mean, the claims are on the calls in cluster.stet, and the lemmas are in proofs/.
 
-- **The cluster stays in one piece.** `place` and `remove` keep it whole. Each move that `generate`, `generate_from` or `generate_as` lists leaves it whole while the tile is in the air, and at every hex of the path that you read. A move from those or from `find_move` leaves it whole when it's played in that position. A tile that `is_pinned` calls free can be lifted.
+- **The cluster stays in one piece.** Every `Cluster` is whole, whatever calls have been made on it. `play` and `undo` never lift a pinned tile, even for another position's move, which they check on every call. Each move that `generate`, `generate_from` or `generate_as` lists leaves it whole while the tile is in the air, and at every hex of the path that you read. A tile that `is_pinned` calls free can be lifted.
 - **No tile squeezes through.** The path that you read starts and ends where its move does. Either it's a straight hop from the table over occupied hexes, or each step goes to a neighboring hex, keeps in touch with another tile, and passes between no two stacks that are taller than both of its ends. So no step from the table to the table passes between two tiles.
 - **A covered tile never moves.** `play` and `undo` move the top tile of one hex to the top of another, `place` adds a top tile, `remove` takes one, and every other tile stays where it was. `generate` only lists hexes whose top tile is that owner's.
 - **Recentering changes no coordinates.** The line above holds when the window moves or the tiles change boards, and `top`, `height` and `tiles_at` read those same stacks.
-- **The key ignores drift, windows and history.** After `place`, `remove` and `play`, two clusters with the same arrangement have the same key, wherever they lie.
-- **A move that was just played can be undone,** which brings back every stack and the key.
+- **The key ignores drift, windows and history.** Any two clusters with the same arrangement have the same key, wherever they lie.
+- **Undoing a move that was just played** brings back every stack and the key. It can only be refused if `is_pinned` is wrong about the tile that moved.
 - **A refused `place`, `remove`, `play` or `undo` changes nothing.**
 
 ### Where the proofs stop
-- `play` and `undo` recognize a position by a 64-bit hash, and nothing proves that another position can't share it. If one did, the cluster could split, or `undo` could leave a wrong key. Refusing such a move is only tested, and so is taking back a whole game.
+- `play` and `undo` recognize a position by a 64-bit hash, and don't search for the path again. So a position that's been forged to share that hash may accept a move that its tile could only make by squeezing, or not at all. Refusing other positions' moves is only tested, and so is taking back a whole game.
 - They don't say that a path suits its piece's gaits, as that a `:creep(2)` takes at most two slides and doesn't hop.
 - They show that recentering keeps every move safe, but not that it keeps the same moves.
 - They don't say that a call returns. Indexes and arithmetic that the compiler can't prove safe are checked at run time, and so is that a large board's new window holds every tile.

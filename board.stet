@@ -1,11 +1,11 @@
 // Chooses where the tiles are kept. A small board is used whenever they fit in one, since it's
 // several times faster. Both kinds give the same answers.
-import ./hex { Hex }
+import ./hex { Direction, Hex }
 import ./key { Placed, PositionKey }
 import ./large_board { LargeBoard }
 import ./proofs/joining
 import ./proofs/terrain { Terrain }
-import ./rules { can_lift, is_attached }
+import ./rules { can_lift, is_attached, is_safe_move }
 import ./small_board { SmallBoard }
 import ./small_window { SmallWindow }
 import ./tile { Level, Tile }
@@ -99,6 +99,24 @@ pub inline fn Board.touches(self, hex: Hex) -> Bool {
     :small(board) => board.touches(hex)
     :large(board) => board.touches(hex)
   }
+}
+
+// Says whether a hex has a tile that isn't pinned, and would land on or beside another.
+pub inline fn Board.can_move(self, from: Hex, to: Hex) -> Bool {
+  claim if result { is_safe_move(@terrain(), from, to) }
+  claim result or @is_pinned(from) or not is_safe_move(@terrain(), from, to)
+
+  @height(from) > 0 and not @is_pinned(from) and @touches_without(from, to)
+}
+
+// Like `touches`, once the top tile of `lifted` is in the air.
+inline fn Board.touches_without(self, lifted: Hex, hex: Hex) -> Bool {
+  claim result == is_attached(@terrain(), lifted, hex)
+
+  @height(hex) > Int(hex == lifted) or Direction.all.any(way => {
+    near = hex.neighbor(way)
+    @height(near) > Int(near == lifted)
+  })
 }
 
 pub inline fn Board.each_top<E>(self, visit: fn(Hex, Tile) fails E) fails E {

@@ -31,7 +31,7 @@ Refusal is Shown {
 }
 
 // A move that has been made, which `undo` can take back.
-pub type Played { from: Hex, to: Hex, key_before: PositionKey, stamp_after: u64 }
+pub type Played { from: Hex, to: Hex, stamp_after: u64 }
 
 pub type Cluster {
   pieces: Frozen<Pieces>,
@@ -186,39 +186,43 @@ pub fn Cluster.find_move(self, from: Hex, to: Hex) -> Move fails Refusal {
 pub fn Cluster.play(edit self, move: Move) -> ignorable Played fails Refusal {
   // A covered tile never moves.
   claim if succeeds { is_top_moved(old self, self, move.from, move.to) }
+  claim if succeeds { is_safe_move((old self).terrain(), move.from, move.to) }
   claim if succeeds {
     result.from == move.from
       and result.to == move.to
-      and identical(result.key_before, old @position_key)
       and result.stamp_after == @position_key.stamp()
   }
 
   claim if fails { identical(self, old self) }
 
-  if move.stamp != @position_key.stamp() { fail :stale }
-
-  key_before = @position_key
-  tile = lift(edit @board, edit @position_key, move.from)
-  put(edit @board, edit @position_key, move.to, tile)
-  @tile_hexes = proof_only(without_one(@tile_hexes, move.from) + [move.to])
-  proof joining.landing_keeps_whole((old self).terrain(), move.from, move.to, @board.terrain())
-
-  Played { from: move.from, to: move.to, key_before, stamp_after: @position_key.stamp() }
+  @move_top(move.stamp, move.from, move.to)
+  Played { from: move.from, to: move.to, stamp_after: @position_key.stamp() }
 }
 
 // Takes a move back. Whatever has changed since has to be undone first.
 pub fn Cluster.undo(edit self, played: Played) fails Refusal {
   claim if succeeds { is_top_moved(old self, self, played.to, played.from) }
-  claim succeeds == (played.stamp_after == (old @position_key).stamp())
-  claim if succeeds { identical(@position_key, played.key_before) }
+  claim if succeeds { is_safe_move((old self).terrain(), played.to, played.from) }
+  claim succeeds
+    == (played.stamp_after == (old @position_key).stamp()
+      and (old @board).can_move(played.to, played.from))
   claim if fails { identical(self, old self) }
 
-  if played.stamp_after != @position_key.stamp() { fail :stale }
+  @move_top(played.stamp_after, played.to, played.from)
+}
 
-  (tile, _) = @board.lift(played.to)
-  @board.put(played.from, tile)
-  @position_key = played.key_before
-  @tile_hexes = proof_only(without_one(@tile_hexes, played.to) + [played.from])
+// A stamp is a hash that can be forged, so it isn't trusted to keep the cluster whole.
+inline fn Cluster.move_top(edit self, stamp: u64, from: Hex, to: Hex) fails Refusal {
+  claim succeeds == (stamp == (old @position_key).stamp() and (old @board).can_move(from, to))
+  claim if succeeds { is_top_moved(old self, self, from, to) }
+  claim if fails { identical(self, old self) }
+
+  if stamp != @position_key.stamp() or not @board.can_move(from, to) { fail :stale }
+
+  tile = lift(edit @board, edit @position_key, from)
+  put(edit @board, edit @position_key, to, tile)
+  @tile_hexes = proof_only(without_one(@tile_hexes, from) + [to])
+  proof joining.landing_keeps_whole((old self).terrain(), from, to, @board.terrain())
 }
 
 // Adds a tile beside the cluster, or on top of one of its stacks. The first can go anywhere.

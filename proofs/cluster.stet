@@ -29,14 +29,19 @@ pub proof fn key_ignores_drift(one: Cluster, other: Cluster, from: Hex, to: Hex)
   keys.drifted_keys_are_equal(first, second)
 }
 
-// A move that has just been played can always be undone, which brings back every stack and the key.
+// Undoing a move that has just been played brings back every stack and the key. It could only be
+// refused if its tile were wrongly called pinned, which tests rule out and no proof does.
 pub fn undo_takes_a_move_back(start: Cluster, move: Move) -> ProofOnly<Bool> {
   claim succeeds and result
 
   var cluster = copy start
   played = cluster.play(move) catch _ { return proof_only(true) }
+  if cluster.is_pinned(move.to) { return proof_only(true) }
+
+  proof joining.move_can_be_reversed(start.terrain(), move.from, move.to, cluster.terrain())
   cluster.undo(played)
   prove every hex: Hex { cluster.stack(hex) == start.stack(hex) }
+  proof key_ignores_drift(cluster, start, move.from, move.from)
   proof_only(
     (every hex: Hex { cluster.stack(hex) == start.stack(hex) }) and cluster.key() == start.key()
   )

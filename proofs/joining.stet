@@ -1,6 +1,8 @@
 // Why lifting a tile leaves the cluster whole, in terms of cells. Nothing here is compiled.
 import ../hex { Hex }
-import ../rules { can_lift, has_all_or_none, is_attached, is_sealed, is_whole, height_without }
+import ../rules {
+  can_lift, has_all_or_none, is_attached, is_safe_move, is_sealed, is_whole, height_without,
+}
 import ./terrain { Terrain, no_cell, side_toward, toward_is_beside }
 
 // Some of the cells.
@@ -127,6 +129,30 @@ pub proof fn landing_keeps_whole(land: Terrain, lifted: Hex?, to: Hex?, after: T
 
   require every hex: Hex { height_without(land, lifted, hex) >= 0 }
   claim is_whole(after, none)
+}
+
+// After a safe move, the same tile can safely go back.
+pub proof fn move_can_be_reversed(land: Terrain, from: Hex, to: Hex, after: Terrain) {
+  require is_whole(land, none), is_safe_move(land, from, to)
+  require every hex: Hex {
+    after.height_at(hex) == height_without(land, from, hex) + Int(to == hex)
+  }
+
+  claim is_safe_move(after, to, from)
+
+  // If the tile had touched no other, it would have been a sealed part by itself.
+  alone = SpecSet<Hex>().with_key(from)
+  prove is_attached(land, from, from) or is_sealed(land, none, alone)
+  prove is_attached(land, from, from) or not has_all_or_none(land, none, alone)
+  prove is_attached(land, from, from)
+  prove every hex: Hex {
+    height_without(after, to, hex) == height_without(land, from, hex)
+  }
+
+  prove every part: SpecSet<Hex> {
+    is_sealed(after, to, part) == is_sealed(land, from, part)
+      and has_all_or_none(after, to, part) == has_all_or_none(land, from, part)
+  }
 }
 
 // Says whether a cell is occupied or on the rim, once the top tile of `lifted` is in the air.

@@ -94,6 +94,19 @@ test "only free tiles move, whatever holes there are" (seed: u32) {
     == Set.of(hexes.filter(hex => not position.model.is_pinned(hex)))
 }
 
+// `play` and `undo` look for pins themselves, and no proof says that they never find a false one.
+test "every move that's listed can be played and undone" (seed: u32, is_large: Bool) {
+  var rng = random.new(seed), position = lace(edit rng, rng.between(2, 60)), moves = Moves.new()
+  position.place(Hex(7, 7), Tile { piece: 6, owner: if is_large { 100 } else { 0 } })
+  for hex in position.model.hexes() {
+    position.cluster.generate_as(hex, [:roam, :hop, :climb], edit moves)
+    for move in moves.list() { position.cluster.undo(position.cluster.play(move)) }
+    expect position.cluster.key() == position.model.key()
+  }
+
+  position.expect_same_tiles()
+}
+
 test "a list that's reused has only the last position's moves, on either kind of board" {
   var rng = random.new(1), moves = Moves.new(), small = lace(edit rng, 12), large = copy small
   large.place(Hex(7, 7), Tile { piece: 6, owner: 1000 })

@@ -159,3 +159,21 @@ test "no two short rows near the origin share a stamp, whatever their tiles" {
     }
   }
 }
+
+// Listing moves, playing one and copying a cluster all take time in proportion to this.
+fn Cluster.window_area(self) -> Size {
+  match @board {
+    :small(_) => small_window.area
+    :large(board) => board.occupied.window.area()
+  }
+}
+
+test "what's left of a long line doesn't keep the line's window" {
+  var cluster = Cluster.new(pieces)
+  for index in 0..300 {
+    cluster.place(Hex(index, -index), Tile { piece: 1, owner: 0 })
+  }
+
+  for index in reverse 20..300 { cluster.remove(Hex(index, -index)) }
+  expect cluster.window_area() <= 128 * 128
+}

@@ -18,7 +18,7 @@ data Spot { hex: Hex, level: Level }
 
 // Between calls, none of the occupied cells is in the window's margin.
 pub type LargeBoard {
-  occupied: Bitboard,
+  pub readonly occupied: Bitboard,
   stacks: List<Stack>,  // one for each cell
   covered: Map<Spot, Tile> = Map(),
   pub readonly hole_count: Int = cuts.holes_of_nothing,  // the empty regions that it encloses

@@ -1,5 +1,5 @@
 import random
-import ./tests/positions { pieces, random_position }
+import ./tests/positions { Position, pieces, random_position }
 import ./large_board { LargeBoard }
 import ./small_window { SmallWindow }
 import ./window { Window }
@@ -122,7 +122,7 @@ test "a cluster leaves its small board when it has to, and comes back when it ca
     (List.filled(2, Hex(0, 0)), Tile { piece: 0, owner: 7 }),
   )
 
-  var position = positions.Position { cluster: Cluster.new(List.filled(33, Piece())) }
+  var position = Position { cluster: Cluster.new(List.filled(33, Piece())) }
   last = hexes[hexes.size - 1]
   for hex in hexes[..hexes.size - 1] { position.place(hex, plain) }
   expect position.cluster.board is :small(_)
@@ -176,4 +176,33 @@ test "what's left of a long line doesn't keep the line's window" {
 
   for index in reverse 20..300 { cluster.remove(Hex(index, -index)) }
   expect cluster.window_area() <= 128 * 128
+}
+
+// A line's far tiles are each taken off, or else roam to its near end.
+test "however a cluster has shrunk, its window soon fits it" (seed: u32) {
+  var rng = random.new(seed), position = Position {}, moves = Moves.new()
+  way = hex.Direction.all[rng.below(6)]
+  line = List.filled_by(rng.between(20, 250), index => Hex(index * way.q, index * way.r))
+  for spot in line { position.place(spot, Tile { piece: 1, owner: 100 }) }
+
+  removal_rate = [0.0, 0.5, 1.0][rng.below(3)]
+  for tip in reverse line[rng.between(2, 20)..] {
+    position.cluster.generate_from(tip, edit moves)
+    move = moves.list().min_by(move => move.to.q.abs() + move.to.r.abs()) else continue
+    if rng.chance(removal_rate) {
+      expect position.cluster.remove(tip) == position.model.lift(tip)
+    } else {
+      position.play(move)
+    }
+  }
+
+  // The game goes on for a turn for each tile, and the cluster keeps its shape.
+  for _ in 0..=position.cluster.tile_count {
+    position.cluster.place(line[0], Tile { piece: 0, owner: 0 })
+    position.cluster.remove(line[0])
+  }
+
+  (low, high) = position.cluster.bounds()
+  expect position.cluster.window_area() <= 2 * Window.around(low, high).area()
+  position.expect_same_tiles()
 }

@@ -24,6 +24,7 @@ pub type LargeBoard {
   pub readonly hole_count: Int = cuts.holes_of_nothing,  // the empty regions that it encloses
   tile_count: Size = 0,
   puts_since_review: Size = 0,
+  lifts_since_trim: Size = 0,
 }
   claim @stacks.size == @occupied.window.area()
   claim every cell: Cell {
@@ -209,6 +210,8 @@ pub fn LargeBoard.lift(edit self, hex: Hex) -> (Tile, Level) {
   }
 
   @tile_count -= 1
+  @lifts_since_trim += 1
+  if 0 < @tile_count <= @lifts_since_trim { @trim_window() }
   (top, height - 1)
 }
 
@@ -260,13 +263,27 @@ inline fn LargeBoard.is_pinned_at(self, cell: Cell) -> Bool {
 internal fn LargeBoard.recenter(edit self) {
   claim every hex: Hex { @stack(hex) == (old self).stack(hex) }
 
+  @move_window(@fitting_window())
+}
+
+// Gives up a window that's much too large, since every move takes longer in it. Finding that out
+// visits all of the tiles, so it's done once in as many lifts.
+fn LargeBoard.trim_window(edit self) {
+  claim every hex: Hex { @stack(hex) == (old self).stack(hex) }
+
+  @lifts_since_trim = 0
+  window = @fitting_window()
+  if @occupied.window.area() > 2 * window.area() { @move_window(window) }
+}
+
+fn LargeBoard.fitting_window(self) -> Window {
   var low = Hex(Int.max_value(), Int.max_value()), high = Hex(Int.min_value(), Int.min_value())
   @each_top((hex, _) => {
     low = Hex(min(low.q, hex.q), min(low.r, hex.r))
     high = Hex(max(high.q, hex.q), max(high.r, hex.r))
   })
 
-  @move_window(Window.around(low, high))
+  Window.around(low, high)
 }
 
 // Whatever else the board keeps is in the caller's coordinates, and so needs no change.

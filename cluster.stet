@@ -9,7 +9,7 @@ import ./moves { Move, Moves }
 import ./pieces as piece_table { Pieces }
 import ./proofs/joining
 import ./proofs/terrain { Terrain }
-import ./rules { can_lift, is_safe_move, is_safe_path }
+import ./rules { can_lift, has_safe_path, is_safe_move, is_safe_path }
 import ./tile { Tile }
 
 // A cluster that starts this near the origin would take centuries to drift out of Int's range.
@@ -67,7 +67,7 @@ pub spec fn Cluster.has_true_key(self) -> Bool {
 spec fn Cluster.allows(self, moves: Moves) -> Bool {
   every index in 0..moves.size() {
     if moves.at(index) returns move {
-      is_safe_move(@terrain(), move.from, move.to)
+      has_safe_path(@terrain(), move.from, move.to)
         and if moves.path(index) returns path {
           is_safe_path(@terrain(), path) and path.first() == move.from and path.last() == move.to
         }
@@ -171,7 +171,7 @@ pub fn Cluster.generate_as(self, hex: Hex, gaits: [Gait], edit moves: Moves) {
 // Checks a move that came from outside, as from a player. It doesn't ask who owns the tile.
 pub fn Cluster.find_move(self, from: Hex, to: Hex) -> Move fails Refusal {
   claim if succeeds {
-    result.from == from and result.to == to and is_safe_move(@terrain(), from, to)
+    result.from == from and result.to == to and has_safe_path(@terrain(), from, to)
   }
 
   if @height(from) == 0 { fail :no_tile }

@@ -7,7 +7,7 @@ import ./paths { Paths }
 import ./proofs/joining { is_free }
 import ./proofs/stepping
 import ./proofs/terrain { Terrain, no_cell }
-import ./rules { is_safe_move, is_safe_path }
+import ./rules { has_safe_path, is_safe_path }
 import ./search
 import ./window { Cell, Window }
 
@@ -41,10 +41,15 @@ pub fn LargeMoves.size(self) -> Size { @paths.arrivals.size }
 // Returns where a move starts and ends.
 pub fn LargeMoves.ends(self, index: Size) -> (Hex, Hex) {
   claim index < @size(), @ways()[index].first() == result.0, @ways()[index].last() == result.1
-  claim is_safe_move(@land(), result.0, result.1)
+  claim has_safe_path(@land(), result.0, result.1)
 
   (from, to) = @paths.ends(index)
-  proof stepping.path_is_attached(@land(), @ways()[index])
+  proof stepping.path_joins_its_ends(
+    @land(),
+    @ways()[index],
+    @land().hex_of(from),
+    @land().hex_of(to),
+  )
   (@occupied.window.hex_of(from), @occupied.window.hex_of(to))
 }
 

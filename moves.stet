@@ -5,7 +5,7 @@ import ./hex { Hex }
 import ./large_moves { LargeMoves }
 import ./pieces { Pieces }
 import ./proofs/terrain { Terrain }
-import ./rules { is_safe_move, is_safe_path }
+import ./rules { has_safe_path, is_safe_path }
 import ./small_moves { SmallMoves }
 
 // A legal move of the top tile of one hex to the top of another. Only a cluster can make one.
@@ -46,7 +46,7 @@ pub fn Moves.at(self, index: Size) -> Move {
   require index < @size()
   claim result.from == @from(index),
     result.to == @to(index),
-    is_safe_move(@land(), result.from, result.to)
+    has_safe_path(@land(), result.from, result.to)
 
   (from, to) = if index < @small.size { @small.ends(index) } else { @large.ends(index) }
   Move { from, to, stamp: @stamp }
@@ -65,7 +65,7 @@ pub fn Moves.list(self) -> List<Move> {
   claim every index, move in result {
     move.from == @from(index)
       and move.to == @to(index)
-      and is_safe_move(@land(), move.from, move.to)
+      and has_safe_path(@land(), move.from, move.to)
   }
 
   List.filled_by(@size(), index => @at(index))

@@ -112,6 +112,20 @@ pub spec fn is_safe_path(land: Terrain, path: [Hex]) -> Bool {
   path.size >= 2 and can_lift(land, path[0]) and (is_walk(land, path) or is_hop(land, path))
 }
 
+// A path of any length, which `any` over a list wouldn't cover.
+pub spec data Way { hexes: List<Hex> }
+
+// Says whether some safe path leads from one hex to another.
+pub spec fn has_safe_path(land: Terrain, from: Hex, to: Hex) -> Bool {
+  opaque
+
+  any way: Way { leads_safely(land, way.hexes, from, to) }
+}
+
+pub spec fn leads_safely(land: Terrain, path: [Hex], from: Hex, to: Hex) -> Bool {
+  is_safe_path(land, path) and path.first() == from and path.last() == to
+}
+
 // Says whether a move's ends keep the cluster whole: its tile isn't pinned, and lands on or beside
 // another.
 pub spec fn is_safe_move(land: Terrain, from: Hex, to: Hex) -> Bool {
@@ -131,6 +145,18 @@ pub proof fn cluster_is_whole_throughout(land: Terrain, path: [Hex], index: Int,
   stepping.path_is_attached(land, path)
   if index > 0 {
     joining.landing_keeps_whole(land, path[0], path[index], during)
+  }
+}
+
+// So a move that has a safe path also has safe ends.
+pub proof fn move_with_a_path_is_safe(land: Terrain, from: Hex, to: Hex) {
+  require has_safe_path(land, from, to)
+  claim is_safe_move(land, from, to)
+
+  prove every way: Way {
+    if leads_safely(land, way.hexes, from, to) { is_safe_move(land, from, to) }
+  } by {
+    stepping.path_is_attached(land, way.hexes)
   }
 }
 

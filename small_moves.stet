@@ -13,7 +13,7 @@ import ./proofs/stepping { may_step_to }
 import ./proofs/terrain { Terrain, no_cell }
 import ./quick { has_moves, is_sound }
 import ./ring
-import ./rules { is_safe_move, is_safe_path, is_safe_step, is_walk }
+import ./rules { has_safe_path, is_safe_path, is_safe_step, is_walk }
 import ./search
 import ./small_grid { SmallGrid }
 import ./small_window { InnerCell, SmallWindow, area, width }
@@ -52,9 +52,9 @@ pub fn SmallMoves.new() -> SmallMoves {
 // Returns where a move starts and ends.
 pub inline fn SmallMoves.ends(self, index: Size) -> (Hex, Hex) {
   require index < @size
-  claim result == (@from(index), @to(index)), is_safe_move(@land(), result.0, result.1)
+  claim result == (@from(index), @to(index)), has_safe_path(@land(), result.0, result.1)
 
-  proof listed_move_is_safe(self, index)
+  proof listed_move_has_path(self, index)
   entry.ends_at(@entries, index, @window)
 }
 

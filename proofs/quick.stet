@@ -184,28 +184,65 @@ proof fn coast_is_safe(land: Terrain, move: Entry, step: Int) {
   sliding.slide_is_safe(land, start_of(move), last.0, last.1)
 }
 
-pub proof fn sound_move_is_attached(land: Terrain, entries: [u8], index: Int) {
-  spec from = land.hex_of(start_of(at(entries, index)))
+// The path of a move that follows another, or is a first slide.
+spec fn crept_path(land: Terrain, entries: [u8], index: Int) -> [Hex] {
+  spec move = at(entries, index)
 
-  require land.width == width,
-    is_sound(land, entries, index),
-    land.has(start_of(at(entries, index))),
-    rules.can_lift(land, from)
+  require land.width == width, land.has(start_of(move)), index >= 0
+  require every other in 0..index + 1 {
+    trail_of(at(entries, other)) != :follows or is_sound(land, entries, other)
+  }
 
-  claim rules.is_attached(land, from, land.hex_of(end_of(at(entries, index))))
+  require trail_of(move) == :follows or is_slide(land, start_of(move), start_of(move), end_of(move))
+  decreases index
 
-  move = at(entries, index)
-  (start, end) = (start_of(move), end_of(move))
-  (lifted, to) = (land.hex_of(start), land.hex_of(end))
+  claim is_walk(land, result), result.size >= 2
+  claim result.first() == land.hex_of(start_of(move)), result.last() == land.hex_of(end_of(move))
+
+  last = at(entries, index)
+  (start, end, earlier) = (start_of(last), end_of(last), index - detail_of(last))
+  if trail_of(last) != :follows {
+    sliding.slide_is_safe(land, start, start, end)
+    return [land.hex_of(start), land.hex_of(end)]
+  }
+
+  sliding.slide_is_safe(land, start, end_of(at(entries, earlier)), end)
+  crept_path(land, entries, earlier) + [land.hex_of(end)]
+}
+
+// The first steps of a coasting move's path.
+spec fn coasted_path(land: Terrain, move: Entry, steps: Int) -> [Hex] {
+  spec end = coasted(land, start_of(move), detail_of(move) % 2 == 1, steps).1
+
+  require land.width == width, is_coast(land, move), 1 <= steps <= detail_of(move) / 2
+  decreases steps
+
+  claim is_walk(land, result), result.size >= 2
+  claim result.first() == land.hex_of(start_of(move)), result.last() == land.hex_of(end)
+
+  coast_is_safe(land, move, steps)
+  hex = land.hex_of(coasted(land, start_of(move), detail_of(move) % 2 == 1, steps).1)
+  if steps == 1 { return [land.hex_of(start_of(move)), hex] }
+  coasted_path(land, move, steps - 1) + [hex]
+}
+
+pub proof fn sound_move_has_path(land: Terrain, entries: [u8], index: Int) {
+  spec move = at(entries, index)
+  spec (from, to) = (land.hex_of(start_of(move)), land.hex_of(end_of(move)))
+
+  require land.width == width, land.has(start_of(move)), rules.can_lift(land, from)
+  require index >= 0, is_sound(land, entries, index)
+  require every other in 0..index + 1 {
+    trail_of(at(entries, other)) != :follows or is_sound(land, entries, other)
+  }
+
+  claim rules.has_safe_path(land, from, to)
+
   if trail_of(move) == :straight {
-    path = line_between(lifted, to)
-    prove path[0] == lifted and path.last() == to
-    stepping.path_is_attached(land, path)
+    stepping.path_joins_its_ends(land, line_between(from, to), from, to)
   } else if trail_of(move) == :follows {
-    previous = end_of(at(entries, index - detail_of(move)))
-    sliding.slide_is_safe(land, start, previous, end)
-    stepping.step_is_attached(land, lifted, land.hex_of(previous), to)
+    stepping.path_joins_its_ends(land, crept_path(land, entries, index), from, to)
   } else {
-    coast_is_safe(land, move, detail_of(move) / 2)
+    stepping.path_joins_its_ends(land, coasted_path(land, move, detail_of(move) / 2), from, to)
   }
 }

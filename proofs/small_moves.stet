@@ -95,15 +95,16 @@ proof fn first_steps_are_safe(grid: SmallGrid, land: Terrain, start: InnerCell) 
   stepping.slides_are_steps(land, start, start, grid.ring_of(start))
 }
 
-proof fn listed_move_is_safe(moves: SmallMoves, index: Int) {
+proof fn listed_move_has_path(moves: SmallMoves, index: Int) {
   require 0 <= index < moves.size
-  claim is_safe_move(moves.land(), moves.from(index), moves.to(index))
+  claim has_safe_path(moves.land(), moves.from(index), moves.to(index))
 
   move = at(moves.entries, index)
   joining.free_cell_can_be_lifted(moves.land(), start_of(move))
   if trail_of(move) == :searched {
-    stepping.path_is_attached(moves.land(), moves.paths.ways[detail_of(move)])
+    way = moves.paths.ways[detail_of(move)]
+    stepping.path_joins_its_ends(moves.land(), way, moves.from(index), moves.to(index))
   } else {
-    quick.sound_move_is_attached(moves.land(), moves.entries, index)
+    quick.sound_move_has_path(moves.land(), moves.entries, index)
   }
 }

@@ -4,7 +4,7 @@ import ../hex { Hex }
 import ../line
 import ../ring { Ring }
 import ../rules {
-  can_lift, height_without, is_attached, is_hop, is_safe_path, is_safe_step, is_walk,
+  can_lift, has_safe_path, height_without, is_attached, is_hop, is_safe_path, is_safe_step, is_walk,
 }
 import ./terrain { Terrain, is_toward }
 
@@ -134,4 +134,12 @@ pub proof fn path_is_attached(land: Terrain, path: [Hex]) {
       prove height_without(land, path[0], path[index]) > 0
     }
   }
+}
+
+pub proof fn path_joins_its_ends(land: Terrain, path: [Hex], from: Hex, to: Hex) {
+  require rules.leads_safely(land, path, from, to)
+  claim has_safe_path(land, from, to)
+
+  way = rules.Way { hexes: path }
+  prove rules.leads_safely(land, way.hexes, from, to)
 }

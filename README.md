@@ -64,7 +64,7 @@ A call that's refused fails with a `Refusal`. Keys aren't cryptographic, and `pl
 ## Speed and size
 The cluster lies in a bitboard window, which is recentered when a tile nears its edge. There's no limit on tiles or drift, but there are two kinds of board, and the package moves between them by itself. They give the same answers.
 
-- **The small board** has a window of 16 by 16 hexes, and is several times faster. It's used while the cluster spans at most 14 values of q and of r, at most 16 tiles are covered, pieces are below 32 and owners are below 7. That's all but about one position in a thousand in random games of Hive. It's quickest for a piece with one gait, other than a route that leaves the table.
+- **The small board** has a window of 16 by 16 hexes, and is several times faster. It's used while the cluster spans at most 14 values of q and of r, at most 16 tiles are covered, pieces are below 32 and owners are below 7. A cluster that has outgrown it comes back some moves after it fits again. That's all but about one position in a thousand in random games of Hive. It's quickest for a piece with one gait, other than a route that leaves the table.
 - **The large board** holds anything else, in a window that grows and shrinks to fit.
 
 These times are from one core of an AMD EPYC. To measure your own, run `stet build bench/main.stet -o tmp/bench && tmp/bench`. bench/engine.stet has the engine's load, and bench/unusual.stet has inputs that miss the quick paths.
@@ -77,7 +77,12 @@ These times are from one core of an AMD EPYC. To measure your own, run `stet bui
 | All 159,186 moves of a block of 10,000 roaming tiles | 4 ms |
 | All 2 million moves of a loop of 1,020 roaming tiles | 80 ms |
 
-On the small board a `Cluster` takes about 700 bytes, and copying it allocates nothing. A `Moves` takes about 3 KB, and 8 bytes for each move. On the large board each also takes 8 bytes for every hex of the window, which is at least 8 KB. So there, memory follows the area that the cluster spans, and not its tiles: a diagonal line of 1,000 takes about 40 MB. A `:route` tries every path, and its cost can grow fivefold with each `:onto`.
+On the small board a `Cluster` takes about 700 bytes, and copying it allocates nothing. A `Moves` takes about 3 KB, and 8 bytes for each move, or about 32 off the quick paths. On the large board each also takes 8 bytes for every hex of the window, which is at least 8 KB.
+
+Three costs grow much faster than the input, so limit them if you don't trust whoever chooses the pieces or the tiles:
+- **A wide cluster.** Memory, and the time of each change, follow the area that it spans and not its tiles. A diagonal line of 1,000 takes about 40 MB, and one of 4,000 over 500 MB.
+- **A large cluster with a hole.** Finding whether a tile is pinned then takes a walk around the rim. Listing the moves of a line with a loop at one end takes about 10 ms for 1,000 tiles, and 1 s for 10,000.
+- **A long `:route`.** It tries every path. Its cost can grow fivefold with each `:onto`, and double every few slides where the rim keeps forking.
 
 ## What's proved, and what's tested
 The proofs say that nothing unsafe is offered or done. That every legal move *is* offered is only tested, so code that listed no moves would pass the proofs and fail the tests.

@@ -11,8 +11,8 @@ pub type Gait =
   | hop
   // Takes one step of any kind.
   | climb
-  // Takes exactly these steps, and never comes to a hex twice. Every such path is tried, so a long
-  // route over the top of the cluster takes time and memory that grow fivefold with each step.
+  // Takes exactly these steps, and never comes to a hex twice. Every such path is tried, so time
+  // and memory can grow exponentially with a route's length, and fivefold with each `:onto`.
   | route(List<Step>)
 
 // A move to a neighboring hex. No step passes between two stacks that both reach the height at

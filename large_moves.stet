@@ -5,7 +5,6 @@ import ./grid { Grid, Heights, shows }
 import ./hex { Hex }
 import ./paths { Paths }
 import ./proofs/joining { is_free }
-import ./proofs/stepping
 import ./proofs/terrain { Terrain, no_cell }
 import ./rules { has_safe_path, is_safe_path }
 import ./search
@@ -44,12 +43,6 @@ pub fn LargeMoves.ends(self, index: Size) -> (Hex, Hex) {
   claim has_safe_path(@land(), result.0, result.1)
 
   (from, to) = @paths.ends(index)
-  proof stepping.path_joins_its_ends(
-    @land(),
-    @ways()[index],
-    @land().hex_of(from),
-    @land().hex_of(to),
-  )
   (@occupied.window.hex_of(from), @occupied.window.hex_of(to))
 }
 

@@ -40,7 +40,6 @@ pub fn undo_takes_a_move_back(start: Cluster, move: Move) -> ProofOnly<Bool> {
 
   proof joining.move_can_be_reversed(start.terrain(), move.from, move.to, cluster.terrain())
   cluster.undo(played)
-  prove every hex: Hex { cluster.stack(hex) == start.stack(hex) }
   proof key_ignores_drift(cluster, start, move.from, move.from)
   proof_only(
     (every hex: Hex { cluster.stack(hex) == start.stack(hex) }) and cluster.key() == start.key()

@@ -143,8 +143,6 @@ pub proof fn move_can_be_reversed(land: Terrain, from: Hex, to: Hex, after: Terr
   // If the tile had touched no other, it would have been a sealed part by itself.
   alone = SpecSet<Hex>().with_key(from)
   prove is_attached(land, from, from) or is_sealed(land, none, alone)
-  prove is_attached(land, from, from) or not has_all_or_none(land, none, alone)
-  prove is_attached(land, from, from)
   prove every hex: Hex {
     height_without(after, to, hex) == height_without(land, from, hex)
   }

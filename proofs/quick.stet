@@ -238,6 +238,7 @@ pub proof fn sound_move_has_path(land: Terrain, entries: [u8], index: Int) {
 
   claim rules.has_safe_path(land, from, to)
 
+  // Each kind of trail leads to the path that a caller would read.
   if trail_of(move) == :straight {
     stepping.path_joins_its_ends(land, line_between(from, to), from, to)
   } else if trail_of(move) == :follows {

@@ -102,6 +102,7 @@ proof fn listed_move_has_path(moves: SmallMoves, index: Int) {
   move = at(moves.entries, index)
   joining.free_cell_can_be_lifted(moves.land(), start_of(move))
   if trail_of(move) == :searched {
+    // The general search has kept the path.
     way = moves.paths.ways[detail_of(move)]
     stepping.path_joins_its_ends(moves.land(), way, moves.from(index), moves.to(index))
   } else {

@@ -139,7 +139,4 @@ pub proof fn path_is_attached(land: Terrain, path: [Hex]) {
 pub proof fn path_joins_its_ends(land: Terrain, path: [Hex], from: Hex, to: Hex) {
   require rules.leads_safely(land, path, from, to)
   claim has_safe_path(land, from, to)
-
-  way = rules.Way { hexes: path }
-  prove rules.leads_safely(land, way.hexes, from, to)
 }

@@ -64,7 +64,7 @@ A call that's refused fails with a `Refusal`. Keys aren't cryptographic, and `pl
 ## Speed and size
 The cluster lies in a bitboard window, which is recentered when a tile nears its edge. There's no limit on tiles or drift, but there are two kinds of board, and the package moves between them by itself. They give the same answers.
 
-- **The small board** has a window of 16 by 16 hexes, and is several times faster. It's used while the cluster spans at most 14 values of q and of r, at most 16 tiles are covered, pieces are below 32 and owners are below 7. A cluster that has outgrown it comes back some moves after it fits again. That's all but about one position in a thousand in random games of Hive. It's quickest for a piece with one gait, other than a route that leaves the table.
+- **The small board** has a window of 16 by 16 hexes, and is several times faster. It's used while the cluster spans at most 14 values of q and of r, at most 16 tiles are covered, pieces are below 32 and owners are below 7. That's all but about one position in a thousand in random games of Hive. A cluster that has outgrown it comes back some moves after it fits again. It's quickest for a piece with one gait, other than a route that leaves the table.
 - **The large board** holds anything else, in a window that grows and shrinks to fit.
 
 These times are from one core of an AMD EPYC. To measure your own, run `stet build bench/main.stet -o tmp/bench && tmp/bench`. bench/engine.stet has the engine's load, and bench/unusual.stet has inputs that miss the quick paths.

@@ -95,7 +95,7 @@ These hold on both kinds of board, for any pieces and any number of players, for
 - **A covered tile never moves.** `play` and `undo` move the top tile of one hex to the top of another, `place` adds a top tile, `remove` takes one, and every other tile stays where it was. `generate` only lists hexes whose top tile is that owner's.
 - **Recentering changes no coordinates.** The line above holds when the window moves or the tiles change boards, and `top`, `height` and `tiles_at` read those same stacks.
 - **The key ignores drift, windows and history.** Any two clusters with the same arrangement have the same key, wherever they lie.
-- **Undoing a move that was just played** brings back every stack and the key. It can only be refused if `is_pinned` is wrong about the tile that moved.
+- **A move that was just played can be undone,** which brings back every stack and the key.
 - **A refused `place`, `remove`, `play` or `undo` changes nothing.**
 
 ### Where the proofs stop

@@ -5,7 +5,7 @@ import ./key { Placed, PositionKey }
 import ./large_board { LargeBoard }
 import ./proofs/joining
 import ./proofs/terrain { Terrain }
-import ./rules { can_lift, is_attached, is_safe_move }
+import ./rules { can_lift, is_attached }
 import ./small_board { SmallBoard }
 import ./small_window { SmallWindow }
 import ./tile { Level, Tile }
@@ -101,16 +101,8 @@ pub inline fn Board.touches(self, hex: Hex) -> Bool {
   }
 }
 
-// Says whether a hex has a tile that isn't pinned, and would land on or beside another.
-pub inline fn Board.can_move(self, from: Hex, to: Hex) -> Bool {
-  claim if result { is_safe_move(@terrain(), from, to) }
-  claim result or @is_pinned(from) or not is_safe_move(@terrain(), from, to)
-
-  @height(from) > 0 and not @is_pinned(from) and @touches_without(from, to)
-}
-
 // Like `touches`, once the top tile of `lifted` is in the air.
-inline fn Board.touches_without(self, lifted: Hex, hex: Hex) -> Bool {
+pub inline fn Board.touches_without(self, lifted: Hex, hex: Hex) -> Bool {
   claim result == is_attached(@terrain(), lifted, hex)
 
   @height(hex) > Int(hex == lifted) or Direction.all.any(way => {

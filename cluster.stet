@@ -39,11 +39,16 @@ pub type Cluster {
   position_key: PositionKey = PositionKey(Hex(0, 0)),
   pub readonly tile_count: Size = 0,
   tile_hexes: ProofOnly<List<Hex>> = proof_only([]),  // one for each tile
+
+  // Where a tile landed, if the last change was a move. The others were whole without that tile,
+  // so there's no need to look for a pin before it moves again.
+  last_landing: Hex? = none,
 }
   // Whatever calls have been made, the tiles are in one piece and the key is theirs.
   claim @is_whole(), @has_true_key()
   claim @tile_hexes.size == @tile_count
   claim every hex: Hex { @tile_hexes.count_of(hex) == @board.stack(hex).size }
+  claim if @last_landing is some(hex) { can_lift(@board.terrain(), hex) }
 
 // The tiles on a hex, from the bottom up. The claims below are in these terms, so they hold
 // wherever the window is, and whichever kind of board has the tiles.
@@ -191,6 +196,7 @@ pub fn Cluster.play(edit self, move: Move) -> ignorable Played fails Refusal {
     result.from == move.from
       and result.to == move.to
       and result.stamp_after == @position_key.stamp()
+      and @last_landing == move.to
   }
 
   claim if fails { identical(self, old self) }
@@ -205,7 +211,7 @@ pub fn Cluster.undo(edit self, played: Played) fails Refusal {
   claim if succeeds { is_safe_move((old self).terrain(), played.to, played.from) }
   claim succeeds
     == (played.stamp_after == (old @position_key).stamp()
-      and (old @board).can_move(played.to, played.from))
+      and (old self).can_move(played.to, played.from))
   claim if fails { identical(self, old self) }
 
   @move_top(played.stamp_after, played.to, played.from)
@@ -213,16 +219,32 @@ pub fn Cluster.undo(edit self, played: Played) fails Refusal {
 
 // A stamp is a hash that can be forged, so it isn't trusted to keep the cluster whole.
 inline fn Cluster.move_top(edit self, stamp: u64, from: Hex, to: Hex) fails Refusal {
-  claim succeeds == (stamp == (old @position_key).stamp() and (old @board).can_move(from, to))
-  claim if succeeds { is_top_moved(old self, self, from, to) }
+  claim succeeds == (stamp == (old @position_key).stamp() and (old self).can_move(from, to))
+  claim if succeeds {
+    is_top_moved(old self, self, from, to) and @last_landing == to
+  }
+
   claim if fails { identical(self, old self) }
 
-  if stamp != @position_key.stamp() or not @board.can_move(from, to) { fail :stale }
+  if stamp != @position_key.stamp() or not @can_move(from, to) { fail :stale }
 
   tile = lift(edit @board, edit @position_key, from)
   put(edit @board, edit @position_key, to, tile)
   @tile_hexes = proof_only(without_one(@tile_hexes, from) + [to])
+  @last_landing = to
   proof joining.landing_keeps_whole((old self).terrain(), from, to, @board.terrain())
+  proof joining.move_can_be_reversed((old self).terrain(), from, to, @board.terrain())
+}
+
+// Says whether a hex has a tile that isn't pinned, and would land on or beside another.
+inline fn Cluster.can_move(self, from: Hex, to: Hex) -> Bool {
+  claim if result { is_safe_move(@terrain(), from, to) }
+  claim if is_safe_move(@terrain(), from, to) {
+    result or (from != @last_landing and @is_pinned(from))
+  }
+
+  (from == @last_landing or (@board.height(from) > 0 and not @board.is_pinned(from)))
+    and @board.touches_without(from, to)
 }
 
 // Adds a tile beside the cluster, or on top of one of its stacks. The first can go anywhere.
@@ -242,6 +264,7 @@ pub fn Cluster.place(edit self, hex: Hex, tile: Tile) fails Refusal {
 
   put(edit @board, edit @position_key, hex, tile)
   @tile_count += 1
+  @last_landing = none
   @tile_hexes = proof_only(@tile_hexes + [hex])
   proof if (old self).tile_count > 0 {
     joining.landing_keeps_whole((old self).terrain(), none, hex, @board.terrain())
@@ -262,6 +285,7 @@ pub fn Cluster.remove(edit self, hex: Hex) -> ignorable Tile fails Refusal {
   tile = lift(edit @board, edit @position_key, hex)
   @board.follow_anchor(edit @position_key)
   @tile_count -= 1
+  @last_landing = none
   @tile_hexes = proof_only(without_one(@tile_hexes, hex))
   proof joining.landing_keeps_whole((old self).terrain(), hex, none, @board.terrain())
 

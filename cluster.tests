@@ -206,3 +206,20 @@ test "however a cluster has shrunk, its window soon fits it" (seed: u32) {
   expect position.cluster.window_area() <= 2 * Window.around(low, high).area()
   position.expect_same_tiles()
 }
+
+// The tile lands on (0, 1), where a new tile or the loss of one then pins it.
+test "a tile that's been pinned since it landed can't go back, even with the right stamp" {
+  var cluster = positions.drawn("1 1")
+  tile = Tile { piece: 0, owner: 0 }
+  if each(false, true) {
+    cluster.play(cluster.find_move(Hex(0, 0), Hex(0, 1)))
+    cluster.place(Hex(0, 2), tile)
+  } else {
+    for hex in [Hex(1, 1), Hex(0, 2)] { cluster.place(hex, tile) }
+    cluster.play(cluster.find_move(Hex(0, 0), Hex(0, 1)))
+    cluster.remove(Hex(1, 1))
+  }
+
+  forged = Played { from: Hex(0, 0), to: Hex(0, 1), stamp_after: cluster.position_key.stamp() }
+  expect cluster.undo(forged) fails :stale
+}

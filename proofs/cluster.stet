@@ -29,15 +29,12 @@ pub proof fn key_ignores_drift(one: Cluster, other: Cluster, from: Hex, to: Hex)
   keys.drifted_keys_are_equal(first, second)
 }
 
-// Undoing a move that has just been played brings back every stack and the key. It could only be
-// refused if its tile were wrongly called pinned, which tests rule out and no proof does.
+// Any move that has just been played can be undone, which brings back every stack and the key.
 pub fn undo_takes_a_move_back(start: Cluster, move: Move) -> ProofOnly<Bool> {
   claim succeeds and result
 
   var cluster = copy start
   played = cluster.play(move) catch _ { return proof_only(true) }
-  if cluster.is_pinned(move.to) { return proof_only(true) }
-
   proof joining.move_can_be_reversed(start.terrain(), move.from, move.to, cluster.terrain())
   cluster.undo(played)
   proof key_ignores_drift(cluster, start, move.from, move.from)

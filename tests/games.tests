@@ -94,7 +94,7 @@ test "only free tiles move, whatever holes there are" (seed: u32) {
     == Set.of(hexes.filter(hex => not position.model.is_pinned(hex)))
 }
 
-// `play` and `undo` look for pins themselves, and no proof says that they never find a false one.
+// `play` looks for a pin itself, and no proof says that it never finds a false one.
 test "every move that's listed can be played and undone" (seed: u32, is_large: Bool) {
   var rng = random.new(seed), position = lace(edit rng, rng.between(2, 60)), moves = Moves.new()
   position.place(Hex(7, 7), Tile { piece: 6, owner: if is_large { 100 } else { 0 } })

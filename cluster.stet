@@ -80,6 +80,13 @@ spec fn Cluster.allows(self, moves: Moves) -> Bool {
   }
 }
 
+// Says whether no move in a list involves the resting tile.
+spec fn lets_rest(moves: Moves, resting: Hex?) -> Bool {
+  every index in 0..moves.size() {
+    if moves.at(index) returns move { move.from != resting }
+  }
+}
+
 // Says whether the only change is that one hex's top tile is now on top of another's stack.
 spec fn is_top_moved(before: Cluster, after: Cluster, from: Hex, to: Hex) -> Bool {
   before.stack(from).last() is some(top) and every hex: Hex {
@@ -141,35 +148,37 @@ pub inline fn Cluster.each_on_rim<E>(self, visit: fn(Hex) fails E) fails E {
 }
 
 // Replaces the list with all of an owner's moves, in order of the r and then the q that they're
-// from. A tile has one move for each hex that it can reach.
-pub fn Cluster.generate(self, owner: u16, edit moves: Moves) {
-  claim @allows(moves)
+// from. A tile has one move for each hex that it can reach. The top tile of `resting` sits this
+// turn out, but still counts as a tile.
+pub fn Cluster.generate(self, owner: u16, edit moves: Moves, resting: Hex? = none) {
+  claim @allows(moves), lets_rest(moves, resting)
   claim every index in 0..moves.size() {
     if moves.at(index) returns move { @stack(move.from).last()?.owner == owner }
   }
 
-  moves.fill(@board, @position_key.stamp(), owner, @pieces)
+  moves.fill(@board, @position_key.stamp(), owner, @pieces, resting)
 }
 
 // Replaces the list with the moves of one hex's top tile. An empty hex has none.
-pub fn Cluster.generate_from(self, hex: Hex, edit moves: Moves) {
-  claim @allows(moves)
+pub fn Cluster.generate_from(self, hex: Hex, edit moves: Moves, resting: Hex? = none) {
+  claim @allows(moves), lets_rest(moves, resting)
   claim every index in 0..moves.size() {
     if moves.at(index) returns move { move.from == hex }
   }
 
-  tile = @top(hex) else return @generate_as(hex, [], edit moves)
-  @generate_as(hex, @pieces.gaits[tile.piece], edit moves)
+  tile = @top(hex) else return @generate_as(hex, [], edit moves, resting)
+  @generate_as(hex, @pieces.gaits[tile.piece], edit moves, resting)
 }
 
 // Like generate_from, but with these gaits in place of the tile's own, as for a piece that mimics
 // its neighbors.
-pub fn Cluster.generate_as(self, hex: Hex, gaits: [Gait], edit moves: Moves) {
-  claim @allows(moves)
+pub fn Cluster.generate_as(self, hex: Hex, gaits: [Gait], edit moves: Moves, resting: Hex? = none) {
+  claim @allows(moves), lets_rest(moves, resting)
   claim every index in 0..moves.size() {
     if moves.at(index) returns move { move.from == hex }
   }
 
+  if hex == resting { return moves.clear(@position_key.stamp()) }
   moves.fill_as(@board, @position_key.stamp(), hex, gaits)
 }
 

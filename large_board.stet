@@ -138,10 +138,16 @@ pub fn LargeBoard.each_on_rim<E>(self, visit: fn(Hex) fails E) fails E {
   @occupied.each_on_rim(cell => visit(@occupied.window.hex_of(cell)))
 }
 
-pub fn LargeBoard.generate(self, owner: u16, pieces: [Piece], edit moves: LargeMoves) {
+pub fn LargeBoard.generate(
+  self,
+  owner: u16,
+  pieces: [Piece],
+  resting: Hex?,
+  edit moves: LargeMoves,
+) {
   claim moves.land() == @terrain()
   claim every way in moves.ways() {
-    way.first() is some(from) and @stack(from).last()?.owner == owner
+    way.first() is some(from) and from != resting and @stack(from).last()?.owner == owner
   }
 
   moves.reset(@occupied, proof_only(@terrain()))
@@ -149,7 +155,8 @@ pub fn LargeBoard.generate(self, owner: u16, pieces: [Piece], edit moves: LargeM
   while @occupied.first_from(next) is some(cell) {
     next = cell + 1
     tile = @stacks[cell].top
-    if tile.owner == owner and not @is_pinned_at(cell) { moves.add(cell, pieces[tile.piece], self) }
+    if tile.owner != owner or @occupied.window.hex_of(cell) == resting { continue }
+    if not @is_pinned_at(cell) { moves.add(cell, pieces[tile.piece], self) }
   }
 }
 

@@ -72,16 +72,23 @@ pub fn Moves.list(self) -> List<Move> {
 }
 
 // Replaces the list with an owner's moves in the position that has this stamp.
-internal inline fn Moves.fill(edit self, board: Board, stamp: u64, owner: u16, kinds: Pieces) {
+internal inline fn Moves.fill(
+  edit self,
+  board: Board,
+  stamp: u64,
+  owner: u16,
+  kinds: Pieces,
+  resting: Hex?,
+) {
   claim @size() == 0 or @land() == board.terrain()
   claim every index in 0..@size() {
-    @from(index) is some(from) and board.stack(from).last()?.owner == owner
+    @from(index) is some(from) and from != resting and board.stack(from).last()?.owner == owner
   }
 
   @clear(stamp)
   match board {
-    :small(tiles) => tiles.generate(owner, kinds, edit @small)
-    :large(tiles) => tiles.generate(owner, kinds.gaits, edit @large)
+    :small(tiles) => tiles.generate(owner, kinds, resting, edit @small)
+    :large(tiles) => tiles.generate(owner, kinds.gaits, resting, edit @large)
   }
 }
 
@@ -97,7 +104,7 @@ internal inline fn Moves.fill_as(edit self, board: Board, stamp: u64, hex: Hex, 
   }
 }
 
-fn Moves.clear(edit self, stamp: u64) {
+internal fn Moves.clear(edit self, stamp: u64) {
   claim @small.size == 0, @large.size() == 0
 
   @stamp = stamp

@@ -119,18 +119,29 @@ pub inline fn SmallBoard.each_on_rim<E>(self, visit: fn(Hex) fails E) fails E {
   @occupied.rim().each(cell => visit(@window.hex_of(cell)))
 }
 
-pub simd fn SmallBoard.generate(self, owner: u16, kinds: Pieces, edit moves: SmallMoves) {
+pub simd fn SmallBoard.generate(
+  self,
+  owner: u16,
+  kinds: Pieces,
+  resting: Hex?,
+  edit moves: SmallMoves,
+) {
   claim moves.land() == @terrain()
-  claim every index in 0..moves.size { @stack(moves.from(index)).last()?.owner == owner }
+  claim every index in 0..moves.size {
+    moves.from(index) != resting and @stack(moves.from(index)).last()?.owner == owner
+  }
 
   moves.reset(@window, @grid, proof_only(@terrain()))
   if owner >= owner_count { return }
+
+  resting_cell = if resting is some(hex) { @window.cell_of(hex) } else { none }
 
   // Each tile's style is looked up a pass early, like its cell.
   var free = Scan.of(@free_tiles_of(u8(owner))), next_style = @style_at(free.next, kinds)
   while free.advance() is some(cell) {
     prove @stack(@terrain().hex_of(cell)).last()?.owner == owner
     style = replace(edit next_style, @style_at(free.next, kinds))
+    if cell == resting_cell { continue }
     if not moves.add_quickly(cell, style) {
       moves.add_by_search(cell, kinds.gaits[unpack(@tops[cell]).piece], self)
     }

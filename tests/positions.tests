@@ -91,14 +91,20 @@ pub fn paths_of(moves: Moves) -> List<List<Hex>> {
 }
 
 // Compares all of an owner's moves with the model's, and leaves them in the list.
-pub fn Position.expect_same_moves(self, kinds: [Piece], owner: u16, edit moves: Moves) {
+pub fn Position.expect_same_moves(
+  self,
+  kinds: [Piece],
+  owner: u16,
+  edit moves: Moves,
+  resting: Hex? = none,
+) {
   expected = @model.hexes().flat_map(hex => {
     top = @model.tiles_at(hex).last() else panic("{hex} is empty")
-    gaits: List<Gait> = if top.owner == owner { kinds[top.piece] } else { [] }
+    gaits: List<Gait> = if top.owner == owner and hex != resting { kinds[top.piece] } else { [] }
     if gaits.is_empty() { [] } else { @model.paths_from(hex, gaits) }
   })
 
-  @cluster.generate(owner, edit moves)
+  @cluster.generate(owner, edit moves, resting)
   expect paths_of(moves) == expected
   expect moves.list().map(move => (move.from, move.to))
     == expected.map(path => (path[0], path[path.size - 1]))

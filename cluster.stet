@@ -159,11 +159,12 @@ pub fn Cluster.generate(self, owner: u16, edit moves: Moves, resting: Hex? = non
   moves.fill(@board, @position_key.stamp(), owner, @pieces, resting)
 }
 
-// Replaces the list with the moves of one hex's top tile. An empty hex has none.
+// Replaces the list with the moves of one hex's top tile, and the carries that it makes. An empty
+// hex has none.
 pub fn Cluster.generate_from(self, hex: Hex, edit moves: Moves, resting: Hex? = none) {
   claim @allows(moves), lets_rest(moves, resting)
   claim every index in 0..moves.size() {
-    if moves.at(index) returns move { move.from == hex }
+    if moves.at(index) returns move { (moves.carrier(index) else move.from) == hex }
   }
 
   tile = @top(hex) else return @generate_as(hex, [], edit moves, resting)
@@ -175,14 +176,16 @@ pub fn Cluster.generate_from(self, hex: Hex, edit moves: Moves, resting: Hex? = 
 pub fn Cluster.generate_as(self, hex: Hex, gaits: [Gait], edit moves: Moves, resting: Hex? = none) {
   claim @allows(moves), lets_rest(moves, resting)
   claim every index in 0..moves.size() {
-    if moves.at(index) returns move { move.from == hex }
+    if moves.at(index) returns move { (moves.carrier(index) else move.from) == hex }
   }
 
   if hex == resting { return moves.clear(@position_key.stamp()) }
   moves.fill_as(@board, @position_key.stamp(), hex, gaits)
+  if gaits.has(:carry) { moves.add_carries_as(@board, hex, resting) }
 }
 
-// Checks a move that came from outside, as from a player. It doesn't ask who owns the tile.
+// Checks a move that came from outside, as from a player. It doesn't ask who owns the tile, and
+// accepts only the tile's own moves.
 pub fn Cluster.find_move(self, from: Hex, to: Hex) -> Move fails Refusal {
   claim if succeeds {
     result.from == from and result.to == to and has_safe_path(@terrain(), from, to)
@@ -193,7 +196,7 @@ pub fn Cluster.find_move(self, from: Hex, to: Hex) -> Move fails Refusal {
 
   var moves = Moves.new()
   @generate_from(from, edit moves)
-  moves.list().first_where(move => move.to == to) else fail :out_of_reach
+  moves.list().first_where(move => move.from == from and move.to == to) else fail :out_of_reach
 }
 
 // Makes a move that was generated for this position, by this cluster or any other.

@@ -14,6 +14,9 @@ pub type Gait =
   // Takes exactly these steps, and never comes to a hex twice. Every such path is tried, so time
   // and memory can grow exponentially with a route's length, and fivefold with each `:onto`.
   | route(List<Step>)
+  // Stays where it is, lifts a neighbor that isn't pinned onto itself, and sets that down on
+  // another empty hex beside it. Each has to be alone on its hex.
+  | carry
 
 // A move to a neighboring hex. No step passes between two stacks that both reach the height at
 // which the tile travels.

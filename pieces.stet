@@ -32,13 +32,19 @@ pub fn Pieces.of(take gaits: List<Piece>) -> Pieces {
 
 pub fn style_of(gaits: [Gait]) -> Style {
   if gaits.is_empty() { return :still }
-  [gait] = gaits else return :other
+
+  // Carrying gives a tile no moves of its own.
+  gait = match gaits {
+    [only] | [only, :carry] | [:carry, only] => only
+    else => return :other
+  }
+
   match gait {
     :roam => :creep(farthest)
     :hop => :hop
     :climb => :climb
     :creep(1) => :step
-    :creep(0) => :still
+    :creep(0) | :carry => :still
     :creep(limit) => :creep(u8(min(limit, farthest)))
     :route(steps) if steps.all(step => step == :slide) =>
       :coast(step_count(steps.size) else return :other)

@@ -126,6 +126,16 @@ pub spec fn leads_safely(land: Terrain, path: [Hex], from: Hex, to: Hex) -> Bool
   is_safe_path(land, path) and path.first() == from and path.last() == to
 }
 
+// Says whether a tile that's alone on its hex can safely go over another such tile to an empty hex.
+pub spec fn is_carry(land: Terrain, from: Hex, carrier: Hex, to: Hex) -> Bool {
+  land.height_at(from) == 1
+    and land.height_at(carrier) == 1
+    and land.height_at(to) == 0
+    and can_lift(land, from)
+    and is_safe_step(land, from, from, carrier)
+    and is_safe_step(land, from, carrier, to)
+}
+
 // Says whether a move's ends keep the cluster whole: its tile isn't pinned, and lands on or beside
 // another.
 pub spec fn is_safe_move(land: Terrain, from: Hex, to: Hex) -> Bool {

@@ -39,6 +39,7 @@ pub fn follow(gait: Gait, rest: any Grid, board: any Heights, edit paths: Paths)
     :hop => if is_on_table { hop(rest, edit paths) }
     :climb => climb(rest, board, edit paths)
     :route(steps) => route(steps, rest, board, edit paths)
+    :carry => {}  // That moves other tiles, and carries.stet finds how.
   }
 }
 

@@ -1,6 +1,6 @@
 // The rules in their plainest form, with no window and no bits. This takes only types from the
 // package, and calls none of its code.
-import boardless { Gait, Hex, Step, Tile }
+import boardless { Gait, Hex, Piece, Step, Tile }
 
 pub data Model { stacks: Map<Hex, List<Tile>> = Map() }
 
@@ -128,6 +128,7 @@ pub fn destinations(rest: Model, from: Hex, gait: Gait) -> List<Hex> {
     :climb => climbs(rest, from).map(path => path[1])
     :route(steps) =>
       routes(rest, [from], steps).map(path => path[steps.size]).filter(hex => hex != from)
+    :carry => []
   }
 }
 
@@ -143,6 +144,7 @@ pub fn allows_path(rest: Model, gait: Gait, path: [Hex]) -> Bool {
     :hop => hops(rest, path[0]).any(line => line == path)
     :climb => climbs(rest, path[0]).any(way => way == path)
     :route(steps) => routes(rest, [path[0]], steps).any(way => way == path)
+    :carry => false
   }
 }
 
@@ -175,10 +177,49 @@ pub fn Model.paths_from(self, from: Hex, gaits: [Gait]) -> List<List<Hex>> {
     :hop => hops(rest, from)
     :climb => climbs(rest, from).sorted_by(path => neighbors(from).find(path[1]) else 0)
     :route(steps) => routes(rest, [from], steps)
+    :carry => []
   })
 
   var reached = Set.of([from])
   paths.filter(path => reached.add(path[path.size - 1]))
+}
+
+// A move as a list gives it.
+pub data Listed { path: List<Hex>, carrier: Hex? = none }
+
+pub fn Listed.ends(self) -> (Hex, Hex) { (@path[0], @path[@path.size - 1]) }
+
+fn Model.carries_by(self, carrier: Hex, resting: Hex?) -> List<Listed> {
+  var carries = List<Listed>()
+  if @height(carrier) != 1 { return carries }
+  for from in neighbors(carrier) {
+    if @height(from) != 1 or from == resting or @is_pinned(from) { continue }
+    rest = @without_top(from)
+    for to in in_order(neighbors(carrier)) {
+      if to != from
+          and can_step(rest, from, carrier, :onto)
+          and can_step(rest, carrier, to, :down) {
+        carries.push(Listed { path: [from, carrier, to], carrier })
+      }
+    }
+  }
+
+  carries
+}
+
+// Returns the list for some top tiles, each with its gaits. They're in order of r and then q.
+pub fn Model.list(self, movers: [(Hex, Piece)], resting: Hex? = none) -> List<Listed> {
+  var own = List<Listed>(), carried = List<Listed>()
+  for (hex, gaits) in movers {
+    if hex == resting or gaits.is_empty() { continue }
+    own += @paths_from(hex, gaits).map(path => Listed { path })
+    if gaits.has(:carry) { carried += @carries_by(hex, resting) }
+  }
+
+  var seen = Set<(Hex, Hex)>()
+  (own + carried)
+    .filter(move => seen.add(move.ends()))
+    .sorted_by(move => (move.path[0].r, move.path[0].q))
 }
 
 // Returns the key that the package has always given a position. Callers may have saved these.

@@ -1,7 +1,7 @@
 // Builds positions for the tests, in a Cluster and a Model at once.
 import boardless { Cluster, Gait, Hex, Move, Moves, Piece, Played, Tile }
 import random { Rng }
-import ./model { Model }
+import ./model { Listed, Model }
 
 // The tests' tiles use these. The last one can't move.
 pub const pieces: List<Piece> = [
@@ -15,6 +15,21 @@ pub const pieces: List<Piece> = [
   [:route([:slide, :slide, :slide])],
   [:route([:onto, :onto, :down])],
   [:creep(1), :hop, :route([:onto, :down, :slide]), :climb, :roam],
+  [],
+]
+
+// These can stand in for the pieces above, and most of them carry.
+pub const carrying_pieces: List<Piece> = [
+  [:carry],
+  [:roam],
+  [:creep(1), :carry],
+  [:carry, :roam],
+  [:hop, :carry],
+  [:carry, :carry],
+  [:climb, :carry],
+  [:route([:slide, :slide, :slide])],
+  [:route([:onto, :down]), :carry],
+  [:creep(2), :carry, :hop, :climb],
   [],
 ]
 
@@ -35,8 +50,9 @@ pub fn random_tile(edit rng: Rng) -> Tile {
 }
 
 // Grows a cluster by a random walk, which leaves arms, holes and stacks.
-pub fn random_position(edit rng: Rng, tile_count: Size) -> Position {
-  var position = Position {}, hex = Hex(rng.between(-999, 999), rng.between(-999, 999))
+pub fn random_position(edit rng: Rng, tile_count: Size, kinds: List<Piece> = pieces) -> Position {
+  var position = Position { cluster: Cluster.new(kinds) }
+  var hex = Hex(rng.between(-999, 999), rng.between(-999, 999))
   while position.cluster.tile_count < tile_count {
     if not position.model.stacks.has(hex) or rng.chance(0.4) {
       position.place(hex, random_tile(edit rng))
@@ -88,6 +104,15 @@ pub fn Position.expect_same_tiles(self) {
 
 pub fn paths_of(moves: Moves) -> List<List<Hex>> {
   List.filled_by(moves.size(), index => moves.path(index))
+}
+
+// Returns all that a caller can read from a list.
+pub fn listed_in(moves: Moves) -> List<Listed> {
+  List.filled_by(moves.size(), index => {
+    listed = Listed { path: moves.path(index), carrier: moves.carrier(index) }
+    expect (moves.at(index).from, moves.at(index).to) == listed.ends()
+    listed
+  })
 }
 
 // Compares all of an owner's moves with the model's, and leaves them in the list.

@@ -1,0 +1,77 @@
+import boardless { Gait, Hex, Moves, Piece, Tile }
+import random { Rng }
+import ./model
+import ./positions { Position, carrying_pieces, listed_in, random_position }
+
+// Owner 100 needs the large board.
+fn position_with_carriers(edit rng: Rng, most_tiles: Size, is_large: Bool) -> Position {
+  var position = random_position(edit rng, rng.between(1, most_tiles), carrying_pieces)
+  if is_large {
+    hex = rng.choice(position.model.rim()) else panic("there's no rim")
+    position.place(hex, Tile { piece: 2, owner: 100 })
+  }
+
+  position
+}
+
+fn random_resting(position: Position, edit rng: Rng) -> Hex? {
+  if rng.chance(0.3) {
+    none
+  } else {
+    rng.choice(position.model.hexes() + position.model.rim()[..1])
+  }
+}
+
+test "each tile has the model's moves and carries" (seed: u32, is_large: Bool) {
+  var rng = random.new(seed), position = position_with_carriers(edit rng, 24, is_large)
+  var moves = Moves.new()
+  resting = random_resting(position, edit rng)
+  for hex in position.model.hexes() + rng.sample(position.model.rim(), 2) {
+    gaits = position.model.tiles_at(hex).last().map(tile => carrying_pieces[tile.piece]) else []
+    position.cluster.generate_from(hex, edit moves, resting)
+    expect listed_in(moves) == position.model.list([(hex, gaits)], resting)
+
+    others = carrying_pieces[rng.below(carrying_pieces.size)]
+    position.cluster.generate_as(hex, others, edit moves, resting)
+    expect listed_in(moves) == position.model.list([(hex, others)], resting)
+  }
+}
+
+test "a carrier has the model's carries, whatever stacks are around it" {
+  owner = each(u16(0), 100)
+  var moves = Moves.new()
+  for shape in 0..4.pow(6) {
+    var position = Position {}
+    position.place(Hex(0, 0), Tile { piece: 0, owner })
+    for side, hex in model.neighbors(Hex(0, 0)) {
+      for _ in 0..(shape >> (2 * side)) & 3 { position.place(hex, Tile { piece: 0, owner }) }
+    }
+
+    position.cluster.generate_as(Hex(0, 0), [:carry], edit moves)
+    expect listed_in(moves) == position.model.list([(Hex(0, 0), [:carry])])
+  }
+}
+
+test "a hex that's far from the cluster has no carries" {
+  var moves = Moves.new()
+  positions.drawn("1 1").generate_as(Hex(Int.max_value(), Int.min_value()), [:carry], edit moves)
+  expect moves.size() == 0
+}
+
+test "the check that names no side accepts no carry" (seed: u32, is_large: Bool) {
+  var rng = random.new(seed), position = position_with_carriers(edit rng, 8, is_large)
+  for from in position.model.hexes() {
+    top = position.cluster.top(from) else panic("{from} is empty")
+    ends =
+      position.model.paths_from(from, carrying_pieces[top.piece]).map(path => path[path.size - 1])
+    for to in position.model.hexes() + position.model.rim() {
+      if ends.has(to) {
+        expect position.cluster.find_move(from, to).from == from
+      } else if position.model.is_pinned(from) {
+        expect position.cluster.find_move(from, to) fails :pinned
+      } else {
+        expect position.cluster.find_move(from, to) fails :out_of_reach
+      }
+    }
+  }
+}

@@ -38,6 +38,7 @@ pub type Cluster {
   board: Board,
   position_key: PositionKey = PositionKey(Hex(0, 0)),
   pub readonly tile_count: Size = 0,
+  carrier_count: Size = 0,  // Without any, listing moves needn't look for them.
   tile_hexes: ProofOnly<List<Hex>> = proof_only([]),  // one for each tile
 
   // Where a tile landed, if the last change was a move. The others were whole without that tile,
@@ -147,16 +148,19 @@ pub inline fn Cluster.each_on_rim<E>(self, visit: fn(Hex) fails E) fails E {
   @board.each_on_rim(visit)
 }
 
-// Replaces the list with all of an owner's moves, in order of the r and then the q that they're
-// from. A tile has one move for each hex that it can reach. The top tile of `resting` sits this
-// turn out, but still counts as a tile.
+// Replaces the list with all of an owner's moves and carries, in order of the r and then the q that
+// they're from. There's one move for each start and end, which is a carry only if it has to be. The
+// top tile of `resting` doesn't move, carry or get carried, but still counts as a tile.
 pub fn Cluster.generate(self, owner: u16, edit moves: Moves, resting: Hex? = none) {
   claim @allows(moves), lets_rest(moves, resting)
   claim every index in 0..moves.size() {
-    if moves.at(index) returns move { @stack(move.from).last()?.owner == owner }
+    if moves.at(index) returns move {
+      @stack(moves.carrier(index) else move.from).last()?.owner == owner
+    }
   }
 
   moves.fill(@board, @position_key.stamp(), owner, @pieces, resting)
+  if @carrier_count > 0 { moves.add_carries(@board, owner, @pieces, resting) }
 }
 
 // Replaces the list with the moves of one hex's top tile, and the carries that it makes. An empty
@@ -276,6 +280,7 @@ pub fn Cluster.place(edit self, hex: Hex, tile: Tile) fails Refusal {
 
   put(edit @board, edit @position_key, hex, tile)
   @tile_count += 1
+  @carrier_count += Int(@pieces.is_carrier(tile.piece))
   @last_landing = none
   @tile_hexes = proof_only(@tile_hexes + [hex])
   proof if (old self).tile_count > 0 {
@@ -297,6 +302,7 @@ pub fn Cluster.remove(edit self, hex: Hex) -> ignorable Tile fails Refusal {
   tile = lift(edit @board, edit @position_key, hex)
   @board.follow_anchor(edit @position_key)
   @tile_count -= 1
+  @carrier_count -= Int(@pieces.is_carrier(tile.piece))
   @last_landing = none
   @tile_hexes = proof_only(without_one(@tile_hexes, hex))
   proof joining.landing_keeps_whole((old self).terrain(), hex, none, @board.terrain())

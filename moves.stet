@@ -127,7 +127,18 @@ internal inline fn Moves.fill_as(edit self, board: Board, stamp: u64, hex: Hex, 
   }
 }
 
-// Adds the carries of one hex's top tile to a list that has just been filled.
+// Adds the carries by an owner's carriers to a list that has just been filled.
+internal fn Moves.add_carries(edit self, board: Board, owner: u16, kinds: Pieces, resting: Hex?) {
+  board.each_top((hex, tile) => {
+    if tile.owner == owner and kinds.is_carrier(tile.piece) {
+      carrying.find(board, hex, resting, edit @carries)
+    }
+  })
+
+  @merge_carries()
+}
+
+// Like add_carries, with those of one hex's top tile.
 internal fn Moves.add_carries_as(edit self, board: Board, hex: Hex, resting: Hex?) {
   carrying.find(board, hex, resting, edit @carries)
   @merge_carries()

@@ -30,6 +30,8 @@ pub fn Pieces.of(take gaits: List<Piece>) -> Pieces {
   Pieces { gaits, styles }
 }
 
+pub inline fn Pieces.is_carrier(self, piece: u16) -> Bool { @gaits[piece].has(:carry) }
+
 pub fn style_of(gaits: [Gait]) -> Style {
   if gaits.is_empty() { return :still }
 

@@ -1,4 +1,4 @@
-import boardless { Gait, Hex, Moves, Piece, Tile }
+import boardless { Gait, Hex, Moves, Played, Tile }
 import random { Rng }
 import ./model
 import ./positions { Position, carrying_pieces, listed_in, random_position }
@@ -34,6 +34,39 @@ test "each tile has the model's moves and carries" (seed: u32, is_large: Bool) {
     others = carrying_pieces[rng.below(carrying_pieces.size)]
     position.cluster.generate_as(hex, others, edit moves, resting)
     expect listed_in(moves) == position.model.list([(hex, others)], resting)
+  }
+}
+
+test "a game with carriers agrees with the model, and can be taken back" (
+  seed: u32,
+  is_large: Bool,
+) {
+  var rng = random.new(seed), position = position_with_carriers(edit rng, 24, is_large)
+  var moves = Moves.new(), history = List<Played>(), resting = random_resting(position, edit rng)
+  start = copy position.model
+  for turn in 0..10 {
+    position.expect_same_moves(carrying_pieces, u16(turn % 2), edit moves, resting)
+    move = rng.choice(moves.list()) else continue
+    history.push(position.play(move))
+    position.expect_same_tiles()
+    resting = move.to
+  }
+
+  for played in reverse history { position.cluster.undo(played) }
+  position.model = start
+  position.expect_same_tiles()
+}
+
+test "carries come and go as carriers are removed and placed" (seed: u32) {
+  var rng = random.new(seed), position = position_with_carriers(edit rng, 8, false)
+  var moves = Moves.new()
+  while rng.choice(position.model.hexes().filter(hex => not position.model.is_pinned(hex)))
+      is some(hex) {
+    expect position.cluster.remove(hex) == position.model.lift(hex)
+    if rng.chance(0.4) { position.place(hex, positions.random_tile(edit rng)) }
+    for owner in [u16(0), 1] {
+      position.expect_same_moves(carrying_pieces, owner, edit moves)
+    }
   }
 }
 

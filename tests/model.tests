@@ -222,6 +222,16 @@ pub fn Model.list(self, movers: [(Hex, Piece)], resting: Hex? = none) -> List<Li
     .sorted_by(move => (move.path[0].r, move.path[0].q))
 }
 
+pub fn Model.side_list(self, kinds: [Piece], owner: u16, resting: Hex?) -> List<Listed> {
+  var movers = List<(Hex, Piece)>()
+  for hex in @hexes() {
+    top = @tiles_at(hex).last() else panic("{hex} is empty")
+    if top.owner == owner { movers.push((hex, kinds[top.piece])) }
+  }
+
+  @list(movers, resting)
+}
+
 // Returns the key that the package has always given a position. Callers may have saved these.
 pub fn Model.key(self) -> u64 {
   hexes = @hexes()

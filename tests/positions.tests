@@ -123,16 +123,10 @@ pub fn Position.expect_same_moves(
   edit moves: Moves,
   resting: Hex? = none,
 ) {
-  expected = @model.hexes().flat_map(hex => {
-    top = @model.tiles_at(hex).last() else panic("{hex} is empty")
-    gaits: List<Gait> = if top.owner == owner and hex != resting { kinds[top.piece] } else { [] }
-    if gaits.is_empty() { [] } else { @model.paths_from(hex, gaits) }
-  })
-
+  expected = @model.side_list(kinds, owner, resting)
   @cluster.generate(owner, edit moves, resting)
-  expect paths_of(moves) == expected
-  expect moves.list().map(move => (move.from, move.to))
-    == expected.map(path => (path[0], path[path.size - 1]))
+  expect listed_in(moves) == expected
+  expect moves.list().map(move => (move.from, move.to)) == expected.map(move => move.ends())
 }
 
 // Compares one hex's moves with the model's. A path has to suit the first gait that gets there.

@@ -3,7 +3,7 @@ part proofs/cluster
 
 import ./board { Board }
 import ./gait { Gait, Piece }
-import ./hex { Hex }
+import ./hex { Direction, Hex }
 import ./key as keys { PositionKey, drifted }
 import ./moves { Move, Moves }
 import ./pieces as piece_table { Pieces }
@@ -24,6 +24,7 @@ pub table Refusal | message: Str {
   pinned          | "lifting the tile would split the cluster"
   out_of_reach    | "the tile has no move to there"
   stale           | "the move is for another position"
+  resting         | "the tile has to sit this turn out"
 }
 
 Refusal is Shown {
@@ -200,7 +201,39 @@ pub fn Cluster.find_move(self, from: Hex, to: Hex) -> Move fails Refusal {
 
   var moves = Moves.new()
   @generate_from(from, edit moves)
-  moves.list().first_where(move => move.from == from and move.to == to) else fail :out_of_reach
+  moves.at(moves.find(from, to) else fail :out_of_reach)
+}
+
+// Like find_move, but accepts exactly the moves that `generate` lists for this owner.
+pub fn Cluster.find_move_for(self, owner: u16, from: Hex, to: Hex, resting: Hex? = none) -> Move
+    fails Refusal {
+  claim if succeeds {
+    result.from == from
+      and result.to == to
+      and from != resting
+      and has_safe_path(@terrain(), from, to)
+  }
+
+  tile = @top(from) else fail :no_tile
+  if from == resting { fail :resting }
+  if @is_pinned(from) { fail :pinned }
+
+  // Only the tile and its neighbors can move it, so the owner's other moves aren't listed.
+  var moves = Moves.new()
+  if tile.owner == owner {
+    @generate_from(from, edit moves, resting)
+    if moves.find(from, to) is some(index) { return moves.at(index) }
+  }
+
+  for way in Direction.all {
+    near = from.neighbor(way)
+    if @top(near) is some(top) and top.owner == owner and @pieces.is_carrier(top.piece) {
+      @generate_as(near, [:carry], edit moves, resting)
+      if moves.find(from, to) is some(index) { return moves.at(index) }
+    }
+  }
+
+  fail :out_of_reach
 }
 
 // Makes a move that was generated for this position, by this cluster or any other.

@@ -94,6 +94,20 @@ pub fn Moves.list(self) -> List<Move> {
   List.filled_by(@size(), index => @at(index))
 }
 
+// Returns the index of the move with these ends.
+internal fn Moves.find(self, from: Hex, to: Hex) -> Size? {
+  claim if result is some(index) {
+    index < @size() and @from(index) == from and @to(index) == to
+  }
+
+  for index in 0..@size() {
+    move = @at(index)
+    if move.from == from and move.to == to { return index }
+  }
+
+  none
+}
+
 // Replaces the list with an owner's moves in the position that has this stamp.
 internal inline fn Moves.fill(
   edit self,

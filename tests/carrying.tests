@@ -1,4 +1,4 @@
-import boardless { Gait, Hex, Moves, Played, Tile }
+import boardless { Gait, Hex, Moves, Played, Refusal, Tile }
 import random { Rng }
 import ./model
 import ./positions { Position, carrying_pieces, listed_in, random_position }
@@ -105,6 +105,40 @@ test "the check that names no side accepts no carry" (seed: u32, is_large: Bool)
       } else {
         expect position.cluster.find_move(from, to) fails :out_of_reach
       }
+    }
+  }
+}
+
+test "a side's check accepts exactly its list, and says why it refuses" (
+  seed: u32,
+  is_large: Bool,
+) {
+  var rng = random.new(seed), position = position_with_carriers(edit rng, 8, is_large)
+  var moves = Moves.new()
+  owner = [u16(0), 1, 100][rng.below(2 + Int(is_large))]
+  resting = random_resting(position, edit rng)
+  position.expect_same_moves(carrying_pieces, owner, edit moves, resting)
+  listed = moves.list()
+  hexes = position.model.hexes() + position.model.rim() + [Hex(Int.max_value(), Int.min_value())]
+  for from in hexes {
+    reason: Refusal = if position.model.height(from) == 0 {
+      :no_tile
+    } else if from == resting {
+      :resting
+    } else if position.model.is_pinned(from) {
+      :pinned
+    } else {
+      :out_of_reach
+    }
+
+    for to in hexes {
+      expected = listed.first_where(move => move.from == from and move.to == to)
+      move = position.cluster.find_move_for(owner, from, to, resting) catch refusal {
+        expect expected is none and refusal == reason
+        continue
+      }
+
+      expect expected == move
     }
   }
 }

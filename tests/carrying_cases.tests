@@ -42,8 +42,10 @@ test "a carrier moves a stone to each of its other sides, wherever they are and 
   cluster.generate_from(middle, edit moves)
   expect listed_in(moves) == expected
   expect cluster.find_move(from, to) fails :out_of_reach
+  expect cluster.find_move_for(1, from, to) fails :out_of_reach
 
-  move = moves.list().first_where(other => other.to == to) else panic("it isn't listed")
+  move = cluster.find_move_for(owner, from, to)
+  expect moves.list().has(move)
   key = cluster.key()
   played = cluster.play(move)
   expect cluster.key() == cluster_of([(middle, own), (to, stone)]).key()
@@ -57,6 +59,8 @@ test "a pinned tile can carry, but can't be carried" {
   expect cluster.is_pinned(origin)
   expect side_list(cluster, 0)
     == carries(Hex(-1, 0), origin, [Hex(0, -1), Hex(1, -1), Hex(-1, 1), Hex(0, 1)])
+  expect cluster.find_move_for(0, Hex(1, 0), Hex(0, 1)) fails :pinned
+  expect cluster.find_move_for(0, Hex(1, 0), Hex(0, 1), resting: Hex(1, 0)) fails :resting
 }
 
 test "a tile in a stack neither carries nor is carried" {

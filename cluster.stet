@@ -9,7 +9,7 @@ import ./moves { Move, Moves }
 import ./pieces as piece_table { Pieces }
 import ./proofs/joining
 import ./proofs/terrain { Terrain }
-import ./rules { can_lift, has_safe_path, is_safe_move, is_safe_path }
+import ./rules { can_lift, has_safe_path, is_carry, is_safe_move, is_safe_path }
 import ./tile { Tile }
 
 // A cluster that starts this near the origin would take centuries to drift out of Int's range.
@@ -76,16 +76,30 @@ spec fn Cluster.allows(self, moves: Moves) -> Bool {
     if moves.at(index) returns move {
       has_safe_path(@terrain(), move.from, move.to)
         and if moves.path(index) returns path {
-          is_safe_path(@terrain(), path) and path.first() == move.from and path.last() == move.to
+          is_safe_path(@terrain(), path)
+            and path.first() == move.from
+            and path.last() == move.to
+            and if moves.carrier(index) is some(carrier) {
+              path == [move.from, carrier, move.to]
+                and is_carry(@terrain(), move.from, carrier, move.to)
+            }
         }
     }
   }
 }
 
-// Says whether no move in a list involves the resting tile.
+// Says whether a hex's top tile has the carrying gait.
+spec fn Cluster.has_carrier(self, hex: Hex) -> Bool {
+  @stack(hex).last() is some(tile)
+    and @pieces.gaits.get(tile.piece) is some(gaits)
+    and gaits.has(:carry)
+}
+
+// Says whether the resting tile neither moves nor carries in any of a list's moves.
 spec fn lets_rest(moves: Moves, resting: Hex?) -> Bool {
   every index in 0..moves.size() {
-    if moves.at(index) returns move { move.from != resting }
+    (if moves.at(index) returns move { move.from != resting })
+      and if moves.carrier(index) is some(carrier) { carrier != resting }
   }
 }
 
@@ -160,8 +174,11 @@ pub fn Cluster.generate(self, owner: u16, edit moves: Moves, resting: Hex? = non
     }
   }
 
-  moves.fill(@board, @position_key.stamp(), owner, @pieces, resting)
-  if @carrier_count > 0 { moves.add_carries(@board, owner, @pieces, resting) }
+  claim every index in 0..moves.size() {
+    if moves.carrier(index) is some(carrier) { @has_carrier(carrier) }
+  }
+
+  moves.fill(@board, @position_key.stamp(), owner, @pieces, @carrier_count > 0, resting)
 }
 
 // Replaces the list with the moves of one hex's top tile, and the carries that it makes. An empty
@@ -171,6 +188,8 @@ pub fn Cluster.generate_from(self, hex: Hex, edit moves: Moves, resting: Hex? = 
   claim every index in 0..moves.size() {
     if moves.at(index) returns move { (moves.carrier(index) else move.from) == hex }
   }
+
+  claim every index in 0..moves.size() { moves.carrier(index) is none or @has_carrier(hex) }
 
   tile = @top(hex) else return @generate_as(hex, [], edit moves, resting)
   @generate_as(hex, @pieces.gaits[tile.piece], edit moves, resting)
@@ -184,9 +203,9 @@ pub fn Cluster.generate_as(self, hex: Hex, gaits: [Gait], edit moves: Moves, res
     if moves.at(index) returns move { (moves.carrier(index) else move.from) == hex }
   }
 
-  if hex == resting { return moves.clear(@position_key.stamp()) }
-  moves.fill_as(@board, @position_key.stamp(), hex, gaits)
-  if gaits.has(:carry) { moves.add_carries_as(@board, hex, resting) }
+  claim every index in 0..moves.size() { moves.carrier(index) is none or gaits.has(:carry) }
+
+  moves.fill_as(@board, @position_key.stamp(), hex, gaits, resting)
 }
 
 // Checks a move that came from outside, as from a player. It doesn't ask who owns the tile, and
@@ -212,6 +231,15 @@ pub fn Cluster.find_move_for(self, owner: u16, from: Hex, to: Hex, resting: Hex?
       and result.to == to
       and from != resting
       and has_safe_path(@terrain(), from, to)
+  }
+
+  claim if succeeds {
+    @stack(from).last()?.owner == owner or any carrier: Hex {
+      carrier != resting
+        and @stack(carrier).last()?.owner == owner
+        and @has_carrier(carrier)
+        and is_carry(@terrain(), from, carrier, to)
+    }
   }
 
   tile = @top(from) else fail :no_tile

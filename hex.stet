@@ -23,6 +23,11 @@ pub inline fn Hex.neighbor(self, direction: Direction) -> Hex {
   Hex { q: @q + direction.q, r: @r + direction.r }
 }
 
+// Says whether this hex is the earlier, in order of r and then q.
+internal inline fn Hex.precedes(self, other: Hex) -> Bool {
+  @r < other.r or (@r == other.r and @q < other.q)
+}
+
 // Hexes are visited in order of r and then q. Every hex comes after none.
 pub spec fn Hex.comes_after(self, other: Hex?) -> Bool {
   if other is some(hex) { hex.r < @r or (hex.r == @r and hex.q < @q) } else { true }

@@ -1,13 +1,15 @@
 // The list of moves that a cluster fills in.
-import sorted
+part proofs/moves
+
 import ./board { Board }
-import ./carries as carrying { Carry }
+import ./carries as carrying { Carry, has_carrier }
 import ./gait { Gait }
 import ./hex { Hex }
 import ./large_moves { LargeMoves }
 import ./pieces { Pieces }
+import ./proofs/stepping
 import ./proofs/terrain { Terrain }
-import ./rules { has_safe_path, is_safe_path }
+import ./rules { has_safe_path, is_carry, is_safe_path }
 import ./small_moves { SmallMoves }
 
 // A legal move of the top tile of one hex to the top of another. Only a cluster can make one.
@@ -20,33 +22,35 @@ Move is Shown {
   fn text(self) -> Text { "{@from} -> {@to}" }
 }
 
-// Where a list keeps a move: among the tiles' own moves, or among the carries.
-type Source = own(Size) | carried(Size)
+// A listed move is a carry, or else has this index among the tiles' own moves.
+type Source = own(Size) | carried(Carry)
 
 // Make one of these and reuse it, since it stops allocating once it's large enough. It has its own
 // copy of the window, so it reads the same whatever happens to the cluster afterwards.
 pub type Moves {
   small: SmallMoves,
   large: LargeMoves,
-  carries: List<Carry> = [],
-  merged: List<Source> = [],  // This is empty if the list is just the tiles' own moves.
+  pending: Heap<Carry> = Heap(),  // A sort would allocate, where this keeps its memory.
+  merged: List<Source> = [],      // This is empty if the list is just the tiles' own moves.
   stamp: u64 = 0,
+
+  // For proofs: the position that the list was filled for.
+  internal readonly land: ProofOnly<Terrain> = proof_only(Terrain.empty()),
 }
   claim @small.size == 0 or @large.size() == 0
-
-// The position that the list was filled for.
-internal spec fn Moves.land(self) -> Terrain {
-  if @small.size > 0 { @small.land() } else { @large.land() }
-}
+  claim @small.size == 0 or @small.land() == @land
+  claim @large.size() == 0 or @large.land() == @land
+  claim every source in @merged { is_safe(source, @small.size + @large.size(), @land) }
 
 // Where a move starts.
-internal spec fn Moves.from(self, index: Int) -> Hex? {
-  if index < @small.size { @small.from(index) } else { @large.ways().get(index)?.first() }
-}
+internal spec fn Moves.from(self, index: Int) -> Hex? { @start_of(@source_at(index)) }
 
 // Where a move ends.
-internal spec fn Moves.to(self, index: Int) -> Hex? {
-  if index < @small.size { @small.to(index) } else { @large.ways().get(index)?.last() }
+internal spec fn Moves.to(self, index: Int) -> Hex? { @end_of(@source_at(index)) }
+
+// Which hex carries a move, if any.
+internal spec fn Moves.by_way_of(self, index: Int) -> Hex? {
+  if @source_at(index) is :carried(carry) { carry.carrier } else { none }
 }
 
 pub fn Moves.new() -> Moves { Moves { small: SmallMoves.new(), large: LargeMoves.new() } }
@@ -59,7 +63,7 @@ pub fn Moves.at(self, index: Size) -> Move {
   require index < @size()
   claim result.from == @from(index),
     result.to == @to(index),
-    has_safe_path(@land(), result.from, result.to)
+    has_safe_path(@land, result.from, result.to)
 
   (from, to) = @ends(@source(index))
   Move { from, to, stamp: @stamp }
@@ -68,27 +72,30 @@ pub fn Moves.at(self, index: Size) -> Move {
 // Returns each hex that a move passes through or over, including where it starts and ends.
 pub fn Moves.path(self, index: Size) -> List<Hex> {
   require index < @size()
-  claim is_safe_path(@land(), result), result.first() == @from(index), result.last() == @to(index)
+  claim is_safe_path(@land, result), result.first() == @from(index), result.last() == @to(index)
+  claim if @by_way_of(index) is some(carrier) { result.size == 3 and result[1] == carrier }
 
   match @source(index) {
     :own(own) => if own < @small.size { @small.path(own) } else { @large.path(own) }
-    :carried(number) => [@carries[number].from, @carries[number].carrier, @carries[number].to]
+    :carried(Carry { from, carrier, to }) => {
+      proof stepping.carry_is_safe(@land, from, carrier, to)
+      [from, carrier, to]
+    }
   }
 }
 
 // Returns the hex whose tile carries a move, or none if the tile moves by itself.
 pub fn Moves.carrier(self, index: Size) -> Hex? {
   require index < @size()
+  claim result == @by_way_of(index)
 
-  if @source(index) is :carried(number) { @carries[number].carrier } else { none }
+  if @source(index) is :carried(carry) { carry.carrier } else { none }
 }
 
 pub fn Moves.list(self) -> List<Move> {
   claim result.size == @size()
   claim every index, move in result {
-    move.from == @from(index)
-      and move.to == @to(index)
-      and has_safe_path(@land(), move.from, move.to)
+    move.from == @from(index) and move.to == @to(index) and has_safe_path(@land, move.from, move.to)
   }
 
   List.filled_by(@size(), index => @at(index))
@@ -115,77 +122,98 @@ internal inline fn Moves.fill(
   stamp: u64,
   owner: u16,
   kinds: Pieces,
+  has_carriers: Bool,
   resting: Hex?,
 ) {
-  claim @size() == 0 or @land() == board.terrain()
+  claim @land == board.terrain()
   claim every index in 0..@size() {
-    @from(index) is some(from) and from != resting and board.stack(from).last()?.owner == owner
+    @from(index) is some(from) and from != resting and match @by_way_of(index) {
+      some(carrier) => carrier != resting and has_carrier(board, kinds, owner, carrier)
+      none => board.stack(from).last()?.owner == owner
+    }
   }
 
-  @clear(stamp)
+  @clear(stamp, proof_only(board.terrain()))
   match board {
     :small(tiles) => tiles.generate(owner, kinds, resting, edit @small)
     :large(tiles) => tiles.generate(owner, kinds.gaits, resting, edit @large)
   }
+
+  if has_carriers {
+    carrying.find_all(board, owner, kinds, resting, edit @pending)
+    @merge_carries()
+  }
 }
 
-// Like fill, with the moves of one hex's top tile by these gaits.
-internal inline fn Moves.fill_as(edit self, board: Board, stamp: u64, hex: Hex, gaits: [Gait]) {
-  claim @size() == 0 or @land() == board.terrain()
-  claim every index in 0..@size() { @from(index) == hex }
+// Like fill, with the moves and carries of one hex's top tile by these gaits.
+internal inline fn Moves.fill_as(
+  edit self,
+  board: Board,
+  stamp: u64,
+  hex: Hex,
+  gaits: [Gait],
+  resting: Hex?,
+) {
+  claim @land == board.terrain()
+  claim every index in 0..@size() {
+    @from(index) is some(from) and from != resting and match @by_way_of(index) {
+      some(carrier) => carrier != resting and carrier == hex and gaits.has(:carry)
+      none => from == hex
+    }
+  }
 
-  @clear(stamp)
+  @clear(stamp, proof_only(board.terrain()))
+  if hex == resting { return }
   match board {
     :small(tiles) => tiles.generate_as(hex, gaits, edit @small)
     :large(tiles) => tiles.generate_as(hex, gaits, edit @large)
   }
+
+  if gaits.has(:carry) {
+    carrying.find(board, hex, resting, edit @pending)
+    @merge_carries()
+  }
 }
 
-// Adds the carries by an owner's carriers to a list that has just been filled.
-internal fn Moves.add_carries(edit self, board: Board, owner: u16, kinds: Pieces, resting: Hex?) {
-  board.each_top((hex, tile) => {
-    if tile.owner == owner and kinds.is_carrier(tile.piece) {
-      carrying.find(board, hex, resting, edit @carries)
-    }
-  })
+fn Moves.clear(edit self, stamp: u64, land: ProofOnly<Terrain>) {
+  claim @small.size == 0, @large.size() == 0, @pending.is_empty(), @merged == [], @land == land
 
-  @merge_carries()
-}
-
-// Like add_carries, with those of one hex's top tile.
-internal fn Moves.add_carries_as(edit self, board: Board, hex: Hex, resting: Hex?) {
-  carrying.find(board, hex, resting, edit @carries)
-  @merge_carries()
-}
-
-internal fn Moves.clear(edit self, stamp: u64) {
-  claim @small.size == 0, @large.size() == 0
-
+  @land = land
   @stamp = stamp
   @small.clear()
   @large.clear()
-  @carries.clear()
+  @pending.clear()
   @merged.clear()
 }
 
-// Puts the carries among the tiles' own moves, in order of their starts. A start's own moves come
-// first, and a carry is left out if an earlier move has the same ends.
+// Puts the pending carries among the tiles' own moves, in order of their starts. A start's own
+// moves come first, and a carry is left out if an earlier move has the same ends.
 fn Moves.merge_carries(edit self) {
-  if @carries.is_empty() { return }
+  spec found = (old @pending).items()
+  proved require @merged.is_empty()
+  proved require every carry in @pending.items() {
+    is_carry(@land, carry.from, carry.carrier, carry.to)
+  }
 
-  // Unlike std's sorts, this one never allocates.
-  sorted.sort_unstable(edit @carries, (one, other) => one.precedes(other))
+  claim is_drawn_from(@merged, @small.size + @large.size(), found)
+
+  if @pending.is_empty() { return }
+
   var next: Size = 0
-  for number in 0..@carries.size {
-    Carry { from, to, .. } = @carries[number]
+  while @pending.pop(carrying.precedes) is some(carry) {
+    invariant is_drawn_from(@merged, @small.size + @large.size(), found)
+    invariant every other in @pending.items() { found.has(other) }
+
     while next < @own_count() {
+      invariant is_drawn_from(@merged, @small.size + @large.size(), found)
+
       (start, _) = @ends(:own(next))
-      if (start.r, start.q) > (from.r, from.q) { break }
+      if carry.from.precedes(start) { break }
       @merged.push(:own(next))
       next += 1
     }
 
-    if not @has_just_merged(from, to) { @merged.push(:carried(number)) }
+    if not @has_just_merged(carry.from, carry.to) { @merged.push(:carried(carry)) }
   }
 
   for own in next..@own_count() { @merged.push(:own(own)) }
@@ -209,8 +237,16 @@ inline fn Moves.source(self, index: Size) -> Source {
 }
 
 inline fn Moves.ends(self, source: Source) -> (Hex, Hex) {
+  proved require is_safe(source, @small.size + @large.size(), @land)
+  claim result.0 == @start_of(source),
+    result.1 == @end_of(source),
+    has_safe_path(@land, result.0, result.1)
+
   match source {
     :own(own) => if own < @small.size { @small.ends(own) } else { @large.ends(own) }
-    :carried(number) => (@carries[number].from, @carries[number].to)
+    :carried(Carry { from, carrier, to }) => {
+      proof stepping.carry_is_safe(@land, from, carrier, to)
+      (from, to)
+    }
   }
 }

@@ -2,7 +2,7 @@
 // of Hive, and then random playouts from each. The checksum covers every answer, in order.
 import boardless { Cluster, Direction, Hex, Moves, Tile }
 import random { Rng }
-import ../demo/hive { Bug }
+import ../demo/hive { Bug, base_bugs }
 
 const position_count = 500
 const playouts_each = 10
@@ -21,7 +21,7 @@ fn digest(hex: Hex) -> u64 { u64.wrap(hex.q) +% (u64.wrap(hex.r) <<% 8) }
 
 fn Position.new(cluster: Cluster) -> Position {
   var hand = [u8(0); 5]
-  for bug in Bug.all { hand[Int(bug)] = u8(bug.supply) }
+  for bug in base_bugs { hand[Int(bug)] = u8(bug.supply) }
   Position { cluster, in_hand: [hand, hand], queens: [none, none], turn: 0 }
 }
 
@@ -50,7 +50,7 @@ fn Position.look(self, edit options: Options, edit tally: Tally) {
   tally.add(u64(options.openings.size))
   options.bugs.clear()
   is_queen_due = @turn >= 6 and @queens[player] is none
-  for bug in Bug.all {
+  for bug in base_bugs {
     if @in_hand[player][Int(bug)] > 0 and (bug == :queen or not is_queen_due) {
       options.bugs.push(bug)
     }

@@ -1,7 +1,7 @@
 // Times inputs that miss the quick paths, to show that those don't slow the rest down.
 import boardless { Cluster, Direction, Hex, Moves, Piece, Tile }
 import random
-import ../demo/hive { Bug }
+import ../demo/hive
 
 const mixed_pieces: List<Piece> = [
   [:route([:onto, :onto, :down])],
@@ -50,7 +50,7 @@ fn main() {
     cluster.find_move(Hex(0, 0), Hex(2, 0)).to.q
   })
 
-  bugs = Bug.all.map(hive.piece_for)
+  bugs = hive.base_bugs.map(hive.piece_for)
   time_game("a turn with 4 tiles", bugs, 4, 0)
   time_game("a turn with mixed gaits", mixed_pieces, 22, 0)
   time_game("a turn with owners 100 and 101", bugs, 22, 100)

@@ -1,4 +1,5 @@
-// Plays a game of Hive against itself, and shows each move's path. Its argument is a seed.
+// Plays a game of Hive against itself, and shows each move's path. Its arguments are a seed, and
+// --expansions to add the pillbug, the ladybug and the mosquito.
 import boardless { Cluster, Hex, Moves, Tile }
 import io
 import random { Rng }
@@ -6,14 +7,19 @@ import ./hive { Action, Bug, Game }
 
 const players = ["White", "Black"]
 const most_turns = 200
+const expansions_flag = "--expansions"
 
 fn main() -> u8 {
-  seed = seed_from_arguments()
-    else return io.report(2, "the only argument is a seed, which is a whole number")
-  var game = Game.new(), moves = Moves.new(), seen = Set<u64>(), rng = random.new(seed)
+  arguments = Env.args()
+  seed = seed_from(arguments.filter(argument => argument != expansions_flag)) else return io.report(
+    2,
+    "the only arguments are a seed, which is a whole number, and {expansions_flag}",
+  )
+  var game = Game.new(has_expansions: arguments.has(expansions_flag))
+  var moves = Moves.new(), seen = Set<u64>(), rng = random.new(seed)
   for turn in 1..=most_turns {
     action = choose(edit game, game.actions(edit moves), seen, edit rng) else break
-    Console.print("{turn}. {players[game.player()]} {describe(action, game.cluster, moves)}")
+    Console.print("{turn}. {players[game.player()]} {describe(action, game)}")
     game.act(action)
     seen.add(game.cluster.key())
     if turn % 10 == 0 and not game.is_over() { Console.print(drawing(game.cluster)) }
@@ -24,8 +30,8 @@ fn main() -> u8 {
   0
 }
 
-fn seed_from_arguments() -> Int? {
-  match Env.args() {
+fn seed_from(arguments: [Setting]) -> Int? {
+  match arguments {
     [] => 1
     [seed] => seed.to_int()
     else => none
@@ -53,16 +59,26 @@ fn choose(edit game: Game, take actions: List<Action>, seen: Set<u64>, edit rng:
   })
 }
 
-fn describe(action: Action, cluster: Cluster, moves: Moves) -> Text {
+fn describe(action: Action, game: Game) -> Text {
   match action {
     :place(bug, hex) => "{bug.name} is placed at {hex}"
     :move(move) => {
-      tile = cluster.top(move.from) else panic("a move starts on an empty hex")
-      index = moves.list().find(move) else panic("the move wasn't generated")
-      "{Bug.all[tile.piece].name} moves {moves.path(index).map(hex => "{hex}").join(" > ")}"
+      (path, carrier) = game.way_of(move)
+      name = name_at(game.cluster, move.from)
+      steps = path.map(hex => "{hex}").join(" > ")
+      if carrier is some(hex) {
+        "{name_at(game.cluster, hex)} carries {name} {steps}"
+      } else {
+        "{name} moves {steps}"
+      }
     }
     :pass => "passes"
   }
+}
+
+fn name_at(cluster: Cluster, hex: Hex) -> Str {
+  tile = cluster.top(hex) else panic("{hex} is empty")
+  Bug.all[tile.piece].name
 }
 
 // White's tiles are in capitals, a stack has its height beside it, and the rim is dotted.

@@ -12,6 +12,13 @@ test "the demo plays until a queen is surrounded" {
   expect output.starts_with("1. White ") and output.contains(" > ") and output.ends_with(" wins.\n")
 }
 
+test "with the expansions, the demo says who carries whom" {
+  (code, output) = run_with(["7", "--expansions"])
+  expect code == 0
+  expect output.contains(" pillbug carries ") and output.contains(" mosquito carries ")
+  expect output.contains(" mosquito moves ") and output.ends_with(" wins.\n")
+}
+
 test "a seed has to be a number" { expect run_with(["ant"]) == (2, "") }
 
 test "a drawing shows owners, stacks and the rim" {

@@ -1,12 +1,12 @@
 // Random games, which leave the long arms, bays and holes that a random walk seldom does.
-import boardless { Cluster, Gait, Hex, Moves, Step, Tile }
+import boardless { Cluster, Gait, Hex, Moves, Piece, Step, Tile }
 import random { Rng }
 import ../demo/hive { Bug, Game }
-import ./model
+import ./model { Model }
 import ./positions { Position, paths_of, pieces, random_tile }
 
 test "a game of Hive has the model's tiles, key, moves and paths at every turn" (seed: u32) {
-  kinds = Bug.all.map(hive.piece_for)
+  kinds = hive.base_bugs.map(hive.piece_for)
   var rng = random.new(seed), game = Game.new(), moves = Moves.new()
   var position = Position { cluster: game.cluster }
   for _ in 0..80 {
@@ -20,6 +20,59 @@ test "a game of Hive has the model's tiles, key, moves and paths at every turn" 
     game.act(action)
     position.expect_same_tiles()
     position.expect_same_moves(kinds, game.player(), edit moves)
+  }
+}
+
+// Returns a top tile's gaits in Hive with the expansions.
+fn gaits_at(tiles: Model, hex: Hex) -> Piece {
+  bug = bug_at(tiles, hex) else panic("{hex} is empty")
+  if bug != :mosquito { return hive.piece_for(bug) }
+  if tiles.height(hex) > 1 { return [:climb] }
+  touched = model.neighbors(hex).filter_map(near => bug_at(tiles, near))
+  touched.filter(other => other != :mosquito).flat_map(hive.piece_for)
+}
+
+fn bug_at(tiles: Model, hex: Hex) -> Bug? { Bug.all[(try tiles.tiles_at(hex).last()).piece] }
+
+test "with the expansions, Hive offers each of the model's moves once" (seed: u32) {
+  var rng = random.new(seed), game = Game.new(has_expansions: true), moves = Moves.new()
+  var tiles = Model {}, resting: Hex? = none, has_queen = [false, false]
+  for _ in 0..60 {
+    (player, actions) = (game.player(), game.actions(edit moves))
+    if actions.is_empty() { break }
+
+    own = tiles.hexes()
+      .filter(hex => has_queen[player] and tiles.tiles_at(hex).last()?.owner == player)
+    expected = tiles.list(own.map(hex => (hex, gaits_at(tiles, hex))), resting)
+    offered = actions.filter_map(action => if action is :move(move) { move } else { none })
+    expect offered.size == expected.size
+    expect Set.of(offered.map(move => (move.from, move.to)))
+      == Set.of(expected.map(move => move.ends()))
+
+    // Few placements are of ants, grasshoppers or spiders, so that the other bugs meet often.
+    favored = actions.filter(action => action is not :place(:ant | :grasshopper | :spider, _))
+    action =
+      rng.choice(if favored.is_empty() or rng.chance(0.2) { actions } else { favored }) else break
+    resting = none
+    match action {
+      :place(bug, hex) => {
+        tiles.put(hex, Tile { piece: u16(Int(bug)), owner: player })
+        has_queen[player] |= bug == :queen
+      }
+      :move(move) => {
+        listed = expected.first_where(other => other.ends() == (move.from, move.to))
+        expect (game.way_of(move).1 is none) == (listed?.carrier is none)
+        tiles.put(move.to, tiles.lift(move.from))
+        resting = move.to
+      }
+      :pass => {}
+    }
+
+    // Taking a turn back brings back the tile that was resting.
+    game.act(action)
+    game.take_back()
+    expect game.actions(edit moves) == actions
+    game.act(action)
   }
 }
 

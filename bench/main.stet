@@ -1,8 +1,8 @@
 // Times the package on positions from random games of Hive, and then on much larger clusters.
-import boardless { Cluster, Direction, Hex, Move, Moves, Tile }
+import boardless { Cluster, Direction, Hex, Move, Moves, Piece, Tile }
 import random
 import extra/timing
-import ../demo/hive { Game }
+import ../demo/hive { Action, Game }
 
 // There are too many positions for the processor to learn their branches.
 const position_count = 2000
@@ -52,16 +52,52 @@ fn time_hive() {
   Console.print(report.text())
 }
 
-fn count_openings(depth: Int) {
-  var game = Game.new(), moves = Moves.new()
+// Returns games that have all 28 tiles down.
+fn late_games_with_expansions() -> List<Game> {
+  var games = List<Game>(), moves = Moves.new(), rng = random.new(1)
+  while games.size < position_count {
+    var game = Game.new(has_expansions: true)
+    for turn in 1..=160 {
+      action = rng.choice(game.actions(edit moves)) else break
+      if turn % 10 == 0 and game.cluster.tile_count == 28 and action is :move(_) {
+        games.push(game)
+      }
+
+      game.act(action)
+    }
+  }
+
+  games
+}
+
+// This includes the mosquito's list, and leaving out what's in both.
+fn time_expansions() {
+  games = late_games_with_expansions()
+  var moves = Moves.new(), actions = List<Action>()
+  indexes = timing.inputs(List.filled_by(games.size, index => index))
+  report = timing.run((edit bench) => {
+    bench.time("list a side's moves", indexes, index => {
+      actions.clear()
+      games[index].add_moves(edit moves, edit actions)
+      actions.size
+    })
+  })
+
+  total = games.sum(game => game.actions(edit moves).size)
+  Console.print("Hive with its expansions and 28 tiles, and {total / games.size} moves on average")
+  Console.print(report.text())
+}
+
+fn count_openings(depth: Int, has_expansions: Bool) {
+  var game = Game.new(has_expansions), moves = Moves.new()
   start = Clock.monotonic()
   count = game.count_lines(depth, edit moves)
   Console.print("{count} lines of play to depth {depth}, in {Clock.monotonic() - start}")
 }
 
-// Every tile roams, which is the most work that a move can be, apart from a long route.
-fn time_shape(name: Str, hexes: [Hex]) {
-  var cluster = Cluster.new([[:roam]]), moves = Moves.new()
+// By default every tile roams, which is the most work that a move can be, apart from a long route.
+fn time_shape(name: Str, hexes: [Hex], piece: Piece = [:roam]) {
+  var cluster = Cluster.new([piece]), moves = Moves.new()
   start = Clock.monotonic()
   for hex in hexes { cluster.place(hex, Tile { piece: 0, owner: 0 }) }
   built = Clock.monotonic()
@@ -85,8 +121,12 @@ fn hexagon_outline(side: Size) -> List<Hex> {
 
 fn main() {
   time_hive()
-  count_openings(7)
+  count_openings(7, has_expansions: false)
+  time_expansions()
+  count_openings(6, has_expansions: true)
   time_shape("a solid block", List.filled_by(10_000, i => Hex(i % 100, i / 100)))
   time_shape("a loop", hexagon_outline(170))
   time_shape("a diagonal line", List.filled_by(1000, i => Hex(i, -i)))
+  time_shape("two rows of carriers", List.filled_by(10_000, i => Hex(i / 2, i % 2)), [:carry])
+  time_shape("a loop that also carries", hexagon_outline(170), [:roam, :carry])
 }

@@ -57,6 +57,28 @@ test "a game with carriers agrees with the model, and can be taken back" (
   position.expect_same_tiles()
 }
 
+// This looks only at the harm, and uses none of the model's rules for carrying.
+test "no side moves a resting tile, splits the cluster or has a move twice" (
+  seed: u32,
+  is_large: Bool,
+) {
+  var rng = random.new(seed), position = position_with_carriers(edit rng, 12, is_large)
+  var moves = Moves.new(), seen = Set<(Hex, Hex)>()
+  resting = rng.choice(position.model.hexes()) else panic("the table is empty")
+  position.cluster.generate(0, edit moves, resting)
+  for index, move in moves.list() {
+    expect seen.add((move.from, move.to)) and move.from != move.to
+    expect move.from != resting and moves.carrier(index) != resting
+    expect position.cluster.top(moves.carrier(index) else move.from)?.owner == 0
+
+    var after = copy position
+    expect after.model.without_top(move.from).is_connected()
+    after.play(move)
+    expect after.model.is_connected()
+    expect after.cluster.key() == after.model.key()
+  }
+}
+
 test "carries come and go as carriers are removed and placed" (seed: u32) {
   var rng = random.new(seed), position = position_with_carriers(edit rng, 8, false)
   var moves = Moves.new()

@@ -1,5 +1,5 @@
 # boardless
-Move generation for hexagonal tile games with no board, such as Hive, where the tiles form one cluster that drifts across the table. You say how your pieces move. The package keeps the cluster in one piece, lists a side's moves with their paths in well under a microsecond, and gives every position a key that ignores drift. Turns, placement rules and winning are up to you.
+Move generation for hexagonal tile games with no board, such as Hive, where the tiles form one cluster that drifts across the table. You say how your pieces move. The package keeps the cluster in one piece, lists a side's moves with their paths in about a microsecond or less, and gives every position a key that ignores drift. Turns, placement rules and winning are up to you.
 
 Add this folder to your Stet program with `stet add DIR games/boardless`, and then:
 
@@ -29,7 +29,7 @@ fn main() {
 }
 ```
 
-demo/hive.stet is the whole of Hive on this package. To watch it play itself, run `stet build demo/main.stet -o tmp/demo && tmp/demo 6`, where 6 is a seed.
+demo/hive.stet is the whole of Hive on this package. To watch it play itself, run `stet build demo/main.stet -o tmp/demo && tmp/demo 6`, where 6 is a seed. `tmp/demo 7 --expansions` adds a pillbug, a ladybug and a mosquito for each player.
 
 ## Pieces
 A `Hex(q, r)` is in axial coordinates: q grows to the east, and r to the south-east. A piece is a list of gaits, and uses one of them in a move.
@@ -41,30 +41,54 @@ A `Hex(q, r)` is in axial coordinates: q grows to the east, and r to the south-e
 | `:hop` | Jumps a straight line of occupied hexes, to the first empty one. | The grasshopper |
 | `:climb` | Takes one step, which may be a slide, or go onto a stack or down from one. | The beetle |
 | `:route(steps)` | Takes exactly these steps, and never comes to a hex twice. Each is `:slide`, `:onto` or `:down`. | The spider is three slides, and the ladybug is `[:onto, :onto, :down]` |
+| `:carry` | Stays where it is, lifts a neighbor onto itself, and sets that down on another empty hex beside it. | The pillbug is `[:creep(1), :carry]` |
 
 Only the top tile of a hex can move, and only if lifting it leaves the cluster whole. A slide runs along one tile, and never between two. Higher up, a step is blocked if the stacks on both sides are taller than those at both of its ends, not counting the tile itself.
+
+### Carrying and resting
+A carrier can move a tile of any owner and any gaits. Each of the two has to be alone on its hex, and neither the step up nor the step down may be blocked. The carrier may be pinned, but the carried tile may not.
+
+```stet
+// Piece 0 carries, and piece 1 can't move by itself.
+var cluster = Cluster.new([[:carry], []]), moves = Moves.new()
+cluster.place(Hex(0, 0), Tile { piece: 0, owner: 0 })
+cluster.place(Hex(1, 0), Tile { piece: 1, owner: 1 })
+
+cluster.generate(0, edit moves)  // 5 moves, all of owner 1's tile
+Console.print("{moves.path(0)}")  // [(1, 0), (0, 0), (0, -1)]
+if moves.carrier(0) is some(hex) { Console.print("carried by {hex}") }  // carried by (0, 0)
+
+move = cluster.find_move_for(0, Hex(1, 0), Hex(-1, 0))
+cluster.play(move)
+cluster.generate(0, edit moves, resting: move.to)  // no moves, since that tile now rests
+```
+
+A list is in order of the r and then the q of its starts, and has one move for each start and end. That's a carry only if the list can't have it otherwise, and then it goes by the first carrier in the same order.
+
+The three calls that list moves, and `find_move_for`, take an optional `resting` hex, such as the one where the last move ended. Its top tile doesn't move, carry or get carried, but still counts as a tile. Resting is no part of the position or its key.
 
 ## Calls
 | On a `Cluster` | What it does |
 |-|-|
 | `place(hex, tile)` | Adds a tile beside the cluster, or on top of a stack. |
 | `remove(hex)` | Takes a top tile off the table and returns it, unless it's pinned. |
-| `generate(owner, edit moves)` | Fills `moves` with all of an owner's moves. Read them with `size()`, `at(i)`, `path(i)` and `list()`. |
-| `generate_from(hex, edit moves)` | The same for one tile. |
+| `generate(owner, edit moves)` | Fills `moves` with all of an owner's moves and carries. Read them with `size()`, `at(i)`, `path(i)`, `carrier(i)` and `list()`. |
+| `generate_from(hex, edit moves)` | The same for one tile, with the carries that it makes, and not those in which it's carried. |
 | `generate_as(hex, gaits, edit moves)` | The same with other gaits, as for a piece that mimics its neighbors. |
-| `find_move(from, to)` | Returns that move, or says why it isn't legal. |
+| `find_move(from, to)` | Returns that move if the tile can make it by itself, or says why not. |
+| `find_move_for(owner, from, to)` | The same for exactly the moves and carries in an owner's list. |
 | `play(move)`, `undo(played)` | Make a move and take it back. Both refuse one that's for another position. |
-| `key()` | Returns a 64-bit hash of the tiles and their arrangement. Mix in whose turn it is yourself. |
+| `key()` | Returns a 64-bit hash of the tiles and their arrangement. Mix in whose turn it is, and any resting tile, yourself. |
 | `is_pinned(hex)` | Says whether lifting the top tile would split the cluster. |
 | `top(hex)`, `height(hex)`, `tiles_at(hex)`, `tile_count` | Read the tiles. |
 | `each_top(visit)`, `each_on_rim(visit)` | Visit the occupied hexes, or the empty ones that touch them. |
 
-A call that's refused fails with a `Refusal`. Keys aren't cryptographic, and `play` and `undo` recognize a position by a hash too. Someone who chooses enough of the tiles, or where the first one goes, can forge those. That can't split the cluster, but it can get another position's move accepted. So pass a move from someone that you don't trust through `find_move`, in the current position.
+A call that's refused fails with a `Refusal`. Keys aren't cryptographic, and `play` and `undo` recognize a position by a hash too. Someone who chooses enough of the tiles, or where the first one goes, can forge those. That can't split the cluster, but it can get another position's move accepted. So pass a move from someone that you don't trust through `find_move_for` or `find_move`, in the current position.
 
 ## Speed and size
 The cluster lies in a bitboard window, which is recentered when a tile nears its edge. There's no limit on tiles or drift, but there are two kinds of board, and the package moves between them by itself. They give the same answers.
 
-- **The small board** has a window of 16 by 16 hexes, and is several times faster. It's used while the cluster spans at most 14 values of q and of r, at most 16 tiles are covered, pieces are below 32 and owners are below 7. That's all but about one position in a thousand in random games of Hive. A cluster that has outgrown it comes back some moves after it fits again. It's quickest for a piece with one gait, other than a route that leaves the table.
+- **The small board** has a window of 16 by 16 hexes, and is several times faster. It's used while the cluster spans at most 14 values of q and of r, at most 16 tiles are covered, pieces are below 32 and owners are below 7. That's all but about one position in a thousand in random games of Hive. A cluster that has outgrown it comes back some moves after it fits again. It's quickest for a piece that has one gait besides carrying, unless that's a route that leaves the table.
 - **The large board** holds anything else, in a window that grows and shrinks to fit.
 
 These times are from one core of an AMD EPYC. To measure your own, run `stet build bench/main.stet -o tmp/bench && tmp/bench`. bench/engine.stet has the engine's load, and bench/unusual.stet has inputs that miss the quick paths.
@@ -73,11 +97,13 @@ These times are from one core of an AMD EPYC. To measure your own, run `stet bui
 |-|-|
 | All of a side's moves in Hive, with 22 tiles down and 58 moves on average | 0.16 µs |
 | Playing one of those and undoing it | 0.1 µs |
+| All of a side's moves in Hive with the expansions, with 28 tiles down and 79 moves on average, including the mosquito's list and leaving out repeats | 1.4 µs |
 | An engine's search and playouts from 500 positions of Hive: 2.5 million positions and 142 million moves, in 0.7 MB | 1.2 s |
 | All 159,186 moves of a block of 10,000 roaming tiles | 4 ms |
 | All 2 million moves of a loop of 1,020 roaming tiles | 80 ms |
+| All 70,002 carries of two rows of 5,000 carriers | 9 ms |
 
-On the small board a `Cluster` takes about 700 bytes, and copying it allocates nothing. A `Moves` takes about 3 KB, and 8 bytes for each move, or about 32 off the quick paths. On the large board each also takes 8 bytes for every hex of the window, which is at least 8 KB.
+On the small board a `Cluster` takes about 700 bytes, and copying it allocates nothing. A `Moves` takes about 3 KB, and 8 bytes for each move, or about 32 off the quick paths. A list that has a carry takes 56 more for each move, and 48 for each carry. On the large board each also takes 8 bytes for every hex of the window, which is at least 8 KB.
 
 Three costs grow much faster than the input, so limit them if you don't trust whoever chooses the pieces or the tiles:
 - **A wide cluster.** Memory, and the time of each change, follow the area that it spans and not its tiles. A diagonal line of 1,000 takes about 40 MB, and one of 4,000 over 500 MB.
@@ -91,11 +117,13 @@ The proofs say that nothing unsafe is offered or done. That every legal move *is
 These hold on both kinds of board, for any pieces and any number of players, for calls that return. rules.stet says what the words mean, the claims are on the calls in cluster.stet, and the lemmas are in proofs/.
 
 - **The cluster stays in one piece.** Every `Cluster` is whole, whatever calls have been made on it. `play` and `undo` never lift a pinned tile, even for another position's move, which they check on every call. Each move that `generate`, `generate_from` or `generate_as` lists leaves it whole while the tile is in the air, and at every hex of the path that you read. A tile that `is_pinned` calls free can be lifted.
-- **No tile squeezes through.** The path that you read starts and ends where its move does. Either it's a straight hop from the table over occupied hexes, or each step goes to a neighboring hex, keeps in touch with another tile, and passes between no two stacks that are taller than both of its ends. So no step from the table to the table passes between two tiles. A move that `find_move` accepts has such a path too.
-- **A covered tile never moves.** `play` and `undo` move the top tile of one hex to the top of another, `place` adds a top tile, `remove` takes one, and every other tile stays where it was. `generate` only lists hexes whose top tile is that owner's.
+- **No tile squeezes through.** The path that you read starts and ends where its move does. Either it's a straight hop from the table over occupied hexes, or each step goes to a neighboring hex, keeps in touch with another tile, and passes between no two stacks that are taller than both of its ends. So no step from the table to the table passes between two tiles. A move that `find_move` or `find_move_for` accepts has such a path too.
+- **A covered tile never moves.** `play` and `undo` move the top tile of one hex to the top of another, `place` adds a top tile, `remove` takes one, and every other tile stays where it was. Each move that `generate` lists is of that owner's top tile, or is a carry.
+- **A carry keeps those rules, and goes by the mover's carrier.** Its path is its start, its carrier and an empty hex, and both tiles are alone on their hexes. In an owner's list the carrier is that owner's, and its piece has the gait. In one tile's list it's that tile, and the gait is among those that were used. `find_move_for` accepts another owner's tile only if there's such a carry.
+- **A resting tile stays out of it.** No listed move starts on the resting hex or is carried by it, and `find_move_for` accepts no move from there.
 - **Recentering changes no coordinates.** The line above holds when the window moves or the tiles change boards, and `top`, `height` and `tiles_at` read those same stacks.
 - **The key ignores drift, windows and history.** Any two clusters with the same arrangement have the same key, wherever they lie.
-- **A move that was just played can be undone,** which brings back every stack and the key.
+- **A move that was just played can be undone,** even a carry, which brings back every stack and the key.
 - **A refused `place`, `remove`, `play` or `undo` changes nothing.**
 
 ### Where the proofs stop
@@ -106,11 +134,12 @@ These hold on both kinds of board, for any pieces and any number of players, for
 
 ### Only tested
 On generated positions and games, mostly against a plain model that has no window or bits (tests/model.tests):
-- Each legal move is listed once, by a path that its piece can take. The order of the moves, their paths and the key's value are exactly the model's.
+- Each legal move or carry is listed once, by a path that its piece can take. The order of the moves, their paths, their carriers and the key's value are exactly the model's.
+- A resting hex takes away no other move. `find_move_for` accepts exactly an owner's list, and `find_move` accepts no carry.
 - No tile is called pinned that could be lifted, and no call is refused that should be allowed. Each refusal gives the right reason.
 - Recentering, or changing the kind of board, changes no move or path.
 - `each_top` and `each_on_rim` visit the right hexes, in order.
 - Different small positions have different keys.
 - Games of three to seven players agree with the model, as does each owner and piece that a small board can hold, and some that it can't.
 
-The same tests check the proved rules too. The demo's Hive has the usual counts of opening lines ("perft"), tested to depth 5. The benchmark prints depth 7, which is 181,641,900.
+The same tests check the proved rules too. The demo's Hive has the usual counts of opening lines ("perft"), tested to depth 5 with and without the expansions. The benchmark prints depth 7 without them, which is 181,641,900, and depth 6 with them, which is 192,353,904.

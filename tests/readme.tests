@@ -1,4 +1,4 @@
-// The example from README.md.
+// The examples from README.md.
 import boardless { Cluster, Hex, Moves, Tile }
 
 test "the README's example does what it says" {
@@ -25,4 +25,20 @@ test "the README's example does what it says" {
   }
 
   panic("a pinned tile moved")
+}
+
+test "the README's carry does what it says" {
+  var cluster = Cluster.new([[:carry], []]), moves = Moves.new()
+  cluster.place(Hex(0, 0), Tile { piece: 0, owner: 0 })
+  cluster.place(Hex(1, 0), Tile { piece: 1, owner: 1 })
+
+  cluster.generate(0, edit moves)
+  expect moves.size() == 5
+  expect "{moves.path(0)}" == "[(1, 0), (0, 0), (0, -1)]"
+  expect moves.carrier(0) == Hex(0, 0)
+
+  move = cluster.find_move_for(0, Hex(1, 0), Hex(-1, 0))
+  cluster.play(move)
+  cluster.generate(0, edit moves, resting: move.to)
+  expect moves.size() == 0
 }

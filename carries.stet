@@ -79,14 +79,11 @@ pub fn find(board: Board, carrier: Hex, resting: Hex?, edit found: Heap<Carry>) 
     from = carrier.neighbor(Direction.all[up])
     if from == resting or board.is_pinned(from) { continue }
     for down in sides_of(landings) {
-      invariant has_gained((old found).items(), found.items(), board, carrier, resting)
-
       to = carrier.neighbor(Direction.all[down])
       prove has_bit(occupied, up) and not has_bit(tall, up) and not has_bit(ring.gates(tall), up)
       prove not has_bit(occupied, down) and not has_bit(ring.gates(tall), down)
       proof open_side_is_safe(board.terrain(), from, carrier, tall, up, from)
       proof open_side_is_safe(board.terrain(), from, carrier, tall, down, to)
-      prove is_carry(board.terrain(), from, carrier, to)
       found.push(Carry { from, carrier, to }, precedes)
     }
   }
@@ -103,7 +100,6 @@ inline fn neighbors_of(board: Board, hex: Hex) -> (Ring, Ring) {
     invariant every later in side..6 { not has_bit(occupied, later) and not has_bit(tall, later) }
 
     near = hex.neighbor(Direction.all[side])
-    prove is_toward(hex, side, near)
     height = board.height(near)
     occupied |= u32(height > 0) << side
     tall |= u32(height > 1) << side

@@ -77,10 +77,7 @@ pub fn Moves.path(self, index: Size) -> List<Hex> {
 
   match @source(index) {
     :own(own) => if own < @small.size { @small.path(own) } else { @large.path(own) }
-    :carried(Carry { from, carrier, to }) => {
-      proof stepping.carry_is_safe(@land, from, carrier, to)
-      [from, carrier, to]
-    }
+    :carried(Carry { from, carrier, to }) => [from, carrier, to]
   }
 }
 
@@ -205,8 +202,6 @@ fn Moves.merge_carries(edit self) {
     invariant every other in @pending.items() { found.has(other) }
 
     while next < @own_count() {
-      invariant is_drawn_from(@merged, @small.size + @large.size(), found)
-
       (start, _) = @ends(:own(next))
       if carry.from.precedes(start) { break }
       @merged.push(:own(next))

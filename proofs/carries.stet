@@ -23,6 +23,8 @@ proof fn open_side_is_safe(
   claim is_safe_step(land, lifted, near, carrier), is_safe_step(land, lifted, carrier, near)
 
   prove not (has_bit(tall, (side + 5) % 6) and has_bit(tall, (side + 1) % 6))
+
+  // The step has no flanks but those two.
   prove every flank: Hex {
     if rules.flanks(flank, carrier, near) {
       is_toward(carrier, (side + 5) % 6, flank) or is_toward(carrier, (side + 1) % 6, flank)

@@ -35,7 +35,6 @@ pub fn undo_takes_a_move_back(start: Cluster, move: Move) -> ProofOnly<Bool> {
 
   var cluster = copy start
   played = cluster.play(move) catch _ { return proof_only(true) }
-  proof joining.move_can_be_reversed(start.terrain(), move.from, move.to, cluster.terrain())
   cluster.undo(played)
   proof key_ignores_drift(cluster, start, move.from, move.from)
   proof_only(

@@ -144,6 +144,4 @@ pub proof fn path_joins_its_ends(land: Terrain, path: [Hex], from: Hex, to: Hex)
 pub proof fn carry_is_safe(land: Terrain, from: Hex, carrier: Hex, to: Hex) {
   require rules.is_carry(land, from, carrier, to)
   claim is_safe_path(land, [from, carrier, to]), has_safe_path(land, from, to)
-
-  path_joins_its_ends(land, [from, carrier, to], from, to)
 }

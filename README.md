@@ -116,7 +116,7 @@ The proofs say that nothing unsafe is offered or done. That every legal move *is
 ### Proved
 These hold on both kinds of board, for any pieces and any number of players, for calls that return. rules.stet says what the words mean, the claims are on the calls in cluster.stet, and the lemmas are in proofs/.
 
-- **The cluster stays in one piece.** Every `Cluster` is whole, whatever calls have been made on it. `play` and `undo` never lift a pinned tile, even for another position's move, which they check on every call. Each move that `generate`, `generate_from` or `generate_as` lists leaves it whole while the tile is in the air, and at every hex of the path that you read. A tile that `is_pinned` calls free can be lifted.
+- **The cluster stays in one piece.** Every `Cluster` is whole, whatever calls have been made on it. `play` and `undo` never lift a pinned tile, even for another position's move, which they check on every call unless that tile has only just landed. Each move that `generate`, `generate_from` or `generate_as` lists leaves it whole while the tile is in the air, and at every hex of the path that you read. A tile that `is_pinned` calls free can be lifted.
 - **No tile squeezes through.** The path that you read starts and ends where its move does. Either it's a straight hop from the table over occupied hexes, or each step goes to a neighboring hex, keeps in touch with another tile, and passes between no two stacks that are taller than both of its ends. So no step from the table to the table passes between two tiles. A move that `find_move` or `find_move_for` accepts has such a path too.
 - **A covered tile never moves.** `play` and `undo` move the top tile of one hex to the top of another, `place` adds a top tile, `remove` takes one, and every other tile stays where it was. Each move that `generate` lists is of that owner's top tile, or is a carry.
 - **A carry keeps those rules, and goes by the mover's carrier.** Its path is its start, its carrier and an empty hex, and both tiles are alone on their hexes. In an owner's list the carrier is that owner's, and its piece has the gait. In one tile's list it's that tile, and the gait is among those that were used. `find_move_for` accepts another owner's tile only if there's such a carry.

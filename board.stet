@@ -9,6 +9,7 @@ import ./rules { can_lift, is_attached }
 import ./small_board { SmallBoard }
 import ./small_window { SmallWindow }
 import ./tile { Level, Tile }
+import ./tile_list { add_stack, is_in_order, stack_in }
 
 pub type Board = small(SmallBoard) | large(Box<LargeBoard>)
 
@@ -75,6 +76,23 @@ pub fn Board.tiles_at(self, hex: Hex) -> List<Tile> {
     :small(board) => board.tiles_at(hex)
     :large(board) => board.tiles_at(hex)
   }
+}
+
+pub fn Board.tiles(self) -> List<(Hex, Tile)> {
+  claim is_in_order(result), every hex: Hex { stack_in(result, hex) == @stack(hex) }
+
+  var tiles = List<(Hex, Tile)>(), previous: Hex? = none
+  while @hex_after(previous) is some(next) {
+    invariant is_in_order(tiles), every entry in tiles { not entry.0.comes_after(previous) }
+    invariant every hex: Hex {
+      stack_in(tiles, hex) == if hex.comes_after(previous) { [] } else { @stack(hex) }
+    }
+
+    add_stack(edit tiles, next, @tiles_at(next))
+    previous = next
+  }
+
+  tiles
 }
 
 pub inline fn Board.is_pinned(self, hex: Hex) -> Bool {

@@ -11,6 +11,7 @@ import ./proofs/joining
 import ./proofs/terrain { Terrain }
 import ./rules { can_lift, has_safe_path, is_carry, is_safe_move, is_safe_path }
 import ./tile { Tile }
+import ./tile_list { is_in_order, stack_in }
 
 // A cluster that starts this near the origin would take centuries to drift out of Int's range.
 const farthest_start = 1 << 62
@@ -142,6 +143,13 @@ pub fn Cluster.tiles_at(self, hex: Hex) -> List<Tile> {
   claim result == @stack(hex)
 
   @board.tiles_at(hex)
+}
+
+// Returns every tile with its hex, in order of r and then q, and each stack from the bottom up.
+pub fn Cluster.tiles(self) -> List<(Hex, Tile)> {
+  claim is_in_order(result), every hex: Hex { stack_in(result, hex) == @stack(hex) }
+
+  @board.tiles()
 }
 
 // Says whether lifting the top tile of a hex would split the cluster. It's false for an empty hex.

@@ -16,6 +16,10 @@ pub fn Model.hexes(self) -> List<Hex> { in_order(@stacks.keys()) }
 
 pub fn Model.tiles_at(self, hex: Hex) -> List<Tile> { @stacks.get(hex) else [] }
 
+pub fn Model.tiles(self) -> List<(Hex, Tile)> {
+  @hexes().flat_map(hex => @tiles_at(hex).map(tile => (hex, tile)))
+}
+
 pub fn Model.rim(self) -> List<Hex> {
   in_order(Set.of(@stacks.keys().flat_map(neighbors).filter(hex => not @stacks.has(hex))).keys())
 }

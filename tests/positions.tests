@@ -92,6 +92,7 @@ pub fn Position.expect_same_tiles(self) {
   @cluster.each_on_rim(hex => rim.push(hex))
   expect hexes == @model.hexes()
   expect rim == @model.rim()
+  expect @cluster.tiles() == @model.tiles()
   expect @cluster.key() == @model.key()
   expect @cluster.tile_count == @model.stacks.values().sum(tiles => tiles.size)
   for hex in hexes + rim {

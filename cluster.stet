@@ -11,7 +11,7 @@ import ./proofs/joining
 import ./proofs/terrain { Terrain }
 import ./rules { can_lift, has_safe_path, is_carry, is_safe_move, is_safe_path }
 import ./tile { Tile }
-import ./tile_list { is_in_order, stack_in }
+import ./tile_list { is_in_order, outward_from, stack_in }
 
 // A cluster that starts this near the origin would take centuries to drift out of Int's range.
 const farthest_start = 1 << 62
@@ -357,6 +357,30 @@ pub fn Cluster.place(edit self, hex: Hex, tile: Tile) fails Refusal {
   }
 
   proof if (old self).tile_count == 0 { joining.one_hex_is_whole(@board.terrain(), hex) }
+}
+
+// Adds all of a list's tiles, or none. They can come in any order, and those for one hex are
+// stacked in the list's order, on top of whatever is there.
+pub fn Cluster.place_all(edit self, tiles: [(Hex, Tile)]) fails Refusal {
+  if tiles.is_empty() { return }
+  if tiles.any(((_, tile)) => tile.piece >= @pieces.gaits.size) { fail :unknown_piece }
+
+  hexes = tiles.map(((hex, _)) => hex)
+  starts: List<Hex> = if @tile_count == 0 {
+    [hexes.first_where(is_near_origin) else fail :too_far]
+  } else {
+    hexes.filter(hex => @board.touches(hex))
+  }
+
+  ordered = outward_from(starts, tiles) else fail :detached
+  if @tile_count == 0 { @board = Board.around(starts[0]) }
+
+  // The key follows its anchor just once, since that can visit every tile.
+  for (hex, tile) in ordered { @position_key.toggle(hex, @board.put(hex, tile), tile) }
+  @board.follow_anchor(edit @position_key)
+  @tile_count += ordered.size
+  @carrier_count += ordered.count(((_, tile)) => @pieces.is_carrier(tile.piece))
+  @last_landing = none
 }
 
 // Takes the top tile of a hex off the table, as for a capture or to undo a placement.

@@ -223,3 +223,11 @@ test "a tile that's been pinned since it landed can't go back, even with the rig
   forged = Played { from: Hex(0, 0), to: Hex(0, 1), stamp_after: cluster.position_key.stamp() }
   expect cluster.undo(forged) fails :stale
 }
+
+test "a tile that a list has pinned since it landed can't go back, even with the right stamp" {
+  var cluster = positions.drawn("1 1")
+  cluster.play(cluster.find_move(Hex(0, 0), Hex(0, 1)))
+  cluster.place_all([(Hex(0, 2), Tile { piece: 0, owner: 0 })])
+  forged = Played { from: Hex(0, 0), to: Hex(0, 1), stamp_after: cluster.position_key.stamp() }
+  expect cluster.undo(forged) fails :stale
+}

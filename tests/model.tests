@@ -1,6 +1,6 @@
 // The rules in their plainest form, with no window and no bits. This takes only types from the
 // package, and calls none of its code.
-import boardless { Gait, Hex, Piece, Step, Tile }
+import boardless { Gait, Hex, Piece, Refusal, Step, Tile }
 
 pub data Model { stacks: Map<Hex, List<Tile>> = Map() }
 
@@ -28,6 +28,23 @@ pub fn Model.put(edit self, hex: Hex, tile: Tile) { @stacks.get_or_insert(hex, [
 
 pub fn Model.can_place(self, hex: Hex) -> Bool {
   @stacks.is_empty() or @stacks.has(hex) or neighbors(hex).any(near => @stacks.has(near))
+}
+
+pub fn Model.with_all(self, tiles: [(Hex, Tile)]) -> Model {
+  var after = copy self
+  for (hex, tile) in tiles { after.put(hex, tile) }
+  after
+}
+
+// Returns why a list can't be placed, in a game with this many kinds of piece.
+pub fn Model.refusal_of(self, tiles: [(Hex, Tile)], piece_count: Size) -> Refusal? {
+  if tiles.is_empty() { return none }
+  if tiles.any(((_, tile)) => tile.piece >= piece_count) { return :unknown_piece }
+  if @stacks.is_empty() and tiles.all(((hex, _)) => max(hex.q.abs(), hex.r.abs()) > 2.pow(62)) {
+    return :too_far
+  }
+
+  if @with_all(tiles).is_connected() { none } else { :detached }
 }
 
 pub fn Model.lift(edit self, hex: Hex) -> Tile {

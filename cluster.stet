@@ -11,7 +11,7 @@ import ./proofs/joining
 import ./proofs/terrain { Terrain }
 import ./rules { can_lift, has_safe_path, is_carry, is_safe_move, is_safe_path }
 import ./tile { Tile }
-import ./tile_list { is_in_order, outward_from, stack_in }
+import ./tile_list { grows_from, is_cut_off, is_in_order, is_reached, outward_from, stack_in }
 
 // A cluster that starts this near the origin would take centuries to drift out of Int's range.
 const farthest_start = 1 << 62
@@ -110,6 +110,17 @@ spec fn is_top_moved(before: Cluster, after: Cluster, from: Hex, to: Hex) -> Boo
     spec stack = before.stack(hex)
     spec left = if hex == from { stack[..stack.size - 1] } else { stack }
     after.stack(hex) == if hex == to { left + [top] } else { left }
+  }
+}
+
+// Says whether a list's tiles would be in more than one piece on a table of their own.
+spec fn is_in_pieces(tiles: [(Hex, Tile)]) -> Bool {
+  opaque
+
+  every land: Terrain {
+    if every hex: Hex { land.height_at(hex) == stack_in(tiles, hex).size } {
+      not rules.is_whole(land, none)
+    }
   }
 }
 
@@ -362,6 +373,24 @@ pub fn Cluster.place(edit self, hex: Hex, tile: Tile) fails Refusal {
 // Adds all of a list's tiles, or none. They can come in any order, and those for one hex are
 // stacked in the list's order, on top of whatever is there.
 pub fn Cluster.place_all(edit self, tiles: [(Hex, Tile)]) fails Refusal {
+  claim if succeeds {
+    every hex: Hex { @stack(hex) == (old self).stack(hex) + stack_in(tiles, hex) }
+  }
+
+  claim if fails or tiles.is_empty() { identical(self, old self) }
+  claim (fails :unknown_piece) == any entry in tiles { entry.1.piece >= @pieces.gaits.size }
+  claim if fails {
+    not tiles.is_empty() and (fails :unknown_piece or fails :too_far or fails :detached)
+  }
+
+  claim if not fails :unknown_piece and not tiles.is_empty() {
+    (fails :too_far)
+      == (old @tile_count == 0
+        and every entry in tiles { max(entry.0.q.abs(), entry.0.r.abs()) > 1 << 62 })
+  }
+
+  claim if fails :detached and @tile_count == 0 { is_in_pieces(tiles) }
+
   if tiles.is_empty() { return }
   if tiles.any(((_, tile)) => tile.piece >= @pieces.gaits.size) { fail :unknown_piece }
 
@@ -372,15 +401,18 @@ pub fn Cluster.place_all(edit self, tiles: [(Hex, Tile)]) fails Refusal {
     hexes.filter(hex => @board.touches(hex))
   }
 
-  ordered = outward_from(starts, tiles) else fail :detached
+  ordered = outward_from(starts, tiles) else {
+    proof if @tile_count == 0 { cut_off_list_is_in_pieces(starts, tiles) }
+    fail :detached
+  }
+
   if @tile_count == 0 { @board = Board.around(starts[0]) }
 
-  // The key follows its anchor just once, since that can visit every tile.
-  for (hex, tile) in ordered { @position_key.toggle(hex, @board.put(hex, tile), tile) }
-  @board.follow_anchor(edit @position_key)
+  add_tiles(edit @board, edit @position_key, proof_only(starts), ordered)
   @tile_count += ordered.size
   @carrier_count += ordered.count(((_, tile)) => @pieces.is_carrier(tile.piece))
   @last_landing = none
+  @tile_hexes = proof_only(@tile_hexes + hexes_of(ordered))
 }
 
 // Takes the top tile of a hex off the table, as for a capture or to undo a placement.
@@ -431,6 +463,53 @@ inline fn put(edit board: Board, edit key: PositionKey, hex: Hex, tile: Tile) {
 
   key.toggle(hex, board.put(hex, tile), tile)
   board.follow_anchor(edit key)
+}
+
+// The key follows its anchor just once, since that can visit every tile.
+fn add_tiles(
+  edit board: Board,
+  edit key: PositionKey,
+  starts: ProofOnly<List<Hex>>,
+  tiles: [(Hex, Tile)],
+) {
+  proved require rules.is_whole(board.terrain(), none), board.is_in(key), grows_from(starts, tiles)
+  proved require (every start in starts { rules.is_attached(board.terrain(), none, start) })
+    or (starts.size == 1 and every hex: Hex { board.stack(hex) == [] })
+  claim every hex: Hex {
+    board.stack(hex) == (old board).stack(hex) + stack_in(tiles, hex)
+  }
+
+  claim rules.is_whole(board.terrain(), none), board.is_in(key), board.starts_at(key.anchor)
+
+  for index, entry in tiles {
+    invariant every hex: Hex {
+      board.stack(hex) == (old board).stack(hex) + stack_in(tiles[..index], hex)
+    }
+
+    invariant board.is_in(key)
+    invariant rules.is_whole(board.terrain(), none)
+
+    (hex, tile) = entry
+    spec before = board.terrain()
+    prove is_reached(starts, tiles[..index], hex)
+    prove rules.is_attached(before, none, hex)
+      or every other: Hex { other == hex or before.height_at(other) == 0 }
+    key.toggle(hex, board.put(hex, tile), tile)
+    proof if rules.is_attached(before, none, hex) {
+      joining.landing_keeps_whole(before, none, hex, board.terrain())
+    } else {
+      joining.one_hex_is_whole(board.terrain(), hex)
+    }
+  }
+
+  board.follow_anchor(edit key)
+}
+
+spec fn hexes_of(tiles: [(Hex, Tile)]) -> [Hex] {
+  claim result.size == tiles.size
+  claim every hex: Hex { result.count_of(hex) == stack_in(tiles, hex).size }
+
+  tiles.map(entry => entry.0)
 }
 
 spec fn without_one(hexes: [Hex], hex: Hex) -> [Hex] {

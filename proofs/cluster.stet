@@ -41,3 +41,59 @@ pub fn undo_takes_a_move_back(start: Cluster, move: Move) -> ProofOnly<Bool> {
     (every hex: Hex { cluster.stack(hex) == start.stack(hex) }) and cluster.key() == start.key()
   )
 }
+
+// A position that's listed can be placed on an empty table that has its pieces, unless all of it is
+// too far. That table then has the same stacks and key.
+pub fn listed_position_is_placed_again(original: Cluster, empty: Cluster) -> ProofOnly<Bool> {
+  require empty.tile_count == 0
+  claim succeeds and result
+
+  tiles = original.tiles()
+  var cluster = copy empty
+  cluster.place_all(tiles) catch refusal {
+    prove every hex: Hex {
+      original.terrain().height_at(hex) == stack_in(tiles, hex).size
+    }
+
+    return proof_only(refusal is :unknown_piece | :too_far)
+  }
+
+  proof key_ignores_drift(cluster, original, Hex(0, 0), Hex(0, 0))
+  proof_only(
+    (every hex: Hex { cluster.stack(hex) == original.stack(hex) })
+      and cluster.key() == original.key()
+  )
+}
+
+// Two lists that agree on each hex's tiles leave the same stacks and key, if both are placed.
+pub fn only_each_hex_has_an_order(
+  start: Cluster,
+  list: [(Hex, Tile)],
+  other_list: [(Hex, Tile)],
+) -> ProofOnly<Bool> {
+  claim if every hex: Hex { stack_in(list, hex) == stack_in(other_list, hex) } {
+    succeeds and result
+  }
+
+  var one = copy start, other = copy start
+  one.place_all(list) catch _ { return proof_only(true) }
+  other.place_all(other_list) catch _ { return proof_only(true) }
+  spec is_same = every hex: Hex { one.stack(hex) == other.stack(hex) }
+  proof if is_same { key_ignores_drift(one, other, Hex(0, 0), Hex(0, 0)) }
+  proof_only(is_same and one.key() == other.key())
+}
+
+proof fn cut_off_list_is_in_pieces(starts: [Hex], tiles: [(Hex, Tile)]) {
+  require starts.size > 0, stack_in(tiles, starts[0]).size > 0
+  require any part: SpecSet<Hex> { is_cut_off(starts, tiles, part) }
+  claim is_in_pieces(tiles)
+
+  prove every part: SpecSet<Hex> {
+    every land: Terrain {
+      if is_cut_off(starts, tiles, part)
+          and every hex: Hex { land.height_at(hex) == stack_in(tiles, hex).size } {
+        rules.is_sealed(land, none, part) and not rules.has_all_or_none(land, none, part)
+      }
+    }
+  }
+}

@@ -107,6 +107,19 @@ fn time_shape(name: Str, hexes: [Hex], piece: Piece = [:roam]) {
   )
 }
 
+fn time_loading(name: Str, hexes: [Hex]) {
+  var tiles = hexes.map(hex => (hex, Tile { piece: 0, owner: 0 })), rng = random.new(1)
+  rng.shuffle(edit tiles)
+  var cluster = Cluster.new([[:roam]])
+  start = Clock.monotonic()
+  cluster.place_all(tiles)
+  placed = Clock.monotonic()
+  count = cluster.tiles().size
+  Console.print(
+    "{name} of {count}, shuffled: placed in {placed - start}, listed in {Clock.monotonic() - placed}"
+  )
+}
+
 fn hexagon_outline(side: Size) -> List<Hex> {
   var hexes = List<Hex>(), hex = Hex(0, 0)
   for direction in Direction.all {
@@ -129,4 +142,6 @@ fn main() {
   time_shape("a diagonal line", List.filled_by(1000, i => Hex(i, -i)))
   time_shape("two rows of carriers", List.filled_by(10_000, i => Hex(i / 2, i % 2)), [:carry])
   time_shape("a loop that also carries", hexagon_outline(170), [:roam, :carry])
+  time_loading("a solid block", List.filled_by(10_000, i => Hex(i % 100, i / 100)))
+  time_loading("a row", List.filled_by(100_000, i => Hex(i, 0)))
 }

@@ -67,10 +67,39 @@ A list is in order of the r and then the q of its starts, and has one move for e
 
 The three calls that list moves, and `find_move_for`, take an optional `resting` hex, such as the one where the last move ended. Its top tile doesn't move, carry or get carried, but still counts as a tile. Resting is no part of the position or its key.
 
+## Saving and loading
+`tiles()` returns every tile with its hex, and `place_all` puts such a list down, whatever its order. How you keep the list in a file is up to you.
+
+```stet
+pieces: List<Piece> = [[:roam], [:climb]]
+var cluster = Cluster.new(pieces)
+cluster.place_all([
+  (Hex(0, 0), Tile { piece: 0, owner: 0 }),
+  (Hex(2, 0), Tile { piece: 0, owner: 1 }),
+  (Hex(1, 0), Tile { piece: 0, owner: 0 }),
+  (Hex(2, 0), Tile { piece: 1, owner: 0 }),  // This goes on top of owner 1's tile.
+])
+
+saved = cluster.tiles()  // on (0, 0), (1, 0), (2, 0) and (2, 0)
+
+var loaded = Cluster.new(pieces)
+loaded.place_all(saved)
+Console.print("{loaded.key() == cluster.key()}")  // true
+```
+
+The tiles for one hex are stacked in the list's order, on top of any that are there. A list is placed whole or not at all, and is refused with the first of these that's true:
+- `:unknown_piece`, if any of its pieces isn't one of the cluster's.
+- `:too_far`, if the table is empty and none of its tiles has both q and r within 2^62 of 0. If a position has drifted that far, shift it back, which keeps its key.
+- `:detached`, if the table's tiles and the list's wouldn't be in one piece.
+
+The list doesn't have the pieces' gaits, whose turn it is or any resting hex, so save those yourself.
+
 ## Calls
 | On a `Cluster` | What it does |
 |-|-|
 | `place(hex, tile)` | Adds a tile beside the cluster, or on top of a stack. |
+| `place_all(tiles)` | Adds a list of `(hex, tile)`, in any order. |
+| `tiles()` | Returns every `(hex, tile)`, in order of r and then q, and each stack from the bottom up. |
 | `remove(hex)` | Takes a top tile off the table and returns it, unless it's pinned. |
 | `generate(owner, edit moves)` | Fills `moves` with all of an owner's moves and carries. Read them with `size()`, `at(i)`, `path(i)`, `carrier(i)` and `list()`. |
 | `generate_from(hex, edit moves)` | The same for one tile, with the carries that it makes, and not those in which it's carried. |
@@ -99,6 +128,7 @@ These times are from one core of an AMD EPYC. To measure your own, run `stet bui
 | Playing one of those and undoing it | 0.1 µs |
 | All of a side's moves in Hive with the expansions, with 28 tiles down and 79 moves on average, including the mosquito's list and leaving out repeats | 1.4 µs |
 | An engine's search and playouts from 500 positions of Hive: 2.5 million positions and 142 million moves, in 0.7 MB | 1.2 s |
+| Placing a shuffled list of a block of 10,000 tiles | 3 ms |
 | All 159,186 moves of a block of 10,000 roaming tiles | 4 ms |
 | All 2 million moves of a loop of 1,020 roaming tiles | 80 ms |
 | All 70,002 carries of two rows of 5,000 carriers | 9 ms |
@@ -118,13 +148,15 @@ These hold on both kinds of board, for any pieces and any number of players, for
 
 - **The cluster stays in one piece.** Every `Cluster` is whole, whatever calls have been made on it. `play` and `undo` never lift a pinned tile, even for another position's move, which they check on every call unless that tile has only just landed. Each move that `generate`, `generate_from` or `generate_as` lists leaves it whole while the tile is in the air, and at every hex of the path that you read. A tile that `is_pinned` calls free can be lifted.
 - **No tile squeezes through.** The path that you read starts and ends where its move does. Either it's a straight hop from the table over occupied hexes, or each step goes to a neighboring hex, keeps in touch with another tile, and passes between no two stacks that are taller than both of its ends. So no step from the table to the table passes between two tiles. A move that `find_move` or `find_move_for` accepts has such a path too.
-- **A covered tile never moves.** `play` and `undo` move the top tile of one hex to the top of another, `place` adds a top tile, `remove` takes one, and every other tile stays where it was. Each move that `generate` lists is of that owner's top tile, or is a carry.
+- **A covered tile never moves.** `play` and `undo` move the top tile of one hex to the top of another, `place` adds a top tile, `place_all` stacks its list's tiles on their hexes in the list's order, `remove` takes one, and every other tile stays where it was. Each move that `generate` lists is of that owner's top tile, or is a carry.
 - **A carry keeps those rules, and goes by the mover's carrier.** Its path is its start, its carrier and an empty hex, and both tiles are alone on their hexes. In an owner's list the carrier is that owner's, and its piece has the gait. In one tile's list it's that tile, and the gait is among those that were used. `find_move_for` accepts another owner's tile only if there's such a carry.
 - **A resting tile stays out of it.** No listed move starts on the resting hex or is carried by it, and `find_move_for` accepts no move from there.
 - **Recentering changes no coordinates.** The line above holds when the window moves or the tiles change boards, and `top`, `height` and `tiles_at` read those same stacks.
 - **The key ignores drift, windows and history.** Any two clusters with the same arrangement have the same key, wherever they lie.
 - **A move that was just played can be undone,** even a carry, which brings back every stack and the key.
-- **A refused `place`, `remove`, `play` or `undo` changes nothing.**
+- **A saved position loads with the same stacks and key.** `tiles` lists exactly the tiles, in order, and an empty table accepts that list unless it's too far or has an unknown piece. Those two refusals are given exactly as "Saving and loading" says.
+- **A list's order matters only within a hex.** Two lists that agree on each hex's tiles leave the same stacks and key, if both are accepted.
+- **A refused `place`, `place_all`, `remove`, `play` or `undo` changes nothing,** and nor does an empty list.
 
 ### Where the proofs stop
 - `play` and `undo` recognize a position by a 64-bit hash, and don't search for the path again. So a position that's been forged to share that hash may accept a move that its tile could only make by squeezing, or not at all. Refusing other positions' moves is only tested, and so is taking back a whole game.
@@ -137,6 +169,7 @@ On generated positions and games, mostly against a plain model that has no windo
 - Each legal move or carry is listed once, by a path that its piece can take. The order of the moves, their paths, their carriers and the key's value are exactly the model's.
 - A resting hex takes away no other move. `find_move_for` accepts exactly an owner's list, and `find_move` accepts no carry.
 - No tile is called pinned that could be lifted, and no call is refused that should be allowed. Each refusal gives the right reason.
+- A loaded position has the original's moves and paths. A list's order doesn't change whether it's refused as detached, and a table that has tiles accepts every list that would leave it in one piece, if it knows the pieces.
 - Recentering, or changing the kind of board, changes no move or path.
 - `each_top` and `each_on_rim` visit the right hexes, in order.
 - Different small positions have different keys.

@@ -1,5 +1,5 @@
 // The examples from README.md.
-import boardless { Cluster, Hex, Moves, Tile }
+import boardless { Cluster, Hex, Moves, Piece, Tile }
 
 test "the README's example does what it says" {
   var cluster = Cluster.new([[:roam], [:hop], [:climb]])
@@ -41,4 +41,23 @@ test "the README's carry does what it says" {
   cluster.play(move)
   cluster.generate(0, edit moves, resting: move.to)
   expect moves.size() == 0
+}
+
+test "the README's position is saved and loaded" {
+  pieces: List<Piece> = [[:roam], [:climb]]
+  var cluster = Cluster.new(pieces)
+  cluster.place_all([
+    (Hex(0, 0), Tile { piece: 0, owner: 0 }),
+    (Hex(2, 0), Tile { piece: 0, owner: 1 }),
+    (Hex(1, 0), Tile { piece: 0, owner: 0 }),
+    (Hex(2, 0), Tile { piece: 1, owner: 0 }),
+  ])
+
+  expect cluster.top(Hex(2, 0)) == Tile { piece: 1, owner: 0 }
+  saved = cluster.tiles()
+  expect saved.map(((hex, _)) => hex) == [Hex(0, 0), Hex(1, 0), Hex(2, 0), Hex(2, 0)]
+
+  var loaded = Cluster.new(pieces)
+  loaded.place_all(saved)
+  expect loaded.key() == cluster.key()
 }

@@ -141,27 +141,28 @@ Three costs grow much faster than the input, so limit them if you don't trust wh
 - **A long `:route`.** It tries every path. Its cost can grow fivefold with each `:onto`, and double every few slides where the rim keeps forking.
 
 ## What's proved, and what's tested
-The proofs say that nothing unsafe is offered or done. That every legal move *is* offered is only tested, so code that listed no moves would pass the proofs and fail the tests.
+The proofs say that the cluster stays whole, and that each listed path is safe for a tile to take. That the listed moves are exactly those that your pieces can make is only tested. So code that listed no moves, or let a creeping tile climb, would pass the proofs and fail the tests.
 
 ### Proved
 These hold on both kinds of board, for any pieces and any number of players, for calls that return. rules.stet says what the words mean, the claims are on the calls in cluster.stet, and the lemmas are in proofs/.
 
-- **The cluster stays in one piece.** Every `Cluster` is whole, whatever calls have been made on it. `play` and `undo` never lift a pinned tile, even for another position's move, which they check on every call unless that tile has only just landed. Each move that `generate`, `generate_from` or `generate_as` lists leaves it whole while the tile is in the air, and at every hex of the path that you read. A tile that `is_pinned` calls free can be lifted.
-- **No tile squeezes through.** The path that you read starts and ends where its move does. Either it's a straight hop from the table over occupied hexes, or each step goes to a neighboring hex, keeps in touch with another tile, and passes between no two stacks that are taller than both of its ends. So no step from the table to the table passes between two tiles. A move that `find_move` or `find_move_for` accepts has such a path too.
+- **The cluster stays in one piece.** Every `Cluster` is whole, whatever calls have been made on it. `play` and `undo` never lift a pinned tile, even for another position's move. They check for a pin on every call, unless that tile has only just landed. Each move that `generate`, `generate_from` or `generate_as` lists keeps the cluster whole while the tile is in the air, and at every hex of its path. Lifting a tile that `is_pinned` calls free doesn't split the cluster.
+- **No listed path squeezes through.** A path starts and ends where its move does. Either it's a straight hop from the table over occupied hexes, or each step goes to a neighboring hex, keeps in touch with another tile, and passes between no two stacks that are taller than both of its ends. So no step from the table to the table passes between two tiles.
 - **A covered tile never moves.** `play` and `undo` move the top tile of one hex to the top of another, `place` adds a top tile, `place_all` stacks its list's tiles on their hexes in the list's order, `remove` takes one, and every other tile stays where it was. Each move that `generate` lists is of that owner's top tile, or is a carry.
-- **A carry keeps those rules, and goes by the mover's carrier.** Its path is its start, its carrier and an empty hex, and both tiles are alone on their hexes. In an owner's list the carrier is that owner's, and its piece has the gait. In one tile's list it's that tile, and the gait is among those that were used. `find_move_for` accepts another owner's tile only if there's such a carry.
+- **A carry keeps the three rules above, and goes by the mover's carrier.** Its path is its start, its carrier and an empty hex, and both tiles are alone on their hexes. In an owner's list, the carrier is that owner's. In one tile's list, it's that tile. Either way, `:carry` is among its gaits, or those that you gave `generate_as`. `find_move_for` accepts another owner's tile only if there's such a carry.
 - **A resting tile stays out of it.** No listed move starts on the resting hex or is carried by it, and `find_move_for` accepts no move from there.
-- **Recentering changes no coordinates.** The line above holds when the window moves or the tiles change boards, and `top`, `height` and `tiles_at` read those same stacks.
+- **Recentering changes no coordinates.** Every tile keeps its hex and its place in its stack when the window moves or the tiles change boards, and that's where `top`, `height` and `tiles_at` find it.
 - **The key ignores drift, windows and history.** Any two clusters with the same arrangement have the same key, wherever they lie.
 - **A move that was just played can be undone,** even a carry, which brings back every stack and the key.
 - **A saved position loads with the same stacks and key.** `tiles` lists exactly the tiles, in order, and an empty table accepts that list unless it's too far or has an unknown piece. Those two refusals are given exactly as "Saving and loading" says.
-- **A list's order matters only within a hex.** Two lists that agree on each hex's tiles leave the same stacks and key, if both are accepted.
+- **An accepted list's order matters only within a hex.** Two lists that have the same tiles for each hex, in the same order, leave the same stacks and key if both are accepted.
 - **A refused `place`, `place_all`, `remove`, `play` or `undo` changes nothing,** and nor does an empty list.
 
 ### Where the proofs stop
-- `play` and `undo` recognize a position by a 64-bit hash, and don't search for the path again. So a position that's been forged to share that hash may accept a move that its tile could only make by squeezing, or not at all. Refusing other positions' moves is only tested, and so is taking back a whole game.
-- They don't say that a path suits its piece's gaits, as that a `:creep(2)` takes at most two slides and doesn't hop.
-- They show that recentering keeps every move safe, but not that it keeps the same moves.
+- They don't say that a path suits its piece's gaits. A path over the top of the cluster counts as safe for any piece. So it's only tested that a sliding tile can't get past a narrow gap that way, or that a `:creep(2)` stops after two slides.
+- When `find_move` or `find_move_for` accepts a tile's own move, it's proved only that some safe path joins its ends, and that may go over the top too. That those calls refuse a move through a narrow gap is only tested.
+- `play` and `undo` recognize a position by a 64-bit hash, and don't search for the path again. So a position that's been forged to share that hash may accept a move that its tile could only make by squeezing, or not at all. It's only tested that `play` accepts this position's moves and refuses those of others, and that a whole game can be taken back.
+- The proofs show that recentering keeps every move safe, but not that it keeps the same moves.
 - They don't say that a call returns. Indexes and arithmetic that the compiler can't prove safe are checked at run time, and so is that a large board's new window holds every tile.
 
 ### Only tested

@@ -10,3 +10,13 @@ lifting the tile would split the cluster'
 
 release one_tile 12035550249420947055 < test/programs/one_tile.stet
 release every_call "$(cat test/programs/every_call.txt)" < test/programs/every_call.stet
+
+# A program with no claims shouldn't depend on the prover at all, whichever calls it makes. It would
+# if a function with a `proved require` were `pub`, even in a private module.
+(cd "$work/every_call" && stet prove --json) | grep -q '"all_claims":\[\]' || {
+  echo "a program with no claims of its own has to prove the package's"
+  exit 1
+}
+
+# slow/release.sh does this for every call.
+release one_claim 12035550249420947055 < test/programs/one_claim.stet

@@ -45,7 +45,13 @@ spec fn has_gained(
 }
 
 // Adds the carries by each of an owner's carriers to an empty heap.
-pub fn find_all(board: Board, owner: u16, kinds: Pieces, resting: Hex?, edit found: Heap<Carry>) {
+internal fn find_all(
+  board: Board,
+  owner: u16,
+  kinds: Pieces,
+  resting: Hex?,
+  edit found: Heap<Carry>,
+) {
   proved require found.is_empty()
   claim every carry in found.items() {
     carry.is_allowed(board, resting) and has_carrier(board, kinds, owner, carry.carrier)

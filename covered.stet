@@ -56,7 +56,7 @@ pub inline fn Covered.count_under(self, cell: SmallCell) -> Size {
 }
 
 // Returns how many tiles are under the one in a slot.
-pub inline fn Covered.level_of(self, slot: Slot) -> u32 {
+internal inline fn Covered.level_of(self, slot: Slot) -> u32 {
   proved require slot < @count
   claim result == @under_in(@cells[slot], slot).size, @under(@cells[slot]).size > 0
 
@@ -77,7 +77,7 @@ pub fn Covered.list_under(self, cell: SmallCell) -> List<Tile> {
   list
 }
 
-pub inline fn Covered.push(edit self, cell: InnerCell, packed: u8) {
+internal inline fn Covered.push(edit self, cell: InnerCell, packed: u8) {
   require not @is_full()
   proved require packed != no_tile
   claim @under(cell) == (old self).under(cell) + [unpack(packed)]

@@ -19,7 +19,7 @@ pub const holes_of_nothing = 1
 // closes a loop, and a cell with no gap at all fills a hole.
 pub fn holes_added(neighbors: Ring) -> Int { ring.arc_starts(neighbors).count_ones() - 1 }
 
-pub inline fn is_cut(
+internal inline fn is_cut(
   occupied: any Grid,
   cell: Cell,
   has_holes: Bool,

@@ -88,7 +88,7 @@ fn step(side: Side) -> u64 {
 const steps: [u64; 6] = [step(0), step(1), step(2), step(3), step(4), step(5)]
 
 // Extends a straight move to one side. It mustn't end on the window's edge.
-pub inline fn stepped(move: Entry, side: Side) -> Entry {
+internal inline fn stepped(move: Entry, side: Side) -> Entry {
   proved require is_inner(end_of(move)), is_entry(move, start_of(move), end_of(move), :straight, 0)
   claim is_entry(result, start_of(move), end_of(move) + offsets[side], :straight, 0)
 

@@ -45,7 +45,7 @@ pub inline fn PositionKey.toggle(edit self, hex: Hex, level: Level, tile: Tile) 
 }
 
 // Like toggle, for a tile in a cell of a small window, in which the anchor comes no later.
-pub inline fn PositionKey.toggle_cell(
+internal inline fn PositionKey.toggle_cell(
   edit self,
   window: ProofOnly<SmallWindow>,
   anchor: SmallCell,

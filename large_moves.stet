@@ -60,7 +60,7 @@ pub fn LargeMoves.clear(edit self) {
 }
 
 // Empties the list, ready for a position with these cells.
-pub fn LargeMoves.reset(edit self, occupied: Bitboard, land: ProofOnly<Terrain>) {
+internal fn LargeMoves.reset(edit self, occupied: Bitboard, land: ProofOnly<Terrain>) {
   proved require shows(occupied, land, no_cell), land.hexes == occupied.window.hexes()
   claim @is_open(), @land() == land, @size() == 0
 
@@ -70,7 +70,7 @@ pub fn LargeMoves.reset(edit self, occupied: Bitboard, land: ProofOnly<Terrain>)
 }
 
 // Adds the moves of a cell's top tile, which mustn't be pinned.
-pub fn LargeMoves.add(edit self, start: Cell, gaits: [Gait], board: any Heights) {
+internal fn LargeMoves.add(edit self, start: Cell, gaits: [Gait], board: any Heights) {
   proved require @is_open(), is_free(@land(), start), board.terrain() == @land()
   claim @is_open(), @land() == (old self).land(), (old self).ways().is_prefix_of(@ways())
   claim every index in (old self).size()..@size() {

@@ -75,7 +75,7 @@ pub fn Paths.begin_tile(edit self, start: Cell) {
 }
 
 // Starts a tree for one of the tile's gaits, and returns its root.
-pub fn Paths.begin_search(edit self) -> Size {
+internal fn Paths.begin_search(edit self) -> Size {
   proved require @land.has_cell(@start)
   claim result == old @nodes.size, @nodes[result].cell == @start
   claim @trails == old @trails + [[@land.hex_of(@start)]]
@@ -89,7 +89,7 @@ pub fn Paths.begin_search(edit self) -> Size {
 }
 
 // Adds a step towards the given side to a path, and returns its new end.
-pub inline fn Paths.extend(edit self, previous: Size, side: ring.Side, cell: Cell) -> Size {
+internal inline fn Paths.extend(edit self, previous: Size, side: ring.Side, cell: Cell) -> Size {
   proved require previous < @nodes.size, @land.has_cell(cell)
   claim result == old @nodes.size, @nodes[result].cell == cell, (old @nodes).is_prefix_of(@nodes)
   claim @trails == old @trails + [(old @trails)[previous] + [@land.hex_of(cell)]]
@@ -103,7 +103,7 @@ pub inline fn Paths.extend(edit self, previous: Size, side: ring.Side, cell: Cel
 pub inline fn Paths.has_reached(self, cell: Cell) -> Bool { @marks[cell] == @search }
 
 // Records a move that ends at this node, unless the tile already has a way to get there.
-pub inline fn Paths.arrive(edit self, node: Size) {
+internal inline fn Paths.arrive(edit self, node: Size) {
   proved require node < @nodes.size, @land.has_cell(@start)
   proved require is_safe_path(@land, @trails[node]), @trails[node].first() == @land.hex_of(@start)
 
@@ -136,7 +136,7 @@ pub inline fn Paths.ends(self, index: Size) -> (Cell, Cell) {
 }
 
 // Returns the hexes of a move's path.
-pub inline fn Paths.path(self, index: Size, hex_of: fn(Cell) -> Hex) -> List<Hex> {
+internal inline fn Paths.path(self, index: Size, hex_of: fn(Cell) -> Hex) -> List<Hex> {
   proved require every cell: Cell {
     if @land.has_cell(cell) { hex_of(cell) == @land.hex_of(cell) }
   }

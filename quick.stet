@@ -22,7 +22,7 @@ pub const room = (most_moves + 1) * entry.size
 type Count = Int where 0 <= it <= most_moves
 
 // Takes one step to each of these sides.
-pub inline fn step_to(
+internal inline fn step_to(
   sides: Ring,
   start: InnerCell,
   land: ProofOnly<Terrain>,
@@ -47,7 +47,7 @@ pub inline fn step_to(
   count
 }
 
-pub inline fn hop(
+internal inline fn hop(
   grid: SmallGrid,
   start: InnerCell,
   land: ProofOnly<Terrain>,
@@ -146,7 +146,7 @@ fn nth_offsets(count: Size) -> [Offset; 64] {
 data Front { count: Count, pending: Count, steps_left: Size }
 
 // Takes from one slide up to this many.
-pub inline fn creep(
+internal inline fn creep(
   limit: Size,
   start: InnerCell,
   slides: Ring,
@@ -315,7 +315,7 @@ inline fn previous_at(
 }
 
 // Takes exactly this many slides, each way along the track. Returns none at a junction.
-pub inline fn coast(
+internal inline fn coast(
   length: StepCount,
   start: InnerCell,
   slides: Ring,
@@ -343,7 +343,12 @@ pub inline fn coast(
 }
 
 // Returns the path of a move that `coast` found.
-pub fn retrace_coast(move: Entry, slides: Ring, tracks: Tracks, window: SmallWindow) -> List<Hex> {
+internal fn retrace_coast(
+  move: Entry,
+  slides: Ring,
+  tracks: Tracks,
+  window: SmallWindow,
+) -> List<Hex> {
   spec land = tracks.land
   proved require tracks.lifted == start_of(move),
     slides == ring.slides(ring_of(land, tracks.lifted, tracks.lifted))

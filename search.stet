@@ -28,7 +28,7 @@ spec fn has_walks(paths: Paths, root: Int) -> Bool {
   }
 }
 
-pub fn follow(gait: Gait, rest: any Grid, board: any Heights, edit paths: Paths) {
+internal fn follow(gait: Gait, rest: any Grid, board: any Heights, edit paths: Paths) {
   proved require is_ready(rest, paths)
   proved require board.terrain() == paths.land
 

@@ -94,7 +94,7 @@ pub inline fn SmallGrid.has_tall_gate(self, cell: InnerCell) -> Bool {
 }
 
 // Adds a cell to the set, or takes it out again.
-pub inline fn SmallGrid.toggle(edit self, cell: InnerCell) {
+internal inline fn SmallGrid.toggle(edit self, cell: InnerCell) {
   proved require is_inner(cell)
   claim every other: SmallCell {
     @holds(other) == ((old self).holds(other) != (other == cell))

@@ -117,7 +117,7 @@ pub inline fn SmallMoves.clear(edit self) {
 }
 
 // Empties the list, ready for a position with these cells.
-pub inline fn SmallMoves.reset(
+internal inline fn SmallMoves.reset(
   edit self,
   window: SmallWindow,
   grid: SmallGrid,
@@ -135,7 +135,7 @@ pub inline fn SmallMoves.reset(
 
 // Adds the moves of a cell's top tile, which mustn't be pinned. Returns false, and adds none, if
 // that needs a general search.
-pub inline fn SmallMoves.add_quickly(edit self, start: InnerCell, style: Style) -> Bool {
+internal inline fn SmallMoves.add_quickly(edit self, start: InnerCell, style: Style) -> Bool {
   proved require @is_open(), is_free(@land(), start)
   claim @is_open(), @land() == (old self).land(), @size >= old @size
   claim every index in 0..@size {
@@ -217,7 +217,12 @@ inline fn follow(
 }
 
 // Like add_quickly, for any gaits.
-pub fn SmallMoves.add_by_search(edit self, start: InnerCell, gaits: [Gait], board: any Heights) {
+internal fn SmallMoves.add_by_search(
+  edit self,
+  start: InnerCell,
+  gaits: [Gait],
+  board: any Heights,
+) {
   proved require @is_open(), is_free(@land(), start), board.terrain() == @land()
   claim @is_open(), @land() == (old self).land(), @size >= old @size
   claim every index in 0..@size {

@@ -48,7 +48,7 @@ pub type Saved { above: u16, beside: u32, below: u16 }
 
 pub fn Tracks.new() -> Tracks { Tracks {} }
 
-pub inline fn Tracks.lay(edit self, grid: SmallGrid, land: ProofOnly<Terrain>) {
+internal inline fn Tracks.lay(edit self, grid: SmallGrid, land: ProofOnly<Terrain>) {
   proved require shows(grid, land, no_cell)
   claim @land == land, @lifted == no_cell
 
@@ -62,7 +62,7 @@ pub inline fn Tracks.lay(edit self, grid: SmallGrid, land: ProofOnly<Terrain>) {
 }
 
 // Makes the tracks as they are once a cell of the grid is empty.
-pub inline fn Tracks.lift(edit self, grid: SmallGrid, cell: InnerCell) -> ignorable Saved {
+internal inline fn Tracks.lift(edit self, grid: SmallGrid, cell: InnerCell) -> ignorable Saved {
   proved require shows(grid, @land, no_cell), @lifted == no_cell, @land.height(cell) == 1
   claim @land == old @land, @lifted == cell, is_saved(result, @land, cell)
 
@@ -89,7 +89,7 @@ pub inline fn Tracks.lift(edit self, grid: SmallGrid, cell: InnerCell) -> ignora
 }
 
 // Undoes `lift`.
-pub inline fn Tracks.put_back(edit self, cell: InnerCell, saved: Saved) {
+internal inline fn Tracks.put_back(edit self, cell: InnerCell, saved: Saved) {
   proved require @lifted == cell, is_saved(saved, @land, cell)
   claim @land == old @land, @lifted == no_cell
 

@@ -47,7 +47,11 @@ pub fn Window.area(self) -> Size { @height << @width_bits }
 
 // Returns none for a hex outside the window, however far away it is.
 pub fn Window.cell_of(self, hex: Hex) -> Cell? {
-  claim if result is some(cell) { cell < @area() and @hex_of(cell) == hex }
+  // This mustn't call hex_of, whose claim calls this function. Two claims that lead to each other
+  // are proved here, but proofs that use them then fail in a program that adds the package.
+  claim if result is some(cell) {
+    cell < @area() and hex.q == @corner.q + @column_of(cell) and hex.r == @corner.r + @row_of(cell)
+  }
 
   column = try hex.q.checked_sub(@corner.q)
   row = try hex.r.checked_sub(@corner.r)

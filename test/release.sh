@@ -1,15 +1,15 @@
 #!/bin/sh
 # Releases programs that add the package. What the package proves by itself doesn't show that.
 set -eu
-. test/programs/release.sh
+. tests/programs/release.sh
 
 awk '/^```/ { fences++; next } fences == 1' README.md | release readme '7 moves
 [(0, 0), (0, 1), (1, 1)]
 4336146173825333598
 lifting the tile would split the cluster'
 
-release one_tile 12035550249420947055 < test/programs/one_tile.stet
-release every_call "$(cat test/programs/every_call.txt)" < test/programs/every_call.stet
+release one_tile 12035550249420947055 < tests/programs/one_tile.stet
+release every_call "$(cat tests/programs/every_call.txt)" < tests/programs/every_call.stet
 
 # A program with no claims shouldn't depend on the prover at all, whichever calls it makes. It would
 # if a function with a `proved require` were `pub`, even in a private module.
@@ -19,4 +19,4 @@ release every_call "$(cat test/programs/every_call.txt)" < test/programs/every_c
 }
 
 # slow/release.sh does this for every call.
-release one_claim 12035550249420947055 < test/programs/one_claim.stet
+release one_claim 12035550249420947055 < tests/programs/one_claim.stet

@@ -1,6 +1,6 @@
 // Positions that were worked out by hand.
-import boardless { Hex, Step }
-import ./positions { drawn, reach }
+import boardless { Cluster, Hex, Moves, Step, Tile }
+import ./positions { drawn, paths_of, reach }
 
 test "a lone tile has nothing to slide along" { expect reach(drawn("1"), Hex(0, 0), :roam) == [] }
 
@@ -52,6 +52,17 @@ test "a hopper lands on the first empty hex, however high the line is" {
   expect reach(lines, Hex(0, 0), :hop) == [Hex(3, 0), Hex(0, 2)]
   expect reach(lines, Hex(1, 0), :hop) == []
   expect reach(drawn("1"), Hex(0, 0), :hop) == []
+}
+
+test "a long hop's path has every hex that it passes over" {
+  var rows = Cluster.new([[:hop]]), moves = Moves.new()
+  for index in 0..10_000 {
+    rows.place(Hex(index % 5000, index / 5000), Tile { piece: 0, owner: 0 })
+  }
+
+  rows.generate_from(Hex(0, 0), edit moves)
+  expect paths_of(moves)
+    == [List.filled_by(5001, q => Hex(q, 0)), List.filled_by(3, r => Hex(0, r))]
 }
 
 test "a climber on the table slides or climbs, and on a stack goes any way" {

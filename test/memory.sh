@@ -15,3 +15,7 @@ expect_block() {
 expect_block hop 5000 2 39994 $((30 * mb))
 expect_block hop 10000 2 79994 $((60 * mb))
 expect_block hop 300 300 537602 $((100 * mb))
+
+set -- $(tmp/block step 1000 1000)
+[ "$1" -eq 7992 ]
+expect_block ladybug 1000 1000 59924 $(($2 + 30 * mb))

@@ -8,6 +8,8 @@ data Usage {}
 fn gait_named(name: Str) -> Gait {
   match name {
     "hop" => :hop
+    "step" => :creep(1)
+    "ladybug" => :route([:onto, :onto, :down])
     else => fail Usage {}
   }
 }

@@ -1,4 +1,4 @@
-// Straight paths, which a small board stores by their ends alone.
+// Straight paths, which a list of moves stores by their ends alone.
 import ./hex { Hex }
 import ./proofs/terrain { is_toward }
 

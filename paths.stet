@@ -1,6 +1,7 @@
 // The paths that searches have found. Those of one gait form a tree, so a move costs one node
 // however long its path is.
 import ./hex { Hex }
+import ./line { line_between }
 import ./proofs/terrain { Terrain }
 import ./ring { Ring }
 import ./rules { is_safe_path }
@@ -9,8 +10,9 @@ import ./window { Cell }
 // A root is its own previous node. The exits are all sides but the one that the path came in by.
 pub data Node { cell: Cell, previous: u32, exits: Ring }
 
-// A move, as the cell where it starts and the node where it ends.
-pub data Arrival { start: Cell, node: Size }
+// A move, as the cell where it starts and the node where it ends. A hop has no nodes for the cells
+// that it passes over, since those are on the line between its ends.
+pub data Arrival { start: Cell, node: u32, is_hop: Bool }
 
 pub type Paths {
   pub readonly nodes: List<Node> = [],
@@ -41,7 +43,8 @@ pub type Paths {
   }
   claim every index, arrival in @arrivals {
     arrival.node < @nodes.size
-      and @ways[index] == @trails[arrival.node]
+      and @ways[index] == way_along(@trails[arrival.node], arrival.is_hop)
+      and @ways[index].last() == @land.hex_of(@nodes[arrival.node].cell)
       and @land.has_cell(arrival.start)
       and @ways[index].first() == @land.hex_of(arrival.start)
   }
@@ -49,6 +52,11 @@ pub type Paths {
   claim every index in @earlier_ways.size..@ways.size { @arrivals[index].start == @start }
   // Every move has a safe path.
   claim every way in @ways { is_safe_path(@land, way) }
+
+// The hexes of a move, given those of its nodes.
+pub spec fn way_along(trail: [Hex], is_hop: Bool) -> [Hex] {
+  if is_hop and trail.size > 0 { line_between(trail[0], trail[trail.size - 1]) } else { trail }
+}
 
 pub fn Paths.new() -> Paths { Paths {} }
 
@@ -103,14 +111,15 @@ internal inline fn Paths.extend(edit self, previous: Size, side: ring.Side, cell
 pub inline fn Paths.has_reached(self, cell: Cell) -> Bool { @marks[cell] == @search }
 
 // Records a move that ends at this node, unless the tile already has a way to get there.
-internal inline fn Paths.arrive(edit self, node: Size) {
+internal inline fn Paths.arrive(edit self, node: Size, is_hop: Bool = false) {
   proved require node < @nodes.size, @land.has_cell(@start)
-  proved require is_safe_path(@land, @trails[node]), @trails[node].first() == @land.hex_of(@start)
+  proved require is_safe_path(@land, way_along(@trails[node], is_hop))
+  proved require @trails[node].first() == @land.hex_of(@start)
 
   cell = @nodes[node].cell
   if @marks[cell] < @first_search {
-    @arrivals.push(Arrival { start: @start, node })
-    @ways = proof_only(@ways + [@trails[node]])
+    @arrivals.push(Arrival { start: @start, node: u32(node), is_hop })
+    @ways = proof_only(@ways + [way_along(@trails[node], is_hop)])
   }
 
   @marks[cell] = @search
@@ -143,7 +152,12 @@ internal inline fn Paths.path(self, index: Size, hex_of: fn(Cell) -> Hex) -> Lis
 
   claim index < @ways.size, result == @ways[index]
 
-  var hexes = List<Hex>(), node = @arrivals[index].node
+  arrival = @arrivals[index]
+  var hexes = List<Hex>(), node: Size = arrival.node
+  if arrival.is_hop {
+    return line.between(hex_of(arrival.start), hex_of(@nodes[node].cell))
+  }
+
   loop {
     invariant node < @nodes.size and @trails[node] + hexes.reversed() == @ways[index]
 

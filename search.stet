@@ -3,6 +3,8 @@
 // `board` still has the tile.
 import ./gait { Gait, Step }
 import ./grid { Grid, Heights, shows }
+import ./hex { Hex }
+import ./line
 import ./paths { Paths }
 import ./proofs/stepping { is_blocked, is_line, is_ring_without, may_step, may_step_to }
 import ./proofs/terrain { Terrain }
@@ -86,21 +88,22 @@ fn hop(rest: any Grid, edit paths: Paths) {
   for side in sides_of(ring_at(paths.start, paths.start, rest, paths.land)) {
     invariant paths.trails.get(root) == [origin]
 
-    var node = root, cell = paths.start
+    var cell = paths.start
+    spec var path: [Hex] = [origin]
     loop {
-      invariant paths.trails.get(root) == [origin] and node < paths.nodes.size and land.has(cell)
-      invariant is_line(land, side, paths.trails[node]) and paths.trails[node][0] == origin
-      invariant paths.trails[node].last() == land.hex_of(cell)
-      invariant cell == paths.start or paths.trails[node].size >= 2
+      invariant land.has(cell) and is_line(land, side, path) and path[0] == origin
+      invariant path.last() == land.hex_of(cell)
+      invariant cell == paths.start or path.size >= 2
 
-      proof stepping.line_goes_on(land, side, paths.trails[node], cell)
+      proof stepping.line_goes_on(land, side, path, cell)
       cell += offsets[side]
-      node = paths.extend(node, side, cell)
+      spec path = path + [land.hex_of(cell)]
       if not rest.has(cell) { break }
     }
 
-    proof stepping.line_is_hop(land, side, paths.trails[node])
-    paths.arrive(node)
+    proof stepping.line_is_hop(land, side, path)
+    proof line.is_between_its_ends(path, side)
+    paths.arrive(paths.extend(root, side, cell), is_hop: true)
   }
 }
 

@@ -12,7 +12,7 @@ pub type Gait =
   // Takes one step of any kind.
   | climb
   // Takes exactly these steps, and never comes to a hex twice. Every such path is tried, so time
-  // and memory can grow exponentially with a route's length, and fivefold with each `:onto`.
+  // can grow exponentially with a route's length, and fivefold with each `:onto`.
   | route(List<Step>)
   // Stays where it is, lifts a neighbor that isn't pinned onto itself, and sets that down on
   // another empty hex beside it. Each has to be alone on its hex.

@@ -1,5 +1,5 @@
-// The paths that searches have found. Those of one gait form a tree, so a move costs one node
-// however long its path is.
+// The paths that searches have found. Those of one gait form a tree, so a creeping move costs one
+// node however long its path is.
 import ./hex { Hex }
 import ./line { line_between }
 import ./proofs/terrain { Terrain }
@@ -7,7 +7,8 @@ import ./ring { Ring }
 import ./rules { is_safe_path }
 import ./window { Cell }
 
-// A root is its own previous node. The exits are all sides but the one that the path came in by.
+// A root is its own previous node. The exits are the sides that the search may still try, which at
+// first are all but the one that the path came in by.
 pub data Node { cell: Cell, previous: u32, exits: Ring }
 
 // A move, as the cell where it starts and the node where it ends. A hop has no nodes for the cells
@@ -48,6 +49,8 @@ pub type Paths {
       and @land.has_cell(arrival.start)
       and @ways[index].first() == @land.hex_of(arrival.start)
   }
+  // No move needs a node that's after the last move's.
+  claim every arrival in @arrivals { arrival.node <= @arrivals[@arrivals.size - 1].node }
   claim @earlier_ways.is_prefix_of(@ways)
   claim every index in @earlier_ways.size..@ways.size { @arrivals[index].start == @start }
   // Every move has a safe path.
@@ -85,9 +88,10 @@ pub fn Paths.begin_tile(edit self, start: Cell) {
 // Starts a tree for one of the tile's gaits, and returns its root.
 internal fn Paths.begin_search(edit self) -> Size {
   proved require @land.has_cell(@start)
-  claim result == old @nodes.size, @nodes[result].cell == @start
-  claim @trails == old @trails + [[@land.hex_of(@start)]]
+  claim result == @nodes.size - 1, @nodes[result].cell == @start, @nodes[result].previous == result
+  claim @trails[result] == [@land.hex_of(@start)]
 
+  @forget_from(0)
   root = @nodes.size
   @search += 1
   @marks[@start] = @search
@@ -100,6 +104,7 @@ internal fn Paths.begin_search(edit self) -> Size {
 internal inline fn Paths.extend(edit self, previous: Size, side: ring.Side, cell: Cell) -> Size {
   proved require previous < @nodes.size, @land.has_cell(cell)
   claim result == old @nodes.size, @nodes[result].cell == cell, (old @nodes).is_prefix_of(@nodes)
+  claim @nodes.size == result + 1, @nodes[result].previous == previous
   claim @trails == old @trails + [(old @trails)[previous] + [@land.hex_of(cell)]]
 
   @nodes.push(Node { cell, previous: u32(previous), exits: ring.all_but_opposite(side) })
@@ -107,12 +112,25 @@ internal inline fn Paths.extend(edit self, previous: Size, side: ring.Side, cell
   @nodes.size - 1
 }
 
+// Rules out a node's other exits.
+pub inline fn Paths.keep_exits(edit self, node: Size, sides: Ring) { @nodes[node].exits &= sides }
+
+// Takes back the room of the nodes from this one on, apart from those that a move may need.
+pub inline fn Paths.forget_from(edit self, first: Size) {
+  claim @nodes.size >= min(first, old @nodes.size)
+  claim @nodes.is_prefix_of(old @nodes), @trails.is_prefix_of(old @trails)
+
+  needed = if @arrivals.last() is some(last) { Int(last.node) + 1 } else { 0 }
+  @nodes.truncate(max(first, needed))
+  @trails = proof_only(@trails[..@nodes.size])
+}
+
 // Says whether the current search starts at this cell, or has arrived at it.
 pub inline fn Paths.has_reached(self, cell: Cell) -> Bool { @marks[cell] == @search }
 
-// Records a move that ends at this node, unless the tile already has a way to get there.
+// Records a move that ends at the newest node, unless the tile already has a way to get there.
 internal inline fn Paths.arrive(edit self, node: Size, is_hop: Bool = false) {
-  proved require node < @nodes.size, @land.has_cell(@start)
+  proved require node == @nodes.size - 1, @land.has_cell(@start)
   proved require is_safe_path(@land, way_along(@trails[node], is_hop))
   proved require @trails[node].first() == @land.hex_of(@start)
 

@@ -5,7 +5,7 @@ import ./gait { Gait, Step }
 import ./grid { Grid, Heights, shows }
 import ./hex { Hex }
 import ./line
-import ./paths { Paths }
+import ./paths { Node, Paths }
 import ./proofs/stepping { is_blocked, is_line, is_ring_without, may_step, may_step_to }
 import ./proofs/terrain { Terrain }
 import ./ring { Ring, Side, sides_of }
@@ -28,6 +28,23 @@ spec fn has_walks(paths: Paths, root: Int) -> Bool {
       and trail[0] == paths.land.hex_of(paths.start)
       and (index == root or trail.size >= 2)
   }
+}
+
+// Says whether a depth-first search that has got to this node can back up from it, and take any of
+// the exits that it left.
+spec fn is_under_way(paths: Paths, root: Int, node: Int) -> Bool {
+  has_walks(paths, root)
+    and root <= node < paths.nodes.size
+    and every index in root + 1..paths.nodes.size {
+      spec previous = paths.nodes[index].previous
+      root <= previous < index and has_safe_exits(paths.land, paths.start, paths.nodes[previous])
+    }
+}
+
+spec fn has_safe_exits(land: Terrain, start: Int, node: Node) -> Bool {
+  opaque
+
+  may_step_to(land, start, node.cell, node.exits)
 }
 
 internal fn follow(gait: Gait, rest: any Grid, board: any Heights, edit paths: Paths) {
@@ -128,7 +145,8 @@ fn climb(rest: any Grid, board: any Heights, edit paths: Paths) {
   }
 }
 
-// Unlike creep, this keeps every path to a cell, since each rules out different later steps.
+// Unlike creep, this tries every path to a cell, since each rules out different later steps. It
+// goes depth first, so that a path that gives no new move is forgotten before the next is tried.
 fn route(steps: [Step], rest: any Grid, board: any Heights, edit paths: Paths) {
   proved require is_ready(rest, paths)
   proved require board.terrain() == paths.land
@@ -137,30 +155,74 @@ fn route(steps: [Step], rest: any Grid, board: any Heights, edit paths: Paths) {
 
   offsets = rest.offsets()
   root = paths.begin_search()
-  var next = root
-  for taken, step in steps {
-    invariant next >= root + min(taken, 1) and has_walks(paths, root)
+  var node = root, taken = 0
+  loop {
+    invariant is_under_way(paths, root, node)
 
-    end = paths.nodes.size
-    for index in next..end {
-      invariant has_walks(paths, root) and end <= paths.nodes.size
+    from = paths.nodes[node].cell
+    var sides = step_sides(steps[taken], from, paths.start, rest, board) & paths.nodes[node].exits
+    if taken == steps.size - 1 {
+      for side in sides_of(sides) {
+        invariant is_under_way(paths, root, node) and paths.nodes[node].cell == from
 
-      node = paths.nodes[index]
-      sides = step_sides(step, node.cell, paths.start, rest, board)
-      for side in sides_of(sides & node.exits) {
-        invariant has_walks(paths, root) and end <= paths.nodes.size and paths.nodes[index] == node
-
-        cell = node.cell + offsets[side]
-        if not paths.passes_through(index, cell) {
-          _ = walk_on(root, index, side, cell, edit paths)
+        cell = from + offsets[side]
+        if not paths.has_reached(cell) and not paths.passes_through(node, cell) {
+          paths.arrive(branch_off(root, node, side, cell, 0, edit paths))
         }
       }
+
+      sides = 0
     }
 
-    next = end
-  }
+    // Backs up as far as it has to, and takes the first step that hasn't been tried.
+    loop {
+      invariant is_under_way(paths, root, node)
+      invariant may_step_to(paths.land, paths.start, paths.nodes[node].cell, sides)
 
-  for index in next..paths.nodes.size { paths.arrive(index) }
+      if sides == 0 {
+        if node == root { return }
+        node = paths.nodes[node].previous
+        taken -= 1
+        sides = paths.nodes[node].exits
+        continue
+      }
+
+      side = sides.trailing_zeros()
+      sides &= sides - 1
+      cell = paths.nodes[node].cell + offsets[side]
+      if not paths.passes_through(node, cell) {
+        node = branch_off(root, node, side, cell, sides, edit paths)
+        taken += 1
+        break
+      }
+    }
+  }
+}
+
+// Like walk_on, for a depth-first search. It leaves the untried sides to come back to, and forgets
+// the node's earlier branches unless they gave a move.
+inline fn branch_off(
+  root: Size,
+  node: Size,
+  side: Side,
+  cell: Cell,
+  untried: Ring,
+  edit paths: Paths,
+) -> Size {
+  spec from = (old paths).nodes[node].cell
+  proved require is_under_way(paths, root, node), paths.land.has(paths.start)
+  proved require may_step(paths.land, paths.start, from, side),
+    cell == paths.land.beside(from, side)
+  proved require may_step_to(paths.land, paths.start, from, untried)
+  claim is_under_way(paths, root, result), node < result == paths.nodes.size - 1
+  claim paths.nodes[node].cell == from
+
+  paths.keep_exits(node, untried)
+  prove has_safe_exits(paths.land, paths.start, paths.nodes[node])
+  prove is_under_way(paths, root, node)
+  paths.forget_from(node + 1)
+  prove is_under_way(paths, root, node)
+  walk_on(root, node, side, cell, edit paths)
 }
 
 // Adds a step to one of the walks that began at this root, and returns its new end.
@@ -173,6 +235,8 @@ inline fn walk_on(root: Size, previous: Size, side: Side, cell: Cell, edit paths
   claim has_walks(paths, root),
     root < result < paths.nodes.size,
     (old paths).nodes.is_prefix_of(paths.nodes)
+  claim result == (old paths).nodes.size == paths.nodes.size - 1,
+    paths.nodes[result].previous == previous
 
   proof stepping.step_is_safe(paths.land, paths.start, paths.nodes[previous].cell, side)
   paths.extend(previous, side, cell)

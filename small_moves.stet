@@ -216,8 +216,9 @@ inline fn follow(
   }
 }
 
-// Like add_quickly, for any gaits.
-internal fn SmallMoves.add_by_search(
+// Like add_quickly, for any gaits. This is `simd` so that it isn't inlined, since the quick paths
+// are compiled to slower code with the whole search among them.
+internal simd fn SmallMoves.add_by_search(
   edit self,
   start: InnerCell,
   gaits: [Gait],

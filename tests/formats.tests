@@ -1,0 +1,50 @@
+// Positions that are saved as JSON and as bytes, with no converting.
+import boardless { Cluster, Hex, Moves, Piece, Tile }
+import bytes
+import json
+import ./positions { listed_in }
+
+type Listing = List<(Hex, Tile)>
+
+const kinds: List<Piece> = [[:roam], [:climb]]
+
+fn expect_loads_as(tiles: Listing, pieces: List<Piece>, original: Cluster) {
+  var loaded = Cluster.new(pieces), moves = Moves.new(), expected = Moves.new()
+  loaded.place_all(tiles)
+  expect loaded.tiles() == original.tiles()
+  expect loaded.key() == original.key()
+  for owner in [u16(0), 1, 65535] {
+    loaded.generate(owner, edit moves)
+    original.generate(owner, edit expected)
+    expect moves.list() == expected.list()
+    expect listed_in(moves) == listed_in(expected)
+  }
+}
+
+test "in JSON a hex is an object, though it prints as a pair" {
+  var cluster = Cluster.new(kinds)
+  cluster.place(Hex(1, -2), Tile { piece: 0, owner: 0 })
+  saved = json.encode(cluster.tiles())
+  expect saved == `[[{"q":1,"r":-2},{"piece":0,"owner":0}]]`
+  expect_loads_as(json.decode<Listing>(saved), kinds, cluster)
+  expect "{Hex(1, -2)}" == "(1, -2)"
+}
+
+test "the farthest hexes and the last owner are saved exactly" {
+  far = 1 << 62
+  tiles: Listing = [
+    (Hex(far, -far), Tile { piece: 0, owner: 0 }),
+    (Hex(far + 1, -far), Tile { piece: 0, owner: 65535 }),
+    (Hex(far + 1, -far), Tile { piece: 1, owner: 0 }),
+  ]
+
+  var cluster = Cluster.new(kinds)
+  for (hex, tile) in tiles { cluster.place(hex, tile) }
+  decoded = each(
+    json.try_decode<Listing>(json.encode(cluster.tiles())),
+    bytes.try_decode<Listing>(bytes.encode(cluster.tiles())),
+  )
+
+  expect decoded == tiles
+  expect_loads_as(decoded else [], kinds, cluster)
+}

@@ -10,6 +10,8 @@ lifting the tile would split the cluster'
 
 release one_tile 12035550249420947055 < tests/programs/one_tile.stet
 release every_call "$(cat tests/programs/every_call.txt)" < tests/programs/every_call.stet
+release saved_game '{"tiles":[[{"q":1,"r":-2},{"piece":0,"owner":0}]]}' \
+  < tests/programs/saved_game.stet
 
 # A program with no claims shouldn't depend on the prover at all, whichever calls it makes. It would
 # if a function with a `proved require` were `pub`, even in a private module.

@@ -1,8 +1,9 @@
 // Positions that are saved as JSON and as bytes, with no converting.
 import boardless { Cluster, Hex, Moves, Piece, Tile }
-import bytes
-import json
-import ./positions { listed_in }
+import bytes { Bytes }
+import json { Json }
+import random
+import ./positions { carrying_pieces, listed_in, random_position }
 
 type Listing = List<(Hex, Tile)>
 
@@ -47,4 +48,25 @@ test "the farthest hexes and the last owner are saved exactly" {
 
   expect decoded == tiles
   expect_loads_as(decoded else [], kinds, cluster)
+}
+
+// This has each kind of value that README.md tells a caller to save.
+data SavedGame is Json, Bytes { pieces: List<Piece>, tiles: Listing, resting: Hex? }
+
+test "any position, anywhere, loads from a caller's own record in either format" (seed: u32) {
+  var rng = random.new(seed), cluster = Cluster.new(carrying_pieces)
+  near = random_position(edit rng, rng.between(0, 60), carrying_pieces).cluster.tiles()
+  offset = (1 << rng.below(62)) * rng.between(-1, 1)
+  cluster.place_all(near.map(((hex, tile)) => (Hex(hex.q + offset, hex.r - offset), tile)))
+
+  tiles = cluster.tiles()
+  game = SavedGame { pieces: carrying_pieces, tiles, resting: rng.choice(tiles)?.0 }
+  for decoded in [
+    json.try_decode<SavedGame>(json.encode(game)),
+    bytes.try_decode<SavedGame>(bytes.encode(game)),
+  ] {
+    loaded = decoded else panic("the game wasn't read")
+    expect loaded == game
+    expect_loads_as(loaded.tiles, loaded.pieces, cluster)
+  }
 }

@@ -1,4 +1,6 @@
 // The caller's coordinates. Hexagons have a point at the top, and lie in rows.
+import bytes { Bytes }
+import json { Json }
 
 // The directions go clockwise, so the two that flank a step are the ones before and after it.
 pub table Direction | q: Int | r: Int {
@@ -11,7 +13,7 @@ pub table Direction | q: Int | r: Int {
 }
 
 // A place on the table, in axial coordinates: q grows to the east, and r to the south-east.
-pub data Hex { q: Int, r: Int }
+pub data Hex is Json, Bytes { q: Int, r: Int }
 
 Hex is Shown {
   fn text(self) -> Text { "({@q}, {@r})" }

@@ -1,9 +1,7 @@
 # Notes
 
 ## Open questions
-1. Should a position load if all of it has drifted past 2^62? The ticket says that a listed position can be placed on an empty table, but its case 7 refuses a lone tile on (2^62 + 1, 0), and a cluster that starts at the limit can become just that. I kept the refusal, since the limit is what stops coordinates from overflowing. The caller can shift such a list, which keeps its key.
-
-SPEC.md is a short brief, and where it's silent, the package follows Hive, the best-known game of this kind.
+There are none. SPEC.md is a short brief, and where it's silent, the package follows Hive, the best-known game of this kind.
 
 ## Rules that must always hold
 1. The cluster is never in two pieces, not even halfway through a move.
@@ -17,7 +15,7 @@ SPEC.md is a short brief, and where it's silent, the package follows Hive, the b
 9. A resting tile is never offered a move, carried or used as a carrier.
 10. A carry moves only the carried tile, by way of one of the mover's carriers, and keeps every rule that other moves keep.
 11. A game with no carrier and no resting hex pays nothing for them: its moves, their order, their paths, its keys and its speed don't depend on either.
-12. A position that's listed and then placed on an empty table has the same stacks, key and moves as the original, unless the list is too far (question 1).
+12. A position that's listed, perhaps saved as JSON or bytes, and then placed on an empty table has the same stacks, key and moves as the original, unless all of it has drifted past 2^62.
 13. The order of a list of tiles matters only among the tiles for one hex. That goes for whether it's refused, and why, too.
 
 ## Other rules
@@ -42,6 +40,7 @@ SPEC.md is a short brief, and where it's silent, the package follows Hive, the b
 - A move is for one position in one place. Any other refuses it, even the same arrangement once it has drifted, though the key is the same. Playing doesn't search for the path again, so a position whose hash has been forged to match only refuses it if it has no tile to move there, or would be split.
 - A move doesn't remember which cluster or gaits it came from, so a cluster with other pieces accepts it in the same position.
 - The first tile's q and r have to be within 2^62 of 0, so that drift can't overflow them. On an empty table, any one tile of a list can be that first tile.
+- In JSON a hex is an object with the numbers q and r, and a tile is one with piece and owner. A hex prints as "(1, -2)".
 - Tiles are listed in order of r and then q, covered ones too, and each stack from the bottom up.
 - A list of tiles is placed whole or not at all. Those for one hex go on top of what's there, in the list's order, and an empty list changes nothing.
 - A list of tiles is refused with the first of these that's true: one has an unknown piece, the table is empty and none is within the limit for a first tile, or the table's tiles and the list's wouldn't be in one piece.

@@ -68,9 +68,11 @@ A list is in order of the r and then the q of its starts, and has one move for e
 The three calls that list moves, and `find_move_for`, take an optional `resting` hex, such as the one where the last move ended. Its top tile doesn't move, carry or get carried, but still counts as a tile. Resting is no part of the position or its key.
 
 ## Saving and loading
-`tiles()` returns every tile with its hex, and `place_all` puts such a list down, whatever its order. How you keep the list in a file is up to you.
+`tiles()` returns every tile with its hex, and `place_all` puts such a list down, whatever its order. The list can be written as JSON or as Stet's bytes, by itself or in a record of your own.
 
 ```stet
+import json
+
 pieces: List<Piece> = [[:roam], [:climb]]
 var cluster = Cluster.new(pieces)
 cluster.place_all([
@@ -80,12 +82,14 @@ cluster.place_all([
   (Hex(2, 0), Tile { piece: 1, owner: 0 }),  // This goes on top of owner 1's tile.
 ])
 
-saved = cluster.tiles()  // on (0, 0), (1, 0), (2, 0) and (2, 0)
+saved = json.encode(cluster.tiles())  // [[{"q":0,"r":0},{"piece":0,"owner":0}],…]
 
 var loaded = Cluster.new(pieces)
-loaded.place_all(saved)
+loaded.place_all(json.decode<List<(Hex, Tile)>>(saved))
 Console.print("{loaded.key() == cluster.key()}")  // true
 ```
+
+For the binary format, use `bytes.encode` and `bytes.try_decode`. As with anything that's saved that way, Stet has you run `stet accept` before a release.
 
 The tiles for one hex are stacked in the list's order, on top of any that are there. A list is placed whole or not at all, and is refused with the first of these that's true:
 - `:unknown_piece`, if any of its pieces isn't one of the cluster's.
@@ -93,6 +97,8 @@ The tiles for one hex are stacked in the list's order, on top of any that are th
 - `:detached`, if the table's tiles and the list's wouldn't be in one piece.
 
 The list doesn't have the pieces' gaits, whose turn it is or any resting hex, so save those yourself.
+
+No list is refused for its size or span, and a cluster's memory follows the area that it spans: a diagonal line of 20,000 tiles takes 10 GB. So if you load a file that you don't trust, check how far its q and its r range before you place it.
 
 ## Calls
 | On a `Cluster` | What it does |
@@ -154,7 +160,7 @@ These hold on both kinds of board, for any pieces and any number of players, for
 - **Recentering changes no coordinates.** Every tile keeps its hex and its place in its stack when the window moves or the tiles change boards, and that's where `top`, `height` and `tiles_at` find it.
 - **The key ignores drift, windows and history.** Any two clusters with the same arrangement have the same key, wherever they lie.
 - **A move that was just played can be undone,** even a carry, which brings back every stack and the key.
-- **A saved position loads with the same stacks and key.** `tiles` lists exactly the tiles, in order, and an empty table accepts that list unless it's too far or has an unknown piece. Those two refusals are given exactly as "Saving and loading" says.
+- **A saved position loads with the same stacks and key.** `tiles` lists exactly the tiles, in order, that list reads back the same from JSON and from bytes, and an empty table accepts that list unless it's too far or has an unknown piece. Those two refusals are given exactly as "Saving and loading" says.
 - **An accepted list's order matters only within a hex.** Two lists that have the same tiles for each hex, in the same order, leave the same stacks and key if both are accepted.
 - **A refused `place`, `place_all`, `remove`, `play` or `undo` changes nothing,** and nor does an empty list.
 
@@ -170,7 +176,7 @@ On generated positions and games, mostly against a plain model that has no windo
 - Each legal move or carry is listed once, by a path that its piece can take. The order of the moves, their paths, their carriers and the key's value are exactly the model's.
 - A resting hex takes away no other move. `find_move_for` accepts exactly an owner's list, and `find_move` accepts no carry.
 - No tile is called pinned that could be lifted, and no call is refused that should be allowed. Each refusal gives the right reason.
-- A loaded position has the original's moves and paths. A list's order doesn't change whether it's refused as detached, and a table that has tiles accepts every list that would leave it in one piece, if it knows the pieces.
+- A loaded position has the original's moves and paths, and loads from a record of your own too. A list's order doesn't change whether it's refused as detached, and a table that has tiles accepts every list that would leave it in one piece, if it knows the pieces.
 - Recentering, or changing the kind of board, changes no move or path.
 - `each_top` and `each_on_rim` visit the right hexes, in order.
 - Different small positions have different keys.

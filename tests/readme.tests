@@ -1,5 +1,6 @@
 // The examples from README.md.
 import boardless { Cluster, Hex, Moves, Piece, Tile }
+import json
 
 test "the README's example does what it says" {
   var cluster = Cluster.new([[:roam], [:hop], [:climb]])
@@ -54,10 +55,11 @@ test "the README's position is saved and loaded" {
   ])
 
   expect cluster.top(Hex(2, 0)) == Tile { piece: 1, owner: 0 }
-  saved = cluster.tiles()
-  expect saved.map(((hex, _)) => hex) == [Hex(0, 0), Hex(1, 0), Hex(2, 0), Hex(2, 0)]
+  expect cluster.tiles().map(((hex, _)) => hex) == [Hex(0, 0), Hex(1, 0), Hex(2, 0), Hex(2, 0)]
+  saved = json.encode(cluster.tiles())
+  expect saved.starts_with(`[[{"q":0,"r":0},{"piece":0,"owner":0}],`)
 
   var loaded = Cluster.new(pieces)
-  loaded.place_all(saved)
+  loaded.place_all(json.decode<List<(Hex, Tile)>>(saved))
   expect loaded.key() == cluster.key()
 }

@@ -140,7 +140,6 @@ test "a line outgrows the window in any direction, whichever end its list starts
   position.expect_same_tiles()
 }
 
-// NOTES.md asks about this.
 test "a position that has drifted wholly past the limit loads only once it's shifted" {
   limit = 1 << 62
   var drifted = Cluster.new(pieces), loaded = Cluster.new(pieces)

@@ -22,7 +22,7 @@ There are none. SPEC.md is a short brief, and where it's silent, the package fol
 - The key ignores shifts only. A turned or mirrored cluster is another position.
 - The rule against squeezing holds at height. A step is blocked if the stacks on both sides are taller than both the one that the tile leaves and the one that it lands on, not counting the tile itself.
 - Turns, where new tiles may go and who wins are the caller's. The package only insists that a new tile touches the cluster.
-- "In microseconds" is for a game's size, which is up to a few hundred tiles and routes of a few steps. Nothing larger is refused.
+- "In microseconds" is for a game's size, which is up to a few hundred tiles and routes of a few steps. It doesn't cover hundreds of tiles with a hole, which can take milliseconds. Nothing larger is refused.
 - A pinned tile can't move or be carried, even to a hex where it would join the parts up again. It can carry.
 - A carrier lifts a neighbor of any owner and any gaits onto itself, and sets it down on another empty hex beside it. Each has to be alone on its hex, and neither step may squeeze.
 - A side's list has the carries by its carriers. One tile's list has the carries that it makes, and not those in which it's carried.

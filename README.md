@@ -141,8 +141,14 @@ These times are from one core of an AMD EPYC. To measure your own, run `stet bui
 
 On the small board a `Cluster` takes about 700 bytes, and copying it allocates nothing. A `Moves` takes about 3 KB, and 8 bytes for each move, or about 32 off the quick paths. A list that has a carry takes 56 more for each move, and 48 for each carry. On the large board each also takes 8 bytes for every hex of the window, which is at least 8 KB.
 
+Most changes are quick, but some take time in proportion to all of the tiles, covered ones too:
+- **Any change to which hex is the cluster's first,** in order of r and then q, since the key is then worked out afresh. That's placing or moving a tile to an earlier hex, or leaving the first one empty. So placing a block of 300 by 300 one tile at a time takes 0.07 s from the north-west, and 25 s from the south-east. Beside a stack of a million, a climber's move and its undo take 4 ms on average.
+- **One that moves or resizes the window, or changes the kind of board.** A large board checks whether to shrink only once in about as many changes as it has tiles.
+
+So place a large position as a list. `place_all` works the key out once, and takes about 20 ms for that block.
+
 Three costs grow much faster than the input, so limit them if you don't trust whoever chooses the pieces or the tiles:
-- **A wide cluster.** Memory, and the time of each change, follow the area that it spans and not its tiles. A diagonal line of 1,000 takes about 40 MB, and one of 4,000 over 500 MB.
+- **A wide cluster.** Memory, and the time to move the window or search it, follow the area that it spans, however few tiles are in that. A diagonal line of 1,000 takes about 40 MB, and one of 4,000 over 500 MB.
 - **A large cluster with a hole.** Finding whether a tile is pinned then takes a walk around the rim. Listing the moves of a line with a loop at one end takes about 10 ms for 1,000 tiles, and 1 s for 10,000.
 - **A long `:route`.** It tries every path. Its cost can grow fivefold with each `:onto`, and double every few slides where the rim keeps forking.
 

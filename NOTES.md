@@ -17,6 +17,8 @@ There are none. SPEC.md is a short brief, and where it's silent, the package fol
 11. A game with no carrier and no resting hex pays nothing for them: its moves, their order, their paths, its keys and its speed don't depend on either.
 12. A position that's listed, perhaps saved as JSON or bytes, and then placed on an empty table has the same stacks, key and moves as the original, unless all of it has drifted past 2^62.
 13. The order of a list of tiles matters only among the tiles for one hex. That goes for whether it's refused, and why, too.
+14. The package never keeps a program that adds it from being released, whichever calls it makes.
+15. A list's memory follows its number of moves and the window, however long its hops are. A tile that has no move adds nothing to it.
 
 ## Other rules
 - The key ignores shifts only. A turned or mirrored cluster is another position.

@@ -29,6 +29,8 @@ fn main() {
 }
 ```
 
+`stet release` needs no other step. If your program has claims of its own, its release may prove the package's again, which takes a minute or so.
+
 demo/hive.stet is the whole of Hive on this package. To watch it play itself, run `stet build demo/main.stet -o tmp/demo && tmp/demo 6`, where 6 is a seed. `tmp/demo 7 --expansions` adds a pillbug, a ladybug and a mosquito for each player.
 
 ## Pieces
@@ -139,7 +141,7 @@ These times are from one core of an AMD EPYC. To measure your own, run `stet bui
 | All 2 million moves of a loop of 1,020 roaming tiles | 80 ms |
 | All 70,002 carries of two rows of 5,000 carriers | 9 ms |
 
-On the small board a `Cluster` takes about 700 bytes, and copying it allocates nothing. A `Moves` takes about 3 KB, and 8 bytes for each move, or about 32 off the quick paths. A list that has a carry takes 56 more for each move, and 48 for each carry. On the large board each also takes 8 bytes for every hex of the window, which is at least 8 KB.
+On the small board a `Cluster` takes about 700 bytes, and copying it allocates nothing. A `Moves` takes about 3 KB, and 8 bytes for each move, or about 32 off the quick paths, however long a hop is. There a move can take up to 16 more for each of its piece's gaits, or for each step of one that's a route. A tile that has no move adds nothing. A list that has a carry takes 56 more for each move, and 48 for each carry. On the large board each also takes 8 bytes for every hex of the window, which is at least 8 KB.
 
 Most changes are quick, but some take time in proportion to all of the tiles, covered ones too:
 - **Any change to which hex is the cluster's first,** in order of r and then q, since the key is then worked out afresh. That's placing or moving a tile to an earlier hex, or leaving the first one empty. So placing a block of 300 by 300 one tile at a time takes 0.07 s from the north-west, and 25 s from the south-east. Beside a stack of a million, a climber's move and its undo take 4 ms on average.
@@ -147,10 +149,11 @@ Most changes are quick, but some take time in proportion to all of the tiles, co
 
 So place a large position as a list. `place_all` works the key out once, and takes about 20 ms for that block.
 
-Three costs grow much faster than the input, so limit them if you don't trust whoever chooses the pieces or the tiles:
+Four costs grow much faster than the input, so limit them if you don't trust whoever chooses the pieces or the tiles:
 - **A wide cluster.** Memory, and the time to move the window or search it, follow the area that it spans, however few tiles are in that. A diagonal line of 1,000 takes about 40 MB, and one of 4,000 over 500 MB.
 - **A large cluster with a hole.** Finding whether a tile is pinned then takes a walk around the rim. Listing the moves of a line with a loop at one end takes about 10 ms for 1,000 tiles, and 1 s for 10,000.
-- **A long `:route`.** It tries every path. Its cost can grow fivefold with each `:onto`, and double every few slides where the rim keeps forking.
+- **Long lines of hopping tiles.** Each hop takes time for every hex that it passes over. Listing the moves of two rows of 5,000 takes 0.1 s, and of two rows of 100,000 takes 30 s.
+- **A long `:route`.** It tries every path. Its time can grow fivefold with each `:onto`, and double every few slides where the rim keeps forking.
 
 ## What's proved, and what's tested
 The proofs say that the cluster stays whole, and that each listed path is safe for a tile to take. That the listed moves are exactly those that your pieces can make is only tested. So code that listed no moves, or let a creeping tile climb, would pass the proofs and fail the tests.
@@ -188,4 +191,6 @@ On generated positions and games, mostly against a plain model that has no windo
 - Different small positions have different keys.
 - Games of three to seven players agree with the model, as does each owner and piece that a small board can hold, and some that it can't.
 
-The same tests check the proved rules too. The demo's Hive has the usual counts of opening lines ("perft"), tested to depth 5 with and without the expansions. The benchmark prints depth 7 without them, which is 181,641,900, and depth 6 with them, which is 192,353,904.
+Memory is only tested too: a list's on generated pieces and blocks, and a whole program's by test/memory.sh. test/release.sh releases programs that add the package. slow/release.sh, which the gate doesn't run, releases one whose claims rely on every call.
+
+The generated tests check the proved rules too. The demo's Hive has the usual counts of opening lines ("perft"), tested to depth 5 with and without the expansions. The benchmark prints depth 7 without them, which is 181,641,900, and depth 6 with them, which is 192,353,904.

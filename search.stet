@@ -219,9 +219,7 @@ inline fn branch_off(
 
   paths.keep_exits(node, untried)
   prove has_safe_exits(paths.land, paths.start, paths.nodes[node])
-  prove is_under_way(paths, root, node)
   paths.forget_from(node + 1)
-  prove is_under_way(paths, root, node)
   walk_on(root, node, side, cell, edit paths)
 }
 

@@ -1,5 +1,5 @@
 import random
-import ./tests/positions { Position, pieces, random_position }
+import ./tests/positions { Position, large_board_owner, pieces, random_position, roamer }
 import ./large_board { LargeBoard }
 import ./small_window { SmallWindow }
 import ./window { Window }
@@ -170,9 +170,7 @@ fn Cluster.window_area(self) -> Size {
 
 test "what's left of a long line doesn't keep the line's window" {
   var cluster = Cluster.new(pieces)
-  for index in 0..300 {
-    cluster.place(Hex(index, -index), Tile { piece: 1, owner: 0 })
-  }
+  for index in 0..300 { cluster.place(Hex(index, -index), roamer) }
 
   for index in reverse 20..300 { cluster.remove(Hex(index, -index)) }
   expect cluster.window_area() <= 128 * 128
@@ -183,7 +181,9 @@ test "however a cluster has shrunk, its window soon fits it" (seed: u32) {
   var rng = random.new(seed), position = Position {}, moves = Moves.new()
   way = hex.Direction.all[rng.below(6)]
   line = List.filled_by(rng.between(20, 250), index => Hex(index * way.q, index * way.r))
-  for spot in line { position.place(spot, Tile { piece: 1, owner: 100 }) }
+  for spot in line {
+    position.place(spot, Tile { ..roamer, owner: large_board_owner })
+  }
 
   removal_rate = [0.0, 0.5, 1.0][rng.below(3)]
   for tip in reverse line[rng.between(2, 20)..] {

@@ -1,14 +1,13 @@
 import boardless { Gait, Hex, Moves, Played, Refusal, Tile }
 import random { Rng }
 import ./model
-import ./positions { Position, carrying_pieces, listed_in, random_position }
+import ./positions { Position, carrying_pieces, large_board_owner, listed_in, random_position }
 
-// Owner 100 needs the large board.
 fn position_with_carriers(edit rng: Rng, most_tiles: Size, is_large: Bool) -> Position {
   var position = random_position(edit rng, rng.between(1, most_tiles), carrying_pieces)
   if is_large {
     hex = rng.choice(position.model.rim()) else panic("there's no rim")
-    position.place(hex, Tile { piece: 2, owner: 100 })
+    position.place(hex, Tile { piece: 2, owner: large_board_owner })
   }
 
   position
@@ -93,7 +92,7 @@ test "carries come and go as carriers are removed and placed" (seed: u32) {
 }
 
 test "a carrier has the model's carries, whatever stacks are around it" {
-  owner = each(u16(0), 100)
+  owner = each(u16(0), large_board_owner)
   var moves = Moves.new()
   for shape in 0..4.pow(6) {
     var position = Position {}
@@ -137,7 +136,7 @@ test "a side's check accepts exactly its list, and says why it refuses" (
 ) {
   var rng = random.new(seed), position = position_with_carriers(edit rng, 8, is_large)
   var moves = Moves.new()
-  owner = [u16(0), 1, 100][rng.below(2 + Int(is_large))]
+  owner = [u16(0), 1, large_board_owner][rng.below(2 + Int(is_large))]
   resting = random_resting(position, edit rng)
   position.expect_same_moves(carrying_pieces, owner, edit moves, resting)
   listed = moves.list()

@@ -1,7 +1,7 @@
 // Positions with carriers that were worked out by hand.
 import boardless { Cluster, Hex, Moves, Tile }
 import ./model { Listed, in_order }
-import ./positions { listed_in }
+import ./positions { large_board_owner, listed_in }
 
 const carrier = Tile { piece: 0, owner: 0 }
 const stone = Tile { piece: 1, owner: 1 }
@@ -29,7 +29,7 @@ fn carries(from: Hex, by_way_of: Hex, ends: [Hex]) -> List<Listed> {
 }
 
 test "a carrier moves a stone to each of its other sides, wherever they are and whoever owns it" {
-  (east, owner) = each((0, u16(0)), (1_000_000, u16(100)))
+  (east, owner) = each((0, u16(0)), (1_000_000, large_board_owner))
   (middle, from, to) = (Hex(east, 0), Hex(east + 1, 0), Hex(east - 1, 0))
   own = Tile { ..carrier, owner }
   var cluster = cluster_of([(middle, own), (from, stone)]), moves = Moves.new()

@@ -3,15 +3,14 @@
 import boardless { Hex, Moves, Tile }
 import random { Rng }
 import ./model { Model }
-import ./positions { Position, drawn, rebuilt }
+import ./positions { Position, drawn, large_board_owner, rebuilt, roamer }
 
 // Every position here has these five rows, from (0, 0). Choosing their owners sets the key.
 const slab: List<Hex> = List.filled_by(70, index => Hex(index % 14, index / 14))
 
-// Piece 1 roams. Owner 100 needs a large board.
 fn slab_with(extras: [Hex], owner: u16) -> Model {
   var tiles = Model {}
-  for hex in slab + extras { tiles.put(hex, Tile { piece: 1, owner }) }
+  for hex in slab + extras { tiles.put(hex, Tile { ..roamer, owner }) }
   tiles
 }
 
@@ -61,7 +60,7 @@ fn forged(original: Model, key: u64) -> Position {
 }
 
 test "a position with a forged key refuses a move that would split it, or has no tile" {
-  owner = each(u16(0), 100)
+  owner = each(u16(0), large_board_owner)
   honest = position_of(slab_with([Hex(0, 5), Hex(5, 5)], owner))
   move = honest.cluster.find_move(Hex(0, 5), Hex(5, 6))
 
@@ -73,7 +72,7 @@ test "a position with a forged key refuses a move that would split it, or has no
 }
 
 test "a position with a forged key refuses an undo that would split it, or has no tile" {
-  owner = each(u16(0), 100)
+  owner = each(u16(0), large_board_owner)
   var honest = position_of(slab_with([Hex(5, 5), Hex(5, 6)], owner))
   played = honest.play(honest.cluster.find_move(Hex(5, 6), Hex(0, 5)))
 
@@ -84,7 +83,7 @@ test "a position with a forged key refuses an undo that would split it, or has n
 }
 
 test "an undo in a position with a forged key leaves that position's own key" {
-  owner = each(u16(0), 100)
+  owner = each(u16(0), large_board_owner)
   var honest = position_of(slab_with([Hex(5, 5)], owner))
   played = honest.play(honest.cluster.find_move(Hex(5, 5), Hex(0, 5)))
 
@@ -109,7 +108,7 @@ fn random_extras(edit rng: Rng, owner: u16) -> Model {
   var tiles = slab_with([], owner)
   for _ in 0..8 {
     hexes = (tiles.rim() + tiles.hexes()).filter(hex => 0 <= hex.q < 3 and 5 <= hex.r < 8)
-    tiles.put(rng.choice(hexes) else panic("there's no room"), Tile { piece: 1, owner })
+    tiles.put(rng.choice(hexes) else panic("there's no room"), Tile { ..roamer, owner })
   }
 
   tiles
@@ -126,7 +125,7 @@ fn Position.expect_safely_moved(edit self, from: Hex, to: Hex) {
 
 test "whatever its hash, a position stays whole and keeps a true key" (seed: u32, is_large: Bool) {
   var rng = random.new(seed), moves = Moves.new()
-  owner: u16 = if is_large { 100 } else { 0 }
+  owner: u16 = if is_large { large_board_owner } else { 0 }
   var honest = position_of(random_extras(edit rng, owner))
   other = random_extras(edit rng, owner)
   honest.cluster.generate(owner, edit moves)

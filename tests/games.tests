@@ -3,7 +3,7 @@ import boardless { Cluster, Gait, Hex, Moves, Piece, Step, Tile }
 import random { Rng }
 import ../demo/hive { Bug, Game }
 import ./model { Model }
-import ./positions { Position, paths_of, pieces, random_tile }
+import ./positions { Position, large_board_owner, paths_of, pieces, random_tile, roamer }
 
 test "a game of Hive has the model's tiles, key, moves and paths at every turn" (seed: u32) {
   kinds = hive.base_bugs.map(hive.piece_for)
@@ -93,11 +93,11 @@ test "a sprawling game has the model's tiles, key, moves and paths at every turn
 // Grows thin arms within 14 by 14 hexes. Where they come close, they leave junctions and holes.
 fn lace(edit rng: Rng, tile_count: Size) -> Position {
   var position = Position {}
-  position.place(Hex(7, 7), Tile { piece: 1, owner: 0 })
+  position.place(Hex(7, 7), roamer)
   for _ in 1..tile_count {
     choices = rng.sample(position.model.rim().filter(hex => 0 <= hex.q < 14 and 0 <= hex.r < 14), 3)
     hex = choices.min_by(hex => model.neighbors(hex).count(near => position.model.height(near) > 0))
-    position.place(hex else break, Tile { piece: 1, owner: u16(rng.below(2)) })
+    position.place(hex else break, Tile { ..roamer, owner: u16(rng.below(2)) })
   }
 
   position
@@ -150,7 +150,7 @@ test "only free tiles move, whatever holes there are" (seed: u32) {
 // `play` looks for a pin itself, and no proof says that it never finds a false one.
 test "every move that's listed can be played and undone" (seed: u32, is_large: Bool) {
   var rng = random.new(seed), position = lace(edit rng, rng.between(2, 60)), moves = Moves.new()
-  position.place(Hex(7, 7), Tile { piece: 6, owner: if is_large { 100 } else { 0 } })
+  position.place(Hex(7, 7), Tile { piece: 6, owner: if is_large { large_board_owner } else { 0 } })
   for hex in position.model.hexes() {
     position.cluster.generate_as(hex, [:roam, :hop, :climb], edit moves)
     for move in moves.list() { position.cluster.undo(position.cluster.play(move)) }
@@ -162,8 +162,10 @@ test "every move that's listed can be played and undone" (seed: u32, is_large: B
 
 test "a list that's reused has only the last position's moves, on either kind of board" {
   var rng = random.new(1), moves = Moves.new(), small = lace(edit rng, 12), large = copy small
-  large.place(Hex(7, 7), Tile { piece: 6, owner: 1000 })
+  large.place(Hex(7, 7), Tile { piece: 6, owner: large_board_owner })
   for position in [small, large, small] {
-    for owner in [u16(0), 1000, 7, 1] { position.expect_same_moves(pieces, owner, edit moves) }
+    for owner in [u16(0), large_board_owner, 7, 1] {
+      position.expect_same_moves(pieces, owner, edit moves)
+    }
   }
 }

@@ -2,9 +2,9 @@
 import boardless { Cluster, Gait, Hex, Moves, Piece, Step, Tile }
 import random { Rng }
 import sim
+import ./positions { large_board_owner }
 
-// This owner needs a large board.
-const mover: u16 = 100
+const mover = large_board_owner
 
 fn random_gait(edit rng: Rng) -> Gait {
   match rng.below(8) {

@@ -1,7 +1,7 @@
 import boardless { Hex, Moves, Tile }
 import random
 import ./model
-import ./positions { Position, random_position, random_tile }
+import ./positions { Position, large_board_owner, random_position, random_tile }
 
 const tile = Tile { piece: 0, owner: 0 }
 
@@ -48,9 +48,9 @@ test "every cluster that fits in 4 by 3 hexes has the right tiles pinned" {
 }
 
 // Piece 6 climbs, and so has a move unless it's pinned. Each kind of board finds a side's pins in
-// its own way, and owner 100 needs the large one.
+// its own way.
 test "every cluster around two holes has moves for exactly its free tiles" {
-  owner = each(u16(0), 100)
+  owner = each(u16(0), large_board_owner)
   holes = each([Hex(0, 0), Hex(1, 0)], [Hex(0, 0), Hex(1, 1)], [Hex(0, 0), Hex(2, 0)])
   walls = Set.of(holes.flat_map(model.neighbors)).keys().filter(hex => not holes.has(hex))
   var moves = Moves.new()

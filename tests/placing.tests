@@ -1,6 +1,6 @@
 import boardless { Cluster, Direction, Hex, Tile }
 import random
-import ./positions { Position, pieces, random_position, random_tile }
+import ./positions { Position, large_board_owner, pieces, random_position, random_tile }
 
 const tile = Tile { piece: 0, owner: 0 }
 
@@ -32,9 +32,8 @@ test "a line outgrows the window in any direction, and keeps its coordinates" {
 }
 
 test "no hex away from a lone tile can be used, inside the window or out" {
-  // The second owner needs a large board.
   var cluster = Cluster.new(pieces)
-  cluster.place(Hex(0, 0), Tile { piece: 0, owner: each(u16(0), 100) })
+  cluster.place(Hex(0, 0), Tile { piece: 0, owner: each(u16(0), large_board_owner) })
   coordinates = List.filled_by(41, i => i - 20) + [Int.min_value(), Int.max_value()]
   for q in coordinates {
     for r in coordinates {

@@ -1,7 +1,7 @@
 import boardless { Cluster, Direction, Hex, Move, Moves, Played, Tile }
 import random
 import ./model { Model }
-import ./positions { Position, drawn, pieces, random_position, rebuilt }
+import ./positions { Position, drawn, pieces, random_position, rebuilt, roamer }
 
 test "a game agrees with the model, and can be taken back move by move" (seed: u32) {
   var rng = random.new(seed), position = random_position(edit rng, rng.between(2, 20))
@@ -34,7 +34,7 @@ test "a game agrees with the model, and can be taken back move by move" (seed: u
 test "a cluster that walks across many windows has the model's moves all the way" {
   heading = each(Direction.all)
   var position = Position {}, moves = Moves.new(), rng = random.new(0), history = List<Played>()
-  for q in 0..5 { position.place(Hex(q, 0), Tile { piece: 1, owner: 0 }) }
+  for q in 0..5 { position.place(Hex(q, 0), roamer) }
 
   start = copy position.model
   for _ in 0..100 {

@@ -33,6 +33,12 @@ pub const carrying_pieces: List<Piece> = [
   [],
 ]
 
+// Piece 1 roams in both lists.
+pub const roamer = Tile { piece: 1, owner: 0 }
+
+// A small board can't hold this owner, so one of its tiles puts a cluster on the large board.
+pub const large_board_owner: u16 = 100
+
 pub data Position { cluster: Cluster = Cluster.new(pieces), model: Model = Model {} }
 
 pub fn Position.place(edit self, hex: Hex, tile: Tile) {

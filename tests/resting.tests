@@ -1,6 +1,6 @@
 import boardless { Hex, Moves, Tile }
 import random
-import ./positions { drawn, paths_of, pieces, random_position }
+import ./positions { drawn, large_board_owner, paths_of, pieces, random_position }
 
 test "a resting tile has no moves, and every other has the same as ever" (
   seed: u32,
@@ -9,7 +9,9 @@ test "a resting tile has no moves, and every other has the same as ever" (
   var rng = random.new(seed), position = random_position(edit rng, rng.between(1, 14))
   var moves = Moves.new()
   hexes = position.model.hexes()
-  if is_large { position.place(hexes[0], Tile { piece: 6, owner: 100 }) }
+  if is_large {
+    position.place(hexes[0], Tile { piece: 6, owner: large_board_owner })
+  }
 
   for resting in hexes + rng.sample(position.model.rim(), 2) {
     position.expect_same_moves(pieces, 0, edit moves, resting)

@@ -3,9 +3,10 @@ import boardless { Cluster, Direction, Hex, Moves, Refusal, Tile }
 import random { Rng }
 import ../demo/hive { Bug, Game }
 import ./model
-import ./positions { Position, carrying_pieces, listed_in, pieces, random_position, random_tile }
-
-const roamer = Tile { piece: 1, owner: 0 }
+import ./positions {
+  Position, carrying_pieces, large_board_owner, listed_in, pieces, random_position, random_tile,
+  roamer,
+}
 
 // Returns a list in a random order, except that each hex's tiles keep theirs.
 fn mixed(tiles: [(Hex, Tile)], edit rng: Rng) -> List<(Hex, Tile)> {
@@ -25,7 +26,7 @@ fn expect_same_position(loaded: Cluster, original: Cluster) {
   expect loaded.tiles() == original.tiles()
   expect loaded.key() == original.key()
   var moves = Moves.new(), expected = Moves.new()
-  for owner in [u16(0), 1, 100] {
+  for owner in [u16(0), 1, large_board_owner] {
     loaded.generate(owner, edit moves)
     original.generate(owner, edit expected)
     expect moves.list() == expected.list()
@@ -50,7 +51,7 @@ test "a position loads on a table that's been cleared, of either kind" (seed: u3
   original = random_position(edit rng, rng.between(1, 80), carrying_pieces)
   var position = Position { cluster: Cluster.new(carrying_pieces) }, moves = Moves.new()
   hex = [original.model.hexes()[0], Hex(5000, -5000)][rng.below(2)]
-  position.cluster.place(hex, Tile { piece: 0, owner: [u16(0), 100][rng.below(2)] })
+  position.cluster.place(hex, Tile { piece: 0, owner: [u16(0), large_board_owner][rng.below(2)] })
   position.cluster.remove(hex)
 
   expect position.try_place_all(mixed(original.cluster.tiles(), edit rng)) is none
@@ -75,7 +76,7 @@ fn random_list(near: Hex, edit rng: Rng) -> List<(Hex, Tile)> {
     var hex = Hex(near.q + rng.between(-3, 3), near.r + rng.between(-3, 3))
     for _ in 0..rng.between(1, 12) {
       var tile = random_tile(edit rng)
-      if rng.chance(0.01) { tile.owner = 100 }
+      if rng.chance(0.01) { tile.owner = large_board_owner }
       if rng.chance(0.01) { tile.piece = u16(pieces.size) }
       tiles.push((hex, tile))
       hex = model.neighbors(hex)[rng.below(6)]
@@ -104,9 +105,11 @@ test "a list is placed or refused as the model says, in any order" (seed: u32) {
 }
 
 test "a refused list leaves none of its tiles, and the last move can still be undone" {
-  // The second owner needs a large board.
   var cluster = Cluster.new(pieces)
-  cluster.place_all([(Hex(0, 0), roamer), (Hex(1, 0), Tile { piece: 1, owner: each(u16(0), 100) })])
+  cluster.place_all([
+    (Hex(0, 0), roamer),
+    (Hex(1, 0), Tile { ..roamer, owner: each(u16(0), large_board_owner) }),
+  ])
   played = cluster.play(cluster.find_move(Hex(0, 0), Hex(2, 0)))
   before = copy cluster
 

@@ -1,12 +1,12 @@
 // Lists of tiles that were worked out by hand.
 import boardless { Cluster, Hex, Moves, Piece, Tile }
 import random
-import ./positions { listed_in }
+import ./positions { large_board_owner, listed_in, roamer }
 
-const kinds: List<Piece> = [[:roam], [:climb], [:carry]]
+const kinds: List<Piece> = [[:carry], [:roam], [:climb]]
 
-const roamer = Tile { piece: 0, owner: 0 }
-const climber = Tile { piece: 1, owner: 1 }
+const carrier = Tile { piece: 0, owner: 0 }
+const climber = Tile { piece: 2, owner: 1 }
 
 fn roamers(hexes: [(Int, Int)]) -> List<(Hex, Tile)> { hexes.map(((q, r)) => (Hex(q, r), roamer)) }
 
@@ -98,9 +98,9 @@ test "an empty list changes nothing" {
 }
 
 test "a carrier from a list carries, wherever it is and whoever owns it" {
-  (east, owner) = each((0, u16(0)), (1_000_000, u16(100)))
+  (east, owner) = each((0, u16(0)), (1_000_000, large_board_owner))
   (middle, from) = (Hex(east, 0), Hex(east + 1, 0))
-  moves = listed_in(moves_of(loaded([(from, climber), (middle, Tile { piece: 2, owner })]), owner))
+  moves = listed_in(moves_of(loaded([(from, climber), (middle, Tile { ..carrier, owner })]), owner))
   expect moves.size == 5
   expect moves.all(move => move.path[0] == from and move.carrier == middle)
 }

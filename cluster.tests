@@ -1,12 +1,10 @@
 import random
-import ./tests/positions { Position, large_board_owner, pieces, random_position, roamer }
+import ./tests/positions {
+  Position, expect_same_list, large_board_owner, pieces, random_position, roamer,
+}
 import ./large_board { LargeBoard }
 import ./small_window { SmallWindow }
 import ./window { Window }
-
-fn moves_with_paths(moves: Moves) -> List<(Move, List<Hex>)> {
-  List.filled_by(moves.size(), index => (moves.at(index), moves.path(index)))
-}
 
 // Moves the tiles to a large board, and then changes that.
 fn Cluster.enlarge(edit self, change: fn(edit LargeBoard)) {
@@ -37,7 +35,7 @@ test "moving the window changes no hex, move, path or key" (seed: u32) {
   var rng = random.new(seed), position = random_position(edit rng, rng.between(1, 24))
   var moves = Moves.new()
   position.cluster.generate(0, edit moves)
-  expected = moves_with_paths(moves)
+  expected = copy moves
   key = position.cluster.key()
 
   (low, high) = position.cluster.bounds()
@@ -51,12 +49,12 @@ test "moving the window changes no hex, move, path or key" (seed: u32) {
     position.cluster.enlarge((edit board) => board.move_window(window))
     position.cluster.generate(0, edit moves)
     position.expect_same_tiles()
-    expect moves_with_paths(moves) == expected
+    expect_same_list(moves, expected)
     expect position.cluster.key() == key
 
     // A list that was filled earlier still reads the same, and its moves can still be played.
     position.cluster.enlarge((edit board) => board.recenter())
-    expect moves_with_paths(moves) == expected
+    expect_same_list(moves, expected)
     if rng.choice(moves.list()) is some(move) { position.cluster.undo(position.cluster.play(move)) }
   }
 }
@@ -91,7 +89,7 @@ test "a cluster in any corner of a small window has a large board's answers" (se
   var large = copy position.cluster, moves = Moves.new()
   large.enlarge((edit _) => {})
   large.generate(0, edit moves)
-  expected = moves_with_paths(moves)
+  expected = copy moves
 
   (low, high) = large.bounds()
   for q in [low.q, high.q - 13] {
@@ -99,7 +97,7 @@ test "a cluster in any corner of a small window has a large board's answers" (se
       window = SmallWindow.around(Hex(q, r), Hex(q + 13, r + 13)) else panic("14 hexes fit")
       position.cluster.board = large.board.as_small(window) else continue
       position.cluster.generate(0, edit moves)
-      expect moves_with_paths(moves) == expected
+      expect_same_list(moves, expected)
       position.expect_same_tiles()
 
       // Some of these moves land on the window's edge.

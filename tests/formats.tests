@@ -1,33 +1,20 @@
 // Positions that are saved as JSON and as bytes, with no converting.
-import boardless { Cluster, Hex, Moves, Piece, Tile }
+import boardless { Cluster, Hex, Piece, Tile }
 import bytes { Bytes }
 import json { Json }
 import random
-import ./positions { carrying_pieces, listed_in, random_position }
+import ./positions { carrying_pieces, expect_same_position, loaded, placed_singly, random_position }
 
 type Listing = List<(Hex, Tile)>
 
 const kinds: List<Piece> = [[:roam], [:climb]]
-
-fn expect_loads_as(tiles: Listing, pieces: List<Piece>, original: Cluster) {
-  var loaded = Cluster.new(pieces), moves = Moves.new(), expected = Moves.new()
-  loaded.place_all(tiles)
-  expect loaded.tiles() == original.tiles()
-  expect loaded.key() == original.key()
-  for owner in [u16(0), 1, 65535] {
-    loaded.generate(owner, edit moves)
-    original.generate(owner, edit expected)
-    expect moves.list() == expected.list()
-    expect listed_in(moves) == listed_in(expected)
-  }
-}
 
 test "in JSON a hex is an object, though it prints as a pair" {
   var cluster = Cluster.new(kinds)
   cluster.place(Hex(1, -2), Tile { piece: 0, owner: 0 })
   saved = json.encode(cluster.tiles())
   expect saved == `[[{"q":1,"r":-2},{"piece":0,"owner":0}]]`
-  expect_loads_as(json.decode<Listing>(saved), kinds, cluster)
+  expect_same_position(loaded(kinds, json.decode<Listing>(saved)), cluster)
   expect "{Hex(1, -2)}" == "(1, -2)"
 }
 
@@ -39,15 +26,14 @@ test "the farthest hexes and the last owner are saved exactly" {
     (Hex(far + 1, -far), Tile { piece: 1, owner: 0 }),
   ]
 
-  var cluster = Cluster.new(kinds)
-  for (hex, tile) in tiles { cluster.place(hex, tile) }
+  cluster = placed_singly(kinds, tiles)
   decoded = each(
     json.try_decode<Listing>(json.encode(cluster.tiles())),
     bytes.try_decode<Listing>(bytes.encode(cluster.tiles())),
   )
 
   expect decoded == tiles
-  expect_loads_as(decoded else [], kinds, cluster)
+  expect_same_position(loaded(kinds, decoded else []), cluster)
 }
 
 // This has each kind of value that README.md tells a caller to save.
@@ -65,8 +51,8 @@ test "any position, anywhere, loads from a caller's own record in either format"
     json.try_decode<SavedGame>(json.encode(game)),
     bytes.try_decode<SavedGame>(bytes.encode(game)),
   ] {
-    loaded = decoded else panic("the game wasn't read")
-    expect loaded == game
-    expect_loads_as(loaded.tiles, loaded.pieces, cluster)
+    saved = decoded else panic("the game wasn't read")
+    expect saved == game
+    expect_same_position(loaded(saved.pieces, saved.tiles), cluster)
   }
 }

@@ -1,6 +1,6 @@
 // Positions that were worked out by hand.
 import boardless { Cluster, Hex, Moves, Step, Tile }
-import ./positions { drawn, paths_of, reach }
+import ./positions { drawn, listed_in, reach }
 
 test "a lone tile has nothing to slide along" { expect reach(drawn("1"), Hex(0, 0), :roam) == [] }
 
@@ -61,7 +61,7 @@ test "a long hop's path has every hex that it passes over" {
   }
 
   rows.generate_from(Hex(0, 0), edit moves)
-  expect paths_of(moves)
+  expect listed_in(moves).map(move => move.path)
     == [List.filled_by(5001, q => Hex(q, 0)), List.filled_by(3, r => Hex(0, r))]
 }
 

@@ -3,7 +3,7 @@ import boardless { Cluster, Gait, Hex, Moves, Piece, Step, Tile }
 import random { Rng }
 import ../demo/hive { Bug, Game }
 import ./model { Model }
-import ./positions { Position, large_board_owner, paths_of, pieces, random_tile, roamer }
+import ./positions { Position, large_board_owner, listed_in, pieces, random_tile, roamer }
 
 test "a game of Hive has the model's tiles, key, moves and paths at every turn" (seed: u32) {
   kinds = hive.base_bugs.map(hive.piece_for)
@@ -114,7 +114,7 @@ test "slides through junctions and around holes have the model's paths" (seed: u
       :route(List.filled(rng.between(1, 9), Step.slide)),
     ] {
       position.cluster.generate_as(hex, [gait], edit moves)
-      expect paths_of(moves) == position.model.paths_from(hex, [gait])
+      expect listed_in(moves) == position.model.list([(hex, [gait])])
     }
   }
 }
@@ -125,10 +125,10 @@ test "a creeper stops at its limit, wherever on its way that falls" {
   for _ in 0..6 {
     position = lace(edit rng, rng.between(12, 40))
     for hex in position.model.hexes() {
-      paths = position.model.paths_from(hex, [:roam])
-      for limit in 1..(paths.last()?.size else 0) {
+      roaming = position.model.list([(hex, [:roam])])
+      for limit in 1..(roaming.last()?.path.size else 0) {
         position.cluster.generate_as(hex, [:creep(limit)], edit moves)
-        expect paths_of(moves) == paths.filter(path => path.size <= limit + 1)
+        expect listed_in(moves) == roaming.filter(move => move.path.size <= limit + 1)
       }
     }
   }

@@ -1,7 +1,7 @@
 import boardless { Gait, Hex, Move, Moves, Step, Tile }
 import random
-import ./model
-import ./positions { Position, pieces, random_position }
+import ./model { Listed }
+import ./positions { Position, listed_in, pieces, random_position }
 
 test "each tile has the model's moves, by paths that it allows" (seed: u32) {
   var rng = random.new(seed), position = random_position(edit rng, rng.between(1, 24))
@@ -29,15 +29,17 @@ test "an owner's moves are those of its top tiles, in order" (seed: u32) {
   var rng = random.new(seed), position = random_position(edit rng, rng.between(0, 40))
   var moves = Moves.new()
   for owner in [u16(0), 1, 2] {
-    var expected = List<(Move, List<Hex>)>()
+    var expected_moves = List<Move>(), expected = List<Listed>()
     for hex in position.model.hexes() {
       if position.model.tiles_at(hex).last()?.owner != owner { continue }
       position.cluster.generate_from(hex, edit moves)
-      for index, move in moves.list() { expected.push((move, moves.path(index))) }
+      expected_moves += moves.list()
+      expected += listed_in(moves)
     }
 
     position.cluster.generate(owner, edit moves)
-    expect List.filled_by(moves.size(), index => (moves.at(index), moves.path(index))) == expected
+    expect moves.list() == expected_moves
+    expect listed_in(moves) == expected
   }
 }
 

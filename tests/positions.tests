@@ -70,6 +70,20 @@ pub fn random_position(edit rng: Rng, tile_count: Size, kinds: List<Piece> = pie
   position
 }
 
+// Builds a cluster by one call of `place` for each tile.
+pub fn placed_singly(kinds: List<Piece>, tiles: [(Hex, Tile)]) -> Cluster {
+  var cluster = Cluster.new(kinds)
+  for (hex, tile) in tiles { cluster.place(hex, tile) }
+  cluster
+}
+
+// Builds a cluster by one call of `place_all`.
+pub fn loaded(kinds: List<Piece>, tiles: [(Hex, Tile)]) -> Cluster {
+  var cluster = Cluster.new(kinds)
+  cluster.place_all(tiles)
+  cluster
+}
+
 // Builds a model's tiles in a new cluster, shifted by an offset, and starting from a random hex.
 pub fn rebuilt(original: Model, offset: Hex, edit rng: Rng) -> Cluster {
   var cluster = Cluster.new(pieces)
@@ -109,10 +123,6 @@ pub fn Position.expect_same_tiles(self) {
   }
 }
 
-pub fn paths_of(moves: Moves) -> List<List<Hex>> {
-  List.filled_by(moves.size(), index => moves.path(index))
-}
-
 // Returns all that a caller can read from a list.
 pub fn listed_in(moves: Moves) -> List<Listed> {
   List.filled_by(moves.size(), index => {
@@ -120,6 +130,30 @@ pub fn listed_in(moves: Moves) -> List<Listed> {
     expect (moves.at(index).from, moves.at(index).to) == listed.ends()
     listed
   })
+}
+
+// Returns an owner's moves and carries.
+pub fn side_list(cluster: Cluster, owner: u16, resting: Hex? = none) -> List<Listed> {
+  var moves = Moves.new()
+  cluster.generate(owner, edit moves, resting)
+  listed_in(moves)
+}
+
+// Moves are equal only if they're for the same position in the same place.
+pub fn expect_same_list(moves: Moves, expected: Moves) {
+  expect moves.list() == expected.list()
+  expect listed_in(moves) == listed_in(expected)
+}
+
+pub fn expect_same_position(cluster: Cluster, original: Cluster) {
+  expect cluster.tiles() == original.tiles()
+  expect cluster.key() == original.key()
+  var moves = Moves.new(), expected = Moves.new()
+  for owner in [u16(0), 1, large_board_owner, 65_535] {
+    cluster.generate(owner, edit moves)
+    original.generate(owner, edit expected)
+    expect_same_list(moves, expected)
+  }
 }
 
 // Compares all of an owner's moves with the model's, and leaves them in the list.
@@ -138,7 +172,7 @@ pub fn Position.expect_same_moves(
 
 // Compares one hex's moves with the model's. A path has to suit the first gait that gets there.
 pub fn Position.expect_moves(self, from: Hex, gaits: [Gait], moves: Moves) {
-  expect paths_of(moves) == @model.paths_from(from, gaits)
+  expect listed_in(moves) == @model.list([(from, gaits)])
   if @model.height(from) == 0 or @model.is_pinned(from) {
     expect moves.size() == 0
     return

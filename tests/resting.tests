@@ -1,6 +1,6 @@
 import boardless { Hex, Moves, Tile }
 import random
-import ./positions { drawn, large_board_owner, paths_of, pieces, random_position }
+import ./positions { drawn, large_board_owner, listed_in, pieces, random_position }
 
 test "a resting tile has no moves, and every other has the same as ever" (
   seed: u32,
@@ -17,9 +17,9 @@ test "a resting tile has no moves, and every other has the same as ever" (
     position.expect_same_moves(pieces, 0, edit moves, resting)
     for hex in hexes {
       position.cluster.generate_from(hex, edit moves)
-      usual = paths_of(moves)
+      usual = listed_in(moves)
       position.cluster.generate_from(hex, edit moves, resting)
-      expect paths_of(moves) == if hex == resting { [] } else { usual }
+      expect listed_in(moves) == if hex == resting { [] } else { usual }
     }
 
     position.cluster.generate_as(resting, [:climb], edit moves, resting)

@@ -4,8 +4,8 @@ import random { Rng }
 import ../demo/hive { Bug, Game }
 import ./model
 import ./positions {
-  Position, carrying_pieces, large_board_owner, listed_in, pieces, random_position, random_tile,
-  roamer,
+  Position, carrying_pieces, expect_same_position, large_board_owner, loaded, pieces,
+  random_position, random_tile, roamer,
 }
 
 // Returns a list in a random order, except that each hex's tiles keep theirs.
@@ -21,27 +21,12 @@ fn Position.try_place_all(edit self, tiles: [(Hex, Tile)]) -> Refusal? {
   none
 }
 
-// Moves are equal only if they're for the same position in the same place.
-fn expect_same_position(loaded: Cluster, original: Cluster) {
-  expect loaded.tiles() == original.tiles()
-  expect loaded.key() == original.key()
-  var moves = Moves.new(), expected = Moves.new()
-  for owner in [u16(0), 1, large_board_owner] {
-    loaded.generate(owner, edit moves)
-    original.generate(owner, edit expected)
-    expect moves.list() == expected.list()
-    expect listed_in(moves) == listed_in(expected)
-  }
-}
-
 test "each position in a game of Hive can be saved and loaded, in any order" (seed: u32) {
   var rng = random.new(seed), game = Game.new(has_expansions: true), moves = Moves.new()
   for _ in 0..60 {
     game.act(rng.choice(game.actions(edit moves)) else break)
     for tiles in [game.cluster.tiles(), mixed(game.cluster.tiles(), edit rng)] {
-      var loaded = Cluster.new(Bug.all.map(hive.piece_for))
-      loaded.place_all(tiles)
-      expect_same_position(loaded, game.cluster)
+      expect_same_position(loaded(Bug.all.map(hive.piece_for), tiles), game.cluster)
     }
   }
 }
@@ -145,11 +130,11 @@ test "a line outgrows the window in any direction, whichever end its list starts
 
 test "a position that has drifted wholly past the limit loads only once it's shifted" {
   limit = 1 << 62
-  var drifted = Cluster.new(pieces), loaded = Cluster.new(pieces)
+  var drifted = Cluster.new(pieces), other = Cluster.new(pieces)
   drifted.place_all([(Hex(limit, 0), roamer), (Hex(limit + 1, 0), roamer)])
   drifted.play(drifted.find_move(Hex(limit, 0), Hex(limit + 2, 0)))
-  expect loaded.place_all(drifted.tiles()) fails :too_far
+  expect other.place_all(drifted.tiles()) fails :too_far
 
-  loaded.place_all(drifted.tiles().map(((hex, tile)) => (Hex(hex.q - limit, hex.r), tile)))
-  expect loaded.key() == drifted.key()
+  other.place_all(drifted.tiles().map(((hex, tile)) => (Hex(hex.q - limit, hex.r), tile)))
+  expect other.key() == drifted.key()
 }

@@ -1,4 +1,4 @@
-import boardless { Gait, Hex, Moves, Played, Refusal, Tile }
+import boardless { Gait, Hex, Moves, Refusal, Tile }
 import random { Rng }
 import ./model
 import ./positions { Position, carrying_pieces, large_board_owner, listed_in, random_position }
@@ -41,19 +41,15 @@ test "a game with carriers agrees with the model, and can be taken back" (
   is_large: Bool,
 ) {
   var rng = random.new(seed), position = position_with_carriers(edit rng, 24, is_large)
-  var moves = Moves.new(), history = List<Played>(), resting = random_resting(position, edit rng)
-  start = copy position.model
-  for turn in 0..10 {
-    position.expect_same_moves(carrying_pieces, u16(turn % 2), edit moves, resting)
-    move = rng.choice(moves.list()) else continue
-    history.push(position.play(move))
-    position.expect_same_tiles()
+  var moves = Moves.new(), resting = random_resting(position, edit rng)
+  history = position.play_game(10, (current, turn) => {
+    current.expect_same_moves(carrying_pieces, u16(turn % 2), edit moves, resting)
+    move = try rng.choice(moves.list())
     resting = move.to
-  }
+    move
+  })
 
-  for played in reverse history { position.cluster.undo(played) }
-  position.model = start
-  position.expect_same_tiles()
+  position.take_back(history)
 }
 
 // This looks only at the harm, and uses none of the model's rules for carrying.

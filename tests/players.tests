@@ -1,8 +1,7 @@
 // Games with many players and many kinds of piece. A small board packs an owner below 7 and a piece
 // below 32 into a byte, so these use every such number, and others that share their low bits.
-import boardless { Cluster, Hex, Moves, Piece, Played, Tile }
+import boardless { Cluster, Hex, Moves, Piece, Tile }
 import random
-import ./model { Model }
 import ./positions { Position, pieces }
 
 // The gaits repeat every 11 pieces, so pieces that differ in one bit move differently.
@@ -28,7 +27,7 @@ test "every owner moves every piece, and nobody else does" {
 
 test "a game of three or more players agrees with the model, and can be taken back" (seed: u32) {
   var rng = random.new(seed), position = Position { cluster: Cluster.new(kinds) }
-  var moves = Moves.new(), history = List<(Played, Model)>()
+  var moves = Moves.new()
 
   // Half of the games fit on a small board.
   is_small = rng.chance(0.5)
@@ -39,19 +38,12 @@ test "a game of three or more players agrees with the model, and can be taken ba
     position.place(hex, Tile { piece, owner: players[turn % players.size] })
   }
 
-  for turn in 0..2 * players.size {
-    position.expect_same_tiles()
-    position.expect_same_moves(kinds, players[turn % players.size], edit moves)
-    move = rng.choice(moves.list()) else continue
-    before = copy position.model
-    history.push((position.play(move), before))
-  }
+  history = position.play_game(2 * players.size, (current, turn) => {
+    current.expect_same_moves(kinds, players[turn % players.size], edit moves)
+    rng.choice(moves.list())
+  })
 
-  while history.pop() is some((played, before)) {
-    position.cluster.undo(played)
-    position.model = before
-    position.expect_same_tiles()
-  }
+  position.take_back(history)
 }
 
 test "of two players' tiles in a stack, only the upper one's owner can move it" {

@@ -1,59 +1,48 @@
-import boardless { Cluster, Direction, Hex, Move, Moves, Played, Tile }
-import random
-import ./model { Model }
+import boardless { Cluster, Direction, Hex, Move, Moves, Tile }
+import random { Rng }
 import ./positions { Position, drawn, pieces, random_position, rebuilt, roamer }
+
+fn Position.expect_key_of_rebuilt(self, offset: Hex, edit rng: Rng) {
+  expect @cluster.key() == rebuilt(@model, offset, edit rng).key()
+}
 
 test "a game agrees with the model, and can be taken back move by move" (seed: u32) {
   var rng = random.new(seed), position = random_position(edit rng, rng.between(2, 20))
-  var moves = Moves.new(), history = List<(Played, Model, u64)>()
-  for _ in 0..25 {
-    from = rng.choice(position.model.hexes()) else panic("the table is empty")
-    tile = position.cluster.top(from) else panic("{from} is empty")
-    position.cluster.generate_from(from, edit moves)
-    position.expect_moves(from, pieces[tile.piece], moves)
+  var moves = Moves.new()
+  history = position.play_game(25, (current, _) => {
+    current.expect_key_of_rebuilt(Hex(70, -9), edit rng)
+    from = rng.choice(current.model.hexes()) else panic("the table is empty")
+    tile = current.cluster.top(from) else panic("{from} is empty")
+    current.cluster.generate_from(from, edit moves)
+    current.expect_moves(from, pieces[tile.piece], moves)
+    rng.choice(moves.list())
+  })
 
-    move = rng.choice(moves.list()) else continue
-    before = copy position.model
-    key = position.cluster.key()
-    history.push((position.play(move), before, key))
-    expect position.model.is_connected()
-    expect position.cluster.key() == rebuilt(position.model, Hex(70, -9), edit rng).key()
-  }
-
-  position.expect_same_tiles()
-  while history.pop() is some((played, before, key)) {
-    position.cluster.undo(played)
-    position.model = before
-    expect position.cluster.key() == key
-  }
-
-  position.expect_same_tiles()
+  position.expect_key_of_rebuilt(Hex(70, -9), edit rng)
+  position.take_back(history)
 }
 
 // The hindmost tile always makes the move that gains the most ground.
 test "a cluster that walks across many windows has the model's moves all the way" {
   heading = each(Direction.all)
-  var position = Position {}, moves = Moves.new(), rng = random.new(0), history = List<Played>()
+  var position = Position {}, moves = Moves.new(), rng = random.new(0)
   for q in 0..5 { position.place(Hex(q, 0), roamer) }
 
-  start = copy position.model
-  for _ in 0..100 {
-    for hex in position.model.hexes() {
-      position.cluster.generate_from(hex, edit moves)
-      position.expect_moves(hex, [:roam], moves)
+  history = position.play_game(100, (current, _) => {
+    current.expect_key_of_rebuilt(Hex(0, 0), edit rng)
+    for hex in current.model.hexes() {
+      current.cluster.generate_from(hex, edit moves)
+      current.expect_moves(hex, [:roam], moves)
     }
 
-    position.cluster.generate(0, edit moves)
-    move = moves.list().max_by(move => progress(move.to, heading) - progress(move.from, heading))
-    history.push(position.play(move else panic("the cluster is stuck")))
-    position.expect_same_tiles()
-    expect position.cluster.key() == rebuilt(position.model, Hex(0, 0), edit rng).key()
-  }
+    current.cluster.generate(0, edit moves)
+    moves.list().max_by(move => progress(move.to, heading) - progress(move.from, heading))
+  })
 
+  expect history.size == 100
   expect position.model.hexes().all(hex => progress(hex, heading) > 2 * 64)
-  for played in reverse history { position.cluster.undo(played) }
-  position.model = start
-  position.expect_same_tiles()
+  position.expect_key_of_rebuilt(Hex(0, 0), edit rng)
+  position.take_back(history)
 }
 
 // Returns twice the distance from the origin, measured along a direction.

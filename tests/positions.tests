@@ -51,6 +51,37 @@ pub fn Position.play(edit self, move: Move) -> ignorable Played {
   @cluster.play(move)
 }
 
+// A move that has been played, and the tiles as they were before it.
+pub data Turn { played: Played, before: Model }
+
+// Plays the move that's chosen for each turn, if there is one, and checks each position on the way.
+pub fn Position.play_game(
+  edit self,
+  turn_count: Size,
+  choose: fn(Position, Size) -> Move?,
+) -> List<Turn> {
+  var history = List<Turn>()
+  @expect_same_tiles()
+  for turn in 0..turn_count {
+    move = choose(self, turn) else continue
+    before = copy @model
+    history.push(Turn { played: @play(move), before })
+    expect @model.is_connected()
+    @expect_same_tiles()
+  }
+
+  history
+}
+
+// Undoes a game, and checks that each of its positions comes back.
+pub fn Position.take_back(edit self, history: [Turn]) {
+  for turn in reverse history {
+    @cluster.undo(turn.played)
+    @model = turn.before
+    @expect_same_tiles()
+  }
+}
+
 pub fn random_tile(edit rng: Rng) -> Tile {
   Tile { piece: u16(rng.below(pieces.size)), owner: u16(rng.below(2)) }
 }

@@ -19,7 +19,21 @@ test "with the expansions, the demo says who carries whom" {
   expect output.contains(" mosquito moves ") and output.ends_with(" wins.\n")
 }
 
+test "a game is drawn at the last turn, or if both queens are surrounded" {
+  (seed, last_turn, ending) = each(
+    ("2", 200, "Nobody has won, so it's a draw."),
+    ("10", 37, "Both queens are surrounded, so it's a draw."),
+  )
+
+  (code, output) = run_with([seed])
+  expect code == 0
+  expect output.contains("\n{last_turn}. ") and not output.contains("\n{last_turn + 1}. ")
+  expect output.ends_with("\n{ending}\n")
+}
+
 test "a seed has to be a number" { expect run_with(["ant"]) == (2, "") }
+
+test "there can't be two seeds" { expect run_with(["2", "10"]) == (2, "") }
 
 test "a drawing shows owners, stacks and the rim" {
   var cluster = Game.new().cluster

@@ -18,6 +18,23 @@ test "in JSON a hex is an object, though it prints as a pair" {
   expect "{Hex(1, -2)}" == "(1, -2)"
 }
 
+test "JSON is read whatever the order of its fields, and may have no tiles" {
+  expect json.decode<Listing>(`[[{"r":-2,"q":1},{"owner":3,"piece":0}]]`)
+    == [(Hex(1, -2), Tile { piece: 0, owner: 3 })]
+  expect json.decode<Listing>("[]") == []
+}
+
+test "JSON isn't read if it has something that isn't a hex or a tile" {
+  saved = each(
+    `[[{"q":1},{"piece":0,"owner":3}]]`,
+    `[[{"q":1.5,"r":-2},{"piece":0,"owner":3}]]`,
+    `[["(1, -2)",{"piece":0,"owner":3}]]`,
+    `[[{"q":1,"r":-2},{"piece":0,"owner":65536}]]`,
+  )
+
+  expect json.try_decode<Listing>(saved) is none
+}
+
 test "the farthest hexes and the last owner are saved exactly" {
   far = 1 << 62
   tiles: Listing = [

@@ -1,6 +1,7 @@
 // Positions that were worked out by hand.
-import boardless { Cluster, Hex, Moves, Step, Tile }
-import ./positions { drawn, listed_in, reach }
+import boardless { Cluster, Gait, Hex, Moves, Step, Tile }
+import ./model
+import ./positions { drawn, listed_in, placed_singly, reach }
 
 test "a lone tile has nothing to slide along" { expect reach(drawn("1"), Hex(0, 0), :roam) == [] }
 
@@ -94,4 +95,43 @@ test "a route can't end where it began" {
   pair = drawn("1 1")
   expect reach(pair, Hex(0, 0), :route(List.filled(5, Step.slide))) == [Hex(1, -1), Hex(0, 1)]
   expect reach(pair, Hex(0, 0), :route(List.filled(6, Step.slide))) == []
+}
+
+fn paths_by(cluster: Cluster, from: Hex, gaits: [Gait]) -> List<List<Hex>> {
+  var moves = Moves.new()
+  cluster.generate_as(from, gaits, edit moves)
+  listed_in(moves).map(move => move.path)
+}
+
+test "a hex that two gaits reach has the first one's path, and its place in the order" {
+  line = drawn("1 1 1")
+  hopping_first = paths_by(line, Hex(0, 0), [:hop, :roam])
+  roaming_first = paths_by(line, Hex(0, 0), [:roam, :hop])
+  expect hopping_first.size == 7 and roaming_first.size == 7
+  expect Set.of(hopping_first.filter_map(path => path.last()))
+    == Set.of(roaming_first.filter_map(path => path.last()))
+  expect hopping_first[0] == [Hex(0, 0), Hex(1, 0), Hex(2, 0), Hex(3, 0)]
+  expect roaming_first[6] == [Hex(0, 0), Hex(0, 1), Hex(1, 1), Hex(2, 1), Hex(3, 0)]
+}
+
+test "a route lists each end once, by the first path that it finds" {
+  paths = paths_by(drawn("1 1 1\n. 1"), Hex(0, 0), [:route([:onto, :onto, :down])])
+  expect paths.filter_map(path => path.last())
+    == [Hex(3, 0), Hex(2, 1), Hex(2, -1), Hex(3, -1), Hex(1, 2), Hex(0, 2), Hex(0, 1)]
+  expect paths[1] == [Hex(0, 0), Hex(1, 0), Hex(2, 0), Hex(2, 1)]
+}
+
+test "a tile can be placed in a hole, and can hop or climb out but not slide" {
+  (hole, tile) = (Hex(0, 0), Tile { piece: 0, owner: 0 })
+  walls = model.neighbors(hole)
+  var cluster = placed_singly([[]], walls.map(hex => (hex, tile))), rim = List<Hex>()
+  cluster.each_on_rim(hex => rim.push(hex))
+  expect rim.size == 13 and rim[6] == hole
+
+  cluster.place(hole, tile)
+  expect not cluster.is_pinned(hole)
+  expect paths_by(cluster, hole, [:roam]) == []
+  expect paths_by(cluster, hole, [:hop]).filter_map(path => path.last())
+    == [Hex(2, 0), Hex(0, 2), Hex(-2, 2), Hex(-2, 0), Hex(0, -2), Hex(2, -2)]
+  expect paths_by(cluster, hole, [:climb]) == walls.map(hex => [hole, hex].list())
 }

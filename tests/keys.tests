@@ -1,7 +1,7 @@
 import boardless { Cluster, Direction, Hex, Tile }
 import random
 import ./model
-import ./positions { Position, pieces, random_position, random_tile, rebuilt }
+import ./positions { Position, pieces, placed_singly, random_position, random_tile, rebuilt }
 
 test "a key depends on neither drift nor history" (seed: u32, q: i32, r: i32) {
   var rng = random.new(seed), position = random_position(edit rng, 12)
@@ -30,6 +30,18 @@ test "a pair that's leapfrogged across many windows keeps its key" {
     cluster.place(back.neighbor(direction), tile)
     expect cluster.key() == key
   }
+}
+
+test "a pair that's turned is another position, unless it's turned right round" {
+  (second, key) = each<(Hex, u64)>(
+    (Hex(1, 0), 17_962_455_549_624_721_265),
+    (Hex(-1, 0), 17_962_455_549_624_721_265),
+    (Hex(0, 1), 1_798_018_555_002_344_225),
+    (Hex(-1, 1), 5_628_920_364_248_304_737),
+  )
+
+  tile = Tile { piece: 0, owner: 0 }
+  expect placed_singly(pieces, [(Hex(0, 0), tile), (second, tile)]).key() == key
 }
 
 // Describes a position from its first hex, so that drift doesn't show.

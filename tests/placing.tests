@@ -1,6 +1,8 @@
 import boardless { Cluster, Direction, Hex, Tile }
 import random
-import ./positions { Position, large_board_owner, pieces, random_position, random_tile }
+import ./positions {
+  Position, large_board_owner, pieces, placed_singly, random_position, random_tile,
+}
 
 const tile = Tile { piece: 0, owner: 0 }
 
@@ -74,4 +76,18 @@ test "tall stacks keep every tile, though they'd fit in a small window" {
   }
 
   position.expect_same_tiles()
+}
+
+data Enough { last: Hex }
+
+test "a visit of the rim stops when its visitor fails, and passes the failure on" {
+  own = Tile { ..tile, owner: each(u16(0), large_board_owner) }
+  pair = placed_singly(pieces, [(Hex(0, 0), own), (Hex(1, 0), own)])
+  var seen = List<Hex>()
+  expect pair.each_on_rim(hex => {
+    seen.push(hex)
+    if seen.size == 3 { fail Enough { last: hex } }
+  }) fails Enough { last: Hex { q: 2, r: -1 } }
+
+  expect seen == [Hex(0, -1), Hex(1, -1), Hex(2, -1)]
 }

@@ -1,6 +1,8 @@
 import boardless { Cluster, Direction, Hex, Move, Moves, Tile }
 import random { Rng }
-import ./positions { Position, drawn, pieces, random_position, rebuilt, roamer }
+import ./positions {
+  Position, drawn, listed_in, pieces, placed_singly, random_position, rebuilt, roamer,
+}
 
 fn Position.expect_key_of_rebuilt(self, offset: Hex, edit rng: Rng) {
   expect @cluster.key() == rebuilt(@model, offset, edit rng).key()
@@ -115,4 +117,19 @@ test "moves are undone only once, and last first" {
   expect cluster.undo(second) fails :stale
   cluster.undo(first)
   expect cluster.height(Hex(0, 0)) == 1
+}
+
+test "a list outlasts its tiles, and a cluster with other gaits can play its moves" {
+  row = List.filled_by(3, q => (Hex(q, 0), Tile { piece: 0, owner: 0 }))
+  var hoppers = placed_singly([[:hop]], row), moves = Moves.new()
+  hoppers.generate(0, edit moves)
+  for (hex, _) in row { hoppers.remove(hex) }
+  expect listed_in(moves).map(move => move.path)
+    == [List.filled_by(4, q => Hex(q, 0)), List.filled_by(4, step => Hex(2 - step, 0))]
+  expect hoppers.play(moves.at(0)) fails :stale
+
+  var stones = placed_singly([[]], row)
+  expect stones.find_move(Hex(0, 0), Hex(3, 0)) fails :out_of_reach
+  stones.play(moves.at(0))
+  expect stones.tiles().map(((hex, _)) => hex) == [Hex(1, 0), Hex(2, 0), Hex(3, 0)]
 }

@@ -3,13 +3,16 @@
 import ./hex { Hex }
 import ./line { line_between }
 import ./proofs/terrain { Terrain }
-import ./ring { Ring }
+import ./ring { Ring, Side }
 import ./rules { is_safe_path }
 import ./window { Cell }
 
-// A root is its own previous node. The exits are the sides that the search may still try, which at
-// first are all but the one that the path came in by.
+// A root is its own previous node. The exits are all of the sides but the one that the path came in
+// by.
 pub data Node { cell: Cell, previous: u32, exits: Ring }
+
+// A node that a depth-first search will come back to, and the sides that it has yet to try there.
+pub data Fork { cell: Cell, node: u32, untried: Ring }
 
 // A move, as the cell where it starts and the node where it ends. A hop has no nodes for the cells
 // that it passes over, since those are on the line between its ends.
@@ -18,6 +21,9 @@ pub data Arrival { start: Cell, node: u32, is_hop: Bool }
 pub type Paths {
   pub readonly nodes: List<Node> = [],
   pub readonly arrivals: List<Arrival> = [],
+
+  // A depth-first search's stack, which has a fork for each node before the one that it's at.
+  pub forks: List<Fork> = [],
 
   // Each search has a new number, and writes it in the cells that it reaches. So nothing has to be
   // wiped between searches, even if the window has moved.
@@ -91,7 +97,7 @@ internal fn Paths.begin_search(edit self) -> Size {
   claim result == @nodes.size - 1, @nodes[result].cell == @start, @nodes[result].previous == result
   claim @trails[result] == [@land.hex_of(@start)]
 
-  @forget_from(0)
+  @truncate(@needed_count())
   root = @nodes.size
   @search += 1
   @marks[@start] = @search
@@ -101,7 +107,7 @@ internal fn Paths.begin_search(edit self) -> Size {
 }
 
 // Adds a step towards the given side to a path, and returns its new end.
-internal inline fn Paths.extend(edit self, previous: Size, side: ring.Side, cell: Cell) -> Size {
+internal inline fn Paths.extend(edit self, previous: Size, side: Side, cell: Cell) -> Size {
   proved require previous < @nodes.size, @land.has_cell(cell)
   claim result == old @nodes.size, @nodes[result].cell == cell, (old @nodes).is_prefix_of(@nodes)
   claim @nodes.size == result + 1, @nodes[result].previous == previous
@@ -112,16 +118,25 @@ internal inline fn Paths.extend(edit self, previous: Size, side: ring.Side, cell
   @nodes.size - 1
 }
 
-// Rules out a node's other exits.
-pub inline fn Paths.keep_exits(edit self, node: Size, sides: Ring) { @nodes[node].exits &= sides }
-
-// Takes back the room of the nodes from this one on, apart from those that a move may need.
-pub inline fn Paths.forget_from(edit self, first: Size) {
-  claim @nodes.size >= min(first, old @nodes.size)
+// Takes back the room of the nodes after this one, apart from those that a move may need.
+pub inline fn Paths.drop_dead_ends_after(edit self, node: Size) {
+  claim @nodes.size >= min(node + 1, old @nodes.size)
   claim @nodes.is_prefix_of(old @nodes), @trails.is_prefix_of(old @trails)
 
-  needed = if @arrivals.last() is some(last) { Int(last.node) + 1 } else { 0 }
-  @nodes.truncate(max(first, needed))
+  @truncate(max(node + 1, @needed_count()))
+}
+
+// Returns how many nodes have to be kept for the moves that have been found.
+inline fn Paths.needed_count(self) -> Size {
+  if @arrivals.last() is some(last) { Int(last.node) + 1 } else { 0 }
+}
+
+inline fn Paths.truncate(edit self, count: Size) {
+  proved require count >= @needed_count()
+  claim @nodes.size == min(count, old @nodes.size)
+  claim @nodes.is_prefix_of(old @nodes), @trails.is_prefix_of(old @trails)
+
+  @nodes.truncate(count)
   @trails = proof_only(@trails[..@nodes.size])
 }
 
@@ -143,14 +158,8 @@ internal inline fn Paths.arrive(edit self, node: Size, is_hop: Bool = false) {
   @marks[cell] = @search
 }
 
-pub inline fn Paths.passes_through(self, end: Size, cell: Cell) -> Bool {
-  var node = end, is_found = false
-  loop {
-    is_found |= @nodes[node].cell == cell
-    if @nodes[node].previous == node { return is_found }
-    node = @nodes[node].previous
-  }
-}
+// Says whether a depth-first search has come by way of this cell.
+pub inline fn Paths.has_passed(self, cell: Cell) -> Bool { @forks.any(fork => fork.cell == cell) }
 
 // Returns the cells where a move starts and ends.
 pub inline fn Paths.ends(self, index: Size) -> (Cell, Cell) {

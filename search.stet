@@ -5,7 +5,7 @@ import ./gait { Gait, Step }
 import ./grid { Grid, Heights, shows }
 import ./hex { Hex }
 import ./line
-import ./paths { Node, Paths }
+import ./paths { Fork, Paths }
 import ./proofs/stepping { is_blocked, is_line, is_ring_without, may_step, may_step_to }
 import ./proofs/terrain { Terrain }
 import ./ring { Ring, Side, sides_of }
@@ -30,21 +30,25 @@ spec fn has_walks(paths: Paths, root: Int) -> Bool {
   }
 }
 
-// Says whether a depth-first search that has got to this node can back up from it, and take any of
-// the exits that it left.
+// Says whether a depth-first search that has got to this node can go back to any of its forks, and
+// take any of the sides that it left there.
 spec fn is_under_way(paths: Paths, root: Int, node: Int) -> Bool {
   has_walks(paths, root)
     and root <= node < paths.nodes.size
-    and every index in root + 1..paths.nodes.size {
-      spec previous = paths.nodes[index].previous
-      root <= previous < index and has_safe_exits(paths.land, paths.start, paths.nodes[previous])
+    and (every fork in paths.forks {
+      root <= fork.node <= node
+        and fork.cell == paths.nodes[fork.node].cell
+        and has_safe_sides(paths.land, paths.start, fork)
+    })
+    and every later in 0..paths.forks.size {
+      every earlier in 0..later { paths.forks[earlier].node <= paths.forks[later].node }
     }
 }
 
-spec fn has_safe_exits(land: Terrain, start: Int, node: Node) -> Bool {
+spec fn has_safe_sides(land: Terrain, start: Int, fork: Fork) -> Bool {
   opaque
 
-  may_step_to(land, start, node.cell, node.exits)
+  may_step_to(land, start, fork.cell, fork.untried)
 }
 
 internal fn follow(gait: Gait, rest: any Grid, board: any Heights, edit paths: Paths) {
@@ -147,79 +151,90 @@ fn climb(rest: any Grid, board: any Heights, edit paths: Paths) {
 
 // Unlike creep, this tries every path to a cell, since each rules out different later steps. It
 // goes depth first, so that a path that gives no new move is forgotten before the next is tried.
+// It keeps its own stack, since a route can have more steps than a recursion has room for.
 fn route(steps: [Step], rest: any Grid, board: any Heights, edit paths: Paths) {
   proved require is_ready(rest, paths)
   proved require board.terrain() == paths.land
 
   if steps.is_empty() { return }
 
-  offsets = rest.offsets()
   root = paths.begin_search()
-  var node = root, taken = 0
+  paths.forks.clear()
+  var node = root
   loop {
     invariant is_under_way(paths, root, node)
 
-    from = paths.nodes[node].cell
-    var sides = step_sides(steps[taken], from, paths.start, rest, board) & paths.nodes[node].exits
+    taken = paths.forks.size
+    here = paths.nodes[node]
+    sides = step_sides(steps[taken], here.cell, paths.start, rest, board) & here.exits
     if taken == steps.size - 1 {
-      for side in sides_of(sides) {
-        invariant is_under_way(paths, root, node) and paths.nodes[node].cell == from
-
-        cell = from + offsets[side]
-        if not paths.has_reached(cell) and not paths.passes_through(node, cell) {
-          paths.arrive(branch_off(root, node, side, cell, 0, edit paths))
-        }
-      }
-
-      sides = 0
+      take_last_steps(root, node, sides, rest, edit paths)
+    } else {
+      paths.forks.push(Fork { cell: here.cell, node: u32(node), untried: sides })
     }
 
-    // Backs up as far as it has to, and takes the first step that hasn't been tried.
-    loop {
-      invariant is_under_way(paths, root, node)
-      invariant may_step_to(paths.land, paths.start, paths.nodes[node].cell, sides)
+    node = take_untried_step(root, proof_only(node), rest, edit paths) else return
+  }
+}
 
-      if sides == 0 {
-        if node == root { return }
-        node = paths.nodes[node].previous
-        taken -= 1
-        sides = paths.nodes[node].exits
-        continue
-      }
+// Ends a route by each of these sides that leads to a new cell.
+inline fn take_last_steps(root: Size, node: Size, sides: Ring, rest: any Grid, edit paths: Paths) {
+  proved require is_under_way(paths, root, node), is_ready(rest, paths)
+  proved require may_step_to(paths.land, paths.start, paths.nodes[node].cell, sides)
+  claim is_under_way(paths, root, node)
 
-      side = sides.trailing_zeros()
-      sides &= sides - 1
-      cell = paths.nodes[node].cell + offsets[side]
-      if not paths.passes_through(node, cell) {
-        node = branch_off(root, node, side, cell, sides, edit paths)
-        taken += 1
-        break
-      }
+  offsets = rest.offsets()
+  from = paths.nodes[node].cell
+  for side in sides_of(sides) {
+    invariant is_under_way(paths, root, node) and paths.nodes[node].cell == from
+
+    cell = from + offsets[side]
+    if not paths.has_reached(cell) and not paths.has_passed(cell) {
+      paths.arrive(branch_off(root, node, side, cell, edit paths))
     }
   }
 }
 
-// Like walk_on, for a depth-first search. It leaves the untried sides to come back to, and forgets
-// the node's earlier branches unless they gave a move.
-inline fn branch_off(
+// Backs up to the latest fork that has a way on, and takes that. Returns the path's new end, or
+// none once every way has been tried.
+inline fn take_untried_step(
   root: Size,
-  node: Size,
-  side: Side,
-  cell: Cell,
-  untried: Ring,
+  latest: ProofOnly<Size>,
+  rest: any Grid,
   edit paths: Paths,
-) -> Size {
+) -> Size? {
+  proved require is_under_way(paths, root, latest), is_ready(rest, paths)
+  claim if result is some(end) { is_under_way(paths, root, end) }
+
+  offsets = rest.offsets()
+  while edit paths.forks.last() is some(fork) {
+    invariant is_under_way(paths, root, latest)
+
+    if fork.untried == 0 {
+      _ = paths.forks.pop()
+      continue
+    }
+
+    side = fork.untried.trailing_zeros()
+    fork.untried &= fork.untried - 1
+    (node, cell) = (fork.node, fork.cell + offsets[side])
+    if not paths.has_passed(cell) { return branch_off(root, node, side, cell, edit paths) }
+  }
+
+  none
+}
+
+// Like walk_on, for a depth-first search. It forgets the node's earlier branches unless they gave a
+// move.
+inline fn branch_off(root: Size, node: Size, side: Side, cell: Cell, edit paths: Paths) -> Size {
   spec from = (old paths).nodes[node].cell
   proved require is_under_way(paths, root, node), paths.land.has(paths.start)
   proved require may_step(paths.land, paths.start, from, side),
     cell == paths.land.beside(from, side)
-  proved require may_step_to(paths.land, paths.start, from, untried)
-  claim is_under_way(paths, root, result), node < result == paths.nodes.size - 1
+  claim is_under_way(paths, root, node), node < result == paths.nodes.size - 1
   claim paths.nodes[node].cell == from
 
-  paths.keep_exits(node, untried)
-  prove has_safe_exits(paths.land, paths.start, paths.nodes[node])
-  paths.forget_from(node + 1)
+  paths.drop_dead_ends_after(node)
   walk_on(root, node, side, cell, edit paths)
 }
 

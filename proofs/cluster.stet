@@ -1,5 +1,77 @@
-// The promises that compare two positions, or take more than one call.
+// First come the words that cluster.stet's claims use. Then come the promises that compare two
+// positions or take more than one call, and last the helpers of its proofs.
 part of cluster
+
+// The tiles on a hex, from the bottom up. The claims are in these terms, so they hold
+// wherever the window is, and whichever kind of board has the tiles.
+pub spec fn Cluster.stack(self, hex: Hex) -> [Tile] { @board.stack(hex) }
+
+// How high each stack is, which is all that the words in rules.stet look at.
+spec fn Cluster.terrain(self) -> Terrain {
+  claim every hex: Hex { result.height_at(hex) == @stack(hex).size }
+
+  @board.terrain()
+}
+
+pub spec fn Cluster.is_whole(self) -> Bool { rules.is_whole(@board.terrain(), none) }
+
+// Says whether the key is that of the tiles as they lie.
+pub spec fn Cluster.has_true_key(self) -> Bool {
+  @board.is_in(@position_key) and @board.starts_at(@position_key.anchor)
+}
+
+// Says whether each move in a list, and the path that a caller reads for it, are safe here.
+spec fn Cluster.allows(self, moves: Moves) -> Bool {
+  every index in 0..moves.size() {
+    if moves.at(index) returns move {
+      has_safe_path(@terrain(), move.from, move.to)
+        and if moves.path(index) returns path {
+          is_safe_path(@terrain(), path)
+            and path.first() == move.from
+            and path.last() == move.to
+            and if moves.carrier(index) is some(carrier) {
+              path == [move.from, carrier, move.to]
+                and is_carry(@terrain(), move.from, carrier, move.to)
+            }
+        }
+    }
+  }
+}
+
+// Says whether a hex's top tile has the carrying gait.
+spec fn Cluster.has_carrier(self, hex: Hex) -> Bool {
+  @stack(hex).last() is some(tile)
+    and @pieces.gaits.get(tile.piece) is some(gaits)
+    and gaits.has(:carry)
+}
+
+// Says whether the resting tile neither moves nor carries in any of a list's moves.
+spec fn lets_rest(moves: Moves, resting: Hex?) -> Bool {
+  every index in 0..moves.size() {
+    (if moves.at(index) returns move { move.from != resting })
+      and if moves.carrier(index) is some(carrier) { carrier != resting }
+  }
+}
+
+// Says whether the only change is that one hex's top tile is now on top of another's stack.
+spec fn is_top_moved(before: Cluster, after: Cluster, from: Hex, to: Hex) -> Bool {
+  before.stack(from).last() is some(top) and every hex: Hex {
+    spec stack = before.stack(hex)
+    spec left = if hex == from { stack[..stack.size - 1] } else { stack }
+    after.stack(hex) == if hex == to { left + [top] } else { left }
+  }
+}
+
+// Says whether a list's tiles would be in more than one piece on a table of their own.
+spec fn is_in_pieces(tiles: [(Hex, Tile)]) -> Bool {
+  opaque
+
+  every land: Terrain {
+    if every hex: Hex { land.height_at(hex) == stack_in(tiles, hex).size } {
+      not rules.is_whole(land, none)
+    }
+  }
+}
 
 // Says whether each of a cluster's stacks is in the other too, shifted as far as `from` is from
 // `to`.
@@ -96,4 +168,23 @@ proof fn cut_off_list_is_in_pieces(starts: [Hex], tiles: [(Hex, Tile)]) {
       }
     }
   }
+}
+
+spec fn hexes_of(tiles: [(Hex, Tile)]) -> [Hex] {
+  claim result.size == tiles.size
+  claim every hex: Hex { result.count_of(hex) == stack_in(tiles, hex).size }
+
+  tiles.map(entry => entry.0)
+}
+
+spec fn without_one(hexes: [Hex], hex: Hex) -> [Hex] {
+  opaque
+
+  claim if hexes.count_of(hex) > 0 {
+    result.size == hexes.size - 1 and every other: Hex {
+      result.count_of(other) == hexes.count_of(other) - Int(other == hex)
+    }
+  }
+
+  if hexes.find(hex) is some(index) { hexes.without(index) } else { hexes }
 }

@@ -1,6 +1,6 @@
-// The tiles on the table, and the calls that a user makes on them. proofs/cluster.stet defines the
-// words that their claims use.
-part proofs/cluster
+// The tiles on the table, and the calls that a user makes on them. changes.stet makes a change
+// once a call has accepted it, and proofs/cluster.stet defines the words that the claims use.
+part changes, proofs/cluster
 
 import ./board { Board }
 import ./gait { Gait, Piece }
@@ -11,6 +11,7 @@ import ./pieces as piece_table { Pieces }
 import ./proofs/joining
 import ./proofs/terrain { Terrain }
 import ./rules { can_lift, has_safe_path, is_carry, is_safe_move, is_safe_path }
+import ./tally { Tally }
 import ./tile { Tile }
 import ./tile_list { grows_from, is_cut_off, is_in_order, is_reached, outward_from, stack_in }
 
@@ -41,18 +42,13 @@ pub type Cluster {
   board: Board,
   position_key: PositionKey = PositionKey(Hex(0, 0)),
   pub readonly tile_count: Size = 0,
-  carrier_count: Size = 0,  // Without any, listing moves needn't look for them.
-  tile_hexes: ProofOnly<List<Hex>> = proof_only([]),  // one for each tile
-
-  // Where a tile landed, if the last change was a move. The others were whole without that tile,
-  // so there's no need to look for a pin before it moves again.
-  last_landing: Hex? = none,
+  tally: Tally = Tally.new(),
 }
   // Whatever calls have been made, the tiles are in one piece and the key is theirs.
   claim @is_whole(), @has_true_key()
-  claim @tile_hexes.size == @tile_count
-  claim every hex: Hex { @tile_hexes.count_of(hex) == @board.stack(hex).size }
-  claim if @last_landing is some(hex) { can_lift(@board.terrain(), hex) }
+  claim @tally.tile_hexes.size == @tile_count
+  claim every hex: Hex { @tally.tile_hexes.count_of(hex) == @board.stack(hex).size }
+  claim if @tally.last_landing is some(hex) { can_lift(@board.terrain(), hex) }
 
 // Returns an empty table, for a game with these kinds of piece.
 pub fn Cluster.new(take pieces: List<Piece>) -> Cluster {
@@ -127,7 +123,7 @@ pub fn Cluster.generate(self, owner: u16, edit moves: Moves, resting: Hex? = non
     if moves.carrier(index) is some(carrier) { @has_carrier(carrier) }
   }
 
-  moves.fill(@board, @position_key.stamp(), owner, @pieces, @carrier_count > 0, resting)
+  moves.fill(@board, @position_key.stamp(), owner, @pieces, @tally.carrier_count > 0, resting)
 }
 
 // Replaces the list with the moves of one hex's top tile, and the carries that it makes. An empty
@@ -222,7 +218,7 @@ pub fn Cluster.play(edit self, move: Move) -> ignorable Played fails Refusal {
     result.from == move.from
       and result.to == move.to
       and result.stamp_after == @position_key.stamp()
-      and @last_landing == move.to
+      and @tally.last_landing == move.to
   }
 
   claim if fails { identical(self, old self) }
@@ -243,36 +239,6 @@ pub fn Cluster.undo(edit self, played: Played) fails Refusal {
   @move_top(played.stamp_after, played.to, played.from)
 }
 
-// A stamp is a hash that can be forged, so it isn't trusted to keep the cluster whole.
-inline fn Cluster.move_top(edit self, stamp: u64, from: Hex, to: Hex) fails Refusal {
-  claim succeeds == (stamp == (old @position_key).stamp() and (old self).can_move(from, to))
-  claim if succeeds {
-    is_top_moved(old self, self, from, to) and @last_landing == to
-  }
-
-  claim if fails { identical(self, old self) }
-
-  if stamp != @position_key.stamp() or not @can_move(from, to) { fail :stale }
-
-  tile = lift(edit @board, edit @position_key, from)
-  put(edit @board, edit @position_key, to, tile)
-  @tile_hexes = proof_only(without_one(@tile_hexes, from) + [to])
-  @last_landing = to
-  proof joining.landing_keeps_whole((old self).terrain(), from, to, @board.terrain())
-  proof joining.move_can_be_reversed((old self).terrain(), from, to, @board.terrain())
-}
-
-// Says whether a hex has a tile that isn't pinned, and would land on or beside another.
-inline fn Cluster.can_move(self, from: Hex, to: Hex) -> Bool {
-  claim if result { is_safe_move(@terrain(), from, to) }
-  claim if is_safe_move(@terrain(), from, to) {
-    result or (from != @last_landing and @is_pinned(from))
-  }
-
-  (from == @last_landing or (@board.height(from) > 0 and not @board.is_pinned(from)))
-    and @board.touches_without(from, to)
-}
-
 // Adds a tile beside the cluster, or on top of one of its stacks. The first can go anywhere.
 pub fn Cluster.place(edit self, hex: Hex, tile: Tile) fails Refusal {
   claim if succeeds { @stack(hex) == (old self).stack(hex) + [tile] }
@@ -282,22 +248,11 @@ pub fn Cluster.place(edit self, hex: Hex, tile: Tile) fails Refusal {
   if tile.piece >= @pieces.gaits.size { fail :unknown_piece }
   if @tile_count == 0 {
     if not is_near_origin(hex) { fail :too_far }
-    @board = Board.around(hex)
-    @position_key = PositionKey(hex)
   } else if not @board.touches(hex) {
     fail :detached
   }
 
-  put(edit @board, edit @position_key, hex, tile)
-  @tile_count += 1
-  @carrier_count += Int(@pieces.is_carrier(tile.piece))
-  @last_landing = none
-  @tile_hexes = proof_only(@tile_hexes + [hex])
-  proof if (old self).tile_count > 0 {
-    joining.landing_keeps_whole((old self).terrain(), none, hex, @board.terrain())
-  }
-
-  proof if (old self).tile_count == 0 { joining.one_hex_is_whole(@board.terrain(), hex) }
+  @add_tiles(proof_only([hex]), [(hex, tile)])
 }
 
 // Adds all of a list's tiles, or none. They can come in any order, and those for one hex are
@@ -336,13 +291,7 @@ pub fn Cluster.place_all(edit self, tiles: [(Hex, Tile)]) fails Refusal {
     fail :detached
   }
 
-  if @tile_count == 0 { @board = Board.around(starts[0]) }
-
-  add_tiles(edit @board, edit @position_key, proof_only(starts), ordered)
-  @tile_count += ordered.size
-  @carrier_count += ordered.count(((_, tile)) => @pieces.is_carrier(tile.piece))
-  @last_landing = none
-  @tile_hexes = proof_only(@tile_hexes + hexes_of(ordered))
+  @add_tiles(proof_only(starts), ordered)
 }
 
 // Takes the top tile of a hex off the table, as for a capture or to undo a placement.
@@ -354,83 +303,9 @@ pub fn Cluster.remove(edit self, hex: Hex) -> ignorable Tile fails Refusal {
   if @top(hex) is none { fail :no_tile }
   if @is_pinned(hex) { fail :pinned }
 
-  tile = lift(edit @board, edit @position_key, hex)
-  @board.follow_anchor(edit @position_key)
-  @tile_count -= 1
-  @carrier_count -= Int(@pieces.is_carrier(tile.piece))
-  @last_landing = none
-  @tile_hexes = proof_only(without_one(@tile_hexes, hex))
-  proof joining.landing_keeps_whole((old self).terrain(), hex, none, @board.terrain())
-
-  tile
+  @remove_top(hex)
 }
 
 fn is_near_origin(hex: Hex) -> Bool {
   -farthest_start <= hex.q <= farthest_start and -farthest_start <= hex.r <= farthest_start
-}
-
-// The key's anchor is left as it was.
-inline fn lift(edit board: Board, edit key: PositionKey, hex: Hex) -> Tile {
-  claim (old board).stack(hex) == board.stack(hex) + [result]
-  claim every other: Hex {
-    other == hex or board.stack(other) == (old board).stack(other)
-  }
-
-  claim if (old board).is_in(old key) { board.is_in(key) }
-
-  (tile, level) = board.lift(hex)
-  key.toggle(hex, level, tile)
-  tile
-}
-
-inline fn put(edit board: Board, edit key: PositionKey, hex: Hex, tile: Tile) {
-  claim board.stack(hex) == (old board).stack(hex) + [tile]
-  claim every other: Hex {
-    other == hex or board.stack(other) == (old board).stack(other)
-  }
-
-  claim board.starts_at(key.anchor), not (old board).is_in(old key) or board.is_in(key)
-
-  key.toggle(hex, board.put(hex, tile), tile)
-  board.follow_anchor(edit key)
-}
-
-// The key follows its anchor just once, since that can visit every tile.
-fn add_tiles(
-  edit board: Board,
-  edit key: PositionKey,
-  starts: ProofOnly<List<Hex>>,
-  tiles: [(Hex, Tile)],
-) {
-  proved require rules.is_whole(board.terrain(), none), board.is_in(key), grows_from(starts, tiles)
-  proved require (every start in starts { rules.is_attached(board.terrain(), none, start) })
-    or (starts.size == 1 and every hex: Hex { board.stack(hex) == [] })
-  claim every hex: Hex {
-    board.stack(hex) == (old board).stack(hex) + stack_in(tiles, hex)
-  }
-
-  claim rules.is_whole(board.terrain(), none), board.is_in(key), board.starts_at(key.anchor)
-
-  for index, entry in tiles {
-    invariant every hex: Hex {
-      board.stack(hex) == (old board).stack(hex) + stack_in(tiles[..index], hex)
-    }
-
-    invariant board.is_in(key)
-    invariant rules.is_whole(board.terrain(), none)
-
-    (hex, tile) = entry
-    spec before = board.terrain()
-    prove is_reached(starts, tiles[..index], hex)
-    prove rules.is_attached(before, none, hex)
-      or every other: Hex { other == hex or before.height_at(other) == 0 }
-    key.toggle(hex, board.put(hex, tile), tile)
-    proof if rules.is_attached(before, none, hex) {
-      joining.landing_keeps_whole(before, none, hex, board.terrain())
-    } else {
-      joining.one_hex_is_whole(board.terrain(), hex)
-    }
-  }
-
-  board.follow_anchor(edit key)
 }

@@ -1,9 +1,10 @@
 // Chooses where the tiles are kept. A small board is used whenever they fit in one, since it's
 // several times faster. Both kinds give the same answers.
 import ./hex { Direction, Hex }
-import ./key { Placed, PositionKey }
+import ./key { PositionKey }
 import ./large_board { LargeBoard }
 import ./proofs/joining
+import ./proofs/stacks { Stacks }
 import ./proofs/terrain { Terrain }
 import ./rules { can_lift, is_attached }
 import ./small_board { SmallBoard }
@@ -30,18 +31,8 @@ pub spec fn Board.terrain(self) -> Terrain {
   }
 }
 
-// Says whether a key is made of exactly the board's tiles.
-pub spec fn Board.is_in(self, key: PositionKey) -> Bool {
-  every placed: Placed {
-    key.tiles.has(placed) == (@stack(placed.hex).get(placed.level) == placed.tile)
-  }
-}
-
-// Says whether a hex is the first that's occupied, if any is.
-pub spec fn Board.starts_at(self, first: Hex) -> Bool {
-  every hex: Hex {
-    if @stack(hex).size > 0 { @stack(first).size > 0 and not first.comes_after(hex) }
-  }
+pub Board is Stacks {
+  spec fn stack(self, hex: Hex) -> [Tile] { @stack(hex) }
 }
 
 // Returns an empty board, with room for a tile on this hex.

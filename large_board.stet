@@ -9,6 +9,7 @@ import ./hex { Hex }
 import ./key { Placed, PositionKey }
 import ./large_moves { LargeMoves }
 import ./proofs/joining { is_free }
+import ./proofs/stacks { Stacks }
 import ./proofs/terrain { Terrain, no_cell, is_laid_out, is_toward, offset }
 import ./rules { is_attached }
 import ./tile { Level, Stack, Tile }

@@ -11,6 +11,7 @@ import ./key { Placed, PositionKey }
 import ./pieces { Pieces, Style }
 import ./proofs/enclosure { is_enclosed }
 import ./proofs/joining { Part, is_free }
+import ./proofs/stacks { Stacks }
 import ./proofs/terrain { Terrain, no_cell, is_laid_out }
 import ./ring { Ring }
 import ./rules { is_attached }

@@ -44,18 +44,8 @@ proof fn cells_are_laid_out(board: LargeBoard) {
   }
 }
 
-// Says whether a key is made of exactly the board's tiles.
-pub spec fn LargeBoard.is_in(self, key: PositionKey) -> Bool {
-  every placed: Placed {
-    key.tiles.has(placed) == (@stack(placed.hex).get(placed.level) == placed.tile)
-  }
-}
-
-// Says whether a hex is the first that's occupied, if any is.
-pub spec fn LargeBoard.starts_at(self, first: Hex) -> Bool {
-  every hex: Hex {
-    if @stack(hex).size > 0 { @stack(first).size > 0 and not first.comes_after(hex) }
-  }
+pub LargeBoard is Stacks {
+  spec fn stack(self, hex: Hex) -> [Tile] { @stack(hex) }
 }
 
 // Says whether a tile is the top one of its hex, and that hex's cell is before this one.

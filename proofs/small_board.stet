@@ -48,18 +48,8 @@ proof fn holes_are_enclosed(board: SmallBoard, holes: SmallBitboard) {
   claim is_enclosed(board.terrain(), cells_of(holes))
 }
 
-// Says whether a key is made of exactly the board's tiles.
-pub spec fn SmallBoard.is_in(self, key: PositionKey) -> Bool {
-  every placed: Placed {
-    key.tiles.has(placed) == (@stack(placed.hex).get(placed.level) == placed.tile)
-  }
-}
-
-// Says whether a hex is the first that's occupied, if any is.
-pub spec fn SmallBoard.starts_at(self, first: Hex) -> Bool {
-  every hex: Hex {
-    if @stack(hex).size > 0 { @stack(first).size > 0 and not first.comes_after(hex) }
-  }
+pub SmallBoard is Stacks {
+  spec fn stack(self, hex: Hex) -> [Tile] { @stack(hex) }
 }
 
 // Says whether a key has a top tile on the table for each occupied cell before this one.

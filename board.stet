@@ -1,5 +1,7 @@
-// Chooses where the tiles are kept. A small board is used whenever they fit in one, since it's
-// several times faster. Both kinds give the same answers.
+// Where the tiles are kept. A small board is used whenever they fit in one, since it's several
+// times faster. Both kinds give the same answers, and refit.stet decides when to change.
+part refit
+
 import ./hex { Direction, Hex }
 import ./key { PositionKey }
 import ./large_board { LargeBoard }
@@ -11,6 +13,7 @@ import ./small_board { SmallBoard }
 import ./small_window { SmallWindow }
 import ./tile { Level, Tile }
 import ./tile_list { add_stack, is_in_order, stack_in }
+import ./window { Window }
 
 pub type Board = small(SmallBoard) | large(Box<LargeBoard>)
 
@@ -141,7 +144,7 @@ pub inline fn Board.lift(edit self, hex: Hex) -> (Tile, Level) {
 
   match edit self {
     :small(board) => board.lift(hex)
-    :large(board) => board.lift(hex)
+    :large(_) => @lift_and_refit(hex)
   }
 }
 
@@ -151,7 +154,7 @@ pub inline fn Board.put(edit self, hex: Hex, tile: Tile) -> ignorable Level {
   claim every other: Hex { other == hex or @stack(other) == (old self).stack(other) }
 
   if edit self is :small(board) and board.put(hex, tile) is some(level) { return level }
-  @put_slowly(hex, tile)
+  @refit_and_put(hex, tile)
 }
 
 // Lets the key catch up with the cluster's first hex.
@@ -164,25 +167,8 @@ pub inline fn Board.follow_anchor(self, edit key: PositionKey) {
   }
 }
 
-// Recenters the window, or changes the kind of board, if that's needed or worthwhile.
-fn Board.put_slowly(edit self, hex: Hex, tile: Tile) -> Level {
-  claim result == (old self).stack(hex).size, @stack(hex) == (old self).stack(hex) + [tile]
-  claim every other: Hex { other == hex or @stack(other) == (old self).stack(other) }
-
-  if edit self is :large(board) and not board.is_due_for_review() { return board.put(hex, tile) }
-
-  (low, high) = @bounds_with(hex)
-  var small = if SmallWindow.around(low, high) is some(window) { @as_small(window) } else { none }
-  if edit small is some(board) and board.try_put(hex, tile) is some(level) {
-    self = board
-    return level
-  }
-
-  if self is :small(_) { self = @as_large(low, high) }
-  @try_put(hex, tile) else panic("a large board is full")
-}
-
-// Returns none, and changes nothing, if this is a small board with no room for the tile there.
+// Like put, but keeps the window and the kind of board. It returns none, and changes nothing, if
+// there's no room for the tile there.
 inline fn Board.try_put(edit self, hex: Hex, tile: Tile) -> Level? {
   claim if result is none { identical(self, old self) }
   claim if result is some(level) {
@@ -195,17 +181,6 @@ inline fn Board.try_put(edit self, hex: Hex, tile: Tile) -> Level? {
     :small(board) => board.put(hex, tile)
     :large(board) => board.put(hex, tile)
   }
-}
-
-// Returns the least and the greatest coordinates of the tiles and one more hex.
-fn Board.bounds_with(self, extra: Hex) -> (Hex, Hex) {
-  var low = extra, high = extra
-  @each_top((hex, _) => {
-    low = Hex(min(low.q, hex.q), min(low.r, hex.r))
-    high = Hex(max(high.q, hex.q), max(high.r, hex.r))
-  })
-
-  (low, high)
 }
 
 // Returns the tiles on a small board with this window, if they fit.

@@ -2,8 +2,6 @@
 // board, the key and the counts in step.
 part of cluster
 
-import ./proofs/stacks { Stacks }
-
 // Each tile has to be on one of the starts, or on or beside an earlier tile. The starts touch the
 // cluster, or on an empty table there's just one.
 inline fn Cluster.add_tiles(edit self, starts: ProofOnly<List<Hex>>, tiles: [(Hex, Tile)]) {

@@ -9,6 +9,7 @@ import ./key as keys { PositionKey, drifted }
 import ./moves { Move, Moves }
 import ./pieces as piece_table { Pieces }
 import ./proofs/joining
+import ./proofs/stacks { Stacks }
 import ./proofs/terrain { Terrain }
 import ./rules { can_lift, has_safe_path, is_carry, is_safe_move, is_safe_path }
 import ./tally { Tally }

@@ -53,7 +53,7 @@ test "moving the window changes no hex, move, path or key" (seed: u32) {
     expect position.cluster.key() == key
 
     // A list that was filled earlier still reads the same, and its moves can still be played.
-    position.cluster.enlarge((edit board) => board.recenter())
+    position.cluster.enlarge((edit board) => board.move_window(Window.around(low, high)))
     expect_same_list(moves, expected)
     if rng.choice(moves.list()) is some(move) { position.cluster.undo(position.cluster.play(move)) }
   }

@@ -17,15 +17,17 @@ import ./window as windows { Cell, Window }
 
 data Spot { hex: Hex, level: Level }
 
-// Between calls, none of the occupied cells is in the window's margin.
+// None of the occupied cells is in the window's margin.
 pub type LargeBoard {
   pub readonly occupied: Bitboard,
   stacks: List<Stack>,  // one for each cell
   covered: Map<Spot, Tile> = Map(),
   pub readonly hole_count: Int = cuts.holes_of_nothing,  // the empty regions that it encloses
-  tile_count: Size = 0,
-  puts_since_review: Size = 0,
-  lifts_since_trim: Size = 0,
+  pub readonly tile_count: Size = 0,
+
+  // The board only counts these. refit.stet makes the checks, and sets them back to 0.
+  pub puts_since_kind_check: Size = 0,
+  pub lifts_since_size_check: Size = 0,
 }
   claim @stacks.size == @occupied.window.area()
   claim every cell: Cell {
@@ -169,22 +171,20 @@ pub fn LargeBoard.generate_as(self, hex: Hex, gaits: [Gait], edit moves: LargeMo
   if @occupied_cell(hex) is some(cell) and not @is_pinned_at(cell) { moves.add(cell, gaits, self) }
 }
 
-// Says whether it's time to see if the tiles would fit on a small board. That visits them all, so
-// it's done seldom enough to add little to each move, even for a cluster on the borderline.
-pub fn LargeBoard.is_due_for_review(edit self) -> Bool {
-  claim every hex: Hex { @stack(hex) == (old self).stack(hex) }
+// Adds a tile and returns its level. Returns none, and changes nothing, if the hex is in the
+// window's margin or beyond it. The hex needn't touch the others, so a cluster can be copied in any
+// order.
+pub inline fn LargeBoard.put(edit self, hex: Hex, tile: Tile) -> Level? {
+  claim if result is none { identical(self, old self) }
+  claim if result is some(level) {
+    level == (old self).stack(hex).size and @stack(hex) == (old self).stack(hex) + [tile]
+  }
 
-  if @puts_since_review < 2 * @tile_count { return false }
-  @puts_since_review = 0
-  true
-}
-
-// Adds a tile to a hex that touches the cluster, lets the window catch up, and returns its level.
-pub fn LargeBoard.put(edit self, hex: Hex, tile: Tile) -> ignorable Level {
-  claim result == (old self).stack(hex).size, @stack(hex) == (old self).stack(hex) + [tile]
   claim every other: Hex { other == hex or @stack(other) == (old self).stack(other) }
 
-  cell = @occupied.window.inner_cell_of(hex) else panic("the hex doesn't touch the cluster")
+  cell = try @occupied.window.cell_of(hex)
+  if @occupied.window.is_in_margin(cell) { return none }
+
   below = @stacks[cell]
   if below.height == 0 {
     @hole_count += cuts.holes_added(@occupied.ring(cell))
@@ -195,13 +195,12 @@ pub fn LargeBoard.put(edit self, hex: Hex, tile: Tile) -> ignorable Level {
 
   @stacks[cell] = Stack { top: tile, height: below.height + 1 }
   @tile_count += 1
-  @puts_since_review += 1
-  if @occupied.window.is_in_margin(cell) { @recenter() }
+  @puts_since_kind_check += 1
   below.height
 }
 
 // Only a stack's top tile is ever lifted, which is why a covered one can't move.
-pub fn LargeBoard.lift(edit self, hex: Hex) -> (Tile, Level) {
+pub inline fn LargeBoard.lift(edit self, hex: Hex) -> (Tile, Level) {
   claim (old self).stack(hex) == @stack(hex) + [result.0], result.1 == @stack(hex).size
   claim every other: Hex { other == hex or @stack(other) == (old self).stack(other) }
 
@@ -218,8 +217,7 @@ pub fn LargeBoard.lift(edit self, hex: Hex) -> (Tile, Level) {
   }
 
   @tile_count -= 1
-  @lifts_since_trim += 1
-  if 0 < @tile_count <= @lifts_since_trim { @trim_window() }
+  @lifts_since_size_check += 1
   (top, height - 1)
 }
 
@@ -265,33 +263,6 @@ inline fn LargeBoard.is_pinned_at(self, cell: Cell) -> Bool {
 
   @stacks[cell].height == 1
     and cuts.is_cut(@occupied, cell, @hole_count > 0, proof_only(@terrain()))
-}
-
-// Centers the window on the cluster, which mustn't be empty, and sizes it to fit.
-internal fn LargeBoard.recenter(edit self) {
-  claim every hex: Hex { @stack(hex) == (old self).stack(hex) }
-
-  @move_window(@fitting_window())
-}
-
-// Gives up a window that's much too large, since every move takes longer in it. Finding that out
-// visits all of the tiles, so it's done once in as many lifts.
-fn LargeBoard.trim_window(edit self) {
-  claim every hex: Hex { @stack(hex) == (old self).stack(hex) }
-
-  @lifts_since_trim = 0
-  window = @fitting_window()
-  if @occupied.window.area() > 2 * window.area() { @move_window(window) }
-}
-
-fn LargeBoard.fitting_window(self) -> Window {
-  var low = Hex(Int.max_value(), Int.max_value()), high = Hex(Int.min_value(), Int.min_value())
-  @each_top((hex, _) => {
-    low = Hex(min(low.q, hex.q), min(low.r, hex.r))
-    high = Hex(max(high.q, hex.q), max(high.r, hex.r))
-  })
-
-  Window.around(low, high)
 }
 
 // Whatever else the board keeps is in the caller's coordinates, and so needs no change.

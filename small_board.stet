@@ -236,9 +236,15 @@ inline fn SmallBoard.is_on_loop(self, cell: SmallCell, holes: SmallBitboard) -> 
   true
 }
 
+pub fn SmallBoard.has_room_for(self, hex: Hex, tile: Tile) -> Bool {
+  cell = @window.inner_cell_of(hex) else return false
+  pack(tile) is not none and not (@grid.has(cell) and @covered.is_full())
+}
+
 // Adds a tile and returns its level. Returns none, and changes nothing, if the board has no room
 // for it there.
 pub inline fn SmallBoard.put(edit self, hex: Hex, tile: Tile) -> Level? {
+  claim (result is not none) == (old self).has_room_for(hex, tile)
   claim if result is none { identical(self, old self) }
   claim if result is some(level) {
     level == (old self).stack(hex).size and @stack(hex) == (old self).stack(hex) + [tile]

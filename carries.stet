@@ -4,7 +4,7 @@ part proofs/carries
 
 import ./board { Board }
 import ./hex { Direction, Hex }
-import ./pieces { Pieces }
+import ./piece_table { PieceTable }
 import ./proofs/terrain { Terrain, is_toward }
 import ./ring { Ring, Side, sides_of }
 import ./rules { is_carry, is_safe_step }
@@ -19,10 +19,10 @@ pub fn precedes(one: Carry, other: Carry) -> Bool {
 }
 
 // Says whether a hex's top tile is this owner's, and has the gait.
-pub spec fn has_carrier(board: Board, kinds: Pieces, owner: u16, hex: Hex) -> Bool {
+pub spec fn has_carrier(board: Board, pieces: PieceTable, owner: u16, hex: Hex) -> Bool {
   board.stack(hex).last() is some(tile)
     and tile.owner == owner
-    and kinds.gaits.get(tile.piece) is some(gaits)
+    and pieces.all.get(tile.piece) is some(gaits)
     and gaits.has(:carry)
 }
 
@@ -48,21 +48,21 @@ spec fn has_gained(
 internal fn find_all(
   board: Board,
   owner: u16,
-  kinds: Pieces,
+  pieces: PieceTable,
   resting: Hex?,
   edit found: Heap<Carry>,
 ) {
   proved require found.is_empty()
   claim every carry in found.items() {
-    carry.is_allowed(board, resting) and has_carrier(board, kinds, owner, carry.carrier)
+    carry.is_allowed(board, resting) and has_carrier(board, pieces, owner, carry.carrier)
   }
 
   board.each_top((hex, tile) => {
     invariant every carry in found.items() {
-      carry.is_allowed(board, resting) and has_carrier(board, kinds, owner, carry.carrier)
+      carry.is_allowed(board, resting) and has_carrier(board, pieces, owner, carry.carrier)
     }
 
-    if tile.owner == owner and kinds.is_carrier(tile.piece) {
+    if tile.owner == owner and pieces.is_carrier(tile.piece) {
       find(board, hex, resting, edit found)
     }
   })

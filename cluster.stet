@@ -7,7 +7,7 @@ import ./gait { Gait, Piece }
 import ./hex { Direction, Hex }
 import ./key as keys { PositionKey, drifted }
 import ./moves { Move, Moves }
-import ./pieces as piece_table { Pieces }
+import ./piece_table { PieceTable }
 import ./proofs/joining
 import ./proofs/stacks { Stacks }
 import ./proofs/terrain { Terrain }
@@ -39,7 +39,7 @@ Refusal is Shown {
 pub type Played { from: Hex, to: Hex, stamp_after: u64 }
 
 pub type Cluster {
-  pieces: Frozen<Pieces>,
+  pieces: Frozen<PieceTable>,
   board: Board,
   position_key: PositionKey = PositionKey(Hex(0, 0)),
   pub readonly tile_count: Size = 0,
@@ -51,11 +51,11 @@ pub type Cluster {
   claim every hex: Hex { @tally.tile_hexes.count_of(hex) == @board.stack(hex).size }
   claim if @tally.last_landing is some(hex) { can_lift(@board.terrain(), hex) }
 
-// Returns an empty table, for a game with these kinds of piece.
+// Returns an empty table, for a game with these pieces.
 pub fn Cluster.new(take pieces: List<Piece>) -> Cluster {
   claim every hex: Hex { result.stack(hex) == [] }
 
-  Cluster { pieces: Frozen.of(Pieces.of(pieces)), board: Board.around(Hex(0, 0)) }
+  Cluster { pieces: Frozen.of(PieceTable.of(pieces)), board: Board.around(Hex(0, 0)) }
 }
 
 // Returns a hash of the tiles and how they're arranged, which is the same wherever the cluster
@@ -138,7 +138,7 @@ pub fn Cluster.generate_from(self, hex: Hex, edit moves: Moves, resting: Hex? = 
   claim every index in 0..moves.size() { moves.carrier(index) is none or @has_carrier(hex) }
 
   tile = @top(hex) else return @generate_as(hex, [], edit moves, resting)
-  @generate_as(hex, @pieces.gaits[tile.piece], edit moves, resting)
+  @generate_as(hex, @pieces.all[tile.piece], edit moves, resting)
 }
 
 // Like generate_from, but with these gaits in place of the tile's own, as for a piece that mimics
@@ -246,7 +246,7 @@ pub fn Cluster.place(edit self, hex: Hex, tile: Tile) fails Refusal {
   claim every other: Hex { other == hex or @stack(other) == (old self).stack(other) }
   claim if fails { identical(self, old self) }
 
-  if tile.piece >= @pieces.gaits.size { fail :unknown_piece }
+  if tile.piece >= @pieces.all.size { fail :unknown_piece }
   if @tile_count == 0 {
     if not is_near_origin(hex) { fail :too_far }
   } else if not @board.touches(hex) {
@@ -264,7 +264,7 @@ pub fn Cluster.place_all(edit self, tiles: [(Hex, Tile)]) fails Refusal {
   }
 
   claim if fails or tiles.is_empty() { identical(self, old self) }
-  claim (fails :unknown_piece) == any entry in tiles { entry.1.piece >= @pieces.gaits.size }
+  claim (fails :unknown_piece) == any entry in tiles { entry.1.piece >= @pieces.all.size }
   claim if fails {
     not tiles.is_empty() and (fails :unknown_piece or fails :too_far or fails :detached)
   }
@@ -278,7 +278,7 @@ pub fn Cluster.place_all(edit self, tiles: [(Hex, Tile)]) fails Refusal {
   claim if fails :detached and @tile_count == 0 { is_in_pieces(tiles) }
 
   if tiles.is_empty() { return }
-  if tiles.any(((_, tile)) => tile.piece >= @pieces.gaits.size) { fail :unknown_piece }
+  if tiles.any(((_, tile)) => tile.piece >= @pieces.all.size) { fail :unknown_piece }
 
   hexes = tiles.map(((hex, _)) => hex)
   starts: List<Hex> = if @tile_count == 0 {

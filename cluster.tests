@@ -1,6 +1,6 @@
 import random
 import ./tests/positions {
-  Position, expect_same_list, large_board_owner, pieces, random_position, roamer,
+  Position, expect_same_list, large_board_owner, usual_pieces, random_position, roamer,
 }
 import ./large_board { LargeBoard }
 import ./small_window { SmallWindow }
@@ -146,7 +146,7 @@ test "no two short rows near the origin share a stamp, whatever their tiles" {
     first = Hex(place % 7 - 3, place / 7 - 3)
     for size in 1..=4 {
       for choice in 0..4.pow(size) {
-        var cluster = Cluster.new(pieces)
+        var cluster = Cluster.new(usual_pieces)
         for index in 0..size {
           piece = u16((choice >> (2 * index)) & 3)
           cluster.place(Hex(first.q + index, first.r), Tile { piece, owner: 0 })
@@ -167,7 +167,7 @@ fn Cluster.window_area(self) -> Size {
 }
 
 test "what's left of a long line doesn't keep the line's window" {
-  var cluster = Cluster.new(pieces)
+  var cluster = Cluster.new(usual_pieces)
   for index in 0..300 { cluster.place(Hex(index, -index), roamer) }
 
   for index in reverse 20..300 { cluster.remove(Hex(index, -index)) }

@@ -6,7 +6,7 @@ import ./carries as carrying { Carry, has_carrier }
 import ./gait { Gait }
 import ./hex { Hex }
 import ./large_moves { LargeMoves }
-import ./pieces { Pieces }
+import ./piece_table { PieceTable }
 import ./proofs/stepping
 import ./proofs/terrain { Terrain }
 import ./rules { has_safe_path, is_carry, is_safe_path }
@@ -118,26 +118,26 @@ internal inline fn Moves.fill(
   board: Board,
   stamp: u64,
   owner: u16,
-  kinds: Pieces,
+  pieces: PieceTable,
   has_carriers: Bool,
   resting: Hex?,
 ) {
   claim @land == board.terrain()
   claim every index in 0..@size() {
     @from(index) is some(from) and from != resting and match @by_way_of(index) {
-      some(carrier) => carrier != resting and has_carrier(board, kinds, owner, carrier)
+      some(carrier) => carrier != resting and has_carrier(board, pieces, owner, carrier)
       none => board.stack(from).last()?.owner == owner
     }
   }
 
   @clear(stamp, proof_only(board.terrain()))
   match board {
-    :small(tiles) => tiles.generate(owner, kinds, resting, edit @small)
-    :large(tiles) => tiles.generate(owner, kinds.gaits, resting, edit @large)
+    :small(tiles) => tiles.generate(owner, pieces, resting, edit @small)
+    :large(tiles) => tiles.generate(owner, pieces.all, resting, edit @large)
   }
 
   if has_carriers {
-    carrying.find_all(board, owner, kinds, resting, edit @pending)
+    carrying.find_all(board, owner, pieces, resting, edit @pending)
     @merge_carries()
   }
 }

@@ -6,7 +6,7 @@ import ./entry { Entry, at, detail_of, end_of, is_entry, is_packed, start_of, tr
 import ./grid { Grid, shows }
 import ./hex { Hex }
 import ./line { line_between }
-import ./pieces { StepCount }
+import ./piece_table { StepCount }
 import ./proofs/stepping { is_line, may_step_to }
 import ./proofs/terrain { Terrain, no_cell }
 import ./ring { Ring, Side, sides_of }

@@ -8,7 +8,7 @@ import ./gait { Gait }
 import ./grid { Grid, Heights }
 import ./hex { Hex }
 import ./key { Placed, PositionKey }
-import ./pieces { Pieces, Style }
+import ./piece_table { PieceTable, Style }
 import ./proofs/enclosure { is_enclosed }
 import ./proofs/joining { Part, is_free }
 import ./proofs/stacks { Stacks }
@@ -123,7 +123,7 @@ pub inline fn SmallBoard.each_on_rim<E>(self, visit: fn(Hex) fails E) fails E {
 pub simd fn SmallBoard.generate(
   self,
   owner: u16,
-  kinds: Pieces,
+  pieces: PieceTable,
   resting: Hex?,
   edit moves: SmallMoves,
 ) {
@@ -138,19 +138,19 @@ pub simd fn SmallBoard.generate(
   resting_cell = if resting is some(hex) { @window.cell_of(hex) } else { none }
 
   // Each tile's style is looked up a pass early, like its cell.
-  var free = Scan.of(@free_tiles_of(u8(owner))), next_style = @style_at(free.next, kinds)
+  var free = Scan.of(@free_tiles_of(u8(owner))), next_style = @style_at(free.next, pieces)
   while free.advance() is some(cell) {
     prove @stack(@terrain().hex_of(cell)).last()?.owner == owner
-    style = replace(edit next_style, @style_at(free.next, kinds))
+    style = replace(edit next_style, @style_at(free.next, pieces))
     if cell == resting_cell { continue }
     if not moves.add_quickly(cell, style) {
-      moves.add_by_search(cell, kinds.gaits[unpack(@tops[cell]).piece], self)
+      moves.add_by_search(cell, pieces.all[unpack(@tops[cell]).piece], self)
     }
   }
 }
 
-inline fn SmallBoard.style_at(self, cell: SmallCell, kinds: Pieces) -> Style {
-  kinds.styles[unpack(@tops[cell]).piece]
+inline fn SmallBoard.style_at(self, cell: SmallCell, pieces: PieceTable) -> Style {
+  pieces.styles[unpack(@tops[cell]).piece]
 }
 
 pub fn SmallBoard.generate_as(self, hex: Hex, gaits: [Gait], edit moves: SmallMoves) {
@@ -159,7 +159,7 @@ pub fn SmallBoard.generate_as(self, hex: Hex, gaits: [Gait], edit moves: SmallMo
 
   moves.reset(@window, @grid, proof_only(@terrain()))
   if @window.inner_cell_of(hex) is some(cell) and @grid.has(cell) and not @is_pinned_at(cell) {
-    if not moves.add_quickly(cell, pieces.style_of(gaits)) {
+    if not moves.add_quickly(cell, piece_table.style_of(gaits)) {
       moves.add_by_search(cell, gaits, self)
     }
   }

@@ -7,7 +7,7 @@ import ./grid { Grid, Heights, shows }
 import ./hex { Hex }
 import ./line
 import ./paths { Paths }
-import ./pieces { Style }
+import ./piece_table { Style }
 import ./proofs/joining { is_free }
 import ./proofs/stepping { may_step_to }
 import ./proofs/terrain { Terrain, no_cell }

@@ -1,8 +1,8 @@
 // A tile on a small board is packed into a byte, with its owner above its piece.
-import ./pieces
+import ./piece_table
 import ./tile { Tile }
 
-pub const piece_count = pieces.styled_count
+pub const piece_count = piece_table.styled_count
 
 // The owner after the last means no tile.
 pub const owner_count = 7

@@ -2,7 +2,7 @@
 part proofs/tally
 
 import ./hex { Hex }
-import ./pieces as piece_table { Pieces }
+import ./piece_table { PieceTable }
 import ./tile { Tile }
 import ./tile_list { stack_in }
 
@@ -21,13 +21,13 @@ pub type Tally {
 
 pub fn Tally.new() -> Tally { Tally {} }
 
-pub inline fn Tally.add(edit self, tiles: [(Hex, Tile)], pieces: Pieces) {
+pub inline fn Tally.add(edit self, tiles: [(Hex, Tile)], pieces: PieceTable) {
   @carrier_count += tiles.count(((_, tile)) => pieces.is_carrier(tile.piece))
   @last_landing = none
   @tile_hexes = proof_only(@tile_hexes + hexes_of(tiles))
 }
 
-pub inline fn Tally.remove(edit self, hex: Hex, tile: Tile, pieces: Pieces) {
+pub inline fn Tally.remove(edit self, hex: Hex, tile: Tile, pieces: PieceTable) {
   @carrier_count -= Int(pieces.is_carrier(tile.piece))
   @last_landing = none
   @tile_hexes = proof_only(without_one(@tile_hexes, hex))

@@ -41,7 +41,7 @@ spec fn Cluster.allows(self, moves: Moves) -> Bool {
 // Says whether a hex's top tile has the carrying gait.
 spec fn Cluster.has_carrier(self, hex: Hex) -> Bool {
   @stack(hex).last() is some(tile)
-    and @pieces.gaits.get(tile.piece) is some(gaits)
+    and @pieces.all.get(tile.piece) is some(gaits)
     and gaits.has(:carry)
 }
 

@@ -3,7 +3,7 @@ import boardless { Hex, Moves, Piece, Tile }
 import ./model { Listed, in_order }
 import ./positions { large_board_owner, listed_in, placed_singly, side_list }
 
-const kinds: List<Piece> = [[:carry], [], [:creep(1)]]
+const pieces: List<Piece> = [[:carry], [], [:creep(1)]]
 
 const carrier = Tile { piece: 0, owner: 0 }
 const stone = Tile { piece: 1, owner: 1 }
@@ -22,7 +22,7 @@ test "a carrier moves a stone to each of its other sides, wherever they are and 
   (east, owner) = each((0, u16(0)), (1_000_000, large_board_owner))
   (middle, from, to) = (Hex(east, 0), Hex(east + 1, 0), Hex(east - 1, 0))
   own = Tile { ..carrier, owner }
-  var cluster = placed_singly(kinds, [(middle, own), (from, stone)]), moves = Moves.new()
+  var cluster = placed_singly(pieces, [(middle, own), (from, stone)]), moves = Moves.new()
   expected = carries(from, middle, other_sides.map(hex => Hex(east + hex.q, hex.r)))
   expect side_list(cluster, owner) == expected
   expect side_list(cluster, 1) == []
@@ -38,13 +38,13 @@ test "a carrier moves a stone to each of its other sides, wherever they are and 
   expect moves.list().has(move)
   key = cluster.key()
   played = cluster.play(move)
-  expect cluster.key() == placed_singly(kinds, [(middle, own), (to, stone)]).key()
+  expect cluster.key() == placed_singly(pieces, [(middle, own), (to, stone)]).key()
   cluster.undo(played)
   expect cluster.key() == key
 }
 
 test "a pinned tile can carry, but can't be carried" {
-  cluster = placed_singly(kinds, [
+  cluster = placed_singly(pieces, [
     (origin, carrier),
     (Hex(-1, 0), stone),
     (Hex(1, 0), stone),
@@ -64,11 +64,11 @@ test "a tile in a stack neither carries nor is carried" {
     [(origin, stone), (Hex(1, 0), stone), (origin, carrier)],
   )
 
-  expect side_list(placed_singly(kinds, tiles), 0) == []
+  expect side_list(placed_singly(pieces, tiles), 0) == []
 }
 
 test "a carried tile passes between no two stacks, on its way up or down" {
-  var cluster = placed_singly(kinds, [(origin, carrier)])
+  var cluster = placed_singly(pieces, [(origin, carrier)])
   for hex in [Hex(0, 1), Hex(0, 1), Hex(1, -1), Hex(1, -1), Hex(1, 0)] { cluster.place(hex, stone) }
   expect side_list(cluster, 0) == []
 
@@ -83,12 +83,12 @@ test "a carried tile passes between no two stacks, on its way up or down" {
 
 test "a move is a carry only if the list can't have it otherwise" {
   from = Hex(1, 0)
-  cluster = placed_singly(kinds, [(origin, carrier), (from, creeper)])
+  cluster = placed_singly(pieces, [(origin, carrier), (from, creeper)])
   slides = [Hex(0, 1), Hex(1, -1)].map(to => Listed { path: [from, to] })
   expect side_list(cluster, 0)
     == slides + carries(from, origin, [Hex(0, -1), Hex(-1, 0), Hex(-1, 1)])
 
-  opposed = placed_singly(kinds, [(origin, carrier), (from, Tile { ..creeper, owner: 1 })])
+  opposed = placed_singly(pieces, [(origin, carrier), (from, Tile { ..creeper, owner: 1 })])
   expect side_list(opposed, 0) == carries(from, origin, other_sides)
 
   var moves = Moves.new()
@@ -99,7 +99,7 @@ test "a move is a carry only if the list can't have it otherwise" {
 
 test "a move that two carriers can make goes by the first, unless it's resting" {
   (east, below) = (Hex(1, 0), Hex(0, 1))
-  cluster = placed_singly(kinds, [(origin, carrier), (east, carrier), (below, stone)])
+  cluster = placed_singly(pieces, [(origin, carrier), (east, carrier), (below, stone)])
 
   // Both carriers reach (1, -1).
   by_origin = [Hex(1, -1), Hex(0, -1), Hex(-1, 0), Hex(-1, 1)]

@@ -7,14 +7,14 @@ import ./positions { carrying_pieces, expect_same_position, loaded, placed_singl
 
 type Listing = List<(Hex, Tile)>
 
-const kinds: List<Piece> = [[:roam], [:climb]]
+const pieces: List<Piece> = [[:roam], [:climb]]
 
 test "in JSON a hex is an object, though it prints as a pair" {
-  var cluster = Cluster.new(kinds)
+  var cluster = Cluster.new(pieces)
   cluster.place(Hex(1, -2), Tile { piece: 0, owner: 0 })
   saved = json.encode(cluster.tiles())
   expect saved == `[[{"q":1,"r":-2},{"piece":0,"owner":0}]]`
-  expect_same_position(loaded(kinds, json.decode<Listing>(saved)), cluster)
+  expect_same_position(loaded(pieces, json.decode<Listing>(saved)), cluster)
   expect "{Hex(1, -2)}" == "(1, -2)"
 }
 
@@ -43,14 +43,14 @@ test "the farthest hexes and the last owner are saved exactly" {
     (Hex(far + 1, -far), Tile { piece: 1, owner: 0 }),
   ]
 
-  cluster = placed_singly(kinds, tiles)
+  cluster = placed_singly(pieces, tiles)
   decoded = each(
     json.try_decode<Listing>(json.encode(cluster.tiles())),
     bytes.try_decode<Listing>(bytes.encode(cluster.tiles())),
   )
 
   expect decoded == tiles
-  expect_same_position(loaded(kinds, decoded else []), cluster)
+  expect_same_position(loaded(pieces, decoded else []), cluster)
 }
 
 // This has each kind of value that README.md tells a caller to save.

@@ -3,10 +3,10 @@ import boardless { Cluster, Gait, Hex, Moves, Piece, Step, Tile }
 import random { Rng }
 import ../demo/hive { Bug, Game }
 import ./model { Model }
-import ./positions { Position, large_board_owner, listed_in, pieces, random_tile, roamer }
+import ./positions { Position, large_board_owner, listed_in, usual_pieces, random_tile, roamer }
 
 test "a game of Hive has the model's tiles, key, moves and paths at every turn" (seed: u32) {
-  kinds = hive.base_bugs.map(hive.piece_for)
+  pieces = hive.base_bugs.map(hive.piece_for)
   var rng = random.new(seed), game = Game.new(), moves = Moves.new()
   var position = Position { cluster: game.cluster }
   for _ in 0..80 {
@@ -19,7 +19,7 @@ test "a game of Hive has the model's tiles, key, moves and paths at every turn" 
 
     game.act(action)
     position.expect_same_tiles()
-    position.expect_same_moves(kinds, game.player(), edit moves)
+    position.expect_same_moves(pieces, game.player(), edit moves)
   }
 }
 
@@ -85,7 +85,7 @@ test "a sprawling game has the model's tiles, key, moves and paths at every turn
 
   for turn in 0..12 {
     position.expect_same_tiles()
-    position.expect_same_moves(pieces, u16(turn % 2), edit moves)
+    position.expect_same_moves(usual_pieces, u16(turn % 2), edit moves)
     if rng.choice(moves.list()) is some(move) { position.play(move) }
   }
 }
@@ -165,7 +165,7 @@ test "a list that's reused has only the last position's moves, on either kind of
   large.place(Hex(7, 7), Tile { piece: 6, owner: large_board_owner })
   for position in [small, large, small] {
     for owner in [u16(0), large_board_owner, 7, 1] {
-      position.expect_same_moves(pieces, owner, edit moves)
+      position.expect_same_moves(usual_pieces, owner, edit moves)
     }
   }
 }

@@ -1,14 +1,14 @@
 import boardless { Gait, Hex, Move, Moves, Step, Tile }
 import random
 import ./model { Listed }
-import ./positions { Position, listed_in, pieces, random_position }
+import ./positions { Position, listed_in, usual_pieces, random_position }
 
 test "each tile has the model's moves, by paths that it allows" (seed: u32) {
   var rng = random.new(seed), position = random_position(edit rng, rng.between(1, 24))
   var moves = Moves.new()
   for hex in position.model.hexes() + position.model.rim() {
     position.cluster.generate_from(hex, edit moves)
-    gaits = position.model.tiles_at(hex).last().map(tile => pieces[tile.piece]) else []
+    gaits = position.model.tiles_at(hex).last().map(tile => usual_pieces[tile.piece]) else []
     position.expect_moves(hex, gaits, moves)
   }
 }

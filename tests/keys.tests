@@ -1,7 +1,7 @@
 import boardless { Cluster, Direction, Hex, Tile }
 import random
 import ./model
-import ./positions { Position, pieces, placed_singly, random_position, random_tile, rebuilt }
+import ./positions { Position, usual_pieces, placed_singly, random_position, random_tile, rebuilt }
 
 test "a key depends on neither drift nor history" (seed: u32, q: i32, r: i32) {
   var rng = random.new(seed), position = random_position(edit rng, 12)
@@ -14,13 +14,13 @@ test "a key depends on neither drift nor history" (seed: u32, q: i32, r: i32) {
     }
   }
 
-  expect position.cluster.key() == Cluster.new(pieces).key()
+  expect position.cluster.key() == Cluster.new(usual_pieces).key()
 }
 
 test "a pair that's leapfrogged across many windows keeps its key" {
   direction = each(Direction.all)
   tile = Tile { piece: 0, owner: 0 }
-  var cluster = Cluster.new(pieces), back = Hex(0, 0)
+  var cluster = Cluster.new(usual_pieces), back = Hex(0, 0)
   cluster.place(back, tile)
   cluster.place(back.neighbor(direction), tile)
   key = cluster.key()
@@ -41,7 +41,7 @@ test "a pair that's turned is another position, unless it's turned right round" 
   )
 
   tile = Tile { piece: 0, owner: 0 }
-  expect placed_singly(pieces, [(Hex(0, 0), tile), (second, tile)]).key() == key
+  expect placed_singly(usual_pieces, [(Hex(0, 0), tile), (second, tile)]).key() == key
 }
 
 // Describes a position from its first hex, so that drift doesn't show.

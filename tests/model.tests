@@ -36,7 +36,7 @@ pub fn Model.with_all(self, tiles: [(Hex, Tile)]) -> Model {
   after
 }
 
-// Returns why a list can't be placed, in a game with this many kinds of piece.
+// Returns why a list can't be placed, in a game with this many pieces.
 pub fn Model.refusal_of(self, tiles: [(Hex, Tile)], piece_count: Size) -> Refusal? {
   if tiles.is_empty() { return none }
   if tiles.any(((_, tile)) => tile.piece >= piece_count) { return :unknown_piece }
@@ -243,11 +243,11 @@ pub fn Model.list(self, movers: [(Hex, Piece)], resting: Hex? = none) -> List<Li
     .sorted_by(move => (move.path[0].r, move.path[0].q))
 }
 
-pub fn Model.side_list(self, kinds: [Piece], owner: u16, resting: Hex?) -> List<Listed> {
+pub fn Model.side_list(self, pieces: [Piece], owner: u16, resting: Hex?) -> List<Listed> {
   var movers = List<(Hex, Piece)>()
   for hex in @hexes() {
     top = @tiles_at(hex).last() else panic("{hex} is empty")
-    if top.owner == owner { movers.push((hex, kinds[top.piece])) }
+    if top.owner == owner { movers.push((hex, pieces[top.piece])) }
   }
 
   @list(movers, resting)

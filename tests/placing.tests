@@ -1,7 +1,7 @@
 import boardless { Cluster, Direction, Hex, Tile }
 import random
 import ./positions {
-  Position, large_board_owner, pieces, placed_singly, random_position, random_tile,
+  Position, large_board_owner, usual_pieces, placed_singly, random_position, random_tile,
 }
 
 const tile = Tile { piece: 0, owner: 0 }
@@ -34,7 +34,7 @@ test "a line outgrows the window in any direction, and keeps its coordinates" {
 }
 
 test "no hex away from a lone tile can be used, inside the window or out" {
-  var cluster = Cluster.new(pieces)
+  var cluster = Cluster.new(usual_pieces)
   cluster.place(Hex(0, 0), Tile { piece: 0, owner: each(u16(0), large_board_owner) })
   coordinates = List.filled_by(41, i => i - 20) + [Int.min_value(), Int.max_value()]
   for q in coordinates {
@@ -82,7 +82,7 @@ data Enough { last: Hex }
 
 test "a visit of the rim stops when its visitor fails, and passes the failure on" {
   own = Tile { ..tile, owner: each(u16(0), large_board_owner) }
-  pair = placed_singly(pieces, [(Hex(0, 0), own), (Hex(1, 0), own)])
+  pair = placed_singly(usual_pieces, [(Hex(0, 0), own), (Hex(1, 0), own)])
   var seen = List<Hex>()
   expect pair.each_on_rim(hex => {
     seen.push(hex)

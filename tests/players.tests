@@ -1,11 +1,11 @@
-// Games with many players and many kinds of piece. A small board packs an owner below 7 and a piece
-// below 32 into a byte, so these use every such number, and others that share their low bits.
+// Games with many players and many different pieces. A small board packs an owner below 7 and a
+// piece below 32 into a byte, so these use every such number, and others that share their low bits.
 import boardless { Cluster, Hex, Moves, Piece, Tile }
 import random
-import ./positions { Position, pieces }
+import ./positions { Position, usual_pieces }
 
 // The gaits repeat every 11 pieces, so pieces that differ in one bit move differently.
-const kinds: List<Piece> = List.filled_by(300, index => pieces[index % pieces.size])
+const pieces: List<Piece> = List.filled_by(300, index => usual_pieces[index % usual_pieces.size])
 
 const owners: List<u16> = [0, 1, 2, 3, 4, 5, 6, 7, 8, 9, 14, 255, 256, 258, 32_768, 65_535]
 
@@ -13,20 +13,20 @@ test "every owner moves every piece, and nobody else does" {
   owner = each(owners)
   var moves = Moves.new()
   for piece in List.filled_by(35, index => u16(index)) + [255, 256, 257] {
-    var position = Position { cluster: Cluster.new(kinds) }
+    var position = Position { cluster: Cluster.new(pieces) }
     for hex in [Hex(0, 0), Hex(1, 0), Hex(2, 0), Hex(0, 1)] {
       position.place(hex, Tile { piece, owner })
     }
 
     position.expect_same_tiles()
     position.cluster.generate(owner, edit moves)
-    expect (moves.size() == 0) == kinds[piece].is_empty()
-    for player in owners { position.expect_same_moves(kinds, player, edit moves) }
+    expect (moves.size() == 0) == pieces[piece].is_empty()
+    for player in owners { position.expect_same_moves(pieces, player, edit moves) }
   }
 }
 
 test "a game of three or more players agrees with the model, and can be taken back" (seed: u32) {
-  var rng = random.new(seed), position = Position { cluster: Cluster.new(kinds) }
+  var rng = random.new(seed), position = Position { cluster: Cluster.new(pieces) }
   var moves = Moves.new()
 
   // Half of the games fit on a small board.
@@ -34,12 +34,12 @@ test "a game of three or more players agrees with the model, and can be taken ba
   players = rng.sample(if is_small { owners[..7] } else { owners[..] }, rng.between(3, 7))
   for turn in 0..rng.between(players.size, 24) {
     hex = rng.choice(position.model.rim() + position.model.hexes()) else Hex(-3, 5)
-    piece = u16(rng.below(if is_small { 32 } else { kinds.size }))
+    piece = u16(rng.below(if is_small { 32 } else { pieces.size }))
     position.place(hex, Tile { piece, owner: players[turn % players.size] })
   }
 
   history = position.play_game(2 * players.size, (current, turn) => {
-    current.expect_same_moves(kinds, players[turn % players.size], edit moves)
+    current.expect_same_moves(pieces, players[turn % players.size], edit moves)
     rng.choice(moves.list())
   })
 

@@ -1,7 +1,7 @@
 import boardless { Cluster, Direction, Hex, Move, Moves, Tile }
 import random { Rng }
 import ./positions {
-  Position, drawn, listed_in, pieces, placed_singly, random_position, rebuilt, roamer,
+  Position, drawn, listed_in, usual_pieces, placed_singly, random_position, rebuilt, roamer,
 }
 
 fn Position.expect_key_of_rebuilt(self, offset: Hex, edit rng: Rng) {
@@ -16,7 +16,7 @@ test "a game agrees with the model, and can be taken back move by move" (seed: u
     from = rng.choice(current.model.hexes()) else panic("the table is empty")
     tile = current.cluster.top(from) else panic("{from} is empty")
     current.cluster.generate_from(from, edit moves)
-    current.expect_moves(from, pieces[tile.piece], moves)
+    current.expect_moves(from, usual_pieces[tile.piece], moves)
     rng.choice(moves.list())
   })
 
@@ -97,7 +97,7 @@ test "a move is refused once the same shape has drifted" {
 
 // These two once shared a stamp, since a tile's term in the key canceled the hash of the anchor.
 test "a move is refused by another position in another place" {
-  var first = Cluster.new(pieces), second = Cluster.new(pieces)
+  var first = Cluster.new(usual_pieces), second = Cluster.new(usual_pieces)
   first.place(Hex(0, 0), Tile { piece: 0, owner: 0 })
   second.place(Hex(0, 1), Tile { piece: 1, owner: 0 })
   for q in 1..3 {

@@ -3,8 +3,8 @@ import boardless { Cluster, Gait, Hex, Move, Moves, Piece, Played, Tile }
 import random { Rng }
 import ./model { Listed, Model }
 
-// The tests' tiles use these. The last one can't move.
-pub const pieces: List<Piece> = [
+// Most of the tests' tiles use these. The last one can't move.
+pub const usual_pieces: List<Piece> = [
   [:creep(1)],
   [:roam],
   [:creep(3)],
@@ -39,7 +39,7 @@ pub const roamer = Tile { piece: 1, owner: 0 }
 // A small board can't hold this owner, so one of its tiles puts a cluster on the large board.
 pub const large_board_owner: u16 = 100
 
-pub data Position { cluster: Cluster = Cluster.new(pieces), model: Model = Model {} }
+pub data Position { cluster: Cluster = Cluster.new(usual_pieces), model: Model = Model {} }
 
 pub fn Position.place(edit self, hex: Hex, tile: Tile) {
   @cluster.place(hex, tile)
@@ -83,12 +83,16 @@ pub fn Position.take_back(edit self, history: [Turn]) {
 }
 
 pub fn random_tile(edit rng: Rng) -> Tile {
-  Tile { piece: u16(rng.below(pieces.size)), owner: u16(rng.below(2)) }
+  Tile { piece: u16(rng.below(usual_pieces.size)), owner: u16(rng.below(2)) }
 }
 
 // Grows a cluster by a random walk, which leaves arms, holes and stacks.
-pub fn random_position(edit rng: Rng, tile_count: Size, kinds: List<Piece> = pieces) -> Position {
-  var position = Position { cluster: Cluster.new(kinds) }
+pub fn random_position(
+  edit rng: Rng,
+  tile_count: Size,
+  pieces: List<Piece> = usual_pieces,
+) -> Position {
+  var position = Position { cluster: Cluster.new(pieces) }
   var hex = Hex(rng.between(-999, 999), rng.between(-999, 999))
   while position.cluster.tile_count < tile_count {
     if not position.model.stacks.has(hex) or rng.chance(0.4) {
@@ -102,22 +106,22 @@ pub fn random_position(edit rng: Rng, tile_count: Size, kinds: List<Piece> = pie
 }
 
 // Builds a cluster by one call of `place` for each tile.
-pub fn placed_singly(kinds: List<Piece>, tiles: [(Hex, Tile)]) -> Cluster {
-  var cluster = Cluster.new(kinds)
+pub fn placed_singly(pieces: List<Piece>, tiles: [(Hex, Tile)]) -> Cluster {
+  var cluster = Cluster.new(pieces)
   for (hex, tile) in tiles { cluster.place(hex, tile) }
   cluster
 }
 
 // Builds a cluster by one call of `place_all`.
-pub fn loaded(kinds: List<Piece>, tiles: [(Hex, Tile)]) -> Cluster {
-  var cluster = Cluster.new(kinds)
+pub fn loaded(pieces: List<Piece>, tiles: [(Hex, Tile)]) -> Cluster {
+  var cluster = Cluster.new(pieces)
   cluster.place_all(tiles)
   cluster
 }
 
 // Builds a model's tiles in a new cluster, shifted by an offset, and starting from a random hex.
 pub fn rebuilt(original: Model, offset: Hex, edit rng: Rng) -> Cluster {
-  var cluster = Cluster.new(pieces)
+  var cluster = Cluster.new(usual_pieces)
   var pending = rng.sample(original.hexes(), 1)
   var seen = Set.of(pending)
   while pending.pop() is some(hex) {
@@ -190,12 +194,12 @@ pub fn expect_same_position(cluster: Cluster, original: Cluster) {
 // Compares all of an owner's moves with the model's, and leaves them in the list.
 pub fn Position.expect_same_moves(
   self,
-  kinds: [Piece],
+  pieces: [Piece],
   owner: u16,
   edit moves: Moves,
   resting: Hex? = none,
 ) {
-  expected = @model.side_list(kinds, owner, resting)
+  expected = @model.side_list(pieces, owner, resting)
   @cluster.generate(owner, edit moves, resting)
   expect listed_in(moves) == expected
   expect moves.list().map(move => (move.from, move.to)) == expected.map(move => move.ends())

@@ -1,6 +1,6 @@
 import boardless { Hex, Moves, Tile }
 import random
-import ./positions { drawn, large_board_owner, listed_in, pieces, random_position }
+import ./positions { drawn, large_board_owner, listed_in, usual_pieces, random_position }
 
 test "a resting tile has no moves, and every other has the same as ever" (
   seed: u32,
@@ -14,7 +14,7 @@ test "a resting tile has no moves, and every other has the same as ever" (
   }
 
   for resting in hexes + rng.sample(position.model.rim(), 2) {
-    position.expect_same_moves(pieces, 0, edit moves, resting)
+    position.expect_same_moves(usual_pieces, 0, edit moves, resting)
     for hex in hexes {
       position.cluster.generate_from(hex, edit moves)
       usual = listed_in(moves)

@@ -4,7 +4,7 @@ import random { Rng }
 import ../demo/hive { Bug, Game }
 import ./model
 import ./positions {
-  Position, carrying_pieces, expect_same_position, large_board_owner, loaded, pieces,
+  Position, carrying_pieces, expect_same_position, large_board_owner, loaded, usual_pieces,
   random_position, random_tile, roamer,
 }
 
@@ -62,7 +62,7 @@ fn random_list(near: Hex, edit rng: Rng) -> List<(Hex, Tile)> {
     for _ in 0..rng.between(1, 12) {
       var tile = random_tile(edit rng)
       if rng.chance(0.01) { tile.owner = large_board_owner }
-      if rng.chance(0.01) { tile.piece = u16(pieces.size) }
+      if rng.chance(0.01) { tile.piece = u16(usual_pieces.size) }
       tiles.push((hex, tile))
       hex = model.neighbors(hex)[rng.below(6)]
     }
@@ -90,7 +90,7 @@ test "a list is placed or refused as the model says, in any order" (seed: u32) {
 }
 
 test "a refused list leaves none of its tiles, and the last move can still be undone" {
-  var cluster = Cluster.new(pieces)
+  var cluster = Cluster.new(usual_pieces)
   cluster.place_all([
     (Hex(0, 0), roamer),
     (Hex(1, 0), Tile { ..roamer, owner: each(u16(0), large_board_owner) }),
@@ -130,7 +130,7 @@ test "a line outgrows the window in any direction, whichever end its list starts
 
 test "a position that has drifted wholly past the limit loads only once it's shifted" {
   limit = 1 << 62
-  var drifted = Cluster.new(pieces), other = Cluster.new(pieces)
+  var drifted = Cluster.new(usual_pieces), other = Cluster.new(usual_pieces)
   drifted.place_all([(Hex(limit, 0), roamer), (Hex(limit + 1, 0), roamer)])
   drifted.play(drifted.find_move(Hex(limit, 0), Hex(limit + 2, 0)))
   expect other.place_all(drifted.tiles()) fails :too_far

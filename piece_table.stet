@@ -1,7 +1,7 @@
 // A game's pieces, with each sorted into a style that a small board may have a quick way to move.
 import ./gait { Gait, Piece }
 
-// A small board holds only this many kinds of piece.
+// A small board holds only this many different pieces.
 pub const styled_count = 32
 
 pub type StepCount = u8 where it >= 1
@@ -22,15 +22,15 @@ pub type Style =
   // Anything else, which needs a general search.
   | other
 
-pub type Pieces { pub readonly gaits: List<Piece>, pub readonly styles: [Style; styled_count] }
+pub type PieceTable { pub readonly all: List<Piece>, pub readonly styles: [Style; styled_count] }
 
-pub fn Pieces.of(take gaits: List<Piece>) -> Pieces {
+pub fn PieceTable.of(take pieces: List<Piece>) -> PieceTable {
   var styles = [Style.other; styled_count]
-  for index, piece in gaits.first_items(styled_count) { styles[index] = style_of(piece) }
-  Pieces { gaits, styles }
+  for index, piece in pieces.first_items(styled_count) { styles[index] = style_of(piece) }
+  PieceTable { all: pieces, styles }
 }
 
-pub inline fn Pieces.is_carrier(self, piece: u16) -> Bool { @gaits[piece].has(:carry) }
+pub inline fn PieceTable.is_carrier(self, piece: u16) -> Bool { @all[piece].has(:carry) }
 
 pub fn style_of(gaits: [Gait]) -> Style {
   if gaits.is_empty() { return :still }

@@ -12,15 +12,18 @@ import ./proofs/joining { is_free }
 import ./proofs/stacks { Stacks }
 import ./proofs/terrain { Terrain, no_cell, is_laid_out, is_toward, offset }
 import ./rules { is_attached }
-import ./tile { Level, Stack, Tile }
+import ./tile { Level, Tile }
 import ./window as windows { Cell, Window }
+
+// A cell's top tile, and how many tiles it has. The tile means nothing if the height is 0.
+data Top { tile: Tile = Tile { piece: 0, owner: 0 }, height: u32 = 0 }
 
 data Spot { hex: Hex, level: Level }
 
 // None of the occupied cells is in the window's margin.
 pub type LargeBoard {
   pub readonly occupied: Bitboard,
-  stacks: List<Stack>,  // one for each cell
+  tops: List<Top>,  // one for each cell
   covered: Map<Spot, Tile> = Map(),
   pub readonly hole_count: Int = cuts.holes_of_nothing,  // the empty regions that it encloses
   pub readonly tile_count: Size = 0,
@@ -29,28 +32,28 @@ pub type LargeBoard {
   pub puts_since_kind_check: Size = 0,
   pub lifts_since_size_check: Size = 0,
 }
-  claim @stacks.size == @occupied.window.area()
+  claim @tops.size == @occupied.window.area()
   claim every cell: Cell {
-    @occupied.holds(cell) == (cell < @stacks.size and @stacks[cell].height > 0)
+    @occupied.holds(cell) == (cell < @tops.size and @tops[cell].height > 0)
   }
-  claim every cell in 0..@stacks.size {
+  claim every cell in 0..@tops.size {
     not (@occupied.holds(cell) and @occupied.window.is_on_edge(cell))
   }
   claim every spot: Spot {
-    @covered.has(spot) == (spot.level + 1 < stack_at(@occupied.window, @stacks, spot.hex).height)
+    @covered.has(spot) == (spot.level + 1 < top_at(@occupied.window, @tops, spot.hex).height)
   }
 
 // The tiles on a hex, from the bottom up.
 pub spec fn LargeBoard.stack(self, hex: Hex) -> [Tile] {
-  stack = stack_at(@occupied.window, @stacks, hex)
-  if stack.height == 0 { [] } else { lowest(@covered, hex, stack.height - 1) + [stack.top] }
+  top = top_at(@occupied.window, @tops, hex)
+  if top.height == 0 { [] } else { lowest(@covered, hex, top.height - 1) + [top.tile] }
 }
 
-spec fn stack_at(window: Window, stacks: [Stack], hex: Hex) -> Stack {
-  if window.cell_of(hex) is some(cell) and stacks.get(cell) is some(stack) and stack.height > 0 {
-    stack
+spec fn top_at(window: Window, tops: [Top], hex: Hex) -> Top {
+  if window.cell_of(hex) is some(cell) and tops.get(cell) is some(top) and top.height > 0 {
+    top
   } else {
-    Stack {}
+    Top {}
   }
 }
 
@@ -60,16 +63,16 @@ spec fn lowest(covered: Map<Spot, Tile>, hex: Hex, count: u32) -> [Tile] {
 
   claim result.size == count
   claim every level in 0..Int(count) {
-    result[level] == (covered.get(Spot { hex, level: u32(level) }) else Stack {}.top)
+    result[level] == (covered.get(Spot { hex, level: u32(level) }) else Top {}.tile)
   }
 
   if count == 0 { return [] }
-  lowest(covered, hex, count - 1) + [covered.get(Spot { hex, level: count - 1 }) else Stack {}.top]
+  lowest(covered, hex, count - 1) + [covered.get(Spot { hex, level: count - 1 }) else Top {}.tile]
 }
 
 pub LargeBoard is Heights {
   spec fn terrain(self) -> Terrain { @terrain() }
-  inline fn height_of(self, cell: Cell) -> Size { @stacks[cell].height }
+  inline fn height_of(self, cell: Cell) -> Size { @tops[cell].height }
 }
 
 // Returns an empty board, with room for the hexes from low to high.
@@ -77,27 +80,27 @@ pub fn LargeBoard.around(low: Hex, high: Hex) -> LargeBoard {
   claim every hex: Hex { result.stack(hex) == [] }
 
   window = Window.around(low, high)
-  LargeBoard { occupied: Bitboard.new(window), stacks: List.filled(window.area(), Stack {}) }
+  LargeBoard { occupied: Bitboard.new(window), tops: List.filled(window.area(), Top {}) }
 }
 
 pub fn LargeBoard.height(self, hex: Hex) -> Size {
   claim result == @stack(hex).size
 
-  if @occupied_cell(hex) is some(cell) { @stacks[cell].height } else { 0 }
+  if @occupied_cell(hex) is some(cell) { @tops[cell].height } else { 0 }
 }
 
 pub fn LargeBoard.top(self, hex: Hex) -> Tile? {
   claim result == @stack(hex).last()
 
-  @stacks[try @occupied_cell(hex)].top
+  @tops[try @occupied_cell(hex)].tile
 }
 
 pub fn LargeBoard.tiles_at(self, hex: Hex) -> List<Tile> {
   claim result == @stack(hex)
 
-  stack = @stacks[@occupied_cell(hex) else return []]
-  List.filled_by(stack.height, level => {
-    if level == stack.height - 1 { return stack.top }
+  top = @tops[@occupied_cell(hex) else return []]
+  List.filled_by(top.height, level => {
+    if level == top.height - 1 { return top.tile }
     @covered.get(Spot { hex, level: u32(level) }) else panic("a stack has a gap")
   })
 }
@@ -134,7 +137,7 @@ pub fn LargeBoard.hex_after(self, previous: Hex?) -> Hex? {
 }
 
 pub fn LargeBoard.each_top<E>(self, visit: fn(Hex, Tile) fails E) fails E {
-  @occupied.each(cell => visit(@occupied.window.hex_of(cell), @stacks[cell].top))
+  @occupied.each(cell => visit(@occupied.window.hex_of(cell), @tops[cell].tile))
 }
 
 pub fn LargeBoard.each_on_rim<E>(self, visit: fn(Hex) fails E) fails E {
@@ -157,7 +160,7 @@ pub fn LargeBoard.generate(
   var next: Cell = 0
   while @occupied.first_from(next) is some(cell) {
     next = cell + 1
-    tile = @stacks[cell].top
+    tile = @tops[cell].tile
     if tile.owner != owner or @occupied.window.hex_of(cell) == resting { continue }
     if not @is_pinned_at(cell) { moves.add(cell, pieces[tile.piece], self) }
   }
@@ -185,15 +188,15 @@ pub inline fn LargeBoard.put(edit self, hex: Hex, tile: Tile) -> Level? {
   cell = try @occupied.window.cell_of(hex)
   if @occupied.window.is_in_margin(cell) { return none }
 
-  below = @stacks[cell]
+  below = @tops[cell]
   if below.height == 0 {
     @hole_count += cuts.holes_added(@occupied.ring(cell))
     @occupied.add(cell)
   } else {
-    @covered[Spot { hex, level: below.height - 1 }] = below.top
+    @covered[Spot { hex, level: below.height - 1 }] = below.tile
   }
 
-  @stacks[cell] = Stack { top: tile, height: below.height + 1 }
+  @tops[cell] = Top { tile, height: below.height + 1 }
   @tile_count += 1
   @puts_since_kind_check += 1
   below.height
@@ -205,20 +208,20 @@ pub inline fn LargeBoard.lift(edit self, hex: Hex) -> (Tile, Level) {
   claim every other: Hex { other == hex or @stack(other) == (old self).stack(other) }
 
   cell = @occupied_cell(hex) else panic("the hex is empty")
-  Stack { top, height } = @stacks[cell]
+  Top { tile, height } = @tops[cell]
   if height == 1 {
     @hole_count -= cuts.holes_added(@occupied.ring(cell))
     @occupied.remove(cell)
-    @stacks[cell] = Stack {}
+    @tops[cell] = Top {}
   } else {
     spot = Spot { hex, level: height - 2 }
     uncovered = @covered.swap_remove(spot) else panic("a stack has a gap")
-    @stacks[cell] = Stack { top: uncovered, height: height - 1 }
+    @tops[cell] = Top { tile: uncovered, height: height - 1 }
   }
 
   @tile_count -= 1
   @lifts_since_size_check += 1
-  (top, height - 1)
+  (tile, height - 1)
 }
 
 // Works the key out afresh if the cluster's first hex has changed, which few moves do.
@@ -234,8 +237,8 @@ pub fn LargeBoard.follow_anchor(self, edit key: PositionKey) {
     invariant key.anchor == anchor
     invariant every placed: Placed { key.tiles.has(placed) == @is_top_before(placed, next) }
 
-    stack = @stacks[cell]
-    key.toggle(@occupied.window.hex_of(cell), stack.height - 1, stack.top)
+    top = @tops[cell]
+    key.toggle(@occupied.window.hex_of(cell), top.height - 1, top.tile)
     next = cell + 1
   }
 
@@ -244,7 +247,7 @@ pub fn LargeBoard.follow_anchor(self, edit key: PositionKey) {
     invariant every placed: Placed {
       spec place = Spot { hex: placed.hex, level: placed.level }
       key.tiles.has(placed)
-        == (@is_top_before(placed, @stacks.size)
+        == (@is_top_before(placed, @tops.size)
           or (@covered.get(place) == placed.tile and not _rest.has(place)))
     }
 
@@ -261,39 +264,38 @@ inline fn LargeBoard.is_pinned_at(self, cell: Cell) -> Bool {
   proved require @occupied.holds(cell)
   claim result or is_free(@terrain(), cell)
 
-  @stacks[cell].height == 1
-    and cuts.is_cut(@occupied, cell, @hole_count > 0, proof_only(@terrain()))
+  @tops[cell].height == 1 and cuts.is_cut(@occupied, cell, @hole_count > 0, proof_only(@terrain()))
 }
 
 // Whatever else the board keeps is in the caller's coordinates, and so needs no change.
 internal fn LargeBoard.move_window(edit self, window: Window) {
   claim every hex: Hex { @stack(hex) == (old self).stack(hex) }
 
-  var occupied = Bitboard.new(window), stacks = List.filled(window.area(), Stack {})
+  var occupied = Bitboard.new(window), tops = List.filled(window.area(), Top {})
   var next: Cell = 0
   while @occupied.first_from(next) is some(cell) {
-    invariant stacks.size == window.area() and occupied.window == window
+    invariant tops.size == window.area() and occupied.window == window
     invariant every at: Cell {
-      occupied.holds(at) == (at < stacks.size and stacks[at].height > 0)
+      occupied.holds(at) == (at < tops.size and tops[at].height > 0)
     }
 
-    invariant every at in 0..stacks.size { not (occupied.holds(at) and window.is_on_edge(at)) }
+    invariant every at in 0..tops.size { not (occupied.holds(at) and window.is_on_edge(at)) }
     invariant every hex: Hex {
-      stack_at(window, stacks, hex)
+      top_at(window, tops, hex)
         == if @occupied.window.cell_of(hex) is some(at) and at < next {
-          stack_at(@occupied.window, @stacks, hex)
+          top_at(@occupied.window, @tops, hex)
         } else {
-          Stack {}
+          Top {}
         }
     }
 
     moved =
       window.inner_cell_of(@occupied.window.hex_of(cell)) else panic("the window is too small")
     occupied.add(moved)
-    stacks[moved] = @stacks[cell]
+    tops[moved] = @tops[cell]
     next = cell + 1
   }
 
   @occupied = occupied
-  @stacks = stacks
+  @tops = tops
 }

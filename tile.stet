@@ -7,6 +7,3 @@ pub data Tile is Json, Bytes { piece: u16, owner: u16 }
 
 // The tile that lies on the table is at level 0.
 pub type Level = u32
-
-// A cell's top tile, which means nothing if the height is 0.
-pub data Stack { top: Tile = Tile { piece: 0, owner: 0 }, height: u32 = 0 }

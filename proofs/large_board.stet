@@ -20,10 +20,10 @@ pub spec fn LargeBoard.terrain(self) -> Terrain {
 spec fn LargeBoard.heights(self) -> [Int] {
   opaque
 
-  claim result.size == @stacks.size
-  claim every cell in 0..@stacks.size { result[cell] == Int(@stacks[cell].height) }
+  claim result.size == @tops.size
+  claim every cell in 0..@tops.size { result[cell] == Int(@tops[cell].height) }
 
-  range_list(0, @stacks.size).map(cell => Int(@stacks[cell].height))
+  range_list(0, @tops.size).map(cell => Int(@tops[cell].height))
 }
 
 proof fn cells_are_laid_out(board: LargeBoard) {
@@ -52,6 +52,6 @@ pub LargeBoard is Stacks {
 spec fn LargeBoard.is_top_before(self, placed: Placed, end: Int) -> Bool {
   @occupied.window.cell_of(placed.hex) is some(cell)
     and cell < end
-    and @stacks[cell].height == placed.level + 1
-    and @stacks[cell].top == placed.tile
+    and @tops[cell].height == placed.level + 1
+    and @tops[cell].tile == placed.tile
 }

@@ -6,7 +6,7 @@ import ./board { Board }
 import ./hex { Direction, Hex }
 import ./piece_table { PieceTable }
 import ./proofs/terrain { Terrain, is_toward }
-import ./ring { Ring, Side, sides_of }
+import ./ring { Ring, Side, all_sides, sides_of }
 import ./rules { is_carry, is_safe_step }
 
 pub data Carry { from: Hex, carrier: Hex, to: Hex }
@@ -75,7 +75,7 @@ pub fn find(board: Board, carrier: Hex, resting: Hex?, edit found: Heap<Carry>) 
   if carrier == resting or board.height(carrier) != 1 { return }
 
   (occupied, tall) = neighbors_of(board, carrier)
-  open = ring.gates(tall) ^ 63
+  open = ring.gates(tall) ^ all_sides
   landings = open & ~occupied
   if landings == 0 { return }
 

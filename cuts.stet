@@ -8,7 +8,7 @@ part proofs/cuts
 import ./grid { Grid, shows }
 import ./proofs/joining { Part, has_all_or_none_around, is_bypassed, is_closed }
 import ./proofs/terrain { Terrain, no_cell }
-import ./ring { Ring, Side }
+import ./ring { Ring, Side, all_sides }
 import ./window { Cell }
 
 // A count of holes starts from this. It's really the holes less the parts, plus one (Euler's
@@ -76,8 +76,11 @@ fn hangs_alone(occupied: any Grid, cell: Cell, start: Side, land: ProofOnly<Terr
 
   // The walk enters by the last side of an arc, so the side after that one starts a gap.
   neighbors = ring_in(occupied, cell, land)
-  gap = ring.first_from(neighbors ^ 63, start)
-  prove every side in 0..6 { has_bit(neighbors ^ 63, side) != has_bit(neighbors, side) } by bits
+  gap = ring.first_from(neighbors ^ all_sides, start)
+  prove every side in 0..6 {
+    has_bit(neighbors ^ all_sides, side) != has_bit(neighbors, side)
+  } by bits
+
   proof last_step(land, cell, start, heading, gap)
   ring.turned(heading, 4) == gap
 }

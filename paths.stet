@@ -3,7 +3,7 @@
 import ./hex { Hex }
 import ./line { line_between }
 import ./proofs/terrain { Terrain }
-import ./ring { Ring, Side }
+import ./ring { Ring, Side, all_sides }
 import ./rules { is_safe_path }
 import ./window { Cell }
 
@@ -101,7 +101,7 @@ internal fn Paths.begin_search(edit self) -> Size {
   root = @nodes.size
   @search += 1
   @marks[@start] = @search
-  @nodes.push(Node { cell: @start, previous: u32(root), exits: 63 })
+  @nodes.push(Node { cell: @start, previous: u32(root), exits: all_sides })
   @trails = proof_only(@trails + [[@land.hex_of(@start)]])
   root
 }

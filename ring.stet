@@ -6,6 +6,8 @@ pub type Side = Int where 0 <= it < 6
 // A set of sides, with bit n for side n. Usually they're the ones that have a tile.
 pub type Ring = u32 where it < 64
 
+pub const all_sides = 0b11_1111
+
 pub fn has(ring: Ring, side: Side) -> Bool { (ring >> side) & 1 == 1 }
 
 // Returns the side that's this many sixths of a turn clockwise from the given one.
@@ -15,7 +17,7 @@ pub fn turned(side: Side, sixths: Side) -> Side {
   if side + sixths < 6 { side + sixths } else { side + sixths - 6 }
 }
 
-pub fn all_but_opposite(side: Side) -> Ring { 63 ^ (u32(1) << turned(side, 3)) }
+pub fn all_but_opposite(side: Side) -> Ring { all_sides ^ (u32(1) << turned(side, 3)) }
 
 // Returns the sides to which a tile on the table can slide.
 pub fn slides(occupied: Ring) -> Ring {
@@ -88,8 +90,8 @@ pub Sides is Iterator {
 }
 
 // These two return the sides that come just after, and just before, one in the ring.
-fn after(ring: Ring) -> Ring { ((ring << 1) | (ring >> 5)) & 63 }
-fn before(ring: Ring) -> Ring { ((ring >> 1) | (ring << 5)) & 63 }
+fn after(ring: Ring) -> Ring { ((ring << 1) | (ring >> 5)) & all_sides }
+fn before(ring: Ring) -> Ring { ((ring >> 1) | (ring << 5)) & all_sides }
 
 spec fn holds(ring: Ring, side: Int) -> Bool { (ring >> (side % 6)) & 1 == 1 }
 

@@ -8,7 +8,7 @@ import ./line
 import ./paths { Fork, Paths }
 import ./proofs/stepping { is_blocked, is_line, is_ring_without, may_step, may_step_to }
 import ./proofs/terrain { Terrain }
-import ./ring { Ring, Side, sides_of }
+import ./ring { Ring, Side, all_sides, sides_of }
 import ./rules { can_lift, is_walk }
 import ./window { Cell }
 
@@ -136,7 +136,7 @@ fn climb(rest: any Grid, board: any Heights, edit paths: Paths) {
   root = paths.begin_search()
   start = paths.start
   occupied = ring_at(start, start, rest, paths.land)
-  sides = if rest.has(start) { 63 } else { occupied | ring.slides(occupied) }
+  sides = if rest.has(start) { all_sides } else { occupied | ring.slides(occupied) }
   open = without_blocked(sides, start, start, rest, board)
   prove may_step_to(paths.land, start, start, open) by {
     stepping.slides_are_steps(paths.land, start, start, occupied)
@@ -288,7 +288,11 @@ inline fn step_sides(
   match step {
     :slide => if is_on_table { slides_from(cell, start, rest, proof_only(land)) } else { 0 }
     :onto => without_blocked(occupied, cell, start, rest, board)
-    :down => if is_on_table { 0 } else { without_blocked(occupied ^ 63, cell, start, rest, board) }
+    :down => if is_on_table {
+      0
+    } else {
+      without_blocked(occupied ^ all_sides, cell, start, rest, board)
+    }
   }
 }
 

@@ -13,7 +13,7 @@ import ./proofs/enclosure { is_enclosed }
 import ./proofs/joining { Part, is_free }
 import ./proofs/stacks { Stacks }
 import ./proofs/terrain { Terrain, no_cell, is_laid_out }
-import ./ring { Ring }
+import ./ring { Ring, all_sides }
 import ./rules { is_attached }
 import ./scan { Scan }
 import ./small_bitboard { SmallBitboard }
@@ -224,7 +224,7 @@ inline fn SmallBoard.is_on_loop(self, cell: SmallCell, holes: SmallBitboard) -> 
   }
 
   neighbors = @grid.ring(cell)
-  gaps = ring.arc_starts(neighbors ^ 63)
+  gaps = ring.arc_starts(neighbors ^ all_sides)
   if (gaps & ~in_holes).count_ones() > 1 { return false }
   if (gaps & in_holes).count_ones() > 1 { return not @is_pinned_at(cell) }
 

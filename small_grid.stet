@@ -1,7 +1,7 @@
 // The occupied cells of a small window. Each cell has a byte that also holds its ring, so looking
 // at all six neighbors takes one read.
 import ./grid { Grid }
-import ./ring { Ring }
+import ./ring { Ring, all_sides }
 import ./small_window { InnerCell, SmallCell, area, is_inner, offsets }
 import ./window { Cell }
 
@@ -43,7 +43,7 @@ pub SmallGrid is Grid {
       has_bit(result, side) == is_occupied(@bytes, cell + offsets[side])
     }
 
-    u32(@bytes[cell] & 63)
+    u32(@bytes[cell] & all_sides)
   }
 
   fn offsets(self) -> [Int; 6] { offsets }
@@ -53,7 +53,7 @@ pub SmallGrid is Grid {
 pub spec fn SmallGrid.ring_of(self, cell: SmallCell) -> Ring {
   claim every side in 0..6 { has_bit(result, side) == @holds(cell + offsets[side]) }
 
-  u32(@bytes[cell] & 63)
+  u32(@bytes[cell] & all_sides)
 }
 
 // Says whether a cell has more than one tile.

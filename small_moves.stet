@@ -12,7 +12,7 @@ import ./proofs/joining { is_free }
 import ./proofs/stepping { may_step_to }
 import ./proofs/terrain { Terrain, no_cell }
 import ./quick { has_moves, is_sound }
-import ./ring
+import ./ring { all_sides }
 import ./rules { has_safe_path, is_safe_path, is_safe_step, is_walk }
 import ./search
 import ./small_grid { SmallGrid }
@@ -180,7 +180,7 @@ inline fn follow(
   proof first_steps_are_safe(grid, land, start)
   if grid.is_stacked(start) {
     if style is not :climb or grid.has_tall_gate(start) { return none }
-    return quick.step_to(63, start, tracks.land, edit out)
+    return quick.step_to(all_sides, start, tracks.land, edit out)
   }
 
   occupied = grid.ring(start)

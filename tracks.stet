@@ -8,7 +8,7 @@ part proofs/tracks
 import ./grid { Grid, shows }
 import ./proofs/stepping
 import ./proofs/terrain { Terrain, no_cell }
-import ./ring { Ring }
+import ./ring { Ring, all_sides }
 import ./rules
 import ./small_grid { SmallGrid }
 import ./small_window { InnerCell, SmallCell, area, offsets, width }
@@ -54,7 +54,7 @@ internal inline fn Tracks.lay(edit self, grid: SmallGrid, land: ProofOnly<Terrai
 
   for cell in 0..area {
     proof grid_has_ring(grid, land, cell)
-    @bends[cell] = bend_by_ring[grid.bytes[cell] & 63]
+    @bends[cell] = bend_by_ring[grid.bytes[cell] & all_sides]
   }
 
   @land = land

@@ -6,7 +6,7 @@
 // edge between two cells a crossing of 1, -1 or 0. These add up to 0 around every small loop of
 // cells that avoids the lifted one, and over all the loops too, so they do around that cell.
 import ../cuts { closed_part_keeps_arcs, is_all_or_none, is_ring_of, keeps_arcs, sides_in }
-import ../ring { Ring }
+import ../ring { Ring, all_sides }
 import ./joining { Part, has_all_or_none_around, is_bypassed, is_closed }
 import ./terrain { Terrain }
 
@@ -164,13 +164,13 @@ spec fn total_crossing(tiles: Ring, in_hole: Ring) -> Int {
 
 // Says whether at most one of a cell's gaps is in the hole, and at most one isn't.
 pub spec fn has_gaps_apart(neighbors: Ring, in_hole: Ring) -> Bool {
-  gaps = ring.arc_starts(neighbors ^ 63)
+  gaps = ring.arc_starts(neighbors ^ all_sides)
   (gaps & ~in_hole).count_ones() <= 1 and (gaps & in_hole).count_ones() <= 1
 }
 
 // Says whether each gap is all in the hole or all outside it.
 spec fn keeps_gaps(neighbors: Ring, in_hole: Ring) -> Bool {
-  neighbors & in_hole == 0 and keeps_arcs(neighbors ^ 63, in_hole)
+  neighbors & in_hole == 0 and keeps_arcs(neighbors ^ all_sides, in_hole)
 }
 
 proof fn arcs_beside_one_hole_agree(neighbors: Ring, inside: Ring, in_hole: Ring) {

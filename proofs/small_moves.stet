@@ -88,7 +88,7 @@ proof fn first_steps_are_safe(grid: SmallGrid, land: Terrain, start: InnerCell) 
       land,
       start,
       start,
-      if grid.is_stacked(start) { 63 } else { occupied | ring.slides(occupied) },
+      if grid.is_stacked(start) { all_sides } else { occupied | ring.slides(occupied) },
     )
   }
 

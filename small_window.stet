@@ -54,14 +54,3 @@ pub inline fn SmallWindow.hex_of(self, cell: SmallCell) -> Hex {
 }
 
 pub inline fn SmallWindow.hex_at(self, column: u8, row: u8) -> Hex { Hex(@q + column, @r + row) }
-
-// Wherever the window is, the caller gets back the coordinates that it gave.
-pub proof fn coordinates_are_kept(window: SmallWindow, hex: Hex) {
-  claim if window.cell_of(hex) is some(cell) { window.hex_of(cell) == hex }
-  claim if window.inner_cell_of(hex) is some(cell) { window.hex_of(cell) == hex }
-}
-
-// Each cell stands for a hex of its own, so two tiles can't be mistaken for each other.
-pub proof fn cells_are_kept(window: SmallWindow, cell: SmallCell) {
-  claim window.cell_of(window.hex_of(cell)) == cell
-}

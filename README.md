@@ -191,6 +191,6 @@ On generated positions and games, mostly against a plain model that has no windo
 - Different small positions have different keys.
 - Games of three to seven players agree with the model, as does each owner and piece that a small board can hold, and some that it can't.
 
-Memory is only tested too: a list's on generated pieces and blocks, and a whole program's by test/memory.sh. test/release.sh releases programs that add the package. slow/release.sh, which the gate doesn't run, releases one whose claims rely on every call.
+Memory is only tested too: a list's on generated pieces and blocks, and a whole program's by test/memory.sh. test/release.sh releases programs that add the package. slow/every_claim.sh, which the gate doesn't run, releases one whose claims rely on every call.
 
 The generated tests check the proved rules too. The demo's Hive has the usual counts of opening lines ("perft"), tested to depth 5 with and without the expansions. The benchmark prints depth 7 without them, which is 181,641,900, and depth 6 with them, which is 192,353,904.

@@ -5,17 +5,27 @@ stet build tests/programs/block.stet -o tmp/block
 
 mb=1000000
 
-# expect_block GAIT WIDTH HEIGHT MOVES MOST_BYTES
-expect_block() {
-  set -- "$@" $(tmp/block "$1" "$2" "$3")
-  echo "$1 on $2 by $3: $6 moves, in $7 bytes"
-  [ "$6" -eq "$4" ] && [ "$7" -lt "$5" ]
+# measure_block GAIT WIDTH HEIGHT MOVES
+# Checks how many moves a block of tiles has, and leaves the program's peak memory in peak_bytes.
+measure_block() {
+  gait=$1 width=$2 height=$3 expected_moves=$4
+  tmp/block "$gait" "$width" "$height" > tmp/block.out
+  read -r moves peak_bytes < tmp/block.out
+  echo "$gait on $width by $height: $moves moves, in $peak_bytes bytes"
+  [ "$moves" -eq "$expected_moves" ]
 }
 
-expect_block hop 5000 2 39994 $((30 * mb))
-expect_block hop 10000 2 79994 $((60 * mb))
-expect_block hop 300 300 537602 $((100 * mb))
+measure_block hop 5000 2 39994
+[ "$peak_bytes" -lt $((30 * mb)) ]
 
-set -- $(tmp/block step 1000 1000)
-[ "$1" -eq 7992 ]
-expect_block ladybug 1000 1000 59924 $(($2 + 30 * mb))
+measure_block hop 10000 2 79994
+[ "$peak_bytes" -lt $((60 * mb)) ]
+
+measure_block hop 300 300 537602
+[ "$peak_bytes" -lt $((100 * mb)) ]
+
+# Most of this block's memory is its window, so a route is compared with a single step.
+measure_block step 1000 1000 7992
+stepping_bytes=$peak_bytes
+measure_block ladybug 1000 1000 59924
+[ "$peak_bytes" -lt $((stepping_bytes + 30 * mb)) ]

@@ -1,16 +1,16 @@
 #!/bin/sh
 # Releases programs that add the package. What the package proves by itself doesn't show that.
 set -eu
-. tests/programs/release.sh
+. test/helpers.sh
 
-awk '/^```/ { fences++; next } fences == 1' README.md | release readme '7 moves
+awk '/^```/ { fences++; next } fences == 1' README.md | expect_release readme '7 moves
 [(0, 0), (0, 1), (1, 1)]
 4336146173825333598
 lifting the tile would split the cluster'
 
-release one_tile 12035550249420947055 < tests/programs/one_tile.stet
-release every_call "$(cat tests/programs/every_call.txt)" < tests/programs/every_call.stet
-release saved_game '{"tiles":[[{"q":1,"r":-2},{"piece":0,"owner":0}]]}' \
+expect_release one_tile 12035550249420947055 < tests/programs/one_tile.stet
+expect_release every_call "$(cat tests/programs/every_call.txt)" < tests/programs/every_call.stet
+expect_release saved_game '{"tiles":[[{"q":1,"r":-2},{"piece":0,"owner":0}]]}' \
   < tests/programs/saved_game.stet
 
 # A program with no claims shouldn't depend on the prover at all, whichever calls it makes. It would
@@ -20,5 +20,5 @@ release saved_game '{"tiles":[[{"q":1,"r":-2},{"piece":0,"owner":0}]]}' \
   exit 1
 }
 
-# slow/release.sh does this for every call.
-release one_claim 12035550249420947055 < tests/programs/one_claim.stet
+# slow/every_claim.sh does this for every call.
+expect_release one_claim 12035550249420947055 < tests/programs/one_claim.stet

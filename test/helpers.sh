@@ -1,18 +1,20 @@
-# Defines `release`, for scripts that run in the package's folder.
+# What the scripts share. This has no #! line, so stet doesn't run it as one of them. They run in the
+# package's folder.
 
 package=$PWD
 work=$(mktemp -d)
 trap 'rm -rf "$work"' EXIT
 
-# release NAME EXPECTED < CODE
+# expect_release NAME EXPECTED < CODE
 # Makes a new program that adds the package as README.md says, and releases it at the first try.
 # The release has to print what's expected.
-release() (
-  stet new "$work/$1" tool empty > /dev/null
-  cd "$work/$1"
+expect_release() (
+  name=$1 expected=$2
+  stet new "$work/$name" tool empty > /dev/null
+  cd "$work/$name"
   stet add "$package" games/boardless > /dev/null
   sed 's|^import boardless |import games/boardless |' > src/main.stet
   stet release
   out/main > printed
-  echo "$2" | diff - printed
+  echo "$expected" | diff - printed
 )

@@ -9,26 +9,29 @@ const position_count = 2000
 
 data Position { cluster: Cluster, player: u16, move: Move }
 
-// Returns positions that have all 22 tiles down and a move to make.
-fn late_positions() -> List<Position> {
-  var positions = List<Position>(), moves = Moves.new(), rng = random.new(1)
-  while positions.size < position_count {
-    var game = Game.new()
+// Returns random games that have all of their tiles down, each with the move that came next.
+fn late_games(has_expansions: Bool) -> List<(Game, Move)> {
+  tile_count = if has_expansions { 28 } else { 22 }
+  var games = List<(Game, Move)>(), moves = Moves.new(), rng = random.new(1)
+  while games.size < position_count {
+    var game = Game.new(has_expansions)
     for turn in 1..=160 {
       action = rng.choice(game.actions(edit moves)) else break
-      if turn % 10 == 0 and game.cluster.tile_count == 22 and action is :move(move) {
-        positions.push(Position { cluster: game.cluster, player: game.player(), move })
+      if turn % 10 == 0 and game.cluster.tile_count == tile_count and action is :move(move) {
+        games.push((game, move))
       }
 
       game.act(action)
     }
   }
 
-  positions
+  games
 }
 
 fn time_hive() {
-  var positions = late_positions(), moves = Moves.new()
+  var moves = Moves.new()
+  var positions = late_games(has_expansions: false)
+    .map(((game, move)) => Position { cluster: game.cluster, player: game.player(), move })
   indexes = timing.inputs(List.filled_by(positions.size, index => index))
   report = timing.run((edit bench) => {
     bench.time("generate a side's moves", indexes, index => {
@@ -52,27 +55,9 @@ fn time_hive() {
   Console.print(report.text())
 }
 
-// Returns games that have all 28 tiles down.
-fn late_games_with_expansions() -> List<Game> {
-  var games = List<Game>(), moves = Moves.new(), rng = random.new(1)
-  while games.size < position_count {
-    var game = Game.new(has_expansions: true)
-    for turn in 1..=160 {
-      action = rng.choice(game.actions(edit moves)) else break
-      if turn % 10 == 0 and game.cluster.tile_count == 28 and action is :move(_) {
-        games.push(game)
-      }
-
-      game.act(action)
-    }
-  }
-
-  games
-}
-
 // This includes the mosquito's list, and leaving out what's in both.
 fn time_expansions() {
-  games = late_games_with_expansions()
+  games = late_games(has_expansions: true).map(((game, _)) => game)
   var moves = Moves.new(), actions = List<Action>()
   indexes = timing.inputs(List.filled_by(games.size, index => index))
   report = timing.run((edit bench) => {

@@ -3,6 +3,9 @@ import boardless { Cluster, Direction, Hex, Moves, Piece, Tile }
 import random
 import ../demo/hive
 
+// A small board can't hold this owner, or the next.
+const large_board_owner: u16 = 100
+
 const mixed_pieces: List<Piece> = [
   [:route([:onto, :onto, :down])],
   [:hop, :roam],
@@ -53,7 +56,7 @@ fn main() {
   bugs = hive.base_bugs.map(hive.piece_for)
   time_game("a turn with 4 tiles", bugs, 4, 0)
   time_game("a turn with mixed gaits", mixed_pieces, 22, 0)
-  time_game("a turn with owners 100 and 101", bugs, 22, 100)
+  time_game("a turn with owners 100 and 101", bugs, 22, large_board_owner)
   time_game("a turn with 40 tiles", bugs, 40, 0)
   time_game("a turn with 100 tiles", bugs, 100, 0)
 

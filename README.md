@@ -1,7 +1,19 @@
 # boardless
-Move generation for hexagonal tile games with no board, such as Hive, where the tiles form one cluster that drifts across the table. You say how your pieces move. The package keeps the cluster in one piece, lists a side's moves with their paths in about a microsecond or less, and gives every position a key that ignores drift. Turns, placement rules and winning are up to you.
+This is a Stet package that finds the legal moves in hexagonal tile games with no board, such as Hive. In those games the tiles form one cluster, which drifts across the table and must never be split.
 
-Add this folder to your Stet program with `stet add DIR games/boardless`, and then:
+You say how your pieces move, and where the tiles are. The package lists a side's moves with their paths, in about a microsecond or less for a game of Hive. It plays and undoes them, and gives each position a key that stays the same when the cluster drifts. Turns, placement rules and winning are up to you.
+
+It's proved that the cluster stays in one piece, that no listed path squeezes between tiles and that a covered tile never moves. It's only tested that the listed moves are exactly those that your pieces can make. [The last part of this page](#whats-proved-and-whats-tested) has the details.
+
+## Your first program
+You need Stet, and a copy of this package. In an empty folder, make a program and add the package to it. Write the path of your copy in place of `DIR`.
+
+```sh
+stet new . tool empty
+stet add DIR games/boardless
+```
+
+Replace everything in src/main.stet with this program, which puts down three tiles in a row and moves one of them.
 
 ```stet
 import games/boardless { Cluster, Hex, Moves, Tile }
@@ -15,26 +27,37 @@ fn main() {
 
   var moves = Moves.new()  // Reuse this, and generating stops allocating.
   cluster.generate(0, edit moves)
-  Console.print("{moves.size()} moves")  // 7 moves
-  Console.print("{moves.path(2)}")  // [(0, 0), (0, 1), (1, 1)]
+  Console.print("Owner 0 has {moves.size()} moves.")
+  Console.print("One of them goes by {moves.path(2)}.")
 
   played = cluster.play(moves.at(2))
-  Console.print("{cluster.key()}")
+  Console.print("After it, the key is {cluster.key()}.")
   cluster.undo(played)
 
   // Check a move that a player asks for.
   _ = cluster.find_move(Hex(1, 0), Hex(3, 0)) catch refusal {
-    Console.print("{refusal}")  // lifting the tile would split the cluster
+    Console.print("The middle tile can't move, since {refusal}.")
   }
 }
 ```
 
-`stet release` needs no other step. If your program has claims of its own, its release may prove the package's again, which takes a minute or so.
+Run it with `stet run`. It prints this:
 
-demo/hive.stet is the whole of Hive on this package. To watch it play itself, run `stet build demo/main.stet -o tmp/demo && tmp/demo 6`, where 6 is a seed. `tmp/demo 7 --expansions` adds a pillbug, a ladybug and a mosquito for each player.
+```text
+Owner 0 has 7 moves.
+One of them goes by [(0, 0), (0, 1), (1, 1)].
+After it, the key is 4336146173825333598.
+The middle tile can't move, since lifting the tile would split the cluster.
+```
+
+The other two examples below are whole programs too, and you can run them in the same way.
+
+To ship your program, run `stet release`, which writes it to out/main. If it has claims of its own, its release may prove the package's again, which takes a minute or two.
+
+For a larger example, demo/hive.stet is the whole of Hive on this package. To watch it play itself, run `stet build demo/main.stet -o tmp/demo && tmp/demo 6` in the package's folder, where 6 is a seed. `tmp/demo 7 --expansions` adds a pillbug, a ladybug and a mosquito for each player.
 
 ## Pieces
-A `Hex(q, r)` is in axial coordinates: q grows to the east, and r to the south-east. A piece is a list of gaits, and uses one of them in a move.
+A `Hex(q, r)` is in axial coordinates: q grows to the east, and r to the south-east. It prints as `(1, -2)`. A gait is one way of moving. A piece is a list of gaits, and uses one of them in a move. A tile has an owner, and the number of its piece in the list that you gave `Cluster.new`.
 
 | Gait | The tile | In Hive |
 |-|-|-|
@@ -45,24 +68,37 @@ A `Hex(q, r)` is in axial coordinates: q grows to the east, and r to the south-e
 | `:route(steps)` | Takes exactly these steps, and never comes to a hex twice. Each is `:slide`, `:onto` or `:down`. | The spider is three slides, and the ladybug is `[:onto, :onto, :down]` |
 | `:carry` | Stays where it is, lifts a neighbor onto itself, and sets that down on another empty hex beside it. | The pillbug is `[:creep(1), :carry]` |
 
-Only the top tile of a hex can move, and only if lifting it leaves the cluster whole. A slide runs along one tile, and never between two. Higher up, a step is blocked if the stacks on both sides are taller than those at both of its ends, not counting the tile itself.
+Only the top tile of a hex can move, and only if lifting it leaves the cluster whole. If it wouldn't, the tile is *pinned*. The *rim* is the empty hexes that touch the cluster. A slide runs along one tile, and never between two. Higher up, a step is blocked if the stacks on both sides are taller than those at both of its ends, not counting the tile itself.
 
 ### Carrying and resting
 A carrier can move a tile of any owner and any gaits. Each of the two has to be alone on its hex, and neither the step up nor the step down may be blocked. The carrier may be pinned, but the carried tile may not.
 
 ```stet
-// Piece 0 carries, and piece 1 can't move by itself.
-var cluster = Cluster.new([[:carry], []]), moves = Moves.new()
-cluster.place(Hex(0, 0), Tile { piece: 0, owner: 0 })
-cluster.place(Hex(1, 0), Tile { piece: 1, owner: 1 })
+import games/boardless { Cluster, Hex, Moves, Tile }
 
-cluster.generate(0, edit moves)  // 5 moves, all of owner 1's tile
-Console.print("{moves.path(0)}")  // [(1, 0), (0, 0), (0, -1)]
-if moves.carrier(0) is some(hex) { Console.print("carried by {hex}") }  // carried by (0, 0)
+fn main() {
+  // Piece 0 carries, and piece 1 can't move by itself.
+  var cluster = Cluster.new([[:carry], []]), moves = Moves.new()
+  cluster.place(Hex(0, 0), Tile { piece: 0, owner: 0 })
+  cluster.place(Hex(1, 0), Tile { piece: 1, owner: 1 })
 
-move = cluster.find_move_for(0, Hex(1, 0), Hex(-1, 0))
-cluster.play(move)
-cluster.generate(0, edit moves, resting: move.to)  // no moves, since that tile now rests
+  cluster.generate(0, edit moves)
+  Console.print("Owner 0 has {moves.size()} moves, and the first goes by {moves.path(0)}.")
+  if moves.carrier(0) is some(hex) { Console.print("Its carrier is on {hex}.") }
+
+  move = cluster.find_move_for(0, Hex(1, 0), Hex(-1, 0))
+  cluster.play(move)
+  cluster.generate(0, edit moves, resting: move.to)
+  Console.print("While the carried tile rests, there are {moves.size()} moves.")
+}
+```
+
+It prints this:
+
+```text
+Owner 0 has 5 moves, and the first goes by [(1, 0), (0, 0), (0, -1)].
+Its carrier is on (0, 0).
+While the carried tile rests, there are 0 moves.
 ```
 
 A list is in order of the r and then the q of its starts, and has one move for each start and end. That's a carry only if the list can't have it otherwise, and then it goes by the first carrier in the same order.
@@ -73,25 +109,36 @@ The three calls that list moves, and `find_move_for`, take an optional `resting`
 `tiles()` returns every tile with its hex, and `place_all` puts such a list down, whatever its order. The list can be written as JSON or as Stet's bytes, by itself or in a record of your own.
 
 ```stet
+import games/boardless { Cluster, Hex, Piece, Tile }
 import json
 
-pieces: List<Piece> = [[:roam], [:climb]]
-var cluster = Cluster.new(pieces)
-cluster.place_all([
-  (Hex(0, 0), Tile { piece: 0, owner: 0 }),
-  (Hex(2, 0), Tile { piece: 0, owner: 1 }),
-  (Hex(1, 0), Tile { piece: 0, owner: 0 }),
-  (Hex(2, 0), Tile { piece: 1, owner: 0 }),  // This goes on top of owner 1's tile.
-])
+fn main() {
+  pieces: List<Piece> = [[:roam], [:climb]]
+  var cluster = Cluster.new(pieces)
+  cluster.place_all([
+    (Hex(0, 0), Tile { piece: 0, owner: 0 }),
+    (Hex(2, 0), Tile { piece: 0, owner: 1 }),
+    (Hex(1, 0), Tile { piece: 0, owner: 0 }),
+    (Hex(2, 0), Tile { piece: 1, owner: 0 }),  // This goes on top of owner 1's tile.
+  ])
 
-saved = json.encode(cluster.tiles())  // [[{"q":0,"r":0},{"piece":0,"owner":0}],…]
+  saved = json.encode(cluster.tiles())
+  Console.print(saved)
 
-var loaded = Cluster.new(pieces)
-loaded.place_all(json.decode<List<(Hex, Tile)>>(saved))
-Console.print("{loaded.key() == cluster.key()}")  // true
+  var loaded = Cluster.new(pieces)
+  loaded.place_all(json.decode<List<(Hex, Tile)>>(saved))
+  Console.print("The keys match: {loaded.key() == cluster.key()}")
+}
 ```
 
-For the binary format, use `bytes.encode` and `bytes.try_decode`. As with anything that's saved that way, Stet has you run `stet accept` before a release.
+It prints this:
+
+```text
+[[{"q":0,"r":0},{"piece":0,"owner":0}],[{"q":1,"r":0},{"piece":0,"owner":0}],[{"q":2,"r":0},{"piece":0,"owner":1}],[{"q":2,"r":0},{"piece":1,"owner":0}]]
+The keys match: true
+```
+
+In JSON a hex is an object with the numbers q and r, and a tile is one with piece and owner. For the binary format, use `bytes.encode` and `bytes.try_decode`. As with anything that's saved that way, Stet has you run `stet accept` before a release.
 
 The tiles for one hex are stacked in the list's order, on top of any that are there. A list is placed whole or not at all, and is refused with the first of these that's true:
 - `:unknown_piece`, if any of its pieces isn't one of the cluster's.
@@ -125,10 +172,10 @@ A call that's refused fails with a `Refusal`. Keys aren't cryptographic, and `pl
 ## Speed and size
 The cluster lies in a bitboard window, which is recentered when a tile nears its edge. There's no limit on tiles or drift, but there are two kinds of board, and the package moves between them by itself. They give the same answers.
 
-- **The small board** has a window of 16 by 16 hexes, and is several times faster. It's used while the cluster spans at most 14 values of q and of r, at most 16 tiles are covered, pieces are below 32 and owners are below 7. That's all but about one position in a thousand in random games of Hive. A cluster that has outgrown it comes back some moves after it fits again. It's quickest for a piece that has one gait besides carrying, unless that's a route that leaves the table.
+- **The small board** has a window of 16 by 16 hexes, and is several times faster. It's used while the cluster spans at most 14 values of q and of r, at most 16 tiles are covered, pieces are below 32 and owners are below 7. That's all but about one position in a thousand in random games of Hive. A cluster that has outgrown it comes back some moves after it fits again. It has a quick way to find most moves of a piece with just one gait besides carrying, unless that's a route that leaves the table.
 - **The large board** holds anything else, in a window that grows and shrinks to fit.
 
-These times are from one core of an AMD EPYC. To measure your own, run `stet build bench/main.stet -o tmp/bench && tmp/bench`. bench/engine.stet has the engine's load, and bench/unusual.stet has inputs that miss the quick paths.
+These times are from one core of an AMD EPYC. To measure your own, run `stet build bench/main.stet -o tmp/bench && tmp/bench`. bench/engine.stet has the engine's load, and bench/unusual.stet has inputs that can't be handled the quick way.
 
 | Work | Time |
 |-|-|
@@ -141,7 +188,13 @@ These times are from one core of an AMD EPYC. To measure your own, run `stet bui
 | All 2 million moves of a loop of 1,020 roaming tiles | 80 ms |
 | All 70,002 carries of two rows of 5,000 carriers | 9 ms |
 
-On the small board a `Cluster` takes about 700 bytes, and copying it allocates nothing. A `Moves` takes about 3 KB, and 8 bytes for each move, or about 32 off the quick paths, however long a hop is. There a move can take up to 16 more for each of its piece's gaits, or for each step of one that's a route. A tile that has no move adds nothing. A list that has a carry takes 56 more for each move, and 48 for each carry. On the large board each also takes 8 bytes for every hex of the window, which is at least 8 KB.
+On the small board a `Cluster` takes about 700 bytes, and copying it allocates nothing. An empty `Moves` takes about 3 KB, and grows with the moves that it holds:
+- A move that the small board found the quick way takes 8 bytes.
+- Any other move takes about 32 bytes, however long a hop is. Its path can take up to 16 more for each of its piece's gaits, where a route counts once for each of its steps.
+- If the list has any carries, every move takes 56 bytes more, and each carry takes another 48.
+- A tile that has no move takes nothing.
+
+On the large board, a `Cluster` and a `Moves` each also take 8 bytes for every hex of the window. That comes to at least 8 KB each.
 
 Most changes are quick, but some take time in proportion to all of the tiles, covered ones too:
 - **Any change to which hex is the cluster's first,** in order of r and then q, since the key is then worked out afresh. That's placing or moving a tile to an earlier hex, or leaving the first one empty. So placing a block of 300 by 300 one tile at a time takes 0.07 s from the north-west, and 25 s from the south-east. Beside a stack of a million, a climber's move and its undo take 4 ms on average.
@@ -149,17 +202,33 @@ Most changes are quick, but some take time in proportion to all of the tiles, co
 
 So place a large position as a list. `place_all` works the key out once, and takes about 20 ms for that block.
 
-Four costs grow much faster than the input, so limit them if you don't trust whoever chooses the pieces or the tiles:
+Five costs grow much faster than the input, so limit them if you don't trust whoever chooses the pieces or the tiles:
 - **A wide cluster.** Memory, and the time to move the window or search it, follow the area that it spans, however few tiles are in that. A diagonal line of 1,000 takes about 40 MB, and one of 4,000 over 500 MB.
-- **A large cluster with a hole.** Finding whether a tile is pinned then takes a walk around the rim. Listing the moves of a line with a loop at one end takes about 10 ms for 1,000 tiles, and 1 s for 10,000.
+- **A large cluster with a hole.** Finding whether a tile is pinned then takes a walk around the rim. Listing the moves of a line of spiders with a loop at one end takes about 10 ms for 1,000 tiles, and about 1 s for 10,000. With pillbugs, that line of 10,000 takes over 3 s.
+- **Many roaming tiles.** Each may reach the whole rim, so their moves can grow with the square of the tiles. Two rows of 5,000 have 100 million moves, which take 3 GB.
 - **Long lines of hopping tiles.** Each hop takes time for every hex that it passes over. Listing the moves of two rows of 5,000 takes 0.1 s, and of two rows of 100,000 takes 30 s.
 - **A long `:route`.** It tries every path. Its time can grow fivefold with each `:onto`, and double every few slides where the rim keeps forking.
+
+## Working on the package
+The package's code is in the .stet files at the top of this folder. boardless.stet names what a user can import, and cluster.stet has the calls, so start with those. A .tests file beside a module tests that module from the inside.
+
+| Folder | What it's for |
+|-|-|
+| tests/ | These tests use the package as a caller would. Most compare it with the plain model in model.tests, and positions.tests has the helpers that they share. programs/ has the small programs that the scripts build. |
+| test/ | These shell scripts check built programs. They measure peak memory, run this page's examples, and release programs that add the package. |
+| slow/ | This script takes too long to run with the others. It releases a program whose claims rely on every call. |
+| proofs/ | These files have lemmas and definitions for the claims, and add nothing to a built program. In found/, `stet prove` keeps proofs that took a long search, so commit what it writes there. |
+| bench/ | These programs time the package, as "Speed and size" describes. |
+| saved/ | `stet accept` records here how `Hex` and `Tile` are saved, so that Stet can tell if a change would stop old saves from loading. |
+| demo/ | This is Hive, and a program that plays it against itself. The tests and benchmarks use it too. |
+
+After an edit, `stet test` runs the tests in a few seconds. Before a change lands, `stet prove --thorough` and `stet test --thorough --scripts` have to pass, which takes about ten minutes the first time. If you changed a claim or a proof, run `sh slow/every_claim.sh` too. NOTES.md lists the rules that a change has to keep.
 
 ## What's proved, and what's tested
 The proofs say that the cluster stays whole, and that each listed path is safe for a tile to take. That the listed moves are exactly those that your pieces can make is only tested. So code that listed no moves, or let a creeping tile climb, would pass the proofs and fail the tests.
 
 ### Proved
-These hold on both kinds of board, for any pieces and any number of players, for calls that return. rules.stet says what the words mean, the claims are on the calls in cluster.stet, and the lemmas are in proofs/.
+These hold on both kinds of board, for any pieces and any number of players, for calls that return. The claims are on the calls in cluster.stet, and those that take more than one call are in proofs/cluster.stet. That file and rules.stet say what their words mean.
 
 - **The cluster stays in one piece.** Every `Cluster` is whole, whatever calls have been made on it. `play` and `undo` never lift a pinned tile, even for another position's move. They check for a pin on every call, unless that tile has only just landed. Each move that `generate`, `generate_from` or `generate_as` lists keeps the cluster whole while the tile is in the air, and at every hex of its path. Lifting a tile that `is_pinned` calls free doesn't split the cluster.
 - **No listed path squeezes through.** A path starts and ends where its move does. Either it's a straight hop from the table over occupied hexes, or each step goes to a neighboring hex, keeps in touch with another tile, and passes between no two stacks that are taller than both of its ends. So no step from the table to the table passes between two tiles.
@@ -181,7 +250,7 @@ These hold on both kinds of board, for any pieces and any number of players, for
 - They don't say that a call returns. Indexes and arithmetic that the compiler can't prove safe are checked at run time, and so is that a large board's new window holds every tile.
 
 ### Only tested
-On generated positions and games, mostly against a plain model that has no window or bits (tests/model.tests):
+These are tested on generated positions and games, mostly against a plain model that has no window or bits (tests/model.tests):
 - Each legal move or carry is listed once, by a path that its piece can take. The order of the moves, their paths, their carriers and the key's value are exactly the model's.
 - A resting hex takes away no other move. `find_move_for` accepts exactly an owner's list, and `find_move` accepts no carry.
 - No tile is called pinned that could be lifted, and no call is refused that should be allowed. Each refusal gives the right reason.
@@ -191,6 +260,6 @@ On generated positions and games, mostly against a plain model that has no windo
 - Different small positions have different keys.
 - Games of three to seven players agree with the model, as does each owner and piece that a small board can hold, and some that it can't.
 
-Memory is only tested too: a list's on generated pieces and blocks, and a whole program's by test/memory.sh. test/release.sh releases programs that add the package. slow/every_claim.sh, which the gate doesn't run, releases one whose claims rely on every call.
+Memory is only tested too. A list's is measured on generated pieces and blocks, and a whole program's on a few large blocks. It's also tested that a program which adds the package can be released, with or without claims of its own.
 
 The generated tests check the proved rules too. The demo's Hive has the usual counts of opening lines ("perft"), tested to depth 5 with and without the expansions. The benchmark prints depth 7 without them, which is 181,641,900, and depth 6 with them, which is 192,353,904.

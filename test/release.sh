@@ -3,11 +3,7 @@
 set -eu
 . test/helpers.sh
 
-awk '/^```/ { fences++; next } fences == 1' README.md | expect_release readme '7 moves
-[(0, 0), (0, 1), (1, 1)]
-4336146173825333598
-lifting the tile would split the cluster'
-
+readme_block stet 1 | expect_release readme "$(readme_block text 1)"
 expect_release one_tile 12035550249420947055 < tests/programs/one_tile.stet
 expect_release every_call "$(cat tests/programs/every_call.txt)" < tests/programs/every_call.stet
 expect_release saved_game '{"tiles":[[{"q":1,"r":-2},{"piece":0,"owner":0}]]}' \

@@ -1,4 +1,5 @@
-// The examples from README.md.
+// The examples from README.md, with some facts that they don't print. test/readme.sh runs them as
+// they're shown.
 import boardless { Cluster, Hex, Moves, Piece, Tile }
 import json
 

@@ -292,6 +292,8 @@ pub fn Cluster.place_all(edit self, tiles: [(Hex, Tile)]) fails Refusal {
     fail :detached
   }
 
+  // The order isn't empty, since it has the first tile. A user's release needs this step.
+  prove stack_in(ordered, tiles[0].0).size > 0
   @add_tiles(proof_only(starts), ordered)
 }
 

@@ -222,7 +222,7 @@ The package's code is in the .stet files at the top of this folder. boardless.st
 | saved/ | `stet accept` records here how `Hex` and `Tile` are saved, so that Stet can tell if a change would stop old saves from loading. |
 | demo/ | This is Hive, and a program that plays it against itself. The tests and benchmarks use it too. |
 
-After an edit, `stet test` runs the tests in a few seconds. Before a change lands, `stet prove --thorough` and `stet test --thorough --scripts` have to pass, which takes about ten minutes the first time. If you changed a claim or a proof, run `sh slow/every_claim.sh` too. NOTES.md lists the rules that a change has to keep.
+After an edit, `stet test` runs the tests in a few seconds. Before a change lands, `stet prove --thorough` and `stet test --thorough --scripts` have to pass, which takes several minutes the first time. If you changed a claim or a proof, run `sh slow/every_claim.sh` too. NOTES.md lists the rules that a change has to keep.
 
 ## What's proved, and what's tested
 The proofs say that the cluster stays whole, and that each listed path is safe for a tile to take. That the listed moves are exactly those that your pieces can make is only tested. So code that listed no moves, or let a creeping tile climb, would pass the proofs and fail the tests.
